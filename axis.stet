@@ -1,0 +1,111 @@
+// How the positions along one axis are dealt to its owners. Positions, owners and local indexes all
+// count from 0, and an owner keeps its items in the order of their positions.
+
+import ./problem { Problem }
+
+pub type Count = Int where 1 <= it <= 1 << 56
+
+// Where an item is kept: who owns it, and its index in that owner's own list.
+pub data Place { owner: Size, index: Size }
+
+type Rule =
+  | even
+  | bounds(List<Size>)  // Where each owner's block starts, and then where the last one ends.
+  | rotating(Count)     // The size of a block.
+
+pub type Axis { pub readonly size: Size, pub readonly owners: Count, rule: Rule }
+  claim if @rule is :bounds(bounds) {
+    bounds.size == @owners + 1
+      and bounds[0] == 0
+      and bounds[@owners] == @size
+      and bounds.is_sorted()
+  }
+
+// Gives each owner one block. If they can't be equal, the first owners get one more item each.
+pub fn Axis.even(size: Int, owners: Int) -> Axis fails Problem {
+  Axis { size: checked_size(size), owners: checked_owners(owners), rule: :even }
+}
+
+// Gives each owner one block of the length that's listed for it, which may be 0.
+pub fn Axis.of_lengths(lengths: [Int]) -> Axis fails Problem {
+  owners = checked_owners(lengths.size)
+  var bounds: List<Size> = [0], size: Size = 0
+  for length in lengths {
+    size = checked_size(size + checked_size(length))
+    bounds.push(size)
+  }
+
+  Axis { size, owners, rule: :bounds(bounds) }
+}
+
+// Hands out blocks of `block` items to the owners in turn, starting with owner 0. The last block
+// may be short.
+pub fn Axis.rotating(size: Int, owners: Int, block: Int = 1) -> Axis fails Problem {
+  if block < 1 { fail :block_too_small(block) }
+  Axis {
+    size: checked_size(size),
+    owners: checked_owners(owners),
+    rule: :rotating(checked_size(block)),
+  }
+}
+
+fn checked_size(size: Int) -> Size fails Problem {
+  if size < 0 { fail :negative_size(size) }
+  Size.of(size) else fail :too_large
+}
+
+fn checked_owners(owners: Int) -> Count fails Problem {
+  if owners < 1 { fail :too_few_owners(owners) }
+  checked_size(owners)
+}
+
+// How many items an owner holds. One that the axis doesn't have holds none.
+pub fn Axis.local_size(self, owner: Size) -> Size {
+  if owner >= @owners { return 0 }
+  match @rule {
+    :even => @size / @owners + Int(owner < @size % @owners)
+    :bounds(bounds) => bounds[owner + 1] - bounds[owner]
+    :rotating(block) => {
+      full_blocks = @size / block
+      in_full_rounds = full_blocks / @owners * block
+      next_owner = full_blocks % @owners
+      if owner < next_owner { return in_full_rounds + block }
+      if owner == next_owner { in_full_rounds + @size % block } else { in_full_rounds }
+    }
+  }
+}
+
+// Where the item at a position is kept, or none if the position is outside the axis.
+pub fn Axis.locate(self, position: Int) -> Place? {
+  if not (0 <= position < @size) { return none }
+  match @rule {
+    :even => {
+      short = @size / @owners
+      long_blocks = @size % @owners
+      past_long = position - long_blocks * (short + 1)
+      if past_long < 0 {
+        Place { owner: position / (short + 1), index: position % (short + 1) }
+      } else {
+        Place { owner: long_blocks + past_long / short, index: past_long % short }
+      }
+    }
+    :bounds(bounds) => {
+      owner = bounds.partition_point(bound => bound <= position) - 1
+      Place { owner, index: position - bounds[owner] }
+    }
+    :rotating(block) => {
+      number = position / block
+      Place { owner: number % @owners, index: number / @owners * block + position % block }
+    }
+  }
+}
+
+// The position of an owner's item, or none if the owner has no item with that index.
+pub fn Axis.position(self, owner: Size, index: Int) -> Size? {
+  if not (0 <= index < @local_size(owner)) { return none }
+  match @rule {
+    :even => owner * (@size / @owners) + min(owner, @size % @owners) + index
+    :bounds(bounds) => bounds[owner] + index
+    :rotating(block) => (index / block * @owners + owner) * block + index % block
+  }
+}

@@ -1,0 +1,14 @@
+// Why a call was refused. A call that is refused changes nothing.
+
+pub type Problem = negative_size(Int) | too_few_owners(Int) | block_too_small(Int) | too_large
+
+pub Problem is Shown {
+  fn text(self) -> Text {
+    match self {
+      :negative_size(size) => "a size or a length can't be negative, but one is {size}"
+      :too_few_owners(owners) => "an axis needs at least one owner, and not {owners}"
+      :block_too_small(block) => "a block needs at least one item, and not {block}"
+      :too_large => "a count of items or owners is over 2^56"
+    }
+  }
+}
