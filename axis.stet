@@ -23,11 +23,24 @@ pub type Axis { pub readonly size: Size, pub readonly owners: Count, rule: Rule 
 
 // Gives each owner one block. If they can't be equal, the first owners get one more item each.
 pub fn Axis.even(size: Int, owners: Int) -> Axis fails Problem {
+  claim succeeds == (0 <= size <= 1 << 56 and 1 <= owners <= 1 << 56)
+  claim if succeeds { result.size == size and result.owners == owners }
+  claim if succeeds {
+    every owner in 0..owners {
+      size / owners <= result.local_size(owner) <= size.ceil_div(owners)
+    }
+  }
+
   Axis { size: checked_size(size), owners: checked_owners(owners), rule: :even }
 }
 
 // Gives each owner one block of the length that's listed for it, which may be 0.
 pub fn Axis.of_lengths(lengths: [Int]) -> Axis fails Problem {
+  claim if succeeds {
+    result.owners == lengths.size
+      and every owner, length in lengths { result.local_size(owner) == length }
+  }
+
   owners = checked_owners(lengths.size)
   var bounds: List<Size> = [0], size: Size = 0
   for length in lengths {
@@ -41,6 +54,12 @@ pub fn Axis.of_lengths(lengths: [Int]) -> Axis fails Problem {
 // Hands out blocks of `block` items to the owners in turn, starting with owner 0. The last block
 // may be short.
 pub fn Axis.rotating(size: Int, owners: Int, block: Int = 1) -> Axis fails Problem {
+  claim succeeds == (0 <= size <= 1 << 56 and 1 <= owners <= 1 << 56 and 1 <= block <= 1 << 56)
+  claim if succeeds { result.size == size and result.owners == owners }
+  claim if succeeds {
+    every position in 0..size { result.locate(position)?.owner == position / block % owners }
+  }
+
   if block < 1 { fail :block_too_small(block) }
   Axis {
     size: checked_size(size),
@@ -61,6 +80,9 @@ fn checked_owners(owners: Int) -> Count fails Problem {
 
 // How many items an owner holds. One that the axis doesn't have holds none.
 pub fn Axis.local_size(self, owner: Size) -> Size {
+  claim never panics
+  claim result <= @size
+
   if owner >= @owners { return 0 }
   match @rule {
     :even => @size / @owners + Int(owner < @size % @owners)
@@ -77,6 +99,12 @@ pub fn Axis.local_size(self, owner: Size) -> Size {
 
 // Where the item at a position is kept, or none if the position is outside the axis.
 pub fn Axis.locate(self, position: Int) -> Place? {
+  claim never panics
+  claim (result is not none) == (0 <= position < @size)
+  claim if result is some(place) {
+    place.owner < @owners and @position(place.owner, place.index) == position
+  }
+
   if not (0 <= position < @size) { return none }
   match @rule {
     :even => {
@@ -102,10 +130,41 @@ pub fn Axis.locate(self, position: Int) -> Place? {
 
 // The position of an owner's item, or none if the owner has no item with that index.
 pub fn Axis.position(self, owner: Size, index: Int) -> Size? {
+  claim never panics
+  claim (result is not none) == (0 <= index < @local_size(owner))
+  claim if result is some(position) { position < @size }
+
   if not (0 <= index < @local_size(owner)) { return none }
   match @rule {
     :even => owner * (@size / @owners) + min(owner, @size % @owners) + index
     :bounds(bounds) => bounds[owner] + index
     :rotating(block) => (index / block * @owners + owner) * block + index % block
+  }
+}
+
+// No position is kept in two places, since an item's position leads back to that item.
+pub proof fn position_leads_back(axis: Axis, owner: Size, index: Size) {
+  claim if axis.position(owner, index) is some(position) {
+    axis.locate(position) == Place { owner, index }
+  }
+
+  match axis.rule {
+    :even => {
+      short = axis.size / axis.owners
+      long_blocks = axis.size % axis.owners
+      if index < axis.local_size(owner) {
+        if owner < long_blocks {
+          index_splits(owner, index, short + 1)
+          scaling_keeps_order(owner, long_blocks, short + 1)
+        } else {
+          index_splits(owner - long_blocks, index, short)
+        }
+      }
+    }
+    :bounds(_) => {}
+    :rotating(block) => if owner < axis.owners {
+      index_splits(index / block, owner, axis.owners)
+      index_splits(index / block * axis.owners + owner, index % block, block)
+    }
   }
 }

@@ -6,6 +6,7 @@ pub module
 import ./axis
 import ./problem
 
+// A number of owners, which is at least 1.
 pub type Count = axis.Count
 
 // How one axis is dealt: `Axis.even`, `Axis.of_lengths` or `Axis.rotating`.
