@@ -68,6 +68,9 @@ pub fn Axis.rotating(size: Int, owners: Int, block: Int = 1) -> Axis fails Probl
   }
 }
 
+// One item with one owner, which is how the rows of a one-dimensional array are dealt.
+internal fn Axis.single() -> Axis { Axis { size: 1, owners: 1, rule: :even } }
+
 fn checked_size(size: Int) -> Size fails Problem {
   if size < 0 { fail :negative_size(size) }
   Size.of(size) else fail :too_large

@@ -1,7 +1,8 @@
 // A slow model, written from the spec's words. It deals the items out one at a time, and calls
-// nothing of the package's. Only `built` does, to make the real thing to compare it with.
+// nothing of the package's. Only `built` and `built_grid` do, to make the real thing to compare.
 
 import ./axis { Axis }
+import ./division { Division }
 
 pub type Owners = Int where 1 <= it <= 5
 pub type Block = Int where 1 <= it <= 9
@@ -27,6 +28,25 @@ pub fn hands(dealing: Dealing, size: Int) -> List<List<Int>> {
     :cut_at(cuts) => in_blocks(lengths_between(cuts, size))
     :rotating(owners, block) => in_rotation(size, owners, block)
   }
+}
+
+pub type Side = Int where 0 <= it <= 24
+pub data Grid { rows: Dealing, columns: Dealing }
+
+pub fn built_grid(grid: Grid, rows: Int, columns: Int) -> Division {
+  Division.grid(built(grid.rows, rows), built(grid.columns, columns))
+}
+
+// The items that each owner holds, in order. Each item is named by `row * columns + column`.
+pub fn grid_hands(grid: Grid, rows: Int, columns: Int) -> List<List<Int>> {
+  var dealt = List<List<Int>>()
+  for own_rows in hands(grid.rows, rows) {
+    for own_columns in hands(grid.columns, columns) {
+      dealt.push(own_rows.flat_map(row => own_columns.map(column => row * columns + column)))
+    }
+  }
+
+  dealt
 }
 
 // A dealing of each kind, with a few numbers of owners and sizes of block.

@@ -4,6 +4,7 @@
 pub module
 
 import ./axis
+import ./division
 import ./problem
 
 // A number of owners, which is at least 1.
@@ -11,6 +12,15 @@ pub type Count = axis.Count
 
 // How one axis is dealt: `Axis.even`, `Axis.of_lengths` or `Axis.rotating`.
 pub type Axis = axis.Axis
+
+// How a whole array is dealt: `Division.line` or `Division.grid`.
+pub type Division = division.Division
+
+// A number of rows and of columns.
+pub type Shape = division.Shape
+
+// A row and a column of the whole array.
+pub type Cell = division.Cell
 
 // An owner, and an index in that owner's own list.
 pub type Place = axis.Place

@@ -1,0 +1,106 @@
+// How a whole array is dealt. Its rows and its columns are each dealt along an axis, which puts the
+// owners in a grid. Owners are numbered row by row, and each keeps its own items row by row in one
+// list. A one-dimensional array is a single row.
+
+import ./axis { Axis, Count, Place }
+import ./problem { Problem }
+
+pub data Shape { rows: Size, columns: Size }
+
+// A position in the whole array.
+pub data Cell { row: Size, column: Size }
+
+pub type Division { pub readonly rows: Axis, pub readonly columns: Axis }
+  claim @rows.size * @columns.size <= 1 << 56 and @rows.owners * @columns.owners <= 1 << 56
+
+// A one-dimensional array. Its owners and local indexes are those of the axis, and its row is 0.
+pub fn Division.line(take axis: Axis) -> Division {
+  Division { rows: Axis.single(), columns: axis }
+}
+
+// A two-dimensional array, with `rows.owners * columns.owners` owners.
+pub fn Division.grid(take rows: Axis, take columns: Axis) -> Division fails Problem {
+  claim succeeds
+    == (old (rows.size * columns.size) <= 1 << 56 and old (rows.owners * columns.owners) <= 1 << 56)
+
+  if not product_fits(rows.size, columns.size) or not product_fits(rows.owners, columns.owners) {
+    fail :too_large
+  }
+
+  Division { rows, columns }
+}
+
+fn product_fits(a: Size, b: Size) -> Bool { a.checked_mul(b) is some(n) and n <= 1 << 56 }
+
+pub fn Division.shape(self) -> Shape { Shape { rows: @rows.size, columns: @columns.size } }
+
+pub fn Division.owners(self) -> Count { @rows.owners * @columns.owners }
+
+// The number of the owner that has these two owners' shares of the rows and of the columns.
+internal fn Division.owner_at(self, row_owner: Size, column_owner: Size) -> Size {
+  row_owner * @columns.owners + column_owner
+}
+
+// Which owner of the rows, and which owner of the columns, an owner is.
+internal fn Division.axis_owners(self, owner: Size) -> (Size, Size) {
+  (owner / @columns.owners, owner % @columns.owners)
+}
+
+// How many rows and columns an owner holds. One that the division doesn't have holds no rows.
+pub fn Division.local_shape(self, owner: Size) -> Shape {
+  (row_owner, column_owner) = @axis_owners(owner)
+  Shape { rows: @rows.local_size(row_owner), columns: @columns.local_size(column_owner) }
+}
+
+// How many items an owner holds. One that the division doesn't have holds none.
+pub fn Division.local_size(self, owner: Size) -> Size {
+  claim never panics
+  claim if owner >= @owners() { result == 0 }
+
+  shape = @local_shape(owner)
+  shape.rows * shape.columns
+}
+
+// Where the item at a position is kept, or none if the position is outside the array.
+pub fn Division.locate(self, row: Int, column: Int) -> Place? {
+  claim never panics
+  claim (result is not none) == (0 <= row < @rows.size and 0 <= column < @columns.size)
+  claim if result is some(place) {
+    place.owner < @owners() and @position(place.owner, place.index) == Cell { row, column }
+  }
+
+  down = try @rows.locate(row)
+  across = try @columns.locate(column)
+  width = @columns.local_size(across.owner)
+  proof product_grows(down.index + 1, width, @rows.size, @columns.size)
+  Place { owner: @owner_at(down.owner, across.owner), index: down.index * width + across.index }
+}
+
+// The position of an owner's item, or none if the owner has no item with that index.
+pub fn Division.position(self, owner: Size, index: Int) -> Cell? {
+  claim never panics
+  claim (result is not none) == (0 <= index < @local_size(owner))
+  claim if result is some(cell) { cell.row < @rows.size and cell.column < @columns.size }
+
+  (row_owner, column_owner) = @axis_owners(owner)
+  width = @columns.local_size(column_owner)
+  if index < 0 or width == 0 { return none }
+  Cell {
+    row: try @rows.position(row_owner, index / width),
+    column: try @columns.position(column_owner, index % width),
+  }
+}
+
+// No position is kept in two places, since an item's position leads back to that item.
+pub proof fn position_leads_back(division: Division, owner: Size, index: Size) {
+  claim if division.position(owner, index) is some(cell) {
+    division.locate(cell.row, cell.column) == Place { owner, index }
+  }
+
+  (row_owner, column_owner) = division.axis_owners(owner)
+  width = division.columns.local_size(column_owner)
+  if width > 0 {
+    axis.position_leads_back(division.rows, row_owner, index / width)
+    axis.position_leads_back(division.columns, column_owner, index % width)
+  }
+}
