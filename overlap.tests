@@ -1,0 +1,63 @@
+type Small = Int where 0 <= it <= 12
+data Sketch { start: Small, length: u8, width: Small, gap: Small }
+
+fn comb_of(sketch: Sketch) -> Comb {
+  end = sketch.start + sketch.length
+  if sketch.width == 0 { return Comb.solid(sketch.start, end) }
+  Comb { start: sketch.start, end, width: sketch.width, period: sketch.width + sketch.gap }
+}
+
+fn positions(teeth: Comb) -> List<Int> {
+  var all = List<Int>()
+  for position in teeth.start..teeth.end {
+    if (position - teeth.start) % teeth.period < teeth.width { all.push(position) }
+  }
+
+  all
+}
+
+fn expect_like_a_search(source: Comb, target: Comb) {
+  var expected = List<(Int, Int)>(), found = List<(Int, Int)>()
+  in_target = positions(target)
+  for index, position in positions(source) {
+    if in_target.find(position) is some(other) { expected.push((index, other)) }
+  }
+
+  overlap = Overlap.of(source, target)
+  overlap.each((index, other) => found.push((index, other)))
+  expect found == expected and overlap.size == expected.size
+}
+
+test "any two combs share what a search finds" (source: Sketch, target: Sketch) {
+  expect_like_a_search(comb_of(source), comb_of(target))
+}
+
+test "every two fine combs share what a search finds" {
+  var combs = List<Comb>()
+  for period in 1..=6 {
+    for width in 1..=period {
+      for start in 0..3 {
+        combs.push(Comb { start, end: 67 + 2 * start, width, period })
+      }
+    }
+  }
+
+  for source in combs {
+    for target in combs { expect_like_a_search(source, target) }
+  }
+}
+
+test "a huge overlap takes only a few strips" {
+  end = 1 << 56
+  evens = Comb { start: 0, end, width: 1, period: 2 }
+  for (other, size) in [
+    (Comb.solid(1, end), end / 2 - 1),
+    (Comb { start: 1, end, width: 1, period: 2 }, 0),
+    (Comb { start: 0, end, width: 1, period: 3 }, end / 6 + 1),
+    (Comb { start: 0, end, width: 1 << 30, period: 1 << 32 }, end / 8),
+  ] {
+    for overlap in [Overlap.of(evens, other), Overlap.of(other, evens)] {
+      expect overlap.size == size and overlap.cycle.size + overlap.rest.size <= 3
+    }
+  }
+}
