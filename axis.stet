@@ -1,7 +1,9 @@
 // How the positions along one axis are dealt to its owners. Positions, owners and local indexes all
 // count from 0, and an owner keeps its items in the order of their positions.
 
+import ./comb { Comb }
 import ./problem { Problem }
+import ./slice { SlicePart, StridedSlice }
 
 pub type Count = Int where 1 <= it <= 1 << 56
 
@@ -142,6 +144,22 @@ pub fn Axis.position(self, owner: Size, index: Int) -> Size? {
     :even => owner * (@size / @owners) + min(owner, @size % @owners) + index
     :bounds(bounds) => bounds[owner] + index
     :rotating(block) => (index / block * @owners + owner) * block + index % block
+  }
+}
+
+// An owner's part of a strided slice. It fails if the slice has a position outside the axis.
+pub fn Axis.part_of(self, owner: Size, strided: StridedSlice) -> SlicePart fails Problem {
+  SlicePart.of_line(strided.part_in(@share(owner), @size))
+}
+
+// All of an owner's positions. Their indexes in the comb are their local indexes.
+internal fn Axis.share(self, owner: Size) -> Comb {
+  start = @position(owner, 0) else return Comb.solid(0, 0)
+  held = @local_size(owner)
+  if @rule is :rotating(block) and @owners > 1 and held > block {
+    Comb { start, end: @size, width: block, period: block * @owners }
+  } else {
+    Comb.solid(start, start + held)
   }
 }
 

@@ -4,6 +4,7 @@
 
 import ./axis { Axis, Count, Place }
 import ./problem { Problem }
+import ./slice { SlicePart, StridedSlice }
 
 pub data Shape { rows: Size, columns: Size }
 
@@ -89,6 +90,18 @@ pub fn Division.position(self, owner: Size, index: Int) -> Cell? {
     row: try @rows.position(row_owner, index / width),
     column: try @columns.position(column_owner, index % width),
   }
+}
+
+// An owner's part of the items that are in both a slice of the rows and a slice of the columns. It
+// fails if either has a position outside the array.
+pub fn Division.part_of(self, owner: Size, rows: StridedSlice, columns: StridedSlice) -> SlicePart
+    fails Problem {
+  (row_owner, column_owner) = @axis_owners(owner)
+  SlicePart.of_grid(
+    rows.part_in(@rows.share(row_owner), @rows.size),
+    columns.part_in(@columns.share(column_owner), @columns.size),
+    @columns.local_size(column_owner),
+  )
 }
 
 // No position is kept in two places, since an item's position leads back to that item.

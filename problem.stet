@@ -1,6 +1,12 @@
 // Why a call was refused. A call that is refused changes nothing.
 
-pub type Problem = negative_size(Int) | too_few_owners(Int) | block_too_small(Int) | too_large
+pub type Problem =
+  | negative_size(Int)
+  | too_few_owners(Int)
+  | block_too_small(Int)
+  | too_large
+  | zero_step
+  | slice_outside(Int)
 
 pub Problem is Shown {
   fn text(self) -> Text {
@@ -9,6 +15,8 @@ pub Problem is Shown {
       :too_few_owners(owners) => "an axis needs at least one owner, and not {owners}"
       :block_too_small(block) => "a block needs at least one item, and not {block}"
       :too_large => "a count of items or owners is over 2^56"
+      :zero_step => "a slice's step can't be 0"
+      :slice_outside(position) => "the slice has position {position}, which is outside the array"
     }
   }
 }

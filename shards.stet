@@ -6,6 +6,7 @@ pub module
 import ./axis
 import ./division
 import ./problem
+import ./slice
 
 // A number of owners, which is at least 1.
 pub type Count = axis.Count
@@ -24,6 +25,15 @@ pub type Cell = division.Cell
 
 // An owner, and an index in that owner's own list.
 pub type Place = axis.Place
+
+// Every `step`th position along an axis, from `start` and before `stop`.
+pub type StridedSlice = slice.StridedSlice
+
+// The items of a slice that one owner holds, from `Axis.part_of` or `Division.part_of`.
+pub type SlicePart = slice.SlicePart
+
+// One of those items, with its index in the owner's list and in the slice.
+pub type Pick = slice.Pick
 
 // Why a call was refused.
 pub type Problem = problem.Problem
