@@ -163,6 +163,29 @@ internal fn Axis.share(self, owner: Size) -> Comb {
   }
 }
 
+// The owners that may hold any of these positions, in order. It steps from block to block, so that
+// few positions or few blocks cost little however many owners there are. If that takes as many
+// steps as there are owners, it returns them all.
+internal fn Axis.possible_owners(self, positions: Comb) -> List<Size> {
+  // After one joint period, a rotation only comes back to the same owners.
+  end = match @share(0).joint_period(positions) {
+    some(period) => min(positions.end, positions.start + period)
+    none => positions.end
+  }
+
+  var found = List<Size>(), at: Int = positions.start
+  while at < end {
+    if found.size == @owners { return List.filled_by(@owners, owner => owner) }
+    place = @locate(at) else panic("the positions are inside the axis")
+    found.push(place.owner)
+    at = positions.first_from(@share(place.owner).tooth_end(at))
+  }
+
+  found.sort()
+  found.dedup()
+  found
+}
+
 // No position is kept in two places, since an item's position leads back to that item.
 pub proof fn position_leads_back(axis: Axis, owner: Size, index: Size) {
   claim if axis.position(owner, index) is some(position) {

@@ -1,5 +1,7 @@
 // Why a call was refused. A call that is refused changes nothing.
 
+import ./division { Shape }
+
 pub type Problem =
   | negative_size(Int)
   | too_few_owners(Int)
@@ -7,6 +9,7 @@ pub type Problem =
   | too_large
   | zero_step
   | slice_outside(Int)
+  | shapes_differ(Shape, Shape)
 
 pub Problem is Shown {
   fn text(self) -> Text {
@@ -17,6 +20,8 @@ pub Problem is Shown {
       :too_large => "a count of items or owners is over 2^56"
       :zero_step => "a slice's step can't be 0"
       :slice_outside(position) => "the slice has position {position}, which is outside the array"
+      :shapes_differ(from, to) =>
+        "an array of {from.rows} x {from.columns} can't become one of {to.rows} x {to.columns}"
     }
   }
 }

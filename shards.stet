@@ -5,6 +5,7 @@ pub module
 
 import ./axis
 import ./division
+import ./plan
 import ./problem
 import ./slice
 
@@ -34,6 +35,12 @@ pub type SlicePart = slice.SlicePart
 
 // One of those items, with its index in the owner's list and in the slice.
 pub type Pick = slice.Pick
+
+// A change from one division to another: `Plan.new(from, to)`.
+pub type Plan = plan.Plan
+
+// Describes all that one owner sends to another.
+pub type Parcel = plan.Parcel
 
 // Why a call was refused.
 pub type Problem = problem.Problem

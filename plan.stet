@@ -1,0 +1,100 @@
+// What has to be sent to change an array from one division to another. A plan holds just the two
+// divisions, and works out an owner's parcels when it's asked. So each worker can make the plan for
+// itself, and pays only for its own part of it.
+
+import ./axis { Axis, Count }
+import ./division { Division }
+import ./problem { Problem }
+import ./route { Link, Route }
+
+pub type Plan { pub readonly from: Division, pub readonly to: Division }
+
+// Describes all the items that one owner has to send to another. It doesn't hold them.
+pub type Parcel { pub readonly sender: Size, pub readonly receiver: Size, route: Route }
+
+// The two divisions need the same shape, but may have different numbers of owners. An owner is the
+// same in both if it has the same number.
+pub fn Plan.new(take from: Division, take to: Division) -> Plan fails Problem {
+  if from.shape() != to.shape() { fail :shapes_differ(from.shape(), to.shape()) }
+  Plan { from, to }
+}
+
+// How many owners either division has.
+pub fn Plan.owners(self) -> Count { max(@from.owners(), @to.owners()) }
+
+// The parcels that an owner has to send, in the order of their receivers.
+pub fn Plan.sends(self, owner: Size) -> List<Parcel> {
+  if @from.local_size(owner) == 0 { return [] }
+  (row_owner, column_owner) = @from.axis_owners(owner)
+  @parcels_along(
+    links_out(@from.rows, row_owner, @to.rows),
+    links_out(@from.columns, column_owner, @to.columns),
+  )
+}
+
+// The parcels that an owner has to receive, in the order of their senders.
+pub fn Plan.receives(self, owner: Size) -> List<Parcel> {
+  if @to.local_size(owner) == 0 { return [] }
+  (row_owner, column_owner) = @to.axis_owners(owner)
+  @parcels_along(
+    links_in(@from.rows, @to.rows, row_owner),
+    links_in(@from.columns, @to.columns, column_owner),
+  )
+}
+
+// The parcel from one owner to another, or none if there is nothing to send.
+pub fn Plan.parcel(self, sender: Size, receiver: Size) -> Parcel? {
+  Parcel.if_needed(sender, receiver, @route(sender, receiver))
+}
+
+// How many of an owner's items stay with it.
+pub fn Plan.kept_size(self, owner: Size) -> Size { @route(owner, owner).size() }
+
+fn Plan.route(self, sender: Size, receiver: Size) -> Route {
+  (from_row, from_column) = @from.axis_owners(sender)
+  (to_row, to_column) = @to.axis_owners(receiver)
+  Route {
+    rows: Link.between(@from.rows, from_row, @to.rows, to_row),
+    columns: Link.between(@from.columns, from_column, @to.columns, to_column),
+  }
+}
+
+fn links_out(from: Axis, sender: Size, to: Axis) -> List<Link> {
+  to.possible_owners(from.share(sender))
+    .map(receiver => Link.between(from, sender, to, receiver))
+    .into_filtered(link => link.overlap.size > 0)
+}
+
+fn links_in(from: Axis, to: Axis, receiver: Size) -> List<Link> {
+  from.possible_owners(to.share(receiver))
+    .map(sender => Link.between(from, sender, to, receiver))
+    .into_filtered(link => link.overlap.size > 0)
+}
+
+// The parcels that pair one of these links of rows with one of these links of columns.
+fn Plan.parcels_along(self, row_links: [Link], column_links: [Link]) -> List<Parcel> {
+  var parcels = List<Parcel>()
+  for rows in row_links {
+    for columns in column_links {
+      sender = @from.owner_at(rows.sender, columns.sender)
+      receiver = @to.owner_at(rows.receiver, columns.receiver)
+      if Parcel.if_needed(sender, receiver, Route { rows, columns }) is some(parcel) {
+        parcels.push(parcel)
+      }
+    }
+  }
+
+  parcels
+}
+
+fn Parcel.if_needed(sender: Size, receiver: Size, take route: Route) -> Parcel? {
+  if sender == receiver or route.size() == 0 { none } else { Parcel { sender, receiver, route } }
+}
+
+// How many items the parcel carries, which is at least one.
+pub fn Parcel.size(self) -> Size { @route.size() }
+
+// Visits the items in the order that they're packed, which is that of their positions. `visit` gets
+// an item's index in the sender's old list and in the receiver's new one. It stops at the first
+// call that fails.
+pub fn Parcel.each<E>(self, visit: fn(Size, Size) fails E) fails E { @route.each(visit) }

@@ -1,0 +1,138 @@
+import ./model { Dealing, Grid, Side }
+
+// A parcel, with each item's old and new index.
+data Listed { sender: Int, receiver: Int, moves: List<(Int, Int)> }
+
+fn listed(parcel: Parcel) -> Listed {
+  var moves = List<(Int, Int)>()
+  parcel.each((source, target) => moves.push((source, target)))
+  expect parcel.size() == moves.size
+  Listed { sender: parcel.sender, receiver: parcel.receiver, moves }
+}
+
+fn line_plan(from: Axis, to: Axis) -> Plan { Plan(Division.line(from), Division.line(to)) }
+
+test "from blocks to a rotation, an owner sends what it doesn't keep" {
+  plan = line_plan(Axis.even(12, 3), Axis.rotating(12, 3))
+  expect plan.kept_size(1) == 2
+  expect plan.sends(1).map(listed) == [
+    Listed { sender: 1, receiver: 0, moves: [(2, 2)] },
+    Listed { sender: 1, receiver: 2, moves: [(1, 1)] },
+  ]
+}
+
+fn expect_like_model(plan: Plan, before: [List<Int>], after: [List<Int>]) {
+  expect plan.owners() == max(before.size, after.size)
+
+  // The last of these owners is in neither division.
+  owners = plan.owners() + 1
+  var all = List<Listed>()
+  for sender in 0..owners {
+    for receiver in 0..owners {
+      var moves = List<(Int, Int)>()
+      if before.get(sender) is some(old_hand) and after.get(receiver) is some(new_hand) {
+        for source, item in old_hand {
+          if new_hand.find(item) is some(target) { moves.push((source, target)) }
+        }
+      }
+
+      if sender == receiver { expect plan.kept_size(sender) == moves.size }
+      if sender == receiver or moves.is_empty() {
+        expect plan.parcel(sender, receiver) is none
+      } else {
+        expected = Listed { sender, receiver, moves }
+        expect plan.parcel(sender, receiver).map(listed) == expected
+        all.push(expected)
+      }
+    }
+  }
+
+  for owner in 0..owners {
+    expect plan.sends(owner).map(listed) == all.filter(parcel => parcel.sender == owner)
+    expect plan.receives(owner).map(listed) == all.filter(parcel => parcel.receiver == owner)
+  }
+}
+
+fn expect_line_like_model(from: Dealing, to: Dealing, size: Int) {
+  plan = line_plan(model.built(from, size), model.built(to, size))
+  expect_like_model(plan, model.hands(from, size), model.hands(to, size))
+}
+
+test "every change of a small line has the model's parcels" {
+  for from in model.samples() {
+    for to in model.samples() {
+      for size in [0, 1, 2, 5, 12, 29, 85] { expect_line_like_model(from, to, size) }
+    }
+  }
+}
+
+test "any change of a line has the model's parcels" (from: Dealing, to: Dealing, size: u8) {
+  expect_line_like_model(from, to, size)
+}
+
+test "any change of a grid has the model's parcels" (
+  from: Grid,
+  to: Grid,
+  rows: Side,
+  columns: Side,
+) {
+  plan = Plan(model.built_grid(from, rows, columns), model.built_grid(to, rows, columns))
+  expect_like_model(
+    plan,
+    model.grid_hands(from, rows, columns),
+    model.grid_hands(to, rows, columns),
+  )
+}
+
+test "nothing is sent between two ways of writing the same division" {
+  plan = line_plan(Axis.even(12, 3), Axis.rotating(12, 5, 4))
+  for owner in 0..5 {
+    expect plan.sends(owner).is_empty() and plan.receives(owner).is_empty()
+  }
+}
+
+test "a huge plan accounts for every item" {
+  size = 1 << 56
+  axes = [
+    Axis.even(size, 5),
+    Axis.of_lengths([1, size - 3, 0, 2]),
+    Axis.rotating(size, 4),
+    Axis.rotating(size, 3, 100),
+    Axis.rotating(size, 2, (1 << 50) + 1),
+  ]
+
+  for from in axes {
+    for to in axes {
+      plan = line_plan(from, to)
+      for owner in 0..plan.owners() {
+        kept = plan.kept_size(owner)
+        expect kept + plan.sends(owner).sum(parcel => Int(parcel.size())) == from.local_size(owner)
+        expect kept + plan.receives(owner).sum(parcel => Int(parcel.size())) == to.local_size(owner)
+      }
+    }
+  }
+}
+
+test "an owner with few partners doesn't look at all the owners" {
+  (size, owners) = (1 << 56, 1 << 28)
+  blocks = line_plan(Axis.even(size, owners), Axis.even(size, owners / 2))
+  expect blocks.receives(9).map(parcel => Int(parcel.sender)) == [18, 19]
+  rotations = line_plan(Axis.rotating(size, owners, 1), Axis.rotating(size, owners, 2))
+  expect rotations.sends(9).map(parcel => Int(parcel.receiver)) == [4, owners / 2 + 4]
+}
+
+test "an owner with no columns doesn't look at the owners of its rows" {
+  (size, owners) = (1 << 50, 1 << 40)
+  plan = Plan(
+    Division.grid(Axis.even(size, 1), Axis.of_lengths([0, 4])),
+    Division.grid(Axis.even(size, owners), Axis.even(4, 1)),
+  )
+
+  expect plan.sends(0).is_empty()
+}
+
+test "divisions of different shapes have no plan" {
+  tall = Division.grid(Axis.even(3, 1), Axis.even(2, 1))
+  wide = Division.grid(Axis.even(2, 1), Axis.even(3, 1))
+  expect Plan(tall, wide) fails :shapes_differ(_, _)
+}
