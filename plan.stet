@@ -50,6 +50,13 @@ pub fn Plan.parcel(self, sender: Size, receiver: Size) -> Parcel? {
 // How many of an owner's items stay with it.
 pub fn Plan.kept_size(self, owner: Size) -> Size { @route(owner, owner).size() }
 
+// Copies the items that stay with an owner from its old list to its new one. It fails if either
+// list isn't of the owner's local size in that division.
+pub fn Plan.keep<T: Copy + Owned>(self, owner: Size, old_items: [T], edit new_items: [T])
+    fails Problem {
+  @route(owner, owner).transfer(old_items, edit new_items)
+}
+
 fn Plan.route(self, sender: Size, receiver: Size) -> Route {
   (from_row, from_column) = @from.axis_owners(sender)
   (to_row, to_column) = @to.axis_owners(receiver)
@@ -93,6 +100,18 @@ fn Parcel.if_needed(sender: Size, receiver: Size, take route: Route) -> Parcel? 
 
 // How many items the parcel carries, which is at least one.
 pub fn Parcel.size(self) -> Size { @route.size() }
+
+// Copies the parcel's items out of the sender's old list. It fails if that list is of the wrong
+// size.
+pub fn Parcel.pack<T: Copy + Owned>(self, old_items: [T]) -> List<T> fails Problem {
+  @route.pack(old_items)
+}
+
+// Copies what `pack` returned into the receiver's new list, and leaves the rest of that list alone.
+// It fails if either list is of the wrong size.
+pub fn Parcel.unpack<T: Copy + Owned>(self, packed: [T], edit new_items: [T]) fails Problem {
+  @route.unpack(packed, edit new_items)
+}
 
 // Visits the items in the order that they're packed, which is that of their positions. `visit` gets
 // an item's index in the sender's old list and in the receiver's new one. It stops at the first

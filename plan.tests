@@ -1,4 +1,5 @@
 import ./model { Dealing, Grid, Side }
+import ./problem { Mismatch }
 
 // A parcel, with each item's old and new index.
 data Listed { sender: Int, receiver: Int, moves: List<(Int, Int)> }
@@ -50,7 +51,35 @@ fn expect_like_model(plan: Plan, before: [List<Int>], after: [List<Int>]) {
   for owner in 0..owners {
     expect plan.sends(owner).map(listed) == all.filter(parcel => parcel.sender == owner)
     expect plan.receives(owner).map(listed) == all.filter(parcel => parcel.receiver == owner)
+    expect_new_list(plan, owner, before, after.get(owner) else [])
   }
+}
+
+// The owner's kept items and each of its parcels have to fill their own places and leave all others
+// alone, whatever is there. Then no order of unpacking can give another result.
+fn expect_new_list(plan: Plan, owner: Int, before: [List<Int>], new_hand: [Int]) {
+  blank = List.filled_by(new_hand.size, index => -1 - index)
+  var together = copy blank
+  for sender, old_hand in before {
+    var alone = copy blank
+    if sender == owner {
+      plan.keep(owner, old_hand, edit alone)
+      plan.keep(owner, old_hand, edit together)
+    } else if plan.parcel(sender, owner) is some(parcel) {
+      packed = parcel.pack(old_hand)
+      expect packed == old_hand.filter(item => new_hand.has(item))
+      parcel.unpack(packed, edit alone)
+      parcel.unpack(packed, edit together)
+    }
+
+    expect alone == List.filled_by(blank.size, i => if old_hand.has(new_hand[i]) {
+      new_hand[i]
+    } else {
+      blank[i]
+    })
+  }
+
+  expect together == new_hand
 }
 
 fn expect_line_like_model(from: Dealing, to: Dealing, size: Int) {
@@ -135,4 +164,17 @@ test "divisions of different shapes have no plan" {
   tall = Division.grid(Axis.even(3, 1), Axis.even(2, 1))
   wide = Division.grid(Axis.even(2, 1), Axis.even(3, 1))
   expect Plan(tall, wide) fails :shapes_differ(_, _)
+}
+
+test "a list of the wrong size is refused, and nothing is written" {
+  plan = line_plan(Axis.even(6, 2), Axis.of_lengths([1, 5]))
+  parcel = try plan.parcel(0, 1)
+  var five = [0; 5], four = [0; 4]
+  expect parcel.pack([1, 2]) fails :wrong_old_size(Mismatch { expected: 3, found: 2 })
+  expect parcel.unpack([1], edit five) fails :wrong_parcel_size(Mismatch { expected: 2, found: 1 })
+  expect parcel.unpack([1, 2, 3], edit five) fails :wrong_parcel_size(_)
+  expect parcel.unpack([1, 2], edit four) fails :wrong_new_size(Mismatch { expected: 5, found: 4 })
+  expect plan.keep(1, [1, 2, 3, 4], edit five) fails :wrong_old_size(_)
+  expect plan.keep(1, [1, 2, 3], edit four) fails :wrong_new_size(_)
+  expect five == [0; 5] and four == [0; 4]
 }

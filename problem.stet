@@ -10,6 +10,12 @@ pub type Problem =
   | zero_step
   | slice_outside(Int)
   | shapes_differ(Shape, Shape)
+  | wrong_old_size(Mismatch)
+  | wrong_new_size(Mismatch)
+  | wrong_parcel_size(Mismatch)
+
+// How many items a list should have, and how many it has.
+pub data Mismatch { expected: Size, found: Size }
 
 pub Problem is Shown {
   fn text(self) -> Text {
@@ -22,6 +28,13 @@ pub Problem is Shown {
       :slice_outside(position) => "the slice has position {position}, which is outside the array"
       :shapes_differ(from, to) =>
         "an array of {from.rows} x {from.columns} can't become one of {to.rows} x {to.columns}"
+      :wrong_old_size(sizes) => "the owner's old list has {sizes}"
+      :wrong_new_size(sizes) => "the owner's new list has {sizes}"
+      :wrong_parcel_size(sizes) => "the parcel has {sizes}"
     }
   }
+}
+
+pub Mismatch is Shown {
+  fn text(self) -> Text { "{@found.with_noun("item")}, but should have {@expected}" }
 }

@@ -44,3 +44,6 @@ pub type Parcel = plan.Parcel
 
 // Why a call was refused.
 pub type Problem = problem.Problem
+
+// How many items a list should have, and how many it has.
+pub type Mismatch = problem.Mismatch
