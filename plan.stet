@@ -4,6 +4,7 @@
 
 import ./axis { Axis, Count }
 import ./division { Division }
+import ./inbox { Inbox }
 import ./problem { Problem }
 import ./route { Link, Route }
 
@@ -49,6 +50,13 @@ pub fn Plan.parcel(self, sender: Size, receiver: Size) -> Parcel? {
 
 // How many of an owner's items stay with it.
 pub fn Plan.kept_size(self, owner: Size) -> Size { @route(owner, owner).size() }
+
+// Starts an owner's new list with the items that it keeps, ready for its parcels. It fails if the
+// old list is of the wrong size. To fill a list of your own instead, use `keep` and
+// `Parcel.unpack`.
+pub fn Plan.inbox<T: Copy + Owned>(self, owner: Size, old_items: [T]) -> Inbox<T> fails Problem {
+  Inbox.open(self, owner, old_items)
+}
 
 // Copies the items that stay with an owner from its old list to its new one. It fails if either
 // list isn't of the owner's local size in that division.

@@ -13,6 +13,8 @@ pub type Problem =
   | wrong_old_size(Mismatch)
   | wrong_new_size(Mismatch)
   | wrong_parcel_size(Mismatch)
+  | unexpected_parcel(Size)
+  | missing_parcel(Size)
 
 // How many items a list should have, and how many it has.
 pub data Mismatch { expected: Size, found: Size }
@@ -31,6 +33,8 @@ pub Problem is Shown {
       :wrong_old_size(sizes) => "the owner's old list has {sizes}"
       :wrong_new_size(sizes) => "the owner's new list has {sizes}"
       :wrong_parcel_size(sizes) => "the parcel has {sizes}"
+      :unexpected_parcel(sender) => "no parcel is awaited from owner {sender}"
+      :missing_parcel(sender) => "the parcel from owner {sender} hasn't been unpacked"
     }
   }
 }

@@ -5,6 +5,7 @@ pub module
 
 import ./axis
 import ./division
+import ./inbox
 import ./plan
 import ./problem
 import ./slice
@@ -41,6 +42,9 @@ pub type Plan = plan.Plan
 
 // Describes all that one owner sends to another.
 pub type Parcel = plan.Parcel
+
+// Builds an owner's new list as its parcels arrive: `plan.inbox(owner, old_items)`.
+pub type Inbox<T: Copy + Owned> = inbox.Inbox<T>
 
 // Why a call was refused.
 pub type Problem = problem.Problem

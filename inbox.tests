@@ -1,0 +1,67 @@
+import random
+import ./axis { Axis }
+import ./division { Division }
+import ./model { Grid, Side }
+
+data Sent { sender: Size, receiver: Size, packed: List<Int> }
+
+test "parcels that arrive in any order give each owner its new items" (
+  from: Grid,
+  to: Grid,
+  rows: Side,
+  columns: Side,
+  seed: u64,
+) {
+  change = Plan(model.built_grid(from, rows, columns), model.built_grid(to, rows, columns))
+  before = model.grid_hands(from, rows, columns)
+  after = model.grid_hands(to, rows, columns)
+  var post = List<Sent>(), inboxes = List<Inbox<Int>>()
+  for owner in 0..change.owners() {
+    old_items = before.get(owner) else []
+    inboxes.push(change.inbox(owner, old_items))
+    for parcel in change.sends(owner) {
+      post.push(Sent { sender: owner, receiver: parcel.receiver, packed: parcel.pack(old_items) })
+    }
+  }
+
+  var rng = random.new(seed)
+  rng.shuffle(edit post)
+  for sent in post {
+    expect not inboxes[sent.receiver].is_complete()
+    inboxes[sent.receiver].unpack(sent.sender, sent.packed)
+  }
+
+  for owner, arrived in inboxes {
+    expect arrived.is_complete() and arrived.finish() == (after.get(owner) else [])
+  }
+}
+
+// Owner 3 starts with nothing, and gets two items from each of the others.
+fn gathering() -> Plan {
+  Plan(Division.line(Axis.rotating(6, 3)), Division.line(Axis.of_lengths([0, 0, 0, 6])))
+}
+
+test "a stray, repeated or damaged parcel is refused, and spoils nothing" {
+  var letters = gathering().inbox(3, List<Text>())
+  expect letters.unpack(3, ["x", "x"]) fails :unexpected_parcel(3)
+  expect letters.unpack(0, []) fails :wrong_parcel_size(Mismatch { expected: 2, found: 0 })
+  letters.unpack(0, ["a", "d"])
+  expect letters.unpack(0, ["x", "x"]) fails :unexpected_parcel(0)
+  expect letters.unpack(2, ["x", "x", "x"]) fails :wrong_parcel_size(_)
+  expect letters.awaited_senders() == [1, 2]
+  letters.unpack(2, ["c", "f"])
+  letters.unpack(1, ["b", "e"])
+  expect letters.finish() == ["a", "b", "c", "d", "e", "f"]
+}
+
+test "a list isn't finished while a parcel is missing" {
+  var numbers = gathering().inbox(3, List<Int>())
+  numbers.unpack(0, [0, 3])
+  numbers.unpack(2, [2, 5])
+  expect numbers.finish() fails :missing_parcel(1)
+}
+
+test "an old list of the wrong size is refused, even an empty one" {
+  expect gathering().inbox(0, List<Int>()) fails :wrong_old_size(Mismatch { expected: 2, found: 0 })
+  expect gathering().inbox(3, [1]) fails :wrong_old_size(Mismatch { expected: 0, found: 1 })
+}
