@@ -41,3 +41,36 @@ pub fn Comb.tooth_end(self, position: Int) -> Int {
 pub fn Comb.joint_period(self, other: Comb) -> Count? {
   Count.of(try (@period / @period.gcd(other.period)).checked_mul(other.period))
 }
+
+// The start of the first tooth, from the one that starts at `tooth`, that meets a tooth of the
+// other comb. It's none if no such tooth starts before `end`. Two sparse combs seldom meet, so this
+// jumps there and doesn't try each tooth.
+pub fn Comb.next_meeting(self, other: Comb, tooth: Int, end: Int) -> Int? {
+  if tooth >= end { return none }
+
+  // A tooth meets one of the other comb's if its last position is less than this far from the start
+  // of that one.
+  reach = @width + other.width - 1
+  offset = other.offset(tooth + @width - 1)
+  if offset < reach { return tooth }
+
+  low = other.period - offset
+  skipped = try steps_to_land(@period % other.period, other.period, low, low + reach - 1)
+  if skipped > (end - 1 - tooth) / @period { none } else { tooth + skipped * @period }
+}
+
+// The fewest steps from 0 around a ring of this size that land in `low..=high`, if any number does.
+// It recurses as Euclid's algorithm does, so at most about 80 deep.
+fn steps_to_land(step: Int, ring: Int, low: Int, high: Int) -> Int? {
+  require 0 <= step < ring, 0 < low <= high < ring
+  decreases step
+
+  if step == 0 { return none }
+  on_first_lap = low.ceil_div(step)
+  if on_first_lap * step <= high { return on_first_lap }
+
+  // The range lies between two multiples of the step. Each lap moves the landing places back by
+  // `ring % step`, so counting the laps is the same problem on a ring that's one step around.
+  laps = try steps_to_land(ring % step, step, step - high % step, step - low % step)
+  Int((i128(laps) * ring + low + step - 1) / step)
+}

@@ -3,8 +3,9 @@
 //
 // An overlap is described and not listed, so its cost doesn't follow its size. Where either comb is
 // solid, it takes at most three strips. Otherwise it takes up to three for each tooth of the
-// coarser comb, in one joint period and in what's left after the last whole one. That is on the
-// order of the square root of the axis's size at worst, and usually a handful.
+// coarser comb that meets the finer one, in one joint period and in what's left after the last
+// whole one. That is on the order of the square root of the axis's size at worst, and usually a
+// handful.
 
 import ./comb { Comb }
 
@@ -123,7 +124,7 @@ fn strips_by_tooth(coarse: Comb, fine: Comb, start: Int, end: Int) -> List<Strip
       at = fine.first_from(at + (count - 1) * fine.period + length)
     }
 
-    tooth = coarse.first_from(stop)
+    tooth = coarse.next_meeting(fine, coarse.first_from(stop), end) else break
   }
 
   strips

@@ -61,3 +61,31 @@ test "a huge overlap takes only a few strips" {
     }
   }
 }
+
+type Width = Int where 1 <= it <= 4
+data Sparse { start: u8, width: Width, gap: u8 }
+
+fn sparse_comb(sparse: Sparse) -> Comb {
+  Comb {
+    start: sparse.start,
+    end: 9000,
+    width: sparse.width,
+    period: sparse.width + sparse.gap + 8,
+  }
+}
+
+test "sparse combs share what a search finds" (source: Sparse, target: Sparse) {
+  expect_like_a_search(sparse_comb(source), sparse_comb(target))
+}
+
+test "combs that meet once in a hundred million teeth aren't searched tooth by tooth" {
+  (end, period) = (1 << 56, 100_000_000)
+  overlap = Overlap.of(
+    Comb { start: 0, end, width: 1, period },
+    Comb { start: 1, end, width: 1, period: period + 1 },
+  )
+
+  var meetings = List<(Int, Int)>()
+  overlap.each((source, target) => meetings.push((source, target)))
+  expect meetings == List.filled_by(7, n => (period + n * (period + 1), period - 1 + n * period))
+}

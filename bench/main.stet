@@ -78,4 +78,9 @@ fn main() {
     Axis.rotating(vast, 16, 62_501),
     Axis.rotating(vast, 16, 62_503),
   )
+  time_planning(
+    "rotation with one more owner",
+    Axis.rotating(vast, 10_000),
+    Axis.rotating(vast, 10_001),
+  )
 }
