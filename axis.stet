@@ -167,6 +167,11 @@ internal fn Axis.share(self, owner: Size) -> Comb {
 // few positions or few blocks cost little however many owners there are. If that takes as many
 // steps as there are owners, it returns them all.
 internal fn Axis.possible_owners(self, positions: Comb) -> List<Size> {
+  claim every owner in result { owner < @owners }
+  claim every j in 0..result.size {
+    every i in 0..j { result[i] < result[j] }
+  }
+
   // After one joint period, a rotation only comes back to the same owners.
   end = match @share(0).joint_period(positions) {
     some(period) => min(positions.end, positions.start + period)

@@ -60,7 +60,6 @@ pub fn Comb.next_meeting(self, other: Comb, tooth: Int, end: Int) -> Int? {
 }
 
 // The fewest steps from 0 around a ring of this size that land in `low..=high`, if any number does.
-// It recurses as Euclid's algorithm does, so at most about 80 deep.
 fn steps_to_land(step: Int, ring: Int, low: Int, high: Int) -> Int? {
   require 0 <= step < ring, 0 < low <= high < ring
   decreases step
@@ -71,6 +70,7 @@ fn steps_to_land(step: Int, ring: Int, low: Int, high: Int) -> Int? {
 
   // The range lies between two multiples of the step. Each lap moves the landing places back by
   // `ring % step`, so counting the laps is the same problem on a ring that's one step around.
+  // allow(deep-input): As in Euclid's algorithm, numbers up to 2^56 recurse at most about 80 deep.
   laps = try steps_to_land(ring % step, step, step - high % step, step - low % step)
   Int((i128(laps) * ring + low + step - 1) / step)
 }

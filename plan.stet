@@ -12,6 +12,7 @@ pub type Plan { pub readonly from: Division, pub readonly to: Division }
 
 // Describes all the items that one owner has to send to another. It doesn't hold them.
 pub type Parcel { pub readonly sender: Size, pub readonly receiver: Size, route: Route }
+  claim @sender != @receiver and @route.size() > 0
 
 // The two divisions need the same shape, but may have different numbers of owners. An owner is the
 // same in both if it has the same number.
@@ -25,6 +26,9 @@ pub fn Plan.owners(self) -> Count { max(@from.owners(), @to.owners()) }
 
 // The parcels that an owner has to send, in the order of their receivers.
 pub fn Plan.sends(self, owner: Size) -> List<Parcel> {
+  claim every parcel in result { parcel.sender == owner }
+  claim is_by_receiver(result, @to.owners())
+
   if @from.local_size(owner) == 0 { return [] }
   (row_owner, column_owner) = @from.axis_owners(owner)
   @parcels_along(
@@ -35,6 +39,9 @@ pub fn Plan.sends(self, owner: Size) -> List<Parcel> {
 
 // The parcels that an owner has to receive, in the order of their senders.
 pub fn Plan.receives(self, owner: Size) -> List<Parcel> {
+  claim every parcel in result { parcel.receiver == owner }
+  claim is_by_sender(result, @from.owners())
+
   if @to.local_size(owner) == 0 { return [] }
   (row_owner, column_owner) = @to.axis_owners(owner)
   @parcels_along(
@@ -75,12 +82,16 @@ fn Plan.route(self, sender: Size, receiver: Size) -> Route {
 }
 
 fn links_out(from: Axis, sender: Size, to: Axis) -> List<Link> {
+  claim receivers_rise(result, to) and every link in result { link.sender == sender }
+
   to.possible_owners(from.share(sender))
     .map(receiver => Link.between(from, sender, to, receiver))
     .into_filtered(link => link.overlap.size > 0)
 }
 
 fn links_in(from: Axis, to: Axis, receiver: Size) -> List<Link> {
+  claim senders_rise(result, from) and every link in result { link.receiver == receiver }
+
   from.possible_owners(to.share(receiver))
     .map(sender => Link.between(from, sender, to, receiver))
     .into_filtered(link => link.overlap.size > 0)
@@ -88,9 +99,34 @@ fn links_in(from: Axis, to: Axis, receiver: Size) -> List<Link> {
 
 // The parcels that pair one of these links of rows with one of these links of columns.
 fn Plan.parcels_along(self, row_links: [Link], column_links: [Link]) -> List<Parcel> {
+  spec outward = receivers_rise(row_links, @to.rows) and receivers_rise(column_links, @to.columns)
+  spec inward = senders_rise(row_links, @from.rows) and senders_rise(column_links, @from.columns)
+
+  claim if outward { is_by_receiver(result, @to.owners()) }
+  claim if inward { is_by_sender(result, @from.owners()) }
+
   var parcels = List<Parcel>()
-  for rows in row_links {
-    for columns in column_links {
+  for r, rows in row_links {
+    invariant if outward {
+      is_by_receiver(parcels, past_receivers(row_links, r) * @to.columns.owners)
+    }
+
+    invariant if inward {
+      is_by_sender(parcels, past_senders(row_links, r) * @from.columns.owners)
+    }
+
+    for c, columns in column_links {
+      invariant if outward {
+        is_by_receiver(
+          parcels,
+          rows.receiver * @to.columns.owners + past_receivers(column_links, c),
+        )
+      }
+
+      invariant if inward {
+        is_by_sender(parcels, rows.sender * @from.columns.owners + past_senders(column_links, c))
+      }
+
       sender = @from.owner_at(rows.sender, columns.sender)
       receiver = @to.owner_at(rows.receiver, columns.receiver)
       if Parcel.if_needed(sender, receiver, Route { rows, columns }) is some(parcel) {
@@ -125,3 +161,39 @@ pub fn Parcel.unpack<T: Copy + Owned>(self, packed: [T], edit new_items: [T]) fa
 // an item's index in the sender's old list and in the receiver's new one. It stops at the first
 // call that fails.
 pub fn Parcel.each<E>(self, visit: fn(Size, Size) fails E) fails E { @route.each(visit) }
+
+// The claims above are written in these terms.
+
+// The receivers rise, so that none has two parcels, and they're all below `limit`.
+pub spec fn is_by_receiver(parcels: [Parcel], limit: Int) -> Bool {
+  every j, parcel in parcels {
+    parcel.receiver < limit and every i in 0..j { parcels[i].receiver < parcel.receiver }
+  }
+}
+
+pub spec fn is_by_sender(parcels: [Parcel], limit: Int) -> Bool {
+  every j, parcel in parcels {
+    parcel.sender < limit and every i in 0..j { parcels[i].sender < parcel.sender }
+  }
+}
+
+spec fn receivers_rise(links: [Link], to: Axis) -> Bool {
+  every j, link in links {
+    link.receiver < to.owners and every i in 0..j { links[i].receiver < link.receiver }
+  }
+}
+
+spec fn senders_rise(links: [Link], from: Axis) -> Bool {
+  every j, link in links {
+    link.sender < from.owners and every i in 0..j { links[i].sender < link.sender }
+  }
+}
+
+// The owner after the last receiver of the first `done` links.
+spec fn past_receivers(links: [Link], done: Int) -> Int {
+  if 0 < done <= links.size { links[done - 1].receiver + 1 } else { 0 }
+}
+
+spec fn past_senders(links: [Link], done: Int) -> Int {
+  if 0 < done <= links.size { links[done - 1].sender + 1 } else { 0 }
+}
