@@ -12,6 +12,8 @@ pub type Inbox<T: Copy + Owned> {
   // that item is overwritten before the list is finished.
   items: List<T>,
 }
+  claim @items.size <= @size
+  claim every _, parcel in @awaited { parcel.receiver_size() == @size }
 
 internal fn Inbox.open(plan: Plan, owner: Size, old_items: [T]) -> Inbox<T> fails Problem {
   expected = plan.from.local_size(owner)
@@ -38,6 +40,9 @@ pub fn Inbox.is_complete(self) -> Bool { @awaited.is_empty() }
 // Takes in what `sender` packed for this owner. It fails if the plan has no such parcel, if that
 // has been unpacked already, or if it's of the wrong size.
 pub fn Inbox.unpack(edit self, sender: Size, packed: [T]) fails Problem {
+  claim succeeds == ((old @awaited).get(sender) is some(parcel) and packed.size == parcel.size())
+  claim if fails { identical(self, old self) } else { not @awaited.has(sender) }
+
   parcel = @awaited.get(sender) else fail :unexpected_parcel(sender)
   if packed.size != parcel.size() {
     fail :wrong_parcel_size(Mismatch { expected: parcel.size(), found: packed.size })
@@ -50,6 +55,8 @@ pub fn Inbox.unpack(edit self, sender: Size, packed: [T]) fails Problem {
 
 // Returns the owner's new list. It fails if a parcel is still awaited, and names its sender.
 pub fn Inbox.finish(take self) -> List<T> fails Problem {
+  claim succeeds == (old self).is_complete()
+
   if @awaited_senders().first() is some(sender) { fail :missing_parcel(sender) }
   @items
 }

@@ -40,6 +40,7 @@ pub fn Plan.sends(self, owner: Size) -> List<Parcel> {
 // The parcels that an owner has to receive, in the order of their senders.
 pub fn Plan.receives(self, owner: Size) -> List<Parcel> {
   claim every parcel in result { parcel.receiver == owner }
+  claim every parcel in result { parcel.receiver_size() == @to.local_size(owner) }
   claim is_by_sender(result, @from.owners())
 
   if @to.local_size(owner) == 0 { return [] }
@@ -69,6 +70,10 @@ pub fn Plan.inbox<T: Copy + Owned>(self, owner: Size, old_items: [T]) -> Inbox<T
 // list isn't of the owner's local size in that division.
 pub fn Plan.keep<T: Copy + Owned>(self, owner: Size, old_items: [T], edit new_items: [T])
     fails Problem {
+  claim succeeds
+    == (old_items.size == @from.local_size(owner) and new_items.size == @to.local_size(owner))
+  claim if fails { identical(new_items, old new_items) }
+
   @route(owner, owner).transfer(old_items, edit new_items)
 }
 
@@ -91,6 +96,7 @@ fn links_out(from: Axis, sender: Size, to: Axis) -> List<Link> {
 
 fn links_in(from: Axis, to: Axis, receiver: Size) -> List<Link> {
   claim senders_rise(result, from) and every link in result { link.receiver == receiver }
+  claim every link in result { link.receiver_size == to.local_size(receiver) }
 
   from.possible_owners(to.share(receiver))
     .map(sender => Link.between(from, sender, to, receiver))
@@ -104,6 +110,14 @@ fn Plan.parcels_along(self, row_links: [Link], column_links: [Link]) -> List<Par
 
   claim if outward { is_by_receiver(result, @to.owners()) }
   claim if inward { is_by_sender(result, @from.owners()) }
+  claim every parcel in result {
+    (any rows in row_links { identical(rows, parcel.route.rows) })
+      and (any columns in column_links { identical(columns, parcel.route.columns) })
+      and parcel.sender
+        == parcel.route.rows.sender * @from.columns.owners + parcel.route.columns.sender
+      and parcel.receiver
+        == parcel.route.rows.receiver * @to.columns.owners + parcel.route.columns.receiver
+  }
 
   var parcels = List<Parcel>()
   for r, rows in row_links {
@@ -154,6 +168,8 @@ pub fn Parcel.pack<T: Copy + Owned>(self, old_items: [T]) -> List<T> fails Probl
 // Copies what `pack` returned into the receiver's new list, and leaves the rest of that list alone.
 // It fails if either list is of the wrong size.
 pub fn Parcel.unpack<T: Copy + Owned>(self, packed: [T], edit new_items: [T]) fails Problem {
+  claim if fails { identical(new_items, old new_items) }
+
   @route.unpack(packed, edit new_items)
 }
 
@@ -163,6 +179,11 @@ pub fn Parcel.unpack<T: Copy + Owned>(self, packed: [T], edit new_items: [T]) fa
 pub fn Parcel.each<E>(self, visit: fn(Size, Size) fails E) fails E { @route.each(visit) }
 
 // The claims above are written in these terms.
+
+// The size of the list that a parcel is unpacked into.
+pub spec fn Parcel.receiver_size(self) -> Int {
+  @route.rows.receiver_size * @route.columns.receiver_size
+}
 
 // The receivers rise, so that none has two parcels, and they're all below `limit`.
 pub spec fn is_by_receiver(parcels: [Parcel], limit: Int) -> Bool {
