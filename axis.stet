@@ -167,6 +167,8 @@ internal fn Axis.share(self, owner: Size) -> Comb {
 // few positions or few blocks cost little however many owners there are. If that takes as many
 // steps as there are owners, it returns them all.
 internal fn Axis.possible_owners(self, positions: Comb) -> List<Size> {
+  require positions.end <= @size
+
   claim every owner in result { owner < @owners }
   claim every j in 0..result.size {
     every i in 0..j { result[i] < result[j] }

@@ -9,6 +9,7 @@ import ./problem { Problem }
 import ./route { Link, Route }
 
 pub type Plan { pub readonly from: Division, pub readonly to: Division }
+  claim @from.shape() == @to.shape()
 
 // Describes all the items that one owner has to send to another. It doesn't hold them.
 pub type Parcel { pub readonly sender: Size, pub readonly receiver: Size, route: Route }
@@ -87,6 +88,8 @@ fn Plan.route(self, sender: Size, receiver: Size) -> Route {
 }
 
 fn links_out(from: Axis, sender: Size, to: Axis) -> List<Link> {
+  require from.size == to.size
+
   claim receivers_rise(result, to) and every link in result { link.sender == sender }
 
   to.possible_owners(from.share(sender))
@@ -95,6 +98,8 @@ fn links_out(from: Axis, sender: Size, to: Axis) -> List<Link> {
 }
 
 fn links_in(from: Axis, to: Axis, receiver: Size) -> List<Link> {
+  require from.size == to.size
+
   claim senders_rise(result, from) and every link in result { link.receiver == receiver }
   claim every link in result { link.receiver_size == to.local_size(receiver) }
 
