@@ -12,3 +12,13 @@
 5. Each pair of owners exchanges at most one parcel each way.
 6. Parcels may be unpacked in any order, with the same result.
 7. A call that is refused changes nothing.
+
+## Other rules
+- An owner number that a division doesn't have is an owner with no items. So workers that join, leave or sit idle make the same calls as the rest. A negative owner number is the caller's bug, and panics.
+- An axis may have no items, or more owners than items, but needs at least one owner.
+- Sizes, block sizes and numbers of owners go up to 2^56, which is the language's limit for a size. So do a grid's totals.
+- A slice stops before its `stop`, and goes backward if its step is negative. A step of 0 is refused.
+- A slice is refused if one of its positions is outside the array. It's never trimmed to fit, and a negative position doesn't count from the end. A slice with no positions is accepted wherever it starts.
+- An owner's part of a slice is in the order of the owner's own list, even if the slice goes backward. Each item comes with its index in the slice, which is counted row by row.
+- A parcel's items are packed in the order of their positions.
+- A line of n items has the same shape as a grid of 1 x n, so a plan can change one into the other.
