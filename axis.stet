@@ -38,6 +38,9 @@ pub fn Axis.even(size: Int, owners: Int) -> Axis fails Problem {
 
 // Gives each owner one block of the length that's listed for it, which may be 0.
 pub fn Axis.of_lengths(lengths: [Int]) -> Axis fails Problem {
+  claim succeeds
+    == (lengths.size > 0 and lengths.all(length => length >= 0) and lengths.sum() <= 1 << 56)
+  claim if succeeds { result.size == lengths.sum() }
   claim if succeeds {
     result.owners == lengths.size
       and every owner, length in lengths { result.local_size(owner) == length }

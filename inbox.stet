@@ -42,6 +42,9 @@ pub fn Inbox.is_complete(self) -> Bool { @awaited.is_empty() }
 pub fn Inbox.unpack(edit self, sender: Size, packed: [T]) fails Problem {
   claim succeeds == ((old @awaited).get(sender) is some(parcel) and packed.size == parcel.size())
   claim if fails { identical(self, old self) } else { not @awaited.has(sender) }
+  claim every other: Size {
+    other == sender or @awaited.has(other) == (old @awaited).has(other)
+  }
 
   parcel = @awaited.get(sender) else fail :unexpected_parcel(sender)
   if packed.size != parcel.size() {

@@ -1,4 +1,4 @@
-import ./model { Dealing, Grid, Side }
+import ./model { Block, Dealing, Grid, Owners, Side }
 import ./problem { Mismatch }
 
 // A parcel, with each item's old and new index.
@@ -138,6 +138,43 @@ test "a huge plan accounts for every item" {
         expect kept + plan.sends(owner).sum(parcel => Int(parcel.size())) == from.local_size(owner)
         expect kept + plan.receives(owner).sum(parcel => Int(parcel.size())) == to.local_size(owner)
       }
+    }
+  }
+}
+
+data Enough {}
+
+// Blocks that are either tiny or a large part of the axis, so that the patterns stay small.
+type Vast = Int where 1 << 48 <= it <= 1 << 56
+type VastDealing = even(Owners) | fine(Owners, Block) | coarse(Owners, Vast)
+
+fn vast_axis(dealing: VastDealing, size: Int) -> Axis {
+  match dealing {
+    :even(owners) => Axis.even(size, owners)
+    :fine(owners, block) => Axis.rotating(size, owners, block)
+    :coarse(owners, block) => Axis.rotating(size, owners, block)
+  }
+}
+
+test "a huge parcel's first items have the same positions at both ends" (
+  from: VastDealing,
+  to: VastDealing,
+  size: Vast,
+) {
+  (before, after) = (vast_axis(from, size), vast_axis(to, size))
+  plan = line_plan(before, after)
+  for owner in 0..plan.owners() {
+    parcels = plan.sends(owner)
+    expect plan.kept_size(owner) + parcels.sum(parcel => Int(parcel.size()))
+      == before.local_size(owner)
+    for parcel in parcels {
+      var seen = 0
+      parcel.each((source, target) => {
+        expect before.position(owner, source) is some(at)
+          and after.position(parcel.receiver, target) == at
+        seen += 1
+        if seen == 20 { fail Enough {} }
+      }) catch Enough(_) {}
     }
   }
 }
