@@ -202,23 +202,8 @@ pub proof fn position_leads_back(axis: Axis, owner: Size, index: Size) {
     axis.locate(position) == Place { owner, index }
   }
 
-  match axis.rule {
-    :even => {
-      short = axis.size / axis.owners
-      long_blocks = axis.size % axis.owners
-      if index < axis.local_size(owner) {
-        if owner < long_blocks {
-          index_splits(owner, index, short + 1)
-          scaling_keeps_order(owner, long_blocks, short + 1)
-        } else {
-          index_splits(owner - long_blocks, index, short)
-        }
-      }
-    }
-    :bounds(_) => {}
-    :rotating(block) => if owner < axis.owners {
-      index_splits(index / block, owner, axis.owners)
-      index_splits(index / block * axis.owners + owner, index % block, block)
-    }
+  if axis.rule is :rotating(block) and owner < axis.owners {
+    index_splits(index / block, owner, axis.owners)
+    index_splits(index / block * axis.owners + owner, index % block, block)
   }
 }
