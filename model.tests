@@ -1,5 +1,5 @@
 // A slow model, written from the spec's words. It deals the items out one at a time, and calls
-// nothing of the package's. Only `built` and `built_grid` do, to make the real thing to compare.
+// nothing of the package's. Only the `built` functions do, to make the real thing to compare.
 
 import ./axis { Axis }
 import ./division { Division }
@@ -24,7 +24,7 @@ pub fn built(dealing: Dealing, size: Int) -> Axis {
 // The positions that each owner holds, in order.
 pub fn hands(dealing: Dealing, size: Int) -> List<List<Int>> {
   match dealing {
-    :even(owners) => in_blocks(in_rotation(size, owners, 1).map(hand => Int(hand.size)))
+    :even(owners) => in_even_blocks(size, owners)
     :cut_at(cuts) => in_blocks(lengths_between(cuts, size))
     :rotating(owners, block) => in_rotation(size, owners, block)
   }
@@ -49,6 +49,27 @@ pub fn grid_hands(grid: Grid, rows: Int, columns: Int) -> List<List<Int>> {
   dealt
 }
 
+pub type Crowd = Int where 1 <= it <= 40
+pub type LongBlock = Int where 1 <= it <= 1500
+pub type Length = Int where 0 <= it <= 6000
+
+// A dealing with the numbers of a real program: dozens of owners, or blocks of many items.
+pub type LargeDealing = even(Crowd) | rotating(Crowd, LongBlock)
+
+pub fn built_large(dealing: LargeDealing, size: Int) -> Axis {
+  match dealing {
+    :even(owners) => Axis.even(size, owners)
+    :rotating(owners, block) => Axis.rotating(size, owners, block)
+  }
+}
+
+pub fn large_hands(dealing: LargeDealing, size: Int) -> List<List<Int>> {
+  match dealing {
+    :even(owners) => in_even_blocks(size, owners)
+    :rotating(owners, block) => in_rotation(size, owners, block)
+  }
+}
+
 // A dealing of each kind, with a few numbers of owners and sizes of block.
 pub fn samples() -> List<Dealing> {
   var all: List<Dealing> = [:cut_at([]), :cut_at([0, 3, 3]), :cut_at([1, 7, 200])]
@@ -64,6 +85,10 @@ fn lengths_between(cuts: [Cut], size: Int) -> List<Int> {
   var ends = cuts.map(cut => min(Int(cut), size)).sorted()
   ends.push(size)
   List.filled_by(ends.size, i => if i == 0 { ends[0] } else { ends[i] - ends[i - 1] })
+}
+
+fn in_even_blocks(size: Int, owners: Int) -> List<List<Int>> {
+  in_blocks(in_rotation(size, owners, 1).map(hand => Int(hand.size)))
 }
 
 fn in_blocks(lengths: [Int]) -> List<List<Int>> {

@@ -1,4 +1,4 @@
-import ./model { Block, Dealing, Grid, Owners, Side }
+import ./model { Block, Dealing, Grid, LargeDealing, Length, Owners, Side }
 import ./problem { Mismatch }
 
 // A parcel, with each item's old and new index.
@@ -111,6 +111,67 @@ test "any change of a grid has the model's parcels" (
     model.grid_hands(from, rows, columns),
     model.grid_hands(to, rows, columns),
   )
+}
+
+test "an owner with many partners has a parcel for each" {
+  plan = line_plan(Axis.even(144, 12), Axis.rotating(144, 12))
+  others = List.filled_by(11, n => n + 1)
+  expect plan.sends(0).map(parcel => Int(parcel.receiver)) == others
+  expect plan.receives(0).map(parcel => Int(parcel.sender)) == others
+}
+
+// Makes the whole change, in a time that follows the number of items.
+fn expect_large_like_model(from: LargeDealing, to: LargeDealing, size: Int) {
+  plan = line_plan(model.built_large(from, size), model.built_large(to, size))
+  (before, after) = (model.large_hands(from, size), model.large_hands(to, size))
+  var new_owners = List.filled(size, 0)
+  for owner, hand in after {
+    for item in hand { new_owners[item] = owner }
+  }
+
+  var arrived = List.filled_by(plan.owners(), owner => List.filled(plan.to.local_size(owner), -1))
+  var senders = List.filled(plan.owners(), List<Int>())
+  for sender, hand in before {
+    plan.keep(sender, hand, edit arrived[sender])
+    var sent = List.filled(after.size, List<Int>()), expected = copy sent
+    for item in hand {
+      if new_owners[item] != sender { expected[new_owners[item]].push(item) }
+    }
+
+    for parcel in plan.sends(sender) {
+      sent[parcel.receiver] = parcel.pack(hand)
+      parcel.unpack(sent[parcel.receiver], edit arrived[parcel.receiver])
+      senders[parcel.receiver].push(sender)
+    }
+
+    expect sent == expected
+  }
+
+  for owner, items in arrived {
+    expect items == (after.get(owner) else [])
+    expect plan.receives(owner).map(parcel => Int(parcel.sender)) == senders[owner]
+  }
+}
+
+test "long runs of odd lengths are kept, packed and unpacked whole" {
+  dealings: List<LargeDealing> = [
+    :even(1),
+    :even(3),
+    :rotating(2, 1),
+    :rotating(2, 1031),
+    :rotating(3, 1099),
+  ]
+  for from in dealings {
+    for to in dealings { expect_large_like_model(from, to, 20_011) }
+  }
+}
+
+test "any change among dozens of owners moves the model's items" (
+  from: LargeDealing,
+  to: LargeDealing,
+  size: Length,
+) {
+  expect_large_like_model(from, to, size)
 }
 
 test "nothing is sent between two ways of writing the same division" {
