@@ -1,6 +1,6 @@
 import ./axis { Axis }
 import ./division { Division }
-import ./model { Dealing, Grid, Side }
+import ./model { Dealing, Grid, LargeDealing, Length, Side }
 
 fn strided(start: Int, stop: Int, step: Int) -> StridedSlice { StridedSlice { start, stop, step } }
 
@@ -91,6 +91,54 @@ test "a slice of a grid has the model's parts" (
   }
 }
 
+fn expect_long_like_model(dealing: LargeDealing, size: Int, slice: StridedSlice) {
+  var indexes = Map<Int, Int>()
+  for index, position in walked(slice) { indexes[position] = index }
+  along = model.built_large(dealing, size)
+  for owner, hand in model.large_hands(dealing, size) {
+    var expected = List<(Int, Int)>()
+    for local, item in hand {
+      if indexes.get(item) is some(index) { expected.push((local, index)) }
+    }
+
+    expect pairs(along.part_of(owner, slice)) == expected
+  }
+}
+
+test "a slice of thousands of items has the model's parts, either way" {
+  for slice in [
+    strided(2, 9000, 1),
+    strided(2, 9000, 7),
+    strided(8998, 0, -1),
+    strided(8998, 0, -7),
+  ] {
+    expect_long_like_model(:even(12), 9001, slice)
+    expect_long_like_model(:rotating(12, 5), 9001, slice)
+  }
+}
+
+test "a slice among dozens of owners has the model's parts" (
+  dealing: LargeDealing,
+  size: Length,
+  sketch: Sketch,
+) {
+  expect_long_like_model(dealing, size, inside(sketch, size))
+}
+
+test "a slice that leaves a grid by its rows or by its columns is refused" {
+  whole = Division.grid(Axis.even(4, 2), Axis.rotating(6, 2))
+  (all_rows, all_columns) = (strided(0, 4, 1), strided(0, 6, 1))
+  for owner in 0..=whole.owners() {
+    expect whole.part_of(owner, all_rows, all_columns).size() == whole.local_size(owner)
+    expect whole.part_of(owner, strided(0, 5, 1), all_columns) fails :slice_outside(4)
+    expect whole.part_of(owner, strided(3, -2, -1), all_columns) fails :slice_outside(-1)
+    expect whole.part_of(owner, all_rows, strided(0, 7, 1)) fails :slice_outside(6)
+    expect whole.part_of(owner, all_rows, strided(-1, 3, 1)) fails :slice_outside(-1)
+    expect whole.part_of(owner, strided(0, 0, 1), strided(6, 0, -1)) fails :slice_outside(6)
+    expect whole.part_of(owner, all_rows, strided(0, 6, 0)) fails :zero_step
+  }
+}
+
 test "a slice may be written with any numbers" {
   along = Axis.even(10, 1)
   (least, most) = (Int.min_value(), Int.max_value())
@@ -107,6 +155,26 @@ test "the parts of a huge slice add up to it" {
   along = Axis.rotating(1 << 56, 7, 1000)
   parts = List.filled_by(7, owner => along.part_of(owner, strided(5, 1 << 56, 13)))
   expect parts.sum(part => Int(part.size())) == ((1 << 56) - 5).ceil_div(13)
+}
+
+data Enough {}
+
+test "the first picks of a huge slice are at the slice's positions" {
+  size = 1 << 56
+  for along in [Axis.even(size, 7), Axis.rotating(size, 7, 1000)] {
+    for slice in [strided(5, size, 13), strided(size - 5, -1, -13)] {
+      for owner in 0..7 {
+        var seen = 0
+        along.part_of(owner, slice).each(pick => {
+          expect along.position(owner, pick.local) == slice.start + pick.in_slice * slice.step
+          seen += 1
+          if seen == 200 { fail Enough {} }
+        }) catch Enough(_) {}
+
+        expect seen == 200
+      }
+    }
+  }
 }
 
 test "a slice with many rows and no columns is visited at once" {
