@@ -2,6 +2,8 @@
 // distances. An owner's block is a comb of one tooth, its share of a rotation has a tooth for each
 // round, and a strided slice has teeth that are one position wide.
 
+part proofs/comb
+
 import ./axis { Count }
 
 // The period of a comb that has no gaps. It's as long as any axis, so there is only one tooth.
@@ -15,37 +17,64 @@ pub fn Comb.solid(start: Size, end: Size) -> Comb {
 }
 
 // How far a position is from the start of the last tooth that begins at or before it.
-pub fn Comb.offset(self, position: Int) -> Int {
+fn Comb.offset(self, position: Int) -> Int {
   require position >= @start
 
   (position - @start) % @period
 }
 
 // The index of one of the comb's positions among all of them.
-pub fn Comb.index_of(self, position: Int) -> Int {
+pub fn Comb.index_of(self, position: Size) -> Int {
+  require position >= @start
+  claim result == @index(position)
+
   (position - @start) / @period * @width + @offset(position)
 }
 
 // The first position of a tooth that is at or after this one. It may be past the comb's end.
-pub fn Comb.first_from(self, position: Int) -> Int {
+pub fn Comb.first_from(self, position: Size) -> Int {
+  require position >= @start
+  claim position <= result < position + @period
+  claim @is_on_tooth(result) and (result == position or @phase(result) == 0)
+  claim every skipped in position..result { not @is_on_tooth(skipped) }
+
   offset = @offset(position)
+  proof {
+    tooth_from(self, position)
+    teeth_later(self, position - offset, 1)
+  }
+
   if offset < @width { position } else { position + @period - offset }
 }
 
 // Where the tooth that has this position ends.
-pub fn Comb.tooth_end(self, position: Int) -> Int {
+pub fn Comb.tooth_end(self, position: Size) -> Int {
+  require position >= @start
+  claim result == min(position - @phase(position) + @width, @end)
+
   min(position - @offset(position) + @width, @end)
 }
 
 // The distance after which two combs line up in the same way again, if any axis is that long.
 pub fn Comb.joint_period(self, other: Comb) -> Count? {
+  claim if result is some(period) { period % @period == 0 and period % other.period == 0 }
+
+  proof common_multiple(@period, other.period, @period.gcd(other.period))
   Count.of(try (@period / @period.gcd(other.period)).checked_mul(other.period))
 }
 
 // The start of the first tooth, from the one that starts at `tooth`, that meets a tooth of the
 // other comb. It's none if no such tooth starts before `end`. Two sparse combs seldom meet, so this
 // jumps there and doesn't try each tooth.
-pub fn Comb.next_meeting(self, other: Comb, tooth: Int, end: Int) -> Int? {
+pub fn Comb.next_meeting(self, other: Comb, tooth: Int, end: Size) -> Size? {
+  require tooth >= @start, tooth >= other.start
+  claim if result is some(next) { tooth <= next < end }
+  claim if @phase(tooth) == 0 {
+    (result is not some(next) or @phase(next) == 0) and every skipped in tooth..(result else end) {
+      not (@is_on_tooth(skipped) and other.is_on_tooth(skipped))
+    }
+  }
+
   if tooth >= end { return none }
 
   // A tooth meets one of the other comb's if its last position is less than this far from the start
@@ -55,22 +84,81 @@ pub fn Comb.next_meeting(self, other: Comb, tooth: Int, end: Int) -> Int? {
   if offset < reach { return tooth }
 
   low = other.period - offset
-  skipped = try steps_to_land(@period % other.period, other.period, low, low + reach - 1)
+  landing = steps_to_land(@period % other.period, other.period, low, low + reach - 1)
+  prove every position in tooth..end {
+    if @phase(tooth) == 0 and @is_on_tooth(position) and other.is_on_tooth(position) {
+      landing is some(steps) and tooth + steps * @period <= position
+    }
+  } by {
+    meeting_is_landing(self, other, tooth, position)
+    if landing is some(steps) { quotient_bound(position - tooth, @period, steps) }
+  }
+
+  skipped = try landing
+  proof {
+    quotient_bound(end - 1 - tooth, @period, skipped)
+    teeth_later(self, tooth, skipped)
+  }
+
   if skipped > (end - 1 - tooth) / @period { none } else { tooth + skipped * @period }
 }
 
 // The fewest steps from 0 around a ring of this size that land in `low..=high`, if any number does.
-fn steps_to_land(step: Int, ring: Int, low: Int, high: Int) -> Int? {
-  require 0 <= step < ring, 0 < low <= high < ring
+fn steps_to_land(step: Size, ring: Size, low: Int, high: Int) -> Size? {
+  require step < ring, 0 < low <= high < ring
   decreases step
+  claim if result is some(fewest) { fewest < ring and lands(fewest, step, ring, low, high) }
+  claim every steps: Size {
+    if lands(steps, step, ring, low, high) { result is some(fewest) and fewest <= steps }
+  }
 
   if step == 0 { return none }
   on_first_lap = low.ceil_div(step)
-  if on_first_lap * step <= high { return on_first_lap }
+  if on_first_lap * step <= high {
+    prove every steps: Size {
+      if lands(steps, step, ring, low, high) { on_first_lap <= steps }
+    }
+
+    proof division_is_unique(on_first_lap * step, ring, 0, on_first_lap * step)
+    return on_first_lap
+  }
 
   // The range lies between two multiples of the step. Each lap moves the landing places back by
   // `ring % step`, so counting the laps is the same problem on a ring that's one step around.
+  proof between_multiples(step, low, high, on_first_lap)
+
   // allow(deep-input): As in Euclid's algorithm, numbers up to 2^56 recurse at most about 80 deep.
-  laps = try steps_to_land(ring % step, step, step - high % step, step - low % step)
+  fewest_laps = steps_to_land(ring % step, step, step - high % step, step - low % step)
+  prove every steps: Size {
+    if lands(steps, step, ring, low, high) {
+      fewest_laps is some(laps) and (laps * ring + low + step - 1) / step <= steps
+    }
+  } by {
+    landing_gives_laps(steps, step, ring, low, high)
+    if fewest_laps is some(laps) { fewer_laps_fewer_steps(laps, steps, step, ring, low) }
+  }
+
+  laps = try fewest_laps
+  proof laps_give_landing(laps, step, ring, low, high)
   Int((i128(laps) * ring + low + step - 1) / step)
+}
+
+// The claims about combs are written in these terms.
+
+// How far a position is into its period.
+pub spec fn Comb.phase(self, position: Int) -> Int { (position - @start) % @period }
+
+// Whether a position would be in the comb if that had no end.
+pub spec fn Comb.is_on_tooth(self, position: Int) -> Bool {
+  position >= @start and @phase(position) < @width
+}
+
+pub spec fn Comb.has(self, position: Int) -> Bool { @is_on_tooth(position) and position < @end }
+
+pub spec fn Comb.index(self, position: Int) -> Int {
+  (position - @start) / @period * @width + @phase(position)
+}
+
+spec fn lands(steps: Int, step: Int, ring: Int, low: Int, high: Int) -> Bool {
+  ring > 0 and low <= steps * step % ring <= high
 }
