@@ -7,27 +7,40 @@
 // whole one. That is on the order of the square root of the axis's size at worst, and usually a
 // handful.
 
-import ./comb { Comb }
+part proofs/overlap
+
+import ./axis { Count }
+import ./comb { Comb, teeth_later, same_period }
+import ./indexes { is_rising, is_stretch, moved, repeated }
 
 // Where a strip's first run starts in one of the combs, and how far apart its runs start.
-pub data Track { start: Int, step: Int }
+pub data Track { start: Size, step: Count }
 
 // `count` runs of `length` items. The items of a run are neighbors in both combs.
-pub data Strip { length: Int, count: Int, source: Track, target: Track }
+pub data Strip { length: Count, count: Count, source: Track, target: Track }
 
 // The strips of `cycle`, repeated `cycles` times and shifted each time, and then those of `rest`.
 pub type Overlap {
   pub readonly size: Size,
   cycle: List<Strip> = [],
-  cycles: Int = 0,
-  source_shift: Int = 0,
-  target_shift: Int = 0,
+  cycles: Size = 0,
+  source_shift: Size = 0,
+  target_shift: Size = 0,
   rest: List<Strip>,
 }
 
+// Every position that the combs share is there once, in order, and there are no others.
 pub fn Overlap.of(source: Comb, target: Comb) -> Overlap {
+  claim result.is_of(source, target)
+
   start = max(source.start, target.start)
   end = min(source.end, target.end)
+  proof {
+    unfold shared(source, target)
+    indexes_are_of_positions(source, target, start, end)
+    indexes_are_of_positions(target, source, start, end)
+  }
+
   period = source.joint_period(target)
     else return Overlap.listing(strips_between(source, target, start, end))
 
@@ -36,10 +49,15 @@ pub fn Overlap.of(source: Comb, target: Comb) -> Overlap {
     return Overlap.listing(strips_between(source, target, start, end))
   }
 
-  cycle = strips_between(source, target, start, start + period)
-  if cycle.is_empty() { return Overlap.listing([]) }
+  proof {
+    cycles_then_rest(source, target, start, end, period, cycles)
+    cycles_then_rest(target, source, start, end, period, cycles)
+  }
 
+  cycle = strips_between(source, target, start, start + period)
   rest = strips_between(source, target, start + cycles * period, end)
+  if cycle.is_empty() { return Overlap.listing(rest) }
+
   source_shift = period / source.period * source.width
   target_shift = period / target.period * target.width
 
@@ -52,6 +70,11 @@ pub fn Overlap.of(source: Comb, target: Comb) -> Overlap {
       target: Track { start: run.target.start, step: target_shift },
     }
 
+    proof {
+      run_as_cycle(run, strip, rest, :source)
+      run_as_cycle(run, strip, rest, :target)
+    }
+
     return Overlap.listing([strip] + rest)
   }
 
@@ -60,10 +83,28 @@ pub fn Overlap.of(source: Comb, target: Comb) -> Overlap {
 }
 
 fn Overlap.listing(take strips: List<Strip>) -> Overlap {
+  proved require listed(strips, :source).size <= 1 << 56
+  claim result.size == listed(strips, :source).size
+  claim result.indexes(:source) == listed(strips, :source)
+  claim result.indexes(:target) == listed(strips, :target)
+
   Overlap { size: size_of(strips), rest: strips }
 }
 
-fn size_of(strips: [Strip]) -> Int { strips.sum(strip => strip.length * strip.count) }
+fn size_of(strips: [Strip]) -> Size {
+  proved require listed(strips, :source).size <= 1 << 56
+  claim result == listed(strips, :source).size
+
+  var size: Size = 0
+  for i, strip in strips {
+    invariant size == listed(strips[..i], :source).size
+
+    proof listed_at(strips, i, :source)
+    size += strip.length * strip.count
+  }
+
+  size
+}
 
 // Visits the strips in the order of their positions.
 pub inline fn Overlap.each_strip<E>(self, visit: fn(Strip) fails E) fails E {
@@ -98,34 +139,159 @@ fn Strip.shifted(self, source_by: Int, target_by: Int) -> Strip {
 }
 
 // The shared positions from `start` up to `end`.
-fn strips_between(source: Comb, target: Comb, start: Int, end: Int) -> List<Strip> {
+fn strips_between(source: Comb, target: Comb, start: Size, end: Size) -> List<Strip> {
+  require start >= max(source.start, target.start), end <= min(source.end, target.end)
+  claim covers(result, source, target, start, end)
+
   if source.period >= target.period { return strips_by_tooth(source, target, start, end) }
-  strips_by_tooth(target, source, start, end)
-    .map(strip => Strip { ..strip, source: strip.target, target: strip.source })
+  opposite = strips_by_tooth(target, source, start, end)
+  strips = opposite.map(strip => Strip { ..strip, source: strip.target, target: strip.source })
+  proof sides_swap(opposite, strips)
+  strips
 }
 
 // The same, with the coarse comb as the source. Each of its teeth may hold the end of one fine
 // tooth, then any number of whole ones, and then the beginning of another.
-fn strips_by_tooth(coarse: Comb, fine: Comb, start: Int, end: Int) -> List<Strip> {
+fn strips_by_tooth(coarse: Comb, fine: Comb, start: Size, end: Size) -> List<Strip> {
+  require start >= max(coarse.start, fine.start), end <= min(coarse.end, fine.end)
+  claim covers(result, coarse, fine, start, end)
+
   var strips = List<Strip>(), tooth = coarse.first_from(start)
+  proof {
+    nothing_covered(coarse, fine, start, min(start, end))
+    over_gap(strips, coarse, fine, start, min(start, end), min(tooth, end))
+  }
+
   while tooth < end {
+    invariant tooth >= start and coarse.is_on_tooth(tooth)
+    invariant covers(strips, coarse, fine, start, min(tooth, end))
+    decreases end - tooth
+
     stop = min(coarse.tooth_end(tooth), end)
     var at = fine.first_from(tooth)
+    proof over_gap(strips, coarse, fine, start, tooth, min(at, stop))
     while at < stop {
+      invariant at >= tooth and fine.is_on_tooth(at)
+      invariant covers(strips, coarse, fine, start, min(at, stop))
+      decreases stop - at
+
       length = min(fine.tooth_end(at), stop) - at
       count = if length == fine.width { (stop - at - length) / fine.period + 1 } else { 1 }
-      strips.push(Strip {
+      past = at + (count - 1) * fine.period + length
+      prove at < past <= stop
+      proof same_period(coarse, tooth, at)
+      strip = Strip {
         length,
         count,
         source: Track { start: coarse.index_of(at), step: fine.period },
         target: Track { start: fine.index_of(at), step: fine.width },
-      })
+      }
 
-      at = fine.first_from(at + (count - 1) * fine.period + length)
+      proof over_strip(strips, strip, coarse, fine, start, at)
+      strips.push(strip)
+      at = fine.first_from(past)
+      proof over_gap(strips, coarse, fine, start, past, min(at, stop))
     }
 
-    tooth = coarse.next_meeting(fine, coarse.first_from(stop), end) else break
+    next = coarse.first_from(stop)
+    meeting = coarse.next_meeting(fine, next, end)
+    proof {
+      if stop < end { past_tooth(coarse, tooth) }
+      over_gap(strips, coarse, fine, start, stop, meeting else end)
+    }
+
+    tooth = meeting else break
   }
 
   strips
+}
+
+// The claims about overlaps are written in these terms.
+
+pub spec type Side = source | target
+
+// The positions that are in both combs, in order.
+pub spec fn shared(comb: Comb, other: Comb) -> [Int] {
+  opaque
+
+  claim is_rising(result)
+  claim every position in result { comb.has(position) and other.has(position) }
+  claim every position: Size {
+    if comb.has(position) and other.has(position) { result.has(position) }
+  }
+
+  positions_between(comb, other, max(comb.start, other.start), min(comb.end, other.end))
+}
+
+// The overlap has those positions, each given by its index in both combs.
+pub spec fn Overlap.is_of(self, source: Comb, target: Comb) -> Bool {
+  positions = shared(source, target)
+  @size == positions.size
+    and @indexes(:source).size == @size
+    and @indexes(:target).size == @size
+    and every n, position in positions {
+      @indexes(:source)[n] == source.index(position)
+        and @indexes(:target)[n] == target.index(position)
+    }
+}
+
+spec fn positions_between(comb: Comb, other: Comb, start: Int, end: Int) -> [Int] {
+  decreases end - start
+  claim is_rising(result)
+  claim every position in result { start <= position < end and meet_at(comb, other, position) }
+  claim every position in start..end {
+    if meet_at(comb, other, position) { result.has(position) }
+  }
+
+  if end <= start { return [] }
+  earlier = positions_between(comb, other, start, end - 1)
+  if meet_at(comb, other, end - 1) { earlier + [end - 1] } else { earlier }
+}
+
+// The indexes that those positions have in the first comb.
+spec fn indexes_between(comb: Comb, other: Comb, start: Int, end: Int) -> [Int] {
+  decreases end - start
+  claim result.size <= max(end - start, 0)
+
+  if end <= start { return [] }
+  earlier = indexes_between(comb, other, start, end - 1)
+  if meet_at(comb, other, end - 1) { earlier + [comb.index(end - 1)] } else { earlier }
+}
+
+spec fn meet_at(comb: Comb, other: Comb, position: Int) -> Bool {
+  comb.is_on_tooth(position) and other.is_on_tooth(position)
+}
+
+// The index of each of the overlap's positions in one of its combs.
+pub spec fn Overlap.indexes(self, side: Side) -> [Int] {
+  opaque
+  repeated(listed(@cycle, side), @shift(side), @cycles) + listed(@rest, side)
+}
+
+spec fn Overlap.shift(self, side: Side) -> Int {
+  if side is :source { @source_shift } else { @target_shift }
+}
+
+pub spec fn Strip.indexes(self, side: Side) -> [Int] {
+  opaque
+
+  claim result.size == @count * @length
+
+  track = @track(side)
+  repeated(range_list(track.start, track.start + @length), track.step, @count)
+}
+
+pub spec fn Strip.track(self, side: Side) -> Track {
+  if side is :source { @source } else { @target }
+}
+
+spec fn listed(strips: [Strip], side: Side) -> [Int] {
+  last = strips.last() else return []
+  listed(strips[..strips.size - 1], side) + last.indexes(side)
+}
+
+// The strips have just the positions that the combs share from `start` up to `end`.
+spec fn covers(strips: [Strip], source: Comb, target: Comb, start: Int, end: Int) -> Bool {
+  listed(strips, :source) == indexes_between(source, target, start, end)
+    and listed(strips, :target) == indexes_between(target, source, start, end)
 }

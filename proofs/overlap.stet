@@ -1,0 +1,238 @@
+// Why an overlap's strips are the positions that its combs share.
+
+part of overlap
+
+proof fn indexes_are_of_positions(comb: Comb, other: Comb, start: Int, end: Int) {
+  spec positions = positions_between(comb, other, start, end)
+  spec found = indexes_between(comb, other, start, end)
+
+  decreases end - start
+
+  claim positions == positions_between(other, comb, start, end)
+  claim found.size == positions.size
+  claim every i in 0..positions.size { found[i] == comb.index(positions[i]) }
+
+  if start < end { indexes_are_of_positions(comb, other, start, end - 1) }
+}
+
+proof fn indexes_split(comb: Comb, other: Comb, start: Int, middle: Int, end: Int) {
+  require start <= middle <= end
+  decreases end - middle
+  claim indexes_between(comb, other, start, end)
+    == indexes_between(comb, other, start, middle) + indexes_between(comb, other, middle, end)
+
+  if middle < end { indexes_split(comb, other, start, middle, end - 1) }
+}
+
+proof fn gap_adds_nothing(comb: Comb, other: Comb, start: Int, middle: Int, end: Int) {
+  require middle <= end, every position in middle..end { not meet_at(comb, other, position) }
+  decreases end - middle
+  claim indexes_between(comb, other, start, end) == indexes_between(comb, other, start, middle)
+
+  if middle < end { gap_adds_nothing(comb, other, start, middle, end - 1) }
+}
+
+proof fn nothing_covered(source: Comb, target: Comb, start: Int, end: Int) {
+  require end <= start
+  claim covers([], source, target, start, end)
+}
+
+proof fn over_gap(strips: [Strip], source: Comb, target: Comb, start: Int, from: Int, to: Int) {
+  require covers(strips, source, target, start, from), from <= to
+  require every position in from..to { not meet_at(source, target, position) }
+  claim covers(strips, source, target, start, to)
+
+  gap_adds_nothing(source, target, start, from, to)
+  gap_adds_nothing(target, source, start, from, to)
+}
+
+// Just past a tooth is a gap, or else the start of the next one.
+proof fn past_tooth(comb: Comb, position: Int) {
+  spec past = position - comb.phase(position) + comb.width
+
+  require position >= comb.start
+
+  claim not comb.is_on_tooth(past) or comb.phase(past) == 0
+
+  same_period(comb, position, past - comb.width)
+  if comb.width < comb.period {
+    same_period(comb, position, past)
+  } else {
+    teeth_later(comb, past - comb.width, 1)
+  }
+}
+
+// Positions that are within one tooth of each comb have neighboring indexes.
+proof fn run_indexes(comb: Comb, other: Comb, at: Int, length: Int) {
+  require at >= comb.start, at >= other.start, length >= 0
+  require comb.phase(at) + length <= comb.width, other.phase(at) + length <= other.width
+  claim indexes_between(comb, other, at, at + length)
+    == range_list(comb.index(at), comb.index(at) + length)
+
+  if length > 0 {
+    run_indexes(comb, other, at, length - 1)
+    same_period(comb, at, at + length - 1)
+    same_period(other, at, at + length - 1)
+  }
+}
+
+// These runs are within one coarse tooth, and if there are several, each is a whole fine tooth.
+spec fn runs_fit(coarse: Comb, fine: Comb, at: Int, length: Int, count: Int) -> Bool {
+  at >= max(coarse.start, fine.start)
+    and length >= 1
+    and (count == 1 or (count > 1 and length == fine.width))
+    and fine.phase(at) + length <= fine.width
+    and coarse.phase(at) + (count - 1) * fine.period + length <= coarse.width
+}
+
+proof fn runs_indexes(coarse: Comb, fine: Comb, at: Int, length: Int, count: Int) {
+  spec last = at + (count - 1) * fine.period
+  spec in_coarse = range_list(coarse.index(at), coarse.index(at) + length)
+  spec in_fine = range_list(fine.index(at), fine.index(at) + length)
+
+  require runs_fit(coarse, fine, at, length, count)
+  decreases count
+
+  claim indexes_between(coarse, fine, at, last + length) == repeated(in_coarse, fine.period, count)
+  claim indexes_between(fine, coarse, at, last + length) == repeated(in_fine, fine.width, count)
+
+  mul_nonnegative(count - 1, fine.period)
+  same_period(coarse, at, last)
+  teeth_later(fine, at, count - 1)
+  run_indexes(coarse, fine, last, length)
+  run_indexes(fine, coarse, last, length)
+  prove indexes_between(coarse, fine, last, last + length)
+    == moved(in_coarse, (count - 1) * fine.period)
+  prove indexes_between(fine, coarse, last, last + length)
+    == moved(in_fine, (count - 1) * fine.width)
+  if count > 1 {
+    previous = at + (count - 2) * fine.period
+    runs_indexes(coarse, fine, at, length, count - 1)
+    teeth_later(fine, at, count - 2)
+    prove every position in previous + length..last { not fine.is_on_tooth(position) } by {
+      same_period(fine, previous, position)
+    }
+
+    gap_adds_nothing(coarse, fine, at, previous + length, last)
+    gap_adds_nothing(fine, coarse, at, previous + length, last)
+    indexes_split(coarse, fine, at, last, last + length)
+    indexes_split(fine, coarse, at, last, last + length)
+  }
+}
+
+proof fn over_strip(strips: [Strip], strip: Strip, coarse: Comb, fine: Comb, start: Int, at: Int) {
+  spec past = at + (strip.count - 1) * fine.period + strip.length
+
+  require start <= at, covers(strips, coarse, fine, start, at)
+  require runs_fit(coarse, fine, at, strip.length, strip.count)
+  require strip.source.start == coarse.index(at), strip.source.step == fine.period
+  require strip.target.start == fine.index(at), strip.target.step == fine.width
+
+  claim covers(strips + [strip], coarse, fine, start, past)
+
+  runs_indexes(coarse, fine, at, strip.length, strip.count)
+  indexes_split(coarse, fine, start, at, past)
+  indexes_split(fine, coarse, start, at, past)
+  unfold strip.indexes(:source)
+  unfold strip.indexes(:target)
+  prove (strips + [strip])[..strips.size] == strips
+}
+
+proof fn sides_swap(strips: [Strip], swapped: [Strip]) {
+  require strips.size == swapped.size
+  require every i, strip in strips {
+    swapped[i] == Strip { ..strip, source: strip.target, target: strip.source }
+  }
+
+  claim listed(swapped, :source) == listed(strips, :target)
+  claim listed(swapped, :target) == listed(strips, :source)
+
+  if strips.size > 0 {
+    last = strips.size - 1
+    sides_swap(strips[..last], swapped[..last])
+    prove swapped[last].indexes(:source) == strips[last].indexes(:target)
+    prove swapped[last].indexes(:target) == strips[last].indexes(:source)
+  }
+}
+
+// A joint period later, the combs share the same positions again.
+proof fn indexes_later(comb: Comb, other: Comb, start: Int, end: Int, teeth: Int, others: Int) {
+  spec distance = teeth * comb.period
+
+  require start >= max(comb.start, other.start), teeth >= 0, others >= 0
+  require distance == others * other.period
+  decreases end - start
+
+  claim indexes_between(comb, other, start + distance, end + distance)
+    == moved(indexes_between(comb, other, start, end), teeth * comb.width)
+
+  if start < end {
+    indexes_later(comb, other, start, end - 1, teeth, others)
+    teeth_later(comb, end - 1, teeth)
+    teeth_later(other, end - 1, others)
+    prove meet_at(comb, other, end - 1 + distance) == meet_at(comb, other, end - 1)
+  }
+}
+
+proof fn cycles_then_rest(comb: Comb, other: Comb, start: Int, end: Int, period: Int, cycles: Int) {
+  spec cycle = indexes_between(comb, other, start, start + period)
+  spec shift = period / comb.period * comb.width
+
+  require start >= max(comb.start, other.start), cycles >= 0, start + cycles * period <= end
+  require period > 0, period % comb.period == 0, period % other.period == 0
+  decreases cycles
+
+  claim 1 <= shift <= period
+  claim indexes_between(comb, other, start, end)
+    == repeated(cycle, shift, cycles) + indexes_between(comb, other, start + cycles * period, end)
+
+  teeth = period / comb.period
+  others = period / other.period
+  prove teeth * comb.period == period and others * other.period == period and teeth >= 1
+  product_grows(teeth, comb.width, teeth, comb.period)
+  if cycles > 0 {
+    last = start + (cycles - 1) * period
+    cycles_then_rest(comb, other, start, end, period, cycles - 1)
+    indexes_split(comb, other, last, last + period, end)
+    prove (cycles - 1) * teeth * comb.period == (cycles - 1) * period
+    prove (cycles - 1) * others * other.period == (cycles - 1) * period
+    indexes_later(comb, other, start, start + period, (cycles - 1) * teeth, (cycles - 1) * others)
+    prove indexes_between(comb, other, last, last + period) == moved(cycle, (cycles - 1) * shift)
+  }
+}
+
+proof fn listed_joins(first: [Strip], second: [Strip], side: Side) {
+  claim listed(first + second, side) == listed(first, side) + listed(second, side)
+
+  if second.size > 0 {
+    listed_joins(first, second[..second.size - 1], side)
+    prove (first + second)[..first.size + second.size - 1] == first + second[..second.size - 1]
+  }
+}
+
+proof fn listed_at(strips: [Strip], i: Int, side: Side) {
+  spec earlier = listed(strips[..i], side)
+
+  require 0 <= i < strips.size
+
+  claim listed(strips[..i + 1], side) == earlier + strips[i].indexes(side)
+  claim is_stretch(strips[i].indexes(side), listed(strips, side), earlier.size)
+
+  prove strips[..i + 1][..i] == strips[..i]
+  prove strips[..i + 1] + strips[i + 1..] == strips
+  listed_joins(strips[..i + 1], strips[i + 1..], side)
+}
+
+proof fn run_as_cycle(run: Strip, strip: Strip, rest: [Strip], side: Side) {
+  require run.count == 1,
+    strip.length == run.length,
+    strip.track(side).start == run.track(side).start
+  claim listed([strip] + rest, side)
+    == repeated(listed([run], side), strip.track(side).step, strip.count) + listed(rest, side)
+
+  listed_joins([strip], rest, side)
+  prove listed([run], side) == run.indexes(side) and listed([strip], side) == strip.indexes(side)
+  start = run.track(side).start
+  prove run.indexes(side) == range_list(start, start + run.length) by { unfold run.indexes(side) }
+  unfold strip.indexes(side)
+}
