@@ -1,7 +1,9 @@
 // How the positions along one axis are dealt to its owners. Positions, owners and local indexes all
 // count from 0, and an owner keeps its items in the order of their positions.
 
-import ./comb { Comb }
+part proofs/axis
+
+import ./comb { Comb, index_rises, plus_multiple, same_period, teeth_later }
 import ./problem { Problem }
 import ./slice { SlicePart, StridedSlice }
 
@@ -33,7 +35,15 @@ pub fn Axis.even(size: Int, owners: Int) -> Axis fails Problem {
     }
   }
 
-  Axis { size: checked_size(size), owners: checked_owners(owners), rule: :even }
+  claim if succeeds {
+    every owner in 1..owners { result.local_size(owner) <= result.local_size(owner - 1) }
+  }
+
+  claim if succeeds { result.is_in_blocks() }
+
+  axis = Axis { size: checked_size(size), owners: checked_owners(owners), rule: :even }
+  proof blocks_are_in_order(axis)
+  axis
 }
 
 // Gives each owner one block of the length that's listed for it, which may be 0.
@@ -46,6 +56,8 @@ pub fn Axis.of_lengths(lengths: [Int]) -> Axis fails Problem {
       and every owner, length in lengths { result.local_size(owner) == length }
   }
 
+  claim if succeeds { result.is_in_blocks() }
+
   owners = checked_owners(lengths.size)
   var bounds: List<Size> = [0], size: Size = 0
   for length in lengths {
@@ -53,7 +65,9 @@ pub fn Axis.of_lengths(lengths: [Int]) -> Axis fails Problem {
     bounds.push(size)
   }
 
-  Axis { size, owners, rule: :bounds(bounds) }
+  axis = Axis { size, owners, rule: :bounds(bounds) }
+  proof blocks_are_in_order(axis)
+  axis
 }
 
 // Hands out blocks of `block` items to the owners in turn, starting with owner 0. The last block
@@ -157,12 +171,26 @@ pub fn Axis.part_of(self, owner: Size, strided: StridedSlice) -> SlicePart fails
 
 // All of an owner's positions. Their indexes in the comb are their local indexes.
 internal fn Axis.share(self, owner: Size) -> Comb {
-  start = @position(owner, 0) else return Comb.solid(0, 0)
+  claim never panics
+  claim @is_share(owner, result)
+  claim result.period == 1 << 56 or @is_round(result.period)
+
+  start = @position(owner, 0) else {
+    proof empty_share(self, owner, Comb.solid(0, 0))
+    return Comb.solid(0, 0)
+  }
+
   held = @local_size(owner)
   if @rule is :rotating(block) and @owners > 1 and held > block {
-    Comb { start, end: @size, width: block, period: block * @owners }
+    proof second_round_fits(self, owner, block)
+    teeth = Comb { start, end: @size, width: block, period: block * @owners }
+    proof rotating_share(self, owner, block, teeth)
+    teeth
   } else {
-    Comb.solid(start, start + held)
+    proof block_is_unbroken(self, owner, start, held - 1)
+    whole = Comb.solid(start, start + held)
+    proof solid_share(self, owner, whole)
+    whole
   }
 }
 
@@ -177,18 +205,54 @@ internal fn Axis.possible_owners(self, positions: Comb) -> List<Size> {
     every i in 0..j { result[i] < result[j] }
   }
 
+  claim every position: Size {
+    if positions.has(position) { result.has(@owner_of(position)) }
+  }
+
   // After one joint period, a rotation only comes back to the same owners.
-  end = match @share(0).joint_period(positions) {
+  joint_period = @share(0).joint_period(positions)
+  end = match joint_period {
     some(period) => min(positions.end, positions.start + period)
     none => positions.end
   }
 
   var found = List<Size>(), at: Int = positions.start
   while at < end {
-    if found.size == @owners { return List.filled_by(@owners, owner => owner) }
+    invariant positions.is_on_tooth(at)
+    invariant every position in positions.start..min(at, end) {
+      if positions.is_on_tooth(position) { found.has(@owner_of(position)) }
+    }
+
+    decreases end - at
+
+    if found.size == @owners {
+      everyone = List.filled_by(@owners, owner => Size(owner))
+      prove every position: Size {
+        if positions.has(position) { everyone[@owner_of(position)] == @owner_of(position) }
+      }
+
+      return everyone
+    }
+
     place = @locate(at) else panic("the positions are inside the axis")
     found.push(place.owner)
-    at = positions.first_from(@share(place.owner).tooth_end(at))
+    share = @share(place.owner)
+    prove @owner_of(at) == place.owner and share.has(at)
+    past = share.tooth_end(at)
+    prove every position in at..past { @owner_of(position) == place.owner } by {
+      same_period(share, at, position)
+      prove share.has(position)
+    }
+
+    at = positions.first_from(past)
+  }
+
+  prove every position: Size {
+    if positions.has(position) { found.has(@owner_of(position)) }
+  } by {
+    if position >= end and joint_period is some(period) {
+      owner_seen_earlier(self, positions, @share(0).period, period, position)
+    }
   }
 
   found.sort()
@@ -206,4 +270,57 @@ pub proof fn position_leads_back(axis: Axis, owner: Size, index: Size) {
     index_splits(index / block, owner, axis.owners)
     index_splits(index / block * axis.owners + owner, index % block, block)
   }
+}
+
+// An owner's items are in the order of their positions.
+pub proof fn items_are_in_order(axis: Axis, owner: Size, index: Size, later: Size) {
+  claim if index < later and axis.position(owner, later) is some(last) {
+    axis.position(owner, index) is some(first) and first < last
+  }
+
+  if index < later
+      and axis.position(owner, later) is some(last)
+      and axis.position(owner, index) is some(first) {
+    position_leads_back(axis, owner, index)
+    position_leads_back(axis, owner, later)
+    prove axis.owner_of(first) == owner and axis.index_of(first) == index
+    prove axis.owner_of(last) == owner and axis.index_of(last) == later
+    share = axis.share(owner)
+    prove share.has(first) and share.has(last)
+    if last < first { index_rises(share, last, first) }
+  }
+}
+
+// The claims about axes are written in these terms.
+
+// The two halves of what `locate` returns, or -1 for a position that's outside the axis.
+pub spec fn Axis.owner_of(self, position: Int) -> Int {
+  opaque
+
+  claim -1 <= result < @owners and (result >= 0) == (0 <= position < @size)
+
+  if 0 <= position < @size and @locate(position) is some(place) { place.owner } else { -1 }
+}
+
+pub spec fn Axis.index_of(self, position: Int) -> Int {
+  opaque
+  if 0 <= position < @size and @locate(position) is some(place) { place.index } else { -1 }
+}
+
+// Each owner has one block, and the blocks are in the order of their owners.
+pub spec fn Axis.is_in_blocks(self) -> Bool {
+  every position in 1..@size { @owner_of(position - 1) <= @owner_of(position) }
+}
+
+// The comb has just this owner's positions, and numbers them as the owner's list does.
+internal spec fn Axis.is_share(self, owner: Int, share: Comb) -> Bool {
+  share.end <= @size and every position: Size {
+    share.has(position) == (@owner_of(position) == owner)
+      and (not share.has(position) or share.index(position) == @index_of(position))
+  }
+}
+
+// Whether this is the length of one round of a rotation.
+spec fn Axis.is_round(self, length: Int) -> Bool {
+  @rule is :rotating(block) and length == block * @owners
 }

@@ -55,6 +55,16 @@ pub proof fn tooth_from(comb: Comb, position: Int) {
   same_period(comb, position, first)
 }
 
+pub proof fn index_rises(comb: Comb, position: Int, later: Int) {
+  require comb.is_on_tooth(position), position < later
+  claim 0 <= comb.index(position) < comb.index(later)
+
+  teeth = (position - comb.start) / comb.period
+  more = (later - comb.start) / comb.period
+  prove teeth <= more
+  if teeth < more { mul_monotonic(teeth + 1, more, comb.width) }
+}
+
 // If two combs share a position, the number of teeth up to it is one that `next_meeting` looks for.
 proof fn meeting_is_landing(comb: Comb, other: Comb, tooth: Int, position: Int) {
   spec reach = comb.width + other.width - 1
