@@ -18,6 +18,21 @@ pub spec fn repeated(indexes: [Int], shift: Int, times: Int) -> [Int] {
   repeated(indexes, shift, times - 1) + moved(indexes, (times - 1) * shift)
 }
 
+pub proof fn repeated_at(indexes: [Int], shift: Int, times: Int, turn: Int, i: Int) {
+  require 0 <= turn < times, 0 <= i < indexes.size
+  claim 0 <= turn * indexes.size + i < repeated(indexes, shift, times).size
+  claim repeated(indexes, shift, times)[turn * indexes.size + i] == indexes[i] + turn * shift
+
+  if turn < times - 1 { repeated_at(indexes, shift, times - 1, turn, i) }
+}
+
+pub proof fn repeated_moves(indexes: [Int], shift: Int, times: Int, distance: Int) {
+  claim repeated(moved(indexes, distance), shift, times)
+    == moved(repeated(indexes, shift, times), distance)
+
+  if times > 0 { repeated_moves(indexes, shift, times - 1, distance) }
+}
+
 // Whether `part` is a stretch of `whole` that begins at this place.
 pub spec fn is_stretch(part: [Int], whole: [Int], at: Int) -> Bool {
   0 <= at and at + part.size <= whole.size and every i in 0..part.size { whole[at + i] == part[i] }
@@ -27,4 +42,8 @@ pub spec fn is_rising(indexes: [Int]) -> Bool {
   every j in 0..indexes.size {
     every i in 0..j { indexes[i] < indexes[j] }
   }
+}
+
+pub spec fn all_below(indexes: [Int], limit: Int) -> Bool {
+  every index in indexes { 0 <= index < limit }
 }

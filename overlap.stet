@@ -11,7 +11,7 @@ part proofs/overlap
 
 import ./axis { Count }
 import ./comb { Comb, teeth_later, same_period }
-import ./indexes { is_rising, is_stretch, moved, repeated }
+import ./indexes { all_below, is_rising, is_stretch, moved, repeated, repeated_at, repeated_moves }
 
 // Where a strip's first run starts in one of the combs, and how far apart its runs start.
 pub data Track { start: Size, step: Count }
@@ -28,6 +28,8 @@ pub type Overlap {
   target_shift: Size = 0,
   rest: List<Strip>,
 }
+  claim @indexes(:source).size == @size and all_below(@indexes(:source), 1 << 56)
+  claim @indexes(:target).size == @size and all_below(@indexes(:target), 1 << 56)
 
 // Every position that the combs share is there once, in order, and there are no others.
 pub fn Overlap.of(source: Comb, target: Comb) -> Overlap {
@@ -39,6 +41,8 @@ pub fn Overlap.of(source: Comb, target: Comb) -> Overlap {
     unfold shared(source, target)
     indexes_are_of_positions(source, target, start, end)
     indexes_are_of_positions(target, source, start, end)
+    indexes_fit(source, target, start, end)
+    indexes_fit(target, source, start, end)
   }
 
   period = source.joint_period(target)
@@ -83,7 +87,9 @@ pub fn Overlap.of(source: Comb, target: Comb) -> Overlap {
 }
 
 fn Overlap.listing(take strips: List<Strip>) -> Overlap {
-  proved require listed(strips, :source).size <= 1 << 56
+  proved require listed(strips, :source).size == listed(strips, :target).size <= 1 << 56
+  proved require all_below(listed(strips, :source), 1 << 56)
+  proved require all_below(listed(strips, :target), 1 << 56)
   claim result.size == listed(strips, :source).size
   claim result.indexes(:source) == listed(strips, :source)
   claim result.indexes(:target) == listed(strips, :target)
@@ -100,37 +106,97 @@ fn size_of(strips: [Strip]) -> Size {
     invariant size == listed(strips[..i], :source).size
 
     proof listed_at(strips, i, :source)
-    size += strip.length * strip.count
+    size += strip.size()
   }
 
   size
 }
 
-// Visits the strips in the order of their positions.
-pub inline fn Overlap.each_strip<E>(self, visit: fn(Strip) fails E) fails E {
+// Visits the strips in the order of their positions, each with the number of items before it.
+internal inline fn Overlap.each_strip<E>(self, visit: fn(Strip, Int) fails E) fails E {
+  var done = 0
   for turn in 0..@cycles {
-    for strip in @cycle {
-      visit(strip.shifted(turn * @source_shift, turn * @target_shift))
+    invariant done == @done_before(turn, 0)
+
+    for i, unshifted in @cycle {
+      invariant done == @done_before(turn, i)
+
+      proof {
+        cycle_strip_fits(self, turn, i, :source)
+        cycle_strip_fits(self, turn, i, :target)
+      }
+
+      strip = unshifted.shifted(turn * @source_shift, turn * @target_shift)
+      proof {
+        cycle_strip_at(self, turn, i, strip, :source)
+        cycle_strip_at(self, turn, i, strip, :target)
+      }
+
+      prove @has_strip(strip, done)
+      visit(strip, done)
+      done += strip.size()
     }
+
+    proof turn_ends(self, turn)
   }
 
-  for strip in @rest { visit(strip) }
+  for i, strip in @rest {
+    invariant done == @done_before(@cycles, 0) + listed(@rest[..i], :source).size
+
+    proof {
+      rest_strip_at(self, i, :source)
+      rest_strip_at(self, i, :target)
+    }
+
+    prove @has_strip(strip, done)
+    visit(strip, done)
+    done += strip.size()
+  }
+
+  proof rest_ends(self)
+  prove done == @size
 }
 
-// Visits each shared position in order, with its index in the source and in the target.
-pub inline fn Overlap.each<E>(self, visit: fn(Int, Int) fails E) fails E {
-  @each_strip(strip => {
+// Visits each shared position in order, with its index in the source, its index in the target, and
+// the number of positions before it.
+internal inline fn Overlap.each<E>(self, visit: fn(Int, Int, Int) fails E) fails E {
+  var nth = 0
+  @each_strip((strip, done) => {
+    invariant nth == done
+
     for run in 0..strip.count {
+      invariant nth == done + run * strip.length
+
+      proof {
+        run_at(strip, run, :source)
+        run_at(strip, run, :target)
+      }
+
       source = strip.source.run_start(run)
       target = strip.target.run_start(run)
-      for i in 0..strip.length { visit(source + i, target + i) }
+      for i in 0..strip.length {
+        invariant nth == done + run * strip.length + i
+
+        proof {
+          item_at(self, strip, done, run, i, :source)
+          item_at(self, strip, done, run, i, :target)
+        }
+
+        prove @has_item(source + i, target + i, nth)
+        visit(source + i, target + i, nth)
+        nth += 1
+      }
     }
   })
+
+  prove nth == @size
 }
 
-pub fn Track.run_start(self, run: Int) -> Int { @start + run * @step }
+internal inline fn Strip.size(self) -> Int { @length * @count }
 
-fn Strip.shifted(self, source_by: Int, target_by: Int) -> Strip {
+internal inline fn Track.run_start(self, run: Int) -> Int { @start + run * @step }
+
+inline fn Strip.shifted(self, source_by: Int, target_by: Int) -> Strip {
   Strip {
     ..self,
     source: Track { start: @source.start + source_by, step: @source.step },
@@ -268,6 +334,23 @@ pub spec fn Overlap.indexes(self, side: Side) -> [Int] {
   repeated(listed(@cycle, side), @shift(side), @cycles) + listed(@rest, side)
 }
 
+// The strip is the stretch of the overlap that has `done` items before it.
+pub spec fn Overlap.has_strip(self, strip: Strip, done: Int) -> Bool {
+  is_stretch(strip.indexes(:source), @indexes(:source), done)
+    and is_stretch(strip.indexes(:target), @indexes(:target), done)
+}
+
+spec fn Overlap.has_item(self, source: Int, target: Int, nth: Int) -> Bool {
+  0 <= nth < @size and @indexes(:source)[nth] == source and @indexes(:target)[nth] == target
+}
+
+// How many items come before one of the cycle's strips, on one of its turns.
+spec fn Overlap.done_before(self, turn: Int, i: Int) -> Int {
+  require 0 <= i <= @cycle.size
+
+  turn * listed(@cycle, :source).size + listed(@cycle[..i], :source).size
+}
+
 spec fn Overlap.shift(self, side: Side) -> Int {
   if side is :source { @source_shift } else { @target_shift }
 }
@@ -286,6 +369,8 @@ pub spec fn Strip.track(self, side: Side) -> Track {
 }
 
 spec fn listed(strips: [Strip], side: Side) -> [Int] {
+  claim result.size == strips.sum(strip => strip.count * strip.length)
+
   last = strips.last() else return []
   listed(strips[..strips.size - 1], side) + last.indexes(side)
 }

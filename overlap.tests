@@ -24,7 +24,11 @@ fn expect_like_a_search(source: Comb, target: Comb) {
   }
 
   overlap = Overlap.of(source, target)
-  overlap.each((index, other) => found.push((index, other)))
+  overlap.each((index, other, nth) => {
+    expect nth == found.size
+    found.push((index, other))
+  })
+
   expect found == expected and overlap.size == expected.size
 }
 
@@ -86,6 +90,6 @@ test "combs that meet once in a hundred million teeth aren't searched tooth by t
   )
 
   var meetings = List<(Int, Int)>()
-  overlap.each((source, target) => meetings.push((source, target)))
+  overlap.each((source, target, _) => meetings.push((source, target)))
   expect meetings == List.filled_by(7, n => (period + n * (period + 1), period - 1 + n * period))
 }

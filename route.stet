@@ -35,7 +35,7 @@ pub fn Route.pack<T: Copy + Owned>(self, old_items: [T]) -> List<T> fails Proble
   packed.reserve_exact(@size())
   @each_row((source_row, _) => {
     row = old_items[source_row..]
-    @columns.overlap.each_strip(strip => copying.append(strip, row, edit packed))
+    @columns.overlap.each_strip((strip, _) => copying.append(strip, row, edit packed))
   })
 
   packed
@@ -46,10 +46,10 @@ pub fn Route.unpack<T: Copy + Owned>(self, packed: [T], edit new_items: [T]) fai
   @check_new(new_items.size)
   var done = 0
   @each_row((_, target_row) => {
-    @columns.overlap.each_strip(strip => {
+    @columns.overlap.each_strip((strip, _) => {
       from_packed = Strip { ..strip, source: Track { start: done, step: strip.length } }
       copying.transfer(from_packed, packed, edit new_items[target_row..])
-      done += strip.length * strip.count
+      done += strip.size()
     })
   })
 }
@@ -60,7 +60,9 @@ pub fn Route.transfer<T: Copy + Owned>(self, old_items: [T], edit new_items: [T]
   @check_new(new_items.size)
   @each_row((source_row, target_row) => {
     row = old_items[source_row..]
-    @columns.overlap.each_strip(strip => copying.transfer(strip, row, edit new_items[target_row..]))
+    @columns.overlap.each_strip(
+      (strip, _) => copying.transfer(strip, row, edit new_items[target_row..])
+    )
   })
 }
 
@@ -83,14 +85,14 @@ fn Route.check_packed(self, found: Size) fails Problem {
 // Visits each item row by row, with its index in the sender's old list and the receiver's new one.
 pub fn Route.each<E>(self, visit: fn(Size, Size) fails E) fails E {
   @each_row((source_row, target_row) => {
-    @columns.overlap.each((source, target) => visit(source_row + source, target_row + target))
+    @columns.overlap.each((source, target, _) => visit(source_row + source, target_row + target))
   })
 }
 
 // Visits each row, with the indexes at which it starts in those two lists.
 inline fn Route.each_row<E>(self, visit: fn(Int, Int) fails E) fails E {
   if @size() == 0 { return }  // There may be any number of rows with no columns.
-  @rows.overlap.each((source, target) => {
+  @rows.overlap.each((source, target, _) => {
     visit(source * @columns.sender_size, target * @columns.receiver_size)
   })
 }

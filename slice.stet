@@ -73,10 +73,10 @@ pub fn SlicePart.slice_size(self) -> Size { @rows.slice_size * @columns.slice_si
 // at the first call that fails.
 pub fn SlicePart.each<E>(self, visit: fn(Pick) fails E) fails E {
   if @size() == 0 { return }  // There may be any number of rows with no columns.
-  @rows.overlap.each((local_row, row) => {
+  @rows.overlap.each((local_row, row, _) => {
     local_start = local_row * @local_width
     slice_start = @rows.in_slice(row) * @columns.slice_size
-    @columns.overlap.each((local_column, column) => {
+    @columns.overlap.each((local_column, column, _) => {
       visit(Pick {
         local: local_start + local_column,
         in_slice: slice_start + @columns.in_slice(column),

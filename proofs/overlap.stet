@@ -15,6 +15,20 @@ proof fn indexes_are_of_positions(comb: Comb, other: Comb, start: Int, end: Int)
   if start < end { indexes_are_of_positions(comb, other, start, end - 1) }
 }
 
+proof fn indexes_fit(comb: Comb, other: Comb, start: Int, end: Int) {
+  require end <= 1 << 56
+  decreases end - start
+  claim all_below(indexes_between(comb, other, start, end), 1 << 56)
+
+  if start < end {
+    indexes_fit(comb, other, start, end - 1)
+    if end > comb.start {
+      teeth = (end - 1 - comb.start) / comb.period
+      product_grows(teeth, comb.width, teeth, comb.period)
+    }
+  }
+}
+
 proof fn indexes_split(comb: Comb, other: Comb, start: Int, middle: Int, end: Int) {
   require start <= middle <= end
   decreases end - middle
@@ -235,4 +249,127 @@ proof fn run_as_cycle(run: Strip, strip: Strip, rest: [Strip], side: Side) {
   start = run.track(side).start
   prove run.indexes(side) == range_list(start, start + run.length) by { unfold run.indexes(side) }
   unfold strip.indexes(side)
+}
+
+// A strip's runs, and their items, by their places among its indexes.
+pub proof fn run_at(strip: Strip, run: Int, side: Side) {
+  spec (track, before) = (strip.track(side), run * strip.length)
+  spec first = track.start + run * track.step
+
+  require 0 <= run < strip.count
+
+  claim 0 <= before and before + strip.length <= strip.count * strip.length
+  claim every n in before..before + strip.length {
+    strip.indexes(side)[n] == first + n - before
+  } by {
+    unfold strip.indexes(side)
+    repeated_at(
+      range_list(track.start, track.start + strip.length),
+      track.step,
+      strip.count,
+      run,
+      n - before,
+    )
+  }
+
+  claim strip.indexes(side)[before] == first
+  claim strip.indexes(side)[before + strip.length - 1] == first + strip.length - 1
+
+  mul_monotonic(run + 1, strip.count, strip.length)
+}
+
+proof fn item_at(overlap: Overlap, strip: Strip, done: Int, run: Int, i: Int, side: Side) {
+  spec (track, nth) = (strip.track(side), done + run * strip.length + i)
+
+  require is_stretch(strip.indexes(side), overlap.indexes(side), done)
+  require 0 <= run < strip.count, 0 <= i < strip.length
+
+  claim 0 <= nth < overlap.size
+  claim overlap.indexes(side)[nth] == track.start + run * track.step + i
+  claim track.start + run * track.step + i < 1 << 56
+
+  run_at(strip, run, side)
+  prove overlap.indexes(side)[nth] == strip.indexes(side)[run * strip.length + i]
+}
+
+proof fn cycle_stretch(overlap: Overlap, turn: Int, i: Int, side: Side) {
+  spec shifted = moved(overlap.cycle[i].indexes(side), turn * overlap.shift(side))
+
+  require 0 <= turn < overlap.cycles, 0 <= i < overlap.cycle.size
+
+  claim is_stretch(shifted, overlap.indexes(side), overlap.done_before(turn, i))
+
+  cycle = listed(overlap.cycle, side)
+  before = listed(overlap.cycle[..i], side).size
+  prove overlap.done_before(turn, i) == turn * cycle.size + before
+  listed_at(overlap.cycle, i, side)
+  mul_monotonic(turn + 1, overlap.cycles, cycle.size)
+  unfold overlap.indexes(side)
+  prove every n in 0..shifted.size {
+    overlap.indexes(side)[turn * cycle.size + before + n] == shifted[n]
+  } by {
+    repeated_at(cycle, overlap.shift(side), overlap.cycles, turn, before + n)
+  }
+}
+
+proof fn cycle_strip_fits(overlap: Overlap, turn: Int, i: Int, side: Side) {
+  require 0 <= turn < overlap.cycles, 0 <= i < overlap.cycle.size
+  claim overlap.cycle[i].track(side).start + turn * overlap.shift(side) < 1 << 56
+
+  cycle_stretch(overlap, turn, i, side)
+  run_at(overlap.cycle[i], 0, side)
+  prove overlap.indexes(side)[overlap.done_before(turn, i)]
+    == moved(overlap.cycle[i].indexes(side), turn * overlap.shift(side))[0]
+}
+
+proof fn cycle_strip_at(overlap: Overlap, turn: Int, i: Int, strip: Strip, side: Side) {
+  spec (unshifted, distance) = (overlap.cycle[i], turn * overlap.shift(side))
+  spec (before, after) = (unshifted.track(side), strip.track(side))
+
+  require 0 <= turn < overlap.cycles, 0 <= i < overlap.cycle.size
+  require strip.length == unshifted.length, strip.count == unshifted.count
+  require after.start == before.start + distance, after.step == before.step
+
+  claim is_stretch(strip.indexes(side), overlap.indexes(side), overlap.done_before(turn, i))
+  claim overlap.done_before(turn, i + 1)
+    == overlap.done_before(turn, i) + strip.count * strip.length
+
+  cycle_stretch(overlap, turn, i, side)
+  listed_at(overlap.cycle, i, :source)
+  run = range_list(before.start, before.start + strip.length)
+  repeated_moves(run, before.step, strip.count, distance)
+  prove moved(run, distance) == range_list(after.start, after.start + strip.length)
+  prove strip.indexes(side) == moved(unshifted.indexes(side), distance) by {
+    unfold strip.indexes(side)
+    unfold unshifted.indexes(side)
+  }
+}
+
+proof fn turn_ends(overlap: Overlap, turn: Int) {
+  claim overlap.done_before(turn, overlap.cycle.size) == overlap.done_before(turn + 1, 0)
+}
+
+proof fn rest_strip_at(overlap: Overlap, i: Int, side: Side) {
+  spec (strip, before) = (overlap.rest[i], listed(overlap.rest[..i], :source).size)
+
+  require 0 <= i < overlap.rest.size
+
+  claim is_stretch(
+    strip.indexes(side),
+    overlap.indexes(side),
+    overlap.done_before(overlap.cycles, 0) + before,
+  )
+  claim listed(overlap.rest[..i + 1], :source).size == before + strip.count * strip.length
+
+  listed_at(overlap.rest, i, side)
+  listed_at(overlap.rest, i, :source)
+  prove listed(overlap.rest[..i], side).size == before
+  prove overlap.done_before(overlap.cycles, 0) == overlap.cycles * listed(overlap.cycle, side).size
+  unfold overlap.indexes(side)
+}
+
+proof fn rest_ends(overlap: Overlap) {
+  claim overlap.size == overlap.done_before(overlap.cycles, 0) + listed(overlap.rest, :source).size
+
+  unfold overlap.indexes(:source)
 }
