@@ -4,6 +4,7 @@
 part proofs/axis
 
 import ./comb { Comb, index_rises, plus_multiple, same_period, teeth_later }
+import ./indexes { all_below, is_rising }
 import ./problem { Problem }
 import ./slice { SlicePart, StridedSlice }
 
@@ -166,7 +167,13 @@ pub fn Axis.position(self, owner: Size, index: Int) -> Size? {
 
 // An owner's part of a strided slice. It fails if the slice has a position outside the axis.
 pub fn Axis.part_of(self, owner: Size, strided: StridedSlice) -> SlicePart fails Problem {
-  SlicePart.of_line(strided.part_in(@share(owner), @size))
+  claim succeeds == strided.fits(@size)
+  claim if succeeds {
+    result.slice_size() == strided.size()
+      and strided.is_part(self, owner, result.locals(), result.in_slices())
+  }
+
+  SlicePart.of_line(strided.part_in(self, owner))
 }
 
 // All of an owner's positions. Their indexes in the comb are their local indexes.

@@ -96,12 +96,17 @@ pub fn Division.position(self, owner: Size, index: Int) -> Cell? {
 // fails if either has a position outside the array.
 pub fn Division.part_of(self, owner: Size, rows: StridedSlice, columns: StridedSlice) -> SlicePart
     fails Problem {
+  claim succeeds == (rows.fits(@rows.size) and columns.fits(@columns.size))
+
   (row_owner, column_owner) = @axis_owners(owner)
-  SlicePart.of_grid(
-    rows.part_in(@rows.share(row_owner), @rows.size),
-    columns.part_in(@columns.share(column_owner), @columns.size),
-    @columns.local_size(column_owner),
-  )
+  down = rows.part_in(@rows, row_owner)
+  across = columns.part_in(@columns, column_owner)
+  proof {
+    product_grows(down.local_size, across.local_size, @rows.size, @columns.size)
+    product_grows(down.slice_size, across.slice_size, @rows.size, @columns.size)
+  }
+
+  SlicePart.of_grid(down, across)
 }
 
 // No position is kept in two places, since an item's position leads back to that item.

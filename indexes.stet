@@ -47,3 +47,79 @@ pub spec fn is_rising(indexes: [Int]) -> Bool {
 pub spec fn all_below(indexes: [Int], limit: Int) -> Bool {
   every index in indexes { 0 <= index < limit }
 }
+
+// Where these rows and columns cross, row by row, in a table of this width.
+pub spec fn crossed(rows: [Int], columns: [Int], width: Int) -> [Int] {
+  opaque
+
+  claim result.size == rows.size * columns.size
+
+  range_list(0, rows.size * columns.size).map(n => cell_at(rows, columns, width, n))
+}
+
+spec fn cell_at(rows: [Int], columns: [Int], width: Int, n: Int) -> Int {
+  if columns.is_empty() { return 0 }
+  (rows.get(n / columns.size) else 0) * width + (columns.get(n % columns.size) else 0)
+}
+
+pub proof fn crossed_at(rows: [Int], columns: [Int], width: Int, r: Int, c: Int) {
+  require 0 <= r < rows.size, 0 <= c < columns.size
+  claim 0 <= r * columns.size + c < rows.size * columns.size
+  claim crossed(rows, columns, width)[r * columns.size + c] == rows[r] * width + columns[c]
+
+  index_splits(r, c, columns.size)
+  mul_monotonic(r + 1, rows.size, columns.size)
+  unfold crossed(rows, columns, width)
+}
+
+// The same, starting from a place in the crossing.
+pub proof fn crossed_from(rows: [Int], columns: [Int], width: Int, n: Int) {
+  spec (r, c) = (n / columns.size, n % columns.size)
+
+  require 0 <= n < rows.size * columns.size
+
+  claim columns.size > 0 and 0 <= r < rows.size and 0 <= c < columns.size
+  claim crossed(rows, columns, width)[n] == rows[r] * width + columns[c]
+
+  prove columns.size > 0
+  quotient_bound(n, columns.size, rows.size)
+  crossed_at(rows, columns, width, r, c)
+}
+
+pub proof fn crossed_stays_inside(rows: [Int], columns: [Int], height: Int, width: Int) {
+  spec cells = crossed(rows, columns, width)
+
+  require all_below(rows, height), all_below(columns, width)
+
+  claim all_below(cells, height * width)
+
+  prove every n in 0..cells.size { 0 <= cells[n] < height * width } by {
+    crossed_from(rows, columns, width, n)
+    mul_monotonic(rows[n / columns.size] + 1, height, width)
+  }
+}
+
+pub proof fn crossed_rises(rows: [Int], columns: [Int], width: Int) {
+  spec cells = crossed(rows, columns, width)
+
+  require is_rising(rows), is_rising(columns), all_below(columns, width)
+
+  claim is_rising(cells)
+
+  prove every j in 0..cells.size {
+    every i in 0..j { cells[i] < cells[j] }
+  } by {
+    crossed_from(rows, columns, width, i)
+    crossed_from(rows, columns, width, j)
+    (row, later) = (i / columns.size, j / columns.size)
+    prove row <= later
+    if row < later { mul_monotonic(rows[row] + 1, rows[later], width) }
+  }
+}
+
+pub proof fn rising_is_few(indexes: [Int], limit: Int) {
+  require is_rising(indexes), all_below(indexes, limit), limit >= 0
+  claim indexes.size <= limit
+
+  if indexes.last() is some(last) { rising_is_few(indexes[..indexes.size - 1], last) }
+}

@@ -1,7 +1,13 @@
 // Strided slices, and each owner's part of one.
 
+part proofs/slice
+
+import ./axis { Axis, share_indexes }
 import ./comb { Comb }
-import ./overlap { Overlap }
+import ./indexes {
+  all_below, crossed, crossed_at, crossed_from, crossed_stays_inside, is_rising, rising_is_few,
+}
+import ./overlap { Overlap, shared }
 import ./problem { Problem }
 
 // The positions `start`, `start + step` and so on, stopping before `stop`. A negative step goes
@@ -13,26 +19,73 @@ pub data StridedSlice { start: Int, stop: Int, step: Int = 1 }
 pub data Pick { local: Size, in_slice: Size }
 
 // An owner's part of a slice along one axis. The overlap's target is the slice in rising order.
-internal type AxisPart { overlap: Overlap, slice_size: Size, is_backward: Bool }
+internal type AxisPart {
+  overlap: Overlap,
+  pub readonly local_size: Size,
+  pub readonly slice_size: Size,
+  is_backward: Bool,
+}
+  claim is_rising(@overlap.indexes(:source)) and all_below(@overlap.indexes(:source), @local_size)
+  claim all_below(@overlap.indexes(:target), @slice_size)
 
 // The items of a slice that one owner holds.
-pub type SlicePart { rows: AxisPart, columns: AxisPart, local_width: Size }
+pub type SlicePart { rows: AxisPart, columns: AxisPart }
+  claim @rows.local_size * @columns.local_size <= 1 << 56
+  claim @rows.slice_size * @columns.slice_size <= 1 << 56
 
-// The part of the slice that's in `share`, which is one owner's share of an axis of this size.
-internal fn StridedSlice.part_in(self, share: Comb, axis_size: Size) -> AxisPart fails Problem {
-  if @step == 0 { fail :zero_step }
-  is_backward = @step < 0
-  is_empty = if is_backward { @stop >= @start } else { @stop <= @start }
-  if is_empty {
-    return AxisPart { overlap: Overlap.of(share, Comb.solid(0, 0)), slice_size: 0, is_backward }
+// The part of the slice that one owner of an axis holds.
+internal fn StridedSlice.part_in(self, axis: Axis, owner: Size) -> AxisPart fails Problem {
+  claim succeeds == @fits(axis.size)
+  claim if succeeds {
+    result.local_size == axis.local_size(owner)
+      and result.slice_size == @size() <= axis.size
+      and @is_part(axis, owner, result.locals(), result.in_slices())
   }
+
+  picked = @rising_positions(axis.size)
+  share = axis.share(owner)
+  overlap = Overlap.of(share, picked)
+  slice_size = if picked.end == 0 { 0 } else { picked.index_of(picked.end - 1) + 1 }
+  proof {
+    share_indexes(axis, owner, share, shared(share, picked), overlap.indexes(:source))
+    overlap_is_in_slice(self, overlap, share, picked)
+  }
+
+  found = AxisPart {
+    overlap,
+    local_size: axis.local_size(owner),
+    slice_size,
+    is_backward: @step < 0,
+  }
+
+  proof overlap_is_part(self, axis, owner, share, picked, found)
+  found
+}
+
+// The slice's positions, whichever way it goes.
+fn StridedSlice.rising_positions(self, axis_size: Size) -> Comb fails Problem {
+  claim succeeds == @fits(axis_size)
+  claim if succeeds {
+    @is_comb(result) and result.end <= axis_size and @size() <= axis_size
+  }
+
+  claim if succeeds {
+    @size() == if result.end == 0 { 0 } else { result.index(result.end - 1) + 1 }
+  }
+
+  claim if succeeds and result.end > 0 { result.start < result.end }
+
+  if @step == 0 { fail :zero_step }
+  is_empty = if @step < 0 { @stop >= @start } else { @stop <= @start }
+  if is_empty { return Comb.solid(0, 0) }
 
   // The slice's numbers can be any Ints, so their differences may not fit in one.
   steps = (i128(@stop) - @step.sign() - @start) / @step
+  prove steps == @size() - 1
+  proof ends_bound_slice(self, axis_size)
   last = Int(@start + steps * @step)
-  for position in [@start, last] {
-    if not (0 <= position < axis_size) { fail :slice_outside(position) }
-  }
+  if not (0 <= @start < axis_size) { fail :slice_outside(@start) }
+  if not (0 <= last < axis_size) { fail :slice_outside(last) }
 
   start = min(@start, last)
   end = max(@start, last) + 1
@@ -42,29 +95,54 @@ internal fn StridedSlice.part_in(self, share: Comb, axis_size: Size) -> AxisPart
     Comb { start, end, width: 1, period: @step.abs() }
   }
 
-  AxisPart { overlap: Overlap.of(share, picked), slice_size: Int(steps + 1), is_backward }
+  proof slice_is_comb(self, picked)
+  picked
 }
 
-fn AxisPart.in_slice(self, rising_index: Int) -> Int {
+fn AxisPart.in_slice(self, rising_index: Size) -> Int {
   if @is_backward { @slice_size - 1 - rising_index } else { rising_index }
 }
 
-internal fn SlicePart.of_grid(
-  take rows: AxisPart,
-  take columns: AxisPart,
-  local_width: Size,
-) -> SlicePart {
-  SlicePart { rows, columns, local_width }
+internal fn SlicePart.of_grid(take rows: AxisPart, take columns: AxisPart) -> SlicePart {
+  proved require rows.local_size * columns.local_size <= 1 << 56
+  proved require rows.slice_size * columns.slice_size <= 1 << 56
+  claim result.slice_size() == rows.slice_size * columns.slice_size
+  claim result.locals() == crossed(rows.locals(), columns.locals(), columns.local_size)
+  claim result.in_slices() == crossed(rows.in_slices(), columns.in_slices(), columns.slice_size)
+
+  SlicePart { rows, columns }
 }
 
 internal fn SlicePart.of_line(take columns: AxisPart) -> SlicePart {
+  claim result.slice_size() == columns.slice_size
+  claim result.locals() == columns.locals() and result.in_slices() == columns.in_slices()
+
   only_row = Comb.solid(0, 1)
-  rows = AxisPart { overlap: Overlap.of(only_row, only_row), slice_size: 1, is_backward: false }
-  SlicePart { rows, columns, local_width: 0 }
+  overlap = Overlap.of(only_row, only_row)
+  proof one_row_shared(only_row)
+  rows = AxisPart { overlap, local_size: 1, slice_size: 1, is_backward: false }
+  prove rows.locals() == [0] and rows.in_slices() == [0]
+  proof {
+    one_row_crossed(columns.locals(), columns.local_size)
+    one_row_crossed(columns.in_slices(), columns.slice_size)
+  }
+
+  SlicePart { rows, columns }
 }
 
 // How many of the slice's items the owner holds.
-pub fn SlicePart.size(self) -> Size { @rows.overlap.size * @columns.overlap.size }
+pub fn SlicePart.size(self) -> Size {
+  claim never panics
+  claim result == @locals().size == @in_slices().size
+
+  proof {
+    rising_is_few(@rows.locals(), @rows.local_size)
+    rising_is_few(@columns.locals(), @columns.local_size)
+    product_grows(@rows.overlap.size, @columns.overlap.size, @rows.local_size, @columns.local_size)
+  }
+
+  @rows.overlap.size * @columns.overlap.size
+}
 
 // How many items the whole slice has.
 pub fn SlicePart.slice_size(self) -> Size { @rows.slice_size * @columns.slice_size }
@@ -72,22 +150,135 @@ pub fn SlicePart.slice_size(self) -> Size { @rows.slice_size * @columns.slice_si
 // Visits the owner's items in the order of its own list, even if the slice goes backward. It stops
 // at the first call that fails.
 pub fn SlicePart.each<E>(self, visit: fn(Pick) fails E) fails E {
+  @each_numbered((pick, _) => visit(pick))
+}
+
+// The same, with the number of items that have been visited before each.
+inline fn SlicePart.each_numbered<E>(self, visit: fn(Pick, Int) fails E) fails E {
   if @size() == 0 { return }  // There may be any number of rows with no columns.
-  @rows.overlap.each((local_row, row, _) => {
-    local_start = local_row * @local_width
+  var done = 0
+  @rows.overlap.each((local_row, row, r) => {
+    invariant done == r * @columns.overlap.size
+
+    proof pick_at(self, r, 0)
+    local_start = local_row * @columns.local_size
     slice_start = @rows.in_slice(row) * @columns.slice_size
-    @columns.overlap.each((local_column, column, _) => {
-      visit(Pick {
+    @columns.overlap.each((local_column, column, c) => {
+      invariant done == r * @columns.overlap.size + c
+
+      proof pick_at(self, r, c)
+      pick = Pick {
         local: local_start + local_column,
         in_slice: slice_start + @columns.in_slice(column),
-      })
+      }
+
+      prove done < @size() and pick.local == @locals()[done] and pick.in_slice == @in_slices()[done]
+      visit(pick, done)
+      done += 1
     })
   })
+
+  prove done == @size()
 }
 
 // The items that `each` visits.
 pub fn SlicePart.list(self) -> List<Pick> {
+  claim result.size == @size()
+  claim every n, pick in result {
+    pick.local == @locals()[n] and pick.in_slice == @in_slices()[n]
+  }
+
   var picks = List<Pick>()
-  @each(pick => picks.push(pick))
+  @each_numbered((pick, done) => {
+    invariant picks.size == done <= @size()
+    invariant every n, found in picks {
+      found.local == @locals()[n] and found.in_slice == @in_slices()[n]
+    }
+
+    picks.push(pick)
+  })
+
   picks
+}
+
+// The claims about slices are written in these terms.
+
+pub spec fn StridedSlice.position(self, index: Int) -> Int { @start + index * @step }
+
+// How many positions come before `stop`.
+pub spec fn StridedSlice.size(self) -> Int {
+  claim result >= 0
+  claim if @step > 0 {
+    @position(result) >= @stop and (result == 0 or @position(result - 1) < @stop)
+  }
+
+  claim if @step < 0 {
+    @position(result) <= @stop and (result == 0 or @position(result - 1) > @stop)
+  }
+
+  if @step > 0 and @start < @stop { return (@stop - 1 - @start) / @step + 1 }
+  if @step < 0 and @start > @stop { (@start - 1 - @stop) / -@step + 1 } else { 0 }
+}
+
+// It has a step, and all of its positions are inside an axis of this size.
+pub spec fn StridedSlice.fits(self, axis_size: Int) -> Bool {
+  @step != 0 and every index in 0..@size() { 0 <= @position(index) < axis_size }
+}
+
+// These are an owner's items that are in the slice, by their indexes in its list and in the slice.
+// They're in the order of its list, so none is there twice, and none is left out.
+pub spec fn StridedSlice.is_part(
+  self,
+  axis: Axis,
+  owner: Int,
+  locals: [Int],
+  in_slices: [Int],
+) -> Bool {
+  is_rising(locals)
+    and locals.size == in_slices.size
+    and all_below(in_slices, @size())
+    and (every n, index in in_slices {
+      axis.owner_of(@position(index)) == owner and axis.index_of(@position(index)) == locals[n]
+    })
+    and every index in 0..@size() {
+      if axis.owner_of(@position(index)) == owner { in_slices.has(index) }
+    }
+}
+
+// The `local` of each of the part's picks, and its `in_slice`.
+pub spec fn SlicePart.locals(self) -> [Int] {
+  crossed(@rows.locals(), @columns.locals(), @columns.local_size)
+}
+
+pub spec fn SlicePart.in_slices(self) -> [Int] {
+  crossed(@rows.in_slices(), @columns.in_slices(), @columns.slice_size)
+}
+
+internal spec fn AxisPart.locals(self) -> [Int] {
+  claim all_below(result, @local_size)
+
+  @overlap.indexes(:source)
+}
+
+internal spec fn AxisPart.in_slices(self) -> [Int] {
+  claim result.size == @overlap.size and all_below(result, @slice_size)
+
+  @overlap.indexes(:target).map(index => if @is_backward { @slice_size - 1 - index } else { index })
+}
+
+// An index in the slice, as it's counted from the lowest position. It also converts back.
+spec fn StridedSlice.rising(self, index: Int) -> Int {
+  if @step < 0 { @size() - 1 - index } else { index }
+}
+
+// The comb has just the slice's positions.
+spec fn StridedSlice.is_comb(self, comb: Comb) -> Bool {
+  (every index in 0..@size() {
+    comb.has(@position(index)) and comb.index(@position(index)) == @rising(index)
+  })
+    and every position: Size {
+      if comb.has(position) {
+        0 <= comb.index(position) < @size() and @position(@rising(comb.index(position))) == position
+      }
+    }
 }

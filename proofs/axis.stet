@@ -156,3 +156,35 @@ proof fn owner_seen_earlier(
     plus_multiple(earlier / block, times * rounds, axis.owners)
   }
 }
+
+// Some of an owner's positions, in order, have local indexes that are in order too.
+internal proof fn share_indexes(
+  axis: Axis,
+  owner: Size,
+  share: Comb,
+  positions: [Int],
+  locals: [Int],
+) {
+  require axis.is_share(owner, share), is_rising(positions), positions.size == locals.size
+  require every n, position in positions {
+    share.has(position) and locals[n] == share.index(position)
+  }
+
+  claim every n, position in positions {
+    axis.owner_of(position) == owner and axis.index_of(position) == locals[n]
+  }
+
+  claim all_below(locals, axis.local_size(owner)) by {
+    prove every n, position in positions { 0 <= locals[n] < axis.local_size(owner) } by {
+      is_located(axis, Size(position))
+    }
+  }
+
+  claim is_rising(locals) by {
+    prove every j in 0..locals.size {
+      every i in 0..j { locals[i] < locals[j] }
+    } by {
+      index_rises(share, positions[i], positions[j])
+    }
+  }
+}
