@@ -2,9 +2,14 @@
 // owners in a grid. Owners are numbered row by row, and each keeps its own items row by row in one
 // list. A one-dimensional array is a single row.
 
+part proofs/division
+
 import ./axis { Axis, Count, Place }
+import ./indexes {
+  all_below, crossed, crossed_from, crossed_has, crossed_rises, crossed_stays_inside, is_rising,
+}
 import ./problem { Problem }
-import ./slice { SlicePart, StridedSlice }
+import ./slice { AxisPart, SlicePart, StridedSlice }
 
 pub data Shape { rows: Size, columns: Size }
 
@@ -97,6 +102,10 @@ pub fn Division.position(self, owner: Size, index: Int) -> Cell? {
 pub fn Division.part_of(self, owner: Size, rows: StridedSlice, columns: StridedSlice) -> SlicePart
     fails Problem {
   claim succeeds == (rows.fits(@rows.size) and columns.fits(@columns.size))
+  claim if succeeds {
+    result.slice_size() == rows.size() * columns.size()
+      and @is_part(owner, rows, columns, result.locals(), result.in_slices())
+  }
 
   (row_owner, column_owner) = @axis_owners(owner)
   down = rows.part_in(@rows, row_owner)
@@ -104,6 +113,7 @@ pub fn Division.part_of(self, owner: Size, rows: StridedSlice, columns: StridedS
   proof {
     product_grows(down.local_size, across.local_size, @rows.size, @columns.size)
     product_grows(down.slice_size, across.slice_size, @rows.size, @columns.size)
+    parts_cross(self, owner, rows, columns, down, across)
   }
 
   SlicePart.of_grid(down, across)
@@ -121,4 +131,48 @@ pub proof fn position_leads_back(division: Division, owner: Size, index: Size) {
     axis.position_leads_back(division.rows, row_owner, index / width)
     axis.position_leads_back(division.columns, column_owner, index % width)
   }
+}
+
+// The claims about divisions are written in these terms.
+
+// The two halves of what `locate` returns, or -1 for a position that's outside the array.
+pub spec fn Division.owner_of(self, row: Int, column: Int) -> Int {
+  opaque
+  if not (0 <= row < @rows.size and 0 <= column < @columns.size) { return -1 }
+  if @locate(row, column) is some(place) { place.owner } else { -1 }
+}
+
+pub spec fn Division.index_of(self, row: Int, column: Int) -> Int {
+  opaque
+  if not (0 <= row < @rows.size and 0 <= column < @columns.size) { return -1 }
+  if @locate(row, column) is some(place) { place.index } else { -1 }
+}
+
+// These are an owner's items that are in both slices, by their indexes in its list and in the whole
+// slice. They're in the order of its list, so none is there twice, and none is left out.
+pub spec fn Division.is_part(
+  self,
+  owner: Int,
+  rows: StridedSlice,
+  columns: StridedSlice,
+  locals: [Int],
+  in_slices: [Int],
+) -> Bool {
+  is_rising(locals)
+    and locals.size == in_slices.size
+    and all_below(in_slices, rows.size() * columns.size())
+    and (every n, index in in_slices {
+      (row, column) = picked(rows, columns, index)
+      @owner_of(row, column) == owner and @index_of(row, column) == locals[n]
+    })
+    and every index in 0..rows.size() * columns.size() {
+      (row, column) = picked(rows, columns, index)
+      if @owner_of(row, column) == owner { in_slices.has(index) }
+    }
+}
+
+// The row and column of one of a slice's items, which are counted row by row.
+pub spec fn picked(rows: StridedSlice, columns: StridedSlice, index: Int) -> (Int, Int) {
+  width = max(columns.size(), 1)
+  (rows.position(index / width), columns.position(index % width))
 }

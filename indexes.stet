@@ -86,6 +86,15 @@ pub proof fn crossed_from(rows: [Int], columns: [Int], width: Int, n: Int) {
   crossed_at(rows, columns, width, r, c)
 }
 
+pub proof fn crossed_has(rows: [Int], columns: [Int], width: Int, row: Int, column: Int) {
+  require rows.has(row), columns.has(column)
+  claim crossed(rows, columns, width).has(row * width + column)
+
+  if rows.find(row) is some(r) and columns.find(column) is some(c) {
+    crossed_at(rows, columns, width, r, c)
+  }
+}
+
 pub proof fn crossed_stays_inside(rows: [Int], columns: [Int], height: Int, width: Int) {
   spec cells = crossed(rows, columns, width)
 
