@@ -196,7 +196,7 @@ internal inline fn Strip.size(self) -> Int { @length * @count }
 
 internal inline fn Track.run_start(self, run: Int) -> Int { @start + run * @step }
 
-inline fn Strip.shifted(self, source_by: Int, target_by: Int) -> Strip {
+internal inline fn Strip.shifted(self, source_by: Int, target_by: Int) -> Strip {
   Strip {
     ..self,
     source: Track { start: @source.start + source_by, step: @source.step },
@@ -366,6 +366,13 @@ pub spec fn Strip.indexes(self, side: Side) -> [Int] {
 
 pub spec fn Strip.track(self, side: Side) -> Track {
   if side is :source { @source } else { @target }
+}
+
+pub spec fn Strip.is_shifted(self, from: Strip, distance: Int, side: Side) -> Bool {
+  @length == from.length
+    and @count == from.count
+    and @track(side).start == from.track(side).start + distance
+    and @track(side).step == from.track(side).step
 }
 
 spec fn listed(strips: [Strip], side: Side) -> [Int] {

@@ -186,9 +186,7 @@ pub fn Parcel.each<E>(self, visit: fn(Size, Size) fails E) fails E { @route.each
 // The claims above are written in these terms.
 
 // The size of the list that a parcel is unpacked into.
-pub spec fn Parcel.receiver_size(self) -> Int {
-  @route.rows.receiver_size * @route.columns.receiver_size
-}
+pub spec fn Parcel.receiver_size(self) -> Int { @route.new_size() }
 
 // The receivers rise, so that none has two parcels, and they're all below `limit`.
 pub spec fn is_by_receiver(parcels: [Parcel], limit: Int) -> Bool {

@@ -324,11 +324,9 @@ proof fn cycle_strip_fits(overlap: Overlap, turn: Int, i: Int, side: Side) {
 
 proof fn cycle_strip_at(overlap: Overlap, turn: Int, i: Int, strip: Strip, side: Side) {
   spec (unshifted, distance) = (overlap.cycle[i], turn * overlap.shift(side))
-  spec (before, after) = (unshifted.track(side), strip.track(side))
 
   require 0 <= turn < overlap.cycles, 0 <= i < overlap.cycle.size
-  require strip.length == unshifted.length, strip.count == unshifted.count
-  require after.start == before.start + distance, after.step == before.step
+  require strip.is_shifted(unshifted, distance, side)
 
   claim is_stretch(strip.indexes(side), overlap.indexes(side), overlap.done_before(turn, i))
   claim overlap.done_before(turn, i + 1)
@@ -336,13 +334,21 @@ proof fn cycle_strip_at(overlap: Overlap, turn: Int, i: Int, strip: Strip, side:
 
   cycle_stretch(overlap, turn, i, side)
   listed_at(overlap.cycle, i, :source)
+  shifted_indexes(unshifted, strip, distance, side)
+}
+
+pub proof fn shifted_indexes(unshifted: Strip, strip: Strip, distance: Int, side: Side) {
+  spec (before, after) = (unshifted.track(side), strip.track(side))
+
+  require strip.is_shifted(unshifted, distance, side)
+
+  claim strip.indexes(side) == moved(unshifted.indexes(side), distance)
+
   run = range_list(before.start, before.start + strip.length)
   repeated_moves(run, before.step, strip.count, distance)
   prove moved(run, distance) == range_list(after.start, after.start + strip.length)
-  prove strip.indexes(side) == moved(unshifted.indexes(side), distance) by {
-    unfold strip.indexes(side)
-    unfold unshifted.indexes(side)
-  }
+  unfold strip.indexes(side)
+  unfold unshifted.indexes(side)
 }
 
 proof fn turn_ends(overlap: Overlap, turn: Int) {
