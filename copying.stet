@@ -8,15 +8,11 @@ import ./overlap { Side, Strip, run_at }
 
 // Adds the items on the strip's source track to the end of `out`.
 internal inline fn append<T: Copy + Owned>(strip: Strip, source: [T], edit out: List<T>) {
-  require strip.source.start + (strip.count - 1) * strip.source.step + strip.length <= source.size
-  claim identical(
-    out,
-    old out + gathered(source, strip.indexes(:source), strip.count * strip.length),
-  )
+  spec sources = strip.indexes(:source)
+  proved require all_below(sources, source.size)
+  claim identical(out, old out + gathered(source, sources, sources.size))
 
   Strip { length, count, source: from, .. } = strip
-  spec sources = strip.indexes(:source)
-  proof last_run_bounds(strip, :source, source.size)
   if from.step == length {
     proof {
       runs_touch(strip, :source)
@@ -48,16 +44,10 @@ internal inline fn append<T: Copy + Owned>(strip: Strip, source: [T], edit out: 
 // Copies the items on the strip's source track to its target track.
 internal inline fn transfer<T: Copy + Owned>(strip: Strip, source: [T], edit target: [T]) {
   spec moves = Moves { sources: strip.indexes(:source), targets: strip.indexes(:target) }
-  require strip.source.start + (strip.count - 1) * strip.source.step + strip.length <= source.size
-  require strip.target.start + (strip.count - 1) * strip.target.step + strip.length <= target.size
-  claim identical(target, copied(old target, source, moves, strip.count * strip.length))
+  proved require moves.fit(source.size, target.size)
+  claim identical(target, copied(old target, source, moves, moves.targets.size))
 
   Strip { length, count, source: from, target: to } = strip
-  proof {
-    last_run_bounds(strip, :source, source.size)
-    last_run_bounds(strip, :target, target.size)
-  }
-
   if from.step == length and to.step == length {
     proof {
       runs_touch(strip, :source)
@@ -84,15 +74,8 @@ internal inline fn transfer<T: Copy + Owned>(strip: Strip, source: [T], edit tar
       proof {
         run_at(strip, run, :source)
         run_at(strip, run, :target)
-        run_copied(
-          old target,
-          source,
-          moves,
-          run * length,
-          length,
-          from.start + run * from.step,
-          to.start + run * to.step,
-        )
+        (first, place) = (from.start + run * from.step, to.start + run * to.step)
+        run_copied(old target, source, moves, run * length, length, first, place)
       }
 
       copy_run(source[from.run_start(run)..], edit target[to.run_start(run)..], length)
@@ -101,7 +84,7 @@ internal inline fn transfer<T: Copy + Owned>(strip: Strip, source: [T], edit tar
 }
 
 inline fn copy_run<T: Copy + Owned>(source: [T], edit target: [T], length: Int) {
-  require 0 <= length <= min(source.size, target.size)
+  proved require 0 <= length <= min(source.size, target.size)
   claim identical(target, source[..length] + (old target)[length..])
 
   from = source[..length]

@@ -7,7 +7,7 @@
 // whole one. That is on the order of the square root of the axis's size at worst, and usually a
 // handful.
 
-part proofs/overlap
+part walks, proofs/overlap
 
 import ./axis { Count }
 import ./comb { Comb, teeth_later, same_period }
@@ -28,6 +28,7 @@ pub type Overlap {
   target_shift: Size = 0,
   rest: List<Strip>,
 }
+  claim @cycles == 0 or @cycle.size > 0
   claim @indexes(:source).size == @size and all_below(@indexes(:source), 1 << 56)
   claim @indexes(:target).size == @size and all_below(@indexes(:target), 1 << 56)
 
@@ -110,86 +111,6 @@ fn size_of(strips: [Strip]) -> Size {
   }
 
   size
-}
-
-// Visits the strips in the order of their positions, each with the number of items before it.
-internal inline fn Overlap.each_strip<E>(self, visit: fn(Strip, Int) fails E) fails E {
-  var done = 0
-  for turn in 0..@cycles {
-    invariant done == @done_before(turn, 0)
-
-    for i, unshifted in @cycle {
-      invariant done == @done_before(turn, i)
-
-      proof {
-        cycle_strip_fits(self, turn, i, :source)
-        cycle_strip_fits(self, turn, i, :target)
-      }
-
-      strip = unshifted.shifted(turn * @source_shift, turn * @target_shift)
-      proof {
-        cycle_strip_at(self, turn, i, strip, :source)
-        cycle_strip_at(self, turn, i, strip, :target)
-      }
-
-      prove @has_strip(strip, done)
-      visit(strip, done)
-      done += strip.size()
-    }
-
-    proof turn_ends(self, turn)
-  }
-
-  for i, strip in @rest {
-    invariant done == @done_before(@cycles, 0) + listed(@rest[..i], :source).size
-
-    proof {
-      rest_strip_at(self, i, :source)
-      rest_strip_at(self, i, :target)
-    }
-
-    prove @has_strip(strip, done)
-    visit(strip, done)
-    done += strip.size()
-  }
-
-  proof rest_ends(self)
-  prove done == @size
-}
-
-// Visits each shared position in order, with its index in the source, its index in the target, and
-// the number of positions before it.
-internal inline fn Overlap.each<E>(self, visit: fn(Int, Int, Int) fails E) fails E {
-  var nth = 0
-  @each_strip((strip, done) => {
-    invariant nth == done
-
-    for run in 0..strip.count {
-      invariant nth == done + run * strip.length
-
-      proof {
-        run_at(strip, run, :source)
-        run_at(strip, run, :target)
-      }
-
-      source = strip.source.run_start(run)
-      target = strip.target.run_start(run)
-      for i in 0..strip.length {
-        invariant nth == done + run * strip.length + i
-
-        proof {
-          item_at(self, strip, done, run, i, :source)
-          item_at(self, strip, done, run, i, :target)
-        }
-
-        prove @has_item(source + i, target + i, nth)
-        visit(source + i, target + i, nth)
-        nth += 1
-      }
-    }
-  })
-
-  prove nth == @size
 }
 
 internal inline fn Strip.size(self) -> Int { @length * @count }
@@ -340,7 +261,7 @@ pub spec fn Overlap.has_strip(self, strip: Strip, done: Int) -> Bool {
     and is_stretch(strip.indexes(:target), @indexes(:target), done)
 }
 
-spec fn Overlap.has_item(self, source: Int, target: Int, nth: Int) -> Bool {
+pub spec fn Overlap.has_item(self, source: Int, target: Int, nth: Int) -> Bool {
   0 <= nth < @size and @indexes(:source)[nth] == source and @indexes(:target)[nth] == target
 }
 

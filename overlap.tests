@@ -16,20 +16,26 @@ fn positions(teeth: Comb) -> List<Int> {
   all
 }
 
+fn pairs(overlap: Overlap) -> List<(Int, Int)> {
+  var found = List<(Int, Int)>(), walk = overlap.items()
+  for _ in 0..overlap.size {
+    (source, target) = walk.next()
+    found.push((source, target))
+  }
+
+  expect walk.strips.done == overlap.size
+  found
+}
+
 fn expect_like_a_search(source: Comb, target: Comb) {
-  var expected = List<(Int, Int)>(), found = List<(Int, Int)>()
+  var expected = List<(Int, Int)>()
   in_target = positions(target)
   for index, position in positions(source) {
     if in_target.find(position) is some(other) { expected.push((index, other)) }
   }
 
   overlap = Overlap.of(source, target)
-  overlap.each((index, other, nth) => {
-    expect nth == found.size
-    found.push((index, other))
-  })
-
-  expect found == expected and overlap.size == expected.size
+  expect pairs(overlap) == expected and overlap.size == expected.size
 }
 
 test "any two combs share what a search finds" (source: Sketch, target: Sketch) {
@@ -89,7 +95,6 @@ test "combs that meet once in a hundred million teeth aren't searched tooth by t
     Comb { start: 1, end, width: 1, period: period + 1 },
   )
 
-  var meetings = List<(Int, Int)>()
-  overlap.each((source, target, _) => meetings.push((source, target)))
-  expect meetings == List.filled_by(7, n => (period + n * (period + 1), period - 1 + n * period))
+  expect pairs(overlap)
+    == List.filled_by(7, n => (period + n * (period + 1), period - 1 + n * period))
 }

@@ -9,7 +9,9 @@ import ./indexes {
   all_below, crossed, crossed_at, crossed_rises, crossed_stays_inside, is_rising, is_stretch,
   rising_is_few,
 }
-import ./overlap { Overlap, Side, Strip, Track, run_at, shared, shifted_indexes }
+import ./overlap {
+  ItemWalk, Overlap, Side, Strip, StripWalk, Track, run_at, shared, shifted_indexes,
+}
 import ./problem { Mismatch, Problem }
 
 // A route along one axis. Many routes have the same rows or the same columns, so they share them.
@@ -69,13 +71,17 @@ internal fn Route.pack<T: Copy + Owned>(self, old_items: [T]) -> List<T> fails P
   @check_old(old_items.size)
   var packed = List<T>()
   packed.reserve_exact(@size())
-  @each_strip((strip, done) => {
-    invariant 0 <= done <= @size()
-      and identical(packed, gathered(old_items, @indexes(:source), done))
+  var walk = @walk()
+  while walk.done < walk.size {
+    invariant identical(walk.route, self)
+    invariant identical(packed, gathered(old_items, @indexes(:source), walk.done))
+    decreases walk.size - walk.done
 
+    spec done = walk.done
+    strip = walk.next()
     proof copying.stretch_gathered(old_items, @indexes(:source), strip, done)
     copying.append(strip, old_items, edit packed)
-  })
+  }
 
   packed
 }
@@ -90,10 +96,14 @@ internal fn Route.unpack<T: Copy + Owned>(self, packed: [T], edit new_items: [T]
 
   @check_packed(packed.size)
   @check_new(new_items.size)
-  @each_strip((strip, done) => {
-    invariant 0 <= done <= @size()
-      and identical(new_items, copied(old new_items, packed, moves, done))
+  var walk = @walk()
+  while walk.done < walk.size {
+    invariant identical(walk.route, self)
+    invariant identical(new_items, copied(old new_items, packed, moves, walk.done))
+    decreases walk.size - walk.done
 
+    done = walk.done
+    strip = walk.next()
     from_packed = Strip { ..strip, source: Track { start: done, step: strip.length } }
     proof {
       packed_stretch(self, strip, from_packed, done)
@@ -101,7 +111,7 @@ internal fn Route.unpack<T: Copy + Owned>(self, packed: [T], edit new_items: [T]
     }
 
     copying.transfer(from_packed, packed, edit new_items)
-  })
+  }
 }
 
 // Does what packing and then unpacking would, with no list in between.
@@ -116,13 +126,17 @@ internal fn Route.transfer<T: Copy + Owned>(self, old_items: [T], edit new_items
 
   @check_old(old_items.size)
   @check_new(new_items.size)
-  @each_strip((strip, done) => {
-    invariant 0 <= done <= @size()
-      and identical(new_items, copied(old new_items, old_items, moves, done))
+  var walk = @walk()
+  while walk.done < walk.size {
+    invariant identical(walk.route, self)
+    invariant identical(new_items, copied(old new_items, old_items, moves, walk.done))
+    decreases walk.size - walk.done
 
+    spec done = walk.done
+    strip = walk.next()
     proof copying.stretch_copied(old new_items, old_items, moves, strip, done)
     copying.transfer(strip, old_items, edit new_items)
-  })
+  }
 }
 
 fn Route.check_old(self, found: Size) fails Problem {
@@ -145,65 +159,108 @@ fn Route.check_packed(self, found: Size) fails Problem {
 
 // Visits each item row by row, with its index in the sender's old list and the receiver's new one.
 internal fn Route.each<E>(self, visit: fn(Size, Size) fails E) fails E {
-  if @size() == 0 { return }  // There may be any number of rows with no columns.
-  spec var done = 0
-  @rows.overlap.each((source_row, target_row, r) => {
-    invariant done == r * @columns.overlap.size
+  var walk = @walk()
+  spec var visited = 0
+  while walk.done < walk.size {
+    invariant identical(walk.route, self) and visited == walk.done
+    decreases walk.size - walk.done
 
-    @columns.overlap.each((source_column, target_column, c) => {
-      invariant done == r * @columns.overlap.size + c
+    spec done = walk.done
+    strip = walk.next()
+    for run in 0..strip.count {
+      invariant visited == done + run * strip.length
 
       proof {
-        item_at(self, r, c, :source)
-        item_at(self, r, c, :target)
+        run_in_route(self, strip, done, run, :source)
+        run_in_route(self, strip, done, run, :target)
       }
 
-      source = source_row * @columns.sender_size + source_column
-      target = target_row * @columns.receiver_size + target_column
+      (source, target) = (strip.source.run_start(run), strip.target.run_start(run))
+      for i in 0..strip.length {
+        invariant visited == done + run * strip.length + i
 
-      // No claim can name the calls of `visit`, so this step and the last one say what they are.
-      prove done < @size()
-        and source == @indexes(:source)[done]
-        and target == @indexes(:target)[done]
-      visit(source, target)
-      spec done += 1
-    })
-  })
+        // No claim can name the calls of `visit`, so this step and the last one say what they are.
+        prove source + i == @indexes(:source)[visited] and target + i == @indexes(:target)[visited]
+        visit(source + i, target + i)
+        spec visited += 1
+      }
+    }
+  }
 
   // None was left out.
-  prove done == @size()
+  prove visited == @size()
 }
 
-// Visits the strips of each row, with their tracks moved to that row of the two lists. Each comes
-// with the number of items before it.
-inline fn Route.each_strip(self, visit: fn(Strip, Int)) {
-  if @size() == 0 { return }  // There may be any number of rows with no columns.
-  var done = 0
-  @rows.overlap.each((source_row, target_row, r) => {
-    invariant done == r * @columns.overlap.size
+// Gives the strips of each row in turn, with their tracks moved to that row of the two lists.
+type RouteWalk {
+  route: read Route,
+  size: Size,
+  done: Size = 0,
+  rows: ItemWalk,
+  columns: StripWalk,
+  source_row: Size = 0,  // Where the latest row starts in the old list.
+  target_row: Size = 0,
+}
+  claim @size == @route.rows.overlap.size * @route.columns.overlap.size and @done <= @size
+  claim identical(@rows.strips.overlap, @route.rows.overlap.value)
+  claim identical(@columns.overlap, @route.columns.overlap.value)
+  claim if @done == 0 {
+    @rows.done == 0
+  } else {
+    @rows.done > 0
+      and @done == (@rows.done - 1) * @route.columns.overlap.size + @columns.done
+      and @source_row == @route.row_start(@rows.done - 1, :source)
+      and @target_row == @route.row_start(@rows.done - 1, :target)
+  }
 
-    @columns.overlap.each_strip((in_row, c) => {
-      invariant done == r * @columns.overlap.size + c
+fn Route.walk(self) -> RouteWalk {
+  claim identical(result.route, self) and result.done == 0
 
-      proof {
-        strip_fits(self, r, in_row, c, :source)
-        strip_fits(self, r, in_row, c, :target)
-      }
+  RouteWalk {
+    route: self,
+    size: @size(),
+    rows: @rows.overlap.items(),
+    columns: @columns.overlap.strips(),
+  }
+}
 
-      strip = in_row.shifted(source_row * @columns.sender_size, target_row * @columns.receiver_size)
-      proof {
-        strip_at(self, r, in_row, c, strip, :source)
-        strip_at(self, r, in_row, c, strip, :target)
-      }
+inline fn RouteWalk.next(edit self) -> Strip {
+  proved require @done < @size
+  claim identical(@route, old @route) and @size == old @size
+  claim is_stretch(result.indexes(:source), @route.indexes(:source), old @done)
+  claim is_stretch(result.indexes(:target), @route.indexes(:target), old @done)
+  claim @done == old @done + result.count * result.length
+  claim @done > old @done
 
-      prove is_stretch(strip.indexes(:source), @indexes(:source), done)
-      prove is_stretch(strip.indexes(:target), @indexes(:target), done)
-      visit(strip, done)
-      done += strip.size()
-    })
-  })
+  if @done == 0 or @columns.done == @columns.overlap.size {
+    prove @done == @rows.done * @route.columns.overlap.size
+    prove @route.columns.overlap.size > 0 and @rows.done < @route.rows.overlap.size
+    proof {
+      item_at(@route, @rows.done, 0, :source)
+      item_at(@route, @rows.done, 0, :target)
+    }
 
-  prove done == @size()
+    (source, target) = @rows.next()
+    @source_row = source * @route.columns.sender_size
+    @target_row = target * @route.columns.receiver_size
+    @columns = @route.columns.overlap.strips()
+  }
+
+  spec (r, c) = (@rows.done - 1, @columns.done)
+  in_row = @columns.next()
+  proof {
+    strip_fits(@route, r, in_row, c, :source)
+    strip_fits(@route, r, in_row, c, :target)
+  }
+
+  strip = in_row.shifted(@source_row, @target_row)
+  proof {
+    strip_at(@route, r, in_row, c, strip, :source)
+    strip_at(@route, r, in_row, c, strip, :target)
+  }
+
+  @done += strip.size()
+  strip
 }
 
 // The claims about routes are written in these terms.
@@ -219,6 +276,12 @@ internal spec fn Route.indexes(self, side: Side) -> [Int] {
   crossed_rises(rows, columns, @columns.local_size(side))
   crossed_stays_inside(rows, columns, @rows.local_size(side), @columns.local_size(side))
   crossed(rows, columns, @columns.local_size(side))
+}
+
+spec fn Route.row_start(self, r: Int, side: Side) -> Int {
+  require 0 <= r < @rows.overlap.size
+
+  @rows.overlap.indexes(side)[r] * @columns.local_size(side)
 }
 
 internal spec fn Link.local_size(self, side: Side) -> Int {

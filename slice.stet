@@ -7,7 +7,7 @@ import ./comb { Comb }
 import ./indexes {
   all_below, crossed, crossed_at, crossed_from, crossed_stays_inside, is_rising, rising_is_few,
 }
-import ./overlap { Overlap, shared }
+import ./overlap { Overlap, item_at, shared }
 import ./problem { Problem }
 
 // The positions `start`, `start + step` and so on, stopping before `stop`. A negative step goes
@@ -99,7 +99,7 @@ fn StridedSlice.rising_positions(self, axis_size: Size) -> Comb fails Problem {
   picked
 }
 
-fn AxisPart.in_slice(self, rising_index: Size) -> Int {
+inline fn AxisPart.in_slice(self, rising_index: Int) -> Int {
   if @is_backward { @slice_size - 1 - rising_index } else { rising_index }
 }
 
@@ -154,31 +154,60 @@ pub fn SlicePart.each<E>(self, visit: fn(Pick) fails E) fails E {
 }
 
 // The same, with the number of items that have been visited before each.
-inline fn SlicePart.each_numbered<E>(self, visit: fn(Pick, Int) fails E) fails E {
+fn SlicePart.each_numbered<E>(self, visit: fn(Pick, Int) fails E) fails E {
   if @size() == 0 { return }  // There may be any number of rows with no columns.
-  var done = 0
-  @rows.overlap.each((local_row, row, r) => {
-    invariant done == r * @columns.overlap.size
+  var rows = @rows.overlap.items(), visited = 0
+  for r in 0..@rows.overlap.size {
+    invariant identical(rows.strips.overlap, @rows.overlap) and rows.done == r
+    invariant visited == r * @columns.overlap.size
 
-    proof pick_at(self, r, 0)
+    (local_row, row) = rows.next()
+    proof row_fits(self, r)
     local_start = local_row * @columns.local_size
     slice_start = @rows.in_slice(row) * @columns.slice_size
-    @columns.overlap.each((local_column, column, c) => {
-      invariant done == r * @columns.overlap.size + c
+    var strips = @columns.overlap.strips()
+    while strips.done < @columns.overlap.size {
+      invariant identical(strips.overlap, @columns.overlap)
+      invariant visited == r * @columns.overlap.size + strips.done
+      decreases @columns.overlap.size - strips.done
 
-      proof pick_at(self, r, c)
-      pick = Pick {
-        local: local_start + local_column,
-        in_slice: slice_start + @columns.in_slice(column),
+      spec done = strips.done
+      strip = strips.next()
+      for run in 0..strip.count {
+        invariant visited == r * @columns.overlap.size + done + run * strip.length
+
+        proof {
+          item_at(@columns.overlap, strip, done, run, strip.length - 1, :source)
+          item_at(@columns.overlap, strip, done, run, strip.length - 1, :target)
+        }
+
+        (local, rising) = (strip.source.run_start(run), strip.target.run_start(run))
+        prove local + strip.length <= @columns.local_size
+          and rising + strip.length <= @columns.slice_size
+        for i in 0..strip.length {
+          invariant visited == r * @columns.overlap.size + done + run * strip.length + i
+
+          pick = Pick {
+            local: local_start + local + i,
+            in_slice: slice_start + @columns.in_slice(rising + i),
+          }
+
+          prove visited < @size()
+              and pick.local == @locals()[visited]
+              and pick.in_slice == @in_slices()[visited] by {
+            item_at(@columns.overlap, strip, done, run, i, :source)
+            item_at(@columns.overlap, strip, done, run, i, :target)
+            pick_at(self, r, done + run * strip.length + i)
+          }
+
+          visit(pick, visited)
+          visited +%= 1  // It can't wrap, and with no guard it costs nothing where it isn't used.
+        }
       }
+    }
+  }
 
-      prove done < @size() and pick.local == @locals()[done] and pick.in_slice == @in_slices()[done]
-      visit(pick, done)
-      done += 1
-    })
-  })
-
-  prove done == @size()
+  prove visited == @size()
 }
 
 // The items that `each` visits.

@@ -16,20 +16,6 @@ pub proof fn runs_touch(strip: Strip, side: Side) {
   claim size > 0 and strip.indexes(side)[size - 1] == track.start + size - 1
 }
 
-// A strip is inside a list if its last run is.
-proof fn last_run_bounds(strip: Strip, side: Side, limit: Int) {
-  spec track = strip.track(side)
-  spec end = track.start + (strip.count - 1) * track.step + strip.length
-  claim all_below(strip.indexes(side), limit) == (end <= limit)
-
-  run_at(strip, strip.count - 1, side)
-  prove every n, index in strip.indexes(side) { 0 <= index < end } by {
-    quotient_bound(n, strip.length, strip.count)
-    run_at(strip, n / strip.length, side)
-    mul_monotonic(n / strip.length, strip.count - 1, track.step)
-  }
-}
-
 proof fn run_gathered<T: Exact>(source: [T], indexes: [Int], done: Int, length: Int, from: Int) {
   require 0 <= done, 0 <= length, done + length <= indexes.size, all_below(indexes, source.size)
   require 0 <= from, from + length <= source.size
@@ -75,10 +61,6 @@ pub proof fn stretch_gathered<T: Exact>(source: [T], indexes: [Int], strip: Stri
   require is_stretch(stretch, indexes, done), all_below(indexes, source.size)
 
   claim all_below(stretch, source.size)
-  claim strip.source.start + (strip.count - 1) * strip.source.step + strip.length
-      <= source.size by {
-    last_run_bounds(strip, :source, source.size)
-  }
 
   claim identical(
     gathered(source, indexes, done + stretch.size),
@@ -101,15 +83,6 @@ pub proof fn stretch_copied<T: Exact>(
     is_stretch(stretch.targets, moves.targets, done)
 
   claim stretch.fit(source.size, target.size)
-  claim strip.source.start + (strip.count - 1) * strip.source.step + strip.length
-      <= source.size by {
-    last_run_bounds(strip, :source, source.size)
-  }
-
-  claim strip.target.start + (strip.count - 1) * strip.target.step + strip.length
-      <= target.size by {
-    last_run_bounds(strip, :target, target.size)
-  }
 
   claim every n in 0..stretch.targets.size + 1 {
     identical(copied(target, source, moves, done + n), copied(before, source, stretch, n))

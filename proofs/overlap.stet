@@ -278,7 +278,7 @@ pub proof fn run_at(strip: Strip, run: Int, side: Side) {
   mul_monotonic(run + 1, strip.count, strip.length)
 }
 
-proof fn item_at(overlap: Overlap, strip: Strip, done: Int, run: Int, i: Int, side: Side) {
+pub proof fn item_at(overlap: Overlap, strip: Strip, done: Int, run: Int, i: Int, side: Side) {
   spec (track, nth) = (strip.track(side), done + run * strip.length + i)
 
   require is_stretch(strip.indexes(side), overlap.indexes(side), done)

@@ -22,7 +22,7 @@ proof fn item_at(route: Route, r: Int, c: Int, side: Side) {
 }
 
 proof fn strip_fits(route: Route, r: Int, in_row: Strip, c: Int, side: Side) {
-  spec distance = route.rows.overlap.indexes(side)[r] * route.columns.local_size(side)
+  spec distance = route.row_start(r, side)
 
   require 0 <= r < route.rows.overlap.size, route.columns.overlap.has_strip(in_row, c)
 
@@ -34,7 +34,7 @@ proof fn strip_fits(route: Route, r: Int, in_row: Strip, c: Int, side: Side) {
 }
 
 proof fn strip_at(route: Route, r: Int, in_row: Strip, c: Int, strip: Strip, side: Side) {
-  spec distance = route.rows.overlap.indexes(side)[r] * route.columns.local_size(side)
+  spec distance = route.row_start(r, side)
   spec done = r * route.columns.overlap.size + c
 
   require 0 <= r < route.rows.overlap.size, route.columns.overlap.has_strip(in_row, c)
@@ -60,4 +60,25 @@ proof fn packed_stretch(route: Route, strip: Strip, from_packed: Strip, done: Si
   copying.runs_touch(from_packed, :source)
   unfold from_packed.indexes(:target)
   unfold strip.indexes(:target)
+}
+
+proof fn run_in_route(route: Route, strip: Strip, done: Int, run: Int, side: Side) {
+  spec (track, before) = (strip.track(side), done + run * strip.length)
+  spec first = track.start + run * track.step
+
+  require is_stretch(strip.indexes(side), route.indexes(side), done), 0 <= run < strip.count
+
+  claim 0 <= before and before + strip.length <= route.indexes(side).size
+  claim every n in before..before + strip.length {
+    route.indexes(side)[n] == first + n - before
+  } by {
+    run_at(strip, run, side)
+    prove route.indexes(side)[n] == strip.indexes(side)[n - done]
+  }
+
+  claim first + strip.length <= 1 << 56 by {
+    prove route.indexes(side)[before + strip.length - 1] < 1 << 56
+  }
+
+  run_at(strip, run, side)
 }
