@@ -104,6 +104,7 @@ fn checked_owners(owners: Int) -> Count fails Problem {
 // How many items an owner holds. One that the axis doesn't have holds none.
 pub fn Axis.local_size(self, owner: Size) -> Size {
   claim never panics
+  claim terminates
   claim result <= @size
 
   if owner >= @owners { return 0 }
@@ -123,6 +124,7 @@ pub fn Axis.local_size(self, owner: Size) -> Size {
 // Where the item at a position is kept, or none if the position is outside the axis.
 pub fn Axis.locate(self, position: Int) -> Place? {
   claim never panics
+  claim terminates
   claim (result is not none) == (0 <= position < @size)
   claim if result is some(place) {
     place.owner < @owners and @position(place.owner, place.index) == position
@@ -154,6 +156,7 @@ pub fn Axis.locate(self, position: Int) -> Place? {
 // The position of an owner's item, or none if the owner has no item with that index.
 pub fn Axis.position(self, owner: Size, index: Int) -> Size? {
   claim never panics
+  claim terminates
   claim (result is not none) == (0 <= index < @local_size(owner))
   claim if result is some(position) { position < @size }
 
@@ -179,6 +182,7 @@ pub fn Axis.part_of(self, owner: Size, strided: StridedSlice) -> SlicePart fails
 // All of an owner's positions. Their indexes in the comb are their local indexes.
 internal fn Axis.share(self, owner: Size) -> Comb {
   claim never panics
+  claim terminates
   claim @is_share(owner, result)
   claim result.period == 1 << 56 or @is_round(result.period)
 
@@ -312,6 +316,17 @@ pub spec fn Axis.owner_of(self, position: Int) -> Int {
 pub spec fn Axis.index_of(self, position: Int) -> Int {
   opaque
   if 0 <= position < @size and @locate(position) is some(place) { place.index } else { -1 }
+}
+
+// What `position` returns, or -1 if the owner has no such item.
+pub spec fn Axis.position_of(self, owner: Size, index: Int) -> Int {
+  opaque
+
+  claim -1 <= result < @size and (result >= 0) == (0 <= index < @local_size(owner))
+
+  if not (0 <= index < @local_size(owner)) { return -1 }
+  prove @position(owner, index) returns _
+  @position(owner, index) else -1
 }
 
 // Each owner has one block, and the blocks are in the order of their owners.

@@ -44,6 +44,8 @@ pub fn Division.owners(self) -> Count { @rows.owners * @columns.owners }
 
 // The number of the owner that has these two owners' shares of the rows and of the columns.
 internal fn Division.owner_at(self, row_owner: Size, column_owner: Size) -> Size {
+  proved require row_owner < @rows.owners and column_owner < @columns.owners
+
   row_owner * @columns.owners + column_owner
 }
 
@@ -61,6 +63,7 @@ pub fn Division.local_shape(self, owner: Size) -> Shape {
 // How many items an owner holds. One that the division doesn't have holds none.
 pub fn Division.local_size(self, owner: Size) -> Size {
   claim never panics
+  claim terminates
   claim if owner >= @owners() { result == 0 }
 
   shape = @local_shape(owner)
@@ -70,6 +73,7 @@ pub fn Division.local_size(self, owner: Size) -> Size {
 // Where the item at a position is kept, or none if the position is outside the array.
 pub fn Division.locate(self, row: Int, column: Int) -> Place? {
   claim never panics
+  claim terminates
   claim (result is not none) == (0 <= row < @rows.size and 0 <= column < @columns.size)
   claim if result is some(place) {
     place.owner < @owners() and @position(place.owner, place.index) == Cell { row, column }
@@ -85,8 +89,10 @@ pub fn Division.locate(self, row: Int, column: Int) -> Place? {
 // The position of an owner's item, or none if the owner has no item with that index.
 pub fn Division.position(self, owner: Size, index: Int) -> Cell? {
   claim never panics
+  claim terminates
   claim (result is not none) == (0 <= index < @local_size(owner))
   claim if result is some(cell) { cell.row < @rows.size and cell.column < @columns.size }
+  claim if result is some(cell) { @position_of(owner, index) == (cell.row, cell.column) }
 
   (row_owner, column_owner) = @axis_owners(owner)
   width = @columns.local_size(column_owner)
@@ -138,6 +144,10 @@ pub proof fn position_leads_back(division: Division, owner: Size, index: Size) {
 // The two halves of what `locate` returns, or -1 for a position that's outside the array.
 pub spec fn Division.owner_of(self, row: Int, column: Int) -> Int {
   opaque
+
+  claim -1 <= result < @owners()
+  claim (result >= 0) == (0 <= row < @rows.size and 0 <= column < @columns.size)
+
   if not (0 <= row < @rows.size and 0 <= column < @columns.size) { return -1 }
   if @locate(row, column) is some(place) { place.owner } else { -1 }
 }
@@ -146,6 +156,13 @@ pub spec fn Division.index_of(self, row: Int, column: Int) -> Int {
   opaque
   if not (0 <= row < @rows.size and 0 <= column < @columns.size) { return -1 }
   if @locate(row, column) is some(place) { place.index } else { -1 }
+}
+
+// What `position` returns, for an item that the owner has.
+pub spec fn Division.position_of(self, owner: Size, index: Int) -> (Int, Int) {
+  (row_owner, column_owner) = @axis_owners(owner)
+  width = max(@columns.local_size(column_owner), 1)
+  (@rows.position_of(row_owner, index / width), @columns.position_of(column_owner, index % width))
 }
 
 // These are an owner's items that are in both slices, by their indexes in its list and in the whole

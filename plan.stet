@@ -2,9 +2,12 @@
 // divisions, and works out an owner's parcels when it's asked. So each worker can make the plan for
 // itself, and pays only for its own part of it.
 
-import ./axis { Axis, Count }
-import ./division { Division }
+part proofs/plan
+
+import ./axis { Axis, Count, is_placed }
+import ./division { Division, is_located }
 import ./inbox { Inbox }
+import ./indexes { all_below, crossed, crossed_from, crossed_has, is_rising }
 import ./problem { Problem }
 import ./route { Link, Route }
 
@@ -29,13 +32,31 @@ pub fn Plan.owners(self) -> Count { max(@from.owners(), @to.owners()) }
 pub fn Plan.sends(self, owner: Size) -> List<Parcel> {
   claim every parcel in result { parcel.sender == owner }
   claim is_by_receiver(result, @to.owners())
+  claim every parcel in result { @has_parcel(parcel) }
+  claim every receiver: Size {
+    if @owes(owner, receiver) { has_pair(result, owner, receiver) }
+  }
 
-  if @from.local_size(owner) == 0 { return [] }
+  if @from.local_size(owner) == 0 {
+    prove every receiver: Size { not @owes(owner, receiver) } by {
+      owed_by_axes(self, owner, receiver)
+    }
+
+    return []
+  }
+
   (row_owner, column_owner) = @from.axis_owners(owner)
-  @parcels_along(
-    links_out(@from.rows, row_owner, @to.rows),
-    links_out(@from.columns, column_owner, @to.columns),
-  )
+  rows = links_out(@from.rows, row_owner, @to.rows)
+  columns = links_out(@from.columns, column_owner, @to.columns)
+  parcels = @parcels_along(rows, columns)
+  prove every receiver: Size {
+    if @owes(owner, receiver) { has_pair(parcels, owner, receiver) }
+  } by {
+    owed_by_axes(self, owner, receiver)
+    owed_is_paired(self, parcels, rows, columns, owner, receiver)
+  }
+
+  parcels
 }
 
 // The parcels that an owner has to receive, in the order of their senders.
@@ -43,18 +64,36 @@ pub fn Plan.receives(self, owner: Size) -> List<Parcel> {
   claim every parcel in result { parcel.receiver == owner }
   claim every parcel in result { parcel.receiver_size() == @to.local_size(owner) }
   claim is_by_sender(result, @from.owners())
+  claim every parcel in result { @has_parcel(parcel) }
+  claim every sender: Size {
+    if @owes(sender, owner) { has_pair(result, sender, owner) }
+  }
 
   if @to.local_size(owner) == 0 { return [] }
   (row_owner, column_owner) = @to.axis_owners(owner)
-  @parcels_along(
-    links_in(@from.rows, @to.rows, row_owner),
-    links_in(@from.columns, @to.columns, column_owner),
-  )
+  rows = links_in(@from.rows, @to.rows, row_owner)
+  columns = links_in(@from.columns, @to.columns, column_owner)
+  parcels = @parcels_along(rows, columns)
+  prove every sender: Size {
+    if @owes(sender, owner) { has_pair(parcels, sender, owner) }
+  } by {
+    owed_by_axes(self, sender, owner)
+    owed_is_paired(self, parcels, rows, columns, sender, owner)
+  }
+
+  parcels
 }
 
 // The parcel from one owner to another, or none if there is nothing to send.
 pub fn Plan.parcel(self, sender: Size, receiver: Size) -> Parcel? {
-  Parcel.if_needed(sender, receiver, @route(sender, receiver))
+  claim (result is not none) == @owes(sender, receiver)
+  claim if result is some(parcel) {
+    parcel.sender == sender and parcel.receiver == receiver and @has_parcel(parcel)
+  }
+
+  route = @route(sender, receiver)
+  prove if route.size() > 0 { @old_owner(receiver, route.indexes(:target)[0]) == sender }
+  Parcel.if_needed(sender, receiver, route)
 }
 
 // How many of an owner's items stay with it.
@@ -79,33 +118,62 @@ pub fn Plan.keep<T: Copy + Owned>(self, owner: Size, old_items: [T], edit new_it
 }
 
 fn Plan.route(self, sender: Size, receiver: Size) -> Route {
+  claim @is_route(sender, receiver, result)
+
   (from_row, from_column) = @from.axis_owners(sender)
   (to_row, to_column) = @to.axis_owners(receiver)
-  Route {
-    rows: Link.between(@from.rows, from_row, @to.rows, to_row),
-    columns: Link.between(@from.columns, from_column, @to.columns, to_column),
-  }
+  rows = Link.between(@from.rows, from_row, @to.rows, to_row)
+  columns = Link.between(@from.columns, from_column, @to.columns, to_column)
+  proof links_fit(self, rows, columns)
+  route = Route { rows, columns }
+  proof links_make_route(self, sender, receiver, route)
+  route
 }
 
 fn links_out(from: Axis, sender: Size, to: Axis) -> List<Link> {
   require from.size == to.size
 
   claim receivers_rise(result, to) and every link in result { link.sender == sender }
+  claim are_links(result, from, to)
+  claim every position in 0..from.size {
+    if from.owner_of(position) == sender { has_link(result, sender, to.owner_of(position)) }
+  }
 
-  to.possible_owners(from.share(sender))
-    .map(receiver => Link.between(from, sender, to, receiver))
-    .into_filtered(link => link.overlap.size > 0)
+  receivers = to.possible_owners(from.share(sender))
+  links = receivers.map(receiver => Link.between(from, sender, to, receiver))
+  prove every position in 0..from.size {
+    if from.owner_of(position) == sender { has_link(links, sender, to.owner_of(position)) }
+  } by {
+    prove receivers.has(to.owner_of(position))
+    if receivers.find(Size(to.owner_of(position))) is some(n) {
+      link_has_position(links[n], from, to, position)
+    }
+  }
+
+  links.into_filtered(link => link.overlap.size > 0)
 }
 
 fn links_in(from: Axis, to: Axis, receiver: Size) -> List<Link> {
   require from.size == to.size
 
   claim senders_rise(result, from) and every link in result { link.receiver == receiver }
-  claim every link in result { link.receiver_size == to.local_size(receiver) }
+  claim are_links(result, from, to)
+  claim every position in 0..to.size {
+    if to.owner_of(position) == receiver { has_link(result, from.owner_of(position), receiver) }
+  }
 
-  from.possible_owners(to.share(receiver))
-    .map(sender => Link.between(from, sender, to, receiver))
-    .into_filtered(link => link.overlap.size > 0)
+  senders = from.possible_owners(to.share(receiver))
+  links = senders.map(sender => Link.between(from, sender, to, receiver))
+  prove every position in 0..to.size {
+    if to.owner_of(position) == receiver { has_link(links, from.owner_of(position), receiver) }
+  } by {
+    prove senders.has(from.owner_of(position))
+    if senders.find(Size(from.owner_of(position))) is some(n) {
+      link_has_position(links[n], from, to, position)
+    }
+  }
+
+  links.into_filtered(link => link.overlap.size > 0)
 }
 
 // The parcels that pair one of these links of rows with one of these links of columns.
@@ -113,19 +181,19 @@ fn Plan.parcels_along(self, row_links: [Link], column_links: [Link]) -> List<Par
   spec outward = receivers_rise(row_links, @to.rows) and receivers_rise(column_links, @to.columns)
   spec inward = senders_rise(row_links, @from.rows) and senders_rise(column_links, @from.columns)
 
+  proved require are_links(row_links, @from.rows, @to.rows)
+  proved require are_links(column_links, @from.columns, @to.columns)
+  claim every parcel in result { @has_parcel(parcel) }
+  claim every rows in row_links { @pairs_row(result, rows, column_links) }
   claim if outward { is_by_receiver(result, @to.owners()) }
   claim if inward { is_by_sender(result, @from.owners()) }
-  claim every parcel in result {
-    (any rows in row_links { identical(rows, parcel.route.rows) })
-      and (any columns in column_links { identical(columns, parcel.route.columns) })
-      and parcel.sender
-        == parcel.route.rows.sender * @from.columns.owners + parcel.route.columns.sender
-      and parcel.receiver
-        == parcel.route.rows.receiver * @to.columns.owners + parcel.route.columns.receiver
-  }
+  claim every parcel in result { @is_pairing(parcel, row_links, column_links) }
 
   var parcels = List<Parcel>()
   for r, rows in row_links {
+    invariant every parcel in parcels { @has_parcel(parcel) }
+    invariant every parcel in parcels { @is_pairing(parcel, row_links, column_links) }
+    invariant every earlier in row_links[..r] { @pairs_row(parcels, earlier, column_links) }
     invariant if outward {
       is_by_receiver(parcels, past_receivers(row_links, r) * @to.columns.owners)
     }
@@ -135,6 +203,10 @@ fn Plan.parcels_along(self, row_links: [Link], column_links: [Link]) -> List<Par
     }
 
     for c, columns in column_links {
+      invariant every parcel in parcels { @has_parcel(parcel) }
+      invariant every parcel in parcels { @is_pairing(parcel, row_links, column_links) }
+      invariant every earlier in row_links[..r] { @pairs_row(parcels, earlier, column_links) }
+      invariant @pairs_row(parcels, rows, column_links[..c])
       invariant if outward {
         is_by_receiver(
           parcels,
@@ -148,7 +220,17 @@ fn Plan.parcels_along(self, row_links: [Link], column_links: [Link]) -> List<Par
 
       sender = @from.owner_at(rows.sender, columns.sender)
       receiver = @to.owner_at(rows.receiver, columns.receiver)
-      if Parcel.if_needed(sender, receiver, Route { rows, columns }) is some(parcel) {
+      proof links_fit(self, rows, columns)
+      route = Route { rows, columns }
+      proof {
+        index_splits(rows.sender, columns.sender, @from.columns.owners)
+        index_splits(rows.receiver, columns.receiver, @to.columns.owners)
+        links_make_route(self, sender, receiver, route)
+      }
+
+      if Parcel.if_needed(sender, receiver, route) is some(parcel) {
+        prove @has_parcel(parcel) and @is_pairing(parcel, row_links, column_links)
+        proof one_more_parcel(self, parcels, parcel, row_links[..r], column_links)
         parcels.push(parcel)
       }
     }
@@ -184,6 +266,80 @@ pub fn Parcel.unpack<T: Copy + Owned>(self, packed: [T], edit new_items: [T]) fa
 pub fn Parcel.each<E>(self, visit: fn(Size, Size) fails E) fails E { @route.each(visit) }
 
 // The claims above are written in these terms.
+
+// Who held one of an owner's new items before the change, and where.
+pub spec fn Plan.old_owner(self, owner: Size, index: Int) -> Int {
+  opaque
+  (row, column) = @to.position_of(owner, index)
+  @from.owner_of(row, column)
+}
+
+pub spec fn Plan.old_index(self, owner: Size, index: Int) -> Int {
+  opaque
+  (row, column) = @to.position_of(owner, index)
+  @from.index_of(row, column)
+}
+
+// Whether any item goes from the one owner to the other.
+pub spec fn Plan.owes(self, sender: Size, receiver: Size) -> Bool {
+  sender != receiver
+    and any index in 0..@to.local_size(receiver) { @old_owner(receiver, index) == sender }
+}
+
+// The parcel holds each item that goes from its sender to its receiver, once, and no other.
+pub spec fn Plan.has_parcel(self, parcel: Parcel) -> Bool {
+  @is_route(parcel.sender, parcel.receiver, parcel.route)
+}
+
+spec fn Plan.is_route(self, sender: Size, receiver: Size, route: Route) -> Bool {
+  opaque
+  (sources, targets) = (route.indexes(:source), route.indexes(:target))
+  route.old_size() == @from.local_size(sender)
+    and route.new_size() == @to.local_size(receiver)
+    and (every n, target in targets {
+      @old_owner(receiver, target) == sender and @old_index(receiver, target) == sources[n]
+    })
+    and every target in 0..@to.local_size(receiver) {
+      if @old_owner(receiver, target) == sender { targets.has(target) }
+    }
+}
+
+pub spec fn has_pair(parcels: [Parcel], sender: Int, receiver: Int) -> Bool {
+  any parcel in parcels { parcel.sender == sender and parcel.receiver == receiver }
+}
+
+spec fn are_links(links: [Link], from: Axis, to: Axis) -> Bool {
+  every link in links {
+    link.sender < from.owners and link.receiver < to.owners and link.joins(from, to)
+  }
+}
+
+spec fn has_link(links: [Link], sender: Int, receiver: Int) -> Bool {
+  any link in links {
+    link.sender == sender and link.receiver == receiver and link.overlap.size > 0
+  }
+}
+
+// The parcel is between the owners of one of these links of rows and one of these links of columns.
+spec fn Plan.is_pairing(self, parcel: Parcel, row_links: [Link], column_links: [Link]) -> Bool {
+  any rows in row_links {
+    any columns in column_links {
+      parcel.sender == rows.sender * @from.columns.owners + columns.sender
+        and parcel.receiver == rows.receiver * @to.columns.owners + columns.receiver
+    }
+  }
+}
+
+// There's a parcel for this link of rows with each of these links of columns, if one is needed.
+spec fn Plan.pairs_row(self, parcels: [Parcel], rows: Link, column_links: [Link]) -> Bool {
+  every columns in column_links {
+    sender = rows.sender * @from.columns.owners + columns.sender
+    receiver = rows.receiver * @to.columns.owners + columns.receiver
+    if sender != receiver and rows.overlap.size > 0 and columns.overlap.size > 0 {
+      has_pair(parcels, sender, receiver)
+    }
+  }
+}
 
 // The size of the list that a parcel is unpacked into.
 pub spec fn Parcel.receiver_size(self) -> Int { @route.new_size() }

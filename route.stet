@@ -3,7 +3,8 @@
 
 part proofs/route
 
-import ./axis { Axis, share_indexes }
+import ./axis { Axis, is_located, is_placed, share_indexes }
+import ./comb { Comb }
 import ./copying { Moves, copied, gathered }
 import ./indexes {
   all_below, crossed, crossed_at, crossed_rises, crossed_stays_inside, is_rising, is_stretch,
@@ -27,8 +28,7 @@ internal type Link {
     and all_below(@overlap.indexes(:target), @receiver_size)
 
 internal fn Link.between(from: Axis, sender: Size, to: Axis, receiver: Size) -> Link {
-  claim result.sender == sender and result.sender_size == from.local_size(sender)
-  claim result.receiver == receiver and result.receiver_size == to.local_size(receiver)
+  claim result.sender == sender and result.receiver == receiver and result.joins(from, to)
 
   (source, target) = (from.share(sender), to.share(receiver))
   overlap = Overlap.of(source, target)
@@ -37,13 +37,16 @@ internal fn Link.between(from: Axis, sender: Size, to: Axis, receiver: Size) -> 
     share_indexes(to, receiver, target, shared(source, target), overlap.indexes(:target))
   }
 
-  Link {
+  link = Link {
     sender,
     receiver,
     sender_size: from.local_size(sender),
     receiver_size: to.local_size(receiver),
     overlap: Frozen.of(overlap),
   }
+
+  proof overlap_joins(link, from, source, to, target)
+  link
 }
 
 internal data Route { rows: Link, columns: Link }
@@ -276,6 +279,22 @@ internal spec fn Route.indexes(self, side: Side) -> [Int] {
   crossed_rises(rows, columns, @columns.local_size(side))
   crossed_stays_inside(rows, columns, @rows.local_size(side), @columns.local_size(side))
   crossed(rows, columns, @columns.local_size(side))
+}
+
+// The link has just those of the receiver's items that were the sender's, and their old indexes.
+internal spec fn Link.joins(self, from: Axis, to: Axis) -> Bool {
+  opaque
+  @sender_size == from.local_size(@sender)
+    and @receiver_size == to.local_size(@receiver)
+    and (every n, target in @overlap.indexes(:target) {
+      position = to.position_of(@receiver, target)
+      from.owner_of(position) == @sender and from.index_of(position) == @overlap.indexes(:source)[n]
+    })
+    and every target in 0..@receiver_size {
+      if from.owner_of(to.position_of(@receiver, target)) == @sender {
+        @overlap.indexes(:target).has(target)
+      }
+    }
 }
 
 spec fn Route.row_start(self, r: Int, side: Side) -> Int {

@@ -11,6 +11,7 @@ pub proof fn is_located(axis: Axis, position: Size) {
   claim 0 <= owner < axis.owners and 0 <= index < axis.local_size(Size(owner))
   claim axis.locate(position) is some(place) and place.owner == owner and place.index == index
   claim axis.position(Size(owner), index) == position
+  claim axis.position_of(Size(owner), index) == position
 
   unfold axis.owner_of(position)
   unfold axis.index_of(position)
@@ -22,6 +23,7 @@ pub proof fn is_placed(axis: Axis, owner: Size, index: Size) {
   claim axis.position(owner, index) is some(position)
     and axis.owner_of(position) == owner
     and axis.index_of(position) == index
+    and axis.position_of(owner, index) == position
 
   position_leads_back(axis, owner, index)
   if axis.position(owner, index) is some(position) { is_located(axis, position) }

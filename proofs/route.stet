@@ -2,6 +2,30 @@
 
 part of route
 
+proof fn overlap_joins(link: Link, from: Axis, source: Comb, to: Axis, target: Comb) {
+  require from.is_share(link.sender, source), link.sender_size == from.local_size(link.sender)
+  require to.is_share(link.receiver, target), link.receiver_size == to.local_size(link.receiver)
+  require link.overlap.is_of(source, target)
+  claim link.joins(from, to)
+
+  positions = shared(source, target)
+  targets = link.overlap.indexes(:target)
+  share_indexes(from, link.sender, source, positions, link.overlap.indexes(:source))
+  share_indexes(to, link.receiver, target, positions, targets)
+  prove every n, index in targets { to.position_of(link.receiver, index) == positions[n] } by {
+    is_located(to, Size(positions[n]))
+  }
+
+  prove every index in 0..link.receiver_size {
+    if from.owner_of(to.position_of(link.receiver, index)) == link.sender { targets.has(index) }
+  } by {
+    is_placed(to, link.receiver, index)
+    position = to.position_of(link.receiver, index)
+    prove source.has(position) and target.has(position)
+    if positions.find(position) is some(n) { prove targets[n] == index }
+  }
+}
+
 proof fn size_fits(route: Route) {
   claim route.rows.overlap.size * route.columns.overlap.size <= 1 << 56
 

@@ -1,0 +1,160 @@
+// Why the links along the two axes add up to the parcels of the whole array.
+
+part of plan
+
+// Where one of an owner's new items was, by its row and its column.
+proof fn old_place(change: Plan, owner: Size, index: Int) {
+  spec (from, to) = (change.from, change.to)
+  spec (row_owner, column_owner) = (owner / to.columns.owners, owner % to.columns.owners)
+  spec (row, column) =
+    (change.to.position_of(owner, index).0, change.to.position_of(owner, index).1)
+  spec width = to.columns.local_size(column_owner)
+
+  require 0 <= index < to.local_size(owner)
+
+  claim width > 0 and index / width < to.rows.local_size(row_owner)
+  claim 0 <= row < to.rows.size and to.rows.owner_of(row) == row_owner
+  claim 0 <= column < to.columns.size and to.columns.owner_of(column) == column_owner
+  claim change.old_owner(owner, index) == from.owner_of(row, column)
+  claim change.old_index(owner, index) == from.index_of(row, column)
+
+  prove width > 0
+  quotient_bound(index, width, to.rows.local_size(row_owner))
+  is_placed(to.rows, row_owner, index / width)
+  is_placed(to.columns, column_owner, index % width)
+  unfold change.old_owner(owner, index)
+  unfold change.old_index(owner, index)
+}
+
+proof fn links_fit(change: Plan, rows: Link, columns: Link) {
+  spec (from, to) = (change.from, change.to)
+
+  require rows.joins(from.rows, to.rows), columns.joins(from.columns, to.columns)
+
+  claim rows.sender_size * columns.sender_size <= 1 << 56
+  claim rows.receiver_size * columns.receiver_size <= 1 << 56
+
+  product_grows(rows.sender_size, columns.sender_size, from.rows.size, from.columns.size)
+  product_grows(rows.receiver_size, columns.receiver_size, to.rows.size, to.columns.size)
+}
+
+proof fn links_make_route(change: Plan, sender: Size, receiver: Size, route: Route) {
+  spec (from, to, rows, columns) = (change.from, change.to, route.rows, route.columns)
+
+  require rows.joins(from.rows, to.rows), columns.joins(from.columns, to.columns)
+  require from.axis_owners(sender) == (rows.sender, columns.sender)
+  require to.axis_owners(receiver) == (rows.receiver, columns.receiver)
+
+  claim change.is_route(sender, receiver, route)
+
+  (sources, targets) = (route.indexes(:source), route.indexes(:target))
+  (row_sources, row_targets) = (rows.overlap.indexes(:source), rows.overlap.indexes(:target))
+  (column_sources, column_targets) =
+    (columns.overlap.indexes(:source), columns.overlap.indexes(:target))
+  width = columns.receiver_size
+  prove sources == crossed(row_sources, column_sources, columns.sender_size) by {
+    unfold route.indexes(:source)
+  }
+
+  prove targets == crossed(row_targets, column_targets, width) by { unfold route.indexes(:target) }
+  prove route.old_size() == from.local_size(sender) and route.new_size() == to.local_size(receiver)
+  prove every n, target in targets {
+    change.old_owner(receiver, target) == sender
+      and change.old_index(receiver, target) == sources[n]
+  } by {
+    crossed_from(row_sources, column_sources, columns.sender_size, n)
+    crossed_from(row_targets, column_targets, width, n)
+    (r, c) = (n / column_targets.size, n % column_targets.size)
+    index_splits(row_targets[r], column_targets[c], width)
+    old_place(change, receiver, target)
+    (row, column) = change.to.position_of(receiver, target)
+    prove from.rows.owner_of(row) == rows.sender and from.rows.index_of(row) == row_sources[r]
+    prove from.columns.owner_of(column) == columns.sender
+      and from.columns.index_of(column) == column_sources[c]
+    is_located(from, row, column)
+  }
+
+  prove every target in 0..to.local_size(receiver) {
+    if change.old_owner(receiver, target) == sender { targets.has(target) }
+  } by {
+    old_place(change, receiver, target)
+    (row, column) = change.to.position_of(receiver, target)
+    is_located(from, row, column)
+    prove row_targets.has(target / width) and column_targets.has(target % width)
+    crossed_has(row_targets, column_targets, width, target / width, target % width)
+  }
+
+  unfold change.is_route(sender, receiver, route)
+}
+
+proof fn link_has_position(link: Link, from: Axis, to: Axis, position: Size) {
+  require link.joins(from, to)
+  require from.owner_of(position) == link.sender, to.owner_of(position) == link.receiver
+  claim link.overlap.size > 0
+
+  axis.is_located(to, position)
+  prove link.overlap.indexes(:target).has(to.index_of(position))
+}
+
+// Whether these two owners of an axis have a position in common.
+spec fn have_in_common(from: Axis, sender: Int, to: Axis, receiver: Int) -> Bool {
+  any position in 0..to.size {
+    from.owner_of(position) == sender and to.owner_of(position) == receiver
+  }
+}
+
+// If one owner owes another, they have both a row and a column in common.
+proof fn owed_by_axes(change: Plan, sender: Size, receiver: Size) {
+  spec (from, to) = (change.from, change.to)
+  claim if change.owes(sender, receiver) {
+    from.local_size(sender) > 0
+      and have_in_common(
+        from.rows,
+        sender / from.columns.owners,
+        to.rows,
+        receiver / to.columns.owners,
+      )
+      and have_in_common(
+        from.columns,
+        sender % from.columns.owners,
+        to.columns,
+        receiver % to.columns.owners,
+      )
+  }
+
+  if range_list(0, to.local_size(receiver))
+        .find_where(index => change.old_owner(receiver, index) == sender)
+      is some(index) {
+    old_place(change, receiver, index)
+    (row, column) = change.to.position_of(receiver, index)
+    is_located(from, row, column)
+  }
+}
+
+proof fn owed_is_paired(
+  change: Plan,
+  parcels: [Parcel],
+  row_links: [Link],
+  column_links: [Link],
+  sender: Size,
+  receiver: Size,
+) {
+  spec (old_width, new_width) = (change.from.columns.owners, change.to.columns.owners)
+
+  require every rows in row_links { change.pairs_row(parcels, rows, column_links) }
+  require sender != receiver, has_link(row_links, sender / old_width, receiver / new_width)
+  require has_link(column_links, sender % old_width, receiver % new_width)
+
+  claim has_pair(parcels, sender, receiver)
+}
+
+proof fn one_more_parcel(
+  change: Plan,
+  parcels: [Parcel],
+  parcel: Parcel,
+  row_links: [Link],
+  column_links: [Link],
+) {
+  require every rows in row_links { change.pairs_row(parcels, rows, column_links) }
+  claim every rows in row_links { change.pairs_row(parcels + [parcel], rows, column_links) }
+}
