@@ -5,6 +5,7 @@
 part proofs/plan
 
 import ./axis { Axis, Count, is_placed }
+import ./copying { Moves }
 import ./division { Division, is_located }
 import ./inbox { Inbox }
 import ./indexes { all_below, crossed, crossed_from, crossed_has, is_rising }
@@ -103,6 +104,9 @@ pub fn Plan.kept_size(self, owner: Size) -> Size { @route(owner, owner).size() }
 // old list is of the wrong size. To fill a list of your own instead, use `keep` and
 // `Parcel.unpack`.
 pub fn Plan.inbox<T: Copy + Owned>(self, owner: Size, old_items: [T]) -> Inbox<T> fails Problem {
+  claim succeeds == (old_items.size == @from.local_size(owner))
+  claim if succeeds { result.is_opened(self, owner, old_items) }
+
   Inbox.open(self, owner, old_items)
 }
 
@@ -113,8 +117,23 @@ pub fn Plan.keep<T: Copy + Owned>(self, owner: Size, old_items: [T], edit new_it
   claim succeeds
     == (old_items.size == @from.local_size(owner) and new_items.size == @to.local_size(owner))
   claim if fails { identical(new_items, old new_items) }
+  claim if succeeds {
+    every index, item in new_items {
+      if @old_owner(owner, index) == owner {
+        identical(old_items.get(@old_index(owner, index)), item)
+      } else {
+        identical((old new_items)[index], item)
+      }
+    }
+  }
 
-  @route(owner, owner).transfer(old_items, edit new_items)
+  route = @route(owner, owner)
+  route.transfer(old_items, edit new_items)
+  proof {
+    moves = Moves { sources: route.indexes(:source), targets: route.indexes(:target) }
+    copying.copied_places(old new_items, old_items, moves, moves.targets.size)
+    unfold @is_route(owner, owner, route)
+  }
 }
 
 fn Plan.route(self, sender: Size, receiver: Size) -> Route {
@@ -249,15 +268,32 @@ pub fn Parcel.size(self) -> Size { @route.size() }
 // Copies the parcel's items out of the sender's old list. It fails if that list is of the wrong
 // size.
 pub fn Parcel.pack<T: Copy + Owned>(self, old_items: [T]) -> List<T> fails Problem {
+  claim succeeds == (old_items.size == @sender_size())
+  claim if succeeds {
+    result.size == @size() and every n, item in result { identical(item, old_items[@sources()[n]]) }
+  }
+
   @route.pack(old_items)
 }
 
 // Copies what `pack` returned into the receiver's new list, and leaves the rest of that list alone.
 // It fails if either list is of the wrong size.
 pub fn Parcel.unpack<T: Copy + Owned>(self, packed: [T], edit new_items: [T]) fails Problem {
+  claim succeeds == (packed.size == @size() and new_items.size == @receiver_size())
   claim if fails { identical(new_items, old new_items) }
+  claim if succeeds {
+    every n, target in @targets() { identical(new_items[target], packed[n]) }
+  }
+
+  claim every index, item in new_items {
+    @targets().has(index) or identical(item, (old new_items)[index])
+  }
 
   @route.unpack(packed, edit new_items)
+  proof {
+    moves = Moves { sources: range_list(0, packed.size), targets: @targets() }
+    copying.copied_places(old new_items, packed, moves, packed.size)
+  }
 }
 
 // Visits the items in the order that they're packed, which is that of their positions. `visit` gets
@@ -340,6 +376,13 @@ spec fn Plan.pairs_row(self, parcels: [Parcel], rows: Link, column_links: [Link]
     }
   }
 }
+
+// The index of each of a parcel's items in the sender's old list, and in the receiver's new one.
+pub spec fn Parcel.sources(self) -> [Int] { @route.indexes(:source) }
+pub spec fn Parcel.targets(self) -> [Int] { @route.indexes(:target) }
+
+// The size of the list that a parcel is packed from.
+pub spec fn Parcel.sender_size(self) -> Int { @route.old_size() }
 
 // The size of the list that a parcel is unpacked into.
 pub spec fn Parcel.receiver_size(self) -> Int { @route.new_size() }

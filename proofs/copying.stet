@@ -88,3 +88,16 @@ pub proof fn stretch_copied<T: Exact>(
     identical(copied(target, source, moves, done + n), copied(before, source, stretch, n))
   }
 }
+
+// If no two items have the same target, each ends up at its own, and nothing else changes.
+pub proof fn copied_places<T: Exact>(target: [T], source: [T], moves: Moves, count: Int) {
+  spec after = copied(target, source, moves, count)
+
+  require 0 <= count <= moves.targets.size, moves.fit(source.size, target.size)
+  require is_rising(moves.targets)
+
+  claim every n in 0..count { identical(after[moves.targets[n]], source[moves.sources[n]]) }
+  claim every index, item in target { moves.targets.has(index) or identical(after[index], item) }
+
+  if count > 0 { copied_places(target, source, moves, count - 1) }
+}

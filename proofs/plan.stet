@@ -158,3 +158,25 @@ proof fn one_more_parcel(
   require every rows in row_links { change.pairs_row(parcels, rows, column_links) }
   claim every rows in row_links { change.pairs_row(parcels + [parcel], rows, column_links) }
 }
+
+// Each of an owner's new items was somewhere in the old division.
+pub proof fn was_held(change: Plan, owner: Size, index: Int) {
+  spec sender = change.old_owner(owner, index)
+
+  require 0 <= index < change.to.local_size(owner)
+
+  claim 0 <= sender < change.from.owners()
+  claim 0 <= change.old_index(owner, index) < change.from.local_size(Size(sender))
+
+  old_place(change, owner, index)
+  (row, column) = change.to.position_of(owner, index)
+  is_located(change.from, row, column)
+}
+
+pub proof fn parcel_is_owed(change: Plan, parcel: Parcel) {
+  require change.has_parcel(parcel)
+  claim change.owes(parcel.sender, parcel.receiver)
+
+  unfold change.is_route(parcel.sender, parcel.receiver, parcel.route)
+  prove change.old_owner(parcel.receiver, parcel.targets()[0]) == parcel.sender
+}
