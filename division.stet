@@ -21,6 +21,8 @@ pub type Division { pub readonly rows: Axis, pub readonly columns: Axis }
 
 // A one-dimensional array. Its owners and local indexes are those of the axis, and its row is 0.
 pub fn Division.line(take axis: Axis) -> Division {
+  claim result.rows.size == 1 and result.rows.owners == 1 and identical(result.columns, axis)
+
   Division { rows: Axis.single(), columns: axis }
 }
 
@@ -28,6 +30,9 @@ pub fn Division.line(take axis: Axis) -> Division {
 pub fn Division.grid(take rows: Axis, take columns: Axis) -> Division fails Problem {
   claim succeeds
     == (old (rows.size * columns.size) <= 1 << 56 and old (rows.owners * columns.owners) <= 1 << 56)
+  claim if succeeds {
+    identical(result.rows, rows) and identical(result.columns, columns)
+  }
 
   if not product_fits(rows.size, columns.size) or not product_fits(rows.owners, columns.owners) {
     fail :too_large

@@ -50,7 +50,12 @@ internal fn Inbox.open(plan: Plan, owner: Size, old_items: [T]) -> Inbox<T> fail
 pub fn Inbox.awaited_senders(self) -> List<Size> { @awaited.keys().sorted() }
 
 // Whether every parcel has been unpacked.
-pub fn Inbox.is_complete(self) -> Bool { @awaited.is_empty() }
+pub fn Inbox.is_complete(self) -> Bool {
+  claim result == every sender: Size { not @awaits(sender) }
+
+  prove if @awaited.entry_list().first() is some(entry) { @awaits(entry.key) }
+  @awaited.is_empty()
+}
 
 // Takes in what `sender` packed for this owner. It fails if the plan has no such parcel, if that
 // has been unpacked already, or if it's of the wrong size.
@@ -94,6 +99,8 @@ pub fn Inbox.finish(take self) -> List<T> fails Problem {
 pub spec fn Inbox.new_size(self) -> Int { @size }
 
 pub spec fn Inbox.item(self, index: Int) -> T? { @items.get(index) }
+
+pub spec fn Inbox.parcel_from(self, sender: Int) -> Parcel? { @awaited.get(sender) }
 
 pub spec fn Inbox.awaits(self, sender: Int) -> Bool { @awaited.has(sender) }
 

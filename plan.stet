@@ -22,6 +22,9 @@ pub type Parcel { pub readonly sender: Size, pub readonly receiver: Size, route:
 // The two divisions need the same shape, but may have different numbers of owners. An owner is the
 // same in both if it has the same number.
 pub fn Plan.new(take from: Division, take to: Division) -> Plan fails Problem {
+  claim succeeds == (from.shape() == to.shape())
+  claim if succeeds { identical(result.from, from) and identical(result.to, to) }
+
   if from.shape() != to.shape() { fail :shapes_differ(from.shape(), to.shape()) }
   Plan { from, to }
 }
@@ -378,8 +381,17 @@ spec fn Plan.pairs_row(self, parcels: [Parcel], rows: Link, column_links: [Link]
 }
 
 // The index of each of a parcel's items in the sender's old list, and in the receiver's new one.
-pub spec fn Parcel.sources(self) -> [Int] { @route.indexes(:source) }
-pub spec fn Parcel.targets(self) -> [Int] { @route.indexes(:target) }
+pub spec fn Parcel.sources(self) -> [Int] {
+  claim result.size == @size() and is_rising(result)
+
+  @route.indexes(:source)
+}
+
+pub spec fn Parcel.targets(self) -> [Int] {
+  claim result.size == @size() and is_rising(result)
+
+  @route.indexes(:target)
+}
 
 // The size of the list that a parcel is packed from.
 pub spec fn Parcel.sender_size(self) -> Int { @route.old_size() }

@@ -23,6 +23,20 @@ pub proof fn is_located(whole: Division, row: Int, column: Int) {
   unfold whole.index_of(row, column)
 }
 
+pub proof fn leads_back(whole: Division, row: Int, column: Int) {
+  spec (owner, index) = (whole.owner_of(row, column), whole.index_of(row, column))
+
+  require 0 <= row < whole.rows.size, 0 <= column < whole.columns.size
+
+  claim 0 <= index < whole.local_size(Size(owner))
+  claim whole.position_of(Size(owner), index) == (row, column)
+
+  is_located(whole, row, column)
+  prove whole.position(Size(owner), index) is some(cell)
+    and cell.row == row
+    and cell.column == column
+}
+
 proof fn parts_cross(
   whole: Division,
   owner: Size,

@@ -3,7 +3,7 @@
 part of plan
 
 // Where one of an owner's new items was, by its row and its column.
-proof fn old_place(change: Plan, owner: Size, index: Int) {
+pub proof fn old_place(change: Plan, owner: Size, index: Int) {
   spec (from, to) = (change.from, change.to)
   spec (row_owner, column_owner) = (owner / to.columns.owners, owner % to.columns.owners)
   spec (row, column) =
@@ -179,4 +179,35 @@ pub proof fn parcel_is_owed(change: Plan, parcel: Parcel) {
 
   unfold change.is_route(parcel.sender, parcel.receiver, parcel.route)
   prove change.old_owner(parcel.receiver, parcel.targets()[0]) == parcel.sender
+}
+
+// What `has_parcel` says, in the terms that other modules have.
+pub proof fn parcel_places(change: Plan, parcel: Parcel) {
+  spec (sender, receiver) = (parcel.sender, parcel.receiver)
+
+  require change.has_parcel(parcel)
+
+  claim parcel.sender_size() == change.from.local_size(sender)
+  claim parcel.receiver_size() == change.to.local_size(receiver)
+  claim every n, target in parcel.targets() {
+    change.old_owner(receiver, target) == sender
+      and change.old_index(receiver, target) == parcel.sources()[n]
+  }
+
+  claim every target in 0..change.to.local_size(receiver) {
+    if change.old_owner(receiver, target) == sender { parcel.targets().has(target) }
+  }
+
+  unfold change.is_route(sender, receiver, parcel.route)
+}
+
+// A sender and a receiver each work out their parcel for themselves, and they agree on it.
+pub proof fn same_route(change: Plan, sent: Parcel, awaited: Parcel) {
+  require change.has_parcel(sent), change.has_parcel(awaited)
+  require sent.sender == awaited.sender, sent.receiver == awaited.receiver
+  claim sent.targets() == awaited.targets()
+
+  parcel_places(change, sent)
+  parcel_places(change, awaited)
+  same_members_sorted(sent.targets(), awaited.targets(), (a, b) => a < b)
 }

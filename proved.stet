@@ -1,0 +1,259 @@
+// The rules in NOTES.md that take several calls, stated in terms of `locate` and `position`. Each
+// function makes the calls that a user would. Users can't import this file.
+
+part proofs/proved
+
+import ./axis { Axis }
+import ./division { Division, picked }
+import ./plan { Parcel, Plan, same_route, was_held }
+import ./problem { Problem }
+import ./slice { Pick, StridedSlice }
+
+// Rule 2. An owner lists each of the slice's items that it holds, once, and nothing else.
+pub fn picks_of_line(along: Axis, owner: Size, slice: StridedSlice) -> List<Pick> fails Problem {
+  claim succeeds == slice.fits(along.size)
+  claim if succeeds { are_in_order(result) }
+  claim if succeeds {
+    every pick in result {
+      pick.in_slice < slice.size()
+        and along.position(owner, pick.local) == slice.position(pick.in_slice)
+    }
+  }
+
+  claim if succeeds {
+    every in_slice in 0..slice.size() {
+      if along.locate(slice.position(in_slice)) is some(place) and place.owner == owner {
+        any pick in result { pick.local == place.index and pick.in_slice == in_slice }
+      }
+    }
+  }
+
+  found = along.part_of(owner, slice)
+  picks = found.list()
+  prove every n, pick in picks {
+    along.position(owner, pick.local) == slice.position(pick.in_slice)
+  } by {
+    prove found.in_slices()[n] == pick.in_slice
+    axis.is_located(along, Size(slice.position(pick.in_slice)))
+  }
+
+  prove every in_slice in 0..slice.size() {
+    if along.locate(slice.position(in_slice)) is some(place) and place.owner == owner {
+      any pick in picks { pick.local == place.index and pick.in_slice == in_slice }
+    }
+  } by {
+    axis.is_located(along, Size(slice.position(in_slice)))
+    if found.in_slices().find(in_slice) is some(n) { prove picks[n].in_slice == in_slice }
+  }
+
+  picks
+}
+
+// The same in two dimensions, where `picked` gives the row and column of one of the slice's items.
+pub fn picks_of_grid(
+  whole: Division,
+  owner: Size,
+  rows: StridedSlice,
+  columns: StridedSlice,
+) -> List<Pick> fails Problem {
+  spec slice_size = rows.size() * columns.size()
+  claim succeeds == (rows.fits(whole.rows.size) and columns.fits(whole.columns.size))
+  claim if succeeds { are_in_order(result) }
+  claim if succeeds {
+    every pick in result {
+      pick.in_slice < slice_size
+        and whole.position(owner, pick.local) is some(cell)
+        and picked(rows, columns, pick.in_slice) == (cell.row, cell.column)
+    }
+  }
+
+  claim if succeeds {
+    every in_slice in 0..slice_size {
+      (row, column) = picked(rows, columns, in_slice)
+      if whole.owner_of(row, column) == owner {
+        any pick in result {
+          pick.local == whole.index_of(row, column) and pick.in_slice == in_slice
+        }
+      }
+    }
+  }
+
+  found = whole.part_of(owner, rows, columns)
+  picks = found.list()
+  prove every n, pick in picks {
+    whole.position(owner, pick.local) is some(cell)
+      and picked(rows, columns, pick.in_slice) == (cell.row, cell.column)
+  } by {
+    prove found.in_slices()[n] == pick.in_slice
+    (row, column) = picked(rows, columns, pick.in_slice)
+    division.leads_back(whole, row, column)
+  }
+
+  prove every in_slice in 0..slice_size {
+    (row, column) = picked(rows, columns, in_slice)
+    if whole.owner_of(row, column) == owner {
+      any pick in picks {
+        pick.local == whole.index_of(row, column) and pick.in_slice == in_slice
+      }
+    }
+  } by {
+    if found.in_slices().find(in_slice) is some(n) { prove picks[n].in_slice == in_slice }
+  }
+
+  picks
+}
+
+// Rules 3 and 6. Whatever order the senders come in, an inbox ends up with every item at the place
+// that the new division gives it. `before` has each owner's old list.
+pub fn with_inbox(change: Plan, owner: Size, before: [List<Int>], order: [Size]) -> List<Int>
+    fails Problem {
+  require owner < before.size, every sender in order { sender < before.size }
+  claim if succeeds { is_new_list(change, owner, before, result) }
+  claim if are_old_lists(change, before) and has_each_once(order, before.size) { succeeds }
+
+  var arriving = change.inbox(owner, before[owner])
+  for turn, sender in order {
+    invariant arriving.is_for(change, owner)
+    invariant every other: Size {
+      arriving.awaits(other) == (change.owes(other, owner) and not order[..turn].has(other))
+    }
+
+    invariant every index in 0..arriving.new_size() {
+      if not arriving.awaits(change.old_owner(owner, index)) {
+        is_old_item(change, owner, before, index, arriving.item(index))
+      }
+    }
+
+    prove order[..turn + 1] == order[..turn] + [sender]
+    parcels = change.sends(sender)
+    parcel = parcels.first_where(parcel => parcel.receiver == owner) else continue
+    packed = parcel.pack(before[sender])
+    proof {
+      plan.parcel_is_owed(change, parcel)
+      plan.parcel_places(change, parcel)
+      if arriving.parcel_from(sender) is some(awaited) { same_route(change, parcel, awaited) }
+    }
+
+    arriving.unpack(sender, packed)
+  }
+
+  prove if are_old_lists(change, before) and has_each_once(order, before.size) {
+    every other: Size { not arriving.awaits(other) }
+  } by {
+    owed_are_owners(change, owner)
+  }
+
+  prove if are_old_lists(change, before) and has_each_once(order, before.size) {
+    arriving.is_complete()
+  }
+
+  spec full = arriving
+  items = arriving.finish()
+  prove every index in 0..change.to.local_size(owner) {
+    is_old_item(change, owner, before, index, items.get(index))
+  } by {
+    prove not full.awaits(change.old_owner(owner, index))
+    prove full.item(index) == items.get(index)
+  }
+
+  proof all_items_arrived(change, owner, before, items)
+  items
+}
+
+// The same for a list of the caller's own, whatever it held. A parcel may even be unpacked twice.
+pub fn with_own_list(
+  change: Plan,
+  owner: Size,
+  before: [List<Int>],
+  order: [Size],
+  edit items: [Int],
+) fails Problem {
+  require owner < before.size, every sender in order { sender < before.size }
+  require items.size == change.to.local_size(owner)
+  claim if succeeds and every sender in 0..change.from.owners() { order.has(sender) } {
+    is_new_list(change, owner, before, items)
+  }
+
+  claim if are_old_lists(change, before) { succeeds }
+
+  for turn, sender in order {
+    invariant every index in 0..items.size {
+      if order[..turn].has(change.old_owner(owner, index)) {
+        is_old_item(change, owner, before, index, items[index])
+      }
+    }
+
+    prove order[..turn + 1] == order[..turn] + [sender]
+    if sender == owner {
+      change.keep(owner, before[owner], edit items)
+    } else if change.parcel(sender, owner) is some(parcel) {
+      proof plan.parcel_places(change, parcel)
+      parcel.unpack(parcel.pack(before[sender]), edit items)
+    }
+  }
+
+  proof if every sender in 0..change.from.owners() { order.has(sender) } {
+    prove every index in 0..items.size {
+      is_old_item(change, owner, before, index, items.get(index))
+    } by {
+      was_held(change, owner, index)
+    }
+
+    all_items_arrived(change, owner, before, items)
+  }
+}
+
+// Rule 4. An item whose owner doesn't change is in none of that owner's parcels.
+pub fn parcels_of(change: Plan, owner: Size, row: Int, column: Int) -> List<Parcel> {
+  claim if change.from.locate(row, column) is some(was)
+      and was.owner == owner
+      and change.to.locate(row, column) is some(now)
+      and now.owner == owner {
+    every parcel in result { not parcel.sources().has(was.index) }
+  }
+
+  parcels = change.sends(owner)
+  proof if change.from.locate(row, column) is some(was)
+      and was.owner == owner
+      and change.to.locate(row, column) is some(now)
+      and now.owner == owner {
+    prove every parcel in parcels { not parcel.sources().has(was.index) } by {
+      if parcel.sources().find(was.index) is some(n) {
+        sent_to_new_owner(change, parcel, n, row, column)
+      }
+    }
+  }
+
+  parcels
+}
+
+// None is there twice, since their places in the owner's list rise.
+spec fn are_in_order(picks: [Pick]) -> Bool {
+  every j, pick in picks {
+    every i in 0..j { picks[i].local < pick.local }
+  }
+}
+
+// Every owner of either division has a list of the right size.
+spec fn are_old_lists(change: Plan, before: [List<Int>]) -> Bool {
+  before.size == change.owners()
+    and every owner, items in before { items.size == change.from.local_size(Size(owner)) }
+}
+
+spec fn has_each_once(order: [Size], owners: Int) -> Bool {
+  (every owner in 0..owners { order.has(owner) })
+    and every j, owner in order { not order[..j].has(owner) }
+}
+
+// Each of the owner's positions has the item that was at that position before.
+spec fn is_new_list(change: Plan, owner: Size, before: [List<Int>], items: [Int]) -> Bool {
+  items.size == change.to.local_size(owner) and every row in 0..change.to.rows.size {
+    every column in 0..change.to.columns.size {
+      if change.to.owner_of(row, column) == owner {
+        before.get(change.from.owner_of(row, column)) is some(old_items)
+          and old_items.get(change.from.index_of(row, column)) is some(item)
+          and items.get(change.to.index_of(row, column)) == item
+      }
+    }
+  }
+}
