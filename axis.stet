@@ -228,23 +228,13 @@ internal fn Axis.possible_owners(self, positions: Comb) -> List<Size> {
   }
 
   var found = List<Size>(), at: Int = positions.start
-  while at < end {
+  for _ in 0..@owners {
     invariant positions.is_on_tooth(at)
     invariant every position in positions.start..min(at, end) {
       if positions.is_on_tooth(position) { found.has(@owner_of(position)) }
     }
 
-    decreases end - at
-
-    if found.size == @owners {
-      everyone = List.filled_by(@owners, owner => Size(owner))
-      prove every position: Size {
-        if positions.has(position) { everyone[@owner_of(position)] == @owner_of(position) }
-      }
-
-      return everyone
-    }
-
+    if at >= end { break }
     place = @locate(at) else panic("the positions are inside the axis")
     found.push(place.owner)
     share = @share(place.owner)
@@ -256,6 +246,15 @@ internal fn Axis.possible_owners(self, positions: Comb) -> List<Size> {
     }
 
     at = positions.first_from(past)
+  }
+
+  if at < end {
+    everyone = List.filled_by(@owners, owner => Size(owner))
+    prove every position: Size {
+      if positions.has(position) { everyone[@owner_of(position)] == @owner_of(position) }
+    }
+
+    return everyone
   }
 
   prove every position: Size {

@@ -104,9 +104,11 @@ pub fn Comb.next_meeting(self, other: Comb, tooth: Int, end: Size) -> Size? {
 }
 
 // The fewest steps from 0 around a ring of this size that land in `low..=high`, if any number does.
-fn steps_to_land(step: Size, ring: Size, low: Int, high: Int) -> Size? {
+// As in Euclid's algorithm, each round takes a bit off the numbers, so the recursion is shallow.
+fn steps_to_land(step: Size, ring: Size, low: Int, high: Int, bits: u8 = 2 * 57) -> Size? {
   require step < ring, 0 < low <= high < ring
-  decreases step
+  proved require bit_count(step) + bit_count(ring) <= bits
+  decreases bits
   claim if result is some(fewest) { fewest < ring and lands(fewest, step, ring, low, high) }
   claim every steps: Size {
     if lands(steps, step, ring, low, high) { result is some(fewest) and fewest <= steps }
@@ -125,10 +127,12 @@ fn steps_to_land(step: Size, ring: Size, low: Int, high: Int) -> Size? {
 
   // The range lies between two multiples of the step. Each lap moves the landing places back by
   // `ring % step`, so counting the laps is the same problem on a ring that's one step around.
-  proof between_multiples(step, low, high, on_first_lap)
+  proof {
+    between_multiples(step, low, high, on_first_lap)
+    remainder_is_shorter(ring, step)
+  }
 
-  // allow(deep-input): As in Euclid's algorithm, numbers up to 2^56 recurse at most about 80 deep.
-  fewest_laps = steps_to_land(ring % step, step, step - high % step, step - low % step)
+  fewest_laps = steps_to_land(ring % step, step, step - high % step, step - low % step, bits - 1)
   prove every steps: Size {
     if lands(steps, step, ring, low, high) {
       fewest_laps is some(laps) and (laps * ring + low + step - 1) / step <= steps
@@ -161,4 +165,11 @@ pub spec fn Comb.index(self, position: Int) -> Int {
 
 spec fn lands(steps: Int, step: Int, ring: Int, low: Int, high: Int) -> Bool {
   ring > 0 and low <= steps * step % ring <= high
+}
+
+spec fn bit_count(n: Int) -> Int {
+  claim result >= 0 and (result == 0 or 1 << (result - 1) <= n)
+  claim if n <= 1 << 56 { result <= 57 }
+
+  if n <= 0 { 0 } else { bit_count(n / 2) + 1 }
 }

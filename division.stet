@@ -49,13 +49,15 @@ pub fn Division.owners(self) -> Count { @rows.owners * @columns.owners }
 
 // The number of the owner that has these two owners' shares of the rows and of the columns.
 internal fn Division.owner_at(self, row_owner: Size, column_owner: Size) -> Size {
-  proved require row_owner < @rows.owners and column_owner < @columns.owners
+  require row_owner < @rows.owners, column_owner < @columns.owners
 
   row_owner * @columns.owners + column_owner
 }
 
 // Which owner of the rows, and which owner of the columns, an owner is.
 internal fn Division.axis_owners(self, owner: Size) -> (Size, Size) {
+  claim result.0 * @columns.owners + result.1 == owner and result.1 < @columns.owners
+
   (owner / @columns.owners, owner % @columns.owners)
 }
 

@@ -80,7 +80,7 @@ pub fn Inbox.unpack(edit self, sender: Size, packed: [T]) fails Problem {
     fail :wrong_parcel_size(Mismatch { expected: parcel.size(), found: packed.size })
   }
 
-  @items.grow_to(@size, packed[0])
+  if packed.first() is some(filler) { @items.grow_to(@size, filler) }
   parcel.unpack(packed, edit @items)
   _ = @awaited.swap_remove(sender)
 }

@@ -113,11 +113,22 @@ fn size_of(strips: [Strip]) -> Size {
   size
 }
 
-internal inline fn Strip.size(self) -> Int { @length * @count }
+internal inline fn Strip.size(self) -> Int {
+  proved require @length * @count <= 1 << 56
 
-internal inline fn Track.run_start(self, run: Int) -> Int { @start + run * @step }
+  @length * @count
+}
+
+internal inline fn Track.run_start(self, run: Int) -> Int {
+  proved require run >= 0 and @start + run * @step <= 1 << 56
+
+  @start + run * @step
+}
 
 internal inline fn Strip.shifted(self, source_by: Int, target_by: Int) -> Strip {
+  proved require source_by >= 0 and @source.start + source_by <= 1 << 56
+  proved require target_by >= 0 and @target.start + target_by <= 1 << 56
+
   Strip {
     ..self,
     source: Track { start: @source.start + source_by, step: @source.step },

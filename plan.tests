@@ -142,6 +142,9 @@ fn expect_large_like_model(from: LargeDealing, to: LargeDealing, size: Int) {
       sent[parcel.receiver] = parcel.pack(hand)
       parcel.unpack(sent[parcel.receiver], edit arrived[parcel.receiver])
       senders[parcel.receiver].push(sender)
+      moves = listed(parcel).moves
+      expect moves.map(move => hand[move.0]) == sent[parcel.receiver]
+      expect moves.map(move => after[parcel.receiver][move.1]) == sent[parcel.receiver]
     }
 
     expect sent == expected

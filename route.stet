@@ -11,7 +11,7 @@ import ./indexes {
   rising_is_few,
 }
 import ./overlap {
-  ItemWalk, Overlap, Side, Strip, StripWalk, Track, run_at, shared, shifted_indexes,
+  ItemWalk, Overlap, Side, Strip, StripWalk, Track, run_at, shared, shifted_indexes, strip_item,
 }
 import ./problem { Mismatch, Problem }
 
@@ -161,37 +161,37 @@ fn Route.check_packed(self, found: Size) fails Problem {
 }
 
 // Visits each item row by row, with its index in the sender's old list and the receiver's new one.
+// It runs a user's closure, so it mustn't have guards or proof steps (see NOTES.md).
 internal fn Route.each<E>(self, visit: fn(Size, Size) fails E) fails E {
   var walk = @walk()
-  spec var visited = 0
   while walk.done < walk.size {
-    invariant identical(walk.route, self) and visited == walk.done
     decreases walk.size - walk.done
 
-    spec done = walk.done
-    strip = walk.next()
-    for run in 0..strip.count {
-      invariant visited == done + run * strip.length
-
-      proof {
-        run_in_route(self, strip, done, run, :source)
-        run_in_route(self, strip, done, run, :target)
-      }
-
-      (source, target) = (strip.source.run_start(run), strip.target.run_start(run))
-      for i in 0..strip.length {
-        invariant visited == done + run * strip.length + i
-
-        // No claim can name the calls of `visit`, so this step and the last one say what they are.
-        prove source + i == @indexes(:source)[visited] and target + i == @indexes(:target)[visited]
-        visit(source + i, target + i)
-        spec visited += 1
+    span = walk.next_span()
+    for run in 0..span.strip.count {
+      for i in 0..span.strip.length {
+        (source, target) = span.item(run, i)
+        visit(source, target)
       }
     }
   }
+}
 
-  // None was left out.
-  prove visited == @size()
+// A strip whose indexes are known to be in range.
+type Span { strip: Strip }
+  claim all_below(@strip.indexes(:source), 1 << 56) and all_below(@strip.indexes(:target), 1 << 56)
+
+fn Span.item(self, run: Int, i: Int) -> (Size, Size) {
+  spec n = run * @strip.length + i
+  require 0 <= run < @strip.count, 0 <= i < @strip.length
+  claim result.0 == @strip.indexes(:source)[n] and result.1 == @strip.indexes(:target)[n]
+
+  proof {
+    strip_item(@strip, run, i, :source)
+    strip_item(@strip, run, i, :target)
+  }
+
+  (@strip.source.run_start(run) + i, @strip.target.run_start(run) + i)
 }
 
 // Gives the strips of each row in turn, with their tracks moved to that row of the two lists.
@@ -264,6 +264,16 @@ inline fn RouteWalk.next(edit self) -> Strip {
 
   @done += strip.size()
   strip
+}
+
+fn RouteWalk.next_span(edit self) -> Span {
+  require @done < @size
+  claim @size == old @size and @done > old @done
+  claim @done == old @done + result.strip.count * result.strip.length
+  claim is_stretch(result.strip.indexes(:source), @route.indexes(:source), old @done)
+  claim is_stretch(result.strip.indexes(:target), @route.indexes(:target), old @done)
+
+  Span { strip: @next() }
 }
 
 // The claims about routes are written in these terms.

@@ -3,6 +3,10 @@
 
 pub module
 
+// Every index and sum is proved to be in range. Run slow/as_a_user.sh after a change to generic
+// code.
+must not panic
+
 import ./axis
 import ./division
 import ./inbox

@@ -1,13 +1,13 @@
 // Strided slices, and each owner's part of one.
 
-part proofs/slice
+part picks, proofs/slice
 
 import ./axis { Axis, share_indexes }
 import ./comb { Comb }
 import ./indexes {
   all_below, crossed, crossed_at, crossed_from, crossed_stays_inside, is_rising, rising_is_few,
 }
-import ./overlap { Overlap, item_at, shared }
+import ./overlap { ItemWalk, Overlap, Strip, StripWalk, shared, strip_item }
 import ./problem { Problem }
 
 // The positions `start`, `start + step` and so on, stopping before `stop`. A negative step goes
@@ -99,10 +99,6 @@ fn StridedSlice.rising_positions(self, axis_size: Size) -> Comb fails Problem {
   picked
 }
 
-inline fn AxisPart.in_slice(self, rising_index: Int) -> Int {
-  if @is_backward { @slice_size - 1 - rising_index } else { rising_index }
-}
-
 internal fn SlicePart.of_grid(take rows: AxisPart, take columns: AxisPart) -> SlicePart {
   proved require rows.local_size * columns.local_size <= 1 << 56
   proved require rows.slice_size * columns.slice_size <= 1 << 56
@@ -150,82 +146,41 @@ pub fn SlicePart.slice_size(self) -> Size { @rows.slice_size * @columns.slice_si
 // Visits the owner's items in the order of its own list, even if the slice goes backward. It stops
 // at the first call that fails.
 pub fn SlicePart.each<E>(self, visit: fn(Pick) fails E) fails E {
-  @each_numbered((pick, _) => visit(pick))
-}
+  // This is the loop of `list`. It runs a user's closure, so it mustn't have guards or proof steps
+  // (see NOTES.md).
+  var walk = @walk()
+  while walk.done < walk.size {
+    decreases walk.size - walk.done
 
-// The same, with the number of items that have been visited before each.
-fn SlicePart.each_numbered<E>(self, visit: fn(Pick, Int) fails E) fails E {
-  if @size() == 0 { return }  // There may be any number of rows with no columns.
-  var rows = @rows.overlap.items(), visited = 0
-  for r in 0..@rows.overlap.size {
-    invariant identical(rows.strips.overlap, @rows.overlap) and rows.done == r
-    invariant visited == r * @columns.overlap.size
-
-    (local_row, row) = rows.next()
-    proof row_fits(self, r)
-    local_start = local_row * @columns.local_size
-    slice_start = @rows.in_slice(row) * @columns.slice_size
-    var strips = @columns.overlap.strips()
-    while strips.done < @columns.overlap.size {
-      invariant identical(strips.overlap, @columns.overlap)
-      invariant visited == r * @columns.overlap.size + strips.done
-      decreases @columns.overlap.size - strips.done
-
-      spec done = strips.done
-      strip = strips.next()
-      for run in 0..strip.count {
-        invariant visited == r * @columns.overlap.size + done + run * strip.length
-
-        proof {
-          item_at(@columns.overlap, strip, done, run, strip.length - 1, :source)
-          item_at(@columns.overlap, strip, done, run, strip.length - 1, :target)
-        }
-
-        (local, rising) = (strip.source.run_start(run), strip.target.run_start(run))
-        prove local + strip.length <= @columns.local_size
-          and rising + strip.length <= @columns.slice_size
-        for i in 0..strip.length {
-          invariant visited == r * @columns.overlap.size + done + run * strip.length + i
-
-          pick = Pick {
-            local: local_start + local + i,
-            in_slice: slice_start + @columns.in_slice(rising + i),
-          }
-
-          prove visited < @size()
-              and pick.local == @locals()[visited]
-              and pick.in_slice == @in_slices()[visited] by {
-            item_at(@columns.overlap, strip, done, run, i, :source)
-            item_at(@columns.overlap, strip, done, run, i, :target)
-            pick_at(self, r, done + run * strip.length + i)
-          }
-
-          visit(pick, visited)
-          visited +%= 1  // It can't wrap, and with no guard it costs nothing where it isn't used.
-        }
-      }
+    span = walk.next()
+    for run in 0..span.strip.count {
+      for i in 0..span.strip.length { visit(span.pick(run, i)) }
     }
   }
-
-  prove visited == @size()
 }
 
 // The items that `each` visits.
 pub fn SlicePart.list(self) -> List<Pick> {
-  claim result.size == @size()
-  claim every n, pick in result {
-    pick.local == @locals()[n] and pick.in_slice == @in_slices()[n]
-  }
+  claim result.size == @size() and @begins_with(result)
 
-  var picks = List<Pick>()
-  @each_numbered((pick, done) => {
-    invariant picks.size == done <= @size()
-    invariant every n, found in picks {
-      found.local == @locals()[n] and found.in_slice == @in_slices()[n]
+  var picks = List<Pick>(), walk = @walk()
+  while walk.done < walk.size {
+    invariant identical(walk.whole, self) and picks.size == walk.done and @begins_with(picks)
+    decreases walk.size - walk.done
+
+    spec done = walk.done
+    span = walk.next()
+    for run in 0..span.strip.count {
+      invariant picks.size == done + run * span.strip.length and @begins_with(picks)
+
+      for i in 0..span.strip.length {
+        invariant picks.size == done + run * span.strip.length + i and @begins_with(picks)
+
+        proof strip_item(span.strip, run, i, :source)
+        picks.push(span.pick(run, i))
+      }
     }
-
-    picks.push(pick)
-  })
+  }
 
   picks
 }
@@ -281,6 +236,13 @@ pub spec fn SlicePart.locals(self) -> [Int] {
 
 pub spec fn SlicePart.in_slices(self) -> [Int] {
   crossed(@rows.in_slices(), @columns.in_slices(), @columns.slice_size)
+}
+
+// These are the part's first picks, in order.
+pub spec fn SlicePart.begins_with(self, picks: [Pick]) -> Bool {
+  picks.size <= @size() and every n, pick in picks {
+    pick.local == @locals()[n] and pick.in_slice == @in_slices()[n]
+  }
 }
 
 internal spec fn AxisPart.locals(self) -> [Int] {

@@ -4,8 +4,12 @@ import ./model { Dealing, Grid, LargeDealing, Length, Side }
 
 fn strided(start: Int, stop: Int, step: Int) -> StridedSlice { StridedSlice { start, stop, step } }
 
+// The picks that `each` visits, which have to be those that `list` gives.
 fn pairs(part: SlicePart) -> List<(Int, Int)> {
-  part.list().map(pick => (Int(pick.local), Int(pick.in_slice)))
+  var visited = List<Pick>()
+  part.each(pick => visited.push(pick))
+  expect visited == part.list()
+  visited.map(pick => (Int(pick.local), Int(pick.in_slice)))
 }
 
 // Owner 1 holds 2, 3, 6, 7, 10 and 11.
@@ -28,7 +32,7 @@ fn expect_picks(part: SlicePart, hand: [Int], in_slice: [Int]) {
     if in_slice.find(item) is some(index) { expected.push(Pick { local, in_slice: index }) }
   }
 
-  expect part.list() == expected
+  expect pairs(part) == expected.map(pick => (Int(pick.local), Int(pick.in_slice)))
   expect part.size() == expected.size and part.slice_size() == in_slice.size
 }
 
@@ -179,5 +183,5 @@ test "the first picks of a huge slice are at the slice's positions" {
 
 test "a slice with many rows and no columns is visited at once" {
   tall = Division.grid(Axis.even(1 << 50, 1), Axis.even(4, 2))
-  expect tall.part_of(1, strided(0, 1 << 50, 1), strided(0, 2, 1)).list() == []
+  expect pairs(tall.part_of(1, strided(0, 1 << 50, 1), strided(0, 2, 1))) == []
 }

@@ -173,3 +173,19 @@ proof fn laps_give_landing(laps: Int, step: Int, ring: Int, low: Int, high: Int)
   mul_monotonic(laps + 1, step, ring)
   prove steps * step < ring * step
 }
+
+proof fn remainder_is_shorter(ring: Int, step: Int) {
+  require 0 < step < ring
+  claim bit_count(ring % step) < bit_count(ring)
+
+  prove ring % step <= ring / 2
+
+  bit_count_grows(ring % step, ring / 2)
+}
+
+proof fn bit_count_grows(n: Int, larger: Int) {
+  require n <= larger
+  claim bit_count(n) <= bit_count(larger)
+
+  if n > 0 { bit_count_grows(n / 2, larger / 2) }
+}

@@ -278,7 +278,18 @@ pub proof fn run_at(strip: Strip, run: Int, side: Side) {
   mul_monotonic(run + 1, strip.count, strip.length)
 }
 
-pub proof fn item_at(overlap: Overlap, strip: Strip, done: Int, run: Int, i: Int, side: Side) {
+pub proof fn strip_item(strip: Strip, run: Int, i: Int, side: Side) {
+  spec (track, n) = (strip.track(side), run * strip.length + i)
+
+  require 0 <= run < strip.count, 0 <= i < strip.length
+
+  claim 0 <= n < strip.count * strip.length
+  claim strip.indexes(side)[n] == track.start + run * track.step + i
+
+  run_at(strip, run, side)
+}
+
+proof fn item_at(overlap: Overlap, strip: Strip, done: Int, run: Int, i: Int, side: Side) {
   spec (track, nth) = (strip.track(side), done + run * strip.length + i)
 
   require is_stretch(strip.indexes(side), overlap.indexes(side), done)

@@ -85,24 +85,3 @@ proof fn packed_stretch(route: Route, strip: Strip, from_packed: Strip, done: Si
   unfold from_packed.indexes(:target)
   unfold strip.indexes(:target)
 }
-
-proof fn run_in_route(route: Route, strip: Strip, done: Int, run: Int, side: Side) {
-  spec (track, before) = (strip.track(side), done + run * strip.length)
-  spec first = track.start + run * track.step
-
-  require is_stretch(strip.indexes(side), route.indexes(side), done), 0 <= run < strip.count
-
-  claim 0 <= before and before + strip.length <= route.indexes(side).size
-  claim every n in before..before + strip.length {
-    route.indexes(side)[n] == first + n - before
-  } by {
-    run_at(strip, run, side)
-    prove route.indexes(side)[n] == strip.indexes(side)[n - done]
-  }
-
-  claim first + strip.length <= 1 << 56 by {
-    prove route.indexes(side)[before + strip.length - 1] < 1 << 56
-  }
-
-  run_at(strip, run, side)
-}

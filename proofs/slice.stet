@@ -112,17 +112,3 @@ proof fn pick_at(picks: SlicePart, r: Int, c: Int) {
   crossed_at(rows.locals(), columns.locals(), columns.local_size, r, c)
   crossed_at(rows.in_slices(), columns.in_slices(), columns.slice_size, r, c)
 }
-
-proof fn row_fits(picks: SlicePart, r: Int) {
-  spec (rows, columns) = (picks.rows, picks.columns)
-  spec (local_start, slice_start) =
-    (rows.locals()[r] * columns.local_size, rows.in_slices()[r] * columns.slice_size)
-
-  require 0 <= r < rows.overlap.size
-
-  claim 0 <= local_start and local_start + columns.local_size <= 1 << 56
-  claim 0 <= slice_start and slice_start + columns.slice_size <= 1 << 56
-
-  mul_monotonic(rows.locals()[r] + 1, rows.local_size, columns.local_size)
-  mul_monotonic(rows.in_slices()[r] + 1, rows.slice_size, columns.slice_size)
-}
