@@ -89,17 +89,6 @@ pub fn picks_of_grid(
     division.leads_back(whole, row, column)
   }
 
-  prove every in_slice in 0..slice_size {
-    (row, column) = picked(rows, columns, in_slice)
-    if whole.owner_of(row, column) == owner {
-      any pick in picks {
-        pick.local == whole.index_of(row, column) and pick.in_slice == in_slice
-      }
-    }
-  } by {
-    if found.in_slices().find(in_slice) is some(n) { prove picks[n].in_slice == in_slice }
-  }
-
   picks
 }
 

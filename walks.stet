@@ -25,7 +25,6 @@ internal inline fn StripWalk.next(edit self) -> Strip {
 
   if @turn == @overlap.cycles {
     proof {
-      rest_ends(@overlap)
       rest_strip_at(@overlap, @at, :source)
       rest_strip_at(@overlap, @at, :target)
     }
@@ -45,7 +44,6 @@ internal inline fn StripWalk.next(edit self) -> Strip {
   proof {
     cycle_strip_at(@overlap, @turn, @at, strip, :source)
     cycle_strip_at(@overlap, @turn, @at, strip, :target)
-    turn_ends(@overlap, @turn)
   }
 
   @at += 1

@@ -67,13 +67,6 @@ proof fn past_tooth(comb: Comb, position: Int) {
   require position >= comb.start
 
   claim not comb.is_on_tooth(past) or comb.phase(past) == 0
-
-  same_period(comb, position, past - comb.width)
-  if comb.width < comb.period {
-    same_period(comb, position, past)
-  } else {
-    teeth_later(comb, past - comb.width, 1)
-  }
 }
 
 // Positions that are within one tooth of each comb have neighboring indexes.
@@ -83,11 +76,7 @@ proof fn run_indexes(comb: Comb, other: Comb, at: Int, length: Int) {
   claim indexes_between(comb, other, at, at + length)
     == range_list(comb.index(at), comb.index(at) + length)
 
-  if length > 0 {
-    run_indexes(comb, other, at, length - 1)
-    same_period(comb, at, at + length - 1)
-    same_period(other, at, at + length - 1)
-  }
+  if length > 0 { run_indexes(comb, other, at, length - 1) }
 }
 
 // These runs are within one coarse tooth, and if there are several, each is a whole fine tooth.
@@ -110,7 +99,6 @@ proof fn runs_indexes(coarse: Comb, fine: Comb, at: Int, length: Int, count: Int
   claim indexes_between(coarse, fine, at, last + length) == repeated(in_coarse, fine.period, count)
   claim indexes_between(fine, coarse, at, last + length) == repeated(in_fine, fine.width, count)
 
-  mul_nonnegative(count - 1, fine.period)
   same_period(coarse, at, last)
   teeth_later(fine, at, count - 1)
   run_indexes(coarse, fine, last, length)
@@ -122,7 +110,6 @@ proof fn runs_indexes(coarse: Comb, fine: Comb, at: Int, length: Int, count: Int
   if count > 1 {
     previous = at + (count - 2) * fine.period
     runs_indexes(coarse, fine, at, length, count - 1)
-    teeth_later(fine, at, count - 2)
     prove every position in previous + length..last { not fine.is_on_tooth(position) } by {
       same_period(fine, previous, position)
     }
@@ -149,7 +136,6 @@ proof fn over_strip(strips: [Strip], strip: Strip, coarse: Comb, fine: Comb, sta
   indexes_split(fine, coarse, start, at, past)
   unfold strip.indexes(:source)
   unfold strip.indexes(:target)
-  prove (strips + [strip])[..strips.size] == strips
 }
 
 proof fn sides_swap(strips: [Strip], swapped: [Strip]) {
@@ -164,7 +150,6 @@ proof fn sides_swap(strips: [Strip], swapped: [Strip]) {
   if strips.size > 0 {
     last = strips.size - 1
     sides_swap(strips[..last], swapped[..last])
-    prove swapped[last].indexes(:source) == strips[last].indexes(:target)
     prove swapped[last].indexes(:target) == strips[last].indexes(:source)
   }
 }
@@ -202,14 +187,11 @@ proof fn cycles_then_rest(comb: Comb, other: Comb, start: Int, end: Int, period:
 
   teeth = period / comb.period
   others = period / other.period
-  prove teeth * comb.period == period and others * other.period == period and teeth >= 1
   product_grows(teeth, comb.width, teeth, comb.period)
   if cycles > 0 {
     last = start + (cycles - 1) * period
     cycles_then_rest(comb, other, start, end, period, cycles - 1)
     indexes_split(comb, other, last, last + period, end)
-    prove (cycles - 1) * teeth * comb.period == (cycles - 1) * period
-    prove (cycles - 1) * others * other.period == (cycles - 1) * period
     indexes_later(comb, other, start, start + period, (cycles - 1) * teeth, (cycles - 1) * others)
     prove indexes_between(comb, other, last, last + period) == moved(cycle, (cycles - 1) * shift)
   }
@@ -218,10 +200,7 @@ proof fn cycles_then_rest(comb: Comb, other: Comb, start: Int, end: Int, period:
 proof fn listed_joins(first: [Strip], second: [Strip], side: Side) {
   claim listed(first + second, side) == listed(first, side) + listed(second, side)
 
-  if second.size > 0 {
-    listed_joins(first, second[..second.size - 1], side)
-    prove (first + second)[..first.size + second.size - 1] == first + second[..second.size - 1]
-  }
+  if second.size > 0 { listed_joins(first, second[..second.size - 1], side) }
 }
 
 proof fn listed_at(strips: [Strip], i: Int, side: Side) {
@@ -231,10 +210,6 @@ proof fn listed_at(strips: [Strip], i: Int, side: Side) {
 
   claim listed(strips[..i + 1], side) == earlier + strips[i].indexes(side)
   claim is_stretch(strips[i].indexes(side), listed(strips, side), earlier.size)
-
-  prove strips[..i + 1][..i] == strips[..i]
-  prove strips[..i + 1] + strips[i + 1..] == strips
-  listed_joins(strips[..i + 1], strips[i + 1..], side)
 }
 
 proof fn run_as_cycle(run: Strip, strip: Strip, rest: [Strip], side: Side) {
@@ -245,10 +220,8 @@ proof fn run_as_cycle(run: Strip, strip: Strip, rest: [Strip], side: Side) {
     == repeated(listed([run], side), strip.track(side).step, strip.count) + listed(rest, side)
 
   listed_joins([strip], rest, side)
-  prove listed([run], side) == run.indexes(side) and listed([strip], side) == strip.indexes(side)
   start = run.track(side).start
-  prove run.indexes(side) == range_list(start, start + run.length) by { unfold run.indexes(side) }
-  unfold strip.indexes(side)
+  prove run.indexes(side) == range_list(start, start + run.length)
 }
 
 // A strip's runs, and their items, by their places among its indexes.
@@ -262,7 +235,6 @@ pub proof fn run_at(strip: Strip, run: Int, side: Side) {
   claim every n in before..before + strip.length {
     strip.indexes(side)[n] == first + n - before
   } by {
-    unfold strip.indexes(side)
     repeated_at(
       range_list(track.start, track.start + strip.length),
       track.step,
@@ -274,8 +246,6 @@ pub proof fn run_at(strip: Strip, run: Int, side: Side) {
 
   claim strip.indexes(side)[before] == first
   claim strip.indexes(side)[before + strip.length - 1] == first + strip.length - 1
-
-  mul_monotonic(run + 1, strip.count, strip.length)
 }
 
 pub proof fn strip_item(strip: Strip, run: Int, i: Int, side: Side) {
@@ -300,7 +270,6 @@ proof fn item_at(overlap: Overlap, strip: Strip, done: Int, run: Int, i: Int, si
   claim track.start + run * track.step + i < 1 << 56
 
   run_at(strip, run, side)
-  prove overlap.indexes(side)[nth] == strip.indexes(side)[run * strip.length + i]
 }
 
 proof fn cycle_stretch(overlap: Overlap, turn: Int, i: Int, side: Side) {
@@ -312,10 +281,8 @@ proof fn cycle_stretch(overlap: Overlap, turn: Int, i: Int, side: Side) {
 
   cycle = listed(overlap.cycle, side)
   before = listed(overlap.cycle[..i], side).size
-  prove overlap.done_before(turn, i) == turn * cycle.size + before
   listed_at(overlap.cycle, i, side)
   mul_monotonic(turn + 1, overlap.cycles, cycle.size)
-  unfold overlap.indexes(side)
   prove every n in 0..shifted.size {
     overlap.indexes(side)[turn * cycle.size + before + n] == shifted[n]
   } by {
@@ -329,8 +296,6 @@ proof fn cycle_strip_fits(overlap: Overlap, turn: Int, i: Int, side: Side) {
 
   cycle_stretch(overlap, turn, i, side)
   run_at(overlap.cycle[i], 0, side)
-  prove overlap.indexes(side)[overlap.done_before(turn, i)]
-    == moved(overlap.cycle[i].indexes(side), turn * overlap.shift(side))[0]
 }
 
 proof fn cycle_strip_at(overlap: Overlap, turn: Int, i: Int, strip: Strip, side: Side) {
@@ -344,7 +309,6 @@ proof fn cycle_strip_at(overlap: Overlap, turn: Int, i: Int, strip: Strip, side:
     == overlap.done_before(turn, i) + strip.count * strip.length
 
   cycle_stretch(overlap, turn, i, side)
-  listed_at(overlap.cycle, i, :source)
   shifted_indexes(unshifted, strip, distance, side)
 }
 
@@ -358,12 +322,6 @@ pub proof fn shifted_indexes(unshifted: Strip, strip: Strip, distance: Int, side
   run = range_list(before.start, before.start + strip.length)
   repeated_moves(run, before.step, strip.count, distance)
   prove moved(run, distance) == range_list(after.start, after.start + strip.length)
-  unfold strip.indexes(side)
-  unfold unshifted.indexes(side)
-}
-
-proof fn turn_ends(overlap: Overlap, turn: Int) {
-  claim overlap.done_before(turn, overlap.cycle.size) == overlap.done_before(turn + 1, 0)
 }
 
 proof fn rest_strip_at(overlap: Overlap, i: Int, side: Side) {
@@ -379,14 +337,4 @@ proof fn rest_strip_at(overlap: Overlap, i: Int, side: Side) {
   claim listed(overlap.rest[..i + 1], :source).size == before + strip.count * strip.length
 
   listed_at(overlap.rest, i, side)
-  listed_at(overlap.rest, i, :source)
-  prove listed(overlap.rest[..i], side).size == before
-  prove overlap.done_before(overlap.cycles, 0) == overlap.cycles * listed(overlap.cycle, side).size
-  unfold overlap.indexes(side)
-}
-
-proof fn rest_ends(overlap: Overlap) {
-  claim overlap.size == overlap.done_before(overlap.cycles, 0) + listed(overlap.rest, :source).size
-
-  unfold overlap.indexes(:source)
 }

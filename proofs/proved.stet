@@ -36,15 +36,12 @@ proof fn all_items_arrived(change: Plan, owner: Size, before: [List<Int>], items
     division.leads_back(change.to, row, column)
     unfold change.old_owner(owner, index)
     unfold change.old_index(owner, index)
-    prove is_old_item(change, owner, before, index, items.get(index))
   }
 }
 
 proof fn owed_are_owners(change: Plan, owner: Size) {
   claim every index in 0..change.to.local_size(owner) {
     0 <= change.old_owner(owner, index) < change.from.owners()
-  } by {
-    was_held(change, owner, index)
   }
 }
 
@@ -60,9 +57,7 @@ proof fn sent_to_new_owner(change: Plan, parcel: Parcel, n: Int, row: Int, colum
   target = parcel.targets()[n]
   plan.old_place(change, parcel.receiver, target)
   (its_row, its_column) = change.to.position_of(parcel.receiver, target)
-  division.is_located(change.from, row, column)
   division.leads_back(change.from, row, column)
   division.leads_back(change.from, its_row, its_column)
-  prove its_row == row and its_column == column
   division.is_located(change.to, row, column)
 }

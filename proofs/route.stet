@@ -53,8 +53,6 @@ proof fn strip_fits(route: Route, r: Int, in_row: Strip, c: Int, side: Side) {
   claim 0 <= distance and in_row.track(side).start + distance < 1 << 56
 
   run_at(in_row, 0, side)
-  item_at(route, r, c, side)
-  prove route.columns.overlap.indexes(side)[c] == in_row.indexes(side)[0]
 }
 
 proof fn strip_at(route: Route, r: Int, in_row: Strip, c: Int, strip: Strip, side: Side) {
@@ -82,6 +80,4 @@ proof fn packed_stretch(route: Route, strip: Strip, from_packed: Strip, done: Si
   claim is_stretch(from_packed.indexes(:source), range_list(0, route.indexes(:target).size), done)
 
   copying.runs_touch(from_packed, :source)
-  unfold from_packed.indexes(:target)
-  unfold strip.indexes(:target)
 }
