@@ -70,15 +70,37 @@ Workers don't have to share a plan. Each can make its own from the two divisions
 The slowest plans are between two rotations whose rounds seldom line up. A parcel's pattern can then grow with the square root of the axis's size.
 
 ## What's proved
-- Every position has exactly one owner and one local index, in one dimension or two. Translating there and back returns it, from either side, and never panics.
-- Even blocks differ by at most one item, each owner gets the length that was given for it, and a rotation gives each block to the owner whose turn it is.
-- No parcel goes from an owner to itself, and none is empty. An owner's `sends` has at most one parcel for each receiver, and its `receives` at most one from each sender.
-- A `keep` or an `unpack` that's refused changes nothing. An inbox takes a sender's parcel only once, and doesn't finish while it awaits one. These are checked for items of type Int.
+These hold for every size and any number of owners. proved.stet states the rules that take several calls, and proofs/ has the lemmas.
+
+**Positions**
+- Every position has exactly one owner and one local index, in one dimension or two. Translating there and back returns it, from either side.
+- Along an axis, an owner's items are in the order of their positions.
+- Even blocks differ by at most one item, with the longer ones first. Each owner gets the length that was given for it. Blocks are in the order of their owners, and a rotation gives each block to the owner whose turn it is.
+
+**Slices**
+- `part_of` refuses a slice exactly when its step is 0 or one of its positions is outside the array.
+- A part's `list()` has each of the slice's items that the owner holds, once, and nothing else. They're in the order of the owner's list, and each has the right index there and in the slice. `size()` and `slice_size()` count them rightly.
+
+**Changes of division**
+- `sends`, `receives` and `parcel` have a parcel between two different owners exactly when an item goes from the one to the other, and never two. It holds just those items, so an item that stays is never sent. `sends` is in the order of its receivers, and `receives` of its senders.
+- If each sender's parcel is packed and then unpacked, in any order, every item ends up where the new division says. That holds for an inbox and for a list of your own. None of those calls is refused if the lists are of the right sizes.
+- `keep` and a parcel's `unpack` write only their own items' places. A `keep` or an `unpack` that's refused changes nothing. An inbox takes a sender's parcel only once, and doesn't finish while it awaits one.
+
+**Panics**
+- No call panics, and every loop ends. The guards stay in the built program, but none can fail. A project that adds the package is told of no unproved ones.
+
+### Where the proofs stop
+- What's packed, kept and unpacked is proved for items of type Int. The code is the same for any other type, and your release proves again, for your types, that it doesn't panic. For that reason, adding the package or a first release can take a minute.
+- They don't cover your own closures, running out of memory, or a negative owner number, which panics at your call.
+- They suppose that what you unpack is what its sender packed for that plan. Only its size is checked, at run time.
+- They say nothing of speed.
+- If your own code says `must not panic`, `stet release` still refuses some of its calls, such as `plan.sends`. Use `must only panic explicitly` there.
 
 ## What's only tested
-The tests compare the package with a slow model that deals the items out one at a time.
-- That an owner's items are in the order of their positions, and that blocks are in the order of their owners.
-- That each owner's part of a slice has the right items.
-- That the parcels hold exactly the items whose owner changes, and that every item arrives at its place, in whatever order they're unpacked.
+The tests compare the package with a slow model that deals the items out one at a time, for up to 40 owners on an axis and 20,000 items. They also check the sizes and first items of parcels and slices of up to 2^56.
+- The loops in which `parcel.each` and a part's `each` call your closure. The runs of items that they loop over are proved.
+- `kept_size`, `local_shape` and `awaited_senders`, and that a grid's owners and each owner's items are numbered row by row.
+- Which `Problem` a refused call fails with, and its message.
+- That planning doesn't take a step for each item or each owner.
 
-Indexes and arithmetic in slicing, planning and copying are checked at run time.
+slow/as_a_user.sh adds the package to a new project and releases it, with item types and closures of its own. `stet test` doesn't run that.
