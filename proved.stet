@@ -1,13 +1,17 @@
 // The rules in NOTES.md that take several calls, stated in terms of `locate` and `position`. Each
 // function makes the calls that a user would. Users can't import this file.
 
+// Rule 8. This covers the modules that are imported here. If it's in shards.stet, a project that
+// adds the package is told of unproved guards.
+must terminate
+
 part proofs/proved
 
 import ./axis { Axis }
 import ./division { Division, picked }
 import ./plan { Parcel, Plan, same_route, was_held }
 import ./problem { Problem }
-import ./slice { Pick, StridedSlice }
+import ./slice { Pick, SlicePart, StridedSlice }
 
 // Rule 2. An owner lists each of the slice's items that it holds, once, and nothing else.
 pub fn picks_of_line(along: Axis, owner: Size, slice: StridedSlice) -> List<Pick> fails Problem {
@@ -214,6 +218,14 @@ pub fn parcels_of(change: Plan, owner: Size, row: Int, column: Int) -> List<Parc
   }
 
   parcels
+}
+
+// Rule 8 for the two `each` functions, which are only checked where they're given a closure.
+pub fn visit_all(parcel: Parcel, found: SlicePart) {
+  claim never panics
+
+  parcel.each((_, _) => {})
+  found.each(_ => {})
 }
 
 // None is there twice, since their places in the owner's list rise.
