@@ -74,7 +74,7 @@ These hold for every size and any number of owners. proved.stet states the rules
 
 **Positions**
 - Every position has exactly one owner and one local index, in one dimension or two. Translating there and back returns it, from either side.
-- Along an axis, an owner's items are in the order of their positions.
+- Along an axis, an owner's items are in the order of their positions. A grid's owners, and each owner's items, are numbered row by row.
 - Even blocks differ by at most one item, with the longer ones first. Each owner gets the length that was given for it. Blocks are in the order of their owners, and a rotation gives each block to the owner whose turn it is.
 
 **Slices**
@@ -98,8 +98,8 @@ These hold for every size and any number of owners. proved.stet states the rules
 
 ## What's only tested
 The tests compare the package with a slow model that deals the items out one at a time, for up to 40 owners on an axis and 20,000 items. They also check the sizes and first items of parcels and slices of up to 2^56.
-- The loops in which `parcel.each` and a part's `each` call your closure. The runs of items that they loop over are proved.
-- `kept_size`, `local_shape` and `awaited_senders`, and that a grid's owners and each owner's items are numbered row by row.
+- That `parcel.each` and a part's `each` call your closure once for each item. The runs of items that they loop over are proved, and so is that they end and don't panic.
+- What `kept_size`, `local_shape` and `awaited_senders` return.
 - Which `Problem` a refused call fails with, and its message.
 - That planning doesn't take a step for each item or each owner.
 
