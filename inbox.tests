@@ -1,4 +1,5 @@
 import random
+import sim
 import ./axis { Axis }
 import ./division { Division }
 import ./model { Grid, Side }
@@ -64,4 +65,12 @@ test "a list isn't finished while a parcel is missing" {
 test "an old list of the wrong size is refused, even an empty one" {
   expect gathering().inbox(0, List<Int>()) fails :wrong_old_size(Mismatch { expected: 2, found: 0 })
   expect gathering().inbox(3, [1]) fails :wrong_old_size(Mismatch { expected: 0, found: 1 })
+}
+
+test "one large item among many small ones isn't copied for each of them" {
+  whole = Division.line(Axis.even(1000, 1))
+  var pages = List.filled(1000, Text("small"))
+  pages[0] = "x".repeat(100_000)
+  used = sim.bytes_allocated(() => { expect Plan(whole, whole).inbox(0, pages).finish() == pages })
+  expect used < 1_000_000
 }
