@@ -74,3 +74,32 @@ test "one large item among many small ones isn't copied for each of them" {
   used = sim.bytes_allocated(() => { expect Plan(whole, whole).inbox(0, pages).finish() == pages })
   expect used < 1_000_000
 }
+
+// What an owner's inbox allocates, from its start to its finish.
+fn inbox_bytes(change: Plan, owner: Size, before: [List<Text>]) -> Int {
+  post = change.receives(owner).map(parcel => (parcel.sender, parcel.pack(before[parcel.sender])))
+  sim.bytes_allocated(() => {
+    var arriving = change.inbox(owner, before[owner])
+    for (sender, packed) in post { arriving.unpack(sender, packed) }
+    _ = arriving.finish()
+  })
+}
+
+test "a large item costs its new owner a few copies, and the others nothing" (
+  from: Grid,
+  to: Grid,
+  rows: Side,
+  columns: Side,
+  large: u8,
+) {
+  change = Plan(model.built_grid(from, rows, columns), model.built_grid(to, rows, columns))
+  var hands = model.grid_hands(from, rows, columns)
+  hands.grow_to(change.owners(), [])
+  weight = 10_000
+  plain = hands.map(hand => List.filled(hand.size, Text("x")))
+  mixed = hands.map(hand => hand.map(item => "x".repeat(if item == large { weight } else { 1 })))
+  for owner, hand in model.grid_hands(to, rows, columns) {
+    extra = inbox_bytes(change, owner, mixed) - inbox_bytes(change, owner, plain)
+    expect extra <= if hand.has(large) { 4 * weight } else { 0 }
+  }
+}
