@@ -67,6 +67,8 @@ Workers don't have to share a plan. Each can make its own from the two divisions
 | The same, to or from a rotation by 1 to 5 items | 100 to 230 ms |
 | Planning one owner's parcels for 10^12 items, with 16 to 1,000,000 owners | 0.01 to 15 ms |
 
+An inbox holds the parcels as they come, and puts their items in place in `finish()`, which briefly needs room for two copies of the new list. With a list of your own, you only need room for one parcel more.
+
 The slowest plans are between two rotations whose rounds seldom line up. A parcel's pattern can then grow with the square root of the axis's size.
 
 ## What's proved

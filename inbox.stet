@@ -1,49 +1,42 @@
 // Builds one owner's new list from parcels that arrive in any order. It only gives the list out
 // once every parcel has come, so a lost one can't go unnoticed.
 
-import ./plan { Parcel, Plan, parcel_is_owed, was_held }
+import ./copying { Moves }
+import ./plan { Parcel, Plan, parcel_is_owed, route_places, sizes_add_up }
 import ./problem { Mismatch, Problem }
+import ./route { Route }
 
+// The items wait as they were packed, since a T has no default to fill a list's other places with.
 pub type Inbox<T: Copy + Owned> {
   size: Size,
   awaited: Map<Size, Parcel>,  // By their senders.
-
-  // This is empty until there is an item to fill it with, since a T has no default. Every copy of
-  // that item is overwritten before the list is finished.
-  items: List<T>,
+  arrived: List<Delivery<T>>,  // The first is what the owner keeps.
 }
-  claim @items.size <= @size
   claim every _, parcel in @awaited { parcel.receiver_size() == @size }
+  claim every delivery in @arrived { delivery.route.new_size() == @size }
+  claim @size
+    == @arrived.sum(delivery => delivery.packed.size)
+      + @awaited.values().sum(parcel => parcel.targets().size)
+
+type Delivery<T: Copy + Owned> { route: Route, packed: List<T> }
+  claim @packed.size == @route.size()
 
 internal fn Inbox.open(plan: Plan, owner: Size, old_items: [T]) -> Inbox<T> fails Problem {
   claim succeeds == (old_items.size == plan.from.local_size(owner))
   claim if succeeds { result.is_opened(plan, owner, old_items) }
 
-  expected = plan.from.local_size(owner)
-  if old_items.size != expected {
-    fail :wrong_old_size(Mismatch { expected, found: old_items.size })
-  }
-
-  size = plan.to.local_size(owner)
-  var items = List<T>()
-  if old_items.first() is some(filler) {
-    items.grow_to(size, filler)
-    plan.keep(owner, old_items, edit items)
-  }
-
-  prove every index in 0..size {
-    if plan.old_owner(owner, index) == owner { old_items.size > 0 }
-  } by {
-    was_held(plan, owner, index)
-  }
-
+  staying = plan.route(owner, owner)
+  proof route_places(plan, owner, owner, staying)
+  kept = Delivery { route: staying, packed: staying.pack(old_items) }
   parcels = plan.receives(owner)
   awaited = Map.of(parcels, parcel => (parcel.sender, parcel))
   prove every sender: Size { awaited.has(sender) == plan.owes(sender, owner) } by {
     if awaited.get(sender) is some(parcel) { parcel_is_owed(plan, parcel) }
   }
 
-  Inbox { size, awaited, items }
+  prove identical(awaited.values(), parcels)
+  proof sizes_add_up(plan, owner, kept.route, parcels)
+  Inbox { size: plan.to.local_size(owner), awaited, arrived: [kept] }
 }
 
 // The owners whose parcels haven't been unpacked yet, in order.
@@ -69,9 +62,9 @@ pub fn Inbox.unpack(edit self, sender: Size, packed: [T]) fails Problem {
   // The parcel's items go to their places, and those that were at other places stay.
   claim @size == old @size
   claim if succeeds and (old @awaited).get(sender) is some(parcel) {
-    (every n, target in parcel.targets() { identical(@items.get(target), packed[n]) })
-      and every index, item in old @items {
-        parcel.targets().has(index) or identical(@items.get(index), item)
+    (every n, target in parcel.targets() { identical(@item(target), packed[n]) })
+      and every index in 0..@size {
+        parcel.targets().has(index) or identical(@item(index), (old self).item(index))
       }
   }
 
@@ -80,25 +73,71 @@ pub fn Inbox.unpack(edit self, sender: Size, packed: [T]) fails Problem {
     fail :wrong_parcel_size(Mismatch { expected: parcel.size(), found: packed.size })
   }
 
-  if packed.first() is some(filler) { @items.grow_to(@size, filler) }
-  parcel.unpack(packed, edit @items)
+  @arrived.push(Delivery { route: parcel.route, packed })
   _ = @awaited.swap_remove(sender)
 }
 
 // Returns the owner's new list. It fails if a parcel is still awaited, and names its sender.
 pub fn Inbox.finish(take self) -> List<T> fails Problem {
   claim succeeds == (old self).is_complete()
-  claim if succeeds { identical(result, old @items) }
+  claim if succeeds {
+    result.size == old @size and has_their_items(result, old @arrived)
+  }
 
   if @awaited_senders().first() is some(sender) { fail :missing_parcel(sender) }
-  @items
+
+  // Each item holds one place until it's overwritten, so a large one isn't copied many times.
+  var items = List<T>()
+  items.reserve_exact(@size)
+  for n, delivery in @arrived {
+    invariant items.size == @arrived[..n].sum(earlier => earlier.packed.size)
+
+    items.extend(delivery.packed)
+  }
+
+  for n, delivery in @arrived {
+    invariant items.size == @size and has_their_items(items, @arrived[..n])
+
+    delivery.place(edit items)
+  }
+
+  items
+}
+
+fn Delivery.place(self, edit items: [T]) fails Problem {
+  claim succeeds == (items.size == @route.new_size())
+  claim if succeeds {
+    every index, item in items { identical(item, @item(index) else (old items)[index]) }
+  }
+
+  @route.unpack(@packed, edit items)
+  proof {
+    moves = Moves { sources: range_list(0, @packed.size), targets: @route.indexes(:target) }
+    copying.copied_places(old items, @packed, moves, @packed.size)
+  }
 }
 
 // The claims about inboxes are written in these terms.
 
 pub spec fn Inbox.new_size(self) -> Int { @size }
 
-pub spec fn Inbox.item(self, index: Int) -> T? { @items.get(index) }
+// The item that has come for this place in the new list, if any has.
+pub spec fn Inbox.item(self, index: Int) -> T? { item_among(@arrived, index) }
+
+spec fn item_among<T: Copy + Owned>(deliveries: [Delivery<T>], index: Int) -> T? {
+  last = try deliveries.last()
+  last.item(index) else item_among(deliveries[..deliveries.size - 1], index)
+}
+
+spec fn Delivery.item(self, index: Int) -> T? {
+  @packed.get(try @route.indexes(:target).find(index))
+}
+
+spec fn has_their_items<T: Copy + Owned>(items: [T], deliveries: [Delivery<T>]) -> Bool {
+  every index, item in items {
+    if item_among(deliveries, index) is some(due) { identical(item, due) }
+  }
+}
 
 pub spec fn Inbox.parcel_from(self, sender: Int) -> Parcel? { @awaited.get(sender) }
 

@@ -16,7 +16,11 @@ pub type Plan { pub readonly from: Division, pub readonly to: Division }
   claim @from.shape() == @to.shape()
 
 // Describes all the items that one owner has to send to another. It doesn't hold them.
-pub type Parcel { pub readonly sender: Size, pub readonly receiver: Size, route: Route }
+pub type Parcel {
+  pub readonly sender: Size,
+  pub readonly receiver: Size,
+  internal readonly route: Route,
+}
   claim @sender != @receiver and @route.size() > 0
 
 // The two divisions need the same shape, but may have different numbers of owners. An owner is the
@@ -139,7 +143,7 @@ pub fn Plan.keep<T: Copy + Owned>(self, owner: Size, old_items: [T], edit new_it
   }
 }
 
-fn Plan.route(self, sender: Size, receiver: Size) -> Route {
+internal fn Plan.route(self, sender: Size, receiver: Size) -> Route {
   claim @is_route(sender, receiver, result)
 
   (from_row, from_column) = @from.axis_owners(sender)
@@ -330,7 +334,7 @@ pub spec fn Plan.has_parcel(self, parcel: Parcel) -> Bool {
   @is_route(parcel.sender, parcel.receiver, parcel.route)
 }
 
-spec fn Plan.is_route(self, sender: Size, receiver: Size, route: Route) -> Bool {
+internal spec fn Plan.is_route(self, sender: Size, receiver: Size, route: Route) -> Bool {
   opaque
   (sources, targets) = (route.indexes(:source), route.indexes(:target))
   route.old_size() == @from.local_size(sender)

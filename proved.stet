@@ -128,6 +128,13 @@ pub fn with_inbox(change: Plan, owner: Size, before: [List<Int>], order: [Size])
     }
 
     arriving.unpack(sender, packed)
+    prove every index in 0..arriving.new_size() {
+      if change.old_owner(owner, index) == sender {
+        is_old_item(change, owner, before, index, arriving.item(index))
+      }
+    } by {
+      if parcel.targets().find(index) is some(n) { prove arriving.item(index) == packed[n] }
+    }
   }
 
   prove if are_old_lists(change, before) and has_each_once(order, before.size) {

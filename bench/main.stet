@@ -32,7 +32,24 @@ fn time_change(name: Str, from: Division, to: Division) {
     if items != numbered(to, owner) { panic("an item isn't at its place") }
   }
 
-  Console.print("{name.pad_end(40)}{spent.ms()} ms")
+  Console.print("{name.pad_end(40)}{spent.ms()} ms, or {time_inboxes(plan, before, after).ms()} ms")
+}
+
+// The same change through inboxes, which also have to allocate the new lists.
+fn time_inboxes(plan: Plan, before: [List<Int>], expected: [List<Int>]) -> Duration {
+  start = Clock.monotonic()
+  after = List.filled_by(plan.owners(), owner => {
+    var inbox = plan.inbox(owner, before[owner])
+    for parcel in plan.receives(owner) {
+      inbox.unpack(parcel.sender, parcel.pack(before[parcel.sender]))
+    }
+
+    inbox.finish()
+  })
+
+  spent = Clock.monotonic() - start
+  if after != expected { panic("an item isn't at its place") }
+  spent
 }
 
 fn time_planning(name: Str, from: Axis, to: Axis) {
@@ -54,7 +71,7 @@ fn tiles(down: Int, across: Int, block: Int) -> Division {
 }
 
 fn main() {
-  Console.print("Moving {size.with_commas()} Ints")
+  Console.print("Moving {size.with_commas()} Ints into lists of your own, or through inboxes")
   time_change("no change", blocks(16), blocks(16))
   time_change("16 blocks to 12", blocks(16), blocks(12))
   time_change("blocks to rotation by 1", blocks(16), rotation(16, 1))

@@ -198,7 +198,7 @@ pub proof fn parcel_places(change: Plan, parcel: Parcel) {
     if change.old_owner(receiver, target) == sender { parcel.targets().has(target) }
   }
 
-  unfold change.is_route(sender, receiver, parcel.route)
+  route_places(change, sender, receiver, parcel.route)
 }
 
 // A sender and a receiver each work out their parcel for themselves, and they agree on it.
@@ -210,4 +210,78 @@ pub proof fn same_route(change: Plan, sent: Parcel, awaited: Parcel) {
   parcel_places(change, sent)
   parcel_places(change, awaited)
   same_members_sorted(sent.targets(), awaited.targets(), (a, b) => a < b)
+}
+
+// What `is_route` says.
+internal proof fn route_places(change: Plan, sender: Size, receiver: Size, route: Route) {
+  spec (sources, targets) = (route.indexes(:source), route.indexes(:target))
+
+  require change.is_route(sender, receiver, route)
+
+  claim route.old_size() == change.from.local_size(sender)
+  claim route.new_size() == change.to.local_size(receiver)
+  claim every n, target in targets {
+    change.old_owner(receiver, target) == sender
+      and change.old_index(receiver, target) == sources[n]
+  }
+
+  claim every target in 0..change.to.local_size(receiver) {
+    if change.old_owner(receiver, target) == sender { targets.has(target) }
+  }
+
+  unfold change.is_route(sender, receiver, route)
+}
+
+// What an owner keeps and what it receives fill each of its places once.
+internal proof fn sizes_add_up(change: Plan, owner: Size, staying: Route, parcels: [Parcel]) {
+  spec size = change.to.local_size(owner)
+
+  require change.is_route(owner, owner, staying), is_by_sender(parcels, change.from.owners())
+  require every parcel in parcels { parcel.receiver == owner and change.has_parcel(parcel) }
+  require every sender: Size {
+    if change.owes(sender, owner) { has_pair(parcels, sender, owner) }
+  }
+
+  claim staying.size() + parcels.sum(parcel => parcel.targets().size) == size
+
+  route_places(change, owner, owner, staying)
+  received_places(change, owner, parcels)
+  places = staying.indexes(:target) + targets_of(parcels)
+  prove every index in 0..size { places.has(index) } by {
+    was_held(change, owner, index)
+    sender = Size(change.old_owner(owner, index))
+    if sender != owner {
+      prove change.owes(sender, owner)
+      prove targets_of(parcels).has(index)
+    }
+  }
+
+  pigeonhole_in_range(places, index => index, 0, size)
+  pigeonhole(range_list(0, size), index => index, places)
+}
+
+spec fn targets_of(parcels: [Parcel]) -> [Int] {
+  claim result.size == parcels.sum(parcel => parcel.targets().size)
+
+  last = parcels.last() else return []
+  targets_of(parcels[..parcels.size - 1]) + last.targets()
+}
+
+// Parcels from different senders fill just the places of those senders' items, each once.
+proof fn received_places(change: Plan, owner: Size, parcels: [Parcel]) {
+  spec places = targets_of(parcels)
+
+  require is_by_sender(parcels, change.from.owners())
+  require every parcel in parcels { parcel.receiver == owner and change.has_parcel(parcel) }
+
+  claim places.all_distinct(index => index) and all_below(places, change.to.local_size(owner))
+  claim every index in places { has_pair(parcels, change.old_owner(owner, index), owner) }
+  claim every index in 0..change.to.local_size(owner) {
+    if has_pair(parcels, change.old_owner(owner, index), owner) { places.has(index) }
+  }
+
+  if parcels.last() is some(last) {
+    received_places(change, owner, parcels[..parcels.size - 1])
+    parcel_places(change, last)
+  }
 }
