@@ -14,6 +14,8 @@ stet add "$package" scope/shards > added.txt 2>&1 || { cat added.txt; exit 1; }
 if grep -E 'unproved guard|may not terminate' added.txt; then exit 1; fi
 
 cat > src/main.stet <<'END'
+must not panic
+
 import scope/shards { Axis, Division, Plan, StridedSlice }
 
 data Reading { place: Text, values: Map<Int, F64> }
