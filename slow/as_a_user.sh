@@ -1,7 +1,7 @@
 #!/bin/sh
-# Adds the package to a new project, and releases a program that uses it with item types and
-# closures of its own. That release proves the package's guards again for them, so it can fail even
-# though the package's own proofs pass. It takes a minute or two.
+# Adds the package to a new project, and releases a program that makes each of its calls under
+# `must not panic`, with item types and closures of its own. That release proves the package's
+# guards again, so it can fail even though the package's own proofs pass. It takes a minute or two.
 set -eu
 
 package=$(cd "$(dirname "$0")/.." && pwd)
@@ -27,6 +27,33 @@ fn changed<T: Copy + Owned>(plan: Plan, items: [T]) -> List<T> {
   inbox.finish()
 }
 
+fn changed_in_place<T: Copy + Owned>(plan: Plan, items: [T]) -> List<T> {
+  var new_items = copy items
+  plan.keep(0, items, edit new_items)
+  for parcel in plan.receives(0) { parcel.unpack(parcel.pack(items), edit new_items) }
+  new_items
+}
+
+// The rest of the package's calls.
+fn print_facts() {
+  along = Axis.of_lengths([1, 2])
+  Console.print("{along.locate(2)?.owner else -1} {along.position(1, 0) else -1}")
+  whole = Division.grid(along, along)
+  Console.print("{whole.locate(2, 0)?.owner else -1} {whole.position(3, 2)?.row else -1}")
+  Console.print("{along.local_size(1)} {whole.local_size(3)} {whole.local_shape(1).columns}")
+  Console.print("{whole.shape().rows} {whole.owners()}")
+
+  ends = StridedSlice { start: 0, stop: 3, step: 2 }
+  corner = whole.part_of(3, ends, ends)
+  Console.print("{corner.size()} {corner.slice_size()} {corner.list().map(pick => pick.local)}")
+
+  plan = Plan(whole, Division.grid(Axis.even(3, 1), along))
+  Console.print("{plan.owners()} {plan.kept_size(1)} {plan.parcel(3, 1)?.size() else -1}")
+  inbox = plan.inbox(0, [true])
+  Console.print("{inbox.awaited_senders()} {inbox.is_complete()}")
+  _ = inbox.finish() catch problem { Console.print("{problem}") }
+}
+
 fn main() {
   turns = Axis.rotating(4, 2)
   plan = Plan(Division.line(Axis.even(4, 2)), Division.line(turns))
@@ -44,11 +71,26 @@ fn main() {
     }) catch Enough(_) {}
   }
 
-  Console.print("{seen}")
+  Console.print("{seen} {changed_in_place(plan, [u16(7), 8])}")
+  print_facts()
 }
 END
 
 stet release > released.txt 2>&1 || { cat released.txt; exit 1; }
 out/main > printed.txt
-printf '%s\n' "['a', 'a'] [1.5, 1.5]" 2 '0 1' '1 0' '[1, 0]' | diff - printed.txt
+diff - printed.txt <<'END'
+['a', 'a'] [1.5, 1.5]
+2
+0 1
+1 0
+[1, 0] [7, 7]
+1 1
+2 2
+2 4 2
+3 4
+1 4 [3]
+4 2 4
+[2] false
+the parcel from owner 2 hasn't been unpacked
+END
 echo "A user's release passed."
