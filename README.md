@@ -89,14 +89,13 @@ These hold for every size and any number of owners. proved.stet states the rules
 - `keep` and a parcel's `unpack` write only their own items' places. A `keep` or an `unpack` that's refused changes nothing. An inbox takes a sender's parcel only once, and doesn't finish while it awaits one.
 
 **Panics**
-- No call panics, and every loop ends. The guards stay in the built program, but none can fail. A project that adds the package is told of no unproved ones.
+- No call panics, and every loop ends. The guards stay in the built program, but none can fail. A project that adds the package is told of no unproved ones, and may say `must not panic` itself.
 
 ### Where the proofs stop
 - What's packed, kept and unpacked is proved for items of type Int. The code is the same for any other type, and your release proves again, for your types, that it doesn't panic. For that reason, adding the package or a first release can take a minute.
 - They don't cover your own closures, running out of memory, or a negative owner number, which panics at your call.
 - They suppose that what you unpack is what its sender packed for that plan. Only its size is checked, at run time.
 - They say nothing of speed.
-- If your own code says `must not panic`, `stet release` still refuses some of its calls, such as `plan.sends`. Use `must only panic explicitly` there.
 
 ## What's only tested
 The tests compare the package with a slow model that deals the items out one at a time, for up to 40 owners on an axis and 20,000 items. They also check the sizes and first items of parcels and slices of up to 2^56.
@@ -105,4 +104,4 @@ The tests compare the package with a slow model that deals the items out one at 
 - Which `Problem` a refused call fails with, and its message.
 - That planning doesn't take a step for each item or each owner.
 
-slow/as_a_user.sh adds the package to a new project and releases it, with item types and closures of its own. `stet test` doesn't run that.
+slow/as_a_user.sh adds the package to a new project and releases it, making every call under `must not panic`, with item types and closures of its own. `stet test` doesn't run that.

@@ -206,10 +206,17 @@ fn links_in(from: Axis, to: Axis, receiver: Size) -> List<Link> {
 fn Plan.parcels_along(self, row_links: [Link], column_links: [Link]) -> List<Parcel> {
   spec outward = receivers_rise(row_links, @to.rows) and receivers_rise(column_links, @to.columns)
   spec inward = senders_rise(row_links, @from.rows) and senders_rise(column_links, @from.columns)
+  spec joined = are_links(row_links, @from.rows, @to.rows)
+    and are_links(column_links, @from.columns, @to.columns)
 
-  proved require are_links(row_links, @from.rows, @to.rows)
-  proved require are_links(column_links, @from.columns, @to.columns)
-  claim every parcel in result { @has_parcel(parcel) }
+  // The guards rest on these. A user's `must not panic` refuses them if they rest on `are_links`,
+  // which isn't known to return.
+  proved require are_within(row_links, @from.rows, @to.rows)
+  proved require are_within(column_links, @from.columns, @to.columns)
+  claim if joined {
+    every parcel in result { @has_parcel(parcel) }
+  }
+
   claim every rows in row_links { @pairs_row(result, rows, column_links) }
   claim if outward { is_by_receiver(result, @to.owners()) }
   claim if inward { is_by_sender(result, @from.owners()) }
@@ -217,7 +224,10 @@ fn Plan.parcels_along(self, row_links: [Link], column_links: [Link]) -> List<Par
 
   var parcels = List<Parcel>()
   for r, rows in row_links {
-    invariant every parcel in parcels { @has_parcel(parcel) }
+    invariant if joined {
+      every parcel in parcels { @has_parcel(parcel) }
+    }
+
     invariant every parcel in parcels { @is_pairing(parcel, row_links, column_links) }
     invariant every earlier in row_links[..r] { @pairs_row(parcels, earlier, column_links) }
     invariant if outward {
@@ -229,7 +239,10 @@ fn Plan.parcels_along(self, row_links: [Link], column_links: [Link]) -> List<Par
     }
 
     for c, columns in column_links {
-      invariant every parcel in parcels { @has_parcel(parcel) }
+      invariant if joined {
+        every parcel in parcels { @has_parcel(parcel) }
+      }
+
       invariant every parcel in parcels { @is_pairing(parcel, row_links, column_links) }
       invariant every earlier in row_links[..r] { @pairs_row(parcels, earlier, column_links) }
       invariant @pairs_row(parcels, rows, column_links[..c])
@@ -251,11 +264,12 @@ fn Plan.parcels_along(self, row_links: [Link], column_links: [Link]) -> List<Par
       proof {
         index_splits(rows.sender, columns.sender, @from.columns.owners)
         index_splits(rows.receiver, columns.receiver, @to.columns.owners)
-        links_make_route(self, sender, receiver, route)
+        if joined { links_make_route(self, sender, receiver, route) }
       }
 
       if Parcel.if_needed(sender, receiver, route) is some(parcel) {
-        prove @has_parcel(parcel) and @is_pairing(parcel, row_links, column_links)
+        prove if joined { @has_parcel(parcel) }
+        prove @is_pairing(parcel, row_links, column_links)
         proof one_more_parcel(self, parcels, parcel, row_links[..r], column_links)
         parcels.push(parcel)
       }
@@ -352,8 +366,16 @@ pub spec fn has_pair(parcels: [Parcel], sender: Int, receiver: Int) -> Bool {
 }
 
 spec fn are_links(links: [Link], from: Axis, to: Axis) -> Bool {
+  are_within(links, from, to) and every link in links { link.joins(from, to) }
+}
+
+// The axes have each link's two owners, and room for their items.
+spec fn are_within(links: [Link], from: Axis, to: Axis) -> Bool {
   every link in links {
-    link.sender < from.owners and link.receiver < to.owners and link.joins(from, to)
+    link.sender < from.owners
+      and link.sender_size <= from.size
+      and link.receiver < to.owners
+      and link.receiver_size <= to.size
   }
 }
 

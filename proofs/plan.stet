@@ -29,7 +29,8 @@ pub proof fn old_place(change: Plan, owner: Size, index: Int) {
 proof fn links_fit(change: Plan, rows: Link, columns: Link) {
   spec (from, to) = (change.from, change.to)
 
-  require rows.joins(from.rows, to.rows), columns.joins(from.columns, to.columns)
+  require rows.sender_size <= from.rows.size, columns.sender_size <= from.columns.size
+  require rows.receiver_size <= to.rows.size, columns.receiver_size <= to.columns.size
 
   claim rows.sender_size * columns.sender_size <= 1 << 56
   claim rows.receiver_size * columns.receiver_size <= 1 << 56
