@@ -76,7 +76,7 @@ These hold for every size and any number of owners. proved.stet states the rules
 
 **Positions**
 - Every position has exactly one owner and one local index, in one dimension or two. Translating there and back returns it, from either side.
-- Along an axis, an owner's items are in the order of their positions. A grid's owners, and each owner's items, are numbered row by row.
+- Along an axis, an owner's items are in the order of their positions. A grid's owners, and each owner's items, are numbered row by row, and `local_shape` gives an owner's numbers of rows and columns.
 - Even blocks differ by at most one item, with the longer ones first. Each owner gets the length that was given for it. Blocks are in the order of their owners, and a rotation gives each block to the owner whose turn it is.
 
 **Slices**
@@ -87,6 +87,7 @@ These hold for every size and any number of owners. proved.stet states the rules
 - `sends`, `receives` and `parcel` have a parcel between two different owners exactly when an item goes from the one to the other, and never two. It holds just those items, so an item that stays is never sent. `sends` is in the order of its receivers, and `receives` of its senders.
 - If each sender's parcel is packed and then unpacked, in any order, every item ends up where the new division says. That holds for an inbox and for a list of your own. None of those calls is refused if the lists are of the right sizes.
 - `keep` and a parcel's `unpack` write only their own items' places. A `keep` or an `unpack` that's refused changes nothing. An inbox takes a sender's parcel only once, and doesn't finish while it awaits one.
+- `plan.owners()` is the larger number of owners, `kept_size` counts the items that stay, and `awaited_senders` lists each sender that's still awaited, once and in order.
 
 **Panics**
 - No call panics, and every loop ends. The guards stay in the built program, but none can fail. A project that adds the package is told of no unproved ones, and may say `must not panic` itself.
@@ -100,7 +101,6 @@ These hold for every size and any number of owners. proved.stet states the rules
 ## What's only tested
 The tests compare the package with a slow model that deals the items out one at a time, for up to 40 owners on an axis and 20,000 items. They also check the sizes and first items of parcels and slices of up to 2^56.
 - That `parcel.each` and a part's `each` call your closure once for each item. The runs of items that they loop over are proved, and so is that they end and don't panic.
-- What `kept_size`, `local_shape` and `awaited_senders` return.
 - Which `Problem` a refused call fails with, and its message.
 - That planning doesn't take a step for each item or each owner.
 

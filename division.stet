@@ -63,6 +63,9 @@ internal fn Division.axis_owners(self, owner: Size) -> (Size, Size) {
 
 // How many rows and columns an owner holds. One that the division doesn't have holds no rows.
 pub fn Division.local_shape(self, owner: Size) -> Shape {
+  claim result.rows == @rows.local_size(owner / @columns.owners)
+  claim result.columns == @columns.local_size(owner % @columns.owners)
+
   (row_owner, column_owner) = @axis_owners(owner)
   Shape { rows: @rows.local_size(row_owner), columns: @columns.local_size(column_owner) }
 }

@@ -40,7 +40,12 @@ internal fn Inbox.open(plan: Plan, owner: Size, old_items: [T]) -> Inbox<T> fail
 }
 
 // The owners whose parcels haven't been unpacked yet, in order.
-pub fn Inbox.awaited_senders(self) -> List<Size> { @awaited.keys().sorted() }
+pub fn Inbox.awaited_senders(self) -> List<Size> {
+  claim every sender: Size { result.has(sender) == @awaits(sender) }
+  claim result.strictly_sorted((a, b) => a < b)
+
+  @awaited.keys().sorted()
+}
 
 // Whether every parcel has been unpacked.
 pub fn Inbox.is_complete(self) -> Bool {

@@ -26,7 +26,7 @@ pub type Parcel {
 // The two divisions need the same shape, but may have different numbers of owners. An owner is the
 // same in both if it has the same number.
 pub fn Plan.new(take from: Division, take to: Division) -> Plan fails Problem {
-  claim succeeds == (from.shape() == to.shape())
+  claim succeeds == (from.rows.size == to.rows.size and from.columns.size == to.columns.size)
   claim if succeeds { identical(result.from, from) and identical(result.to, to) }
 
   if from.shape() != to.shape() { fail :shapes_differ(from.shape(), to.shape()) }
@@ -34,7 +34,12 @@ pub fn Plan.new(take from: Division, take to: Division) -> Plan fails Problem {
 }
 
 // How many owners either division has.
-pub fn Plan.owners(self) -> Count { max(@from.owners(), @to.owners()) }
+pub fn Plan.owners(self) -> Count {
+  claim result == @from.owners() or result == @to.owners()
+  claim result >= @from.owners() and result >= @to.owners()
+
+  max(@from.owners(), @to.owners())
+}
 
 // The parcels that an owner has to send, in the order of their receivers.
 pub fn Plan.sends(self, owner: Size) -> List<Parcel> {
@@ -105,7 +110,14 @@ pub fn Plan.parcel(self, sender: Size, receiver: Size) -> Parcel? {
 }
 
 // How many of an owner's items stay with it.
-pub fn Plan.kept_size(self, owner: Size) -> Size { @route(owner, owner).size() }
+pub fn Plan.kept_size(self, owner: Size) -> Size {
+  claim result
+    == range_list(0, @to.local_size(owner)).count(index => @old_owner(owner, index) == owner)
+
+  route = @route(owner, owner)
+  proof route_counts(self, owner, owner, route)
+  route.size()
+}
 
 // Starts an owner's new list with the items that it keeps, ready for its parcels. It fails if the
 // old list is of the wrong size. To fill a list of your own instead, use `keep` and

@@ -233,6 +233,23 @@ internal proof fn route_places(change: Plan, sender: Size, receiver: Size, route
   unfold change.is_route(sender, receiver, route)
 }
 
+// A route has as many items as the receiver gets from the sender.
+proof fn route_counts(change: Plan, sender: Size, receiver: Size, route: Route) {
+  spec places = range_list(0, change.to.local_size(receiver))
+
+  require change.is_route(sender, receiver, route)
+
+  claim route.size() == places.count(index => change.old_owner(receiver, index) == sender)
+
+  route_places(change, sender, receiver, route)
+  filled = places.filter(index => change.old_owner(receiver, index) == sender)
+  prove every target in route.indexes(:target) { filled.has(target) } by {
+    prove places[target] == target
+  }
+
+  same_members_sorted(route.indexes(:target), filled, (a, b) => a < b)
+}
+
 // What an owner keeps and what it receives fill each of its places once.
 internal proof fn sizes_add_up(change: Plan, owner: Size, staying: Route, parcels: [Parcel]) {
   spec size = change.to.local_size(owner)
