@@ -81,10 +81,10 @@ These hold for every size and any number of owners. proved.stet states the rules
 
 **Slices**
 - `part_of` refuses a slice exactly when its step is 0 or one of its positions is outside the array.
-- A part's `list()` has each of the slice's items that the owner holds, once, and nothing else. They're in the order of the owner's list, and each has the right index there and in the slice. `size()` and `slice_size()` count them rightly.
+- A part's `list()` has each of the slice's items that the owner holds, once, and nothing else. They're in the order of the owner's list, and each has the right index there and in the slice. `size()` and `slice_size()` count them rightly, and `each` visits the same items in the same order.
 
 **Changes of division**
-- `sends`, `receives` and `parcel` have a parcel between two different owners exactly when an item goes from the one to the other, and never two. It holds just those items, so an item that stays is never sent. `sends` is in the order of its receivers, and `receives` of its senders.
+- `sends`, `receives` and `parcel` have a parcel between two different owners exactly when an item goes from the one to the other, and never two. It holds just those items, so an item that stays is never sent. `sends` is in the order of its receivers, and `receives` of its senders. `parcel.each` visits each item once, in the order that they're packed.
 - If each sender's parcel is packed and then unpacked, in any order, every item ends up where the new division says. That holds for an inbox and for a list of your own. None of those calls is refused if the lists are of the right sizes.
 - `keep` and a parcel's `unpack` write only their own items' places. A `keep` or an `unpack` that's refused changes nothing. An inbox takes a sender's parcel only once, and doesn't finish while it awaits one.
 - `plan.owners()` is the larger number of owners, `kept_size` counts the items that stay, and `awaited_senders` lists each sender that's still awaited, once and in order.
@@ -100,7 +100,8 @@ These hold for every size and any number of owners. proved.stet states the rules
 
 ## What's only tested
 The tests compare the package with a slow model that deals the items out one at a time, for up to 40 owners on an axis and 20,000 items. They also check the sizes and first items of parcels and slices of up to 2^56.
-- That `parcel.each` and a part's `each` call your closure once for each item. The runs of items that they loop over are proved, and so is that they end and don't panic.
+- That an `each` stops at the first call of your closure that fails, and passes the failure on.
+- That an inbox only makes a few copies of each item, however their sizes differ.
 - Which `Problem` a refused call fails with, and its message.
 - That planning doesn't take a step for each item or each owner.
 

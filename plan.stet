@@ -332,7 +332,17 @@ pub fn Parcel.unpack<T: Copy + Owned>(self, packed: [T], edit new_items: [T]) fa
 // Visits the items in the order that they're packed, which is that of their positions. `visit` gets
 // an item's index in the sender's old list and in the receiver's new one. It stops at the first
 // call that fails.
-pub fn Parcel.each<E>(self, visit: fn(Size, Size) fails E) fails E { @route.each(visit) }
+pub fn Parcel.each<E>(self, visit: fn(Size, Size) fails E) fails E {
+  // The nth call gets the nth item, and there's a call for each.
+  claim before route.visit_item(source, target, _) {
+    n = route.visit_item.calls.size
+    @sources().get(n) == source and @targets().get(n) == target
+  } except [visit]
+
+  claim if succeeds { route.visit_item.calls.size == @size() } except [visit]
+
+  @route.each(visit)
+}
 
 // The claims above are written in these terms.
 

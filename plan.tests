@@ -208,6 +208,17 @@ test "a huge plan accounts for every item" {
 
 data Enough {}
 
+test "each stops at the first call that fails, and passes its failure on" {
+  parcel = try line_plan(Axis.even(12, 1), Axis.rotating(12, 2)).parcel(0, 1)
+  var seen = List<Int>()
+  expect parcel.each((source, _) => {
+    seen.push(source)
+    if seen.size == 2 { fail Enough {} }
+  }) fails Enough {}
+
+  expect seen == [1, 3]
+}
+
 // Blocks that are either tiny or a large part of the axis, so that the patterns stay small.
 type Vast = Int where 1 << 48 <= it <= 1 << 56
 type VastDealing = even(Owners) | fine(Owners, Block) | coarse(Owners, Vast)

@@ -227,7 +227,8 @@ pub fn parcels_of(change: Plan, owner: Size, row: Int, column: Int) -> List<Parc
   parcels
 }
 
-// Rule 8 for the two `each` functions, which are only checked where they're given a closure.
+// Rule 8 for the two `each` functions. That and their own claims are only checked where they're
+// given a closure.
 pub fn visit_all(parcel: Parcel, found: SlicePart) {
   claim never panics
 

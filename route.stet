@@ -161,20 +161,37 @@ fn Route.check_packed(self, found: Size) fails Problem {
 }
 
 // Visits each item row by row, with its index in the sender's old list and the receiver's new one.
-// It runs a user's closure, so it mustn't have guards or proof steps (see NOTES.md).
+// It runs a user's closure, so it mustn't have guards (see NOTES.md).
 internal fn Route.each<E>(self, visit: fn(Size, Size) fails E) fails E {
+  claim if succeeds { visit_item.calls.size == @size() } except [visit]
+  claim before visit_item(source, target, _) {
+    @indexes(:source).get(visit_item.calls.size) == source
+      and @indexes(:target).get(visit_item.calls.size) == target
+  } except [visit]
+
   var walk = @walk()
   while walk.done < walk.size {
+    invariant identical(walk.route, self) and visit_item.calls.size == walk.done
     decreases walk.size - walk.done
 
+    spec done = walk.done
     span = walk.next_span()
     for run in 0..span.strip.count {
+      invariant visit_item.calls.size == done + run * span.strip.length
+
       for i in 0..span.strip.length {
+        invariant visit_item.calls.size == done + run * span.strip.length + i
+
         (source, target) = span.item(run, i)
-        visit(source, target)
+        visit_item(source, target, visit)
       }
     }
   }
+}
+
+// A claim can count the calls of this, and can't count those of a closure.
+fn visit_item<E>(source: Size, target: Size, visit: fn(Size, Size) fails E) fails E {
+  visit(source, target)
 }
 
 // A strip whose indexes are known to be in range.
@@ -268,7 +285,7 @@ inline fn RouteWalk.next(edit self) -> Strip {
 
 fn RouteWalk.next_span(edit self) -> Span {
   require @done < @size
-  claim @size == old @size and @done > old @done
+  claim identical(@route, old @route) and @size == old @size and @done > old @done
   claim @done == old @done + result.strip.count * result.strip.length
   claim is_stretch(result.strip.indexes(:source), @route.indexes(:source), old @done)
   claim is_stretch(result.strip.indexes(:target), @route.indexes(:target), old @done)

@@ -146,18 +146,36 @@ pub fn SlicePart.slice_size(self) -> Size { @rows.slice_size * @columns.slice_si
 // Visits the owner's items in the order of its own list, even if the slice goes backward. It stops
 // at the first call that fails.
 pub fn SlicePart.each<E>(self, visit: fn(Pick) fails E) fails E {
-  // This is the loop of `list`. It runs a user's closure, so it mustn't have guards or proof steps
-  // (see NOTES.md).
+  // The nth call gets the nth item, and there's a call for each.
+  claim before visit_pick(pick, _) {
+    n = visit_pick.calls.size
+    @locals().get(n) == pick.local and @in_slices().get(n) == pick.in_slice
+  } except [visit]
+
+  claim if succeeds { visit_pick.calls.size == @size() } except [visit]
+
+  // This is the loop of `list`. It runs a user's closure, so it mustn't have guards (see NOTES.md).
   var walk = @walk()
   while walk.done < walk.size {
+    invariant identical(walk.whole, self) and visit_pick.calls.size == walk.done
     decreases walk.size - walk.done
 
+    spec done = walk.done
     span = walk.next()
     for run in 0..span.strip.count {
-      for i in 0..span.strip.length { visit(span.pick(run, i)) }
+      invariant visit_pick.calls.size == done + run * span.strip.length
+
+      for i in 0..span.strip.length {
+        invariant visit_pick.calls.size == done + run * span.strip.length + i
+
+        visit_pick(span.pick(run, i), visit)
+      }
     }
   }
 }
+
+// A claim can count the calls of this, and can't count those of a closure.
+fn visit_pick<E>(pick: Pick, visit: fn(Pick) fails E) fails E { visit(pick) }
 
 // The items that `each` visits.
 pub fn SlicePart.list(self) -> List<Pick> {

@@ -163,6 +163,16 @@ test "the parts of a huge slice add up to it" {
 
 data Enough {}
 
+test "each stops at the first call that fails, and passes its failure on" {
+  var seen = List<Int>()
+  expect Axis.even(12, 1).part_of(0, strided(1, 12, 2)).each(pick => {
+    seen.push(pick.local)
+    if seen.size == 2 { fail Enough {} }
+  }) fails Enough {}
+
+  expect seen == [1, 3]
+}
+
 test "the first picks of a huge slice are at the slice's positions" {
   size = 1 << 56
   for along in [Axis.even(size, 7), Axis.rotating(size, 7, 1000)] {
