@@ -3,6 +3,9 @@
 ## Open questions about the spec
 - **Who gets the spare items when "even blocks" can't be equal?** The first owners get one more each, so 10 items over 4 owners are 3, 3, 2, 2. Some systems deal 3, 3, 3, 1, which is a rotation with blocks of 3 here.
 - **When is an owner "the same" in two divisions with different grids?** When it has the same number. A grid's owners are numbered row by row, so owner 2 is in the first row of a 2 x 3 grid and the second row of a 3 x 2 grid.
+- **May planning cost as much as the data?** It does between some rotations with many owners: a plan for 16.8 million items of one owner took 1 GB (see Speed in README.md). Working a pattern out during each pack and unpack would save the memory, and repeat the time.
+- **Should a negative owner number be refused, and not panic?** It panics, even as the sender in `inbox.unpack`, so a caller has to check one that comes from a message. Refusing it would take a new `Problem`, or treating it as an owner with no items.
+- **Should a packed parcel say which plan it's from?** It's just its items, so if two workers' divisions differ, a parcel of the right size is unpacked with no complaint. A label would catch that, but callers would have to send it too.
 
 ## Rules that must always hold
 1. Every position has exactly one owner, and translating it there and back returns it.

@@ -65,11 +65,14 @@ Workers don't have to share a plan. Each can make its own from the two divisions
 |-|-|
 | Packing and unpacking 16.8 million Ints among 16 owners, in blocks or tiles | 20 to 70 ms |
 | The same, to or from a rotation by 1 to 5 items | 100 to 230 ms |
-| Planning one owner's parcels for 10^12 items, with 16 to 1,000,000 owners | 0.01 to 15 ms |
+| Any of those through inboxes, which allocate the new lists too | 60 to 400 ms |
+| Planning one owner's parcels for 10^12 items, with up to 10,000 partners, usually | 0.01 to 20 ms |
+| The same, with 1,000,000 partners | 650 ms |
+| The same, from a rotation by 4,096 among 16 owners to one by 1 among 4,097 | 2.3 s, and over 1 GB |
 
 An inbox holds the parcels as they come, and puts their items in place in `finish()`, which briefly needs room for two copies of the new list. With a list of your own, you only need room for one parcel more.
 
-The slowest plans are between two rotations whose rounds seldom line up. A parcel's pattern can then grow with the square root of the axis's size.
+The slowest plans are between two rotations whose rounds seldom line up. Each parcel's pattern can then grow with the square root of the axis's size, and so can that of a slice with a long step. With many partners, as in the last row, planning can take a step and 50 to 100 bytes for each position that the owner holds along that axis.
 
 ## What's proved
 These hold for every size and any number of owners. proved.stet states the rules that take several calls, and proofs/ has the lemmas.
@@ -96,13 +99,14 @@ These hold for every size and any number of owners. proved.stet states the rules
 - What's packed, kept and unpacked is proved for items of type Int. The code is the same for any other type, and your release proves again, for your types, that it doesn't panic. For that reason, adding the package or a first release can take a minute.
 - They don't cover your own closures, running out of memory, or a negative owner number, which panics at your call.
 - They suppose that what you unpack is what its sender packed for that plan. Only its size is checked, at run time.
-- They say nothing of speed.
+- They say nothing of speed or memory.
+- The proofs of `each` count the calls of a one-line helper. That it calls your closure is only tested.
 
 ## What's only tested
 The tests compare the package with a slow model that deals the items out one at a time, for up to 40 owners on an axis and 20,000 items. They also check the sizes and first items of parcels and slices of up to 2^56.
 - That an `each` stops at the first call of your closure that fails, and passes the failure on.
 - That an inbox only makes a few copies of each item, however their sizes differ.
 - Which `Problem` a refused call fails with, and its message.
-- That planning doesn't take a step for each item or each owner.
+- That planning is quick for huge axes whose patterns are short, and for an owner with few partners among many owners. Speed, above, says where it isn't.
 
 slow/as_a_user.sh adds the package to a new project and releases it, making every call under `must not panic`, with item types and closures of its own. `stet test` doesn't run that.

@@ -100,4 +100,10 @@ fn main() {
     Axis.rotating(vast, 10_000),
     Axis.rotating(vast, 10_001),
   )
+  time_planning("a million partners", Axis.even(vast, 1_000_000), Axis.rotating(vast, 1_000_000))
+  time_planning(
+    "rotation by 4096 to rotation by 1",
+    Axis.rotating(vast, 16, 4096),
+    Axis.rotating(vast, 4097),
+  )
 }
