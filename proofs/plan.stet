@@ -198,8 +198,6 @@ pub proof fn parcel_places(change: Plan, parcel: Parcel) {
   claim every target in 0..change.to.local_size(receiver) {
     if change.old_owner(receiver, target) == sender { parcel.targets().has(target) }
   }
-
-  route_places(change, sender, receiver, parcel.route)
 }
 
 // A sender and a receiver each work out their parcel for themselves, and they agree on it.
@@ -229,8 +227,6 @@ internal proof fn route_places(change: Plan, sender: Size, receiver: Size, route
   claim every target in 0..change.to.local_size(receiver) {
     if change.old_owner(receiver, target) == sender { targets.has(target) }
   }
-
-  unfold change.is_route(sender, receiver, route)
 }
 
 // A route has as many items as the receiver gets from the sender.
@@ -262,17 +258,9 @@ internal proof fn sizes_add_up(change: Plan, owner: Size, staying: Route, parcel
 
   claim staying.size() + parcels.sum(parcel => parcel.targets().size) == size
 
-  route_places(change, owner, owner, staying)
   received_places(change, owner, parcels)
   places = staying.indexes(:target) + targets_of(parcels)
-  prove every index in 0..size { places.has(index) } by {
-    was_held(change, owner, index)
-    sender = Size(change.old_owner(owner, index))
-    if sender != owner {
-      prove change.owes(sender, owner)
-      prove targets_of(parcels).has(index)
-    }
-  }
+  prove every index in 0..size { places.has(index) } by { was_held(change, owner, index) }
 
   pigeonhole_in_range(places, index => index, 0, size)
   pigeonhole(range_list(0, size), index => index, places)
