@@ -103,3 +103,53 @@ test "a large item costs its new owner a few copies, and the others nothing" (
     expect extra <= if hand.has(large) { 4 * weight } else { 0 }
   }
 }
+
+// Owner 0's inbox, as the items a to j go from blocks to turns. It awaits [g] from owner 1 and [h]
+// from owner 2.
+fn first_inbox() -> Inbox<Char> {
+  change = Plan(Division.line(Axis.even(10, 3)), Division.line(Axis.rotating(10, 3, 2)))
+  change.inbox(0, ['a', 'b', 'c', 'd'])
+}
+
+// The message that a parcel is refused with.
+fn refusal(edit letters: Inbox<Char>, sender: Int, packed: [Char]) -> Text? {
+  letters.unpack(sender, packed) catch problem { return "{problem}" }
+  none
+}
+
+test "a parcel from a negative sender is refused, and the inbox goes on" {
+  var letters = first_inbox()
+  expect refusal(edit letters, -1, ['g']) == "no parcel is awaited from owner -1"
+  expect letters.awaited_senders() == [1, 2]
+  letters.unpack(2, ['h'])
+  letters.unpack(1, ['g'])
+  expect letters.finish() == ['a', 'b', 'g', 'h']
+}
+
+test "a sender that's far out of range is named just as it was given" {
+  var letters = first_inbox()
+  for (sender, digits) in [
+    ((1 << 56) + 1, "72057594037927937"),
+    (Int.max_value(), "9223372036854775807"),
+    (Int.min_value() + 1, "-9223372036854775807"),
+    (Int.min_value(), "-9223372036854775808"),
+  ] {
+    expect refusal(edit letters, sender, ['g']) == "no parcel is awaited from owner {digits}"
+    expect letters.awaited_senders() == [1, 2]
+  }
+}
+
+test "a stray parcel is refused for its sender, whatever its size" {
+  var letters = first_inbox()
+  expect refusal(edit letters, -2, ['x', 'y', 'z']) == "no parcel is awaited from owner -2"
+  expect refusal(edit letters, -2, []) == "no parcel is awaited from owner -2"
+  expect refusal(edit letters, 1, ['x', 'y', 'z']) == "the parcel has 3 items, but should have 1"
+}
+
+test "an inbox that was refused its finish can still be finished" {
+  var letters = first_inbox()
+  letters.unpack(1, ['g'])
+  expect letters.finish() fails :missing_parcel(2)
+  letters.unpack(2, ['h'])
+  expect letters.finish() == ['a', 'b', 'g', 'h']
+}

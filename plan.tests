@@ -272,6 +272,30 @@ test "an owner with no columns doesn't look at the owners of its rows" {
   expect plan.sends(0).is_empty()
 }
 
+fn parcel_size(plan: Plan, sender: Int, receiver: Int) -> Size? {
+  plan.parcel(sender, receiver)?.size()
+}
+
+test "a line has no parcel from or to a number that's out of range" {
+  plan = line_plan(Axis.even(10, 3), Axis.rotating(10, 3, 2))
+  expect parcel_size(plan, 1, 0) == 1 and parcel_size(plan, 0, 1) == 2
+  for (sender, receiver) in [(-1, 0), (0, -1), (-1, -1), ((1 << 56) + 1, 0), (0, Int.max_value())] {
+    expect parcel_size(plan, sender, receiver) is none
+  }
+}
+
+test "a negative number isn't taken for one of a grid's owners" {
+  plan = Plan(
+    Division.grid(Axis.even(4, 2), Axis.even(4, 2)),
+    Division.grid(Axis.even(4, 4), Axis.even(4, 1)),
+  )
+
+  expect parcel_size(plan, 1, 0) == 2 and parcel_size(plan, 3, 2) == 2
+  for (sender, receiver) in [(-1, 0), (-3, 0), (-1, 2), (1, -4)] {
+    expect parcel_size(plan, sender, receiver) is none
+  }
+}
+
 test "divisions of different shapes have no plan" {
   tall = Division.grid(Axis.even(3, 1), Axis.even(2, 1))
   wide = Division.grid(Axis.even(2, 1), Axis.even(3, 1))
