@@ -17,6 +17,7 @@
 7. A call that is refused changes nothing.
 8. No call panics or runs forever, given owner numbers that aren't negative.
 9. A project that adds the package can be released, with any item type and any closure, even if it says `must not panic`. Its release proves the package's guards again, and has been refused when a function that runs a user's closure had guards. So the two `each` functions have none, and call nothing of the package's that's `inline`.
+10. No number in a message can stop a worker, or be taken for another owner's. So `inbox.unpack` takes any Int as the sender, and `plan.parcel` takes any as the sender and the receiver.
 
 ## Other rules
 - An owner number that a division doesn't have is an owner with no items. So workers that join, leave or sit idle make the same calls as the rest. A negative owner number is the caller's bug, and panics.

@@ -9,6 +9,7 @@ part proofs/proved
 
 import ./axis { Axis }
 import ./division { Division, picked }
+import ./inbox { Inbox }
 import ./plan { Parcel, Plan, same_route, was_held }
 import ./problem { Problem }
 import ./slice { Pick, SlicePart, StridedSlice }
@@ -234,6 +235,33 @@ pub fn visit_all(parcel: Parcel, found: SlicePart) {
 
   parcel.each((_, _) => {})
   found.each(_ => {})
+}
+
+// Rule 10. A message can name any sender. One that isn't awaited is refused by that very number,
+// and no parcel is taken for another owner's.
+pub fn unpack_message(edit arriving: Inbox<Int>, sender: Int, packed: [Int]) fails Problem {
+  claim never panics
+  claim if not (old arriving).awaits(sender) {
+    fails :unexpected_parcel(named) and named == sender and identical(arriving, old arriving)
+  }
+
+  claim every other: Int {
+    other == sender or arriving.awaits(other) == (old arriving).awaits(other)
+  }
+
+  arriving.unpack(sender, packed)
+}
+
+// The same for a worker that looks the parcel up. It only finds one between those very owners.
+pub fn parcel_for_message(change: Plan, sender: Int, receiver: Int) -> Parcel? {
+  // The only recursion is `steps_to_land`, which counts down from 114.
+  claim never panics except ["deep recursion"]
+  claim if result is some(parcel) { parcel.sender == sender and parcel.receiver == receiver }
+  claim if not (0 <= sender < change.from.owners() and 0 <= receiver < change.to.owners()) {
+    result is none
+  }
+
+  change.parcel(sender, receiver)
 }
 
 // None is there twice, since their places in the owner's list rise.

@@ -54,6 +54,14 @@ fn print_facts() {
   _ = inbox.finish() catch problem { Console.print("{problem}") }
 }
 
+// A number from a message goes to both calls unchecked.
+fn print_stray(plan: Plan, message: Str) {
+  number = message.to_int() else return
+  Console.print("{plan.parcel(number, 0) is none} {plan.parcel(1, number) is none}")
+  var inbox = plan.inbox(0, ['a', 'b'])
+  inbox.unpack(number, ['c']) catch problem { Console.print("{problem}") }
+}
+
 fn main() {
   turns = Axis.rotating(4, 2)
   plan = Plan(Division.line(Axis.even(4, 2)), Division.line(turns))
@@ -73,11 +81,12 @@ fn main() {
 
   Console.print("{seen} {changed_in_place(plan, [u16(7), 8])}")
   print_facts()
+  for message in Env.args() { print_stray(plan, message.utf8_lossy()) }
 }
 END
 
 stet release > released.txt 2>&1 || { cat released.txt; exit 1; }
-out/main > printed.txt
+out/main -1 72057594037927937 > printed.txt
 diff - printed.txt <<'END'
 ['a', 'a'] [1.5, 1.5]
 2
@@ -92,5 +101,9 @@ diff - printed.txt <<'END'
 4 2 4
 [2] false
 the parcel from owner 2 hasn't been unpacked
+true true
+no parcel is awaited from owner -1
+true true
+no parcel is awaited from owner 72057594037927937
 END
 echo "A user's release passed."
