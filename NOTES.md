@@ -4,7 +4,6 @@
 - **Who gets the spare items when "even blocks" can't be equal?** The first owners get one more each, so 10 items over 4 owners are 3, 3, 2, 2. Some systems deal 3, 3, 3, 1, which is a rotation with blocks of 3 here.
 - **When is an owner "the same" in two divisions with different grids?** When it has the same number. A grid's owners are numbered row by row, so owner 2 is in the first row of a 2 x 3 grid and the second row of a 3 x 2 grid.
 - **May planning cost as much as the data?** It does between some rotations with many owners: a plan for 16.8 million items of one owner took 1 GB (see Speed in README.md). Working a pattern out during each pack and unpack would save the memory, and repeat the time.
-- **Should a negative owner number be refused, and not panic?** It panics, even as the sender in `inbox.unpack`, so a caller has to check one that comes from a message. Refusing it would take a new `Problem`, or treating it as an owner with no items.
 - **Should a packed parcel say which plan it's from?** It's just its items, so if two workers' divisions differ, a parcel of the right size is unpacked with no complaint. A label would catch that, but callers would have to send it too.
 
 ## Rules that must always hold
@@ -15,12 +14,12 @@
 5. Each pair of owners exchanges at most one parcel each way.
 6. Parcels may be unpacked in any order, with the same result.
 7. A call that is refused changes nothing.
-8. No call panics or runs forever, given owner numbers that aren't negative.
+8. No call panics or runs forever, given owner numbers from 0 to 2^56. Rule 10's two calls take any number.
 9. A project that adds the package can be released, with any item type and any closure, even if it says `must not panic`. Its release proves the package's guards again, and has been refused when a function that runs a user's closure had guards. So the two `each` functions have none, and call nothing of the package's that's `inline`.
 10. No number in a message can stop a worker, or be taken for another owner's. So `inbox.unpack` takes any Int as the sender, and `plan.parcel` takes any as the sender and the receiver.
 
 ## Other rules
-- An owner number that a division doesn't have is an owner with no items. So workers that join, leave or sit idle make the same calls as the rest. A negative owner number is the caller's bug, and panics.
+- An owner number that a division doesn't have is an owner with no items. So workers that join, leave or sit idle make the same calls as the rest. An owner number has to be from 0 to 2^56, except in `inbox.unpack` and `plan.parcel`. Any other is the caller's bug, and panics.
 - An axis may have no items, or more owners than items, but needs at least one owner.
 - Sizes, block sizes and numbers of owners go up to 2^56, which is the language's limit for a size. So do a grid's totals.
 - A slice stops before its `stop`, and goes backward if its step is negative. A step of 0 is refused.

@@ -50,11 +50,14 @@ Everything counts from 0. An owner keeps its items in one list, in the order of 
 | `local_size(owner)` | How many items an owner holds. A division also has `local_shape(owner)`. |
 | `part_of(owner, slice)` | An owner's part of a slice, with `size()`, `each(visit)` and `list()`. A division takes a slice for each axis. |
 | `Plan(from, to)` | A change between two divisions of the same shape. They may have different numbers of owners. |
-| `plan.sends(owner)`, `plan.receives(owner)` | An owner's parcels, each with `sender`, `receiver` and `size()`. `plan.parcel(sender, receiver)` finds just one. |
+| `plan.sends(owner)`, `plan.receives(owner)` | An owner's parcels, each with `sender`, `receiver` and `size()`. |
+| `plan.parcel(sender, receiver)` | Just one parcel. It's none if there's nothing to send, or if either number isn't an owner. |
 | `parcel.pack(old_items)` | The list of items to send. |
 | `plan.inbox(owner, old_items)` | Starts the owner's new list. Call `unpack(sender, packed)` as parcels come, in any order, and then `finish()`. It refuses a stray, repeated or missing parcel. |
 | `plan.keep(owner, old_items, edit new_items)`, `parcel.unpack(packed, edit new_items)` | Fill a list of your own, in place of an inbox. Then it's up to you to unpack every parcel. |
 | `parcel.each(visit)` | Gives each item's old and new local index, for items that aren't kept in a list. |
+
+`inbox.unpack` and `plan.parcel` take any Int for an owner, so a number from a message needs no check. An inbox refuses a sender that it doesn't await as `unexpected_parcel`, with the number as it was given, whatever the size of the packed list. In every other call, an owner's number has to be from 0 to 2^56. Any other is a bug of yours, and panics.
 
 A call that's refused fails with a `Problem`. A packed parcel is just its items, so one from another plan can only be noticed by its size. If two changes can be under way at once, label your messages.
 
@@ -90,6 +93,7 @@ These hold for every size and any number of owners. proved.stet states the rules
 - `sends`, `receives` and `parcel` have a parcel between two different owners exactly when an item goes from the one to the other, and never two. It holds just those items, so an item that stays is never sent. `sends` is in the order of its receivers, and `receives` of its senders. `parcel.each` visits each item once, in the order that they're packed.
 - If each sender's parcel is packed and then unpacked, in any order, every item ends up where the new division says. That holds for an inbox and for a list of your own. None of those calls is refused if the lists are of the right sizes.
 - `keep` and a parcel's `unpack` write only their own items' places. A `keep` or an `unpack` that's refused changes nothing. An inbox takes a sender's parcel only once, and doesn't finish while it awaits one.
+- Any Int can be given to `inbox.unpack` and `plan.parcel`, and none is taken for another owner's. A sender that isn't awaited is refused as `unexpected_parcel` with that number, and `plan.parcel` is none if either number isn't an owner.
 - `plan.owners()` is the larger number of owners, `kept_size` counts the items that stay, and `awaited_senders` lists each sender that's still awaited, once and in order.
 
 **Panics**
@@ -97,7 +101,7 @@ These hold for every size and any number of owners. proved.stet states the rules
 
 ### Where the proofs stop
 - What's packed, kept and unpacked is proved for items of type Int. The code is the same for any other type, and your release proves again, for your types, that it doesn't panic. For that reason, adding the package or a first release can take a minute.
-- They don't cover your own closures, running out of memory, or a negative owner number, which panics at your call.
+- They don't cover your own closures, running out of memory, or an owner number that isn't from 0 to 2^56. That panics at your call, unless the call is `inbox.unpack` or `plan.parcel`.
 - They suppose that what you unpack is what its sender packed for that plan. Only its size is checked, at run time.
 - They say nothing of speed or memory.
 - The proofs of `each` count the calls of a one-line helper. That it calls your closure is only tested.
@@ -106,7 +110,7 @@ These hold for every size and any number of owners. proved.stet states the rules
 The tests compare the package with a slow model that deals the items out one at a time, for up to 40 owners on an axis and 20,000 items. They also check the sizes and first items of parcels and slices of up to 2^56.
 - That an `each` stops at the first call of your closure that fails, and passes the failure on.
 - That an inbox only makes a few copies of each item, however their sizes differ.
-- Which `Problem` a refused call fails with, and its message.
+- Which `Problem` a refused call fails with, unless that's given above, and every message.
 - That planning is quick for huge axes whose patterns are short, and for an owner with few partners among many owners. Speed, above, says where it isn't.
 
 slow/as_a_user.sh adds the package to a new project and releases it, making every call under `must not panic`, with item types and closures of its own. `stet test` doesn't run that.

@@ -56,11 +56,12 @@ pub fn Inbox.is_complete(self) -> Bool {
 }
 
 // Takes in what `sender` packed for this owner. It fails if the plan has no such parcel, if that
-// has been unpacked already, or if it's of the wrong size.
-pub fn Inbox.unpack(edit self, sender: Size, packed: [T]) fails Problem {
+// has been unpacked already, or if it's of the wrong size. `sender` may be any number, since it
+// often comes from a message.
+pub fn Inbox.unpack(edit self, sender: Int, packed: [T]) fails Problem {
   claim succeeds == ((old @awaited).get(sender) is some(parcel) and packed.size == parcel.size())
   claim if fails { identical(self, old self) } else { not @awaited.has(sender) }
-  claim every other: Size {
+  claim every other: Int {
     other == sender or identical(@awaited.get(other), (old @awaited).get(other))
   }
 

@@ -97,13 +97,15 @@ pub fn Plan.receives(self, owner: Size) -> List<Parcel> {
   parcels
 }
 
-// The parcel from one owner to another, or none if there is nothing to send.
-pub fn Plan.parcel(self, sender: Size, receiver: Size) -> Parcel? {
+// The parcel from one owner to another, or none if there is nothing to send. Either may be any
+// number, since they often come from a message, and it's none if one isn't an owner.
+pub fn Plan.parcel(self, sender: Int, receiver: Int) -> Parcel? {
   claim (result is not none) == @owes(sender, receiver)
   claim if result is some(parcel) {
     parcel.sender == sender and parcel.receiver == receiver and @has_parcel(parcel)
   }
 
+  if not (0 <= sender < @from.owners() and 0 <= receiver < @to.owners()) { return none }
   route = @route(sender, receiver)
   prove if route.size() > 0 { @old_owner(receiver, route.indexes(:target)[0]) == sender }
   Parcel.if_needed(sender, receiver, route)
@@ -360,8 +362,9 @@ pub spec fn Plan.old_index(self, owner: Size, index: Int) -> Int {
 }
 
 // Whether any item goes from the one owner to the other.
-pub spec fn Plan.owes(self, sender: Size, receiver: Size) -> Bool {
+pub spec fn Plan.owes(self, sender: Int, receiver: Int) -> Bool {
   sender != receiver
+    and 0 <= receiver < @to.owners()
     and any index in 0..@to.local_size(receiver) { @old_owner(receiver, index) == sender }
 }
 

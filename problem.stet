@@ -13,7 +13,7 @@ pub type Problem =
   | wrong_old_size(Mismatch)
   | wrong_new_size(Mismatch)
   | wrong_parcel_size(Mismatch)
-  | unexpected_parcel(Size)
+  | unexpected_parcel(Int)
   | missing_parcel(Size)
 
 // How many items a list should have, and how many it has.
