@@ -90,6 +90,7 @@ These hold for every size and any number of owners. proved.stet states the rules
 - A part's `list()` has each of the slice's items that the owner holds, once, and nothing else. They're in the order of the owner's list, and each has the right index there and in the slice. `size()` and `slice_size()` count them rightly, and `each` visits the same items in the same order.
 
 **Changes of division**
+- `Plan(from, to)` is refused exactly when the shapes differ. Its `shapes_differ` holds the old shape first, and then the new one.
 - `sends`, `receives` and `parcel` have a parcel between two different owners exactly when an item goes from the one to the other, and never two. It holds just those items, so an item that stays is never sent. `sends` is in the order of its receivers, and `receives` of its senders. `parcel.each` visits each item once, in the order that they're packed.
 - If each sender's parcel is packed and then unpacked, in any order, every item ends up where the new division says. That holds for an inbox and for a list of your own. None of those calls is refused if the lists are of the right sizes.
 - `keep` and a parcel's `unpack` write only their own items' places. A `keep` or an `unpack` that's refused changes nothing. An inbox takes a sender's parcel only once, and doesn't finish while it awaits one.

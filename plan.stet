@@ -6,7 +6,7 @@ part proofs/plan
 
 import ./axis { Axis, Count, is_placed }
 import ./copying { Moves }
-import ./division { Division, is_located }
+import ./division { Division, Shape, is_located }
 import ./inbox { Inbox }
 import ./indexes { all_below, crossed, crossed_from, crossed_has, is_rising }
 import ./problem { Problem }
@@ -24,10 +24,15 @@ pub type Parcel {
   claim @sender != @receiver and @route.size() > 0
 
 // The two divisions need the same shape, but may have different numbers of owners. An owner is the
-// same in both if it has the same number.
+// same in both if it has the same number. A refusal names the old shape, and then the new one.
 pub fn Plan.new(take from: Division, take to: Division) -> Plan fails Problem {
   claim succeeds == (from.rows.size == to.rows.size and from.columns.size == to.columns.size)
   claim if succeeds { identical(result.from, from) and identical(result.to, to) }
+  claim if fails {
+    fails :shapes_differ(first, second)
+      and first == Shape { rows: from.rows.size, columns: from.columns.size }
+      and second == Shape { rows: to.rows.size, columns: to.columns.size }
+  }
 
   if from.shape() != to.shape() { fail :shapes_differ(from.shape(), to.shape()) }
   Plan { from, to }

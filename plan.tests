@@ -302,6 +302,12 @@ test "divisions of different shapes have no plan" {
   expect Plan(tall, wide) fails :shapes_differ(_, _)
 }
 
+test "a refused plan names the old shape, and then the new one" {
+  tall = Division.grid(Axis.even(3, 1), Axis.even(2, 1))
+  expect Plan(tall, Division.line(Axis.even(6, 1))) fails problem
+    and "{problem}" == "an array of 3 x 2 can't become one of 1 x 6"
+}
+
 test "a list of the wrong size is refused, and nothing is written" {
   plan = line_plan(Axis.even(6, 2), Axis.of_lengths([1, 5]))
   parcel = try plan.parcel(0, 1)
