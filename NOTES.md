@@ -1,11 +1,5 @@
 # Notes
 
-## Open questions about the spec
-- **Who gets the spare items when "even blocks" can't be equal?** The first owners get one more each, so 10 items over 4 owners are 3, 3, 2, 2. Some systems deal 3, 3, 3, 1, which is a rotation with blocks of 3 here.
-- **When is an owner "the same" in two divisions with different grids?** When it has the same number. A grid's owners are numbered row by row, so owner 2 is in the first row of a 2 x 3 grid and the second row of a 3 x 2 grid.
-- **May planning cost as much as the data?** It does between some rotations with many owners: a plan for 16.8 million items of one owner took 1 GB (see Speed in README.md). Working a pattern out during each pack and unpack would save the memory, and repeat the time.
-- **Should a packed parcel say which plan it's from?** It's just its items, so if two workers' divisions differ, a parcel of the right size is unpacked with no complaint. A label would catch that, but callers would have to send it too.
-
 ## Rules that must always hold
 1. Every position has exactly one owner, and translating it there and back returns it.
 2. The owners' parts of a slice hold each item of the slice once, and nothing else.
@@ -27,3 +21,7 @@
 - An owner's part of a slice is in the order of the owner's own list, even if the slice goes backward. Each item comes with its index in the slice, which is counted row by row.
 - A parcel's items are packed in the order of their positions.
 - A line of n items has the same shape as a grid of 1 x n, so a plan can change one into the other.
+- If even blocks can't be equal, the first owners get one more item each, so 10 items over 4 owners are 3, 3, 2, 2.
+- An owner is the same in two divisions if its number is. A grid's owners are numbered row by row, so owner 2 is in the first row of a 2 x 3 grid and the second row of a 3 x 2 grid.
+- A packed parcel is just its items, so one of the right size from another plan is unpacked with no complaint. Labeling messages is the caller's job.
+- Planning between two rotations may cost as much as Speed in README.md says, which can be more than the data.

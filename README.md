@@ -77,6 +77,8 @@ An inbox holds the parcels as they come, and puts their items in place in `finis
 
 The slowest plans are between two rotations whose rounds seldom line up. Each parcel's pattern can then grow with the square root of the axis's size, and so can that of a slice with a long step. With many partners, as in the last row, planning can take a step and 50 to 100 bytes for each position that the owner holds along that axis.
 
+A worker that's short of memory can ask for one parcel at a time by `plan.parcel`. For 2^28 items, from a rotation by 4,096 among 16 owners to one by 1 among 4,097, that takes 13 MB, against 1 GB for `plan.sends`. An inbox plans all of its parcels at once, so such a worker should fill a list of its own.
+
 ## What's proved
 These hold for every size and any number of owners. proved.stet states the rules that take several calls, and proofs/ has the lemmas.
 
