@@ -54,6 +54,8 @@ Everything counts from 0. An owner keeps its items in one list, in the order of 
 | `plan.parcel(sender, receiver)` | Just one parcel. It's none if there's nothing to send, or if either number isn't an owner. |
 | `parcel.pack(old_items)` | The list of items to send. |
 | `plan.inbox(owner, old_items)` | Starts the owner's new list. Call `unpack(sender, packed)` as parcels come, in any order, and then `finish()`. It refuses a stray, repeated or missing parcel. |
+| `inbox.is_complete()` | Whether every parcel has been unpacked. A worker receives until it's true. |
+| `inbox.awaited_senders()` | The owners whose parcels haven't been unpacked yet, in order. |
 | `plan.keep(owner, old_items, edit new_items)`, `parcel.unpack(packed, edit new_items)` | Fill a list of your own, in place of an inbox. Then it's up to you to unpack every parcel. |
 | `parcel.each(visit)` | Gives each item's old and new local index, for items that aren't kept in a list. |
 
