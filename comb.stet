@@ -9,6 +9,9 @@ import ./axis { Count }
 // The period of a comb that has no gaps. It's as long as any axis, so there is only one tooth.
 const endless = 1 << 56
 
+// How far one position or index is past another. It's negative if it's before the other.
+pub type Distance = Int where -(1 << 56) <= it <= 1 << 56
+
 // The first tooth begins at `start`, and `end` may cut the last one short.
 pub data Comb { start: Size, end: Size, width: Count, period: Count } where width <= period
 

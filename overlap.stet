@@ -10,25 +10,21 @@
 part walks, proofs/overlap
 
 import ./axis { Count }
-import ./comb { Comb, teeth_later, same_period }
+import ./comb { Comb, Distance, teeth_later, same_period }
 import ./indexes { all_below, is_rising, is_stretch, moved, repeated, repeated_at, repeated_moves }
 
 // Where a strip's first run starts in one of the combs, and how far apart its runs start.
-pub data Track { start: Size, step: Count }
+pub data Track { start: Size, step: Distance }
 
 // `count` runs of `length` items. The items of a run are neighbors in both combs.
 pub data Strip { length: Count, count: Count, source: Track, target: Track }
 
-// The strips of `cycle`, repeated `cycles` times and shifted each time, and then those of `rest`.
-pub type Overlap {
-  pub readonly size: Size,
-  cycle: List<Strip> = [],
-  cycles: Size = 0,
-  source_shift: Size = 0,
-  target_shift: Size = 0,
-  rest: List<Strip>,
-}
-  claim @cycles == 0 or @cycle.size > 0
+// Strips that are repeated for a number of turns, and shifted on each.
+type Cycle { strips: List<Strip>, turns: Count, source_shift: Distance, target_shift: Distance }
+  claim @strips.size > 0
+
+// The strips of each cycle, and then those of `rest`.
+pub type Overlap { pub readonly size: Size, cycles: List<Cycle> = [], rest: List<Strip> }
   claim @indexes(:source).size == @size and all_below(@indexes(:source), 1 << 56)
   claim @indexes(:target).size == @size and all_below(@indexes(:target), 1 << 56)
 
@@ -84,7 +80,8 @@ pub fn Overlap.of(source: Comb, target: Comb) -> Overlap {
   }
 
   size = size_of(cycle) * cycles + size_of(rest)
-  Overlap { size, cycle, cycles, source_shift, target_shift, rest }
+  repeats = Cycle { strips: cycle, turns: cycles, source_shift, target_shift }
+  Overlap { size, cycles: [repeats], rest }
 }
 
 fn Overlap.listing(take strips: List<Strip>) -> Overlap {
@@ -120,14 +117,14 @@ internal inline fn Strip.size(self) -> Int {
 }
 
 internal inline fn Track.run_start(self, run: Int) -> Int {
-  proved require run >= 0 and @start + run * @step <= 1 << 56
+  proved require run >= 0 and 0 <= @start + run * @step <= 1 << 56
 
   @start + run * @step
 }
 
 internal inline fn Strip.shifted(self, source_by: Int, target_by: Int) -> Strip {
-  proved require source_by >= 0 and @source.start + source_by <= 1 << 56
-  proved require target_by >= 0 and @target.start + target_by <= 1 << 56
+  proved require 0 <= @source.start + source_by <= 1 << 56
+  proved require 0 <= @target.start + target_by <= 1 << 56
 
   Strip {
     ..self,
@@ -263,7 +260,22 @@ spec fn meet_at(comb: Comb, other: Comb, position: Int) -> Bool {
 // The index of each of the overlap's positions in one of its combs.
 pub spec fn Overlap.indexes(self, side: Side) -> [Int] {
   opaque
-  repeated(listed(@cycle, side), @shift(side), @cycles) + listed(@rest, side)
+  unrolled(@cycles, side) + listed(@rest, side)
+}
+
+spec fn Cycle.indexes(self, side: Side) -> [Int] {
+  opaque
+
+  claim result.size == @turns * listed(@strips, :source).size
+
+  repeated(listed(@strips, side), @shift(side), @turns)
+}
+
+spec fn unrolled(cycles: [Cycle], side: Side) -> [Int] {
+  claim result.size == cycles.sum(cycle => cycle.indexes(:source).size)
+
+  last = cycles.last() else return []
+  unrolled(cycles[..cycles.size - 1], side) + last.indexes(side)
 }
 
 // The strip is the stretch of the overlap that has `done` items before it.
@@ -276,14 +288,14 @@ pub spec fn Overlap.has_item(self, source: Int, target: Int, nth: Int) -> Bool {
   0 <= nth < @size and @indexes(:source)[nth] == source and @indexes(:target)[nth] == target
 }
 
-// How many items come before one of the cycle's strips, on one of its turns.
-spec fn Overlap.done_before(self, turn: Int, i: Int) -> Int {
-  require 0 <= i <= @cycle.size
+// How many of the cycle's items come before one of its strips, on one of its turns.
+spec fn Cycle.done_before(self, turn: Int, i: Int) -> Int {
+  require 0 <= i <= @strips.size
 
-  turn * listed(@cycle, :source).size + listed(@cycle[..i], :source).size
+  turn * listed(@strips, :source).size + listed(@strips[..i], :source).size
 }
 
-spec fn Overlap.shift(self, side: Side) -> Int {
+spec fn Cycle.shift(self, side: Side) -> Int {
   if side is :source { @source_shift } else { @target_shift }
 }
 

@@ -27,6 +27,27 @@ fn pairs(overlap: Overlap) -> List<(Int, Int)> {
   found
 }
 
+fn strip_count(overlap: Overlap) -> Int {
+  overlap.cycles.sum(cycle => cycle.strips.size) + overlap.rest.size
+}
+
+test "a walk goes through each cycle in turn, and either side may go backward" {
+  pair = Strip {
+    length: 1,
+    count: 2,
+    source: Track { start: 0, step: 1 },
+    target: Track { start: 20, step: -2 },
+  }
+
+  cycles: List<Cycle> = [
+    Cycle { strips: [pair], turns: 2, source_shift: 3, target_shift: -5 },
+    Cycle { strips: [pair.shifted(6, -10)], turns: 1, source_shift: 0, target_shift: 0 },
+  ]
+
+  expect pairs(Overlap { size: 8, cycles, rest: [pair.shifted(9, -18)] })
+    == [(0, 20), (1, 18), (3, 15), (4, 13), (6, 10), (7, 8), (9, 2), (10, 0)]
+}
+
 fn expect_like_a_search(source: Comb, target: Comb) {
   var expected = List<(Int, Int)>()
   in_target = positions(target)
@@ -67,7 +88,7 @@ test "a huge overlap takes only a few strips" {
     (Comb { start: 0, end, width: 1 << 30, period: 1 << 32 }, end / 8),
   ] {
     for overlap in [Overlap.of(evens, other), Overlap.of(other, evens)] {
-      expect overlap.size == size and overlap.cycle.size + overlap.rest.size <= 3
+      expect overlap.size == size and strip_count(overlap) <= 3
     }
   }
 }

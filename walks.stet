@@ -6,10 +6,11 @@ part of overlap
 internal type StripWalk {
   pub readonly overlap: read Overlap,
   pub readonly done: Size = 0,
-  turn: Size = 0,  // After the last turn of the cycle, the walk is in the overlap's `rest`.
+  cycle: Size = 0,  // After the last cycle, the walk is in the overlap's `rest`.
+  turn: Size = 0,
   at: Size = 0,
 }
-  claim @done <= @overlap.size and @overlap.is_place(@turn, @at, @done)
+  claim @done <= @overlap.size and @overlap.is_place(@cycle, @turn, @at, @done)
 
 internal fn Overlap.strips(self) -> StripWalk {
   claim identical(result.overlap, self) and result.done == 0
@@ -23,7 +24,7 @@ internal inline fn StripWalk.next(edit self) -> Strip {
   claim @done == old @done + result.count * result.length
   claim @done > old @done
 
-  if @turn == @overlap.cycles {
+  if @cycle == @overlap.cycles.size {
     proof {
       rest_strip_at(@overlap, @at, :source)
       rest_strip_at(@overlap, @at, :target)
@@ -35,20 +36,39 @@ internal inline fn StripWalk.next(edit self) -> Strip {
     return strip
   }
 
-  proof {
-    cycle_strip_fits(@overlap, @turn, @at, :source)
-    cycle_strip_fits(@overlap, @turn, @at, :target)
-  }
-
-  strip = @overlap.cycle[@at].shifted(@turn * @overlap.source_shift, @turn * @overlap.target_shift)
-  proof {
-    cycle_strip_at(@overlap, @turn, @at, strip, :source)
-    cycle_strip_at(@overlap, @turn, @at, strip, :target)
-  }
-
+  cycle = @overlap.cycles[@cycle]
+  strip = @overlap.cycle_strip(@cycle, @turn, @at)
   @at += 1
   @done += strip.size()
-  if @at == @overlap.cycle.size { (@turn, @at) = (@turn + 1, 0) }
+  if @at == cycle.strips.size {
+    (@turn, @at) = (@turn + 1, 0)
+    if @turn == cycle.turns { (@cycle, @turn) = (@cycle + 1, 0) }
+  }
+
+  strip
+}
+
+// One of a cycle's strips, as it is on one of its turns.
+inline fn Overlap.cycle_strip(self, number: Size, turn: Size, at: Size) -> Strip {
+  spec before = unrolled(@cycles[..number], :source).size
+  proved require number < @cycles.size
+  proved require turn < @cycles[number].turns and at < @cycles[number].strips.size
+  claim @has_strip(result, before + @cycles[number].done_before(turn, at))
+  claim @cycles[number].done_before(turn, at + 1)
+    == @cycles[number].done_before(turn, at) + result.count * result.length
+
+  cycle = @cycles[number]
+  proof {
+    cycle_strip_fits(self, number, turn, at, :source)
+    cycle_strip_fits(self, number, turn, at, :target)
+  }
+
+  strip = cycle.strips[at].shifted(turn * cycle.source_shift, turn * cycle.target_shift)
+  proof {
+    cycle_strip_at(self, number, turn, at, strip, :source)
+    cycle_strip_at(self, number, turn, at, strip, :target)
+  }
+
   strip
 }
 
@@ -100,13 +120,17 @@ internal inline fn ItemWalk.next(edit self) -> (Size, Size) {
   (source, target)
 }
 
-// A walk that has come to this strip on this turn has given this many items.
-spec fn Overlap.is_place(self, turn: Int, at: Int, done: Int) -> Bool {
-  if turn < @cycles {
-    0 <= at < @cycle.size and done == @done_before(turn, at)
+// A walk that has come to this strip, on this turn of this cycle, has given this many items.
+spec fn Overlap.is_place(self, number: Int, turn: Int, at: Int, done: Int) -> Bool {
+  if 0 <= number < @cycles.size {
+    cycle = @cycles[number]
+    0 <= turn < cycle.turns
+      and 0 <= at < cycle.strips.size
+      and done == unrolled(@cycles[..number], :source).size + cycle.done_before(turn, at)
   } else {
-    turn == @cycles
+    number == @cycles.size
+      and turn == 0
       and 0 <= at <= @rest.size
-      and done == @done_before(turn, 0) + listed(@rest[..at], :source).size
+      and done == unrolled(@cycles, :source).size + listed(@rest[..at], :source).size
   }
 }

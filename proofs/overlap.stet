@@ -267,48 +267,81 @@ proof fn item_at(overlap: Overlap, strip: Strip, done: Int, run: Int, i: Int, si
 
   claim 0 <= nth < overlap.size
   claim overlap.indexes(side)[nth] == track.start + run * track.step + i
-  claim track.start + run * track.step + i < 1 << 56
+  claim 0 <= track.start + run * track.step and track.start + run * track.step + i < 1 << 56
 
   run_at(strip, run, side)
 }
 
-proof fn cycle_stretch(overlap: Overlap, turn: Int, i: Int, side: Side) {
-  spec shifted = moved(overlap.cycle[i].indexes(side), turn * overlap.shift(side))
+proof fn unrolled_at(cycles: [Cycle], i: Int, side: Side) {
+  spec earlier = unrolled(cycles[..i], side)
 
-  require 0 <= turn < overlap.cycles, 0 <= i < overlap.cycle.size
+  require 0 <= i < cycles.size
 
-  claim is_stretch(shifted, overlap.indexes(side), overlap.done_before(turn, i))
+  claim unrolled(cycles[..i + 1], side) == earlier + cycles[i].indexes(side)
+  claim is_stretch(cycles[i].indexes(side), unrolled(cycles, side), earlier.size)
+}
 
-  cycle = listed(overlap.cycle, side)
-  before = listed(overlap.cycle[..i], side).size
-  listed_at(overlap.cycle, i, side)
-  mul_monotonic(turn + 1, overlap.cycles, cycle.size)
+proof fn turn_stretch(cycle: Cycle, turn: Int, i: Int, side: Side) {
+  spec shifted = moved(cycle.strips[i].indexes(side), turn * cycle.shift(side))
+
+  require 0 <= turn < cycle.turns, 0 <= i < cycle.strips.size
+
+  claim is_stretch(shifted, cycle.indexes(side), cycle.done_before(turn, i))
+
+  once = listed(cycle.strips, side)
+  before = listed(cycle.strips[..i], side).size
+  listed_at(cycle.strips, i, side)
+  mul_monotonic(turn + 1, cycle.turns, once.size)
+  unfold cycle.indexes(side)
   prove every n in 0..shifted.size {
-    overlap.indexes(side)[turn * cycle.size + before + n] == shifted[n]
+    cycle.indexes(side)[turn * once.size + before + n] == shifted[n]
   } by {
-    repeated_at(cycle, overlap.shift(side), overlap.cycles, turn, before + n)
+    repeated_at(once, cycle.shift(side), cycle.turns, turn, before + n)
   }
 }
 
-proof fn cycle_strip_fits(overlap: Overlap, turn: Int, i: Int, side: Side) {
-  require 0 <= turn < overlap.cycles, 0 <= i < overlap.cycle.size
-  claim overlap.cycle[i].track(side).start + turn * overlap.shift(side) < 1 << 56
+proof fn cycle_stretch(overlap: Overlap, number: Int, turn: Int, i: Int, side: Side) {
+  spec (cycle, before) = (overlap.cycles[number], unrolled(overlap.cycles[..number], :source).size)
+  spec shifted = moved(cycle.strips[i].indexes(side), turn * cycle.shift(side))
 
-  cycle_stretch(overlap, turn, i, side)
-  run_at(overlap.cycle[i], 0, side)
+  require 0 <= number < overlap.cycles.size, 0 <= turn < cycle.turns, 0 <= i < cycle.strips.size
+
+  claim is_stretch(shifted, overlap.indexes(side), before + cycle.done_before(turn, i))
+
+  turn_stretch(cycle, turn, i, side)
+  unrolled_at(overlap.cycles, number, side)
+  unfold overlap.indexes(side)
 }
 
-proof fn cycle_strip_at(overlap: Overlap, turn: Int, i: Int, strip: Strip, side: Side) {
-  spec (unshifted, distance) = (overlap.cycle[i], turn * overlap.shift(side))
+proof fn cycle_strip_fits(overlap: Overlap, number: Int, turn: Int, i: Int, side: Side) {
+  spec cycle = overlap.cycles[number]
 
-  require 0 <= turn < overlap.cycles, 0 <= i < overlap.cycle.size
+  require 0 <= number < overlap.cycles.size, 0 <= turn < cycle.turns, 0 <= i < cycle.strips.size
+
+  claim 0 <= cycle.strips[i].track(side).start + turn * cycle.shift(side) < 1 << 56
+
+  cycle_stretch(overlap, number, turn, i, side)
+  run_at(cycle.strips[i], 0, side)
+}
+
+proof fn cycle_strip_at(
+  overlap: Overlap,
+  number: Int,
+  turn: Int,
+  i: Int,
+  strip: Strip,
+  side: Side,
+) {
+  spec (cycle, before) = (overlap.cycles[number], unrolled(overlap.cycles[..number], :source).size)
+  spec (unshifted, distance) = (cycle.strips[i], turn * cycle.shift(side))
+
+  require 0 <= number < overlap.cycles.size, 0 <= turn < cycle.turns, 0 <= i < cycle.strips.size
   require strip.is_shifted(unshifted, distance, side)
 
-  claim is_stretch(strip.indexes(side), overlap.indexes(side), overlap.done_before(turn, i))
-  claim overlap.done_before(turn, i + 1)
-    == overlap.done_before(turn, i) + strip.count * strip.length
+  claim is_stretch(strip.indexes(side), overlap.indexes(side), before + cycle.done_before(turn, i))
+  claim cycle.done_before(turn, i + 1) == cycle.done_before(turn, i) + strip.count * strip.length
 
-  cycle_stretch(overlap, turn, i, side)
+  cycle_stretch(overlap, number, turn, i, side)
   shifted_indexes(unshifted, strip, distance, side)
 }
 
@@ -332,7 +365,7 @@ proof fn rest_strip_at(overlap: Overlap, i: Int, side: Side) {
   claim is_stretch(
     strip.indexes(side),
     overlap.indexes(side),
-    overlap.done_before(overlap.cycles, 0) + before,
+    unrolled(overlap.cycles, :source).size + before,
   )
   claim listed(overlap.rest[..i + 1], :source).size == before + strip.count * strip.length
 
