@@ -335,7 +335,7 @@ pub spec fn Axis.is_in_blocks(self) -> Bool {
 
 // The comb has just this owner's positions, and numbers them as the owner's list does.
 internal spec fn Axis.is_share(self, owner: Int, share: Comb) -> Bool {
-  share.end <= @size and every position: Size {
+  share.start >= 0 and share.end <= @size and every position: Size {
     share.has(position) == (@owner_of(position) == owner)
       and (not share.has(position) or share.index(position) == @index_of(position))
   }

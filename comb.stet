@@ -12,16 +12,19 @@ const endless = 1 << 56
 // How far one position or index is past another. It's negative if it's before the other.
 pub type Distance = Int where -(1 << 56) <= it <= 1 << 56
 
-// The first tooth begins at `start`, and `end` may cut the last one short.
-pub data Comb { start: Size, end: Size, width: Count, period: Count } where width <= period
+// The first tooth begins at `start`, and `end` may cut the last one short. A comb may start before
+// position 0, and then its first indexes are taken by positions that it doesn't have.
+pub data Comb { start: Distance, end: Size, width: Count, period: Count }
+  where width <= period and end - start <= 1 << 56
 
 pub fn Comb.solid(start: Size, end: Size) -> Comb {
   Comb { start, end, width: endless, period: endless }
 }
 
 // How far a position is from the start of the last tooth that begins at or before it.
-fn Comb.offset(self, position: Int) -> Int {
+pub fn Comb.offset(self, position: Int) -> Int {
   require position >= @start
+  claim result == @phase(position)
 
   (position - @start) % @period
 }
@@ -62,15 +65,45 @@ pub fn Comb.tooth_end(self, position: Size) -> Int {
 pub fn Comb.joint_period(self, other: Comb) -> Count? {
   claim if result is some(period) { period % @period == 0 and period % other.period == 0 }
 
-  proof common_multiple(@period, other.period, @period.gcd(other.period))
-  Count.of(try (@period / @period.gcd(other.period)).checked_mul(other.period))
+  common_period(@period, other.period)
+}
+
+// The shortest time in which two periods both come around, if that's a Count.
+pub fn common_period(first: Count, second: Count) -> Count? {
+  claim if result is some(period) { period % first == 0 and period % second == 0 }
+
+  proof common_multiple(first, second, first.gcd(second))
+  Count.of(try (first / first.gcd(second)).checked_mul(second))
+}
+
+// The fewest steps of this length from a position that end on a tooth, if any number does.
+pub fn Comb.steps_to_tooth(self, position: Size, stride: Count) -> Size? {
+  require position >= @start
+  claim if result is some(fewest) { @is_on_tooth(position + fewest * stride) }
+  claim every steps: Size {
+    if @is_on_tooth(position + steps * stride) { result is some(fewest) and fewest <= steps }
+  }
+
+  offset = @offset(position)
+  if offset < @width { return 0 }
+
+  low = @period - offset
+  landing = steps_to_land(stride % @period, @period, low, low + @width - 1)
+  prove every steps: Size {
+    if @is_on_tooth(position + steps * stride) { landing is some(fewest) and fewest <= steps }
+  } by {
+    tooth_is_landing(self, position, stride, steps)
+  }
+
+  proof if landing is some(fewest) { tooth_is_landing(self, position, stride, fewest) }
+  landing
 }
 
 // The start of the first tooth, from the one that starts at `tooth`, that meets a tooth of the
 // other comb. It's none if no such tooth starts before `end`. Two sparse combs seldom meet, so this
 // jumps there and doesn't try each tooth.
 pub fn Comb.next_meeting(self, other: Comb, tooth: Int, end: Size) -> Size? {
-  require tooth >= @start, tooth >= other.start
+  require tooth >= 0, tooth >= @start, tooth >= other.start
   claim if result is some(next) { tooth <= next < end }
   claim if @phase(tooth) == 0 {
     (result is not some(next) or @phase(next) == 0) and every skipped in tooth..(result else end) {
@@ -160,7 +193,9 @@ pub spec fn Comb.is_on_tooth(self, position: Int) -> Bool {
   position >= @start and @phase(position) < @width
 }
 
-pub spec fn Comb.has(self, position: Int) -> Bool { @is_on_tooth(position) and position < @end }
+pub spec fn Comb.has(self, position: Int) -> Bool {
+  @is_on_tooth(position) and 0 <= position < @end
+}
 
 pub spec fn Comb.index(self, position: Int) -> Int {
   (position - @start) / @period * @width + @phase(position)

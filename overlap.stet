@@ -32,7 +32,7 @@ pub type Overlap { pub readonly size: Size, cycles: List<Cycle> = [], rest: List
 pub fn Overlap.of(source: Comb, target: Comb) -> Overlap {
   claim result.is_of(source, target)
 
-  start = max(source.start, target.start)
+  start = max(max(source.start, target.start), 0)
   end = min(source.end, target.end)
   proof {
     unfold shared(source, target)
@@ -215,7 +215,7 @@ pub spec fn shared(comb: Comb, other: Comb) -> [Int] {
     if comb.has(position) and other.has(position) { result.has(position) }
   }
 
-  positions_between(comb, other, max(comb.start, other.start), min(comb.end, other.end))
+  positions_between(comb, other, max(max(comb.start, other.start), 0), min(comb.end, other.end))
 }
 
 // The overlap has those positions, each given by its index in both combs.

@@ -10,7 +10,7 @@ pub proof fn plus_multiple(n: Int, times: Int, divisor: Int) {
   division_is_unique(n + times * divisor, divisor, n / divisor + times, n % divisor)
 }
 
-proof fn common_multiple(a: Int, b: Int, factor: Int) {
+pub proof fn common_multiple(a: Int, b: Int, factor: Int) {
   require a > 0, b > 0, factor > 0, a % factor == 0, b % factor == 0
   claim a / factor * b % a == 0 and a / factor * b % b == 0
 
@@ -88,6 +88,20 @@ proof fn meeting_is_landing(comb: Comb, other: Comb, tooth: Int, position: Int) 
   product_remainder(teeth, comb.period, other.period)
   sum_remainder(tooth + comb.width - 1 - other.start, teeth * comb.period, other.period)
   prove other.phase(last) == offset + moved or other.phase(last) == offset + moved - other.period
+}
+
+// From a gap, the steps that end on a tooth are those that `steps_to_tooth` looks for.
+proof fn tooth_is_landing(comb: Comb, position: Int, stride: Int, steps: Int) {
+  spec low = comb.period - comb.phase(position)
+
+  require position >= comb.start, comb.phase(position) >= comb.width, stride > 0, steps >= 0
+
+  claim comb.is_on_tooth(position + steps * stride)
+    == lands(steps, stride % comb.period, comb.period, low, low + comb.width - 1)
+
+  mul_nonnegative(steps, stride)
+  product_remainder(steps, stride, comb.period)
+  sum_remainder(position - comb.start, steps * stride, comb.period)
 }
 
 proof fn product_remainder(a: Int, b: Int, divisor: Int) {

@@ -16,7 +16,7 @@ proof fn indexes_are_of_positions(comb: Comb, other: Comb, start: Int, end: Int)
 }
 
 proof fn indexes_fit(comb: Comb, other: Comb, start: Int, end: Int) {
-  require end <= 1 << 56
+  require end <= comb.end
   decreases end - start
   claim all_below(indexes_between(comb, other, start, end), 1 << 56)
 

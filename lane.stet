@@ -1,0 +1,192 @@
+// An owner's share of an axis, as a slice passes over it. A slice's positions are numbered by their
+// ranks, from 0, and a lane says which of those ranks the owner holds.
+
+part proofs/lane
+
+import ./axis { Count }
+import ./comb { Comb, Distance, common_multiple, same_period }
+
+// The positions of a slice that's inside its axis.
+pub data Progression { first: Size, step: Distance, size: Size }
+  where step != 0 and (size == 0 or (first < 1 << 56 and 0 <= first + (size - 1) * step < 1 << 56))
+
+pub fn Progression.position(self, rank: Size) -> Size {
+  require rank < @size
+  claim result == @at(rank)
+
+  proof ends_bound(self, rank)
+  @first + rank * @step
+}
+
+// The length of a step, whichever way it goes.
+pub fn Progression.stride(self) -> Count { @step.abs() }
+
+// The same positions, from the last to the first.
+pub fn Progression.reversed(self) -> Progression {
+  claim result.size == @size and (@size == 0 or result.step == -@step)
+  claim @size == 0 or result.first == @at(@size - 1)
+
+  if @size == 0 {
+    self
+  } else {
+    Progression { ..self, first: @position(@size - 1), step: -@step }
+  }
+}
+
+// How many ranks it takes to come back to the same place in a comb's period.
+pub fn Progression.period_in(self, comb: Comb) -> Count {
+  claim result * @stride() % comb.period == 0
+
+  proof common_multiple(comb.period, @stride(), comb.period.gcd(@stride()))
+  comb.period / comb.period.gcd(@stride())
+}
+
+// How many ranks, from one that's on a tooth of the comb, would stay on that tooth.
+pub fn Progression.run_in(self, comb: Comb, rank: Size) -> Count {
+  require rank < @size, @position(rank) >= comb.start
+  proved require comb.is_on_tooth(@at(rank))
+  claim every later in rank..rank + result {
+    comb.is_on_tooth(@at(later))
+      and comb.index(@at(later)) == comb.index(@at(rank)) + (later - rank) * @step
+  } by {
+    within_tooth(self, comb, rank, later)
+  }
+
+  offset = comb.offset(@position(rank))
+  room = if @step > 0 { comb.width - 1 - offset } else { offset }
+  room / @stride() + 1
+}
+
+pub type Lane {
+  pub readonly along: Progression,
+  pub readonly share: Comb,
+
+  // The ranks whose positions are between the share's start and its end.
+  pub readonly start: Size,
+  pub readonly end: Size,
+
+  // After this many ranks, the lane holds the same ones again.
+  pub readonly period: Count,
+
+  // The share's teeth, by the distance that the slice has gone. They never end.
+  teeth: Comb,
+}
+  claim @end <= @along.size and @share.start >= 0
+  claim @period * @along.stride() % @share.period == 0
+  claim @along.is_window(@share, @start, @end) and @along.sees(@share, @teeth)
+
+pub fn Lane.new(along: Progression, share: Comb) -> Lane {
+  require share.start >= 0
+  claim result.along == along and result.share == share
+
+  // How far the slice has to go to enter the share and to leave it, and to enter some tooth.
+  (enter, leave, tooth) = if along.step > 0 {
+    (share.start - along.first, share.end - along.first, share.start - along.first)
+  } else {
+    behind = along.first + 1
+    (behind - share.end, behind - share.start, behind - share.start - share.width)
+  }
+
+  (start, end) = (along.ranks_before(enter), along.ranks_before(leave))
+  teeth = Comb { ..share, start: tooth.floor_mod(share.period) - share.period, end: 0 }
+  proof teeth_are_seen(along, share, tooth, teeth)
+  Lane { along, share, start, end, period: along.period_in(share), teeth }
+}
+
+// How many ranks come before the slice has gone this far.
+fn Progression.ranks_before(self, distance: Int) -> Size {
+  claim result <= @size
+  claim every rank in 0..@size { (rank < result) == (rank * @stride() < distance) }
+
+  distance.ceil_div(@stride()).clamp(0, @size)
+}
+
+// The first rank that the owner holds, at or after this one. It's the lane's end if there's none.
+pub fn Lane.first_from(self, rank: Size) -> Size {
+  claim result == @end or (rank <= result < @end and @has(result))
+  claim every skipped in rank..result { not @has(skipped) }
+
+  from = max(rank, @start)
+  if from >= @end { return @end }
+  stride = @along.stride()
+  proof ends_bound(@along, from)
+  steps = @teeth.steps_to_tooth(from * stride, stride)
+  found = if steps is some(fewest) { min(from + fewest, @end) } else { @end }
+  prove every skipped in rank..found { not @has(skipped) } by {
+    if skipped >= 0 { on_teeth(self, skipped) }
+    prove skipped * stride == from * stride + (skipped - from) * stride
+  }
+
+  proof on_teeth(self, found)
+  found
+}
+
+pub fn Lane.is_empty(self) -> Bool {
+  claim if result {
+    every rank: Size { not @has(rank) }
+  }
+
+  @first_from(0) == @end
+}
+
+// Where the run of ranks ends that are on the same tooth as this one.
+pub fn Lane.run_end(self, rank: Size) -> Size {
+  proved require @has(rank)
+  claim rank < result <= @end and @is_run(rank, result)
+
+  proof held_is_inside(self, rank)
+  end = min(rank + @along.run_in(@share, rank), @end)
+  prove every later in rank..end { @has(later) } by { on_teeth(self, later) }
+  end
+}
+
+// The index of one of the lane's ranks in its owner's list.
+pub fn Lane.index_of(self, rank: Size) -> Size {
+  proved require @has(rank)
+  claim result == @index(rank)
+
+  proof held_is_inside(self, rank)
+  @share.index_of(@along.position(rank))
+}
+
+// The claims about lanes are written in these terms.
+
+pub spec fn Progression.at(self, rank: Int) -> Int { @first + rank * @step }
+
+// All of its positions are inside an axis of this size.
+pub spec fn Progression.fits(self, axis_size: Int) -> Bool {
+  @size == 0 or (@first < axis_size and @at(@size - 1) < axis_size)
+}
+
+pub spec fn Lane.has(self, rank: Int) -> Bool {
+  opaque
+  0 <= rank < @along.size and @share.has(@along.at(rank))
+}
+
+pub spec fn Lane.index(self, rank: Int) -> Int {
+  opaque
+  @share.index(@along.at(rank))
+}
+
+// The lane has all of these ranks, and their indexes go in the slice's own steps.
+pub spec fn Lane.is_run(self, start: Int, end: Int) -> Bool {
+  every rank in start..end {
+    @has(rank) and @index(rank) == @index(start) + (rank - start) * @along.step
+  }
+}
+
+spec fn Progression.is_window(self, share: Comb, start: Int, end: Int) -> Bool {
+  opaque
+  every rank in 0..@size {
+    (start <= rank < end) == (share.start <= @at(rank) < share.end)
+  }
+}
+
+// The slice is on one of the share's teeth just when the distance that it has gone is on `teeth`.
+spec fn Progression.sees(self, share: Comb, teeth: Comb) -> Bool {
+  teeth.start <= 0 and every rank in 0..@size {
+    if @at(rank) >= share.start {
+      share.is_on_tooth(@at(rank)) == teeth.is_on_tooth(rank * @stride())
+    }
+  }
+}

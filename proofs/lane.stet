@@ -1,0 +1,46 @@
+// Why a lane's ranks are the slice's positions in the share.
+
+part of lane
+
+// All of a slice's positions are between its first and its last.
+pub proof fn ends_bound(along: Progression, rank: Int) {
+  spec last = along.at(along.size - 1)
+
+  require 0 <= rank < along.size
+
+  claim min(along.first, last) <= along.at(rank) <= max(along.first, last)
+  claim 0 <= rank * along.stride() < 1 << 56
+
+  mul_monotonic(rank, along.size - 1, along.stride())
+}
+
+proof fn within_tooth(along: Progression, comb: Comb, rank: Int, later: Int) {
+  spec offset = comb.phase(along.at(rank))
+  spec room = if along.step > 0 { comb.width - 1 - offset } else { offset }
+
+  require comb.is_on_tooth(along.at(rank)), 0 <= later - rank <= room / along.stride()
+
+  claim comb.is_on_tooth(along.at(later))
+  claim comb.index(along.at(later)) == comb.index(along.at(rank)) + (later - rank) * along.step
+
+  quotient_bound(room, along.stride(), later - rank)
+  mul_nonnegative(later - rank, along.stride())
+  same_period(comb, along.at(rank), along.at(later))
+}
+
+proof fn teeth_are_seen(along: Progression, share: Comb, tooth: Int, teeth: Comb) {
+  require teeth.width == share.width, teeth.period == share.period
+  claim along.sees(share, teeth)
+}
+
+proof fn on_teeth(lane: Lane, rank: Int) {
+  claim lane.has(rank)
+    == (lane.start <= rank < lane.end and lane.teeth.is_on_tooth(rank * lane.along.stride()))
+}
+
+pub proof fn held_is_inside(lane: Lane, rank: Int) {
+  require lane.has(rank)
+  claim lane.start <= rank < lane.end and lane.share.has(lane.along.at(rank))
+  claim lane.index(rank) == lane.share.index(lane.along.at(rank))
+  claim 0 <= lane.index(rank) < 1 << 56
+}
