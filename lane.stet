@@ -149,6 +149,18 @@ pub fn Lane.index_of(self, rank: Size) -> Size {
   @share.index_of(@along.position(rank))
 }
 
+// How far the indexes move in this many ranks, which are a whole number of the lane's periods.
+pub fn Lane.shift_over(self, ranks: Count) -> Distance {
+  proved require ranks % @period == 0 and ranks < @along.size
+  claim @repeats(@start, @end, ranks, result)
+
+  proof periods_repeat(self, ranks)
+  ranks * @along.step / @share.period * @share.width
+}
+
+// About how many ranks the slice stays on a whole tooth.
+pub fn Lane.run_length(self) -> Size { @share.width / @along.stride() }
+
 // The claims about lanes are written in these terms.
 
 pub spec fn Progression.at(self, rank: Int) -> Int { @first + rank * @step }
@@ -188,5 +200,13 @@ spec fn Progression.sees(self, share: Comb, teeth: Comb) -> Bool {
     if @at(rank) >= share.start {
       share.is_on_tooth(@at(rank)) == teeth.is_on_tooth(rank * @stride())
     }
+  }
+}
+
+// Between these ranks, the lane is the same `period` ranks later, but for a shift of its indexes.
+pub spec fn Lane.repeats(self, start: Int, end: Int, period: Int, shift: Int) -> Bool {
+  every rank in start..end - period {
+    @has(rank + period) == @has(rank)
+      and (not @has(rank) or @index(rank + period) == @index(rank) + shift)
   }
 }

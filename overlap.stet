@@ -7,11 +7,12 @@
 // whole one. That is on the order of the square root of the axis's size at worst, and usually a
 // handful.
 
-part walks, proofs/overlap
+part strided, walks, proofs/overlap, proofs/strided
 
 import ./axis { Count }
-import ./comb { Comb, Distance, teeth_later, same_period }
+import ./comb { Comb, Distance, common_period, teeth_later, same_period }
 import ./indexes { all_below, is_rising, is_stretch, moved, repeated, repeated_at, repeated_moves }
+import ./lane { Lane, held_is_inside }
 
 // Where a strip's first run starts in one of the combs, and how far apart its runs start.
 pub data Track { start: Size, step: Distance }
@@ -62,15 +63,8 @@ pub fn Overlap.of(source: Comb, target: Comb) -> Overlap {
   source_shift = period / source.period * source.width
   target_shift = period / target.period * target.width
 
-  // A cycle of one run is itself a strip, which is much faster to copy.
   if cycle is [run] and run.count == 1 {
-    strip = Strip {
-      length: run.length,
-      count: cycles,
-      source: Track { start: run.source.start, step: source_shift },
-      target: Track { start: run.target.start, step: target_shift },
-    }
-
+    strip = run.repeated(cycles, source_shift, target_shift)
     proof {
       run_as_cycle(run, strip, rest, :source)
       run_as_cycle(run, strip, rest, :target)
@@ -130,6 +124,16 @@ internal inline fn Strip.shifted(self, source_by: Int, target_by: Int) -> Strip 
     ..self,
     source: Track { start: @source.start + source_by, step: @source.step },
     target: Track { start: @target.start + target_by, step: @target.step },
+  }
+}
+
+// A cycle of one run is itself a strip, which is much faster to copy.
+fn Strip.repeated(self, count: Count, source_shift: Distance, target_shift: Distance) -> Strip {
+  Strip {
+    length: @length,
+    count,
+    source: Track { start: @source.start, step: source_shift },
+    target: Track { start: @target.start, step: target_shift },
   }
 }
 

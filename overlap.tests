@@ -1,3 +1,6 @@
+import ./lane { Progression }
+import ./lanes { LaneSketch, lane_of, searched }
+
 type Small = Int where 0 <= it <= 12
 data Sketch { start: Small, length: u8, width: Small, gap: Small }
 
@@ -118,4 +121,60 @@ test "combs that meet once in a hundred million teeth aren't searched tooth by t
 
   expect pairs(overlap)
     == List.filled_by(7, n => (period + n * (period + 1), period - 1 + n * period))
+}
+
+fn expect_lanes_like_a_search(source: Lane, target: Lane) {
+  var expected = List<(Int, Int)>()
+  in_target = searched(target)
+  for rank, in_source in searched(source) {
+    if in_source is some(index) and in_target.get(rank) is some(some(other)) {
+      expected.push((index, other))
+    }
+  }
+
+  expect pairs(Overlap.of_lanes(source, target)) == expected
+}
+
+test "any two lanes share what a search finds" (source: LaneSketch, target: LaneSketch) {
+  expect_lanes_like_a_search(lane_of(source), lane_of(target))
+}
+
+fn lane_over(share: Comb, step: Int, size: Size) -> Lane {
+  Lane(Progression { first: if step > 0 { 1 } else { 1 - (size - 1) * step }, step, size }, share)
+}
+
+test "lanes that repeat together, or within each other's runs, share what a search finds" {
+  var lanes = List<Lane>()
+  for (width, period) in [(1, 2), (1, 6), (2, 4), (2, 7), (4, 5), (70, 101), (1 << 56, 1 << 56)] {
+    for step in [-3, -1, 1, 2, 5] {
+      lanes.push(lane_over(Comb { start: 2, end: 900, width, period }, step, 200))
+    }
+  }
+
+  for source in lanes {
+    for target in lanes { expect_lanes_like_a_search(source, target) }
+  }
+}
+
+test "huge lanes take only a few strips" {
+  (end, size) = (1 << 56, 1 << 50)
+  fine = lane_over(Comb { start: 0, end, width: 64, period: 1024 }, 3, size)
+  for (share, shared_size, most_strips) in [
+    (Comb.solid(0, end), size / 16, 8),
+    (Comb { start: 0, end, width: 1, period: 3 }, size / 48, 200),
+    (Comb { start: 0, end, width: 1 << 48, period: 1 << 49 }, size / 32, 20),
+  ] {
+    for step in [1, -1] {
+      other = lane_over(share, step, size)
+      for overlap in [Overlap.of_lanes(fine, other), Overlap.of_lanes(other, fine)] {
+        expect (overlap.size - shared_size).abs() < 64 and strip_count(overlap) <= most_strips
+      }
+    }
+  }
+}
+
+test "huge lanes that never meet are only searched for one joint period" {
+  evens = lane_over(Comb { start: 0, end: 1 << 56, width: 1, period: 2 }, 3, 1 << 50)
+  odds = lane_over(Comb { start: 1, end: 1 << 56, width: 1, period: 2 }, 1, 1 << 50)
+  expect Overlap.of_lanes(evens, odds).size == 0
 }

@@ -44,3 +44,11 @@ pub proof fn held_is_inside(lane: Lane, rank: Int) {
   claim lane.index(rank) == lane.share.index(lane.along.at(rank))
   claim 0 <= lane.index(rank) < 1 << 56
 }
+
+proof fn periods_repeat(lane: Lane, ranks: Int) {
+  spec shift = ranks * lane.along.step / lane.share.period * lane.share.width
+
+  require 0 < ranks < lane.along.size, ranks % lane.period == 0
+
+  claim -(1 << 56) <= shift <= 1 << 56 and lane.repeats(lane.start, lane.end, ranks, shift)
+}

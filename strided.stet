@@ -1,0 +1,165 @@
+// The overlap of two lanes, whose slices may have any steps. Each run of ranks that's on one tooth
+// of each lane is a strip of single items. Where the runs repeat, only their first turn is listed:
+// either both lanes repeat together, or one of them repeats within each long run of the other.
+
+part of overlap
+
+// For `turns` periods, both lanes hold the same ranks again, with their indexes shifted.
+data Repeat { period: Count, turns: Count, source_shift: Distance, target_shift: Distance }
+
+// Every rank that the lanes share is there once, in order, and there are no others.
+pub fn Overlap.of_lanes(source: Lane, target: Lane) -> Overlap {
+  claim result.is_along(source, target, shared_ranks(source, target))
+
+  start = max(source.start, target.start)
+  end = min(source.end, target.end)
+  var overlap = Overlap.listing([]), from = start
+  if joint_repeat(source, target, start, end) is some(repeat) {
+    from = overlap.add_repeat(source, target, start, repeat)
+  }
+
+  while from < end {
+    decreases end - from
+
+    at = first_shared(source, target, from, end) else break
+    if repeat_in_run(source, target, at, end) is some(repeat) {
+      from = overlap.add_repeat(source, target, at, repeat)
+    } else {
+      run = run_from(source, target, at, end)
+      overlap.add_strip(run)
+      from = at + run.count
+    }
+  }
+
+  overlap
+}
+
+// How the lanes repeat together. It's none if one repeats more often within a run of the other,
+// since it then takes fewer strips to go by those runs.
+fn joint_repeat(source: Lane, target: Lane, start: Size, end: Size) -> Repeat? {
+  period = try common_period(source.period, target.period)
+  turns = (end - start) / period
+  turns_in_run = max(source.run_length() / target.period, target.run_length() / source.period)
+  if turns < 2 or turns < turns_in_run { return none }
+  Repeat {
+    period,
+    turns,
+    source_shift: source.shift_over(period),
+    target_shift: target.shift_over(period),
+  }
+}
+
+// How one lane repeats, from a rank that they share, while the other stays on its tooth.
+fn repeat_in_run(source: Lane, target: Lane, at: Size, end: Size) -> Repeat? {
+  (coarse, fine) = if source.period >= target.period { (source, target) } else { (target, source) }
+  period = fine.period
+  turns = (min(coarse.run_end(at), end) - at) / period
+  if turns < 2 { return none }
+  (in_coarse, in_fine) = (period * coarse.along.step, fine.shift_over(period))
+  if source.period >= target.period {
+    Repeat { period, turns, source_shift: in_coarse, target_shift: in_fine }
+  } else {
+    Repeat { period, turns, source_shift: in_fine, target_shift: in_coarse }
+  }
+}
+
+// The first rank from `start` up to `end` that both lanes have.
+fn first_shared(source: Lane, target: Lane, start: Size, end: Size) -> Size? {
+  var at = source.first_from(start)
+  while at < end {
+    decreases end - at
+
+    next = target.first_from(at)
+    if next == at { return at }
+    at = source.first_from(next)
+  }
+
+  none
+}
+
+// The ranks that are on the same two teeth as one that the lanes share.
+fn run_from(source: Lane, target: Lane, at: Size, end: Size) -> Strip {
+  Strip {
+    length: 1,
+    count: min(min(source.run_end(at), target.run_end(at)), end) - at,
+    source: Track { start: source.index_of(at), step: source.along.step },
+    target: Track { start: target.index_of(at), step: target.along.step },
+  }
+}
+
+fn runs_between(source: Lane, target: Lane, start: Size, end: Size) -> List<Strip> {
+  var runs = List<Strip>(), from = start
+  while from < end {
+    decreases end - from
+
+    at = first_shared(source, target, from, end) else break
+    run = run_from(source, target, at, end)
+    runs.push(run)
+    from = at + run.count
+  }
+
+  runs
+}
+
+// Adds the ranks that are shared in all the turns of a repeat, and returns where those turns end.
+fn Overlap.add_repeat(edit self, source: Lane, target: Lane, start: Size, repeat: Repeat) -> Size {
+  Repeat { period, turns, source_shift, target_shift } = repeat
+  strips = runs_between(source, target, start, start + period)
+  if strips is [run] and run.count == 1 {
+    @add_strip(run.repeated(turns, source_shift, target_shift))
+  } else if not strips.is_empty() {
+    @add_cycle(Cycle { strips, turns, source_shift, target_shift })
+  }
+
+  start + turns * period
+}
+
+fn Overlap.add_strip(edit self, strip: Strip) {
+  @size += strip.size()
+  @rest.push(strip)
+}
+
+fn Overlap.add_cycle(edit self, take cycle: Cycle) {
+  @size += size_of(cycle.strips) * cycle.turns
+  if not @rest.is_empty() {
+    earlier = replace(edit @rest, [])
+    @cycles.push(Cycle { strips: earlier, turns: 1, source_shift: 0, target_shift: 0 })
+  }
+
+  @cycles.push(cycle)
+}
+
+// The claims about the overlaps of lanes are written in these terms.
+
+// The ranks that are in both lanes, in order.
+pub spec fn shared_ranks(source: Lane, target: Lane) -> [Int] {
+  ranks_between(source, target, max(source.start, target.start), min(source.end, target.end))
+}
+
+// These are the ranks that both lanes have, in order, and the overlap has their indexes in each.
+pub spec fn Overlap.is_along(self, source: Lane, target: Lane, ranks: [Int]) -> Bool {
+  is_rising(ranks)
+    and @size == ranks.size
+    and (every n, rank in ranks {
+      source.has(rank)
+        and target.has(rank)
+        and @indexes(:source)[n] == source.index(rank)
+        and @indexes(:target)[n] == target.index(rank)
+    })
+    and every rank: Size {
+      if source.has(rank) and target.has(rank) { ranks.has(rank) }
+    }
+}
+
+spec fn ranks_between(lane: Lane, other: Lane, start: Int, end: Int) -> [Int] {
+  decreases end - start
+  claim is_rising(result)
+  claim every rank in result { start <= rank < end and lane.has(rank) and other.has(rank) }
+  claim every rank in start..end {
+    if lane.has(rank) and other.has(rank) { result.has(rank) }
+  }
+
+  if end <= start { return [] }
+  earlier = ranks_between(lane, other, start, end - 1)
+  if lane.has(end - 1) and other.has(end - 1) { earlier + [end - 1] } else { earlier }
+}
