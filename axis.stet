@@ -5,6 +5,7 @@ part proofs/axis
 
 import ./comb { Comb, index_rises, plus_multiple, same_period, teeth_later }
 import ./indexes { all_below, is_rising }
+import ./lane { Lane, Progression }
 import ./problem { Problem }
 import ./slice { SlicePart, StridedSlice }
 
@@ -205,64 +206,50 @@ internal fn Axis.share(self, owner: Size) -> Comb {
   }
 }
 
-// The owners that may hold any of these positions, in order. It steps from block to block, so that
-// few positions or few blocks cost little however many owners there are. If that takes as many
-// steps as there are owners, it returns them all.
-internal fn Axis.possible_owners(self, positions: Comb) -> List<Size> {
-  require positions.end <= @size
+// Whether the owner holds any of these positions.
+internal fn Axis.holds_any(self, owner: Size, along: Progression) -> Bool {
+  claim result or every rank in 0..along.size { @owner_of(along.at(rank)) != owner }
+
+  not Lane(along, @share(owner)).is_empty()
+}
+
+// The owners that may hold the positions of a lane's ranks, in order. It steps from block to block,
+// so that few positions or few blocks cost little however many owners there are. If that takes as
+// many steps as there are owners, it returns them all.
+internal fn Axis.possible_owners(self, along: Progression, ranks: Lane) -> List<Size> {
+  proved require along.fits(@size) and along.size == ranks.along.size
 
   claim every owner in result { owner < @owners }
   claim every j in 0..result.size {
     every i in 0..j { result[i] < result[j] }
   }
 
-  claim every position: Size {
-    if positions.has(position) { result.has(@owner_of(position)) }
+  claim every rank: Size {
+    if ranks.has(rank) { result.has(@owner_of(along.at(rank))) }
   }
 
-  // After one joint period, a rotation only comes back to the same owners.
-  joint_period = @share(0).joint_period(positions)
-  end = match joint_period {
-    some(period) => min(positions.end, positions.start + period)
-    none => positions.end
-  }
-
-  var found = List<Size>(), at: Int = positions.start
-  for _ in 0..@owners {
-    invariant positions.is_on_tooth(at)
-    invariant every position in positions.start..min(at, end) {
-      if positions.is_on_tooth(position) { found.has(@owner_of(position)) }
+  // After each round, a rotation only comes back to the same owners.
+  round = along.period_in(@share(0))
+  end = ranks.end_of_phases(round)
+  var found = List<Size>(), at = ranks.first_from(0)
+  while at < end and found.size < @owners {
+    invariant at == ranks.end or ranks.has(at)
+    invariant every rank in 0..at {
+      if ranks.has(rank) { found.has(@owner_of(along.at(rank))) }
     }
 
-    if at >= end { break }
-    place = @locate(at) else panic("the positions are inside the axis")
+    decreases @owners - found.size
+
+    place = @locate(along.position(at)) else panic("the positions are inside the axis")
     found.push(place.owner)
     share = @share(place.owner)
-    prove @owner_of(at) == place.owner and share.has(at)
-    past = share.tooth_end(at)
-    prove every position in at..past { @owner_of(position) == place.owner } by {
-      same_period(share, at, position)
-      prove share.has(position)
-    }
-
-    at = positions.first_from(past)
+    past = min(at + along.run_in(share, at), ranks.end)
+    at = ranks.first_from(past)
   }
 
-  if at < end {
+  if found.size == @owners {
     everyone = List.filled_by(@owners, owner => Size(owner))
-    prove every position: Size {
-      if positions.has(position) { everyone[@owner_of(position)] == @owner_of(position) }
-    }
-
     return everyone
-  }
-
-  prove every position: Size {
-    if positions.has(position) { found.has(@owner_of(position)) }
-  } by {
-    if position >= end and joint_period is some(period) {
-      owner_seen_earlier(self, positions, @share(0).period, period, position)
-    }
   }
 
   found.sort()

@@ -8,6 +8,7 @@ import ./axis { Axis, Count, Place }
 import ./indexes {
   all_below, crossed, crossed_from, crossed_has, crossed_rises, crossed_stays_inside, is_rising,
 }
+import ./lane { Progression }
 import ./problem { Problem }
 import ./slice { AxisPart, SlicePart, StridedSlice }
 
@@ -78,6 +79,12 @@ pub fn Division.local_size(self, owner: Size) -> Size {
 
   shape = @local_shape(owner)
   shape.rows * shape.columns
+}
+
+// Whether the owner holds any item that's in one of these rows and one of these columns.
+internal fn Division.holds_any(self, owner: Size, rows: Progression, columns: Progression) -> Bool {
+  (row_owner, column_owner) = @axis_owners(owner)
+  @rows.holds_any(row_owner, rows) and @columns.holds_any(column_owner, columns)
 }
 
 // Where the item at a position is kept, or none if the position is outside the array.

@@ -44,6 +44,18 @@ pub spec fn is_rising(indexes: [Int]) -> Bool {
   }
 }
 
+// The indexes in their own order, or from the last to the first.
+pub spec fn facing(indexes: [Int], is_backward: Bool) -> [Int] {
+  opaque
+
+  claim result.size == indexes.size
+  claim every i in 0..indexes.size {
+    result[i] == indexes[if is_backward { indexes.size - 1 - i } else { i }]
+  }
+
+  if is_backward { indexes.reversed() } else { indexes }
+}
+
 pub spec fn all_below(indexes: [Int], limit: Int) -> Bool {
   every index in indexes { 0 <= index < limit }
 }

@@ -4,7 +4,7 @@
 part proofs/lane
 
 import ./axis { Count }
-import ./comb { Comb, Distance, common_multiple, same_period }
+import ./comb { Comb, Distance, common_multiple, common_period, same_period }
 
 // The positions of a slice that's inside its axis.
 pub data Progression { first: Size, step: Distance, size: Size }
@@ -41,19 +41,18 @@ pub fn Progression.period_in(self, comb: Comb) -> Count {
   comb.period / comb.period.gcd(@stride())
 }
 
-// How many ranks, from one that's on a tooth of the comb, would stay on that tooth.
-pub fn Progression.run_in(self, comb: Comb, rank: Size) -> Count {
-  require rank < @size, @position(rank) >= comb.start
-  proved require comb.is_on_tooth(@at(rank))
+// How many ranks, from one that's in a share, would stay on the same tooth.
+pub fn Progression.run_in(self, share: Comb, rank: Size) -> Count {
+  proved require rank < @size and share.start >= 0 and share.has(@at(rank))
   claim every later in rank..rank + result {
-    comb.is_on_tooth(@at(later))
-      and comb.index(@at(later)) == comb.index(@at(rank)) + (later - rank) * @step
+    share.has(@at(later))
+      and share.index(@at(later)) == share.index(@at(rank)) + (later - rank) * @step
   } by {
-    within_tooth(self, comb, rank, later)
+    within_tooth(self, share, rank, later)
   }
 
-  offset = comb.offset(@position(rank))
-  room = if @step > 0 { comb.width - 1 - offset } else { offset }
+  position = @position(rank)
+  room = if @step > 0 { share.tooth_end(position) - 1 - position } else { share.offset(position) }
   room / @stride() + 1
 }
 
@@ -156,6 +155,22 @@ pub fn Lane.shift_over(self, ranks: Count) -> Distance {
 
   proof periods_repeat(self, ranks)
   ranks * @along.step / @share.period * @share.width
+}
+
+// Where the lane has been at every place in a round of this many ranks that it will ever be at.
+pub fn Lane.end_of_phases(self, round: Count) -> Size {
+  claim result <= @end
+  claim every rank in result..@end {
+    if @has(rank) {
+      any earlier in 0..result { @has(earlier) and (rank - earlier) % round == 0 }
+    }
+  }
+
+  first = @first_from(0)
+  if first == @end { return @end }
+  if @run_end(first) - first >= round { return first + round }
+  period = common_period(@period, round) else return @end
+  min(first + period, @end)
 }
 
 // About how many ranks the slice stays on a whole tooth.

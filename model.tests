@@ -3,6 +3,7 @@
 
 import ./axis { Axis }
 import ./division { Division }
+import ./slice { StridedSlice }
 
 pub type Owners = Int where 1 <= it <= 5
 pub type Block = Int where 1 <= it <= 9
@@ -113,4 +114,15 @@ fn in_rotation(size: Int, owners: Int, block: Int) -> List<List<Int>> {
   }
 
   dealt
+}
+
+// The positions of a slice, in its own order.
+pub fn walked(slice: StridedSlice) -> List<Int> {
+  var positions = List<Int>(), at = slice.start
+  while if slice.step > 0 { at < slice.stop } else { at > slice.stop } {
+    positions.push(at)
+    at += slice.step
+  }
+
+  positions
 }

@@ -1,6 +1,8 @@
-// What has to be sent to change an array from one division to another. A plan holds just the two
-// divisions, and works out an owner's parcels when it's asked. So each worker can make the plan for
-// itself, and pays only for its own part of it.
+// What has to be sent to copy a slice of one divided array into a slice of another. A change of
+// division is the copy of a whole array, so the source's lists are called the old ones, and the
+// target's the new ones. A plan holds just the divisions and the slices, and works out an owner's
+// parcels when it's asked. So each worker can make the plan for itself, and pays only for its own
+// part of it.
 
 part proofs/plan
 
@@ -9,11 +11,20 @@ import ./copying { Moves }
 import ./division { Division, Shape, is_located }
 import ./inbox { Inbox }
 import ./indexes { all_below, crossed, crossed_from, crossed_has, is_rising }
+import ./lane { Lane }
+import ./pairing { Pairing }
 import ./problem { Problem }
 import ./route { Link, Route }
+import ./section { Section }
 
-pub type Plan { pub readonly from: Division, pub readonly to: Division }
-  claim @from.shape() == @to.shape()
+pub type Plan {
+  pub readonly from: Division,
+  pub readonly to: Division,
+  rows: Pairing,
+  columns: Pairing,
+}
+  claim @rows.fits(@from.rows.size, @to.rows.size)
+  claim @columns.fits(@from.columns.size, @to.columns.size)
 
 // Describes all the items that one owner has to send to another. It doesn't hold them.
 pub type Parcel {
@@ -35,7 +46,27 @@ pub fn Plan.new(take from: Division, take to: Division) -> Plan fails Problem {
   }
 
   if from.shape() != to.shape() { fail :shapes_differ(from.shape(), to.shape()) }
-  Plan { from, to }
+  (rows, columns) = (Pairing.whole(to.rows.size), Pairing.whole(to.columns.size))
+  Plan { from, to, rows, columns }
+}
+
+// Copies row i and column j of the source's slices to row i and column j of the target's, each
+// counted in its slice's own direction. It fails for the first slice that's outside its array or
+// has no step, and then if the shapes of the slices differ, naming the source's first.
+pub fn Plan.of_slices(take source: Section, take target: Section) -> Plan fails Problem {
+  from_rows = source.rows.progression(source.division.rows.size)
+  from_columns = source.columns.progression(source.division.columns.size)
+  to_rows = target.rows.progression(target.division.rows.size)
+  to_columns = target.columns.progression(target.division.columns.size)
+  from_shape = Shape { rows: from_rows.size, columns: from_columns.size }
+  to_shape = Shape { rows: to_rows.size, columns: to_columns.size }
+  if from_shape != to_shape { fail :shapes_differ(from_shape, to_shape) }
+  Plan {
+    from: source.division,
+    to: target.division,
+    rows: Pairing(from_rows, to_rows),
+    columns: Pairing(from_columns, to_columns),
+  }
 }
 
 // How many owners either division has.
@@ -55,7 +86,7 @@ pub fn Plan.sends(self, owner: Size) -> List<Parcel> {
     if @owes(owner, receiver) { has_pair(result, owner, receiver) }
   }
 
-  if @from.local_size(owner) == 0 {
+  if not @from.holds_any(owner, @rows.source, @columns.source) {
     prove every receiver: Size { not @owes(owner, receiver) } by {
       owed_by_axes(self, owner, receiver)
     }
@@ -64,8 +95,8 @@ pub fn Plan.sends(self, owner: Size) -> List<Parcel> {
   }
 
   (row_owner, column_owner) = @from.axis_owners(owner)
-  rows = links_out(@from.rows, row_owner, @to.rows)
-  columns = links_out(@from.columns, column_owner, @to.columns)
+  rows = links_out(@rows, @from.rows, row_owner, @to.rows)
+  columns = links_out(@columns, @from.columns, column_owner, @to.columns)
   parcels = @parcels_along(rows, columns)
   prove every receiver: Size {
     if @owes(owner, receiver) { has_pair(parcels, owner, receiver) }
@@ -87,10 +118,10 @@ pub fn Plan.receives(self, owner: Size) -> List<Parcel> {
     if @owes(sender, owner) { has_pair(result, sender, owner) }
   }
 
-  if @to.local_size(owner) == 0 { return [] }
+  if not @to.holds_any(owner, @rows.target, @columns.target) { return [] }
   (row_owner, column_owner) = @to.axis_owners(owner)
-  rows = links_in(@from.rows, @to.rows, row_owner)
-  columns = links_in(@from.columns, @to.columns, column_owner)
+  rows = links_in(@rows, @from.rows, @to.rows, row_owner)
+  columns = links_in(@columns, @from.columns, @to.columns, column_owner)
   parcels = @parcels_along(rows, columns)
   prove every sender: Size {
     if @owes(sender, owner) { has_pair(parcels, sender, owner) }
@@ -167,57 +198,45 @@ internal fn Plan.route(self, sender: Size, receiver: Size) -> Route {
 
   (from_row, from_column) = @from.axis_owners(sender)
   (to_row, to_column) = @to.axis_owners(receiver)
-  rows = Link.between(@from.rows, from_row, @to.rows, to_row)
-  columns = Link.between(@from.columns, from_column, @to.columns, to_column)
+  rows = Link.between(@rows, @from.rows, from_row, @to.rows, to_row)
+  columns = Link.between(@columns, @from.columns, from_column, @to.columns, to_column)
   proof links_fit(self, rows, columns)
   route = Route { rows, columns }
   proof links_make_route(self, sender, receiver, route)
   route
 }
 
-fn links_out(from: Axis, sender: Size, to: Axis) -> List<Link> {
-  require from.size == to.size
+fn links_out(pairing: Pairing, from: Axis, sender: Size, to: Axis) -> List<Link> {
+  proved require pairing.fits(from.size, to.size)
 
   claim receivers_rise(result, to) and every link in result { link.sender == sender }
-  claim are_links(result, from, to)
-  claim every position in 0..from.size {
-    if from.owner_of(position) == sender { has_link(result, sender, to.owner_of(position)) }
-  }
-
-  receivers = to.possible_owners(from.share(sender))
-  links = receivers.map(receiver => Link.between(from, sender, to, receiver))
-  prove every position in 0..from.size {
-    if from.owner_of(position) == sender { has_link(links, sender, to.owner_of(position)) }
-  } by {
-    prove receivers.has(to.owner_of(position))
-    if receivers.find(Size(to.owner_of(position))) is some(n) {
-      link_has_position(links[n], from, to, position)
+  claim are_links(result, pairing, from, to)
+  claim every rank in 0..pairing.source.size {
+    if from.owner_of(pairing.source.at(rank)) == sender {
+      has_link(result, sender, to.owner_of(pairing.target.at(rank)))
     }
   }
 
+  held = Lane(pairing.source, from.share(sender))
+  receivers = to.possible_owners(pairing.target, held)
+  links = receivers.map(receiver => Link.between(pairing, from, sender, to, receiver))
   links.into_filtered(link => link.overlap.size > 0)
 }
 
-fn links_in(from: Axis, to: Axis, receiver: Size) -> List<Link> {
-  require from.size == to.size
+fn links_in(pairing: Pairing, from: Axis, to: Axis, receiver: Size) -> List<Link> {
+  proved require pairing.fits(from.size, to.size)
 
   claim senders_rise(result, from) and every link in result { link.receiver == receiver }
-  claim are_links(result, from, to)
-  claim every position in 0..to.size {
-    if to.owner_of(position) == receiver { has_link(result, from.owner_of(position), receiver) }
-  }
-
-  senders = from.possible_owners(to.share(receiver))
-  links = senders.map(sender => Link.between(from, sender, to, receiver))
-  prove every position in 0..to.size {
-    if to.owner_of(position) == receiver { has_link(links, from.owner_of(position), receiver) }
-  } by {
-    prove senders.has(from.owner_of(position))
-    if senders.find(Size(from.owner_of(position))) is some(n) {
-      link_has_position(links[n], from, to, position)
+  claim are_links(result, pairing, from, to)
+  claim every rank in 0..pairing.source.size {
+    if to.owner_of(pairing.target.at(rank)) == receiver {
+      has_link(result, from.owner_of(pairing.source.at(rank)), receiver)
     }
   }
 
+  held = Lane(pairing.target, to.share(receiver))
+  senders = from.possible_owners(pairing.source, held)
+  links = senders.map(sender => Link.between(pairing, from, sender, to, receiver))
   links.into_filtered(link => link.overlap.size > 0)
 }
 
@@ -225,8 +244,8 @@ fn links_in(from: Axis, to: Axis, receiver: Size) -> List<Link> {
 fn Plan.parcels_along(self, row_links: [Link], column_links: [Link]) -> List<Parcel> {
   spec outward = receivers_rise(row_links, @to.rows) and receivers_rise(column_links, @to.columns)
   spec inward = senders_rise(row_links, @from.rows) and senders_rise(column_links, @from.columns)
-  spec joined = are_links(row_links, @from.rows, @to.rows)
-    and are_links(column_links, @from.columns, @to.columns)
+  spec joined = are_links(row_links, @rows, @from.rows, @to.rows)
+    and are_links(column_links, @columns, @from.columns, @to.columns)
 
   // The guards rest on these. A user's `must not panic` refuses them if they rest on `are_links`,
   // which isn't known to return.
@@ -353,17 +372,22 @@ pub fn Parcel.each<E>(self, visit: fn(Size, Size) fails E) fails E {
 
 // The claims above are written in these terms.
 
-// Who held one of an owner's new items before the change, and where.
+// The row of the source that goes to a row of the target, or -1 if none does.
+pub spec fn Plan.old_row(self, row: Int) -> Int { @rows.source_of(row) }
+pub spec fn Plan.old_column(self, column: Int) -> Int { @columns.source_of(column) }
+
+// Who held one of an owner's new items before the copy, and where. The owner is -1 if nothing is
+// copied to that place.
 pub spec fn Plan.old_owner(self, owner: Size, index: Int) -> Int {
   opaque
   (row, column) = @to.position_of(owner, index)
-  @from.owner_of(row, column)
+  @from.owner_of(@old_row(row), @old_column(column))
 }
 
 pub spec fn Plan.old_index(self, owner: Size, index: Int) -> Int {
   opaque
   (row, column) = @to.position_of(owner, index)
-  @from.index_of(row, column)
+  @from.index_of(@old_row(row), @old_column(column))
 }
 
 // Whether any item goes from the one owner to the other.
@@ -395,8 +419,8 @@ pub spec fn has_pair(parcels: [Parcel], sender: Int, receiver: Int) -> Bool {
   any parcel in parcels { parcel.sender == sender and parcel.receiver == receiver }
 }
 
-spec fn are_links(links: [Link], from: Axis, to: Axis) -> Bool {
-  are_within(links, from, to) and every link in links { link.joins(from, to) }
+spec fn are_links(links: [Link], pairing: Pairing, from: Axis, to: Axis) -> Bool {
+  are_within(links, from, to) and every link in links { link.joins(pairing, from, to) }
 }
 
 // The axes have each link's two owners, and room for their items.

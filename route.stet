@@ -7,12 +7,13 @@ import ./axis { Axis, is_located, is_placed, share_indexes }
 import ./comb { Comb }
 import ./copying { Moves, copied, gathered }
 import ./indexes {
-  all_below, crossed, crossed_at, crossed_rises, crossed_stays_inside, is_rising, is_stretch,
-  rising_is_few,
+  all_below, crossed, crossed_at, crossed_rises, crossed_stays_inside, facing, is_rising,
+  is_stretch, rising_is_few,
 }
 import ./overlap {
   ItemWalk, Overlap, Side, Strip, StripWalk, Track, run_at, shared, shifted_indexes, strip_item,
 }
+import ./pairing { Pairing }
 import ./problem { Mismatch, Problem }
 
 // A route along one axis. Many routes have the same rows or the same columns, so they share them.
@@ -22,16 +23,23 @@ internal type Link {
   pub readonly sender_size: Size,  // The sender's local size along this axis, in the old division.
   pub readonly receiver_size: Size,  // The receiver's, in the new one.
   pub readonly overlap: Frozen<Overlap>,
+  pub readonly is_backward: Bool,  // Whether the receiver's indexes fall as the sender's rise.
 }
   claim is_rising(@overlap.indexes(:source)) and all_below(@overlap.indexes(:source), @sender_size)
-  claim is_rising(@overlap.indexes(:target))
+  claim is_rising(facing(@overlap.indexes(:target), @is_backward))
     and all_below(@overlap.indexes(:target), @receiver_size)
 
-internal fn Link.between(from: Axis, sender: Size, to: Axis, receiver: Size) -> Link {
-  claim result.sender == sender and result.receiver == receiver and result.joins(from, to)
+internal fn Link.between(
+  pairing: Pairing,
+  from: Axis,
+  sender: Size,
+  to: Axis,
+  receiver: Size,
+) -> Link {
+  claim result.sender == sender and result.receiver == receiver and result.joins(pairing, from, to)
 
   (source, target) = (from.share(sender), to.share(receiver))
-  overlap = Overlap.of(source, target)
+  overlap = pairing.overlap(source, target)
   proof {
     share_indexes(from, sender, source, shared(source, target), overlap.indexes(:source))
     share_indexes(to, receiver, target, shared(source, target), overlap.indexes(:target))
@@ -43,9 +51,10 @@ internal fn Link.between(from: Axis, sender: Size, to: Axis, receiver: Size) -> 
     sender_size: from.local_size(sender),
     receiver_size: to.local_size(receiver),
     overlap: Frozen.of(overlap),
+    is_backward: pairing.is_backward(),
   }
 
-  proof overlap_joins(link, from, source, to, target)
+  proof overlap_joins(link, pairing, from, source, to, target)
   link
 }
 
@@ -309,16 +318,16 @@ internal spec fn Route.indexes(self, side: Side) -> [Int] {
 }
 
 // The link has just those of the receiver's items that were the sender's, and their old indexes.
-internal spec fn Link.joins(self, from: Axis, to: Axis) -> Bool {
+internal spec fn Link.joins(self, pairing: Pairing, from: Axis, to: Axis) -> Bool {
   opaque
   @sender_size == from.local_size(@sender)
     and @receiver_size == to.local_size(@receiver)
     and (every n, target in @overlap.indexes(:target) {
-      position = to.position_of(@receiver, target)
+      position = pairing.source_of(to.position_of(@receiver, target))
       from.owner_of(position) == @sender and from.index_of(position) == @overlap.indexes(:source)[n]
     })
     and every target in 0..@receiver_size {
-      if from.owner_of(to.position_of(@receiver, target)) == @sender {
+      if from.owner_of(pairing.source_of(to.position_of(@receiver, target))) == @sender {
         @overlap.indexes(:target).has(target)
       }
     }

@@ -1,5 +1,6 @@
 // Divides a one- or two-dimensional array among owners, and plans a change from one division to
-// another. The package does no sending of its own, so it works with any way of moving the items.
+// another, or a copy from one slice to another. The package does no sending of its own, so it works
+// with any way of moving the items.
 
 pub module
 
@@ -12,6 +13,7 @@ import ./division
 import ./inbox
 import ./plan
 import ./problem
+import ./section
 import ./slice
 
 // A number of owners, which is at least 1.
@@ -41,7 +43,11 @@ pub type SlicePart = slice.SlicePart
 // One of those items, with its index in the owner's list and in the slice.
 pub type Pick = slice.Pick
 
-// A change from one division to another: `Plan.new(from, to)`.
+// A slice of a divided array, as one end of a copy: `Section.line` or `Section.grid`.
+pub type Section = section.Section
+
+// A change from one division to another, `Plan.new(from, to)`, or a copy from one slice to another,
+// `Plan.of_slices(source, target)`.
 pub type Plan = plan.Plan
 
 // Describes all that one owner sends to another.

@@ -7,6 +7,7 @@ import ./comb { Comb }
 import ./indexes {
   all_below, crossed, crossed_at, crossed_from, crossed_stays_inside, is_rising, rising_is_few,
 }
+import ./lane { Progression }
 import ./overlap { ItemWalk, Overlap, Strip, StripWalk, shared, strip_item }
 import ./problem { Problem }
 
@@ -45,7 +46,7 @@ internal fn StridedSlice.part_in(self, axis: Axis, owner: Size) -> AxisPart fail
   picked = @rising_positions(axis.size)
   share = axis.share(owner)
   overlap = Overlap.of(share, picked)
-  slice_size = if picked.end == 0 { 0 } else { picked.index_of(picked.end - 1) + 1 }
+  slice_size = size_of(picked)
   proof {
     share_indexes(axis, owner, share, shared(share, picked), overlap.indexes(:source))
     overlap_is_in_slice(self, overlap, share, picked)
@@ -60,6 +61,31 @@ internal fn StridedSlice.part_in(self, axis: Axis, owner: Size) -> AxisPart fail
 
   proof overlap_is_part(self, axis, owner, share, picked, found)
   found
+}
+
+// The slice's positions, in its own order.
+internal fn StridedSlice.progression(self, axis_size: Size) -> Progression fails Problem {
+  claim succeeds == @fits(axis_size)
+  claim if succeeds { result.size == @size() and result.fits(axis_size) }
+  claim if succeeds {
+    every index in 0..@size() { result.at(index) == @position(index) }
+  }
+
+  size = size_of(@rising_positions(axis_size))
+  proof if size > 0 { ends_bound_slice(self, axis_size) }
+
+  // A start or a step that's never used may be any number.
+  Progression {
+    first: if size > 0 { @start } else { 0 },
+    step: if size > 1 { @step } else { 1 },
+    size,
+  }
+}
+
+inline fn size_of(picked: Comb) -> Int {
+  require picked.end == 0 or picked.start < picked.end
+
+  if picked.end == 0 { 0 } else { picked.index_of(picked.end - 1) + 1 }
 }
 
 // The slice's positions, whichever way it goes.

@@ -1,6 +1,6 @@
 import ./axis { Axis }
 import ./division { Division }
-import ./model { Dealing, Grid, LargeDealing, Length, Side }
+import ./model { Dealing, Grid, LargeDealing, Length, Side, walked }
 
 fn strided(start: Int, stop: Int, step: Int) -> StridedSlice { StridedSlice { start, stop, step } }
 
@@ -15,16 +15,6 @@ fn pairs(part: SlicePart) -> List<(Int, Int)> {
 // Owner 1 holds 2, 3, 6, 7, 10 and 11.
 expect pairs(Axis.rotating(12, 2, 2).part_of(1, strided(1, 12, 3))) == [(3, 2), (4, 3)]
 expect pairs(Axis.rotating(12, 2, 2).part_of(1, strided(10, -1, -3))) == [(3, 1), (4, 0)]
-
-fn walked(slice: StridedSlice) -> List<Int> {
-  var positions = List<Int>(), at = slice.start
-  while if slice.step > 0 { at < slice.stop } else { at > slice.stop } {
-    positions.push(at)
-    at += slice.step
-  }
-
-  positions
-}
 
 fn expect_picks(part: SlicePart, hand: [Int], in_slice: [Int]) {
   var expected = List<Pick>()

@@ -15,12 +15,12 @@ pub proof fn ends_bound(along: Progression, rank: Int) {
 }
 
 proof fn within_tooth(along: Progression, comb: Comb, rank: Int, later: Int) {
-  spec offset = comb.phase(along.at(rank))
-  spec room = if along.step > 0 { comb.width - 1 - offset } else { offset }
+  spec (offset, left) = (comb.phase(along.at(rank)), comb.end - 1 - along.at(rank))
+  spec room = if along.step > 0 { min(comb.width - 1 - offset, left) } else { offset }
 
-  require comb.is_on_tooth(along.at(rank)), 0 <= later - rank <= room / along.stride()
+  require comb.start >= 0, comb.has(along.at(rank)), 0 <= later - rank <= room / along.stride()
 
-  claim comb.is_on_tooth(along.at(later))
+  claim comb.has(along.at(later))
   claim comb.index(along.at(later)) == comb.index(along.at(rank)) + (later - rank) * along.step
 
   quotient_bound(room, along.stride(), later - rank)

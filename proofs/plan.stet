@@ -42,7 +42,8 @@ proof fn links_fit(change: Plan, rows: Link, columns: Link) {
 proof fn links_make_route(change: Plan, sender: Size, receiver: Size, route: Route) {
   spec (from, to, rows, columns) = (change.from, change.to, route.rows, route.columns)
 
-  require rows.joins(from.rows, to.rows), columns.joins(from.columns, to.columns)
+  require rows.joins(change.rows, from.rows, to.rows)
+  require columns.joins(change.columns, from.columns, to.columns)
   require from.axis_owners(sender) == (rows.sender, columns.sender)
   require to.axis_owners(receiver) == (rows.receiver, columns.receiver)
 
@@ -88,8 +89,8 @@ proof fn links_make_route(change: Plan, sender: Size, receiver: Size, route: Rou
   unfold change.is_route(sender, receiver, route)
 }
 
-proof fn link_has_position(link: Link, from: Axis, to: Axis, position: Size) {
-  require link.joins(from, to)
+proof fn link_has_position(link: Link, pairing: Pairing, from: Axis, to: Axis, position: Size) {
+  require link.joins(pairing, from, to)
   require from.owner_of(position) == link.sender, to.owner_of(position) == link.receiver
   claim link.overlap.size > 0
 

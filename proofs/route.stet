@@ -2,11 +2,18 @@
 
 part of route
 
-proof fn overlap_joins(link: Link, from: Axis, source: Comb, to: Axis, target: Comb) {
+proof fn overlap_joins(
+  link: Link,
+  pairing: Pairing,
+  from: Axis,
+  source: Comb,
+  to: Axis,
+  target: Comb,
+) {
   require from.is_share(link.sender, source), link.sender_size == from.local_size(link.sender)
   require to.is_share(link.receiver, target), link.receiver_size == to.local_size(link.receiver)
   require link.overlap.is_of(source, target)
-  claim link.joins(from, to)
+  claim link.joins(pairing, from, to)
 
   positions = shared(source, target)
   targets = link.overlap.indexes(:target)

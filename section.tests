@@ -1,0 +1,376 @@
+// Copies from one section to another, as a worker makes them.
+
+import ./division { Shape }
+import ./model { Dealing, Grid, LargeDealing, Length, Side, walked }
+import ./plan { Parcel, Plan }
+import ./problem { Mismatch }
+
+fn strided(start: Int, stop: Int, step: Int) -> StridedSlice { StridedSlice { start, stop, step } }
+
+// The three arrays of the ticket's cases, with each owner's list.
+fn p(slice: StridedSlice) -> Section { Section.line(Axis.even(10, 3), slice) }
+fn q(slice: StridedSlice) -> Section { Section.line(Axis.rotating(7, 2), slice) }
+
+fn m(rows: StridedSlice, columns: StridedSlice) -> Section {
+  Section.grid(Division.grid(Axis.rotating(4, 2), Axis.even(6, 2)), rows, columns)
+}
+
+fn letters(lists: Str) -> List<List<Char>> { lists.split(' ').map(list => list.char_list()) }
+fn p_lists() -> List<List<Char>> { letters("abcd efg hij") }
+fn q_lists() -> List<List<Char>> { letters("ACEG BDF") }
+
+fn m_lists() -> List<List<Int>> {
+  [[0, 1, 2, 20, 21, 22], [3, 4, 5, 23, 24, 25], [10, 11, 12, 30, 31, 32], [13, 14, 15, 33, 34, 35]]
+}
+
+// Every parcel, with its sender, its receiver and its items.
+fn post<T: Copy + Owned>(plan: Plan, sources: [List<T>]) -> List<(Int, Int, List<T>)> {
+  var all = List<(Int, Int, List<T>)>()
+  for sender, items in sources {
+    for parcel in plan.sends(sender) { all.push((sender, parcel.receiver, parcel.pack(items))) }
+  }
+
+  all
+}
+
+// Each owner's target list after the copy.
+fn copied<T: Copy + Owned>(plan: Plan, sources: [List<T>], targets: [List<T>]) -> List<List<T>> {
+  var lists = copy targets
+  for owner, edit items in lists {
+    plan.keep(owner, sources.get(owner) else [], edit items)
+    for parcel in plan.receives(owner) {
+      parcel.unpack(parcel.pack(sources[parcel.sender]), edit items)
+    }
+  }
+
+  lists
+}
+
+fn visited(parcel: Parcel) -> List<(Int, Int)> {
+  var moves = List<(Int, Int)>()
+  parcel.each((source, target) => moves.push((source, target)))
+  expect parcel.size() == moves.size
+  moves
+}
+
+fn odd_letters() -> Plan { Plan.of_slices(p(strided(1, 10, 2)), q(strided(1, 6, 1))) }
+
+test "every second item goes to a shorter line" {
+  plan = odd_letters()
+  expect post(plan, p_lists()) == [(0, 1, ['b']), (2, 0, ['h']), (2, 1, ['j'])]
+  expect plan.kept_size(0) == 1 and plan.kept_size(1) == 1 and plan.kept_size(2) == 0
+  expect copied(plan, p_lists(), q_lists()) == letters("AdhG bfj")
+}
+
+test "part of a matrix goes upside down into another" {
+  target = Division.grid(Axis.even(4, 2), Axis.even(4, 1))
+  plan = Plan.of_slices(
+    m(strided(1, 4, 1), strided(0, 6, 2)),
+    Section.grid(target, strided(3, 0, -1), strided(1, 4, 1)),
+  )
+
+  expect post(plan, m_lists())
+    == [(0, 1, [20, 22]), (2, 0, [30, 32]), (2, 1, [10, 12]), (3, 0, [34]), (3, 1, [14])]
+  expect copied(plan, m_lists(), List.filled(2, List.filled(8, -1)))
+    == [[-1, -1, -1, -1, -1, 30, 32, 34], [-1, 20, 22, 24, -1, 10, 12, 14]]
+}
+
+test "a matrix's row goes into a line" {
+  plan = Plan.of_slices(m(strided(2, 3, 1), strided(0, 6, 1)), q(strided(0, 6, 1)))
+  sources = m_lists().map(items => items.map(item => "{item}"))
+  targets = q_lists().map(items => items.map(item => "{item}"))
+  expect copied(plan, sources, targets) == [["20", "22", "24", "G"], ["21", "23", "25"]]
+}
+
+test "empty slices copy nothing" {
+  plan = Plan.of_slices(p(strided(50, 50, 1)), q(strided(3, 3, 1)))
+  expect post(plan, p_lists()).is_empty() and copied(plan, p_lists(), q_lists()) == q_lists()
+}
+
+test "a copy of a whole line has the parcels of a change of division" {
+  (all, turns) = (strided(0, 10, 1), Axis.rotating(10, 3, 2))
+  change = Plan(p(all).division, Division.line(turns))
+  plan = Plan.of_slices(p(all), Section.line(turns, all))
+  expect post(plan, p_lists()) == post(change, p_lists())
+  for owner in 0..3 {
+    expect plan.sends(owner).map(visited) == change.sends(owner).map(visited)
+  }
+}
+
+test "slices of different shapes are refused, even empty ones" {
+  expect Plan.of_slices(
+    m(strided(0, 4, 1), strided(2, 3, 1)),
+    q(strided(0, 4, 1)),
+  ) fails :shapes_differ(Shape { rows: 4, columns: 1 }, Shape { rows: 1, columns: 4 })
+  no_rows = strided(0, 0, 1)
+  expect Plan.of_slices(
+    m(no_rows, strided(0, 3, 1)),
+    m(no_rows, strided(0, 4, 1)),
+  ) fails :shapes_differ(Shape { rows: 0, columns: 3 }, Shape { rows: 0, columns: 4 })
+}
+
+test "the first bad slice is refused, before any difference in shape" {
+  expect Plan.of_slices(p(strided(0, 11, 1)), q(strided(0, 4, 0))) fails :slice_outside(10)
+  expect Plan.of_slices(p(strided(0, 4, 1)), q(strided(3, 8, 1))) fails :slice_outside(7)
+  expect Plan.of_slices(p(strided(0, 4, 1)), q(strided(0, 4, 0))) fails :zero_step
+
+  // Each slice from the nth on is outside, by a position that tells which it is.
+  for n in 0..4 {
+    slices = List.filled_by(4, i => if i < n { strided(0, i, 1) } else { strided(10 + i, 0, -1) })
+    expect Plan.of_slices(m(slices[0], slices[1]), m(slices[2], slices[3])) fails :slice_outside(
+      position
+    ) and position == 10 + n
+  }
+}
+
+test "a slice of one item or none may be written with any numbers" {
+  (least, most) = (Int.min_value(), Int.max_value())
+  one = Plan.of_slices(p(strided(9, -1, least)), q(strided(1, most, most)))
+  expect copied(one, p_lists(), q_lists()) == letters("ACEG jDF")
+  nothing = Plan.of_slices(p(strided(most, least, 1)), q(strided(least, most, least)))
+  expect copied(nothing, p_lists(), q_lists()) == q_lists()
+}
+
+test "a list that's only the size of the slice's part is refused, and nothing is written" {
+  plan = odd_letters()
+  parcel = try plan.parcel(0, 1)
+  var short = ['B', 'D']
+  expect plan.keep(1, p_lists()[1], edit short) fails :wrong_new_size(Mismatch {
+    expected: 3,
+    found: 2,
+  })
+
+  expect parcel.unpack(['b'], edit short) fails :wrong_new_size(Mismatch { expected: 3, found: 2 })
+  expect parcel.pack(['b', 'd']) fails :wrong_old_size(Mismatch { expected: 4, found: 2 })
+  expect short == ['B', 'D']
+}
+
+// One end of a copy in the model: each owner's items, and the slice's items in the slice's order.
+// An item is named by its position.
+data Dealt { section: Section, hands: List<List<Int>>, picked: List<Int> }
+
+// Where each item is, as its owner and its index.
+fn places(hands: [List<Int>]) -> Map<Int, (Int, Int)> {
+  var found = Map<Int, (Int, Int)>()
+  for owner, hand in hands {
+    for index, item in hand { found[item] = (owner, index) }
+  }
+
+  found
+}
+
+fn expect_like_model(source: Dealt, target: Dealt) {
+  plan = Plan.of_slices(source.section, target.section)
+  (from, to) = (places(source.hands), places(target.hands))
+
+  // The last of these owners is in neither division.
+  owners = max(source.hands.size, target.hands.size) + 1
+  var moves = List.filled(owners, List.filled(owners, List<(Int, Int)>()))
+  before = target.hands.map(hand => hand.map(item => -1 - item))
+  var after = copy before
+  for n, item in source.picked {
+    (sender, old_index) = from.get(item) else panic("the slice is inside the source")
+    (receiver, new_index) = to.get(target.picked[n]) else panic("the slice is inside the target")
+    moves[sender][receiver].push((old_index, new_index))
+    after[receiver][new_index] = item
+  }
+
+  var all = List<(Int, Int, List<(Int, Int)>)>()
+  for sender in 0..owners {
+    expect plan.kept_size(sender) == moves[sender][sender].size
+    for receiver, between in moves[sender] {
+      if sender == receiver or between.is_empty() {
+        expect plan.parcel(sender, receiver) is none
+      } else {
+        hand = source.hands[sender]
+        expect plan.parcel(sender, receiver) is some(parcel)
+          and visited(parcel) == between.sorted()
+          and parcel.pack(hand) == between.map(move => hand[move.0]).sorted()
+        all.push((sender, receiver, between.sorted()))
+      }
+    }
+  }
+
+  for owner in 0..owners {
+    expect plan.sends(owner).map(listed) == all.filter(parcel => parcel.0 == owner)
+    expect plan.receives(owner).map(listed) == all.filter(parcel => parcel.1 == owner)
+  }
+
+  expect copied(plan, source.hands, before) == after
+}
+
+fn listed(parcel: Parcel) -> (Int, Int, List<(Int, Int)>) {
+  (parcel.sender, parcel.receiver, visited(parcel))
+}
+
+type Step = Int where 1 <= it <= 7
+type Margin = Int where 0 <= it <= 9
+
+// A slice of any number of items, and an axis that leaves a margin on each side of it.
+data Sketch { front: Margin, back: Margin, step: Step, is_backward: Bool }
+
+fn Sketch.axis_size(self, count: Int) -> Int { @front + max(count - 1, 0) * @step + 1 + @back }
+
+fn Sketch.slice(self, count: Int) -> StridedSlice {
+  last = @front + (count - 1) * @step
+  if count == 0 { return strided(@front, @front, @step) }
+  if @is_backward { strided(last, @front - 1, -@step) } else { strided(@front, last + 1, @step) }
+}
+
+fn dealt_line(dealing: Dealing, size: Int, slice: StridedSlice) -> Dealt {
+  Dealt {
+    section: Section.line(model.built(dealing, size), slice),
+    hands: model.hands(dealing, size),
+    picked: walked(slice),
+  }
+}
+
+test "every copy between small lines is like the model's" {
+  dealings: List<Dealing> = [
+    :even(3),
+    :cut_at([0, 9, 9]),
+    :rotating(2, 1),
+    :rotating(3, 2),
+    :rotating(2, 9),
+  ]
+  slices = [strided(3, 33, 1), strided(36, 6, -1), strided(1, 61, 2), strided(89, -1, -3)]
+  ends = dealings.flat_map(dealing => slices.map(slice => dealt_line(dealing, 90, slice)))
+  for source in ends {
+    for target in ends { expect_like_model(source, target) }
+  }
+}
+
+test "any copy between lines is like the model's" (
+  from: Dealing,
+  to: Dealing,
+  source: Sketch,
+  target: Sketch,
+  count: u8,
+) {
+  expect_like_model(
+    dealt_line(from, source.axis_size(count), source.slice(count)),
+    dealt_line(to, target.axis_size(count), target.slice(count)),
+  )
+}
+
+data GridSketch { grid: Grid, rows: Sketch, columns: Sketch }
+
+fn dealt_grid(grid: Grid, shape: Shape, rows: StridedSlice, columns: StridedSlice) -> Dealt {
+  Dealt {
+    section: Section.grid(model.built_grid(grid, shape.rows, shape.columns), rows, columns),
+    hands: model.grid_hands(grid, shape.rows, shape.columns),
+    picked: walked(rows)
+      .flat_map(row => walked(columns).map(column => row * shape.columns + column)),
+  }
+}
+
+fn GridSketch.dealt(self, rows: Int, columns: Int) -> Dealt {
+  shape = Shape { rows: @rows.axis_size(rows), columns: @columns.axis_size(columns) }
+  dealt_grid(@grid, shape, @rows.slice(rows), @columns.slice(columns))
+}
+
+test "any copy between grids is like the model's" (
+  source: GridSketch,
+  target: GridSketch,
+  rows: Margin,
+  columns: Side,
+) {
+  expect_like_model(source.dealt(rows, columns), target.dealt(rows, columns))
+}
+
+fn dealt_large(dealing: LargeDealing, sketch: Sketch, count: Int) -> Dealt {
+  Dealt {
+    section: Section.line(model.built_large(dealing, sketch.axis_size(count)), sketch.slice(count)),
+    hands: model.large_hands(dealing, sketch.axis_size(count)),
+    picked: walked(sketch.slice(count)),
+  }
+}
+
+test "any copy among dozens of owners is like the model's" (
+  from: LargeDealing,
+  to: LargeDealing,
+  source: Sketch,
+  target: Sketch,
+  count: Length,
+) {
+  expect_like_model(dealt_large(from, source, count), dealt_large(to, target, count))
+}
+
+data Enough {}
+
+test "a copy of a trillion items is planned at once" {
+  count = 1_000_000_000_000
+  plan = Plan.of_slices(
+    Section.line(Axis.rotating(3 * count, 16, 64), strided(0, 3 * count, 3)),
+    Section.line(Axis.rotating(count, 12, 100), strided(count - 1, -1, -1)),
+  )
+
+  expect plan.sends(1).size == 11 and plan.receives(1).size == 15
+  expect plan.kept_size(1) == 5_208_333_285
+  parcel = try plan.parcel(1, 3)
+  expect parcel.size() == 5_208_333_304
+  expect parcel.each((source, target) => {
+    expect source == 2 and target == 83_333_333_377
+    fail Enough {}
+  }) fails Enough {}
+}
+
+test "a huge copy accounts for every item" {
+  (size, count) = (1 << 56, 1 << 53)
+  axes = [
+    Axis.even(size, 5),
+    Axis.of_lengths([1, size - 3, 0, 2]),
+    Axis.rotating(size, 4),
+    Axis.rotating(size, 3, 10),
+    Axis.rotating(size, 2, (1 << 52) + 1),
+  ]
+
+  slices = [strided(5, count + 5, 1), strided(size - 1, size - 1 - 7 * count, -7)]
+  sections = axes.flat_map(axis => slices.map(slice => Section.line(axis, slice)))
+  for source in sections {
+    for target in sections {
+      plan = Plan.of_slices(source, target)
+      for owner in 0..plan.owners() {
+        kept = plan.kept_size(owner)
+        expect kept + plan.sends(owner).sum(parcel => Int(parcel.size()))
+          == source.division.part_of(owner, source.rows, source.columns).size()
+        expect kept + plan.receives(owner).sum(parcel => Int(parcel.size()))
+          == target.division.part_of(owner, target.rows, target.columns).size()
+      }
+    }
+  }
+}
+
+test "an owner with few partners in a copy doesn't look at all the owners" {
+  (size, owners) = (1 << 56, 1 << 40)
+  (blocks, turns) = (Axis.even(size, owners), Axis.rotating(size, owners))
+  (odd, back) = (strided(1, size, 2), strided(size / 2 - 1, -1, -1))
+  halved = Plan.of_slices(Section.line(blocks, odd), Section.line(blocks, back))
+  expect halved.receives(0).map(parcel => Int(parcel.sender)) == [owners - 2, owners - 1]
+
+  // This step only ever lands on two of the rotation's owners.
+  gathered = Plan.of_slices(
+    Section.line(turns, strided(3, size, owners / 2)),
+    Section.line(Axis.even(1 << 17, 1), strided(0, 1 << 17, 1)),
+  )
+
+  expect gathered.receives(0).map(parcel => Int(parcel.sender)) == [3, owners / 2 + 3]
+}
+
+test "an owner that's outside one of the slices doesn't look at the owners along the other" {
+  (long, first) = (strided(0, 1 << 50, 1), strided(0, 1, 1))
+  (whole, crowd, two) = (Axis.even(1 << 50, 1), Axis.even(1 << 50, 1 << 40), Axis.even(2, 2))
+  for (few, many) in [
+    (
+      Section.grid(Division.grid(whole, two), long, first),
+      Section.grid(Division.grid(crowd, two), long, first),
+    ),
+    (
+      Section.grid(Division.grid(two, whole), first, long),
+      Section.grid(Division.grid(two, crowd), first, long),
+    ),
+  ] {
+    expect Plan.of_slices(few, many).sends(1).is_empty()
+    expect Plan.of_slices(many, few).receives(1).is_empty()
+  }
+}
