@@ -9,25 +9,42 @@ import ./route { Route }
 // The items wait as they were packed, since a T has no default to fill a list's other places with.
 pub type Inbox<T: Copy + Owned> {
   size: Size,
+  backdrop: List<T>,  // The target list as it was. It may be left empty if every place is filled.
   awaited: Map<Size, Parcel>,  // By their senders.
   arrived: List<Delivery<T>>,  // The first is what the owner keeps.
 }
   claim every _, parcel in @awaited { parcel.receiver_size() == @size }
   claim every delivery in @arrived { delivery.route.new_size() == @size }
-  claim @size
-    == @arrived.sum(delivery => delivery.packed.size)
-      + @awaited.values().sum(parcel => parcel.targets().size)
+  claim @backdrop.size == @size or @backdrop.is_empty()
+  claim if @backdrop.size != @size {
+    @size
+      == @arrived.sum(delivery => delivery.packed.size)
+        + @awaited.values().sum(parcel => parcel.targets().size)
+  }
 
 type Delivery<T: Copy + Owned> { route: Route, packed: List<T> }
   claim @packed.size == @route.size()
 
-internal fn Inbox.open(plan: Plan, owner: Size, old_items: [T]) -> Inbox<T> fails Problem {
-  claim succeeds == (old_items.size == plan.from.local_size(owner))
-  claim if succeeds { result.is_opened(plan, owner, old_items) }
+// It only checks the size of `backdrop` if that `is_needed`.
+internal fn Inbox.open(
+  plan: Plan,
+  owner: Size,
+  old_items: [T],
+  take backdrop: List<T>,
+  is_needed: Bool,
+) -> Inbox<T> fails Problem {
+  proved require is_needed or (backdrop.is_empty() and plan.fills_target())
+  claim succeeds
+    == (old_items.size == plan.from.local_size(owner)
+      and (not is_needed or backdrop.size == plan.to.local_size(owner)))
+  claim if succeeds {
+    result.is_opened(plan, owner, old_items) and identical(result.untouched(), backdrop)
+  }
 
   staying = plan.route(owner, owner)
   proof route_places(plan, owner, owner, staying)
   kept = Delivery { route: staying, packed: staying.pack(old_items) }
+  if is_needed { staying.check_new(backdrop.size) }
   parcels = plan.receives(owner)
   awaited = Map.of(parcels, parcel => (parcel.sender, parcel))
   prove every sender: Size { awaited.has(sender) == plan.owes(sender, owner) } by {
@@ -35,8 +52,8 @@ internal fn Inbox.open(plan: Plan, owner: Size, old_items: [T]) -> Inbox<T> fail
   }
 
   prove identical(awaited.values(), parcels)
-  proof sizes_add_up(plan, owner, kept.route, parcels)
-  Inbox { size: plan.to.local_size(owner), awaited, arrived: [kept] }
+  proof if not is_needed { sizes_add_up(plan, owner, kept.route, parcels) }
+  Inbox { size: plan.to.local_size(owner), backdrop, awaited, arrived: [kept] }
 }
 
 // The owners whose parcels haven't been unpacked yet, in order.
@@ -66,7 +83,7 @@ pub fn Inbox.unpack(edit self, sender: Int, packed: [T]) fails Problem {
   }
 
   // The parcel's items go to their places, and those that were at other places stay.
-  claim @size == old @size
+  claim @size == old @size and identical(@backdrop, old @backdrop)
   claim if succeeds and (old @awaited).get(sender) is some(parcel) {
     (every n, target in parcel.targets() { identical(@item(target), packed[n]) })
       and every index in 0..@size {
@@ -90,19 +107,25 @@ pub fn Inbox.finish(take self) -> List<T> fails Problem {
     result.size == old @size and has_their_items(result, old @arrived)
   }
 
+  claim if succeeds { keeps_the_rest(result, old @backdrop, old @arrived) }
+
   if @awaited_senders().first() is some(sender) { fail :missing_parcel(sender) }
 
-  // Each item holds one place until it's overwritten, so a large one isn't copied many times.
-  var items = List<T>()
-  items.reserve_exact(@size)
-  for n, delivery in @arrived {
-    invariant items.size == @arrived[..n].sum(earlier => earlier.packed.size)
+  Inbox { size, backdrop, arrived, .. } = take self
+  var items = backdrop
+  if items.size != size {
+    // Each item holds one place until it's overwritten, so a large one isn't copied many times.
+    items.reserve_exact(size)
+    for n, delivery in arrived {
+      invariant items.size == arrived[..n].sum(earlier => earlier.packed.size)
 
-    items.extend(delivery.packed)
+      items.extend(delivery.packed)
+    }
   }
 
-  for n, delivery in @arrived {
-    invariant items.size == @size and has_their_items(items, @arrived[..n])
+  for n, delivery in arrived {
+    invariant items.size == size and has_their_items(items, arrived[..n])
+    invariant keeps_the_rest(items, old @backdrop, arrived[..n])
 
     delivery.place(edit items)
   }
@@ -145,6 +168,20 @@ spec fn has_their_items<T: Copy + Owned>(items: [T], deliveries: [Delivery<T>]) 
   }
 }
 
+// Each place that no item has come for is as it was in the backdrop, if there is one.
+spec fn keeps_the_rest<T: Copy + Owned>(
+  items: [T],
+  backdrop: [T],
+  deliveries: [Delivery<T>],
+) -> Bool {
+  every index, item in backdrop {
+    if item_among(deliveries, index) is none { identical(items.get(index), item) }
+  }
+}
+
+// The target list that the inbox was started with.
+pub spec fn Inbox.untouched(self) -> [T] { @backdrop }
+
 pub spec fn Inbox.parcel_from(self, sender: Int) -> Parcel? { @awaited.get(sender) }
 
 pub spec fn Inbox.awaits(self, sender: Int) -> Bool { @awaited.has(sender) }
@@ -163,6 +200,8 @@ pub spec fn Inbox.is_opened(self, plan: Plan, owner: Size, old_items: [T]) -> Bo
     and every index in 0..@size {
       if plan.old_owner(owner, index) == owner {
         @item(index) is some(item) and identical(old_items.get(plan.old_index(owner, index)), item)
+      } else {
+        @item(index) is none
       }
     }
 }

@@ -158,13 +158,38 @@ pub fn Plan.kept_size(self, owner: Size) -> Size {
 }
 
 // Starts an owner's new list with the items that it keeps, ready for its parcels. It fails if the
-// old list is of the wrong size. To fill a list of your own instead, use `keep` and
+// old list is of the wrong size. If the plan leaves some of the target array alone, this is the
+// same as `inbox_over` an empty list. To fill a list of your own instead, use `keep` and
 // `Parcel.unpack`.
 pub fn Plan.inbox<T: Copy + Owned>(self, owner: Size, old_items: [T]) -> Inbox<T> fails Problem {
-  claim succeeds == (old_items.size == @from.local_size(owner))
+  claim succeeds
+    == (old_items.size == @from.local_size(owner)
+      and (@fills_target() or @to.local_size(owner) == 0))
   claim if succeeds { result.is_opened(self, owner, old_items) }
 
-  Inbox.open(self, owner, old_items)
+  Inbox.open(self, owner, old_items, [], is_needed: not @fills_target())
+}
+
+// The same for a copy into part of an array. The inbox takes the owner's target list, and finishes
+// as that list with the copied items in their places. It fails if either list is of the wrong size.
+pub fn Plan.inbox_over<T: Copy + Owned>(
+  self,
+  owner: Size,
+  old_items: [T],
+  take new_items: List<T>,
+) -> Inbox<T> fails Problem {
+  claim succeeds
+    == (old_items.size == @from.local_size(owner) and new_items.size == @to.local_size(owner))
+  claim if succeeds {
+    result.is_opened(self, owner, old_items) and identical(result.untouched(), new_items)
+  }
+
+  Inbox.open(self, owner, old_items, new_items, is_needed: true)
+}
+
+// Whether an item is copied to every place of the target array.
+internal fn Plan.fills_target(self) -> Bool {
+  @rows.target.size == @to.rows.size and @columns.target.size == @to.columns.size
 }
 
 // Copies the items that stay with an owner from its old list to its new one. It fails if either

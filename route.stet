@@ -157,7 +157,7 @@ fn Route.check_old(self, found: Size) fails Problem {
   }
 }
 
-fn Route.check_new(self, found: Size) fails Problem {
+internal fn Route.check_new(self, found: Size) fails Problem {
   if found != @new_size() {
     fail :wrong_new_size(Mismatch { expected: @new_size(), found })
   }

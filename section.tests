@@ -33,14 +33,26 @@ fn post<T: Copy + Owned>(plan: Plan, sources: [List<T>]) -> List<(Int, Int, List
   all
 }
 
-// Each owner's target list after the copy.
-fn copied<T: Copy + Owned>(plan: Plan, sources: [List<T>], targets: [List<T>]) -> List<List<T>> {
+// Each owner's target list after the copy, which has to be the same through an inbox.
+fn copied<T: Copy + Owned + Equal>(
+  plan: Plan,
+  sources: [List<T>],
+  targets: [List<T>],
+) -> List<List<T>> {
   var lists = copy targets
   for owner, edit items in lists {
+    var inbox = plan.inbox_over(owner, sources.get(owner) else [], items)
     plan.keep(owner, sources.get(owner) else [], edit items)
-    for parcel in plan.receives(owner) {
+    parcels = plan.receives(owner)
+    for parcel in parcels {
       parcel.unpack(parcel.pack(sources[parcel.sender]), edit items)
     }
+
+    for parcel in reverse parcels {
+      inbox.unpack(parcel.sender, parcel.pack(sources[parcel.sender]))
+    }
+
+    expect inbox.finish() == items
   }
 
   lists
@@ -60,6 +72,7 @@ test "every second item goes to a shorter line" {
   expect post(plan, p_lists()) == [(0, 1, ['b']), (2, 0, ['h']), (2, 1, ['j'])]
   expect plan.kept_size(0) == 1 and plan.kept_size(1) == 1 and plan.kept_size(2) == 0
   expect copied(plan, p_lists(), q_lists()) == letters("AdhG bfj")
+  expect plan.inbox_over(2, p_lists()[2], []).finish().is_empty()
 }
 
 test "part of a matrix goes upside down into another" {
@@ -142,7 +155,42 @@ test "a list that's only the size of the slice's part is refused, and nothing is
 
   expect parcel.unpack(['b'], edit short) fails :wrong_new_size(Mismatch { expected: 3, found: 2 })
   expect parcel.pack(['b', 'd']) fails :wrong_old_size(Mismatch { expected: 4, found: 2 })
+  expect plan.inbox_over(1, p_lists()[1], short) fails :wrong_new_size(Mismatch {
+    expected: 3,
+    found: 2,
+  })
+
+  expect plan.inbox_over(1, ['f'], short) fails :wrong_old_size(Mismatch { expected: 3, found: 1 })
   expect short == ['B', 'D']
+}
+
+test "a copy's inbox refuses a stray, wrongly sized, repeated or missing parcel" {
+  var inbox = odd_letters().inbox_over(1, p_lists()[1], q_lists()[1])
+  expect inbox.awaited_senders() == [0, 2]
+  expect inbox.unpack(-1, ['b']) fails :unexpected_parcel(-1)
+  expect inbox.unpack(0, ['b', 'b']) fails :wrong_parcel_size(Mismatch { expected: 1, found: 2 })
+  expect inbox.awaited_senders() == [0, 2]
+  inbox.unpack(2, ['j'])
+  expect inbox.unpack(2, ['j']) fails :unexpected_parcel(2)
+  expect inbox.finish() fails :missing_parcel(0)
+  inbox.unpack(0, ['b'])
+  expect inbox.finish() == ['b', 'f', 'j']
+}
+
+test "an inbox only does without its target list if the whole target array is filled" {
+  expect odd_letters().inbox(0, p_lists()[0]) fails :wrong_new_size(Mismatch {
+    expected: 4,
+    found: 0,
+  })
+
+  filling = Plan.of_slices(p(strided(2, 9, 1)), q(strided(6, -1, -1)))
+  var inbox = filling.inbox(1, p_lists()[1])
+  inbox.unpack(0, ['d'])
+  inbox.unpack(2, ['h'])
+  expect inbox.finish() == ['h', 'f', 'd']
+
+  // A list that's given is checked all the same.
+  expect filling.inbox_over(1, p_lists()[1], []) fails :wrong_new_size(_)
 }
 
 // One end of a copy in the model: each owner's items, and the slice's items in the slice's order.

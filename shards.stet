@@ -53,7 +53,7 @@ pub type Plan = plan.Plan
 // Describes all that one owner sends to another.
 pub type Parcel = plan.Parcel
 
-// Builds an owner's new list as its parcels arrive: `plan.inbox(owner, old_items)`.
+// Builds an owner's new list as its parcels arrive: `plan.inbox` or `plan.inbox_over`.
 pub type Inbox<T: Copy + Owned> = inbox.Inbox<T>
 
 // Why a call was refused.
