@@ -7,12 +7,16 @@
 // whole one. That is on the order of the square root of the axis's size at worst, and usually a
 // handful.
 
-part strided, walks, proofs/overlap, proofs/strided
+part stretches, strided, walks, proofs/overlap, proofs/strided
 
 import ./axis { Count }
 import ./comb { Comb, Distance, common_period, teeth_later, same_period }
-import ./indexes { all_below, is_rising, is_stretch, moved, repeated, repeated_at, repeated_moves }
+import ./indexes {
+  all_below, facing, is_rising, is_stretch, moved, repeated, repeated_at, repeated_moves,
+}
 import ./lane { Lane, held_is_inside }
+
+pub type Side = source | target
 
 // Where a strip's first run starts in one of the combs, and how far apart its runs start.
 pub data Track { start: Size, step: Distance }
@@ -102,6 +106,10 @@ fn size_of(strips: [Strip]) -> Size {
   }
 
   size
+}
+
+internal inline fn Strip.track(self, side: Side) -> Track {
+  if side is :source { @source } else { @target }
 }
 
 internal inline fn Strip.size(self) -> Int {
@@ -207,8 +215,6 @@ fn strips_by_tooth(coarse: Comb, fine: Comb, start: Size, end: Size) -> List<Str
 
 // The claims about overlaps are written in these terms.
 
-pub spec type Side = source | target
-
 // The positions that are in both combs, in order.
 pub spec fn shared(comb: Comb, other: Comb) -> [Int] {
   opaque
@@ -310,10 +316,6 @@ pub spec fn Strip.indexes(self, side: Side) -> [Int] {
 
   track = @track(side)
   repeated(range_list(track.start, track.start + @length), track.step, @count)
-}
-
-pub spec fn Strip.track(self, side: Side) -> Track {
-  if side is :source { @source } else { @target }
 }
 
 pub spec fn Strip.is_shifted(self, from: Strip, distance: Int, side: Side) -> Bool {

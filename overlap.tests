@@ -27,6 +27,25 @@ fn pairs(overlap: Overlap) -> List<(Int, Int)> {
   }
 
   expect walk.strips.done == overlap.size
+  for side in Side.all {
+    indexes = found.map(pair => if side is :source { pair.0 } else { pair.1 })
+    for most in [1, 3, 1000] {
+      expect side_indexes(overlap, side, false, most) == indexes
+      expect side_indexes(overlap, side, true, most) == indexes.reversed()
+    }
+  }
+
+  found
+}
+
+// The indexes of a side's walk that takes at most this many from each stretch.
+fn side_indexes(overlap: Overlap, side: Side, is_backward: Bool, most: Int) -> List<Int> {
+  var found = List<Int>(), walk = overlap.side_walk(side, is_backward)
+  while found.size < overlap.size {
+    stretch = walk.stretch_after(found.size)
+    for i in 0..min(stretch.count, most) { found.push(stretch.start + i * stretch.step) }
+  }
+
   found
 }
 

@@ -48,6 +48,47 @@ internal inline fn StripWalk.next(edit self) -> Strip {
   strip
 }
 
+// A walk that has given every strip, so that it can go back over them.
+fn Overlap.strips_from_end(self) -> StripWalk {
+  claim identical(result.overlap, self) and result.done == @size
+
+  StripWalk { overlap: self, done: @size, cycle: @cycles.size, at: @rest.size }
+}
+
+// Takes back the latest strip, and returns it.
+fn StripWalk.previous(edit self) -> Strip {
+  proved require @done > 0
+  claim identical(@overlap, old @overlap) and @overlap.has_strip(result, @done)
+  claim @done == old @done - result.count * result.length
+
+  if @cycle == @overlap.cycles.size and @at > 0 {
+    proof {
+      rest_strip_at(@overlap, @at - 1, :source)
+      rest_strip_at(@overlap, @at - 1, :target)
+    }
+
+    @at -= 1
+    strip = @overlap.rest[@at]
+    @done -= strip.size()
+    return strip
+  }
+
+  if @at == 0 {
+    if @turn == 0 {
+      proof unrolled_at(@overlap.cycles, @cycle - 1, :source)
+      @cycle -= 1
+      @turn = @overlap.cycles[@cycle].turns
+    }
+
+    (@turn, @at) = (@turn - 1, @overlap.cycles[@cycle].strips.size)
+  }
+
+  @at -= 1
+  strip = @overlap.cycle_strip(@cycle, @turn, @at)
+  @done -= strip.size()
+  strip
+}
+
 // One of a cycle's strips, as it is on one of its turns.
 inline fn Overlap.cycle_strip(self, number: Size, turn: Size, at: Size) -> Strip {
   spec before = unrolled(@cycles[..number], :source).size
