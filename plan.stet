@@ -218,6 +218,26 @@ pub fn Plan.keep<T: Copy + Owned>(self, owner: Size, old_items: [T], edit new_it
   }
 }
 
+// The same where the source and the target are one list. It's as if every item were read before any
+// is written, and it needs no more room. Pack the owner's parcels before this, and unpack after it.
+pub fn Plan.keep_in_place<T: Copy + Owned>(self, owner: Size, edit items: [T]) fails Problem {
+  claim succeeds == (items.size == @from.local_size(owner) and items.size == @to.local_size(owner))
+  claim if fails { identical(items, old items) }
+  claim if succeeds {
+    every index, item in items {
+      if @old_owner(owner, index) == owner {
+        identical((old items).get(@old_index(owner, index)), item)
+      } else {
+        identical((old items)[index], item)
+      }
+    }
+  }
+
+  route = @route(owner, owner)
+  route.transfer_in_place(edit items)
+  proof route_places(self, owner, owner, route)
+}
+
 internal fn Plan.route(self, sender: Size, receiver: Size) -> Route {
   claim @is_route(sender, receiver, result)
 

@@ -1,9 +1,9 @@
 // The items that go from one owner in the old division to one owner in the new division. The two
 // may be the same owner, and then these are the items that it keeps.
 
-part proofs/route
+part in_place, proofs/in_place, proofs/route
 
-import ./axis { Axis, is_located, is_placed, share_indexes }
+import ./axis { Axis, Count, is_located, is_placed, share_indexes }
 import ./comb { Comb }
 import ./copying { Moves, copied, gathered }
 import ./indexes {
@@ -56,6 +56,10 @@ internal fn Link.between(
 
   proof overlap_joins(link, pairing, from, source, to, target)
   link
+}
+
+internal fn Link.local_size(self, side: Side) -> Size {
+  if side is :source { @sender_size } else { @receiver_size }
 }
 
 internal data Route { rows: Link, columns: Link }
@@ -337,8 +341,4 @@ spec fn Route.row_start(self, r: Int, side: Side) -> Int {
   require 0 <= r < @rows.overlap.size
 
   @rows.overlap.indexes(side)[r] * @columns.local_size(side)
-}
-
-internal spec fn Link.local_size(self, side: Side) -> Int {
-  if side is :source { @sender_size } else { @receiver_size }
 }

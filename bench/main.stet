@@ -1,7 +1,8 @@
 // Times changes of division on one core: every owner's planning, packing, keeping and unpacking,
-// with nothing sent. Afterward it checks that each item arrived at its place.
+// with nothing sent. Afterward it checks that each item arrived at its place. Then it does the same
+// for copies from one slice to another.
 
-import shards { Axis, Division, Plan }
+import shards { Axis, Division, Plan, Section, StridedSlice }
 
 const side = 4096
 const size = side * side
@@ -53,11 +54,86 @@ fn time_inboxes(plan: Plan, before: [List<Int>], expected: [List<Int>]) -> Durat
 }
 
 fn time_planning(name: Str, from: Axis, to: Axis) {
-  plan = Plan(Division.line(from), Division.line(to))
+  time_parcels(name, Plan(Division.line(from), Division.line(to)))
+}
+
+fn time_parcels(name: Str, plan: Plan) {
   start = Clock.monotonic()
   parcels = plan.sends(1).size + plan.receives(1).size
   spent = Clock.monotonic() - start
   Console.print("{name.pad_end(40)}{spent.micros()} us for {parcels} parcels")
+}
+
+// A copy within one array, first into other lists and then in place, which have to agree.
+fn time_copy(name: Str, source: Section, target: Section) {
+  plan = Plan.of_slices(source, target)
+  var lists = List.filled_by(plan.owners(), owner => numbered(plan.from, owner))
+  var others = copy lists
+  start = Clock.monotonic()
+  for owner, items in lists {
+    plan.keep(owner, items, edit others[owner])
+    for parcel in plan.sends(owner) {
+      parcel.unpack(parcel.pack(items), edit others[parcel.receiver])
+    }
+  }
+
+  middle = Clock.monotonic()
+  parcels = List.filled_by(lists.size, owner => plan.sends(owner)).flatten()
+  packed = parcels.map(parcel => parcel.pack(lists[parcel.sender]))
+  for owner, edit items in lists { plan.keep_in_place(owner, edit items) }
+  for n, parcel in parcels { parcel.unpack(packed[n], edit lists[parcel.receiver]) }
+  in_place = Clock.monotonic() - middle
+  if lists != others { panic("the two copies differ") }
+  Console.print("{name.pad_end(40)}{(middle - start).ms()} ms, or {in_place.ms()} ms")
+}
+
+fn strided(start: Int, stop: Int, step: Int = 1) -> StridedSlice {
+  StridedSlice { start, stop, step }
+}
+
+fn time_copies() {
+  Console.print("Copying within {size.with_commas()} Ints, into other lists or in place")
+  (all, front, back) = (strided(0, side), strided(0, side - 1), strided(1, side))
+  (near, far, even) = (strided(0, side / 2), strided(side / 2, side), strided(0, side, 2))
+  backward = strided(side - 1, -1, -1)
+  for (kind, whole) in [("blocks", tiles(4, 4, side / 4)), ("tiles", tiles(4, 4, 32))] {
+    for (name, rows, columns, to_rows, to_columns) in [
+      ("shift by a row", front, all, back, all),
+      ("shift by a column", all, back, all, front),
+      ("a corner", far, far, near, near),
+      ("every second point", even, even, near, near),
+      ("a half turn", all, all, backward, backward),
+    ] {
+      time_copy(
+        "{name}, in {kind}",
+        Section.grid(whole, rows, columns),
+        Section.grid(whole, to_rows, to_columns),
+      )
+    }
+  }
+}
+
+// Every third item of one line goes backward into the other.
+fn time_strided(name: Str, from: Axis, to: Axis) {
+  source = Section.line(from, strided(0, from.size, 3))
+  time_parcels(name, Plan.of_slices(source, Section.line(to, strided(to.size - 1, -1, -1))))
+}
+
+fn time_strided_planning(count: Int) {
+  Console.print("The same for every third item, copied backward")
+  time_strided("blocks to blocks", Axis.even(3 * count, 1_000_000), Axis.even(count, 300_000))
+  time_strided("blocks to rotation", Axis.even(3 * count, 1000), Axis.rotating(count, 1000, 64))
+  for (name, owners, block, to_owners, to_block) in [
+    ("rotation by 64 to rotation by 100", 1000, 64, 999, 100),
+    ("rotations that never line up", 16, 62_501, 16, 62_503),
+    ("rotation with one more owner", 10_000, 1, 10_001, 1),
+  ] {
+    time_strided(
+      name,
+      Axis.rotating(3 * count, owners, block),
+      Axis.rotating(count, to_owners, to_block),
+    )
+  }
 }
 
 fn blocks(owners: Int) -> Division { Division.line(Axis.even(size, owners)) }
@@ -80,6 +156,7 @@ fn main() {
   time_change("rotation by 64 to rotation by 100", rotation(16, 64), rotation(12, 100))
   time_change("bands of rows to bands of columns", tiles(16, 1, 256), tiles(1, 16, 256))
   time_change("4 x 4 tiles to 2 x 8", tiles(4, 4, 32), tiles(2, 8, 48))
+  time_copies()
 
   vast = 1_000_000_000_000
   Console.print("Planning one owner's parcels for {vast.with_commas()} items")
@@ -106,4 +183,5 @@ fn main() {
     Axis.rotating(vast, 16, 4096),
     Axis.rotating(vast, 4097),
   )
+  time_strided_planning(vast)
 }
