@@ -73,8 +73,11 @@ pub fn common_period(first: Count, second: Count) -> Count? {
   claim if result is some(period) { period % first == 0 and period % second == 0 }
 
   proof common_multiple(first, second, first.gcd(second))
-  Count.of(try (first / first.gcd(second)).checked_mul(second))
+  product(first / first.gcd(second), second)
 }
+
+// The product of two counts, if that's a Count too.
+pub fn product(first: Count, second: Count) -> Count? { Count.of(try first.checked_mul(second)) }
 
 // The fewest steps of this length from a position that end on a tooth, if any number does.
 pub fn Comb.steps_to_tooth(self, position: Size, stride: Count) -> Size? {

@@ -4,7 +4,7 @@
 part proofs/lane
 
 import ./axis { Count }
-import ./comb { Comb, Distance, common_multiple, common_period, same_period }
+import ./comb { Comb, Distance, common_multiple, common_period, product, same_period }
 
 // The positions of a slice that's inside its axis.
 pub data Progression { first: Size, step: Distance, size: Size }
@@ -173,6 +173,37 @@ pub fn Lane.end_of_phases(self, round: Count) -> Size {
   min(first + period, @end)
 }
 
+// The share's teeth on a scale where each rank takes `factor` strides, if that fits in a comb.
+pub fn Lane.scaled_teeth(self, factor: Count) -> Comb? {
+  claim if result is some(scaled) {
+    scaled.start <= 0 and every rank: Size {
+      if @has(rank) { scaled.is_on_tooth(rank * (@along.stride() * factor)) }
+    }
+  }
+
+  period = try product(@teeth.period, factor)
+  proof {
+    mul_monotonic(@teeth.width, @teeth.period, factor)
+    mul_monotonic(-@teeth.start, @teeth.period, factor)
+  }
+
+  scaled = Comb {
+    start: @teeth.start * factor,
+    end: 0,
+    width: (@teeth.width - 1) * factor + 1,
+    period,
+  }
+
+  prove every rank: Size {
+    if @has(rank) { scaled.is_on_tooth(rank * (@along.stride() * factor)) }
+  } by {
+    on_teeth(self, rank)
+    tooth_scales(@teeth, scaled, factor, rank * @along.stride())
+  }
+
+  scaled
+}
+
 // About how many ranks the slice stays on a whole tooth.
 pub fn Lane.run_length(self) -> Size { @share.width / @along.stride() }
 
@@ -211,7 +242,7 @@ spec fn Progression.is_window(self, share: Comb, start: Int, end: Int) -> Bool {
 
 // The slice is on one of the share's teeth just when the distance that it has gone is on `teeth`.
 spec fn Progression.sees(self, share: Comb, teeth: Comb) -> Bool {
-  teeth.start <= 0 and every rank in 0..@size {
+  -teeth.period <= teeth.start <= 0 and every rank in 0..@size {
     if @at(rank) >= share.start {
       share.is_on_tooth(@at(rank)) == teeth.is_on_tooth(rank * @stride())
     }

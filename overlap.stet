@@ -10,7 +10,7 @@
 part stretches, strided, walks, proofs/overlap, proofs/strided
 
 import ./axis { Count }
-import ./comb { Comb, Distance, common_period, teeth_later, same_period }
+import ./comb { Comb, Distance, common_period, product, teeth_later, same_period }
 import ./indexes {
   all_below, facing, is_rising, is_stretch, moved, repeated, repeated_at, repeated_moves,
 }

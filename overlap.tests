@@ -1,5 +1,5 @@
 import ./lane { Progression }
-import ./lanes { LaneSketch, lane_of, searched }
+import ./lanes { LaneSketch, Step, lane_of, searched }
 
 type Small = Int where 0 <= it <= 12
 data Sketch { start: Small, length: u8, width: Small, gap: Small }
@@ -196,4 +196,31 @@ test "huge lanes that never meet are only searched for one joint period" {
   evens = lane_over(Comb { start: 0, end: 1 << 56, width: 1, period: 2 }, 3, 1 << 50)
   odds = lane_over(Comb { start: 1, end: 1 << 56, width: 1, period: 2 }, 1, 1 << 50)
   expect Overlap.of_lanes(evens, odds).size == 0
+}
+
+fn sparse_lane(sparse: Sparse, step: Step) -> Lane {
+  lane_over(sparse_comb(sparse), if step == 0 { 1 } else { step }, 9000 / max(step.abs(), 1))
+}
+
+test "sparse lanes share what a search finds" (
+  source: Sparse,
+  target: Sparse,
+  first: Step,
+  second: Step,
+) {
+  expect_lanes_like_a_search(sparse_lane(source, first), sparse_lane(target, second))
+}
+
+test "lanes that meet once in a hundred million teeth aren't searched tooth by tooth" {
+  (end, period, size) = (1 << 56, 200_000_000, 1 << 54)
+  source = Lane(
+    Progression { first: 0, step: 3, size },
+    Comb { start: 3 * (1 << 53) % period, end, width: 1, period },
+  )
+  target = Lane(
+    Progression { first: size - 1, step: -1, size },
+    Comb { start: (size - 1 - (1 << 53)) % (period + 1), end, width: 1, period: period + 1 },
+  )
+  expect pairs(Overlap.of_lanes(source, target))
+    == [(3 * (1 << 53) / period, (size - 1 - (1 << 53)) / (period + 1))]
 }

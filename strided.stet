@@ -71,10 +71,31 @@ fn first_shared(source: Lane, target: Lane, start: Size, end: Size) -> Size? {
 
     next = target.first_from(at)
     if next == at { return at }
-    at = source.first_from(next)
+    if next >= end { break }
+    at = source.first_from(next_chance(source, target, next, end))
   }
 
   none
+}
+
+// A rank before which the lanes share none, from `start` on. Two sparse lanes seldom meet, so this
+// puts their teeth on one scale, and jumps to where those next touch. It stays at `start` if that's
+// on one of the source's teeth, or if the scale is too fine.
+fn next_chance(source: Lane, target: Lane, start: Size, end: Size) -> Size {
+  proved require start < end
+  claim start <= result <= end
+  claim every rank in start..result { not (source.has(rank) and target.has(rank)) }
+
+  (source_stride, target_stride) = (source.along.stride(), target.along.stride())
+  scale = product(source_stride, target_stride) else return start
+  limit = product(scale, end) else return start
+  source_teeth = source.scaled_teeth(target_stride) else return start
+  target_teeth = target.scaled_teeth(source_stride) else return start
+  proof mul_monotonic(start + 1, end, scale)
+  tooth = source_teeth.first_from(start * scale)
+  if tooth == start * scale { return start }
+  meeting = source_teeth.next_meeting(target_teeth, tooth, limit) else limit
+  meeting.ceil_div(scale)
 }
 
 // The ranks that are on the same two teeth as one that the lanes share.

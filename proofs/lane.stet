@@ -52,3 +52,15 @@ proof fn periods_repeat(lane: Lane, ranks: Int) {
 
   claim -(1 << 56) <= shift <= 1 << 56 and lane.repeats(lane.start, lane.end, ranks, shift)
 }
+
+proof fn tooth_scales(teeth: Comb, scaled: Comb, factor: Int, position: Int) {
+  require factor > 0, scaled.start == teeth.start * factor, scaled.period == teeth.period * factor
+  require scaled.width == (teeth.width - 1) * factor + 1, teeth.is_on_tooth(position)
+  claim scaled.is_on_tooth(position * factor)
+
+  (tooth, phase) = ((position - teeth.start) / teeth.period, teeth.phase(position))
+  mul_monotonic(phase, teeth.width - 1, factor)
+  mul_nonnegative(phase, factor)
+  prove position * factor - scaled.start == tooth * scaled.period + phase * factor
+  division_is_unique(position * factor - scaled.start, scaled.period, tooth, phase * factor)
+}
