@@ -4,8 +4,8 @@
 part proofs/axis
 
 import ./comb { Comb, index_rises, plus_multiple, same_period, teeth_later }
-import ./indexes { all_below, is_rising }
-import ./lane { Lane, Progression }
+import ./indexes { all_below, facing, is_rising }
+import ./lane { Lane, Progression, ends_bound, held_is_inside, whole_periods }
 import ./problem { Problem }
 import ./slice { SlicePart, StridedSlice }
 
@@ -208,9 +208,11 @@ internal fn Axis.share(self, owner: Size) -> Comb {
 
 // Whether the owner holds any of these positions.
 internal fn Axis.holds_any(self, owner: Size, along: Progression) -> Bool {
-  claim result or every rank in 0..along.size { @owner_of(along.at(rank)) != owner }
+  claim if @holds(owner, along) { result }
 
-  not Lane(along, @share(owner)).is_empty()
+  held = Lane(along, @share(owner))
+  proof lane_is_held(self, owner, held)
+  not held.is_empty()
 }
 
 // The owners that may hold the positions of a lane's ranks, in order. It steps from block to block,
@@ -234,22 +236,50 @@ internal fn Axis.possible_owners(self, along: Progression, ranks: Lane) -> List<
   var found = List<Size>(), at = ranks.first_from(0)
   while at < end and found.size < @owners {
     invariant at == ranks.end or ranks.has(at)
+    invariant found.size <= @owners and every owner in found { owner < @owners }
     invariant every rank in 0..at {
       if ranks.has(rank) { found.has(@owner_of(along.at(rank))) }
     }
 
     decreases @owners - found.size
 
-    place = @locate(along.position(at)) else panic("the positions are inside the axis")
+    proof ends_bound(along, at)
+    position = along.position(at)
+    place = @locate(position) else panic("the positions are inside the axis")
     found.push(place.owner)
     share = @share(place.owner)
+    prove @owner_of(position) == place.owner and share.has(position)
     past = min(at + along.run_in(share, at), ranks.end)
+    prove every rank in at..past { @owner_of(along.at(rank)) == place.owner } by {
+      prove share.has(along.at(rank))
+    }
+
     at = ranks.first_from(past)
   }
 
   if found.size == @owners {
     everyone = List.filled_by(@owners, owner => Size(owner))
+    prove every rank: Size {
+      if ranks.has(rank) {
+        everyone.get(@owner_of(along.at(rank))) == @owner_of(along.at(rank))
+      }
+    } by {
+      held_is_inside(ranks, rank)
+      ends_bound(along, rank)
+    }
+
     return everyone
+  }
+
+  prove every rank: Size {
+    if ranks.has(rank) { found.has(@owner_of(along.at(rank))) }
+  } by {
+    held_is_inside(ranks, rank)
+    prove every earlier in 0..min(end, rank + 1) {
+      if (rank - earlier) % round == 0 { @owner_of(along.at(earlier)) == @owner_of(along.at(rank)) }
+    } by {
+      owner_seen_earlier(self, along, @share(0).period, round, earlier, rank)
+    }
   }
 
   found.sort()
@@ -313,6 +343,10 @@ pub spec fn Axis.position_of(self, owner: Size, index: Int) -> Int {
   if not (0 <= index < @local_size(owner)) { return -1 }
   prove @position(owner, index) returns _
   @position(owner, index) else -1
+}
+
+internal spec fn Axis.holds(self, owner: Int, along: Progression) -> Bool {
+  any rank in 0..along.size { @owner_of(along.at(rank)) == owner }
 }
 
 // Each owner has one block, and the blocks are in the order of their owners.

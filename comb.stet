@@ -23,7 +23,7 @@ pub fn Comb.solid(start: Size, end: Size) -> Comb {
 
 // How far a position is from the start of the last tooth that begins at or before it.
 pub fn Comb.offset(self, position: Int) -> Int {
-  require position >= @start
+  require @start <= position <= 1 << 57
   claim result == @phase(position)
 
   (position - @start) % @period

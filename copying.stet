@@ -3,7 +3,7 @@
 
 part proofs/copying
 
-import ./indexes { all_below, is_rising, is_stretch }
+import ./indexes { all_below, are_distinct, is_stretch }
 import ./overlap { Side, Strip, run_at }
 
 // Adds the items on the strip's source track to the end of `out`.

@@ -83,6 +83,8 @@ pub fn Division.local_size(self, owner: Size) -> Size {
 
 // Whether the owner holds any item that's in one of these rows and one of these columns.
 internal fn Division.holds_any(self, owner: Size, rows: Progression, columns: Progression) -> Bool {
+  claim if @holds(owner, rows, columns) { result }
+
   (row_owner, column_owner) = @axis_owners(owner)
   @rows.holds_any(row_owner, rows) and @columns.holds_any(column_owner, columns)
 }
@@ -173,6 +175,10 @@ pub spec fn Division.index_of(self, row: Int, column: Int) -> Int {
   opaque
   if not (0 <= row < @rows.size and 0 <= column < @columns.size) { return -1 }
   if @locate(row, column) is some(place) { place.index } else { -1 }
+}
+
+internal spec fn Division.holds(self, owner: Int, rows: Progression, columns: Progression) -> Bool {
+  @rows.holds(owner / @columns.owners, rows) and @columns.holds(owner % @columns.owners, columns)
 }
 
 // What `position` returns, for an item that the owner has.

@@ -40,49 +40,163 @@ internal fn Route.transfer_in_place<T: Copy + Owned>(self, edit items: [T]) fail
     flips_columns: @columns.is_backward,
   }
 
+  spec before = items
   @sweep(:copy_down, from, rising, edit items)
   @sweep(:copy_up, from.reversed(), rising.reversed(), edit items)
+  proof items_keep_order(self, from, rising, before, items)
   if @rows.is_backward or @columns.is_backward {
+    spec in_order = items
     @sweep(:swap_down, rising, Order { side: :target }, edit items)
+    proof items_turn_around(self, rising, before, in_order, items)
   }
 }
 
 // Makes a pass over the first place of each order, then the second of each, and so on.
 fn Route.sweep<T: Copy + Owned>(self, pass: Pass, from: Order, to: Order, edit items: [T]) {
+  spec moves = Moves { sources: @places(from), targets: @places(to) }
+  proved require items.size == @old_size() and items.size == @new_size() and @size() > 0
+  claim identical(items, swept(old items, pass, moves, @size()))
+
   var source_rows = @rows.overlap.side_walk(from.side, from.flips_rows)
   var target_rows = @rows.overlap.side_walk(to.side, to.flips_rows)
   for row in 0..@rows.overlap.size {
+    invariant source_rows.is_over(@rows.overlap, from.side, from.flips_rows)
+    invariant target_rows.is_over(@rows.overlap, to.side, to.flips_rows)
+    invariant source_rows.first <= row <= source_rows.past
+    invariant target_rows.first <= row <= target_rows.past
+    invariant 0 <= row * @columns.overlap.size <= @size()
+    invariant identical(items, swept(old items, pass, moves, row * @columns.overlap.size))
+
+    proof {
+      row_of_places(self, from, row)
+      row_of_places(self, to, row)
+    }
+
     source_row = source_rows.stretch_after(row).start * @columns.local_size(from.side)
     target_row = target_rows.stretch_after(row).start * @columns.local_size(to.side)
-    var sources = @columns.overlap.side_walk(from.side, from.flips_columns)
-    var targets = @columns.overlap.side_walk(to.side, to.flips_columns)
-    var done: Size = 0
-    while done < @columns.overlap.size {
-      decreases @columns.overlap.size - done
+    proof {
+      in_row = Moves {
+        sources: @columns.places(from, source_row),
+        targets: @columns.places(to, target_row),
+      }
 
-      (source, target) = (sources.stretch_after(done), targets.stretch_after(done))
-      count = min(source.count, target.count)
-      pass.apply(
-        Track { start: source_row + source.start, step: source.step },
-        Track { start: target_row + target.start, step: target.step },
-        count,
-        edit items,
-      )
-      done += count
+      stretch_swept(old items, pass, moves, in_row, row * @columns.overlap.size)
     }
+
+    @columns.sweep(pass, from, source_row, to, target_row, edit items)
   }
 }
 
-inline fn Pass.apply<T: Copy + Owned>(self, from: Track, to: Track, count: Count, edit items: [T]) {
+// The same for one row of each order, which start at these indexes of the list.
+inline fn Link.sweep<T: Copy + Owned>(
+  self,
+  pass: Pass,
+  from: Order,
+  source_row: Size,
+  to: Order,
+  target_row: Size,
+  edit items: [T],
+) {
+  spec moves = Moves { sources: @places(from, source_row), targets: @places(to, target_row) }
+  proved require moves.fit(items.size, items.size)
+  claim identical(items, swept(old items, pass, moves, @overlap.size))
+
+  var sources = @overlap.side_walk(from.side, from.flips_columns)
+  var targets = @overlap.side_walk(to.side, to.flips_columns)
+  var done: Size = 0
+  while done < @overlap.size {
+    invariant sources.is_over(@overlap, from.side, from.flips_columns)
+    invariant targets.is_over(@overlap, to.side, to.flips_columns)
+    invariant sources.first <= done <= sources.past and targets.first <= done <= targets.past
+    invariant done <= @overlap.size and identical(items, swept(old items, pass, moves, done))
+    decreases @overlap.size - done
+
+    (source, target) = (sources.stretch_after(done), targets.stretch_after(done))
+    prove moves.sources[done] == source_row + source.start
+    prove moves.targets[done] == target_row + target.start
+    strip = Strip {
+      length: 1,
+      count: min(source.count, target.count),
+      source: Track { start: source_row + source.start, step: source.step },
+      target: Track { start: target_row + target.start, step: target.step },
+    }
+
+    proof {
+      stretch = Moves { sources: strip.indexes(:source), targets: strip.indexes(:target) }
+      single_items(strip, :source)
+      single_items(strip, :target)
+      stretch_swept(old items, pass, moves, stretch, done)
+    }
+
+    pass.apply(strip, edit items)
+    done += strip.count
+  }
+}
+
+inline fn Pass.apply<T: Copy + Owned>(self, strip: Strip, edit items: [T]) {
+  spec moves = Moves { sources: strip.indexes(:source), targets: strip.indexes(:target) }
+  proved require strip.length == 1 and moves.fit(items.size, items.size)
+  claim identical(items, swept(old items, self, moves, strip.count))
+
+  Strip { count, source: from, target: to, .. } = strip
+  proof {
+    single_items(strip, :source)
+    single_items(strip, :target)
+  }
+
   // In a shift, all the items go the same way, so one of the passes has nothing to do.
-  if from.step == to.step and not @acts(from.start, to.start) { return }
+  if from.step == to.step and not @acts(from.start, to.start) {
+    proof nothing_swept(items, self, moves, count)
+    return
+  }
+
   for n in 0..count {
+    invariant identical(items, swept(old items, self, moves, n))
+
+    prove moves.sources[n] == from.start + n * from.step
+      and moves.targets[n] == to.start + n * to.step
     (source, target) = (from.run_start(n), to.run_start(n))
     if not @acts(source, target) { continue }
     if self is :swap_down { items.swap(source, target) } else { items[target] = items[source] }
   }
 }
 
-inline fn Pass.acts(self, source: Int, target: Int) -> Bool {
+inline fn Pass.acts(self, source: Size, target: Size) -> Bool {
   if self is :copy_up { target > source } else { target < source }
+}
+
+// The claims about passes are written in these terms.
+
+spec fn Route.places(self, order: Order) -> [Int] {
+  opaque
+
+  claim result.size == @rows.overlap.size * @columns.overlap.size
+  claim all_below(result, @rows.local_size(order.side) * @columns.local_size(order.side))
+
+  rows = facing(@rows.overlap.indexes(order.side), order.flips_rows)
+  columns = facing(@columns.overlap.indexes(order.side), order.flips_columns)
+  crossed_stays_inside(rows, columns, @rows.local_size(order.side), @columns.local_size(order.side))
+  crossed(rows, columns, @columns.local_size(order.side))
+}
+
+spec fn Link.places(self, order: Order, row_start: Int) -> [Int] {
+  moved(facing(@overlap.indexes(order.side), order.flips_columns), row_start)
+}
+
+// The list, after a pass over the first `count` of these pairs of places.
+spec fn swept<T: Exact>(items: [T], pass: Pass, moves: Moves, count: Int) -> [T] {
+  require 0 <= count <= moves.targets.size, moves.fit(items.size, items.size)
+  claim result.size == items.size
+
+  if count == 0 { return items }
+  earlier = swept(items, pass, moves, count - 1)
+  (source, target) = (moves.sources[count - 1], moves.targets[count - 1])
+  if not comes_first(pass, target, source) { return earlier }
+  written = earlier.with_item_at(target, earlier[source])
+  if pass is :swap_down { written.with_item_at(source, earlier[target]) } else { written }
+}
+
+// A pass that copies up goes from the back of the list, and the others from the front.
+spec fn comes_first(pass: Pass, index: Int, other: Int) -> Bool {
+  if pass is :copy_up { index > other } else { index < other }
 }

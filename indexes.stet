@@ -44,11 +44,17 @@ pub spec fn is_rising(indexes: [Int]) -> Bool {
   }
 }
 
+pub spec fn are_distinct(indexes: [Int]) -> Bool {
+  every j in 0..indexes.size {
+    every i in 0..j { indexes[i] != indexes[j] }
+  }
+}
+
 // The indexes in their own order, or from the last to the first.
 pub spec fn facing(indexes: [Int], is_backward: Bool) -> [Int] {
   opaque
 
-  claim result.size == indexes.size
+  claim result.size == indexes.size and (is_backward or result == indexes)
   claim every i in 0..indexes.size {
     result[i] == indexes[if is_backward { indexes.size - 1 - i } else { i }]
   }
@@ -135,6 +141,40 @@ pub proof fn crossed_rises(rows: [Int], columns: [Int], width: Int) {
     (row, later) = (i / columns.size, j / columns.size)
     prove row <= later
     if row < later { mul_monotonic(rows[row] + 1, rows[later], width) }
+  }
+}
+
+pub proof fn facing_is_distinct(indexes: [Int], is_backward: Bool) {
+  require is_rising(facing(indexes, is_backward))
+  claim are_distinct(indexes)
+
+  (rising, last) = (facing(indexes, is_backward), indexes.size - 1)
+  prove every j in 0..indexes.size {
+    every i in 0..j { indexes[i] != indexes[j] }
+  } by {
+    prove if is_backward { rising[last - j] < rising[last - i] } else { rising[i] < rising[j] }
+  }
+}
+
+pub proof fn crossed_is_distinct(rows: [Int], columns: [Int], width: Int) {
+  spec cells = crossed(rows, columns, width)
+
+  require are_distinct(rows), are_distinct(columns), all_below(columns, width)
+
+  claim are_distinct(cells)
+
+  prove every j in 0..cells.size {
+    every i in 0..j { cells[i] != cells[j] }
+  } by {
+    crossed_from(rows, columns, width, i)
+    crossed_from(rows, columns, width, j)
+    (row, later) = (i / columns.size, j / columns.size)
+    prove row <= later
+    if row < later {
+      mul_monotonic(min(rows[row], rows[later]) + 1, max(rows[row], rows[later]), width)
+    } else {
+      prove i % columns.size < j % columns.size
+    }
   }
 }
 

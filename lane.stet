@@ -23,13 +23,13 @@ pub fn Progression.stride(self) -> Count { @step.abs() }
 
 // The same positions, from the last to the first.
 pub fn Progression.reversed(self) -> Progression {
-  claim result.size == @size and (@size == 0 or result.step == -@step)
+  claim result.size == @size and result.step == -@step
   claim @size == 0 or result.first == @at(@size - 1)
 
-  if @size == 0 {
-    self
-  } else {
-    Progression { ..self, first: @position(@size - 1), step: -@step }
+  Progression {
+    first: if @size == 0 { 0 } else { @position(@size - 1) },
+    step: -@step,
+    size: @size,
   }
 }
 
@@ -72,6 +72,7 @@ pub type Lane {
 }
   claim @end <= @along.size and @share.start >= 0
   claim @period * @along.stride() % @share.period == 0
+  claim -@teeth.period <= @teeth.start <= 0
   claim @along.is_window(@share, @start, @end) and @along.sees(@share, @teeth)
 
 pub fn Lane.new(along: Progression, share: Comb) -> Lane {
@@ -88,7 +89,19 @@ pub fn Lane.new(along: Progression, share: Comb) -> Lane {
 
   (start, end) = (along.ranks_before(enter), along.ranks_before(leave))
   teeth = Comb { ..share, start: tooth.floor_mod(share.period) - share.period, end: 0 }
-  proof teeth_are_seen(along, share, tooth, teeth)
+  prove along.is_window(share, start, end) by { unfold along.is_window(share, start, end) }
+  prove along.sees(share, teeth) by {
+    prove every rank in 0..along.size {
+      if along.at(rank) >= share.start {
+        share.is_on_tooth(along.at(rank)) == teeth.is_on_tooth(rank * along.stride())
+      }
+    } by {
+      rank_is_seen(along, share, tooth, teeth, rank)
+    }
+
+    unfold along.sees(share, teeth)
+  }
+
   Lane { along, share, start, end, period: along.period_in(share), teeth }
 }
 
@@ -125,6 +138,12 @@ pub fn Lane.is_empty(self) -> Bool {
     every rank: Size { not @has(rank) }
   }
 
+  prove every rank: Size {
+    if @has(rank) { rank < @end }
+  } by {
+    held_is_inside(self, rank)
+  }
+
   @first_from(0) == @end
 }
 
@@ -135,7 +154,13 @@ pub fn Lane.run_end(self, rank: Size) -> Size {
 
   proof held_is_inside(self, rank)
   end = min(rank + @along.run_in(@share, rank), @end)
-  prove every later in rank..end { @has(later) } by { on_teeth(self, later) }
+  prove every later in rank..end {
+    @has(later) and @index(later) == @share.index(@along.at(later))
+  } by {
+    unfold @has(later)
+    unfold @index(later)
+  }
+
   end
 }
 
@@ -168,8 +193,21 @@ pub fn Lane.end_of_phases(self, round: Count) -> Size {
 
   first = @first_from(0)
   if first == @end { return @end }
-  if @run_end(first) - first >= round { return first + round }
-  period = common_period(@period, round) else return @end
+  period = if @run_end(first) - first >= round {
+    round
+  } else {
+    common_period(@period, round) else return @end
+  }
+
+  prove every rank in first + period..@end {
+    if @has(rank) {
+      any earlier in 0..first + period { @has(earlier) and (rank - earlier) % round == 0 }
+    }
+  } by {
+    held_is_inside(self, first)
+    phase_seen_earlier(self, first, period, round, rank)
+  }
+
   min(first + period, @end)
 }
 
@@ -242,7 +280,8 @@ spec fn Progression.is_window(self, share: Comb, start: Int, end: Int) -> Bool {
 
 // The slice is on one of the share's teeth just when the distance that it has gone is on `teeth`.
 spec fn Progression.sees(self, share: Comb, teeth: Comb) -> Bool {
-  -teeth.period <= teeth.start <= 0 and every rank in 0..@size {
+  opaque
+  every rank in 0..@size {
     if @at(rank) >= share.start {
       share.is_on_tooth(@at(rank)) == teeth.is_on_tooth(rank * @stride())
     }

@@ -14,7 +14,7 @@ import ./comb { Comb, Distance, common_period, product, teeth_later, same_period
 import ./indexes {
   all_below, facing, is_rising, is_stretch, moved, repeated, repeated_at, repeated_moves,
 }
-import ./lane { Lane, held_is_inside }
+import ./lane { Lane, ends_bound, held_is_inside }
 
 pub type Side = source | target
 

@@ -6,16 +6,17 @@
 
 part proofs/plan
 
-import ./axis { Axis, Count, is_placed }
+import ./axis { Axis, Count, is_placed, lane_is_held }
 import ./copying { Moves }
 import ./division { Division, Shape, is_located }
 import ./inbox { Inbox }
-import ./indexes { all_below, crossed, crossed_from, crossed_has, is_rising }
+import ./indexes { all_below, are_distinct, crossed, crossed_from, crossed_has, is_rising }
 import ./lane { Lane }
-import ./pairing { Pairing }
+import ./pairing { Pairing, has_rank, rank_is_paired, source_is_inside }
 import ./problem { Problem }
 import ./route { Link, Route }
 import ./section { Section }
+import ./slice { StridedSlice }
 
 pub type Plan {
   pub readonly from: Division,
@@ -39,6 +40,13 @@ pub type Parcel {
 pub fn Plan.new(take from: Division, take to: Division) -> Plan fails Problem {
   claim succeeds == (from.rows.size == to.rows.size and from.columns.size == to.columns.size)
   claim if succeeds { identical(result.from, from) and identical(result.to, to) }
+  claim if succeeds {
+    result.fills_target()
+      and result.is_forward()
+      and (every row in 0..to.rows.size { result.old_row(row) == row })
+      and every column in 0..to.columns.size { result.old_column(column) == column }
+  }
+
   claim if fails {
     fails :shapes_differ(first, second)
       and first == Shape { rows: from.rows.size, columns: from.columns.size }
@@ -54,6 +62,16 @@ pub fn Plan.new(take from: Division, take to: Division) -> Plan fails Problem {
 // counted in its slice's own direction. It fails for the first slice that's outside its array or
 // has no step, and then if the shapes of the slices differ, naming the source's first.
 pub fn Plan.of_slices(take source: Section, take target: Section) -> Plan fails Problem {
+  claim succeeds
+    == (source.fits()
+      and target.fits()
+      and source.rows.size() == target.rows.size()
+      and source.columns.size() == target.columns.size())
+  claim if succeeds { result.copies(source, target) }
+  claim if fails and source.fits() and target.fits() {
+    fails :shapes_differ(first, second) and source.has_shape(first) and target.has_shape(second)
+  }
+
   from_rows = source.rows.progression(source.division.rows.size)
   from_columns = source.columns.progression(source.division.columns.size)
   to_rows = target.rows.progression(target.division.rows.size)
@@ -61,12 +79,8 @@ pub fn Plan.of_slices(take source: Section, take target: Section) -> Plan fails 
   from_shape = Shape { rows: from_rows.size, columns: from_columns.size }
   to_shape = Shape { rows: to_rows.size, columns: to_columns.size }
   if from_shape != to_shape { fail :shapes_differ(from_shape, to_shape) }
-  Plan {
-    from: source.division,
-    to: target.division,
-    rows: Pairing(from_rows, to_rows),
-    columns: Pairing(from_columns, to_columns),
-  }
+  (rows, columns) = (Pairing(from_rows, to_rows), Pairing(from_columns, to_columns))
+  Plan { from: source.division, to: target.division, rows, columns }
 }
 
 // How many owners either division has.
@@ -118,7 +132,11 @@ pub fn Plan.receives(self, owner: Size) -> List<Parcel> {
     if @owes(sender, owner) { has_pair(result, sender, owner) }
   }
 
-  if not @to.holds_any(owner, @rows.target, @columns.target) { return [] }
+  if not @to.holds_any(owner, @rows.target, @columns.target) {
+    prove every sender: Size { not @owes(sender, owner) } by { owed_by_axes(self, sender, owner) }
+    return []
+  }
+
   (row_owner, column_owner) = @to.axis_owners(owner)
   rows = links_in(@rows, @from.rows, @to.rows, row_owner)
   columns = links_in(@columns, @from.columns, @to.columns, column_owner)
@@ -265,6 +283,25 @@ fn links_out(pairing: Pairing, from: Axis, sender: Size, to: Axis) -> List<Link>
   held = Lane(pairing.source, from.share(sender))
   receivers = to.possible_owners(pairing.target, held)
   links = receivers.map(receiver => Link.between(pairing, from, sender, to, receiver))
+  proof lane_is_held(from, sender, held)
+  prove every rank in 0..pairing.source.size {
+    if from.owner_of(pairing.source.at(rank)) == sender {
+      has_link(links, sender, to.owner_of(pairing.target.at(rank)))
+    }
+  } by {
+    receiver = to.owner_of(pairing.target.at(rank))
+    prove receivers.has(receiver)
+    if receivers.find(Size(receiver)) is some(n) {
+      link_has_rank(links[n], pairing, from, to, rank)
+    }
+  }
+
+  prove every link in links {
+    if link.overlap.size > 0 { link.sender < from.owners and link.receiver < to.owners }
+  } by {
+    link_is_within(link, pairing, from, to)
+  }
+
   links.into_filtered(link => link.overlap.size > 0)
 }
 
@@ -282,6 +319,23 @@ fn links_in(pairing: Pairing, from: Axis, to: Axis, receiver: Size) -> List<Link
   held = Lane(pairing.target, to.share(receiver))
   senders = from.possible_owners(pairing.source, held)
   links = senders.map(sender => Link.between(pairing, from, sender, to, receiver))
+  proof lane_is_held(to, receiver, held)
+  prove every rank in 0..pairing.source.size {
+    if to.owner_of(pairing.target.at(rank)) == receiver {
+      has_link(links, from.owner_of(pairing.source.at(rank)), receiver)
+    }
+  } by {
+    sender = from.owner_of(pairing.source.at(rank))
+    prove senders.has(sender)
+    if senders.find(Size(sender)) is some(n) { link_has_rank(links[n], pairing, from, to, rank) }
+  }
+
+  prove every link in links {
+    if link.overlap.size > 0 { link.sender < from.owners and link.receiver < to.owners }
+  } by {
+    link_is_within(link, pairing, from, to)
+  }
+
   links.into_filtered(link => link.overlap.size > 0)
 }
 
@@ -421,6 +475,28 @@ pub fn Parcel.each<E>(self, visit: fn(Size, Size) fails E) fails E {
 pub spec fn Plan.old_row(self, row: Int) -> Int { @rows.source_of(row) }
 pub spec fn Plan.old_column(self, column: Int) -> Int { @columns.source_of(column) }
 
+// Each row and column of the target's slices comes from its partner in the source's, and no other
+// row or column gets anything.
+pub spec fn Plan.copies(self, source: Section, target: Section) -> Bool {
+  identical(@from, source.division)
+    and identical(@to, target.division)
+    and are_paired(@rows, source.rows, target.rows)
+    and are_paired(@columns, source.columns, target.columns)
+}
+
+spec fn are_paired(pairing: Pairing, source: StridedSlice, target: StridedSlice) -> Bool {
+  (every index in 0..target.size() {
+    pairing.source_of(target.position(index)) == source.position(index)
+  })
+    and every position: Size {
+      pairing.source_of(position) == -1
+        or any index in 0..target.size() { target.position(index) == position }
+    }
+}
+
+// The items are in the same order in the target as in the source.
+pub spec fn Plan.is_forward(self) -> Bool { not (@rows.is_backward() or @columns.is_backward()) }
+
 // Who held one of an owner's new items before the copy, and where. The owner is -1 if nothing is
 // copied to that place.
 pub spec fn Plan.old_owner(self, owner: Size, index: Int) -> Int {
@@ -438,6 +514,7 @@ pub spec fn Plan.old_index(self, owner: Size, index: Int) -> Int {
 // Whether any item goes from the one owner to the other.
 pub spec fn Plan.owes(self, sender: Int, receiver: Int) -> Bool {
   sender != receiver
+    and sender >= 0
     and 0 <= receiver < @to.owners()
     and any index in 0..@to.local_size(receiver) { @old_owner(receiver, index) == sender }
 }
@@ -452,6 +529,7 @@ internal spec fn Plan.is_route(self, sender: Size, receiver: Size, route: Route)
   (sources, targets) = (route.indexes(:source), route.indexes(:target))
   route.old_size() == @from.local_size(sender)
     and route.new_size() == @to.local_size(receiver)
+    and (is_rising(targets) or not @is_forward())
     and (every n, target in targets {
       @old_owner(receiver, target) == sender and @old_index(receiver, target) == sources[n]
     })
@@ -513,7 +591,7 @@ pub spec fn Parcel.sources(self) -> [Int] {
 }
 
 pub spec fn Parcel.targets(self) -> [Int] {
-  claim result.size == @size() and is_rising(result)
+  claim result.size == @size() and are_distinct(result)
 
   @route.indexes(:target)
 }

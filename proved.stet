@@ -103,17 +103,67 @@ pub fn with_inbox(change: Plan, owner: Size, before: [List<Int>], order: [Size])
     fails Problem {
   require owner < before.size, every sender in order { sender < before.size }
   claim if succeeds { is_new_list(change, owner, before, result) }
+  claim if change.fills_target()
+      and are_old_lists(change, before)
+      and has_each_once(order, before.size) {
+    succeeds
+  }
+
+  delivered(change, owner, before, order, change.inbox(owner, before[owner]))
+}
+
+// Rules 6 and 11. The same for a copy into a target list, whose other places stay as they were.
+pub fn with_inbox_over(
+  change: Plan,
+  owner: Size,
+  before: [List<Int>],
+  order: [Size],
+  target: [Int],
+) -> List<Int> fails Problem {
+  require owner < before.size, every sender in order { sender < before.size }
+  require target.size == change.to.local_size(owner)
+  claim if succeeds {
+    is_new_list(change, owner, before, result) and leaves_the_rest(change, owner, target, result)
+  }
+
   claim if are_old_lists(change, before) and has_each_once(order, before.size) { succeeds }
 
-  var arriving = change.inbox(owner, before[owner])
+  items = delivered(change, owner, before, order, change.inbox_over(owner, before[owner], target))
+  proof rest_is_left(change, owner, target, items)
+  items
+}
+
+fn delivered(
+  change: Plan,
+  owner: Size,
+  before: [List<Int>],
+  order: [Size],
+  take opened: Inbox<Int>,
+) -> List<Int> fails Problem {
+  require owner < before.size, every sender in order { sender < before.size }
+  proved require opened.is_opened(change, owner, before[owner])
+  claim if succeeds { is_new_list(change, owner, before, result) }
+  claim if succeeds {
+    has_old_items(change, owner, (old opened).untouched(), result)
+  }
+
+  claim if are_old_lists(change, before) and has_each_once(order, before.size) { succeeds }
+
+  spec untouched = opened.untouched()
+  var arriving = opened
   for turn, sender in order {
-    invariant arriving.is_for(change, owner)
+    invariant arriving.is_for(change, owner) and arriving.untouched() == untouched
     invariant every other: Size {
       arriving.awaits(other) == (change.owes(other, owner) and not order[..turn].has(other))
     }
 
     invariant every index in 0..arriving.new_size() {
-      if not arriving.awaits(change.old_owner(owner, index)) {
+      if change.old_owner(owner, index) < 0 { arriving.item(index) is none }
+    }
+
+    invariant every index in 0..arriving.new_size() {
+      if change.old_owner(owner, index) >= 0
+          and not arriving.awaits(change.old_owner(owner, index)) {
         is_old_item(change, owner, before, index, arriving.item(index))
       }
     }
@@ -151,10 +201,19 @@ pub fn with_inbox(change: Plan, owner: Size, before: [List<Int>], order: [Size])
   spec full = arriving
   items = arriving.finish()
   prove every index in 0..change.to.local_size(owner) {
-    is_old_item(change, owner, before, index, items.get(index))
+    if change.old_owner(owner, index) >= 0 {
+      is_old_item(change, owner, before, index, items.get(index))
+    }
   } by {
+    was_held(change, owner, index)
     prove not full.awaits(change.old_owner(owner, index))
     prove full.item(index) == items.get(index)
+  }
+
+  prove every index, item in untouched {
+    if change.old_owner(owner, index) < 0 { items.get(index) == item }
+  } by {
+    prove full.item(index) is none
   }
 
   proof all_items_arrived(change, owner, before, items)
@@ -175,11 +234,14 @@ pub fn with_own_list(
     is_new_list(change, owner, before, items)
   }
 
+  claim if succeeds { leaves_the_rest(change, owner, old items, items) }
   claim if are_old_lists(change, before) { succeeds }
 
+  spec target = items
   for turn, sender in order {
+    invariant has_old_items(change, owner, target, items)
     invariant every index in 0..items.size {
-      if order[..turn].has(change.old_owner(owner, index)) {
+      if has_sender(order[..turn], change.old_owner(owner, index)) {
         is_old_item(change, owner, before, index, items[index])
       }
     }
@@ -193,20 +255,59 @@ pub fn with_own_list(
     }
   }
 
+  proof rest_is_left(change, owner, target, items)
   proof if every sender in 0..change.from.owners() { order.has(sender) } {
-    prove every index in 0..items.size {
-      is_old_item(change, owner, before, index, items.get(index))
-    } by {
-      was_held(change, owner, index)
-    }
-
+    owed_are_owners(change, owner)
     all_items_arrived(change, owner, before, items)
   }
 }
 
-// Rule 4. An item whose owner doesn't change is in none of that owner's parcels.
+// Rule 11 within one array. The owner's one list starts as it is in `before`, which is what the
+// senders packed from. It moves what stays, and then unpacks in any order.
+pub fn in_one_list(change: Plan, owner: Size, before: [List<Int>], order: [Size]) -> List<Int>
+    fails Problem {
+  require owner < before.size, every sender in order { sender < before.size }
+  claim if succeeds and every sender in 0..change.from.owners() { order.has(sender) } {
+    is_new_list(change, owner, before, result)
+  }
+
+  claim if succeeds { leaves_the_rest(change, owner, before[owner], result) }
+  claim if are_old_lists(change, before) and identical(change.from, change.to) { succeeds }
+
+  var items = copy before[owner]
+  change.keep_in_place(owner, edit items)
+  for turn, sender in order {
+    invariant items.size == change.to.local_size(owner)
+    invariant has_old_items(change, owner, before[owner], items)
+    invariant every index in 0..items.size {
+      if change.old_owner(owner, index) == owner
+          or has_sender(order[..turn], change.old_owner(owner, index)) {
+        is_old_item(change, owner, before, index, items[index])
+      }
+    }
+
+    prove order[..turn + 1] == order[..turn] + [sender]
+    if change.parcel(sender, owner) is some(parcel) {
+      proof plan.parcel_places(change, parcel)
+      parcel.unpack(parcel.pack(before[sender]), edit items)
+    }
+  }
+
+  proof rest_is_left(change, owner, before[owner], items)
+  proof if every sender in 0..change.from.owners() { order.has(sender) } {
+    owed_are_owners(change, owner)
+    all_items_arrived(change, owner, before, items)
+  }
+
+  items
+}
+
+// Rule 4. If the item that goes to this row and column stays with its owner, it's in none of that
+// owner's parcels.
 pub fn parcels_of(change: Plan, owner: Size, row: Int, column: Int) -> List<Parcel> {
-  claim if change.from.locate(row, column) is some(was)
+  spec from_row = change.old_row(row)
+  spec from_column = change.old_column(column)
+  claim if change.from.locate(from_row, from_column) is some(was)
       and was.owner == owner
       and change.to.locate(row, column) is some(now)
       and now.owner == owner {
@@ -214,7 +315,7 @@ pub fn parcels_of(change: Plan, owner: Size, row: Int, column: Int) -> List<Parc
   }
 
   parcels = change.sends(owner)
-  proof if change.from.locate(row, column) is some(was)
+  proof if change.from.locate(from_row, from_column) is some(was)
       and was.owner == owner
       and change.to.locate(row, column) is some(now)
       and now.owner == owner {
@@ -282,13 +383,28 @@ spec fn has_each_once(order: [Size], owners: Int) -> Bool {
     and every j, owner in order { not order[..j].has(owner) }
 }
 
-// Each of the owner's positions has the item that was at that position before.
+// Each of the owner's positions in the target slice has the item that its partner had before. The
+// claims of `Plan.new` and `Plan.of_slices` say which positions are partners.
 spec fn is_new_list(change: Plan, owner: Size, before: [List<Int>], items: [Int]) -> Bool {
   items.size == change.to.local_size(owner) and every row in 0..change.to.rows.size {
     every column in 0..change.to.columns.size {
-      if change.to.owner_of(row, column) == owner {
-        before.get(change.from.owner_of(row, column)) is some(old_items)
-          and old_items.get(change.from.index_of(row, column)) is some(item)
+      (from_row, from_column) = (change.old_row(row), change.old_column(column))
+      if change.to.owner_of(row, column) == owner and from_row >= 0 and from_column >= 0 {
+        before.get(change.from.owner_of(from_row, from_column)) is some(old_items)
+          and old_items.get(change.from.index_of(from_row, from_column)) is some(item)
+          and items.get(change.to.index_of(row, column)) == item
+      }
+    }
+  }
+}
+
+// Each of its other positions has the item that it had in `target`.
+spec fn leaves_the_rest(change: Plan, owner: Size, target: [Int], items: [Int]) -> Bool {
+  every row in 0..change.to.rows.size {
+    every column in 0..change.to.columns.size {
+      if change.to.owner_of(row, column) == owner
+          and (change.old_row(row) < 0 or change.old_column(column) < 0) {
+        target.get(change.to.index_of(row, column)) is some(item)
           and items.get(change.to.index_of(row, column)) == item
       }
     }

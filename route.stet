@@ -3,17 +3,17 @@
 
 part in_place, proofs/in_place, proofs/route
 
-import ./axis { Axis, Count, is_located, is_placed, share_indexes }
+import ./axis { Axis, Count, is_located, is_placed, ranked_indexes }
 import ./comb { Comb }
 import ./copying { Moves, copied, gathered }
 import ./indexes {
-  all_below, crossed, crossed_at, crossed_rises, crossed_stays_inside, facing, is_rising,
-  is_stretch, rising_is_few,
+  all_below, are_distinct, crossed, crossed_at, crossed_from, crossed_is_distinct, crossed_rises,
+  crossed_stays_inside, facing, facing_is_distinct, moved, is_rising, is_stretch, rising_is_few,
 }
 import ./overlap {
-  ItemWalk, Overlap, Side, Strip, StripWalk, Track, run_at, shared, shifted_indexes, strip_item,
+  ItemWalk, Overlap, Side, Strip, StripWalk, Track, run_at, shifted_indexes, strip_item,
 }
-import ./pairing { Pairing }
+import ./pairing { Pairing, has_rank, rank_is_paired }
 import ./problem { Mismatch, Problem }
 
 // A route along one axis. Many routes have the same rows or the same columns, so they share them.
@@ -41,8 +41,9 @@ internal fn Link.between(
   (source, target) = (from.share(sender), to.share(receiver))
   overlap = pairing.overlap(source, target)
   proof {
-    share_indexes(from, sender, source, shared(source, target), overlap.indexes(:source))
-    share_indexes(to, receiver, target, shared(source, target), overlap.indexes(:target))
+    ranks = pairing.ranks_in(source, target)
+    ranked_indexes(from, sender, source, pairing.source, ranks, overlap.indexes(:source))
+    ranked_indexes(to, receiver, target, pairing.target, ranks, overlap.indexes(:target))
   }
 
   link = Link {
@@ -313,10 +314,19 @@ internal spec fn Route.indexes(self, side: Side) -> [Int] {
   opaque
 
   claim result.size == @rows.overlap.size * @columns.overlap.size
-  claim is_rising(result) and all_below(result, @rows.local_size(side) * @columns.local_size(side))
+  claim are_distinct(result)
+    and all_below(result, @rows.local_size(side) * @columns.local_size(side))
+  claim if side is :source or not (@rows.is_backward or @columns.is_backward) { is_rising(result) }
 
   (rows, columns) = (@rows.overlap.indexes(side), @columns.overlap.indexes(side))
-  crossed_rises(rows, columns, @columns.local_size(side))
+  if side is :source or not (@rows.is_backward or @columns.is_backward) {
+    crossed_rises(rows, columns, @columns.local_size(side))
+  } else {
+    facing_is_distinct(rows, @rows.is_backward)
+    facing_is_distinct(columns, @columns.is_backward)
+    crossed_is_distinct(rows, columns, @columns.local_size(side))
+  }
+
   crossed_stays_inside(rows, columns, @rows.local_size(side), @columns.local_size(side))
   crossed(rows, columns, @columns.local_size(side))
 }
@@ -326,6 +336,7 @@ internal spec fn Link.joins(self, pairing: Pairing, from: Axis, to: Axis) -> Boo
   opaque
   @sender_size == from.local_size(@sender)
     and @receiver_size == to.local_size(@receiver)
+    and @is_backward == pairing.is_backward()
     and (every n, target in @overlap.indexes(:target) {
       position = pairing.source_of(to.position_of(@receiver, target))
       from.owner_of(position) == @sender and from.index_of(position) == @overlap.indexes(:source)[n]

@@ -1,7 +1,7 @@
 // One end of a copy: an array's division, with a slice of its rows and a slice of its columns.
 
 import ./axis { Axis }
-import ./division { Division }
+import ./division { Division, Shape }
 import ./slice { StridedSlice }
 
 // Its slices are only checked when a plan is made.
@@ -31,4 +31,8 @@ pub fn Section.grid(take division: Division, rows: StridedSlice, columns: Stride
 // Both slices have a step, and stay inside the array.
 pub spec fn Section.fits(self) -> Bool {
   @rows.fits(@division.rows.size) and @columns.fits(@division.columns.size)
+}
+
+pub spec fn Section.has_shape(self, shape: Shape) -> Bool {
+  shape.rows == @rows.size() and shape.columns == @columns.size()
 }

@@ -14,33 +14,44 @@ pub fn Overlap.of_lanes(source: Lane, target: Lane) -> Overlap {
   start = max(source.start, target.start)
   end = min(source.end, target.end)
   var overlap = Overlap.listing([]), from = start
+  prove overlap.has_ranks(source, target, start, min(from, end))
   if joint_repeat(source, target, start, end) is some(repeat) {
     from = overlap.add_repeat(source, target, start, repeat)
   }
 
   while from < end {
+    invariant from >= start and overlap.has_ranks(source, target, start, min(from, end))
     decreases end - from
 
-    at = first_shared(source, target, from, end) else break
+    found = first_shared(source, target, from, end)
+    proof no_ranks_between(source, target, start, from, found else end)
+    at = found else break
     if repeat_in_run(source, target, at, end) is some(repeat) {
+      proof ranks_join(source, target, start, at, at + repeat.turns * repeat.period)
       from = overlap.add_repeat(source, target, at, repeat)
     } else {
       run = run_from(source, target, at, end)
+      proof ranks_join(source, target, start, at, at + run.count)
       overlap.add_strip(run)
       from = at + run.count
     }
   }
 
+  proof ranks_are_shared(overlap, source, target)
   overlap
 }
 
 // How the lanes repeat together. It's none if one repeats more often within a run of the other,
 // since it then takes fewer strips to go by those runs.
 fn joint_repeat(source: Lane, target: Lane, start: Size, end: Size) -> Repeat? {
+  proved require start >= max(source.start, target.start) and end <= min(source.end, target.end)
+  claim if result is some(repeat) { repeat.holds(source, target, start, end) }
+
   period = try common_period(source.period, target.period)
   turns = (end - start) / period
   turns_in_run = max(source.run_length() / target.period, target.run_length() / source.period)
   if turns < 2 or turns < turns_in_run { return none }
+  prove 2 * period <= turns * period <= end - start
   Repeat {
     period,
     turns,
@@ -51,10 +62,19 @@ fn joint_repeat(source: Lane, target: Lane, start: Size, end: Size) -> Repeat? {
 
 // How one lane repeats, from a rank that they share, while the other stays on its tooth.
 fn repeat_in_run(source: Lane, target: Lane, at: Size, end: Size) -> Repeat? {
+  proved require source.has(at) and target.has(at) and at < end <= min(source.end, target.end)
+  claim if result is some(repeat) { repeat.holds(source, target, at, end) }
+
   (coarse, fine) = if source.period >= target.period { (source, target) } else { (target, source) }
   period = fine.period
   turns = (min(coarse.run_end(at), end) - at) / period
   if turns < 2 { return none }
+  prove 2 * period <= turns * period <= min(coarse.run_end(at), end) - at
+  proof {
+    held_is_inside(fine, at)
+    run_repeats(coarse, at, at + turns * period, period)
+  }
+
   (in_coarse, in_fine) = (period * coarse.along.step, fine.shift_over(period))
   if source.period >= target.period {
     Repeat { period, turns, source_shift: in_coarse, target_shift: in_fine }
@@ -65,8 +85,22 @@ fn repeat_in_run(source: Lane, target: Lane, at: Size, end: Size) -> Repeat? {
 
 // The first rank from `start` up to `end` that both lanes have.
 fn first_shared(source: Lane, target: Lane, start: Size, end: Size) -> Size? {
+  proved require end <= min(source.end, target.end)
+  claim if result is some(rank) {
+    start <= rank < end and source.has(rank) and target.has(rank)
+  }
+
+  claim every skipped in start..(result else end) {
+    not (source.has(skipped) and target.has(skipped))
+  }
+
   var at = source.first_from(start)
   while at < end {
+    invariant at == source.end or (start <= at < source.end and source.has(at))
+    invariant every skipped in start..min(at, end) {
+      not (source.has(skipped) and target.has(skipped))
+    }
+
     decreases end - at
 
     next = target.first_from(at)
@@ -95,26 +129,57 @@ fn next_chance(source: Lane, target: Lane, start: Size, end: Size) -> Size {
   tooth = source_teeth.first_from(start * scale)
   if tooth == start * scale { return start }
   meeting = source_teeth.next_meeting(target_teeth, tooth, limit) else limit
+  prove every rank in start..meeting.ceil_div(scale) {
+    not (source.has(rank) and target.has(rank))
+  } by {
+    mul_monotonic(start, rank, scale)
+    mul_monotonic(rank, meeting.ceil_div(scale) - 1, scale)
+    prove start * scale <= rank * scale < meeting
+    prove not (source_teeth.is_on_tooth(rank * scale) and target_teeth.is_on_tooth(rank * scale))
+  }
+
   meeting.ceil_div(scale)
 }
 
 // The ranks that are on the same two teeth as one that the lanes share.
 fn run_from(source: Lane, target: Lane, at: Size, end: Size) -> Strip {
-  Strip {
+  proved require source.has(at) and target.has(at) and at < end
+  claim result.length == 1 and at + result.count <= end
+  claim result.indexes(:source) == indexes_along(source, target, at, at + result.count)
+  claim result.indexes(:target) == indexes_along(target, source, at, at + result.count)
+
+  run = Strip {
     length: 1,
     count: min(min(source.run_end(at), target.run_end(at)), end) - at,
     source: Track { start: source.index_of(at), step: source.along.step },
     target: Track { start: target.index_of(at), step: target.along.step },
   }
+
+  proof {
+    run_is_strip(source, target, at, run, :source)
+    run_is_strip(target, source, at, run, :target)
+  }
+
+  run
 }
 
 fn runs_between(source: Lane, target: Lane, start: Size, end: Size) -> List<Strip> {
+  proved require start <= end <= min(source.end, target.end)
+  claim listed(result, :source) == indexes_along(source, target, start, end)
+  claim listed(result, :target) == indexes_along(target, source, start, end)
+
   var runs = List<Strip>(), from = start
   while from < end {
+    invariant start <= from <= end
+    invariant listed(runs, :source) == indexes_along(source, target, start, from)
+    invariant listed(runs, :target) == indexes_along(target, source, start, from)
     decreases end - from
 
-    at = first_shared(source, target, from, end) else break
+    found = first_shared(source, target, from, end)
+    proof no_ranks_between(source, target, start, from, found else end)
+    at = found else break
     run = run_from(source, target, at, end)
+    proof ranks_join(source, target, start, at, at + run.count)
     runs.push(run)
     from = at + run.count
   }
@@ -124,27 +189,67 @@ fn runs_between(source: Lane, target: Lane, start: Size, end: Size) -> List<Stri
 
 // Adds the ranks that are shared in all the turns of a repeat, and returns where those turns end.
 fn Overlap.add_repeat(edit self, source: Lane, target: Lane, start: Size, repeat: Repeat) -> Size {
+  spec past = start + repeat.turns * repeat.period
+  proved require repeat.holds(source, target, start, min(source.end, target.end)) and @size <= start
+  claim result == past > start
+  claim @indexes(:source)
+    == (old self).indexes(:source) + indexes_along(source, target, start, past)
+  claim @indexes(:target)
+    == (old self).indexes(:target) + indexes_along(target, source, start, past)
+
   Repeat { period, turns, source_shift, target_shift } = repeat
+  proof {
+    mul_monotonic(1, turns, period)
+    turns_repeat(source, target, start, past, period, turns, source_shift, target_shift)
+    turns_repeat(target, source, start, past, period, turns, target_shift, source_shift)
+  }
+
   strips = runs_between(source, target, start, start + period)
   if strips is [run] and run.count == 1 {
-    @add_strip(run.repeated(turns, source_shift, target_shift))
+    strip = run.repeated(turns, source_shift, target_shift)
+    proof {
+      run_as_cycle(run, strip, [], :source)
+      run_as_cycle(run, strip, [], :target)
+    }
+
+    @add_strip(strip)
   } else if not strips.is_empty() {
-    @add_cycle(Cycle { strips, turns, source_shift, target_shift })
+    cycle = Cycle { strips, turns, source_shift, target_shift }
+    proof {
+      unfold cycle.indexes(:source)
+      unfold cycle.indexes(:target)
+    }
+
+    @add_cycle(cycle)
   }
 
   start + turns * period
 }
 
 fn Overlap.add_strip(edit self, strip: Strip) {
+  proved require @has_room_for(strip.indexes(:source), strip.indexes(:target))
+  claim @indexes(:source) == (old self).indexes(:source) + strip.indexes(:source)
+  claim @indexes(:target) == (old self).indexes(:target) + strip.indexes(:target)
+
   @size += strip.size()
   @rest.push(strip)
 }
 
 fn Overlap.add_cycle(edit self, take cycle: Cycle) {
+  proved require @has_room_for(cycle.indexes(:source), cycle.indexes(:target))
+  claim @indexes(:source) == (old self).indexes(:source) + cycle.indexes(:source)
+  claim @indexes(:target) == (old self).indexes(:target) + cycle.indexes(:target)
+
+  proof mul_monotonic(1, cycle.turns, listed(cycle.strips, :source).size)
   @size += size_of(cycle.strips) * cycle.turns
   if not @rest.is_empty() {
-    earlier = replace(edit @rest, [])
-    @cycles.push(Cycle { strips: earlier, turns: 1, source_shift: 0, target_shift: 0 })
+    earlier = Cycle { strips: replace(edit @rest, []), turns: 1, source_shift: 0, target_shift: 0 }
+    proof {
+      one_turn(earlier, :source)
+      one_turn(earlier, :target)
+    }
+
+    @cycles.push(earlier)
   }
 
   @cycles.push(cycle)
@@ -183,4 +288,34 @@ spec fn ranks_between(lane: Lane, other: Lane, start: Int, end: Int) -> [Int] {
   if end <= start { return [] }
   earlier = ranks_between(lane, other, start, end - 1)
   if lane.has(end - 1) and other.has(end - 1) { earlier + [end - 1] } else { earlier }
+}
+
+// The indexes that those ranks have in the first lane.
+spec fn indexes_along(lane: Lane, other: Lane, start: Int, end: Int) -> [Int] {
+  decreases end - start
+  claim result.size <= max(end - start, 0) and all_below(result, 1 << 56)
+
+  if end <= start { return [] }
+  earlier = indexes_along(lane, other, start, end - 1)
+  if not (lane.has(end - 1) and other.has(end - 1)) { return earlier }
+  held_is_inside(lane, end - 1)
+  earlier + [lane.index(end - 1)]
+}
+
+// The overlap has just the ranks that the lanes share from `start` up to `end`.
+spec fn Overlap.has_ranks(self, source: Lane, target: Lane, start: Int, end: Int) -> Bool {
+  @indexes(:source) == indexes_along(source, target, start, end)
+    and @indexes(:target) == indexes_along(target, source, start, end)
+}
+
+spec fn Overlap.has_room_for(self, sources: [Int], targets: [Int]) -> Bool {
+  @size + sources.size <= 1 << 56 and all_below(sources, 1 << 56) and all_below(targets, 1 << 56)
+}
+
+// Both lanes do repeat in this way from `start`, and the last turn is over by `end`.
+spec fn Repeat.holds(self, source: Lane, target: Lane, start: Int, end: Int) -> Bool {
+  past = start + @turns * @period
+  past <= end
+    and source.repeats(start, past, @period, @source_shift)
+    and target.repeats(start, past, @period, @target_shift)
 }

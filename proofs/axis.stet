@@ -42,7 +42,7 @@ proof fn blocks_are_in_order(axis: Axis) {
 }
 
 proof fn empty_share(axis: Axis, owner: Size, share: Comb) {
-  require axis.local_size(owner) == 0, share.end == 0
+  require axis.local_size(owner) == 0, share.start == 0, share.end == 0
   claim axis.is_share(owner, share)
 
   prove every position: Size { axis.owner_of(position) != owner } by {
@@ -127,35 +127,44 @@ proof fn rotating_share(axis: Axis, owner: Size, block: Count, share: Comb) {
   }
 }
 
-// A position that's past the first joint period has the same owner as one that's within it.
+// Ranks that are a whole number of rounds apart have the same owner.
 proof fn owner_seen_earlier(
   axis: Axis,
-  positions: Comb,
+  along: Progression,
+  length: Int,
   round: Int,
-  period: Count,
-  position: Size,
+  earlier: Int,
+  rank: Int,
 ) {
-  spec earlier = positions.start + (position - positions.start) % period
+  require along.fits(axis.size), 0 <= earlier <= rank < along.size
+  require length == 1 << 56 or axis.is_round(length), length > 0
+  require round > 0, round * along.stride() % length == 0, (rank - earlier) % round == 0
+  claim axis.owner_of(along.at(earlier)) == axis.owner_of(along.at(rank))
 
-  require positions.has(position), positions.start + period <= position < axis.size
-  require round == 1 << 56 or axis.is_round(round), round > 0
-  require period % round == 0, period % positions.period == 0
+  ends_bound(along, earlier)
+  ends_bound(along, rank)
+  whole_periods(along, round, rank - earlier, length)
+  rounds = (rank - earlier) * along.step / length
+  prove along.at(rank) == along.at(earlier) + rounds * length
+  if length != 1 << 56 and axis.rule is :rotating(block) {
+    (low, high) = (min(along.at(earlier), along.at(rank)), max(along.at(earlier), along.at(rank)))
+    times = max(rounds, -rounds)
+    prove high == low + times * axis.owners * block
+    rotating_places(axis, block, Size(low))
+    rotating_places(axis, block, Size(high))
+    plus_multiple(low, times * axis.owners, block)
+    plus_multiple(low / block, times, axis.owners)
+  }
+}
 
-  claim positions.start <= earlier < positions.start + period
-  claim positions.is_on_tooth(earlier) and axis.owner_of(earlier) == axis.owner_of(position)
-
-  times = (position - positions.start) / period
-  prove position == earlier + times * period
-  teeth = period / positions.period
-  prove teeth * positions.period == period
-  teeth_later(positions, earlier, times * teeth)
-  if axis.rule is :rotating(block) {
-    rounds = period / round
-    prove rounds * block * axis.owners == period
-    rotating_places(axis, block, position)
-    rotating_places(axis, block, earlier)
-    plus_multiple(earlier, times * rounds * axis.owners, block)
-    plus_multiple(earlier / block, times * rounds, axis.owners)
+// The lane of an owner's share has the ranks whose positions are that owner's.
+internal proof fn lane_is_held(axis: Axis, owner: Size, held: Lane) {
+  require axis.is_share(owner, held.share)
+  claim every rank in 0..held.along.size {
+    held.has(rank) == (axis.owner_of(held.along.at(rank)) == owner)
+  } by {
+    ends_bound(held.along, rank)
+    unfold held.has(rank)
   }
 }
 
@@ -187,6 +196,49 @@ internal proof fn share_indexes(
       every i in 0..j { locals[i] < locals[j] }
     } by {
       index_rises(share, positions[i], positions[j])
+    }
+  }
+}
+
+// The same for some of a slice's ranks, whose local indexes fall if the slice goes backward.
+internal proof fn ranked_indexes(
+  axis: Axis,
+  owner: Size,
+  share: Comb,
+  along: Progression,
+  ranks: [Int],
+  locals: [Int],
+) {
+  spec rising = facing(locals, along.step < 0)
+
+  require axis.is_share(owner, share), is_rising(ranks), ranks.size == locals.size
+  require every n, rank in ranks {
+    share.has(along.at(rank)) and locals[n] == share.index(along.at(rank))
+  }
+
+  claim every n, rank in ranks {
+    axis.owner_of(along.at(rank)) == owner and axis.index_of(along.at(rank)) == locals[n]
+  }
+
+  claim all_below(locals, axis.local_size(owner)) by {
+    prove every n, rank in ranks { 0 <= locals[n] < axis.local_size(owner) } by {
+      is_located(axis, Size(along.at(rank)))
+    }
+  }
+
+  claim is_rising(rising) by {
+    prove every j in 0..locals.size {
+      every i in 0..j {
+        if along.step < 0 { locals[j] < locals[i] } else { locals[i] < locals[j] }
+      }
+    } by {
+      mul_monotonic(ranks[i] + 1, ranks[j], along.stride())
+      (first, second) = (along.at(ranks[i]), along.at(ranks[j]))
+      if along.step < 0 {
+        index_rises(share, second, first)
+      } else {
+        index_rises(share, first, second)
+      }
     }
   }
 }

@@ -94,7 +94,7 @@ pub proof fn copied_places<T: Exact>(target: [T], source: [T], moves: Moves, cou
   spec after = copied(target, source, moves, count)
 
   require 0 <= count <= moves.targets.size, moves.fit(source.size, target.size)
-  require is_rising(moves.targets)
+  require are_distinct(moves.targets)
 
   claim every n in 0..count { identical(after[moves.targets[n]], source[moves.sources[n]]) }
   claim every index, item in target { moves.targets.has(index) or identical(after[index], item) }

@@ -259,6 +259,19 @@ pub proof fn strip_item(strip: Strip, run: Int, i: Int, side: Side) {
   run_at(strip, run, side)
 }
 
+// The same, starting from a place among the strip's indexes.
+proof fn item_of_strip(strip: Strip, n: Int, side: Side) {
+  spec (track, run) = (strip.track(side), n / strip.length)
+
+  require 0 <= n < strip.count * strip.length
+
+  claim 0 <= run < strip.count
+  claim strip.indexes(side)[n] == track.start + run * track.step + n % strip.length
+
+  quotient_bound(n, strip.length, strip.count)
+  strip_item(strip, run, n % strip.length, side)
+}
+
 proof fn item_at(overlap: Overlap, strip: Strip, done: Int, run: Int, i: Int, side: Side) {
   spec (track, nth) = (strip.track(side), done + run * strip.length + i)
 

@@ -15,8 +15,10 @@ pub proof fn old_place(change: Plan, owner: Size, index: Int) {
   claim width > 0 and index / width < to.rows.local_size(row_owner)
   claim 0 <= row < to.rows.size and to.rows.owner_of(row) == row_owner
   claim 0 <= column < to.columns.size and to.columns.owner_of(column) == column_owner
-  claim change.old_owner(owner, index) == from.owner_of(row, column)
-  claim change.old_index(owner, index) == from.index_of(row, column)
+  claim change.old_owner(owner, index)
+    == from.owner_of(change.old_row(row), change.old_column(column))
+  claim change.old_index(owner, index)
+    == from.index_of(change.old_row(row), change.old_column(column))
 
   prove width > 0
   quotient_bound(index, width, to.rows.local_size(row_owner))
@@ -24,6 +26,11 @@ pub proof fn old_place(change: Plan, owner: Size, index: Int) {
   is_placed(to.columns, column_owner, index % width)
   unfold change.old_owner(owner, index)
   unfold change.old_index(owner, index)
+}
+
+spec fn Plan.old_cell(self, owner: Size, index: Int) -> (Int, Int) {
+  (row, column) = @to.position_of(owner, index)
+  (@old_row(row), @old_column(column))
 }
 
 proof fn links_fit(change: Plan, rows: Link, columns: Link) {
@@ -59,6 +66,8 @@ proof fn links_make_route(change: Plan, sender: Size, receiver: Size, route: Rou
   }
 
   prove targets == crossed(row_targets, column_targets, width) by { unfold route.indexes(:target) }
+  prove rows.is_backward == change.rows.is_backward()
+    and columns.is_backward == change.columns.is_backward()
   prove route.old_size() == from.local_size(sender) and route.new_size() == to.local_size(receiver)
   prove every n, target in targets {
     change.old_owner(receiver, target) == sender
@@ -69,7 +78,7 @@ proof fn links_make_route(change: Plan, sender: Size, receiver: Size, route: Rou
     (r, c) = (n / column_targets.size, n % column_targets.size)
     index_splits(row_targets[r], column_targets[c], width)
     old_place(change, receiver, target)
-    (row, column) = change.to.position_of(receiver, target)
+    (row, column) = change.old_cell(receiver, target)
     prove from.rows.owner_of(row) == rows.sender and from.rows.index_of(row) == row_sources[r]
     prove from.columns.owner_of(column) == columns.sender
       and from.columns.index_of(column) == column_sources[c]
@@ -80,7 +89,7 @@ proof fn links_make_route(change: Plan, sender: Size, receiver: Size, route: Rou
     if change.old_owner(receiver, target) == sender { targets.has(target) }
   } by {
     old_place(change, receiver, target)
-    (row, column) = change.to.position_of(receiver, target)
+    (row, column) = change.old_cell(receiver, target)
     is_located(from, row, column)
     prove row_targets.has(target / width) and column_targets.has(target % width)
     crossed_has(row_targets, column_targets, width, target / width, target % width)
@@ -89,34 +98,51 @@ proof fn links_make_route(change: Plan, sender: Size, receiver: Size, route: Rou
   unfold change.is_route(sender, receiver, route)
 }
 
-proof fn link_has_position(link: Link, pairing: Pairing, from: Axis, to: Axis, position: Size) {
-  require link.joins(pairing, from, to)
-  require from.owner_of(position) == link.sender, to.owner_of(position) == link.receiver
+// Only owners that the axes have can have anything in common.
+proof fn link_is_within(link: Link, pairing: Pairing, from: Axis, to: Axis) {
+  require link.joins(pairing, from, to), link.overlap.size > 0
+  claim link.sender < from.owners and link.receiver < to.owners
+
+  unfold link.joins(pairing, from, to)
+  prove link.overlap.indexes(:source)[0] < link.sender_size
+  prove link.overlap.indexes(:target)[0] < link.receiver_size
+}
+
+proof fn link_has_rank(link: Link, pairing: Pairing, from: Axis, to: Axis, rank: Int) {
+  require link.joins(pairing, from, to), 0 <= rank < pairing.source.size
+  require from.owner_of(pairing.source.at(rank)) == link.sender
+  require to.owner_of(pairing.target.at(rank)) == link.receiver
   claim link.overlap.size > 0
 
-  axis.is_located(to, position)
+  position = pairing.target.at(rank)
+  rank_is_paired(pairing, rank)
+  axis.is_located(to, Size(position))
   prove link.overlap.indexes(:target).has(to.index_of(position))
 }
 
-// Whether these two owners of an axis have a position in common.
-spec fn have_in_common(from: Axis, sender: Int, to: Axis, receiver: Int) -> Bool {
-  any position in 0..to.size {
-    from.owner_of(position) == sender and to.owner_of(position) == receiver
+// Whether any position goes from the one owner of an axis to the other.
+spec fn have_in_common(pairing: Pairing, from: Axis, sender: Int, to: Axis, receiver: Int) -> Bool {
+  any rank in 0..pairing.source.size {
+    from.owner_of(pairing.source.at(rank)) == sender
+      and to.owner_of(pairing.target.at(rank)) == receiver
   }
 }
 
 // If one owner owes another, they have both a row and a column in common.
 proof fn owed_by_axes(change: Plan, sender: Size, receiver: Size) {
-  spec (from, to) = (change.from, change.to)
+  spec (from, to, rows, columns) = (change.from, change.to, change.rows, change.columns)
   claim if change.owes(sender, receiver) {
-    from.local_size(sender) > 0
+    from.holds(sender, rows.source, columns.source)
+      and to.holds(receiver, rows.target, columns.target)
       and have_in_common(
+        rows,
         from.rows,
         sender / from.columns.owners,
         to.rows,
         receiver / to.columns.owners,
       )
       and have_in_common(
+        columns,
         from.columns,
         sender % from.columns.owners,
         to.columns,
@@ -129,7 +155,9 @@ proof fn owed_by_axes(change: Plan, sender: Size, receiver: Size) {
       is some(index) {
     old_place(change, receiver, index)
     (row, column) = change.to.position_of(receiver, index)
-    is_located(from, row, column)
+    has_rank(rows, row)
+    has_rank(columns, column)
+    is_located(from, change.old_row(row), change.old_column(column))
   }
 }
 
@@ -161,18 +189,38 @@ proof fn one_more_parcel(
   claim every rows in row_links { change.pairs_row(parcels + [parcel], rows, column_links) }
 }
 
-// Each of an owner's new items was somewhere in the old division.
+// Each place of the target slice gets an item that was somewhere in the source.
 pub proof fn was_held(change: Plan, owner: Size, index: Int) {
   spec sender = change.old_owner(owner, index)
+  spec (row, column) =
+    (change.to.position_of(owner, index).0, change.to.position_of(owner, index).1)
 
   require 0 <= index < change.to.local_size(owner)
 
-  claim 0 <= sender < change.from.owners()
-  claim 0 <= change.old_index(owner, index) < change.from.local_size(Size(sender))
+  claim -1 <= sender < change.from.owners() and (sender >= 0 or not change.fills_target())
+  claim (sender >= 0) == (change.old_row(row) >= 0 and change.old_column(column) >= 0)
+  claim if sender >= 0 {
+    0 <= change.old_index(owner, index) < change.from.local_size(Size(sender))
+  }
 
   old_place(change, owner, index)
-  (row, column) = change.to.position_of(owner, index)
-  is_located(change.from, row, column)
+  source_is_inside(change.rows, change.from.rows.size, change.to.rows.size, row)
+  source_is_inside(change.columns, change.from.columns.size, change.to.columns.size, column)
+  if sender >= 0 {
+    division.leads_back(change.from, change.old_row(row), change.old_column(column))
+  }
+}
+
+// No item is copied to two positions.
+pub proof fn one_partner(change: Plan, row: Int, column: Int, other_row: Int, other_column: Int) {
+  require 0 <= change.old_row(row) == change.old_row(other_row)
+  require 0 <= change.old_column(column) == change.old_column(other_column)
+  claim row == other_row and column == other_column
+
+  has_rank(change.rows, row)
+  has_rank(change.rows, other_row)
+  has_rank(change.columns, column)
+  has_rank(change.columns, other_column)
 }
 
 pub proof fn parcel_is_owed(change: Plan, parcel: Parcel) {
@@ -191,6 +239,7 @@ pub proof fn parcel_places(change: Plan, parcel: Parcel) {
 
   claim parcel.sender_size() == change.from.local_size(sender)
   claim parcel.receiver_size() == change.to.local_size(receiver)
+  claim if change.is_forward() { is_rising(parcel.targets()) }
   claim every n, target in parcel.targets() {
     change.old_owner(receiver, target) == sender
       and change.old_index(receiver, target) == parcel.sources()[n]
@@ -209,7 +258,29 @@ pub proof fn same_route(change: Plan, sent: Parcel, awaited: Parcel) {
 
   parcel_places(change, sent)
   parcel_places(change, awaited)
-  same_members_sorted(sent.targets(), awaited.targets(), (a, b) => a < b)
+  has_sources_of(change, sent, awaited)
+  has_sources_of(change, awaited, sent)
+  same_members_sorted(sent.sources(), awaited.sources(), (a, b) => a < b)
+  prove every n, target in sent.targets() { awaited.targets()[n] == target } by {
+    prove awaited.targets().has(target)
+    if awaited.targets().find(target) is some(m) {
+      prove awaited.sources()[m] == awaited.sources()[n]
+    }
+  }
+}
+
+proof fn has_sources_of(change: Plan, parcel: Parcel, other: Parcel) {
+  require change.has_parcel(parcel), change.has_parcel(other)
+  require parcel.sender == other.sender, parcel.receiver == other.receiver
+  claim every source in other.sources() { parcel.sources().has(source) }
+
+  parcel_places(change, parcel)
+  parcel_places(change, other)
+  prove every n, source in other.sources() { parcel.sources().has(source) } by {
+    target = other.targets()[n]
+    prove parcel.targets().has(target)
+    if parcel.targets().find(target) is some(m) { prove parcel.sources()[m] == source }
+  }
 }
 
 // What `is_route` says.
@@ -244,13 +315,16 @@ proof fn route_counts(change: Plan, sender: Size, receiver: Size, route: Route) 
     prove places[target] == target
   }
 
-  same_members_sorted(route.indexes(:target), filled, (a, b) => a < b)
+  prove is_rising(filled)
+  pigeonhole(route.indexes(:target), index => index, filled)
+  pigeonhole(filled, index => index, route.indexes(:target))
 }
 
 // What an owner keeps and what it receives fill each of its places once.
 internal proof fn sizes_add_up(change: Plan, owner: Size, staying: Route, parcels: [Parcel]) {
   spec size = change.to.local_size(owner)
 
+  require change.fills_target()
   require change.is_route(owner, owner, staying), is_by_sender(parcels, change.from.owners())
   require every parcel in parcels { parcel.receiver == owner and change.has_parcel(parcel) }
   require every sender: Size {

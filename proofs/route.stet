@@ -12,25 +12,35 @@ proof fn overlap_joins(
 ) {
   require from.is_share(link.sender, source), link.sender_size == from.local_size(link.sender)
   require to.is_share(link.receiver, target), link.receiver_size == to.local_size(link.receiver)
-  require link.overlap.is_of(source, target)
+  require pairing.is_overlap(source, target, link.overlap),
+    link.is_backward == pairing.is_backward()
   claim link.joins(pairing, from, to)
 
-  positions = shared(source, target)
-  targets = link.overlap.indexes(:target)
-  share_indexes(from, link.sender, source, positions, link.overlap.indexes(:source))
-  share_indexes(to, link.receiver, target, positions, targets)
-  prove every n, index in targets { to.position_of(link.receiver, index) == positions[n] } by {
-    is_located(to, Size(positions[n]))
+  ranks = pairing.ranks_in(source, target)
+  (sources, targets) = (link.overlap.indexes(:source), link.overlap.indexes(:target))
+  ranked_indexes(from, link.sender, source, pairing.source, ranks, sources)
+  ranked_indexes(to, link.receiver, target, pairing.target, ranks, targets)
+  prove every n, index in targets {
+    pairing.source_of(to.position_of(link.receiver, index)) == pairing.source.at(ranks[n])
+  } by {
+    rank_is_paired(pairing, ranks[n])
+    is_located(to, Size(pairing.target.at(ranks[n])))
   }
 
   prove every index in 0..link.receiver_size {
-    if from.owner_of(to.position_of(link.receiver, index)) == link.sender { targets.has(index) }
+    if from.owner_of(pairing.source_of(to.position_of(link.receiver, index))) == link.sender {
+      targets.has(index)
+    }
   } by {
     is_placed(to, link.receiver, index)
     position = to.position_of(link.receiver, index)
-    prove source.has(position) and target.has(position)
-    if positions.find(position) is some(n) { prove targets[n] == index }
+    has_rank(pairing, position)
+    rank = pairing.rank_of(position)
+    prove pairing.joins(source, target, rank)
+    if ranks.find(rank) is some(n) { prove targets[n] == index }
   }
+
+  unfold link.joins(pairing, from, to)
 }
 
 proof fn size_fits(route: Route) {

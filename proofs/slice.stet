@@ -21,7 +21,7 @@ proof fn slice_is_comb(slice: StridedSlice, comb: Comb) {
   spec stride = max(slice.step, -slice.step)
 
   require slice.size() > 0
-  require comb.start == min(slice.start, last), comb.end == max(slice.start, last) + 1
+  require 0 <= comb.start == min(slice.start, last), comb.end == max(slice.start, last) + 1
   require if comb.end - comb.start == slice.size() {
     comb.width == 1 << 56
   } else {
