@@ -5,6 +5,16 @@ part of overlap
 
 internal data Stretch { start: Size, step: Distance, count: Count }
 
+// Pairs the indexes of two stretches, for as long as both last.
+internal inline fn Stretch.beside(self, target: Stretch) -> Strip {
+  Strip {
+    length: 1,
+    count: min(@count, target.count),
+    source: Track { start: @start, step: @step },
+    target: Track { start: target.start, step: target.step },
+  }
+}
+
 internal type SideWalk {
   pub readonly strips: StripWalk,
   pub readonly side: Side,

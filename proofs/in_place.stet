@@ -32,6 +32,17 @@ proof fn row_of_places(route: Route, order: Order, r: Int) {
   }
 }
 
+proof fn row_is_shifted(columns: Link, order: Order, strip: Strip, side: Side, row_start: Int) {
+  spec (places, track) = (columns.places(order, row_start), strip.track(side))
+
+  require strip.length == 1, strip.indexes(side) == columns.places(order, 0)
+
+  claim places.size == strip.count and places[0] == track.start + row_start
+  claim every n in 0..strip.count { places[n] == track.start + row_start + n * track.step }
+
+  single_items(strip, side)
+}
+
 // A pass can be made a stretch at a time.
 proof fn stretch_swept<T: Exact>(items: [T], pass: Pass, moves: Moves, stretch: Moves, done: Int) {
   spec before = swept(items, pass, moves, done)
@@ -93,26 +104,51 @@ spec fn have_moved<T: Exact>(before: [T], after: [T], moves: Moves) -> Bool {
     and every index, item in before { moves.targets.has(index) or identical(after[index], item) }
 }
 
-proof fn down_then_up<T: Exact>(items: [T], down: Moves, up: Moves) {
-  spec (size, last) = (down.targets.size, down.targets.size - 1)
+spec fn are_opposite(pass: Pass, other: Pass) -> Bool {
+  (pass is :copy_down and other is :copy_up) or (pass is :copy_up and other is :copy_down)
+}
 
-  require down.fit(items.size, items.size), up.fit(items.size, items.size), up.targets.size == size
-  require is_rising(down.sources), is_rising(down.targets)
-  require every n in 0..size {
-    up.sources[n] == down.sources[last - n] and up.targets[n] == down.targets[last - n]
+spec fn are_reversed(there: Moves, back: Moves) -> Bool {
+  last = there.targets.size - 1
+  there.sources.size == there.targets.size
+    and back.sources.size == there.targets.size
+    and back.targets.size == there.targets.size
+    and every n in 0..there.targets.size {
+      back.sources[n] == there.sources[last - n] and back.targets[n] == there.targets[last - n]
+    }
+}
+
+// The second pass changes nothing if the first left no pair for it.
+proof fn there_and_back<T: Exact>(
+  items: [T],
+  pass: Pass,
+  there: Moves,
+  other_pass: Pass,
+  back: Moves,
+) {
+  spec (size, last) = (there.targets.size, there.targets.size - 1)
+  spec halfway = swept(items, pass, there, size)
+  spec after = swept(halfway, other_pass, back, size)
+
+  require there.fit(items.size, items.size), back.fit(items.size, items.size)
+  require are_opposite(pass, other_pass), are_reversed(there, back)
+  require is_in_order(pass, there.sources), is_in_order(pass, there.targets)
+
+  claim have_moved(items, after, there) and have_moved(items, after, back)
+  claim if go_one_way(pass, there, size) { identical(after, halfway) }
+
+  copies_arrive(items, pass, there, size)
+  copies_arrive(halfway, other_pass, back, size)
+  prove every n, target in there.targets { identical(after[target], items[there.sources[n]]) } by {
+    prove back.targets[last - n] == target and back.sources[last - n] == there.sources[n]
   }
 
-  claim have_moved(items, swept(swept(items, :copy_down, down, size), :copy_up, up, size), down)
-
-  halfway = swept(items, :copy_down, down, size)
-  after = swept(halfway, :copy_up, up, size)
-  copies_arrive(items, :copy_down, down, size)
-  copies_arrive(halfway, :copy_up, up, size)
-  prove every n, target in down.targets { identical(after[target], items[down.sources[n]]) } by {
-    prove up.targets[last - n] == target and up.sources[last - n] == down.sources[n]
+  prove every target in back.targets { there.targets.has(target) }
+  prove every n, target in there.targets { back.targets.has(target) } by {
+    prove back.targets[last - n] == target
   }
 
-  prove every target in up.targets { down.targets.has(target) }
+  if go_one_way(pass, there, size) { nothing_swept(halfway, other_pass, back, size) }
 }
 
 // The place that the nth of a route's places has in an order that's flipped like this one.
@@ -197,22 +233,32 @@ proof fn unflipped_places(route: Route, order: Order) {
 
 proof fn items_keep_order<T: Exact>(
   route: Route,
+  pass: Pass,
+  other_pass: Pass,
   from: Order,
+  to: Order,
   rising: Order,
+  left_some: Bool,
   before: [T],
   after: [T],
 ) {
-  spec down = Moves { sources: route.places(from), targets: route.places(rising) }
-  spec up = Moves {
-    sources: route.places(from.reversed()),
-    targets: route.places(rising.reversed()),
+  spec there = Moves { sources: route.places(from), targets: route.places(to) }
+  spec back = Moves { sources: route.places(from.reversed()), targets: route.places(to.reversed()) }
+  spec (own, size) = (Order { side: :source }, route.rows.overlap.size * route.columns.overlap.size)
+
+  require route.is_rising_order(rising), are_opposite(pass, other_pass)
+  require if pass is :copy_down {
+    from == own and to == rising
+  } else {
+    from == own.reversed() and to == rising.reversed()
   }
 
-  spec size = route.rows.overlap.size * route.columns.overlap.size
-
-  require from == Order { side: :source }, route.is_rising_order(rising)
   require before.size == route.old_size(), before.size == route.new_size()
-  require identical(after, swept(swept(before, :copy_down, down, size), :copy_up, up, size))
+  require if left_some {
+    identical(after, swept(swept(before, pass, there, size), other_pass, back, size))
+  } else {
+    identical(after, swept(before, pass, there, size)) and go_one_way(pass, there, size)
+  }
 
   claim have_moved(before, after, Moves {
     sources: route.indexes(:source),
@@ -221,12 +267,14 @@ proof fn items_keep_order<T: Exact>(
 
   claim rising.flips_rows or rising.flips_columns or route.places(rising) == route.indexes(:target)
 
-  unflipped_places(route, from)
+  unflipped_places(route, own)
   unflipped_places(route, rising)
   places_rise(route, rising)
-  reversed_places(route, from)
+  prove if pass is :copy_up { from.reversed() == own and to.reversed() == rising }
+  reversed_places(route, own)
   reversed_places(route, rising)
-  down_then_up(before, down, up)
+  prove are_reversed(there, back)
+  there_and_back(before, pass, there, other_pass, back)
 }
 
 // The nth target is the source of the nth partner, whose own partner is n.
