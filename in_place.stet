@@ -67,7 +67,9 @@ internal fn Route.transfer_in_place<T: Copy + Owned>(self, edit items: [T]) fail
 // whether it left any pair that's the other way around.
 fn Route.sweep<T: Copy + Owned>(self, pass: Pass, from: Order, to: Order, edit items: [T]) -> Bool {
   spec moves = Moves { sources: @places(from), targets: @places(to) }
-  proved require items.size == @old_size() and items.size == @new_size() and @size() > 0
+  proved require items.size == @rows.sender_size * @columns.sender_size
+  proved require items.size == @rows.receiver_size * @columns.receiver_size
+  proved require @columns.overlap.size > 0
   claim identical(items, swept(old items, pass, moves, @size()))
   claim result or go_one_way(pass, moves, @size())
 

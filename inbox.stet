@@ -15,7 +15,7 @@ pub type Inbox<T: Copy + Owned> {
 }
   claim every _, parcel in @awaited { parcel.receiver_size() == @size }
   claim every delivery in @arrived { delivery.route.new_size() == @size }
-  claim @backdrop.size == @size or @backdrop.is_empty()
+  claim @backdrop.size == @size or @backdrop.size == 0
   claim if @backdrop.size != @size {
     @size
       == @arrived.sum(delivery => delivery.packed.size)
@@ -25,22 +25,21 @@ pub type Inbox<T: Copy + Owned> {
 type Delivery<T: Copy + Owned> { route: Route, packed: List<T> }
   claim @packed.size == @route.size()
 
-// It only checks the size of `backdrop` if that `is_needed`.
-internal fn Inbox.open(
-  plan: Plan,
-  owner: Size,
-  old_items: [T],
-  take backdrop: List<T>,
-  is_needed: Bool,
-) -> Inbox<T> fails Problem {
-  proved require is_needed or (backdrop.is_empty() and plan.fills_target())
+// The owner's target list may be left out if the plan fills the whole target array.
+internal fn Inbox.open(plan: Plan, owner: Size, old_items: [T], take target: List<T>?) -> Inbox<T>
+    fails Problem {
+  spec new_size = plan.to.local_size(owner)
   claim succeeds
-    == (old_items.size == plan.from.local_size(owner)
-      and (not is_needed or backdrop.size == plan.to.local_size(owner)))
-  claim if succeeds {
-    result.is_opened(plan, owner, old_items) and identical(result.untouched(), backdrop)
-  }
+    == (old_items.size == plan.from.local_size(owner) and match old target {
+      some(items) => items.size == new_size
+      none => plan.fills_target() or new_size == 0
+    })
 
+  claim if succeeds { result.is_opened(plan, owner, old_items) }
+  claim if succeeds and old target is some(items) { identical(result.untouched(), items) }
+
+  is_needed = target is not none or not plan.fills_target()
+  backdrop = (take target) else []
   staying = plan.route(owner, owner)
   proof route_places(plan, owner, owner, staying)
   kept = Delivery { route: staying, packed: staying.pack(old_items) }

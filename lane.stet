@@ -115,7 +115,8 @@ fn Progression.ranks_before(self, distance: Int) -> Size {
 
 // The first rank that the owner holds, at or after this one. It's the lane's end if there's none.
 pub fn Lane.first_from(self, rank: Size) -> Size {
-  claim result == @end or (rank <= result < @end and @has(result))
+  claim min(rank, @end) <= result <= @end
+  claim result == @end or @has(result)
   claim every skipped in rank..result { not @has(skipped) }
 
   from = max(rank, @start)

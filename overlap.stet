@@ -108,10 +108,6 @@ fn size_of(strips: [Strip]) -> Size {
   size
 }
 
-internal inline fn Strip.track(self, side: Side) -> Track {
-  if side is :source { @source } else { @target }
-}
-
 internal inline fn Strip.size(self) -> Int {
   proved require @length * @count <= 1 << 56
 
@@ -316,6 +312,10 @@ pub spec fn Strip.indexes(self, side: Side) -> [Int] {
 
   track = @track(side)
   repeated(range_list(track.start, track.start + @length), track.step, @count)
+}
+
+pub spec fn Strip.track(self, side: Side) -> Track {
+  if side is :source { @source } else { @target }
 }
 
 pub spec fn Strip.is_shifted(self, from: Strip, distance: Int, side: Side) -> Bool {

@@ -185,7 +185,7 @@ pub fn Plan.inbox<T: Copy + Owned>(self, owner: Size, old_items: [T]) -> Inbox<T
       and (@fills_target() or @to.local_size(owner) == 0))
   claim if succeeds { result.is_opened(self, owner, old_items) }
 
-  Inbox.open(self, owner, old_items, [], is_needed: not @fills_target())
+  Inbox.open(self, owner, old_items, none)
 }
 
 // The same for a copy into part of an array. The inbox takes the owner's target list, and finishes
@@ -202,7 +202,7 @@ pub fn Plan.inbox_over<T: Copy + Owned>(
     result.is_opened(self, owner, old_items) and identical(result.untouched(), new_items)
   }
 
-  Inbox.open(self, owner, old_items, new_items, is_needed: true)
+  Inbox.open(self, owner, old_items, new_items)
 }
 
 // Whether an item is copied to every place of the target array.

@@ -97,60 +97,34 @@ pub fn picks_of_grid(
   picks
 }
 
-// Rules 3 and 6. Whatever order the senders come in, an inbox ends up with every item at the place
-// that the new division gives it. `before` has each owner's old list.
-pub fn with_inbox(change: Plan, owner: Size, before: [List<Int>], order: [Size]) -> List<Int>
-    fails Problem {
+// Rules 3, 6 and 11. Whatever order the senders come in, an inbox ends up with every item at the
+// place that the plan gives it. If it's started over a target list, the other places are as they
+// were. `before` has each owner's old list.
+pub fn with_inbox(
+  change: Plan,
+  owner: Size,
+  before: [List<Int>],
+  order: [Size],
+  target: List<Int>?,
+) -> List<Int> fails Problem {
+  spec has_room = match target {
+    some(list) => list.size == change.to.local_size(owner)
+    none => change.fills_target()
+  }
+
   require owner < before.size, every sender in order { sender < before.size }
   claim if succeeds { is_new_list(change, owner, before, result) }
-  claim if change.fills_target()
-      and are_old_lists(change, before)
-      and has_each_once(order, before.size) {
+  claim if succeeds and target is some(list) { leaves_the_rest(change, owner, list, result) }
+  claim if has_room and are_old_lists(change, before) and has_each_once(order, before.size) {
     succeeds
   }
 
-  delivered(change, owner, before, order, change.inbox(owner, before[owner]))
-}
-
-// Rules 6 and 11. The same for a copy into a target list, whose other places stay as they were.
-pub fn with_inbox_over(
-  change: Plan,
-  owner: Size,
-  before: [List<Int>],
-  order: [Size],
-  target: [Int],
-) -> List<Int> fails Problem {
-  require owner < before.size, every sender in order { sender < before.size }
-  require target.size == change.to.local_size(owner)
-  claim if succeeds {
-    is_new_list(change, owner, before, result) and leaves_the_rest(change, owner, target, result)
+  var arriving = match target {
+    some(list) => change.inbox_over(owner, before[owner], list)
+    none => change.inbox(owner, before[owner])
   }
 
-  claim if are_old_lists(change, before) and has_each_once(order, before.size) { succeeds }
-
-  items = delivered(change, owner, before, order, change.inbox_over(owner, before[owner], target))
-  proof rest_is_left(change, owner, target, items)
-  items
-}
-
-fn delivered(
-  change: Plan,
-  owner: Size,
-  before: [List<Int>],
-  order: [Size],
-  take opened: Inbox<Int>,
-) -> List<Int> fails Problem {
-  require owner < before.size, every sender in order { sender < before.size }
-  proved require opened.is_opened(change, owner, before[owner])
-  claim if succeeds { is_new_list(change, owner, before, result) }
-  claim if succeeds {
-    has_old_items(change, owner, (old opened).untouched(), result)
-  }
-
-  claim if are_old_lists(change, before) and has_each_once(order, before.size) { succeeds }
-
-  spec untouched = opened.untouched()
-  var arriving = opened
+  spec untouched = arriving.untouched()
   for turn, sender in order {
     invariant arriving.is_for(change, owner) and arriving.untouched() == untouched
     invariant every other: Size {
@@ -216,7 +190,11 @@ fn delivered(
     prove full.item(index) is none
   }
 
-  proof all_items_arrived(change, owner, before, items)
+  proof {
+    all_items_arrived(change, owner, before, items)
+    if target is some(list) { rest_is_left(change, owner, list, items) }
+  }
+
   items
 }
 

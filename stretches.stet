@@ -65,7 +65,7 @@ inline fn Strip.stretch_from(self, n: Int, side: Side, is_backward: Bool) -> Str
   }
 
   // The whole stretch that the item is in, and its place there.
-  track = @track(side)
+  track = if side is :source { @source } else { @target }
   proof {
     item_of_strip(self, n, side)
     run_at(self, n / @length, side)

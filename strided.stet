@@ -16,7 +16,8 @@ pub fn Overlap.of_lanes(source: Lane, target: Lane) -> Overlap {
   var overlap = Overlap.listing([]), from = start
   prove overlap.has_ranks(source, target, start, min(from, end))
   if joint_repeat(source, target, start, end) is some(repeat) {
-    from = overlap.add_repeat(source, target, start, repeat)
+    overlap.add_repeat(source, target, start, repeat)
+    from = start + repeat.turns * repeat.period
   }
 
   while from < end {
@@ -28,7 +29,8 @@ pub fn Overlap.of_lanes(source: Lane, target: Lane) -> Overlap {
     at = found else break
     if repeat_in_run(source, target, at, end) is some(repeat) {
       proof ranks_join(source, target, start, at, at + repeat.turns * repeat.period)
-      from = overlap.add_repeat(source, target, at, repeat)
+      overlap.add_repeat(source, target, at, repeat)
+      from = at + repeat.turns * repeat.period
     } else {
       run = run_from(source, target, at, end)
       proof ranks_join(source, target, start, at, at + run.count)
@@ -85,11 +87,12 @@ fn repeat_in_run(source: Lane, target: Lane, at: Size, end: Size) -> Repeat? {
 
 // The first rank from `start` up to `end` that both lanes have.
 fn first_shared(source: Lane, target: Lane, start: Size, end: Size) -> Size? {
-  proved require end <= min(source.end, target.end)
-  claim if result is some(rank) {
-    start <= rank < end and source.has(rank) and target.has(rank)
-  }
+  require end <= min(source.end, target.end)
 
+  // A user is told that the loops may not end unless claims like this one are short, and stand
+  // alone.
+  claim if result is some(rank) { start <= rank < end }
+  claim if result is some(rank) { source.has(rank) and target.has(rank) }
   claim every skipped in start..(result else end) {
     not (source.has(skipped) and target.has(skipped))
   }
@@ -116,7 +119,7 @@ fn first_shared(source: Lane, target: Lane, start: Size, end: Size) -> Size? {
 // puts their teeth on one scale, and jumps to where those next touch. It stays at `start` if that's
 // on one of the source's teeth, or if the scale is too fine.
 fn next_chance(source: Lane, target: Lane, start: Size, end: Size) -> Size {
-  proved require start < end
+  require start < end
   claim start <= result <= end
   claim every rank in start..result { not (source.has(rank) and target.has(rank)) }
 
@@ -164,7 +167,7 @@ fn run_from(source: Lane, target: Lane, at: Size, end: Size) -> Strip {
 }
 
 fn runs_between(source: Lane, target: Lane, start: Size, end: Size) -> List<Strip> {
-  proved require start <= end <= min(source.end, target.end)
+  require start <= end <= min(source.end, target.end)
   claim listed(result, :source) == indexes_along(source, target, start, end)
   claim listed(result, :target) == indexes_along(target, source, start, end)
 
@@ -187,11 +190,10 @@ fn runs_between(source: Lane, target: Lane, start: Size, end: Size) -> List<Stri
   runs
 }
 
-// Adds the ranks that are shared in all the turns of a repeat, and returns where those turns end.
-fn Overlap.add_repeat(edit self, source: Lane, target: Lane, start: Size, repeat: Repeat) -> Size {
+// Adds the ranks that are shared in all the turns of a repeat.
+fn Overlap.add_repeat(edit self, source: Lane, target: Lane, start: Size, repeat: Repeat) {
   spec past = start + repeat.turns * repeat.period
   proved require repeat.holds(source, target, start, min(source.end, target.end)) and @size <= start
-  claim result == past > start
   claim @indexes(:source)
     == (old self).indexes(:source) + indexes_along(source, target, start, past)
   claim @indexes(:target)
@@ -222,8 +224,6 @@ fn Overlap.add_repeat(edit self, source: Lane, target: Lane, start: Size, repeat
 
     @add_cycle(cycle)
   }
-
-  start + turns * period
 }
 
 fn Overlap.add_strip(edit self, strip: Strip) {

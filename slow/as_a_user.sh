@@ -1,7 +1,7 @@
 #!/bin/sh
 # Adds the package to a new project, and releases a program that makes each of its calls under
 # `must not panic`, with item types and closures of its own. That release proves the package's
-# guards again, so it can fail even though the package's own proofs pass. It takes a minute or two.
+# guards again, so it can fail even though the package's own proofs pass. It takes a few minutes.
 set -eu
 
 package=$(cd "$(dirname "$0")/.." && pwd)
@@ -16,7 +16,7 @@ if grep -E 'unproved guard|may not terminate' added.txt; then exit 1; fi
 cat > src/main.stet <<'END'
 must not panic
 
-import scope/shards { Axis, Division, Plan, StridedSlice }
+import scope/shards { Axis, Division, Plan, Section, StridedSlice }
 
 data Reading { place: Text, values: Map<Int, F64> }
 data Enough {}
@@ -32,6 +32,19 @@ fn changed_in_place<T: Copy + Owned>(plan: Plan, items: [T]) -> List<T> {
   plan.keep(0, items, edit new_items)
   for parcel in plan.receives(0) { parcel.unpack(parcel.pack(items), edit new_items) }
   new_items
+}
+
+// Every second item of a line of 6 goes backward to its front, in place and through an inbox.
+fn gathered<T: Copy + Owned>(items: [T]) -> (List<T>, List<T>) {
+  along = Axis.even(6, 1)
+  plan = Plan.of_slices(
+    Section.line(along, StridedSlice { start: 1, stop: 6, step: 2 }),
+    Section.grid(Division.line(along), StridedSlice { start: 0, stop: 1 }, StridedSlice { start: 2, stop: -1, step: -1 }),
+  )
+
+  var in_place = copy items
+  plan.keep_in_place(0, edit in_place)
+  (in_place, plan.inbox_over(0, items, items).finish())
 }
 
 // The rest of the package's calls.
@@ -80,6 +93,8 @@ fn main() {
   }
 
   Console.print("{seen} {changed_in_place(plan, [u16(7), 8])}")
+  Console.print("{gathered("abcdef".char_list())} {gathered([0.5, 1.5, 2.5, 3.5, 4.5, 5.5]).0}")
+  Console.print("{gathered(List.filled(6, Reading { place: "attic", values: Map() })).1.size}")
   print_facts()
   for message in Env.args() { print_stray(plan, message.utf8_lossy()) }
 }
@@ -93,6 +108,8 @@ diff - printed.txt <<'END'
 0 1
 1 0
 [1, 0] [7, 7]
+(['f', 'd', 'b', 'd', 'e', 'f'], ['f', 'd', 'b', 'd', 'e', 'f']) [5.5, 3.5, 1.5, 3.5, 4.5, 5.5]
+6
 1 1
 2 2
 2 4 2
