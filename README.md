@@ -1,6 +1,6 @@
 # shards
 
-Divides a one- or two-dimensional array among owners, translates between overall and local positions, finds each owner's part of a strided slice, and plans the change from one division to another. It sends nothing itself, so it works with threads, processes or machines.
+Divides a one- or two-dimensional array among owners, translates between overall and local positions, finds each owner's part of a strided slice, and plans the change from one division to another, or a copy from a slice of one array to a slice of another. It sends nothing itself, so it works with threads, processes or machines.
 
 Add it with `stet add DIR scope/shards`, where DIR is this folder.
 
@@ -36,6 +36,40 @@ fn main() {
 
 demo/main.stet does the same for a matrix, on several threads.
 
+## Copying a slice
+`Plan.of_slices(source, target)` copies row i and column j of one section to row i and column j of another, each counted in its slice's own direction. A section is a division with a slice of each axis. The two arrays may differ in shape, division and number of owners, and every other place of the target keeps its item. It's a `Plan` like any other, whose old lists are the owners' whole source lists, and whose new ones are their whole target lists. Start its inboxes with `inbox_over`, which takes the target list.
+
+The source and the target may be the same array, and the slices may overlap. The result is as if the whole source slice were read first. To do that in its one list, with no second copy, each worker has to keep to this order:
+1. Pack all of its parcels.
+2. Move what stays, by `keep_in_place`.
+3. Unpack what it receives, in any order. A parcel that comes early has to wait.
+
+```stet
+import scope/shards { Axis, Plan, Section, StridedSlice }
+
+fn main() {
+  // Shift a line to the right by one.
+  blocks = Axis.even(10, owners: 3)
+  plan = Plan.of_slices(
+    Section.line(blocks, StridedSlice { start: 0, stop: 9 }),
+    Section.line(blocks, StridedSlice { start: 1, stop: 10 }),
+  )
+
+  var held: List<List<Char>> = ["abcd".char_list(), "efg".char_list(), "hij".char_list()]
+  var post = List<(Size, Size, List<Char>)>()
+  for owner, edit items in held {
+    for parcel in plan.sends(owner) { post.push((owner, parcel.receiver, parcel.pack(items))) }  // 1
+    plan.keep_in_place(owner, edit items)  // 2
+  }
+
+  for (sender, receiver, packed) in post {
+    if plan.parcel(sender, receiver) is some(parcel) { parcel.unpack(packed, edit held[receiver]) }  // 3
+  }
+
+  for items in held { Console.print("{items}") }  // ['a', 'a', 'b', 'c'], ['d', 'e', 'f'], ['g', 'h', 'i']
+}
+```
+
 ## The calls
 Everything counts from 0. An owner keeps its items in one list, in the order of their positions, which in two dimensions is row by row. Items can be of any type that can be copied.
 
@@ -50,13 +84,18 @@ Everything counts from 0. An owner keeps its items in one list, in the order of 
 | `local_size(owner)` | How many items an owner holds. A division also has `local_shape(owner)`. |
 | `part_of(owner, slice)` | An owner's part of a slice, with `size()`, `each(visit)` and `list()`. A division takes a slice for each axis. |
 | `Plan(from, to)` | A change between two divisions of the same shape. They may have different numbers of owners. |
+| `Section.line(axis, slice)`, `Section.grid(division, rows, columns)` | One end of a copy. |
+| `Plan.of_slices(source, target)` | A copy between two sections. It refuses a bad slice as `part_of` does, and then slices of different shapes. |
 | `plan.sends(owner)`, `plan.receives(owner)` | An owner's parcels, each with `sender`, `receiver` and `size()`. |
 | `plan.parcel(sender, receiver)` | Just one parcel. It's none if there's nothing to send, or if either number isn't an owner. |
-| `parcel.pack(old_items)` | The list of items to send. |
+| `plan.kept_size(owner)` | How many of the copied items stay with the owner. |
+| `parcel.pack(old_items)` | The list of items to send, in the order of their positions in the source. |
 | `plan.inbox(owner, old_items)` | Starts the owner's new list. Call `unpack(sender, packed)` as parcels come, in any order, and then `finish()`. It refuses a stray, repeated or missing parcel. |
+| `plan.inbox_over(owner, old_items, new_items)` | The same for a copy. It takes the owner's target list, and finishes as that list with the copied items in it. `plan.inbox` will only do if the plan fills the whole target array. |
 | `inbox.is_complete()` | Whether every parcel has been unpacked. A worker receives until it's true. |
 | `inbox.awaited_senders()` | The owners whose parcels haven't been unpacked yet, in order. |
 | `plan.keep(owner, old_items, edit new_items)`, `parcel.unpack(packed, edit new_items)` | Fill a list of your own, in place of an inbox. Then it's up to you to unpack every parcel. |
+| `plan.keep_in_place(owner, edit items)` | `keep`, where the source and the target are one list. |
 | `parcel.each(visit)` | Gives each item's old and new local index, for items that aren't kept in a list. |
 
 `inbox.unpack` and `plan.parcel` take any Int for an owner, so a number from a message needs no check. An inbox refuses a sender that it doesn't await as `unexpected_parcel`, with the number as it was given, whatever the size of the packed list. In every other call, an owner's number has to be from 0 to 2^56. Any other is a bug of yours, and panics.
@@ -74,10 +113,17 @@ Workers don't have to share a plan. Each can make its own from the two divisions
 | Planning one owner's parcels for 10^12 items, with up to 10,000 partners, usually | 0.01 to 20 ms |
 | The same, with 1,000,000 partners | 650 ms |
 | The same, from a rotation by 4,096 among 16 owners to one by 1 among 4,097 | 2.3 s, and over 1 GB |
+| Copying a corner of 2,048 x 2,048 Ints among 16 owners | 5 to 10 ms |
+| Shifting 4,096 x 4,096 Ints by a row or a column, into other lists or in place | 15 to 60 ms |
+| Turning them upside down and back to front, into other lists | 30 to 40 ms |
+| The same, in place | 110 to 150 ms |
+| Planning one owner's parcels for every third of 3 x 10^12 items, with up to 10,000 partners | 0.01 to 80 ms |
 
-An inbox holds the parcels as they come, and puts their items in place in `finish()`, which briefly needs room for two copies of the new list. With a list of your own, you only need room for one parcel more.
+An inbox holds the parcels as they come, and puts their items in place in `finish()`, which briefly needs room for two copies of the new list. `inbox_over` puts them in the list that it was given. With a list of your own, you only need room for one parcel more, and the time follows the items that are copied and not the size of the list. In place, you need room for all the parcels that you send, but none for what stays. What stays is moved up to four times as slowly as by `keep` in a rotation by a few items.
 
 The slowest plans are between two rotations whose rounds seldom line up. Each parcel's pattern can then grow with the square root of the axis's size, and so can that of a slice with a long step. With many partners, as in the last row, planning can take a step and 50 to 100 bytes for each position that the owner holds along that axis.
+
+A copy whose steps are all 1 is planned just as a change of division is. With any other step, blocks still take a few steps for each partner, and a rotation takes a step and 50 to 100 bytes for each run of items that one pair of blocks has in common, until the owners repeat. At worst they never repeat, as with a long step that's out of time with both rotations, and that's the cost for each of the slice's positions that the owner holds along that axis. With steps of 1,001 and 1,003 between rotations by 4,096 and 4,099, an owner of 60 million of the items took 2 s and 1.2 GB. Long steps can also make it search that far for each partner in turn: with 1,000 partners, an owner of 100,000 items took 1 s.
 
 A worker that's short of memory can ask for one parcel at a time by `plan.parcel`. For 2^28 items, from a rotation by 4,096 among 16 owners to one by 1 among 4,097, that takes 13 MB, against 1 GB for `plan.sends`. An inbox plans all of its parcels at once, so such a worker should fill a list of its own.
 
@@ -93,11 +139,12 @@ These hold for every size and any number of owners. proved.stet states the rules
 - `part_of` refuses a slice exactly when its step is 0 or one of its positions is outside the array.
 - A part's `list()` has each of the slice's items that the owner holds, once, and nothing else. They're in the order of the owner's list, and each has the right index there and in the slice. `size()` and `slice_size()` count them rightly, and `each` visits the same items in the same order.
 
-**Changes of division**
-- `Plan(from, to)` is refused exactly when the shapes differ. Its `shapes_differ` holds the old shape first, and then the new one.
-- `sends`, `receives` and `parcel` have a parcel between two different owners exactly when an item goes from the one to the other, and never two. It holds just those items, so an item that stays is never sent. `sends` is in the order of its receivers, and `receives` of its senders. `parcel.each` visits each item once, in the order that they're packed.
-- If each sender's parcel is packed and then unpacked, in any order, every item ends up where the new division says. That holds for an inbox and for a list of your own. None of those calls is refused if the lists are of the right sizes.
-- `keep` and a parcel's `unpack` write only their own items' places. A `keep` or an `unpack` that's refused changes nothing. An inbox takes a sender's parcel only once, and doesn't finish while it awaits one.
+**Changes of division, and copies**
+- `Plan(from, to)` is refused exactly when the shapes differ. Its `shapes_differ` holds the old shape first, and then the new one. Each position's partner is that same position.
+- `Plan.of_slices` is refused exactly when one of its slices would be, or their shapes differ. Its `shapes_differ` holds the source slice's shape first. Each position of the target slice has its partner in the source slice, and no other position has one.
+- `sends`, `receives` and `parcel` have a parcel between two different owners exactly when an item goes from the one to the other, and never two. It holds just those items, so an item that stays is never sent. `sends` is in the order of its receivers, and `receives` of its senders. `parcel.each` visits each item once, in the order that they're packed, which is that of the sender's list.
+- If each sender's parcel is packed and then unpacked, in any order, each place ends up with the item that its partner had, and a place with no partner is as it was. That holds for an inbox, for a list of your own, and within one list if you keep to the order above. None of those calls is refused if the lists are of the right sizes, and `plan.inbox` is only used where the plan fills the target.
+- `keep`, `keep_in_place` and a parcel's `unpack` change only their own items' places. Any of those or an inbox's `unpack` changes nothing if it's refused. An inbox takes a sender's parcel only once, and doesn't finish while it awaits one.
 - Any Int can be given to `inbox.unpack` and `plan.parcel`, and none is taken for another owner's. A sender that isn't awaited is refused as `unexpected_parcel` with that number, and `plan.parcel` is none if either number isn't an owner.
 - `plan.owners()` is the larger number of owners, `kept_size` counts the items that stay, and `awaited_senders` lists each sender that's still awaited, once and in order.
 
@@ -105,7 +152,7 @@ These hold for every size and any number of owners. proved.stet states the rules
 - No call panics, and every loop ends. The guards stay in the built program, but none can fail. A project that adds the package is told of no unproved ones, and may say `must not panic` itself.
 
 ### Where the proofs stop
-- What's packed, kept and unpacked is proved for items of type Int. The code is the same for any other type, and your release proves again, for your types, that it doesn't panic. For that reason, adding the package or a first release can take a minute.
+- What's packed, kept and unpacked is proved for items of type Int. The code is the same for any other type, and your release proves again, for your types, that it doesn't panic. For that reason, adding the package or a first release can take a minute or two.
 - They don't cover your own closures, running out of memory, or an owner number that isn't from 0 to 2^56. That panics at your call, unless the call is `inbox.unpack` or `plan.parcel`.
 - They suppose that what you unpack is what its sender packed for that plan. Only its size is checked, at run time.
 - They say nothing of speed or memory.
@@ -115,7 +162,8 @@ These hold for every size and any number of owners. proved.stet states the rules
 The tests compare the package with a slow model that deals the items out one at a time, for up to 40 owners on an axis and 20,000 items. They also check the sizes and first items of parcels and slices of up to 2^56.
 - That an `each` stops at the first call of your closure that fails, and passes the failure on.
 - That an inbox only makes a few copies of each item, however their sizes differ.
-- Which `Problem` a refused call fails with, unless that's given above, and every message.
+- That `keep_in_place` makes no copy of the list.
+- Which `Problem` a refused call fails with, unless that's given above, and every message. That includes the order in which a copy's slices are checked.
 - That planning is quick for huge axes whose patterns are short, and for an owner with few partners among many owners. Speed, above, says where it isn't.
 
 slow/as_a_user.sh adds the package to a new project and releases it, making every call under `must not panic`, with item types and closures of its own. `stet test` doesn't run that.

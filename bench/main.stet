@@ -136,6 +136,15 @@ fn time_strided_planning(count: Int) {
   }
 }
 
+// The worst case, where the owners never repeat and no two items are in one run.
+fn time_long_steps() {
+  count = 1_000_000_000
+  Console.print("The same for {count.with_commas()} items, with steps of 1,001 and 1,003")
+  source = Section.line(Axis.rotating(1001 * count, 16, 4096), strided(0, 1001 * count, 1001))
+  target = Section.line(Axis.rotating(1003 * count, 17, 4099), strided(0, 1003 * count, 1003))
+  time_parcels("rotation by 4096 to rotation by 4099", Plan.of_slices(source, target))
+}
+
 fn blocks(owners: Int) -> Division { Division.line(Axis.even(size, owners)) }
 
 fn rotation(owners: Int, block: Int) -> Division {
@@ -184,4 +193,5 @@ fn main() {
     Axis.rotating(vast, 4097),
   )
   time_strided_planning(vast)
+  time_long_steps()
 }
