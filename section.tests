@@ -469,6 +469,24 @@ test "moving what stays in place makes no copy of the list" {
   }
 }
 
+test "a small copy between long lists takes little memory, even through an inbox" {
+  size = 100_000
+  plan = Plan.of_slices(
+    Section.line(Axis.even(2 * size, 2), strided(size - 3, size + 3, 1)),
+    Section.line(Axis.even(size, 1), strided(5, -1, -1)),
+  )
+
+  source = List.filled_by(size, index => index)
+  var target = List.filled(size, -1)
+  used = sim.bytes_allocated(() => {
+    var inbox = plan.inbox_over(0, source, replace(edit target, []))
+    for parcel in plan.receives(0) { inbox.unpack(parcel.sender, parcel.pack(source)) }
+    target = inbox.finish()
+  })
+
+  expect used < 10_000 and target[..7] == [2, 1, 0, size - 1, size - 2, size - 3, -1]
+}
+
 test "a copy with many rows and no columns is over at once" {
   tall = Division.grid(Axis.even(1 << 50, 1), Axis.even(0, 1))
   all = Section.grid(tall, strided(0, 1 << 50, 1), strided(0, 0, 1))
