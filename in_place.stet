@@ -210,6 +210,7 @@ inline fn Pass.apply<T: Copy + Owned>(self, strip: Strip, edit items: [T]) -> Bo
 
   var left_some = false
   for n in 0..count {
+    // The pass is over the first n pairs.
     invariant identical(items, swept(old items, self, moves, n))
     invariant left_some or go_one_way(self, moves, n)
 

@@ -84,10 +84,6 @@ pub proof fn crossed_at(rows: [Int], columns: [Int], width: Int, r: Int, c: Int)
   require 0 <= r < rows.size, 0 <= c < columns.size
   claim 0 <= r * columns.size + c < rows.size * columns.size
   claim crossed(rows, columns, width)[r * columns.size + c] == rows[r] * width + columns[c]
-
-  index_splits(r, c, columns.size)
-  mul_monotonic(r + 1, rows.size, columns.size)
-  unfold crossed(rows, columns, width)
 }
 
 // The same, starting from a place in the crossing.
@@ -98,10 +94,6 @@ pub proof fn crossed_from(rows: [Int], columns: [Int], width: Int, n: Int) {
 
   claim columns.size > 0 and 0 <= r < rows.size and 0 <= c < columns.size
   claim crossed(rows, columns, width)[n] == rows[r] * width + columns[c]
-
-  prove columns.size > 0
-  quotient_bound(n, columns.size, rows.size)
-  crossed_at(rows, columns, width, r, c)
 }
 
 pub proof fn crossed_has(rows: [Int], columns: [Int], width: Int, row: Int, column: Int) {
@@ -119,11 +111,6 @@ pub proof fn crossed_stays_inside(rows: [Int], columns: [Int], height: Int, widt
   require all_below(rows, height), all_below(columns, width)
 
   claim all_below(cells, height * width)
-
-  prove every n in 0..cells.size { 0 <= cells[n] < height * width } by {
-    crossed_from(rows, columns, width, n)
-    mul_monotonic(rows[n / columns.size] + 1, height, width)
-  }
 }
 
 pub proof fn crossed_rises(rows: [Int], columns: [Int], width: Int) {
@@ -132,28 +119,11 @@ pub proof fn crossed_rises(rows: [Int], columns: [Int], width: Int) {
   require is_rising(rows), is_rising(columns), all_below(columns, width)
 
   claim is_rising(cells)
-
-  prove every j in 0..cells.size {
-    every i in 0..j { cells[i] < cells[j] }
-  } by {
-    crossed_from(rows, columns, width, i)
-    crossed_from(rows, columns, width, j)
-    (row, later) = (i / columns.size, j / columns.size)
-    prove row <= later
-    if row < later { mul_monotonic(rows[row] + 1, rows[later], width) }
-  }
 }
 
 pub proof fn facing_is_distinct(indexes: [Int], is_backward: Bool) {
   require is_rising(facing(indexes, is_backward))
   claim are_distinct(indexes)
-
-  (rising, last) = (facing(indexes, is_backward), indexes.size - 1)
-  prove every j in 0..indexes.size {
-    every i in 0..j { indexes[i] != indexes[j] }
-  } by {
-    prove if is_backward { rising[last - j] < rising[last - i] } else { rising[i] < rising[j] }
-  }
 }
 
 pub proof fn crossed_is_distinct(rows: [Int], columns: [Int], width: Int) {
@@ -162,20 +132,6 @@ pub proof fn crossed_is_distinct(rows: [Int], columns: [Int], width: Int) {
   require are_distinct(rows), are_distinct(columns), all_below(columns, width)
 
   claim are_distinct(cells)
-
-  prove every j in 0..cells.size {
-    every i in 0..j { cells[i] != cells[j] }
-  } by {
-    crossed_from(rows, columns, width, i)
-    crossed_from(rows, columns, width, j)
-    (row, later) = (i / columns.size, j / columns.size)
-    prove row <= later
-    if row < later {
-      mul_monotonic(min(rows[row], rows[later]) + 1, max(rows[row], rows[later]), width)
-    } else {
-      prove i % columns.size < j % columns.size
-    }
-  }
 }
 
 pub proof fn rising_is_few(indexes: [Int], limit: Int) {

@@ -4,7 +4,7 @@
 part proofs/lane
 
 import ./axis { Count }
-import ./comb { Comb, Distance, common_multiple, common_period, product, same_period }
+import ./comb { Comb, Distance, common_period, product }
 
 // The positions of a slice that's inside its axis.
 pub data Progression { first: Size, step: Distance, size: Size }
@@ -14,7 +14,6 @@ pub fn Progression.position(self, rank: Size) -> Size {
   require rank < @size
   claim result == @at(rank)
 
-  proof ends_bound(self, rank)
   @first + rank * @step
 }
 
@@ -37,7 +36,6 @@ pub fn Progression.reversed(self) -> Progression {
 pub fn Progression.period_in(self, comb: Comb) -> Count {
   claim result * @stride() % comb.period == 0
 
-  proof common_multiple(comb.period, @stride(), comb.period.gcd(@stride()))
   comb.period / comb.period.gcd(@stride())
 }
 
@@ -47,8 +45,6 @@ pub fn Progression.run_in(self, share: Comb, rank: Size) -> Count {
   claim every later in rank..rank + result {
     share.has(@at(later))
       and share.index(@at(later)) == share.index(@at(rank)) + (later - rank) * @step
-  } by {
-    within_tooth(self, share, rank, later)
   }
 
   position = @position(rank)
@@ -122,27 +118,16 @@ pub fn Lane.first_from(self, rank: Size) -> Size {
   from = max(rank, @start)
   if from >= @end { return @end }
   stride = @along.stride()
-  proof ends_bound(@along, from)
   steps = @teeth.steps_to_tooth(from * stride, stride)
   found = if steps is some(fewest) { min(from + fewest, @end) } else { @end }
-  prove every skipped in rank..found { not @has(skipped) } by {
-    if skipped >= 0 { on_teeth(self, skipped) }
-    prove skipped * stride == from * stride + (skipped - from) * stride
-  }
+  prove every skipped in rank..found { not @has(skipped) }
 
-  proof on_teeth(self, found)
   found
 }
 
 pub fn Lane.is_empty(self) -> Bool {
   claim if result {
     every rank: Size { not @has(rank) }
-  }
-
-  prove every rank: Size {
-    if @has(rank) { rank < @end }
-  } by {
-    held_is_inside(self, rank)
   }
 
   @first_from(0) == @end
@@ -153,16 +138,7 @@ pub fn Lane.run_end(self, rank: Size) -> Size {
   proved require @has(rank)
   claim rank < result <= @end and @is_run(rank, result)
 
-  proof held_is_inside(self, rank)
-  end = min(rank + @along.run_in(@share, rank), @end)
-  prove every later in rank..end {
-    @has(later) and @index(later) == @share.index(@along.at(later))
-  } by {
-    unfold @has(later)
-    unfold @index(later)
-  }
-
-  end
+  min(rank + @along.run_in(@share, rank), @end)
 }
 
 // The index of one of the lane's ranks in its owner's list.
@@ -170,7 +146,6 @@ pub fn Lane.index_of(self, rank: Size) -> Size {
   proved require @has(rank)
   claim result == @index(rank)
 
-  proof held_is_inside(self, rank)
   @share.index_of(@along.position(rank))
 }
 
@@ -183,7 +158,8 @@ pub fn Lane.shift_over(self, ranks: Count) -> Distance {
   ranks * @along.step / @share.period * @share.width
 }
 
-// Where the lane has been at every place in a round of this many ranks that it will ever be at.
+// From the rank that this returns, the lane only has ranks that are a whole number of rounds past
+// earlier ones.
 pub fn Lane.end_of_phases(self, round: Count) -> Size {
   claim result <= @end
   claim every rank in result..@end {
@@ -205,7 +181,6 @@ pub fn Lane.end_of_phases(self, round: Count) -> Size {
       any earlier in 0..first + period { @has(earlier) and (rank - earlier) % round == 0 }
     }
   } by {
-    held_is_inside(self, first)
     phase_seen_earlier(self, first, period, round, rank)
   }
 
@@ -221,11 +196,6 @@ pub fn Lane.scaled_teeth(self, factor: Count) -> Comb? {
   }
 
   period = try product(@teeth.period, factor)
-  proof {
-    mul_monotonic(@teeth.width, @teeth.period, factor)
-    mul_monotonic(-@teeth.start, @teeth.period, factor)
-  }
-
   scaled = Comb {
     start: @teeth.start * factor,
     end: 0,
@@ -236,7 +206,6 @@ pub fn Lane.scaled_teeth(self, factor: Count) -> Comb? {
   prove every rank: Size {
     if @has(rank) { scaled.is_on_tooth(rank * (@along.stride() * factor)) }
   } by {
-    on_teeth(self, rank)
     tooth_scales(@teeth, scaled, factor, rank * @along.stride())
   }
 

@@ -39,12 +39,7 @@ pub fn Pairing.whole(size: Size) -> Pairing {
   claim every position in 0..size { result.source_of(position) == position }
 
   all = Progression { first: 0, step: 1, size }
-  whole = Pairing { source: all, target: all }
-  prove every position in 0..size { whole.source_of(position) == position } by {
-    rank_is_paired(whole, position)
-  }
-
-  whole
+  Pairing { source: all, target: all }
 }
 
 pub fn Pairing.is_backward(self) -> Bool { @target.step < 0 }

@@ -161,7 +161,6 @@ pub fn Plan.parcel(self, sender: Int, receiver: Int) -> Parcel? {
 
   if not (0 <= sender < @from.owners() and 0 <= receiver < @to.owners()) { return none }
   route = @route(sender, receiver)
-  prove if route.size() > 0 { @old_owner(receiver, route.indexes(:target)[0]) == sender }
   Parcel.if_needed(sender, receiver, route)
 }
 
@@ -232,7 +231,6 @@ pub fn Plan.keep<T: Copy + Owned>(self, owner: Size, old_items: [T], edit new_it
   proof {
     moves = Moves { sources: route.indexes(:source), targets: route.indexes(:target) }
     copying.copied_places(old new_items, old_items, moves, moves.targets.size)
-    unfold @is_route(owner, owner, route)
   }
 }
 
@@ -253,7 +251,6 @@ pub fn Plan.keep_in_place<T: Copy + Owned>(self, owner: Size, edit items: [T]) f
 
   route = @route(owner, owner)
   route.transfer_in_place(edit items)
-  proof route_places(self, owner, owner, route)
 }
 
 internal fn Plan.route(self, sender: Size, receiver: Size) -> Route {
@@ -263,7 +260,6 @@ internal fn Plan.route(self, sender: Size, receiver: Size) -> Route {
   (to_row, to_column) = @to.axis_owners(receiver)
   rows = Link.between(@rows, @from.rows, from_row, @to.rows, to_row)
   columns = Link.between(@columns, @from.columns, from_column, @to.columns, to_column)
-  proof links_fit(self, rows, columns)
   route = Route { rows, columns }
   proof links_make_route(self, sender, receiver, route)
   route

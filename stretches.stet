@@ -66,10 +66,7 @@ inline fn Strip.stretch_from(self, n: Int, side: Side, is_backward: Bool) -> Str
 
   // The whole stretch that the item is in, and its place there.
   track = if side is :source { @source } else { @target }
-  proof {
-    item_of_strip(self, n, side)
-    run_at(self, n / @length, side)
-  }
+  proof run_at(self, n / @length, side)
 
   (whole, at) = if @length == 1 {
     (Stretch { start: track.start, step: track.step, count: @count }, n)
@@ -79,15 +76,12 @@ inline fn Strip.stretch_from(self, n: Int, side: Side, is_backward: Bool) -> Str
     (Stretch { start: track.run_start(n / @length), step: 1, count: @length }, n % @length)
   }
 
-  prove 0 <= at < whole.count and at <= n and n - at + whole.count <= @count * @length
   prove every i in n - at..n - at + whole.count {
     indexes[i] == whole.start + (i - n + at) * whole.step
   } by {
     item_of_strip(self, i, side)
-    if @length > 1 and track.step != @length { index_splits(n / @length, i - n + at, @length) }
   }
 
-  prove indexes[n] == whole.start + at * whole.step
   start = whole.start + at * whole.step
   if is_backward {
     Stretch { start, step: -whole.step, count: at + 1 }

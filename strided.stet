@@ -14,7 +14,6 @@ pub fn Overlap.of_lanes(source: Lane, target: Lane) -> Overlap {
   start = max(source.start, target.start)
   end = min(source.end, target.end)
   var overlap = Overlap.listing([]), from = start
-  prove overlap.has_ranks(source, target, start, min(from, end))
   if joint_repeat(source, target, start, end) is some(repeat) {
     overlap.add_repeat(source, target, start, repeat)
     from = start + repeat.turns * repeat.period
@@ -53,7 +52,6 @@ fn joint_repeat(source: Lane, target: Lane, start: Size, end: Size) -> Repeat? {
   turns = (end - start) / period
   turns_in_run = max(source.run_length() / target.period, target.run_length() / source.period)
   if turns < 2 or turns < turns_in_run { return none }
-  prove 2 * period <= turns * period <= end - start
   Repeat {
     period,
     turns,
@@ -128,18 +126,10 @@ fn next_chance(source: Lane, target: Lane, start: Size, end: Size) -> Size {
   limit = product(scale, end) else return start
   source_teeth = source.scaled_teeth(target_stride) else return start
   target_teeth = target.scaled_teeth(source_stride) else return start
-  proof mul_monotonic(start + 1, end, scale)
   tooth = source_teeth.first_from(start * scale)
   if tooth == start * scale { return start }
   meeting = source_teeth.next_meeting(target_teeth, tooth, limit) else limit
-  prove every rank in start..meeting.ceil_div(scale) {
-    not (source.has(rank) and target.has(rank))
-  } by {
-    mul_monotonic(start, rank, scale)
-    mul_monotonic(rank, meeting.ceil_div(scale) - 1, scale)
-    prove start * scale <= rank * scale < meeting
-    prove not (source_teeth.is_on_tooth(rank * scale) and target_teeth.is_on_tooth(rank * scale))
-  }
+  prove every rank in start..meeting.ceil_div(scale) { not (source.has(rank) and target.has(rank)) }
 
   meeting.ceil_div(scale)
 }
@@ -174,6 +164,8 @@ fn runs_between(source: Lane, target: Lane, start: Size, end: Size) -> List<Stri
   var runs = List<Strip>(), from = start
   while from < end {
     invariant start <= from <= end
+
+    // The runs are the ranks that are shared before `from`.
     invariant listed(runs, :source) == indexes_along(source, target, start, from)
     invariant listed(runs, :target) == indexes_along(target, source, start, from)
     decreases end - from

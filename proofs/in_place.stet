@@ -23,8 +23,6 @@ proof fn row_of_places(route: Route, order: Order, r: Int) {
 
   columns = facing(route.columns.overlap.indexes(order.side), order.flips_columns)
   unfold route.places(order)
-  crossed_at(rows, columns, width, r, 0)
-  crossed_at(rows, columns, width, r, count - 1)
   prove every c in 0..count {
     route.places(order)[r * count + c] == rows[r] * width + columns[c]
   } by {
@@ -142,13 +140,6 @@ proof fn there_and_back<T: Exact>(
   prove every n, target in there.targets { identical(after[target], items[there.sources[n]]) } by {
     prove back.targets[last - n] == target and back.sources[last - n] == there.sources[n]
   }
-
-  prove every target in back.targets { there.targets.has(target) }
-  prove every n, target in there.targets { back.targets.has(target) } by {
-    prove back.targets[last - n] == target
-  }
-
-  if go_one_way(pass, there, size) { nothing_swept(halfway, other_pass, back, size) }
 }
 
 // The place that the nth of a route's places has in an order that's flipped like this one.
@@ -176,7 +167,6 @@ proof fn flipped_twice(route: Route, order: Order, n: Int) {
   (r, c) = (n / width, n % width)
   row = if order.flips_rows { height - 1 - r } else { r }
   column = if order.flips_columns { width - 1 - c } else { c }
-  prove other == row * width + column by { unfold route.flipped(order, n) }
   index_splits(row, column, width)
   crossed_at(
     facing(rows, order.flips_rows),
@@ -185,15 +175,8 @@ proof fn flipped_twice(route: Route, order: Order, n: Int) {
     row,
     column,
   )
-  prove route.flipped(order, other) == n by { unfold route.flipped(order, other) }
   prove size - 1 - n == (height - 1 - r) * width + (width - 1 - c)
   index_splits(height - 1 - r, width - 1 - c, width)
-  prove route.flipped(order.reversed(), size - 1 - n) == other by {
-    unfold route.flipped(order.reversed(), size - 1 - n)
-  }
-
-  unfold route.places(order)
-  unfold route.indexes(order.side)
 }
 
 proof fn reversed_places(route: Route, order: Order) {
@@ -202,7 +185,6 @@ proof fn reversed_places(route: Route, order: Order) {
   claim every n in 0..size { route.places(order.reversed())[n] == places[size - 1 - n] } by {
     flipped_twice(route, order, size - 1 - n)
     flipped_twice(route, order, route.flipped(order, size - 1 - n))
-    flipped_twice(route, order.reversed(), n)
     flipped_twice(route, order.reversed(), route.flipped(order.reversed(), n))
   }
 }
@@ -221,14 +203,10 @@ proof fn places_rise(route: Route, order: Order) {
   rows = facing(route.rows.overlap.indexes(:target), order.flips_rows)
   columns = facing(route.columns.overlap.indexes(:target), order.flips_columns)
   crossed_rises(rows, columns, route.columns.receiver_size)
-  unfold route.places(order)
 }
 
 proof fn unflipped_places(route: Route, order: Order) {
   claim order.flips_rows or order.flips_columns or route.places(order) == route.indexes(order.side)
-
-  unfold route.places(order)
-  unfold route.indexes(order.side)
 }
 
 proof fn items_keep_order<T: Exact>(
@@ -268,9 +246,7 @@ proof fn items_keep_order<T: Exact>(
   claim rising.flips_rows or rising.flips_columns or route.places(rising) == route.indexes(:target)
 
   unflipped_places(route, own)
-  unflipped_places(route, rising)
   places_rise(route, rising)
-  prove if pass is :copy_up { from.reversed() == own and to.reversed() == rising }
   reversed_places(route, own)
   reversed_places(route, rising)
   prove are_reversed(there, back)
@@ -304,14 +280,7 @@ proof fn swaps_arrive<T: Exact>(items: [T], moves: Moves, partners: [Int], count
 
   claim every index, item in items { moves.sources.has(index) or identical(after[index], item) }
 
-  if count > 0 {
-    swaps_arrive(items, moves, partners, count - 1)
-    (last, other) = (count - 1, partners[count - 1])
-    prove partners[other] == last
-      and moves.targets[last] == moves.sources[other]
-      and moves.targets[other] == moves.sources[last]
-    prove (moves.targets[last] < moves.sources[last]) == (other < last)
-  }
+  if count > 0 { swaps_arrive(items, moves, partners, count - 1) }
 }
 
 proof fn items_turn_around<T: Exact>(
@@ -331,7 +300,6 @@ proof fn items_turn_around<T: Exact>(
 
   claim have_moved(before, after, Moves { sources, targets })
 
-  unflipped_places(route, Order { side: :target })
   places_rise(route, rising)
   partners = range_list(0, places.size).map(n => route.flipped(rising, n))
   prove every n, other in partners {
@@ -341,9 +309,7 @@ proof fn items_turn_around<T: Exact>(
   }
 
   swaps_arrive(in_order, swaps, partners, places.size)
-  prove every n, target in targets { identical(after[target], before[sources[n]]) } by {
-    prove target == places[partners[n]] and targets[partners[n]] == places[n]
-  }
+  prove every n, target in targets { identical(after[target], before[sources[n]]) }
 
   prove every n, place in places { targets.has(place) } by { prove targets[partners[n]] == place }
 }

@@ -20,13 +20,7 @@ proof fn indexes_fit(comb: Comb, other: Comb, start: Int, end: Int) {
   decreases end - start
   claim all_below(indexes_between(comb, other, start, end), 1 << 56)
 
-  if start < end {
-    indexes_fit(comb, other, start, end - 1)
-    if end > comb.start {
-      teeth = (end - 1 - comb.start) / comb.period
-      product_grows(teeth, comb.width, teeth, comb.period)
-    }
-  }
+  if start < end { indexes_fit(comb, other, start, end - 1) }
 }
 
 proof fn indexes_split(comb: Comb, other: Comb, start: Int, middle: Int, end: Int) {
@@ -110,9 +104,6 @@ proof fn runs_indexes(coarse: Comb, fine: Comb, at: Int, length: Int, count: Int
   if count > 1 {
     previous = at + (count - 2) * fine.period
     runs_indexes(coarse, fine, at, length, count - 1)
-    prove every position in previous + length..last { not fine.is_on_tooth(position) } by {
-      same_period(fine, previous, position)
-    }
 
     gap_adds_nothing(coarse, fine, at, previous + length, last)
     gap_adds_nothing(fine, coarse, at, previous + length, last)
@@ -150,7 +141,6 @@ proof fn sides_swap(strips: [Strip], swapped: [Strip]) {
   if strips.size > 0 {
     last = strips.size - 1
     sides_swap(strips[..last], swapped[..last])
-    prove swapped[last].indexes(:target) == strips[last].indexes(:source)
   }
 }
 
@@ -167,9 +157,7 @@ proof fn indexes_later(comb: Comb, other: Comb, start: Int, end: Int, teeth: Int
 
   if start < end {
     indexes_later(comb, other, start, end - 1, teeth, others)
-    teeth_later(comb, end - 1, teeth)
     teeth_later(other, end - 1, others)
-    prove meet_at(comb, other, end - 1 + distance) == meet_at(comb, other, end - 1)
   }
 }
 
@@ -187,13 +175,11 @@ proof fn cycles_then_rest(comb: Comb, other: Comb, start: Int, end: Int, period:
 
   teeth = period / comb.period
   others = period / other.period
-  product_grows(teeth, comb.width, teeth, comb.period)
   if cycles > 0 {
     last = start + (cycles - 1) * period
     cycles_then_rest(comb, other, start, end, period, cycles - 1)
     indexes_split(comb, other, last, last + period, end)
     indexes_later(comb, other, start, start + period, (cycles - 1) * teeth, (cycles - 1) * others)
-    prove indexes_between(comb, other, last, last + period) == moved(cycle, (cycles - 1) * shift)
   }
 }
 
@@ -268,7 +254,6 @@ proof fn item_of_strip(strip: Strip, n: Int, side: Side) {
   claim 0 <= run < strip.count
   claim strip.indexes(side)[n] == track.start + run * track.step + n % strip.length
 
-  quotient_bound(n, strip.length, strip.count)
   strip_item(strip, run, n % strip.length, side)
 }
 
@@ -304,8 +289,6 @@ proof fn turn_stretch(cycle: Cycle, turn: Int, i: Int, side: Side) {
   once = listed(cycle.strips, side)
   before = listed(cycle.strips[..i], side).size
   listed_at(cycle.strips, i, side)
-  mul_monotonic(turn + 1, cycle.turns, once.size)
-  unfold cycle.indexes(side)
   prove every n in 0..shifted.size {
     cycle.indexes(side)[turn * once.size + before + n] == shifted[n]
   } by {
@@ -323,7 +306,6 @@ proof fn cycle_stretch(overlap: Overlap, number: Int, turn: Int, i: Int, side: S
 
   turn_stretch(cycle, turn, i, side)
   unrolled_at(overlap.cycles, number, side)
-  unfold overlap.indexes(side)
 }
 
 proof fn cycle_strip_fits(overlap: Overlap, number: Int, turn: Int, i: Int, side: Side) {

@@ -9,12 +9,6 @@ pub proof fn rank_is_paired(pairing: Pairing, rank: Int) {
 
   claim pairing.rank_of(target) == rank and pairing.source_of(target) == source
   claim 0 <= source < 1 << 56 and 0 <= target < 1 << 56
-
-  ends_bound(pairing.source, rank)
-  ends_bound(pairing.target, rank)
-  index_splits(rank, 0, pairing.target.stride())
-  unfold pairing.rank_of(target)
-  unfold pairing.source_of(target)
 }
 
 // A position that gets an item has a rank.
@@ -25,8 +19,6 @@ pub proof fn has_rank(pairing: Pairing, position: Int) {
     or (0 <= rank < pairing.source.size
       and pairing.target.at(rank) == position
       and pairing.source_of(position) == pairing.source.at(rank))
-
-  unfold pairing.source_of(position)
 }
 
 // What a position gets is inside the source, and all get something if the slice is the whole axis.
@@ -34,15 +26,6 @@ pub proof fn source_is_inside(pairing: Pairing, source_size: Int, target_size: I
   require pairing.fits(source_size, target_size), 0 <= position < target_size, source_size >= 0
   claim -1 <= pairing.source_of(position) < source_size
   claim if pairing.target.size == target_size { pairing.source_of(position) >= 0 }
-
-  has_rank(pairing, position)
-  if pairing.source_of(position) != -1 { ends_bound(pairing.source, pairing.rank_of(position)) }
-  if pairing.target.size == target_size {
-    target = pairing.target
-    if target.stride() > 1 { mul_monotonic(2, target.stride(), target_size - 1) }
-    prove target_size == 1 or target.step == 1 or target.step == -1
-    rank_is_paired(pairing, if target.step > 0 { position } else { target_size - 1 - position })
-  }
 }
 
 proof fn either_way_pairs(pairing: Pairing, source: Progression, target: Progression) {
@@ -66,15 +49,12 @@ proof fn either_way_pairs(pairing: Pairing, source: Progression, target: Progres
   } by {
     rank = if source.step > 0 { index } else { last - index }
     rank_is_paired(pairing, rank)
-    prove pairing.target.at(rank) == target.at(index)
-      and pairing.source.at(rank) == source.at(index)
   }
 
   prove every position: Size {
     pairing.source_of(position) == -1
       or any index in 0..target.size { target.at(index) == position }
   } by {
-    has_rank(pairing, position)
     rank = pairing.rank_of(position)
     prove pairing.source_of(position) == -1
       or target.at(if source.step > 0 { rank } else { last - rank }) == position
@@ -95,7 +75,6 @@ proof fn combs_overlap(
 
   (ranks, in_both) = (pairing.ranks_in(from, to), shared(source, target))
   prove every rank in ranks { in_both.has(rank) } by { prove source.has(rank) and target.has(rank) }
-  prove every rank in in_both { ranks.has(rank) } by { prove pairing.joins(from, to, rank) }
   same_members_sorted(ranks, in_both, (a, b) => a < b)
 }
 
@@ -108,20 +87,11 @@ proof fn lanes_overlap(pairing: Pairing, source: Lane, target: Lane, found: Over
   claim pairing.is_overlap(from, to, found)
 
   (ranks, in_both) = (pairing.ranks_in(from, to), shared_ranks(source, target))
-  prove every rank in ranks { in_both.has(rank) } by {
-    unfold source.has(rank)
-    unfold target.has(rank)
-    prove source.has(rank) and target.has(rank)
-  }
 
   prove every rank in in_both {
     ranks.has(rank)
       and source.index(rank) == from.index(pairing.source.at(rank))
       and target.index(rank) == to.index(pairing.target.at(rank))
-  } by {
-    held_is_inside(source, rank)
-    held_is_inside(target, rank)
-    prove pairing.joins(from, to, rank)
   }
 
   same_members_sorted(ranks, in_both, (a, b) => a < b)

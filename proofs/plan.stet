@@ -21,11 +21,7 @@ pub proof fn old_place(change: Plan, owner: Size, index: Int) {
     == from.index_of(change.old_row(row), change.old_column(column))
 
   prove width > 0
-  quotient_bound(index, width, to.rows.local_size(row_owner))
   is_placed(to.rows, row_owner, index / width)
-  is_placed(to.columns, column_owner, index % width)
-  unfold change.old_owner(owner, index)
-  unfold change.old_index(owner, index)
 }
 
 spec fn Plan.old_cell(self, owner: Size, index: Int) -> (Int, Int) {
@@ -41,9 +37,6 @@ proof fn links_fit(change: Plan, rows: Link, columns: Link) {
 
   claim rows.sender_size * columns.sender_size <= 1 << 56
   claim rows.receiver_size * columns.receiver_size <= 1 << 56
-
-  product_grows(rows.sender_size, columns.sender_size, from.rows.size, from.columns.size)
-  product_grows(rows.receiver_size, columns.receiver_size, to.rows.size, to.columns.size)
 }
 
 proof fn links_make_route(change: Plan, sender: Size, receiver: Size, route: Route) {
@@ -102,10 +95,6 @@ proof fn links_make_route(change: Plan, sender: Size, receiver: Size, route: Rou
 proof fn link_is_within(link: Link, pairing: Pairing, from: Axis, to: Axis) {
   require link.joins(pairing, from, to), link.overlap.size > 0
   claim link.sender < from.owners and link.receiver < to.owners
-
-  unfold link.joins(pairing, from, to)
-  prove link.overlap.indexes(:source)[0] < link.sender_size
-  prove link.overlap.indexes(:target)[0] < link.receiver_size
 }
 
 proof fn link_has_rank(link: Link, pairing: Pairing, from: Axis, to: Axis, rank: Int) {
@@ -117,7 +106,6 @@ proof fn link_has_rank(link: Link, pairing: Pairing, from: Axis, to: Axis, rank:
   position = pairing.target.at(rank)
   rank_is_paired(pairing, rank)
   axis.is_located(to, Size(position))
-  prove link.overlap.indexes(:target).has(to.index_of(position))
 }
 
 // Whether any position goes from the one owner of an axis to the other.
@@ -155,8 +143,6 @@ proof fn owed_by_axes(change: Plan, sender: Size, receiver: Size) {
       is some(index) {
     old_place(change, receiver, index)
     (row, column) = change.to.position_of(receiver, index)
-    has_rank(rows, row)
-    has_rank(columns, column)
     is_located(from, change.old_row(row), change.old_column(column))
   }
 }
@@ -203,7 +189,6 @@ pub proof fn was_held(change: Plan, owner: Size, index: Int) {
     0 <= change.old_index(owner, index) < change.from.local_size(Size(sender))
   }
 
-  old_place(change, owner, index)
   source_is_inside(change.rows, change.from.rows.size, change.to.rows.size, row)
   source_is_inside(change.columns, change.from.columns.size, change.to.columns.size, column)
   if sender >= 0 {
@@ -216,18 +201,12 @@ pub proof fn one_partner(change: Plan, row: Int, column: Int, other_row: Int, ot
   require 0 <= change.old_row(row) == change.old_row(other_row)
   require 0 <= change.old_column(column) == change.old_column(other_column)
   claim row == other_row and column == other_column
-
-  has_rank(change.rows, row)
-  has_rank(change.rows, other_row)
-  has_rank(change.columns, column)
-  has_rank(change.columns, other_column)
 }
 
 pub proof fn parcel_is_owed(change: Plan, parcel: Parcel) {
   require change.has_parcel(parcel)
   claim change.owes(parcel.sender, parcel.receiver)
 
-  unfold change.is_route(parcel.sender, parcel.receiver, parcel.route)
   prove change.old_owner(parcel.receiver, parcel.targets()[0]) == parcel.sender
 }
 
@@ -261,12 +240,6 @@ pub proof fn same_route(change: Plan, sent: Parcel, awaited: Parcel) {
   has_sources_of(change, sent, awaited)
   has_sources_of(change, awaited, sent)
   same_members_sorted(sent.sources(), awaited.sources(), (a, b) => a < b)
-  prove every n, target in sent.targets() { awaited.targets()[n] == target } by {
-    prove awaited.targets().has(target)
-    if awaited.targets().find(target) is some(m) {
-      prove awaited.sources()[m] == awaited.sources()[n]
-    }
-  }
 }
 
 proof fn has_sources_of(change: Plan, parcel: Parcel, other: Parcel) {
@@ -276,11 +249,6 @@ proof fn has_sources_of(change: Plan, parcel: Parcel, other: Parcel) {
 
   parcel_places(change, parcel)
   parcel_places(change, other)
-  prove every n, source in other.sources() { parcel.sources().has(source) } by {
-    target = other.targets()[n]
-    prove parcel.targets().has(target)
-    if parcel.targets().find(target) is some(m) { prove parcel.sources()[m] == source }
-  }
 }
 
 // What `is_route` says.
@@ -315,7 +283,6 @@ proof fn route_counts(change: Plan, sender: Size, receiver: Size, route: Route) 
     prove places[target] == target
   }
 
-  prove is_rising(filled)
   pigeonhole(route.indexes(:target), index => index, filled)
   pigeonhole(filled, index => index, route.indexes(:target))
 }

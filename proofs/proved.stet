@@ -50,8 +50,6 @@ proof fn all_items_arrived(change: Plan, owner: Size, before: [List<Int>], items
       index = change.to.index_of(row, column)
       division.leads_back(change.to, row, column)
       was_held(change, owner, index)
-      unfold change.old_owner(owner, index)
-      unfold change.old_index(owner, index)
     }
   }
 }
@@ -77,8 +75,6 @@ proof fn rest_is_left(change: Plan, owner: Size, target: [Int], items: [Int]) {
 proof fn owed_are_owners(change: Plan, owner: Size) {
   claim every index in 0..change.to.local_size(owner) {
     change.old_owner(owner, index) < change.from.owners()
-  } by {
-    was_held(change, owner, index)
   }
 }
 
@@ -98,7 +94,6 @@ proof fn sent_to_new_owner(change: Plan, parcel: Parcel, n: Int, row: Int, colum
   target = parcel.targets()[n]
   plan.old_place(change, parcel.receiver, target)
   (its_row, its_column) = change.to.position_of(parcel.receiver, target)
-  division.is_located(change.from, from_row, from_column)
   division.leads_back(change.from, from_row, from_column)
   division.leads_back(change.from, change.old_row(its_row), change.old_column(its_column))
   plan.one_partner(change, row, column, its_row, its_column)

@@ -24,7 +24,6 @@ proof fn overlap_joins(
     pairing.source_of(to.position_of(link.receiver, index)) == pairing.source.at(ranks[n])
   } by {
     rank_is_paired(pairing, ranks[n])
-    is_located(to, Size(pairing.target.at(ranks[n])))
   }
 
   prove every index in 0..link.receiver_size {
@@ -34,13 +33,9 @@ proof fn overlap_joins(
   } by {
     is_placed(to, link.receiver, index)
     position = to.position_of(link.receiver, index)
-    has_rank(pairing, position)
     rank = pairing.rank_of(position)
-    prove pairing.joins(source, target, rank)
     if ranks.find(rank) is some(n) { prove targets[n] == index }
   }
-
-  unfold link.joins(pairing, from, to)
 }
 
 proof fn size_fits(route: Route) {
@@ -59,7 +54,6 @@ proof fn item_at(route: Route, r: Int, c: Int, side: Side) {
   claim 0 <= rows[r] * width and rows[r] * width + columns[c] < 1 << 56
 
   crossed_at(rows, columns, width, r, c)
-  unfold route.indexes(side)
 }
 
 proof fn strip_fits(route: Route, r: Int, in_row: Strip, c: Int, side: Side) {

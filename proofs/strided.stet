@@ -23,12 +23,6 @@ proof fn ranks_are_shared(overlap: Overlap, source: Lane, target: Lane) {
 
   indexes_are_of_ranks(source, target, start, end)
   indexes_are_of_ranks(target, source, start, end)
-  prove every rank: Size {
-    if source.has(rank) and target.has(rank) { start <= rank < end }
-  } by {
-    held_is_inside(source, rank)
-    held_is_inside(target, rank)
-  }
 }
 
 proof fn ranks_join(source: Lane, target: Lane, start: Int, middle: Int, end: Int) {
@@ -80,8 +74,6 @@ proof fn run_repeats(lane: Lane, start: Int, end: Int, period: Int) {
   claim period < lane.along.size and -(1 << 56) <= period * lane.along.step <= 1 << 56
 
   held_is_inside(lane, start)
-  held_is_inside(lane, start + period)
-  ends_bound(lane.along, period)
 }
 
 proof fn ranks_later(
@@ -101,8 +93,6 @@ proof fn ranks_later(
 
   if start < end {
     ranks_later(lane, other, start, end - 1, period, shift, other_shift)
-    prove lane.has(end - 1 + period) == lane.has(end - 1)
-    prove other.has(end - 1 + period) == other.has(end - 1)
   }
 }
 
@@ -126,7 +116,6 @@ proof fn turn_repeats(
     == moved(indexes_along(lane, other, start, start + period), turn * shift)
 
   if turn > 0 {
-    mul_nonnegative(turn - 1, period)
     turn_repeats(lane, other, start, end, period, turn - 1, shift, other_shift)
     ranks_later(lane, other, first - period, first, period, shift, other_shift)
   }
@@ -150,7 +139,6 @@ proof fn turns_repeat(
 
   if turns > 0 {
     last = start + (turns - 1) * period
-    mul_nonnegative(turns - 1, period)
     turns_repeat(lane, other, start, end, period, turns - 1, shift, other_shift)
     turn_repeats(lane, other, start, end, period, turns - 1, shift, other_shift)
     ranks_join(lane, other, start, last, last + period)
@@ -160,6 +148,4 @@ proof fn turns_repeat(
 proof fn one_turn(cycle: Cycle, side: Side) {
   require cycle.turns == 1
   claim cycle.indexes(side) == listed(cycle.strips, side)
-
-  unfold cycle.indexes(side)
 }
