@@ -1,6 +1,7 @@
 // Builds one owner's new list from parcels that arrive in any order. It only gives the list out
 // once every parcel has come, so a lost one can't go unnoticed.
 
+import ./batch { Message }
 import ./copying { Moves }
 import ./plan { Parcel, Plan, parcel_is_owed, route_places, sizes_add_up }
 import ./problem { Mismatch, Problem }
@@ -97,6 +98,18 @@ pub fn Inbox.unpack(edit self, sender: Int, packed: [T]) fails Problem {
 
   @arrived.push(Delivery { route: parcel.route, packed })
   _ = @awaited.swap_remove(sender)
+}
+
+// Does what `unpack` would for each message in turn. If that would refuse one, it fails with the
+// first such refusal, and takes in none of them.
+pub fn Inbox.unpack_batch(edit self, batch: [Message<T>]) fails Problem {
+  var seen = Set<Int>()
+  for message in batch {
+    parcel = @awaited.get(message.sender) else fail :unexpected_parcel(message.sender)
+    message.check(parcel, edit seen)
+  }
+
+  for message in batch { @unpack(message.sender, message.packed) }
 }
 
 // Returns the owner's new list. It fails if a parcel is still awaited, and names its sender.

@@ -168,7 +168,7 @@ internal fn Route.check_new(self, found: Size) fails Problem {
   }
 }
 
-fn Route.check_packed(self, found: Size) fails Problem {
+internal fn Route.check_packed(self, found: Size) fails Problem {
   if found != @size() {
     fail :wrong_parcel_size(Mismatch { expected: @size(), found })
   }

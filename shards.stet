@@ -9,6 +9,7 @@ pub module
 must not panic
 
 import ./axis
+import ./batch
 import ./division
 import ./inbox
 import ./plan
@@ -55,6 +56,9 @@ pub type Parcel = plan.Parcel
 
 // Builds an owner's new list as its parcels arrive: `plan.inbox` or `plan.inbox_over`.
 pub type Inbox<T: Copy + Owned> = inbox.Inbox<T>
+
+// A sender's number and the items that it packed. `unpack_batch` takes a list of these.
+pub type Message<T: Copy + Owned> = batch.Message<T>
 
 // Why a call was refused.
 pub type Problem = problem.Problem
