@@ -1,5 +1,8 @@
+import sim
 import ./axis { Axis }
 import ./division { Division }
+import ./inbox { Inbox }
+import ./model { Grid, Side }
 import ./plan { Plan }
 import ./problem { Mismatch }
 import ./section { Section }
@@ -24,6 +27,10 @@ test "one batch brings all of an owner's parcels" {
   var inbox = to_turns().inbox(1, ['e', 'f', 'g'])
   inbox.unpack_batch(batch)
   expect inbox.is_complete() and inbox.finish() == ['c', 'd', 'i', 'j']
+
+  var items = ['x', 'x', 'x', 'x']
+  to_turns().unpack_batch(1, batch, edit items)
+  expect items == ['c', 'd', 'i', 'j']
 }
 
 test "an inbox takes an empty batch, a short one and a single parcel" {
@@ -52,41 +59,189 @@ test "a batch of a copy leaves the other places alone" {
   var inbox = plan.inbox_over(1, ['e', 'f', 'g'], ['B', 'D', 'F'])
   inbox.unpack_batch(batch)
   expect inbox.finish() == ['b', 'f', 'j']
+
+  var items = ['B', 'D', 'F']
+  plan.unpack_batch(1, batch, edit items)
+  expect items == ['b', 'D', 'j']
+  plan.keep(1, ['e', 'f', 'g'], edit items)
+  expect items == ['b', 'f', 'j']
+  plan.unpack_batch(1, batch, edit items)
+  expect items == ['b', 'f', 'j']
 }
 
-// Why owner 1's inbox refuses a batch. It has to be as good as new afterward.
-fn refusal(batch: [Message<Char>]) -> Problem? {
-  var inbox = to_turns().inbox(1, ['e', 'f', 'g'])
-  inbox.unpack_batch(batch) catch problem {
-    expect inbox.awaited_senders() == [0, 2]
-    inbox.unpack_batch([from(0, "CD"), from(2, "IJ")])
-    expect inbox.finish() == ['C', 'D', 'I', 'J']
-    return problem
-  }
+test "a batch finishes a reversal in place" {
+  plan = Plan.of_slices(p(strided(9, -1, -1)), p(strided(0, 10, 1)))
+  var items = ['a', 'b', 'c', 'd']
+  plan.keep_in_place(0, edit items)
+  plan.unpack_batch(0, [from(2, "hij"), from(1, "g")], edit items)
+  expect items == ['j', 'i', 'h', 'g']
+}
 
+test "a batch goes upside down into a matrix" {
+  source = Division.grid(Axis.rotating(4, 2), Axis.even(6, 2))
+  target = Division.grid(Axis.even(4, 2), Axis.even(4, 1))
+  plan = Plan.of_slices(
+    Section.grid(source, strided(1, 4, 1), strided(0, 6, 2)),
+    Section.grid(target, strided(3, 0, -1), strided(1, 4, 1)),
+  )
+
+  batch: List<Message<Int>> = [
+    Message { sender: 3, packed: [14] },
+    Message { sender: 0, packed: [20, 22] },
+    Message { sender: 2, packed: [10, 12] },
+  ]
+
+  var items = List.filled(8, -1)
+  plan.unpack_batch(1, batch, edit items)
+  expect items == [-1, 20, 22, -1, -1, 10, 12, 14]
+}
+
+// Owner 1 is refused in the same way by an inbox and with a list of its own, and neither changes.
+fn expect_refused(batch: [Message<Char>], why: Problem) {
+  var inbox = to_turns().inbox(1, ['e', 'f', 'g'])
+  expect refusal(() => inbox.unpack_batch(batch)) == why
+  expect inbox.awaited_senders() == [0, 2]
+  inbox.unpack_batch([from(0, "CD"), from(2, "IJ")])
+  expect inbox.finish() == ['C', 'D', 'I', 'J']
+
+  var items = ['x', 'x', 'x', 'x']
+  expect refusal(() => to_turns().unpack_batch(1, batch, edit items)) == why
+  expect items == ['x', 'x', 'x', 'x']
+}
+
+fn refusal(call: fn() fails Problem) -> Problem? {
+  call() catch problem { return problem }
   none
 }
 
 test "a stray sender is refused by its number" {
   for sender in [-1, 1, 3, 4_294_967_296, (1 << 56) + 1, Int.min_value(), Int.max_value()] {
-    expect refusal([from(sender, "cd")]) == :unexpected_parcel(sender)
+    expect_refused([from(sender, "cd")], :unexpected_parcel(sender))
   }
 }
 
 test "a batch fails at its first bad message" {
-  expect refusal([from(0, "c"), from(7, "x")])
-    == :wrong_parcel_size(Mismatch { expected: 2, found: 1 })
-  expect refusal([from(7, "x"), from(0, "c")]) == :unexpected_parcel(7)
+  expect_refused([from(0, "c"), from(7, "x")], :wrong_parcel_size(Mismatch {
+    expected: 2,
+    found: 1,
+  }))
+
+  expect_refused([from(7, "x"), from(0, "c")], :unexpected_parcel(7))
 }
 
 test "a sender's second message is unexpected, whatever its size" {
   for again in ["cd", "c", ""] {
-    expect refusal([from(0, "cd"), from(2, "ij"), from(0, again)]) == :unexpected_parcel(0)
+    expect_refused([from(0, "cd"), from(2, "ij"), from(0, again)], :unexpected_parcel(0))
   }
 }
 
 test "the good messages of a refused batch aren't unpacked" {
-  expect refusal([from(0, "cd"), from(7, "x"), from(2, "ij")]) == :unexpected_parcel(7)
-  expect refusal([from(0, "cd"), from(2, "ijk")])
-    == :wrong_parcel_size(Mismatch { expected: 2, found: 3 })
+  expect_refused([from(0, "cd"), from(7, "x"), from(2, "ij")], :unexpected_parcel(7))
+  expect_refused([from(0, "cd"), from(2, "ijk")], :wrong_parcel_size(Mismatch {
+    expected: 2,
+    found: 3,
+  }))
+}
+
+test "a list of the wrong size is refused before any message" {
+  var short = ['x', 'x', 'x']
+  batches: List<List<Message<Char>>> = [[], [from(7, "x")], [from(0, "c")], [from(0, "cd")]]
+  for batch in batches {
+    expect refusal(() => to_turns().unpack_batch(1, batch, edit short))
+      == :wrong_new_size(Mismatch { expected: 4, found: 3 })
+  }
+
+  expect short == ['x', 'x', 'x']
+}
+
+test "an owner that the plan doesn't have takes only an empty batch" {
+  var items = List<Char>()
+  to_turns().unpack_batch(5, [], edit items)
+  expect to_turns().unpack_batch(5, [from(0, "")], edit items) fails :unexpected_parcel(0)
+}
+
+// The numbers choose among the owner's parcels, so a sender is often repeated.
+type Arrival = whole(u8) | short(u8) | stray(i8)
+
+test "any batches are like their messages one at a time, unless they're refused" (
+  source: Grid,
+  target: Grid,
+  rows: Side,
+  columns: Side,
+  rounds: List<List<Arrival>>,
+) {
+  plan = Plan(model.built_grid(source, rows, columns), model.built_grid(target, rows, columns))
+  before = model.grid_hands(source, rows, columns)
+  for owner, hand in model.grid_hands(target, rows, columns) {
+    post = plan.receives(owner).map(parcel => {
+      Message { sender: parcel.sender, packed: parcel.pack(before[parcel.sender]) }
+    })
+
+    var inbox = plan.inbox(owner, before.get(owner) else []), items = List.filled(hand.size, -1)
+    for round in rounds {
+      expect_like_a_loop(
+        plan,
+        owner,
+        round.filter_map(arrival => arrival.among(post)),
+        edit inbox,
+        edit items,
+      )
+    }
+
+    rest = post.filter(message => inbox.awaited_senders().has(message.sender)).reversed()
+    expect_like_a_loop(plan, owner, rest, edit inbox, edit items)
+    plan.keep(owner, before.get(owner) else [], edit items)
+    expect inbox.finish() == hand and items == hand
+  }
+}
+
+fn Arrival.among(self, post: [Message<Int>]) -> Message<Int>? {
+  match self {
+    :stray(sender) => Message { sender, packed: [] }
+    :whole(_) | :short(_) if post.is_empty() => none
+    :whole(n) => post[n % post.size]
+    :short(n) => Message { ..post[n % post.size], packed: post[n % post.size].packed[1..] }
+  }
+}
+
+// The loops work on copies, which are thrown away if they fail.
+fn expect_like_a_loop(
+  plan: Plan,
+  owner: Size,
+  batch: [Message<Int>],
+  edit inbox: Inbox<Int>,
+  edit items: [Int],
+) {
+  var singly = copy inbox
+  why = refusal(() => {
+    for message in batch { singly.unpack(message.sender, message.packed) }
+  })
+
+  if why is not none { singly = inbox }
+  expect refusal(() => inbox.unpack_batch(batch)) == why and inbox == singly
+
+  var looped = copy items
+  why_not = refusal(() => {
+    for n, message in batch {
+      stray = Problem.unexpected_parcel(message.sender)
+      if batch[..n].any(earlier => earlier.sender == message.sender) { fail stray }
+      parcel = plan.parcel(message.sender, owner) else fail stray
+      parcel.unpack(message.packed, edit looped)
+    }
+  })
+
+  if why_not is not none { looped = items }
+  expect refusal(() => plan.unpack_batch(owner, batch, edit items)) == why_not and items == looped
+}
+
+test "a batch that fills a long list makes no copy of it" {
+  size = 100_000
+  plan = Plan(
+    Division.line(Axis.rotating(2 * size, 2)),
+    Division.line(Axis.of_lengths([0, 0, 2 * size])),
+  )
+  batch = List.filled_by(2, sender => Message { sender, packed: List.filled(size, Int(sender)) })
+  var items = List.filled(2 * size, -1)
+  expect sim.bytes_allocated(() => plan.unpack_batch(2, batch, edit items)) < 10_000
+  expect items == List.filled_by(2 * size, index => index % 2)
 }

@@ -7,13 +7,14 @@
 part proofs/plan
 
 import ./axis { Axis, Count, is_placed, lane_is_held }
+import ./batch { Message }
 import ./copying { Moves }
 import ./division { Division, Shape, is_located }
 import ./inbox { Inbox }
 import ./indexes { all_below, are_distinct, crossed, crossed_from, crossed_has, is_rising }
 import ./lane { Lane }
 import ./pairing { Pairing, has_rank, rank_is_paired, source_is_inside }
-import ./problem { Problem }
+import ./problem { Mismatch, Problem }
 import ./route { Link, Route }
 import ./section { Section }
 import ./slice { StridedSlice }
@@ -251,6 +252,30 @@ pub fn Plan.keep_in_place<T: Copy + Owned>(self, owner: Size, edit items: [T]) f
 
   route = @route(owner, owner)
   route.transfer_in_place(edit items)
+}
+
+// Copies each message to its parcel's places in the owner's new list. It fails if that list is of
+// the wrong size, or else as a new inbox would for this batch, and then it writes nothing.
+pub fn Plan.unpack_batch<T: Copy + Owned>(
+  self,
+  owner: Size,
+  batch: [Message<T>],
+  edit new_items: [T],
+) fails Problem {
+  expected = @to.local_size(owner)
+  if new_items.size != expected {
+    fail :wrong_new_size(Mismatch { expected, found: new_items.size })
+  }
+
+  // The parcels are kept, since working one out can take much longer than unpacking it.
+  var parcels = List<Parcel>(), seen = Set<Int>()
+  for message in batch {
+    parcel = @parcel(message.sender, owner) else fail :unexpected_parcel(message.sender)
+    message.check(parcel, edit seen)
+    parcels.push(parcel)
+  }
+
+  for n, parcel in parcels { parcel.unpack(batch[n].packed, edit new_items) }
 }
 
 internal fn Plan.route(self, sender: Size, receiver: Size) -> Route {
