@@ -245,3 +245,21 @@ test "a batch that fills a long list makes no copy of it" {
   expect sim.bytes_allocated(() => plan.unpack_batch(2, batch, edit items)) < 10_000
   expect items == List.filled_by(2 * size, index => index % 2)
 }
+
+test "a batch with too many parcels to keep is still all or nothing" {
+  senders = 20_000
+  plan = Plan(
+    Division.line(Axis.rotating(2 * senders, senders)),
+    Division.line(Axis.even(2 * senders, 1)),
+  )
+  batch =
+    List.filled_by(senders - 1, n => Message { sender: n + 1, packed: [n + 1, senders + n + 1] })
+  var items = List.filled(2 * senders, -1)
+  expect plan.unpack_batch(0, batch + batch.last_items(1), edit items) fails :unexpected_parcel(
+    19_999
+  )
+  expect items.all(item => item == -1)
+  plan.unpack_batch(0, batch.reversed(), edit items)
+  plan.keep(0, [0, senders], edit items)
+  expect items == List.filled_by(2 * senders, index => index)
+}

@@ -93,6 +93,11 @@ fn Overlap.listing(take strips: List<Strip>) -> Overlap {
   Overlap { size: size_of(strips), rest: strips }
 }
 
+// How many strips are stored, which counts a cycle's only once.
+internal fn Overlap.strip_count(self) -> Int {
+  @cycles.sum(cycle => cycle.strips.size) + @rest.size
+}
+
 fn size_of(strips: [Strip]) -> Size {
   proved require listed(strips, :source).size <= 1 << 56
   claim result == listed(strips, :source).size

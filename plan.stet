@@ -267,15 +267,28 @@ pub fn Plan.unpack_batch<T: Copy + Owned>(
     fail :wrong_new_size(Mismatch { expected, found: new_items.size })
   }
 
-  // The parcels are kept, since working one out can take much longer than unpacking it.
-  var parcels = List<Parcel>(), seen = Set<Int>()
+  var parcels = List<Parcel>(), room = batch_room, seen = Set<Int>()
   for message in batch {
-    parcel = @parcel(message.sender, owner) else fail :unexpected_parcel(message.sender)
+    parcel = @expected_parcel(message.sender, owner)
     message.check(parcel, edit seen)
-    parcels.push(parcel)
+    if room > 0 {
+      room -= parcel.route.footprint()
+      parcels.push(parcel)
+    }
   }
 
-  for n, parcel in parcels { parcel.unpack(batch[n].packed, edit new_items) }
+  for n, message in batch {
+    parcel = parcels.get(n) else @expected_parcel(message.sender, owner)
+    parcel.unpack(message.packed, edit new_items)
+  }
+}
+
+// How many bytes of parcels a batch keeps between checking and unpacking. Any others are worked out
+// again. That can take longer than unpacking them, but keeping all can outweigh the list itself.
+const batch_room = 8 << 20
+
+fn Plan.expected_parcel(self, sender: Int, owner: Size) -> Parcel fails Problem {
+  @parcel(sender, owner) else fail :unexpected_parcel(sender)
 }
 
 internal fn Plan.route(self, sender: Size, receiver: Size) -> Route {

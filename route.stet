@@ -79,6 +79,11 @@ internal fn Route.size(self) -> Size {
 internal fn Route.old_size(self) -> Size { @rows.sender_size * @columns.sender_size }
 internal fn Route.new_size(self) -> Size { @rows.receiver_size * @columns.receiver_size }
 
+// Roughly how many bytes it takes to describe the route.
+internal fn Route.footprint(self) -> Int {
+  400 + 48 * (@rows.overlap.strip_count() + @columns.overlap.strip_count())
+}
+
 internal fn Route.pack<T: Copy + Owned>(self, old_items: [T]) -> List<T> fails Problem {
   claim succeeds == (old_items.size == @old_size())
   claim if succeeds {

@@ -1,8 +1,8 @@
 // Times changes of division on one core: every owner's planning, packing, keeping and unpacking,
 // with nothing sent. Afterward it checks that each item arrived at its place. Then it does the same
-// for copies from one slice to another.
+// for copies from one slice to another, and compares batches with loops.
 
-import shards { Axis, Division, Plan, Section, StridedSlice }
+import shards { Axis, Division, Message, Plan, Section, StridedSlice }
 
 const side = 4096
 const size = side * side
@@ -145,6 +145,59 @@ fn time_long_steps() {
   time_parcels("rotation by 4096 to rotation by 4099", Plan.of_slices(source, target))
 }
 
+fn timed<E>(job: fn() fails E) -> Text fails E {
+  start = Clock.monotonic()
+  job()
+  "{(Clock.monotonic() - start).ms()} ms".pad_start(9)
+}
+
+// Owner 1 unpacks all of its parcels in four ways, which have to agree.
+fn time_batch(name: Str, plan: Plan) {
+  batch = plan.receives(1).map(parcel => {
+    Message { sender: parcel.sender, packed: List.filled(parcel.size(), Int(parcel.sender)) }
+  })
+
+  old_items = List.filled(plan.from.local_size(1), -1)
+  var looped = List.filled(plan.to.local_size(1), -1), batched = copy looped
+  own_loop = timed(() => {
+    for message in batch {
+      if plan.parcel(message.sender, 1) is some(parcel) {
+        parcel.unpack(message.packed, edit looped)
+      }
+    }
+  })
+
+  own_batch = timed(() => plan.unpack_batch(1, batch, edit batched))
+  var singly = plan.inbox(1, old_items), at_once = copy singly
+  inbox_loop = timed(() => {
+    for message in batch { singly.unpack(message.sender, message.packed) }
+  })
+
+  inbox_batch = timed(() => at_once.unpack_batch(batch))
+  if batched != looped or singly.finish() != looped or at_once.finish() != looped {
+    panic("a batch differs from a loop")
+  }
+
+  Console.print("{name.pad_end(40)}{own_loop}{own_batch}{inbox_loop}{inbox_batch}")
+}
+
+fn time_batches() {
+  Console.print("Unpacking by a loop and by a batch, into a list of your own and then an inbox")
+  for (name, from, to) in [
+    ("16 blocks to 2", blocks(16), blocks(2)),
+    ("rotation by 3 to rotation by 5", rotation(16, 3), rotation(2, 5)),
+    ("500,000 parcels of 2 items", rotation(1 << 19, 1), blocks(16)),
+    ("rotation by 1 to rotation by 4096", rotation(4097, 1), rotation(2, 4096)),
+  ] {
+    time_batch(name, Plan(from, to))
+  }
+
+  count = 20_000_000
+  source = Section.line(Axis.rotating(1001 * count, 1000, 4096), strided(0, 1001 * count, 1001))
+  target = Section.line(Axis.rotating(count, 1001, 1), strided(count - 1, -1, -1))
+  time_batch("a step of 1,001", Plan.of_slices(source, target))
+}
+
 fn blocks(owners: Int) -> Division { Division.line(Axis.even(size, owners)) }
 
 fn rotation(owners: Int, block: Int) -> Division {
@@ -166,6 +219,7 @@ fn main() {
   time_change("bands of rows to bands of columns", tiles(16, 1, 256), tiles(1, 16, 256))
   time_change("4 x 4 tiles to 2 x 8", tiles(4, 4, 32), tiles(2, 8, 48))
   time_copies()
+  time_batches()
 
   vast = 1_000_000_000_000
   Console.print("Planning one owner's parcels for {vast.with_commas()} items")
