@@ -1,7 +1,7 @@
 // Builds one owner's new list from parcels that arrive in any order. It only gives the list out
 // once every parcel has come, so a lost one can't go unnoticed.
 
-import ./batch { Message }
+import ./batch { Message, has_message_from }
 import ./copying { Moves }
 import ./plan { Parcel, Plan, parcel_is_owed, route_places, sizes_add_up }
 import ./problem { Mismatch, Problem }
@@ -103,13 +103,23 @@ pub fn Inbox.unpack(edit self, sender: Int, packed: [T]) fails Problem {
 // Does what `unpack` would for each message in turn. If that would refuse one, it fails with the
 // first such refusal, and takes in none of them.
 pub fn Inbox.unpack_batch(edit self, batch: [Message<T>]) fails Problem {
+  claim succeeds == (old self).accepts(batch)
+  claim if fails { identical(self, old self) } else { @is_after(old self, batch) }
+
   var seen = Set<Int>()
-  for message in batch {
+  for n, message in batch {
+    invariant @accepts(batch[..n])
+    invariant every sender: Int { seen.has(sender) == has_message_from(batch[..n], sender) }
+
     parcel = @awaited.get(message.sender) else fail :unexpected_parcel(message.sender)
     message.check(parcel, edit seen)
   }
 
-  for message in batch { @unpack(message.sender, message.packed) }
+  for n, message in batch {
+    invariant @is_after(old self, batch[..n])
+
+    @unpack(message.sender, message.packed)
+  }
 }
 
 // Returns the owner's new list. It fails if a parcel is still awaited, and names its sender.
@@ -197,6 +207,38 @@ pub spec fn Inbox.untouched(self) -> [T] { @backdrop }
 pub spec fn Inbox.parcel_from(self, sender: Int) -> Parcel? { @awaited.get(sender) }
 
 pub spec fn Inbox.awaits(self, sender: Int) -> Bool { @awaited.has(sender) }
+
+// Each message is its sender's first, and is of the size of a parcel that's awaited from it.
+pub spec fn Inbox.accepts(self, batch: [Message<T>]) -> Bool {
+  every n, message in batch {
+    not has_message_from(batch[..n], message.sender)
+      and @parcel_from(message.sender) is some(parcel)
+      and message.packed.size == parcel.size()
+  }
+}
+
+// It's the earlier inbox with the batch's items, and no longer awaits the batch's senders.
+pub spec fn Inbox.is_after(self, earlier: Inbox<T>, batch: [Message<T>]) -> Bool {
+  @size == earlier.size
+    and identical(@backdrop, earlier.backdrop)
+    and (every index in 0..@size { identical(@item(index), earlier.item_after(batch, index)) })
+    and every sender: Int {
+      if has_message_from(batch, sender) {
+        not @awaits(sender)
+      } else {
+        identical(@parcel_from(sender), earlier.parcel_from(sender))
+      }
+    }
+}
+
+pub spec fn Inbox.item_after(self, batch: [Message<T>], index: Int) -> T? {
+  last = batch.last() else return @item(index)
+  if @parcel_from(last.sender) is some(parcel) and parcel.targets().find(index) is some(n) {
+    last.packed.get(n)
+  } else {
+    @item_after(batch[..batch.size - 1], index)
+  }
+}
 
 // It's the inbox of this owner, and all that it awaits are the plan's parcels for that owner.
 pub spec fn Inbox.is_for(self, plan: Plan, owner: Size) -> Bool {

@@ -95,6 +95,10 @@ fn Overlap.listing(take strips: List<Strip>) -> Overlap {
 
 // How many strips are stored, which counts a cycle's only once.
 internal fn Overlap.strip_count(self) -> Int {
+  claim never panics
+  claim 0 <= result <= @size
+
+  proof strips_are_few(self)
   @cycles.sum(cycle => cycle.strips.size) + @rest.size
 }
 

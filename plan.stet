@@ -7,7 +7,7 @@
 part proofs/plan
 
 import ./axis { Axis, Count, is_placed, lane_is_held }
-import ./batch { Message }
+import ./batch { Message, has_message_from }
 import ./copying { Moves }
 import ./division { Division, Shape, is_located }
 import ./inbox { Inbox }
@@ -262,14 +262,37 @@ pub fn Plan.unpack_batch<T: Copy + Owned>(
   batch: [Message<T>],
   edit new_items: [T],
 ) fails Problem {
+  claim succeeds
+    == (new_items.size == @to.local_size(owner) and every n, message in batch {
+      not has_message_from(batch[..n], message.sender) and @is_due(owner, message)
+    })
+
+  claim if fails { identical(new_items, old new_items) }
+  claim if succeeds {
+    every message in batch { @is_unpacked(owner, message, new_items) }
+  }
+
+  claim every index, item in new_items {
+    has_message_from(batch, @old_owner(owner, index)) or identical(item, (old new_items)[index])
+  }
+
   expected = @to.local_size(owner)
   if new_items.size != expected {
     fail :wrong_new_size(Mismatch { expected, found: new_items.size })
   }
 
   var parcels = List<Parcel>(), room = batch_room, seen = Set<Int>()
-  for message in batch {
+  for n, message in batch {
+    invariant every i, earlier in batch[..n] {
+      not has_message_from(batch[..i], earlier.sender) and @is_due(owner, earlier)
+    }
+
+    invariant every sender: Int { seen.has(sender) == has_message_from(batch[..n], sender) }
+    invariant parcels.size <= n and (parcels.size == n or room <= 0)
+    invariant every i, kept in parcels { @is_parcel(batch[i].sender, owner, kept) }
+
     parcel = @expected_parcel(message.sender, owner)
+    proof parcel_facts(self, parcel)
     message.check(parcel, edit seen)
     if room > 0 {
       room -= parcel.route.footprint()
@@ -278,7 +301,14 @@ pub fn Plan.unpack_batch<T: Copy + Owned>(
   }
 
   for n, message in batch {
+    invariant every earlier in batch[..n] { @is_unpacked(owner, earlier, new_items) }
+    invariant every index, item in new_items {
+      has_message_from(batch[..n], @old_owner(owner, index))
+        or identical(item, (old new_items)[index])
+    }
+
     parcel = parcels.get(n) else @expected_parcel(message.sender, owner)
+    proof parcel_facts(self, parcel)
     parcel.unpack(message.packed, edit new_items)
   }
 }
@@ -288,6 +318,9 @@ pub fn Plan.unpack_batch<T: Copy + Owned>(
 const batch_room = 8 << 20
 
 fn Plan.expected_parcel(self, sender: Int, owner: Size) -> Parcel fails Problem {
+  claim succeeds == @owes(sender, owner)
+  claim if succeeds { @is_parcel(sender, owner, result) }
+
   @parcel(sender, owner) else fail :unexpected_parcel(sender)
 }
 
@@ -556,6 +589,34 @@ pub spec fn Plan.owes(self, sender: Int, receiver: Int) -> Bool {
 // The parcel holds each item that goes from its sender to its receiver, once, and no other.
 pub spec fn Plan.has_parcel(self, parcel: Parcel) -> Bool {
   @is_route(parcel.sender, parcel.receiver, parcel.route)
+}
+
+pub spec fn Plan.is_parcel(self, sender: Int, receiver: Size, parcel: Parcel) -> Bool {
+  parcel.sender == sender and parcel.receiver == receiver and @has_parcel(parcel)
+}
+
+// The message's sender has items for this owner, and the message has that many.
+pub spec fn Plan.is_due<T: Copy + Owned>(self, owner: Size, message: Message<T>) -> Bool {
+  @owes(message.sender, owner) and message.packed.size == @count_from(message.sender, owner)
+}
+
+pub spec fn Plan.count_from(self, sender: Int, owner: Size) -> Int {
+  opaque
+  range_list(0, @to.local_size(owner)).count(index => @old_owner(owner, index) == sender)
+}
+
+// The message's items are at its parcel's places in the owner's list.
+pub spec fn Plan.is_unpacked<T: Copy + Owned>(
+  self,
+  owner: Size,
+  message: Message<T>,
+  items: [T],
+) -> Bool {
+  every parcel: Parcel {
+    if @is_parcel(message.sender, owner, parcel) {
+      every n, target in parcel.targets() { identical(items.get(target), message.packed.get(n)) }
+    }
+  }
 }
 
 internal spec fn Plan.is_route(self, sender: Size, receiver: Size, route: Route) -> Bool {

@@ -242,6 +242,25 @@ pub proof fn same_route(change: Plan, sent: Parcel, awaited: Parcel) {
   same_members_sorted(sent.sources(), awaited.sources(), (a, b) => a < b)
 }
 
+// A parcel's size and places follow from its two owners, however it was worked out.
+pub proof fn parcel_facts(change: Plan, parcel: Parcel) {
+  spec (sender, receiver) = (parcel.sender, parcel.receiver)
+
+  require change.has_parcel(parcel)
+
+  claim parcel.size() == change.count_from(sender, receiver)
+  claim parcel.receiver_size() == change.to.local_size(receiver)
+  claim every target in parcel.targets() { change.old_owner(receiver, target) == sender }
+  claim every other: Parcel {
+    if change.is_parcel(sender, receiver, other) { other.targets() == parcel.targets() }
+  } by {
+    same_route(change, other, parcel)
+  }
+
+  route_counts(change, sender, receiver, parcel.route)
+  parcel_places(change, parcel)
+}
+
 proof fn has_sources_of(change: Plan, parcel: Parcel, other: Parcel) {
   require change.has_parcel(parcel), change.has_parcel(other)
   require parcel.sender == other.sender, parcel.receiver == other.receiver
