@@ -8,6 +8,7 @@ must terminate
 part proofs/proved
 
 import ./axis { Axis }
+import ./batch { Message, has_message_from }
 import ./division { Division, picked }
 import ./inbox { Inbox }
 import ./plan { Parcel, Plan, same_route, was_held }
@@ -341,6 +342,66 @@ pub fn parcel_for_message(change: Plan, sender: Int, receiver: Int) -> Parcel? {
   }
 
   change.parcel(sender, receiver)
+}
+
+// Rules 7 and 12. An inbox accepts a batch just when it would accept each message in turn, and then
+// has the same items and awaits the same parcels. Otherwise it's as it was.
+pub fn batch_into_inbox(start: Inbox<Int>, batch: [Message<Int>]) -> ProofOnly<Bool> {
+  claim never panics
+  claim result
+
+  var at_once = copy start, singly = copy start, is_refused = false
+  at_once.unpack_batch(batch) catch _ { is_refused = true }
+  for n, message in batch {
+    invariant start.accepts(batch[..n]) and singly.is_after(start, batch[..n])
+
+    singly.unpack(message.sender, message.packed) catch _ {
+      return proof_only(is_refused and identical(at_once, start))
+    }
+  }
+
+  proof_only(not is_refused and are_alike(at_once, singly))
+}
+
+// The same for a list of the caller's own, if the batch is accepted.
+pub fn batch_into_list(change: Plan, owner: Size, batch: [Message<Int>], start: [Int]) -> Bool
+    fails Problem {
+  claim never panics except ["deep recursion"]
+  claim succeeds and result
+
+  var at_once = copy start, singly = copy start
+  change.unpack_batch(owner, batch, edit at_once) catch _ { return at_once == start }
+  for n, message in batch {
+    invariant singly.size == start.size
+    invariant every index, item in singly {
+      item
+        == if has_message_from(batch[..n], change.old_owner(owner, index)) {
+          at_once[index]
+        } else {
+          start[index]
+        }
+    }
+
+    parcel = change.parcel(message.sender, owner) else return false
+    proof {
+      plan.parcel_places(change, parcel)
+      plan.parcel_facts(change, parcel)
+    }
+
+    parcel.unpack(message.packed, edit singly)
+  }
+
+  at_once == singly
+}
+
+// These are all that an inbox's calls depend on.
+spec fn are_alike(one: Inbox<Int>, other: Inbox<Int>) -> Bool {
+  one.new_size() == other.new_size()
+    and one.untouched() == other.untouched()
+    and (every index in 0..one.new_size() { one.item(index) == other.item(index) })
+    and every sender: Int {
+      identical(one.parcel_from(sender), other.parcel_from(sender))
+    }
 }
 
 // None is there twice, since their places in the owner's list rise.
