@@ -16,7 +16,7 @@ if grep -E 'unproved guard|may not terminate' added.txt; then exit 1; fi
 cat > src/main.stet <<'END'
 must not panic
 
-import scope/shards { Axis, Division, Plan, Section, StridedSlice }
+import scope/shards { Axis, Division, Message, Plan, Section, StridedSlice }
 
 data Reading { place: Text, values: Map<Int, F64> }
 data Enough {}
@@ -32,6 +32,14 @@ fn changed_in_place<T: Copy + Owned>(plan: Plan, items: [T]) -> List<T> {
   plan.keep(0, items, edit new_items)
   for parcel in plan.receives(0) { parcel.unpack(parcel.pack(items), edit new_items) }
   new_items
+}
+
+fn batched<T: Copy + Owned>(plan: Plan, sender: Int, items: [T]) -> (List<T>, List<T>) {
+  batch = plan.receives(0).map(parcel => Message { sender, packed: parcel.pack(items) })
+  var inbox = plan.inbox(0, items), new_items = copy items
+  inbox.unpack_batch(batch) catch problem { Console.print("{problem}") }
+  plan.unpack_batch(0, batch, edit new_items)
+  (new_items, inbox.finish())
 }
 
 // Every second item of a line of 6 goes backward to its front, in place and through an inbox.
@@ -67,12 +75,13 @@ fn print_facts() {
   _ = inbox.finish() catch problem { Console.print("{problem}") }
 }
 
-// A number from a message goes to both calls unchecked.
+// A number from a message goes to these calls unchecked.
 fn print_stray(plan: Plan, message: Str) {
   number = message.to_int() else return
   Console.print("{plan.parcel(number, 0) is none} {plan.parcel(1, number) is none}")
   var inbox = plan.inbox(0, ['a', 'b'])
   inbox.unpack(number, ['c']) catch problem { Console.print("{problem}") }
+  _ = batched(plan, number, ['a', 'b']) catch problem { Console.print("{problem}") }
 }
 
 fn main() {
@@ -95,6 +104,8 @@ fn main() {
   Console.print("{seen} {changed_in_place(plan, [u16(7), 8])}")
   Console.print("{gathered("abcdef".char_list())} {gathered([0.5, 1.5, 2.5, 3.5, 4.5, 5.5]).0}")
   Console.print("{gathered(List.filled(6, Reading { place: "attic", values: Map() })).1.size}")
+  Console.print("{batched(plan, 1, ['a', 'b'])} {batched(plan, 1, [1.5, 2.5]).0}")
+  Console.print("{batched(plan, 1, List.filled(2, Reading { place: "attic", values: Map() })).1.size}")
   print_facts()
   for message in Env.args() { print_stray(plan, message.utf8_lossy()) }
 }
@@ -110,6 +121,8 @@ diff - printed.txt <<'END'
 [1, 0] [7, 7]
 (['f', 'd', 'b', 'd', 'e', 'f'], ['f', 'd', 'b', 'd', 'e', 'f']) [5.5, 3.5, 1.5, 3.5, 4.5, 5.5]
 6
+(['a', 'a'], ['a', 'a']) [1.5, 1.5]
+2
 1 1
 2 2
 2 4 2
@@ -120,7 +133,11 @@ diff - printed.txt <<'END'
 the parcel from owner 2 hasn't been unpacked
 true true
 no parcel is awaited from owner -1
+no parcel is awaited from owner -1
+no parcel is awaited from owner -1
 true true
+no parcel is awaited from owner 72057594037927937
+no parcel is awaited from owner 72057594037927937
 no parcel is awaited from owner 72057594037927937
 END
 echo "A user's release passed."
