@@ -45,7 +45,7 @@ The source and the target may be the same array, and the slices may overlap. The
 3. Unpack what it receives, in any order. A parcel that comes early has to wait.
 
 ```stet
-import scope/shards { Axis, Plan, Section, StridedSlice }
+import scope/shards { Axis, Message, Plan, Section, StridedSlice }
 
 fn main() {
   // Shift a line to the right by one.
@@ -56,15 +56,16 @@ fn main() {
   )
 
   var held: List<List<Char>> = ["abcd".char_list(), "efg".char_list(), "hij".char_list()]
-  var post = List<(Size, Size, List<Char>)>()
+  var batches = List.filled(plan.owners(), List<Message<Char>>())
   for owner, edit items in held {
-    for parcel in plan.sends(owner) { post.push((owner, parcel.receiver, parcel.pack(items))) }  // 1
+    for parcel in plan.sends(owner) {
+      batches[parcel.receiver].push(Message { sender: owner, packed: parcel.pack(items) })  // 1
+    }
+
     plan.keep_in_place(owner, edit items)  // 2
   }
 
-  for (sender, receiver, packed) in post {
-    if plan.parcel(sender, receiver) is some(parcel) { parcel.unpack(packed, edit held[receiver]) }  // 3
-  }
+  for owner, edit items in held { plan.unpack_batch(owner, batches[owner], edit items) }  // 3
 
   for items in held { Console.print("{items}") }  // ['a', 'a', 'b', 'c'], ['d', 'e', 'f'], ['g', 'h', 'i']
 }
@@ -92,13 +93,17 @@ Everything counts from 0. An owner keeps its items in one list, in the order of 
 | `parcel.pack(old_items)` | The list of items to send, in the order of their positions in the source. |
 | `plan.inbox(owner, old_items)` | Starts the owner's new list. Call `unpack(sender, packed)` as parcels come, in any order, and then `finish()`. It refuses a stray, repeated or missing parcel. |
 | `plan.inbox_over(owner, old_items, new_items)` | The same for a copy. It takes the owner's target list, and finishes as that list with the copied items in it. `plan.inbox` will only do if the plan fills the whole target array. |
+| `inbox.unpack_batch(batch)` | Unpacks a list of `Message { sender, packed }`. Batches and single parcels can be mixed. |
 | `inbox.is_complete()` | Whether every parcel has been unpacked. A worker receives until it's true. |
 | `inbox.awaited_senders()` | The owners whose parcels haven't been unpacked yet, in order. |
 | `plan.keep(owner, old_items, edit new_items)`, `parcel.unpack(packed, edit new_items)` | Fill a list of your own, in place of an inbox. Then it's up to you to unpack every parcel. |
+| `plan.unpack_batch(owner, batch, edit new_items)` | Unpacks a batch into a list of your own. It refuses a list of the wrong size first, and then whatever a new inbox would. It doesn't move what stays, or notice a parcel that's missing or repeated from an earlier batch. |
 | `plan.keep_in_place(owner, edit items)` | `keep`, where the source and the target are one list. |
 | `parcel.each(visit)` | Gives each item's old and new local index, for items that aren't kept in a list. |
 
-`inbox.unpack` and `plan.parcel` take any Int for an owner, so a number from a message needs no check. An inbox refuses a sender that it doesn't await as `unexpected_parcel`, with the number as it was given, whatever the size of the packed list. In every other call, an owner's number has to be from 0 to 2^56. Any other is a bug of yours, and panics.
+A batch may be empty, and needn't have all of an owner's parcels. It fails with the refusal of its first bad message, and a sender's second message is unexpected. **A refused batch unpacks nothing,** not even the messages before the bad one, so give the good ones again.
+
+`inbox.unpack`, `plan.parcel` and a `Message` take any Int for an owner, so a number from a message needs no check. An inbox refuses a sender that it doesn't await as `unexpected_parcel`, with the number as it was given, whatever the size of the packed list. In every other call, an owner's number has to be from 0 to 2^56. Any other is a bug of yours, and panics.
 
 A call that's refused fails with a `Problem`. A packed parcel is just its items, so one from another plan can only be noticed by its size. If two changes can be under way at once, label your messages.
 
@@ -120,6 +125,8 @@ Workers don't have to share a plan. Each can make its own from the two divisions
 | Planning one owner's parcels for every third of 3 x 10^12 items, with up to 10,000 partners | 0.01 to 80 ms |
 
 An inbox holds the parcels as they come, and puts their items in place in `finish()`, which briefly needs room for two copies of the new list. `inbox_over` puts them in the list that it was given. With a list of your own, you only need room for one parcel more, and the time follows the items that are copied and not the size of the list. In place, you need room for all the parcels that you send, but none for what stays. What stays is moved up to four times as slowly as by `keep` in a rotation by a few items.
+
+A batch takes about as long as a loop over its messages, and makes no copy of a list of your own. To check it first takes about 30 bytes for each message. `plan.unpack_batch` also keeps about 8 MB of the parcels' patterns, which is some 15,000 simple ones, and works out any others twice. Past that, a batch whose time mostly goes to planning is slower than the loop: 1.3 to 1.7 times between rotations that seldom line up, twice for 500,000 messages of two items, and 2.6 times for 4 million of one.
 
 The slowest plans are between two rotations whose rounds seldom line up. Each parcel's pattern can then grow with the square root of the axis's size, and so can that of a slice with a long step. With many partners, as in the last row, planning can take a step and 50 to 100 bytes for each position that the owner holds along that axis.
 
@@ -148,12 +155,17 @@ These hold for every size and any number of owners. proved.stet states the rules
 - Any Int can be given to `inbox.unpack` and `plan.parcel`, and none is taken for another owner's. A sender that isn't awaited is refused as `unexpected_parcel` with that number, and `plan.parcel` is none if either number isn't an owner.
 - `plan.owners()` is the larger number of owners, `kept_size` counts the items that stay, and `awaited_senders` lists each sender that's still awaited, once and in order.
 
+**Batches**
+- An inbox accepts a batch exactly when it would accept each message in turn. It then has the same items, and awaits the same parcels, as if it had been given them one at a time.
+- `plan.unpack_batch` accepts a batch exactly when the list is of the right size, no sender is repeated, and each has a parcel for the owner that's the size of its message. The list is then just as if each had been unpacked by its `plan.parcel`.
+- A refused batch changes nothing, in an inbox or in a list of your own.
+
 **Panics**
 - No call panics, and every loop ends. The guards stay in the built program, but none can fail. A project that adds the package is told of no unproved ones, and may say `must not panic` itself.
 
 ### Where the proofs stop
 - What's packed, kept and unpacked is proved for items of type Int. The code is the same for any other type, and your release proves again, for your types, that it doesn't panic. For that reason, adding the package or a first release can take a minute or two.
-- They don't cover your own closures, running out of memory, or an owner number that isn't from 0 to 2^56. That panics at your call, unless the call is `inbox.unpack` or `plan.parcel`.
+- They don't cover your own closures, running out of memory, or an owner number that isn't from 0 to 2^56. That panics at your call, unless the call is `inbox.unpack` or `plan.parcel`, or the number is a `Message`'s sender.
 - They suppose that what you unpack is what its sender packed for that plan. Only its size is checked, at run time.
 - They say nothing of speed or memory.
 - The proofs of `each` count the calls of a one-line helper. That it calls your closure is only tested.
@@ -162,8 +174,8 @@ These hold for every size and any number of owners. proved.stet states the rules
 The tests compare the package with a slow model that deals the items out one at a time, for up to 40 owners on an axis and 20,000 items. They also check the sizes and first items of parcels and slices of up to 2^56.
 - That an `each` stops at the first call of your closure that fails, and passes the failure on.
 - That an inbox only makes a few copies of each item, however their sizes differ.
-- That `keep_in_place` makes no copy of the list.
-- Which `Problem` a refused call fails with, unless that's given above, and every message. That includes the order in which a copy's slices are checked.
+- That `keep_in_place` and `plan.unpack_batch` make no copy of the list.
+- Which `Problem` a refused call fails with, unless that's given above, and every message. That includes the order in which a copy's slices are checked, and which refusal a batch gets.
 - That planning is quick for huge axes whose patterns are short, and for an owner with few partners among many owners. Speed, above, says where it isn't.
 
 slow/as_a_user.sh adds the package to a new project and releases it, making every call under `must not panic`, with item types and closures of its own. `stet test` doesn't run that.

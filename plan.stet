@@ -177,8 +177,8 @@ pub fn Plan.kept_size(self, owner: Size) -> Size {
 
 // Starts an owner's new list with the items that it keeps, ready for its parcels. It fails if the
 // old list is of the wrong size. If the plan leaves some of the target array alone, this is the
-// same as `inbox_over` an empty list. To fill a list of your own instead, use `keep` and
-// `Parcel.unpack`.
+// same as `inbox_over` an empty list. To fill a list of your own instead, use `keep`, and
+// `unpack_batch` or `Parcel.unpack`.
 pub fn Plan.inbox<T: Copy + Owned>(self, owner: Size, old_items: [T]) -> Inbox<T> fails Problem {
   claim succeeds
     == (old_items.size == @from.local_size(owner)
