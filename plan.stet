@@ -301,6 +301,7 @@ pub fn Plan.unpack_batch<T: Copy + Owned>(
   }
 
   for n, message in batch {
+    // No two senders share a place, so a message never overwrites an earlier one.
     invariant every earlier in batch[..n] { @is_unpacked(owner, earlier, new_items) }
     invariant every index, item in new_items {
       has_message_from(batch[..n], @old_owner(owner, index))

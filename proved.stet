@@ -372,7 +372,6 @@ pub fn batch_into_list(change: Plan, owner: Size, batch: [Message<Int>], start: 
   var at_once = copy start, singly = copy start
   change.unpack_batch(owner, batch, edit at_once) catch _ { return at_once == start }
   for n, message in batch {
-    invariant singly.size == start.size
     invariant every index, item in singly {
       item
         == if has_message_from(batch[..n], change.old_owner(owner, index)) {

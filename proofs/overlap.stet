@@ -371,15 +371,5 @@ proof fn rest_strip_at(overlap: Overlap, i: Int, side: Side) {
 proof fn strips_are_few(overlap: Overlap) {
   claim overlap.cycles.sum(cycle => cycle.strips.size) + overlap.rest.size <= overlap.size
 
-  unfold overlap.indexes(:source)
-  listed_is_longer(overlap.rest)
-  prove every cycle in overlap.cycles { cycle.strips.size <= cycle.indexes(:source).size } by {
-    listed_is_longer(cycle.strips)
-  }
-}
-
-proof fn listed_is_longer(strips: [Strip]) {
-  claim strips.size <= listed(strips, :source).size
-
-  if strips.size > 0 { listed_is_longer(strips[..strips.size - 1]) }
+  prove every cycle in overlap.cycles { cycle.strips.size <= cycle.indexes(:source).size }
 }

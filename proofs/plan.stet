@@ -258,7 +258,6 @@ pub proof fn parcel_facts(change: Plan, parcel: Parcel) {
   }
 
   route_counts(change, sender, receiver, parcel.route)
-  parcel_places(change, parcel)
 }
 
 proof fn has_sources_of(change: Plan, parcel: Parcel, other: Parcel) {
