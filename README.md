@@ -147,26 +147,30 @@ These hold for every size and any number of owners. proved.stet states the rules
 - A part's `list()` has each of the slice's items that the owner holds, once, and nothing else. They're in the order of the owner's list, and each has the right index there and in the slice. `size()` and `slice_size()` count them rightly, and `each` visits the same items in the same order.
 
 **Changes of division, and copies**
-- `Plan(from, to)` is refused exactly when the shapes differ. Its `shapes_differ` holds the old shape first, and then the new one. Each position's partner is that same position.
-- `Plan.of_slices` is refused exactly when one of its slices would be, or their shapes differ. Its `shapes_differ` holds the source slice's shape first. Each position of the target slice has its partner in the source slice, and no other position has one.
-- `sends`, `receives` and `parcel` have a parcel between two different owners exactly when an item goes from the one to the other, and never two. It holds just those items, so an item that stays is never sent. `sends` is in the order of its receivers, and `receives` of its senders. `parcel.each` visits each item once, in the order that they're packed, which is that of the sender's list.
-- If each sender's parcel is packed and then unpacked, in any order, each place ends up with the item that its partner had, and a place with no partner is as it was. That holds for an inbox, for a list of your own, and within one list if you keep to the order above. None of those calls is refused if the lists are of the right sizes, and `plan.inbox` is only used where the plan fills the target.
-- `keep`, `keep_in_place` and a parcel's `unpack` change only their own items' places. Any of those or an inbox's `unpack` changes nothing if it's refused. An inbox takes a sender's parcel only once, and doesn't finish while it awaits one.
+- `Plan(from, to)` is refused exactly when the shapes differ. Its `shapes_differ` holds the old shape first, and then the new one. Each item keeps its position.
+- `Plan.of_slices` is refused exactly when one of its slices would be, or their shapes differ. Its `shapes_differ` holds the source slice's shape first. Row i and column j of the source slice go to row i and column j of the target slice, and nothing goes anywhere else.
+- One owner has a parcel for another exactly when an item goes from the one to the other, and never has two. It holds just those items, so an item that stays is never sent. `sends`, `receives` and `parcel` all agree on that.
+- `sends` is in the order of its receivers, and `receives` of its senders. A parcel's items are packed in the order of the sender's list, and `parcel.each` visits each once, in that order.
+- Once an owner has moved what stays and unpacked all of its parcels, in any order, every copied item is in its new place, and every other place is as it was. That holds for an inbox, for a list of your own, and within one list if you keep to the three steps under Copying a slice.
+- With lists of the right sizes, none of those calls is refused, except that `plan.inbox` may refuse a copy. That it accepts a copy which fills the whole target array is only tested.
+- `keep`, `keep_in_place` and a parcel's `unpack` change only their own items' places. If one of those or an inbox's `unpack` is refused, it changes nothing.
+- An inbox takes a sender's parcel only once, and doesn't finish while it awaits one.
 - Any Int can be given to `inbox.unpack` and `plan.parcel`, and none is taken for another owner's. A sender that isn't awaited is refused as `unexpected_parcel` with that number, and `plan.parcel` is none if either number isn't an owner.
 - `plan.owners()` is the larger number of owners, `kept_size` counts the items that stay, and `awaited_senders` lists each sender that's still awaited, once and in order.
 
 **Batches**
 - An inbox accepts a batch exactly when it would accept each message in turn. It then has the same items, and awaits the same parcels, as if it had been given them one at a time.
-- `plan.unpack_batch` accepts a batch exactly when the list is of the right size, no sender is repeated, and each has a parcel for the owner that's the size of its message. The list is then just as if each had been unpacked by its `plan.parcel`.
+- `plan.unpack_batch` accepts a batch exactly when the list is of the right size, no sender is repeated, and each message is the size of a parcel that its sender has for this owner. The list is then just as if the messages had been unpacked one at a time.
 - A refused batch changes nothing, in an inbox or in a list of your own.
 
 **Panics**
-- No call panics, and every loop ends. The guards stay in the built program, but none can fail. A project that adds the package is told of no unproved ones, and may say `must not panic` itself.
+- No call panics, and every loop ends. The run-time checks stay in the built program, so your release's report may still count them as places where the package can panic.
 
 ### Where the proofs stop
-- What's packed, kept and unpacked is proved for items of type Int. The code is the same for any other type, and your release proves again, for your types, that it doesn't panic. For that reason, adding the package or a first release can take a minute or two.
-- They don't cover your own closures, running out of memory, or an owner number that isn't from 0 to 2^56. That panics at your call, unless the call is `inbox.unpack` or `plan.parcel`, or the number is a `Message`'s sender.
-- They suppose that what you unpack is what its sender packed for that plan. Only its size is checked, at run time.
+- What's packed, kept and unpacked is proved for items of type Int, and the code is the same for any other type. To have it proved for your own types that nothing panics, say `must not panic` in your project. Its first release can then take a few minutes.
+- The proofs don't cover your own closures, or running out of memory.
+- An owner number that isn't from 0 to 2^56 panics at your call, except in `inbox.unpack`, `plan.parcel` and a `Message`.
+- The proofs suppose that what you unpack is what its sender packed for that plan. Only its size is checked, at run time.
 - They say nothing of speed or memory.
 - The proofs of `each` count the calls of a one-line helper. That it calls your closure is only tested.
 
@@ -178,4 +182,4 @@ The tests compare the package with a slow model that deals the items out one at 
 - Which `Problem` a refused call fails with, unless that's given above, and every message. That includes the order in which a copy's slices are checked, and which refusal a batch gets.
 - That planning is quick for huge axes whose patterns are short, and for an owner with few partners among many owners. Speed, above, says where it isn't.
 
-slow/as_a_user.sh adds the package to a new project and releases it, making every call under `must not panic`, with item types and closures of its own. `stet test` doesn't run that.
+That a project which says `must not panic` can be released is tested by slow/as_a_user.sh. It adds the package to a new project that makes every call, with item types and closures of its own. `stet test` doesn't run that.
