@@ -137,6 +137,19 @@ test "the first bad slice is refused, before any difference in shape" {
   }
 }
 
+test "a slice that a negative end leaves empty is refused, at either end of a copy" {
+  expect Plan.of_slices(p(strided(1, -1, 1)), p(strided(2, -2, 1))) fails :slice_outside(-1)
+  expect Plan.of_slices(p(strided(0, 0, 1)), p(strided(2, -2, 1))) fails :slice_outside(-2)
+  expect Plan.of_slices(p(strided(0, -1, 1)), p(strided(1, 10, 1))) fails :slice_outside(-1)
+}
+
+test "a line of no items can be shifted by one" {
+  empty = Axis.even(0, 3)
+  plan =
+    Plan.of_slices(Section.line(empty, strided(0, -1, 1)), Section.line(empty, strided(1, 0, 1)))
+  expect plan.kept_size(0) == 0 and plan.sends(0).is_empty()
+}
+
 test "a slice of one item or none may be written with any numbers" {
   (least, most) = (Int.min_value(), Int.max_value())
   one = Plan.of_slices(p(strided(9, -1, least)), q(strided(1, most, most)))

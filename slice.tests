@@ -133,6 +133,38 @@ test "a slice that leaves a grid by its rows or by its columns is refused" {
   }
 }
 
+test "a slice that a negative end leaves empty is refused, for any owner" {
+  along = Axis.even(10, 3)
+  for owner in [1, 7] {
+    expect along.part_of(owner, strided(1, -1, 1)) fails problem
+      and "{problem}" == "the slice has position -1, which is outside the array"
+    expect along.part_of(owner, strided(0, -3, 2)) fails :slice_outside(-3)
+    expect along.part_of(owner, strided(-2, 0, -1)) fails :slice_outside(-2)
+    expect along.part_of(owner, strided(-2, -5, 1)) fails :slice_outside(-2)
+    expect along.part_of(owner, strided(1, -1, 0)) fails :zero_step
+  }
+}
+
+test "a negative end of a grid's rows is refused before one of its columns" {
+  whole = Division.grid(Axis.even(4, 2), Axis.even(6, 2))
+  expect whole.part_of(0, strided(1, -1, 1), strided(2, -2, 1)) fails :slice_outside(-1)
+  expect whole.part_of(0, strided(0, 0, 1), strided(2, -2, 1)) fails :slice_outside(-2)
+}
+
+test "other empty slices, and other negative ends, are accepted" {
+  along = Axis.even(10, 3)
+  for (start, stop, step) in [(1, 0, 1), (20, 12, 1), (3, 7, -1), (-5, -5, 1), (-1, -1, -1)] {
+    expect along.part_of(1, strided(start, stop, step)).slice_size() == 0
+  }
+
+  expect along.part_of(1, strided(9, -1, -1)).slice_size() == 10
+  for owner, hand in model.hands(:even(3), 10) {
+    expect_picks(along.part_of(owner, strided(9, -3, -3)), hand, [9, 6, 3, 0])
+  }
+
+  expect Axis.even(0, 3).part_of(1, strided(0, -1, 1)).slice_size() == 0
+}
+
 test "a slice may be written with any numbers" {
   along = Axis.even(10, 1)
   (least, most) = (Int.min_value(), Int.max_value())
