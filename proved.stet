@@ -98,6 +98,17 @@ pub fn picks_of_grid(
   picks
 }
 
+// A slice is never taken as empty if it would have positions in a language where negative ones
+// count from the end. `part_of` and `Plan.of_slices` both accept only slices that fit.
+pub proof fn empty_either_way(slice: StridedSlice, axis_size: Size) {
+  spec start = if slice.start < 0 { slice.start + axis_size } else { slice.start }
+  spec stop = if slice.stop < 0 { slice.stop + axis_size } else { slice.stop }
+
+  claim if slice.fits(axis_size) and slice.size() == 0 {
+    if slice.step > 0 { stop <= start } else { stop >= start }
+  }
+}
+
 // Rules 3, 6 and 11. Whatever order the senders come in, an inbox ends up with every item at the
 // place that the plan gives it. If it's started over a target list, the other places are as they
 // were. `before` has each owner's old list.

@@ -248,9 +248,12 @@ pub spec fn StridedSlice.size(self) -> Int {
   if @step < 0 and @start > @stop { (@start - 1 - @stop) / -@step + 1 } else { 0 }
 }
 
-// It has a step, and all of its positions are inside an axis of this size.
+// It has a step, it isn't empty by a negative end, and all of its positions are inside an axis of
+// this size.
 pub spec fn StridedSlice.fits(self, axis_size: Int) -> Bool {
-  @step != 0 and every index in 0..@size() { 0 <= @position(index) < axis_size }
+  @step != 0
+    and not (@size() == 0 and @start != @stop and (@start < 0 or @stop < 0) and axis_size > 0)
+    and every index in 0..@size() { 0 <= @position(index) < axis_size }
 }
 
 // These are an owner's items that are in the slice, by their indexes in its list and in the slice.

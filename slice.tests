@@ -34,6 +34,14 @@ fn expect_like_model(dealing: Dealing, size: Int, slice: StridedSlice) {
     return
   }
 
+  if positions.is_empty()
+      and slice.start != slice.stop
+      and size > 0
+      and [slice.start, slice.stop].first_where(end => end < 0) is some(negative) {
+    expect along.part_of(0, slice) fails :slice_outside(named) and named == negative
+    return
+  }
+
   for owner, hand in model.hands(dealing, size) + [[]] {
     expect_picks(along.part_of(owner, slice), hand, positions)
   }
@@ -45,6 +53,18 @@ test "slices of a small axis have the model's parts, or are refused if they leav
       for stop in [-3, -1, 0, 5, 33, 40, 42] {
         for step in [-7, -2, -1, 1, 2, 3, 4, 6, 50] {
           expect_like_model(dealing, 40, strided(start, stop, step))
+        }
+      }
+    }
+  }
+}
+
+test "every slice of a tiny axis is refused just when the model's is" {
+  for size in 0..4 {
+    for start in -5..=5 {
+      for stop in -5..=5 {
+        for step in [-3, -1, 1, 2] {
+          expect_like_model(:even(2), size, strided(start, stop, step))
         }
       }
     }
