@@ -22,7 +22,8 @@
 - An axis may have no items, or more owners than items, but needs at least one owner.
 - Sizes, block sizes and numbers of owners go up to 2^56, which is the language's limit for a size. So do a grid's totals.
 - A slice stops before its `stop`, and goes backward if its step is negative. A step of 0 is refused.
-- A slice is refused if one of its positions is outside the array. It's never trimmed to fit, and a negative position doesn't count from the end. A slice with no positions is accepted wherever it starts.
+- A slice is refused if one of its positions is outside the array. It's never trimmed to fit, and a negative position doesn't count from the end.
+- A slice with no positions is refused as outside the array if its start and stop differ, either is negative, and its own axis has any items. The refusal names the start if that's negative, and else the stop. Any other such slice is accepted wherever it starts.
 - An owner's part of a slice is in the order of the owner's own list, even if the slice goes backward. Each item comes with its index in the slice, which is counted row by row.
 - A parcel's items are packed in the order of their positions in the source array, whichever way the slices go.
 - A copy's slices are checked in this order: the source's rows, its columns, the target's rows, its columns, and then their shapes. Empty slices need the same shape too, so 0 x 3 can't go to 0 x 4.

@@ -101,6 +101,8 @@ Everything counts from 0. An owner keeps its items in one list, in the order of 
 | `plan.keep_in_place(owner, edit items)` | `keep`, where the source and the target are one list. |
 | `parcel.each(visit)` | Gives each item's old and new local index, for items that aren't kept in a list. |
 
+**A negative position doesn't count from the end.** For all but the ends of 10 items, write start 1 and stop 9. A slice is refused if its step is 0, or if one of its positions is outside the array. One with no positions, such as from 1 up to -1, is refused as outside too if its start and stop differ, either is negative, and its axis has any items. To go backward as far as 0, you do write a stop of -1.
+
 A batch may be empty, and needn't have all of an owner's parcels. It fails with the refusal of its first bad message, and a sender's second message is unexpected. **A refused batch unpacks nothing,** not even the messages before the bad one, so give the good ones again.
 
 `inbox.unpack`, `plan.parcel` and a `Message` take any Int for an owner, so a number from a message needs no check. An inbox refuses a sender that it doesn't await as `unexpected_parcel`, with the number as it was given, whatever the size of the packed list. In every other call, an owner's number has to be from 0 to 2^56. Any other is a bug of yours, and panics.
@@ -143,7 +145,7 @@ These hold for every size and any number of owners. proved.stet states the rules
 - Even blocks differ by at most one item, with the longer ones first. Each owner gets the length that was given for it. Blocks are in the order of their owners, and a rotation gives each block to the owner whose turn it is.
 
 **Slices**
-- `part_of` refuses a slice exactly when its step is 0 or one of its positions is outside the array.
+- `part_of` refuses a slice exactly when its step is 0, one of its positions is outside the array, or a negative end leaves it empty, as The calls says. So no slice is taken as empty that would have positions if negative ones counted from the end.
 - A part's `list()` has each of the slice's items that the owner holds, once, and nothing else. They're in the order of the owner's list, and each has the right index there and in the slice. `size()` and `slice_size()` count them rightly, and `each` visits the same items in the same order.
 
 **Changes of division, and copies**

@@ -169,7 +169,7 @@ pub fn Axis.position(self, owner: Size, index: Int) -> Size? {
   }
 }
 
-// An owner's part of a strided slice. It fails if the slice has a position outside the axis.
+// An owner's part of a strided slice. It fails if the slice has no step, or is outside the axis.
 pub fn Axis.part_of(self, owner: Size, strided: StridedSlice) -> SlicePart fails Problem {
   claim succeeds == strided.fits(@size)
   claim if succeeds {

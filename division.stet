@@ -123,7 +123,7 @@ pub fn Division.position(self, owner: Size, index: Int) -> Cell? {
 }
 
 // An owner's part of the items that are in both a slice of the rows and a slice of the columns. It
-// fails if either has a position outside the array.
+// fails if either has no step, or is outside the array.
 pub fn Division.part_of(self, owner: Size, rows: StridedSlice, columns: StridedSlice) -> SlicePart
     fails Problem {
   claim succeeds == (rows.fits(@rows.size) and columns.fits(@columns.size))

@@ -150,12 +150,20 @@ test "a line of no items can be shifted by one" {
   expect plan.kept_size(0) == 0 and plan.sends(0).is_empty()
 }
 
-test "a slice of one item or none may be written with any numbers" {
+test "a slice of one item or none may be written with extreme numbers" {
   (least, most) = (Int.min_value(), Int.max_value())
   one = Plan.of_slices(p(strided(9, -1, least)), q(strided(1, most, most)))
   expect copied(one, p_lists(), q_lists()) == letters("ACEG jDF")
-  nothing = Plan.of_slices(p(strided(most, least, 1)), q(strided(least, most, least)))
-  expect copied(nothing, p_lists(), q_lists()) == q_lists()
+  for (source, target) in [
+    (strided(most, 0, 1), strided(0, most, least)),
+    (strided(least, least, 1), strided(most, most, least)),
+  ] {
+    expect copied(Plan.of_slices(p(source), q(target)), p_lists(), q_lists()) == q_lists()
+  }
+
+  for negative in [strided(most, least, 1), strided(least, most, least)] {
+    expect Plan.of_slices(p(negative), q(negative)) fails :slice_outside(named) and named == least
+  }
 }
 
 test "a list that's only the size of the slice's part is refused, and nothing is written" {

@@ -12,7 +12,9 @@ import ./overlap { ItemWalk, Overlap, Strip, StripWalk, shared, strip_item }
 import ./problem { Problem }
 
 // The positions `start`, `start + step` and so on, stopping before `stop`. A negative step goes
-// backward. A negative position doesn't count from the end, so a `stop` of -1 goes down to 0.
+// backward. A negative position doesn't count from the end, so a `stop` of -1 goes down to 0, and
+// a slice that a negative end leaves empty, such as from 1 up to -1, is refused as outside the
+// array.
 pub data StridedSlice { start: Int, stop: Int, step: Int = 1 }
 
 // One of an owner's items that's in a slice: its index in the owner's list, and in the whole slice.
@@ -103,7 +105,15 @@ fn StridedSlice.rising_positions(self, axis_size: Size) -> Comb fails Problem {
 
   if @step == 0 { fail :zero_step }
   is_empty = if @step < 0 { @stop >= @start } else { @stop <= @start }
-  if is_empty { return Comb.solid(0, 0) }
+  if is_empty {
+    // Whoever wrote 1:-1 meant to count from the end, and wouldn't notice that they got nothing.
+    if @start != @stop and axis_size > 0 {
+      if @start < 0 { fail :slice_outside(@start) }
+      if @stop < 0 { fail :slice_outside(@stop) }
+    }
+
+    return Comb.solid(0, 0)
+  }
 
   // The slice's numbers can be any Ints, so their differences may not fit in one.
   steps = (i128(@stop) - @step.sign() - @start) / @step

@@ -190,7 +190,9 @@ test "a slice may be written with any numbers" {
   (least, most) = (Int.min_value(), Int.max_value())
   expect pairs(along.part_of(0, strided(3, most, most))) == [(3, 0)]
   expect pairs(along.part_of(0, strided(3, -1, least))) == [(3, 0)]
-  expect pairs(along.part_of(0, strided(most, least, 1))) == []
+  expect pairs(along.part_of(0, strided(most, 0, 1))) == []
+  expect pairs(along.part_of(0, strided(least, least, 1))) == []
+  expect along.part_of(0, strided(most, least, 1)) fails :slice_outside(named) and named == least
   expect along.part_of(0, strided(least, most, 1)) fails :slice_outside(_)
   expect along.part_of(0, strided(3, least, least)) fails :slice_outside(_)
   expect along.part_of(0, strided(0, 12, 5)) fails :slice_outside(10)
