@@ -305,7 +305,7 @@ test "divisions of different shapes have no plan" {
 test "a refused plan names the old shape, and then the new one" {
   tall = Division.grid(Axis.even(3, 1), Axis.even(2, 1))
   expect Plan(tall, Division.line(Axis.even(6, 1))) fails problem
-    and "{problem}" == "an array of 3 x 2 can't become one of 1 x 6"
+    and "{problem}" == "3 x 2 items can't be copied to 1 x 6 places"
 }
 
 test "a list of the wrong size is refused, and nothing is written" {
