@@ -29,7 +29,7 @@ pub Problem is Shown {
       :zero_step => "a slice's step can't be 0"
       :slice_outside(position) => "the slice has position {position}, which is outside the array"
       :shapes_differ(from, to) =>
-        "an array of {from.rows} x {from.columns} can't become one of {to.rows} x {to.columns}"
+        "{from.rows} x {from.columns} items can't be copied to {to.rows} x {to.columns} places"
       :wrong_old_size(sizes) => "the owner's old list has {sizes}"
       :wrong_new_size(sizes) => "the owner's new list has {sizes}"
       :wrong_parcel_size(sizes) => "the parcel has {sizes}"
@@ -40,5 +40,7 @@ pub Problem is Shown {
 }
 
 pub Mismatch is Shown {
-  fn text(self) -> Text { "{@found.with_noun("item")}, but should have {@expected}" }
+  fn text(self) -> Text {
+    "{@found.with_noun("item")}, but should have {@expected.with_commas()}"
+  }
 }
