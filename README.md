@@ -72,7 +72,7 @@ fn main() {
 ```
 
 ## The calls
-Everything counts from 0. An owner keeps its items in one list, in the order of their positions, which in two dimensions is row by row. Items can be of any type that can be copied.
+Everything counts from 0. An owner keeps its items in one list, in the order of their positions, which in two dimensions is row by row. Items can be of any type that can be copied and owns its data. So a `Text` will do, but not a borrowed `Str`, such as a line from `lines()`.
 
 | Call | What it does |
 |-|-|
