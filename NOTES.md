@@ -1,8 +1,5 @@
 # Notes
 
-## Open question
-- Should a refused batch keep the messages before the refused one? The ticket for batches says to unpack each in turn and fail at the first that's refused, which would keep them. It doesn't lift rule 7, though, so today none of them is unpacked.
-
 ## Rules that must always hold
 1. Every position has exactly one owner, and translating it there and back returns it.
 2. The owners' parts of a slice hold each item of the slice once, and nothing else.
