@@ -1,6 +1,7 @@
 // Plans large copies with long steps, and checks that the time follows an owner's items plus its
 // partners.
 
+import random
 import shards { Axis, Parcel, Plan, Section, StridedSlice }
 
 // About ten times what it should take, for each item and each partner.
@@ -44,7 +45,36 @@ fn plan_a_million(source_step: Int, target_step: Int, sent: Int) {
   }
 }
 
+// A number from 1 to 2^bits, which is as likely to have few digits as many.
+fn any_up_to(bits: Int, edit rng: random.Rng) -> Int { 1 + rng.below(1 << rng.below(bits + 1)) }
+
+fn any_spread(count: Int, edit rng: random.Rng) -> (Section, Text) {
+  stride = any_up_to(22, edit rng)
+  step = if rng.chance(0.5) { stride } else { -stride }
+  owners = 500 + rng.below(1500)
+  block = any_up_to(24, edit rng)
+  (spread(count, step, owners, block), "a step of {step} over a rotation by {block} among {owners}")
+}
+
+// The parcels also have to add up to the owner's part, which is worked out in another way.
+fn plan_any(edit rng: random.Rng) {
+  count = 30_000_000
+  (source, from) = any_spread(count, edit rng)
+  (target, to) = any_spread(count, edit rng)
+  plan = Plan.of_slices(source, target)
+  kept = plan.kept_size(0)
+  (sent, _) = listed_in_time("sends, {from} to {to}", kept, () => plan.sends(0))
+  (received, _) = listed_in_time("receives, {from} to {to}", kept, () => plan.receives(0))
+  if kept + sent != source.division.part_of(0, source.rows, source.columns).size()
+      or kept + received != target.division.part_of(0, target.rows, target.columns).size() {
+    panic("the parcels don't add up")
+  }
+}
+
 fn main() {
+  var rng = random.new(1)
+  for _ in 0..1000 { plan_any(edit rng) }
+
   plan_a_million(101, 103, sent: 999_004)
   plan_a_million(1001, 1003, sent: 999_003)
 }
