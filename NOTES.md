@@ -34,4 +34,4 @@
 - An owner is the same in two divisions if its number is. A grid's owners are numbered row by row, so owner 2 is in the first row of a 2 x 3 grid and the second row of a 3 x 2 grid.
 - A packed parcel is just its items, so one of the right size from another plan is unpacked with no complaint. Labeling messages is the caller's job.
 - With a list of its own, a worker's time and memory follow the items copied, and not the size of its lists. Planning takes no step for each item when both sides are in blocks, or when the pattern of owners soon repeats.
-- Planning between two rotations, or with a long step, may cost as much as Speed in README.md says, which can be more than the data.
+- Planning between two rotations, or with a long step, may cost as much as Speed in README.md says, which can be more than the data. At worst, listing an owner's parcels follows its items of the slice plus its partners, and not their product.

@@ -215,6 +215,25 @@ internal fn Axis.holds_any(self, owner: Size, along: Progression) -> Bool {
   not held.is_empty()
 }
 
+// Who holds the position of a rank, and for how many ranks the slice would stay in that block.
+internal fn Axis.run_at(self, along: Progression, rank: Size) -> (Size, Count) {
+  proved require along.fits(@size) and rank < along.size
+  claim result.0 < @owners
+  claim every later in rank..rank + result.1 { @owner_of(along.at(later)) == result.0 }
+
+  proof ends_bound(along, rank)
+  position = along.position(rank)
+  place = @locate(position) else panic("the positions are inside the axis")
+  share = @share(place.owner)
+  prove @owner_of(position) == place.owner and share.has(position)
+  length = along.run_in(share, rank)
+  prove every later in rank..rank + length { @owner_of(along.at(later)) == place.owner } by {
+    prove share.has(along.at(later))
+  }
+
+  (place.owner, length)
+}
+
 // The owners that may hold the positions of a lane's ranks, in order. It steps from block to block,
 // so that few positions or few blocks cost little however many owners there are. If that takes as
 // many steps as there are owners, it returns them all.
@@ -243,18 +262,9 @@ internal fn Axis.possible_owners(self, along: Progression, ranks: Lane) -> List<
 
     decreases @owners - found.size
 
-    proof ends_bound(along, at)
-    position = along.position(at)
-    place = @locate(position) else panic("the positions are inside the axis")
-    found.push(place.owner)
-    share = @share(place.owner)
-    prove @owner_of(position) == place.owner and share.has(position)
-    past = min(at + along.run_in(share, at), ranks.end)
-    prove every rank in at..past { @owner_of(along.at(rank)) == place.owner } by {
-      prove share.has(along.at(rank))
-    }
-
-    at = ranks.first_from(past)
+    (owner, length) = @run_at(along, at)
+    found.push(owner)
+    at = ranks.first_from(min(at + length, ranks.end))
   }
 
   if found.size == @owners {

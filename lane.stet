@@ -215,6 +215,13 @@ pub fn Lane.scaled_teeth(self, factor: Count) -> Comb? {
 // About how many ranks the slice stays on a whole tooth.
 pub fn Lane.run_length(self) -> Size { @share.width / @along.stride() }
 
+// Whether it takes only a few of this lane's runs to meet another lane. Its runs either last for
+// the other's whole period, or for a quarter of the usual distance between the other's ranks.
+pub fn Lane.soon_meets(self, other: Lane) -> Bool {
+  length = max(@run_length(), 1)
+  length >= other.period or 4 * length >= other.share.period / other.share.width
+}
+
 // The claims about lanes are written in these terms.
 
 pub spec fn Progression.at(self, rank: Int) -> Int { @first + rank * @step }

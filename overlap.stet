@@ -15,6 +15,7 @@ import ./indexes {
   all_below, facing, is_rising, is_stretch, moved, repeated, repeated_at, repeated_moves,
 }
 import ./lane { Lane, ends_bound, held_is_inside }
+import ./survey { Leads }
 
 pub type Side = source | target
 

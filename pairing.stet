@@ -7,6 +7,7 @@ import ./comb { Comb }
 import ./indexes { is_rising }
 import ./lane { Lane, Progression, ends_bound, held_is_inside }
 import ./overlap { Overlap, shared, shared_ranks }
+import ./survey { Leads }
 
 pub data Pairing { source: Progression, target: Progression }
   where source.size == target.size and source.step > 0
@@ -45,8 +46,12 @@ pub fn Pairing.whole(size: Size) -> Pairing {
 pub fn Pairing.is_backward(self) -> Bool { @target.step < 0 }
 
 // The pairs that go from one share of the source's axis to one share of the target's.
-pub fn Pairing.overlap(self, from: Comb, to: Comb) -> Overlap {
+pub fn Pairing.overlap(self, from: Comb, to: Comb, leads: Leads?) -> Overlap {
   require from.start >= 0, to.start >= 0
+  proved require leads is not some(known) or every rank in 0..@source.size {
+    if @joins(from, to, rank) { known.has(rank) }
+  }
+
   claim @is_overlap(from, to, result)
 
   // Only with steps of 1 are a run's items neighbors at both ends, so that it's copied at once.
@@ -57,7 +62,7 @@ pub fn Pairing.overlap(self, from: Comb, to: Comb) -> Overlap {
     found
   } else {
     (source, target) = (Lane(@source, from), Lane(@target, to))
-    found = Overlap.of_lanes(source, target)
+    found = Overlap.of_lanes(source, target, leads)
     proof lanes_overlap(self, source, target, found)
     found
   }

@@ -18,6 +18,7 @@ import ./problem { Mismatch, Problem }
 import ./route { Link, Route }
 import ./section { Section }
 import ./slice { StridedSlice }
+import ./survey { Survey }
 
 pub type Plan {
   pub readonly from: Division,
@@ -350,8 +351,12 @@ fn links_out(pairing: Pairing, from: Axis, sender: Size, to: Axis) -> List<Link>
 
   held = Lane(pairing.source, from.share(sender))
   receivers = to.possible_owners(pairing.target, held)
-  links = receivers.map(receiver => Link.between(pairing, from, sender, to, receiver))
+  surveyed = Survey.if_needed(held, to, pairing.target)
   proof lane_is_held(from, sender, held)
+  links = receivers.map(receiver => {
+    Link.between(pairing, from, sender, to, receiver, surveyed?.leads(receiver))
+  })
+
   prove every rank in 0..pairing.source.size {
     if from.owner_of(pairing.source.at(rank)) == sender {
       has_link(links, sender, to.owner_of(pairing.target.at(rank)))
@@ -386,8 +391,12 @@ fn links_in(pairing: Pairing, from: Axis, to: Axis, receiver: Size) -> List<Link
 
   held = Lane(pairing.target, to.share(receiver))
   senders = from.possible_owners(pairing.source, held)
-  links = senders.map(sender => Link.between(pairing, from, sender, to, receiver))
+  surveyed = Survey.if_needed(held, from, pairing.source)
   proof lane_is_held(to, receiver, held)
+  links = senders.map(sender => {
+    Link.between(pairing, from, sender, to, receiver, surveyed?.leads(sender))
+  })
+
   prove every rank in 0..pairing.source.size {
     if to.owner_of(pairing.target.at(rank)) == receiver {
       has_link(links, from.owner_of(pairing.source.at(rank)), receiver)

@@ -15,6 +15,7 @@ import ./overlap {
 }
 import ./pairing { Pairing, has_rank, rank_is_paired }
 import ./problem { Mismatch, Problem }
+import ./survey { Leads }
 
 // A route along one axis. Many routes have the same rows or the same columns, so they share them.
 internal type Link {
@@ -35,11 +36,19 @@ internal fn Link.between(
   sender: Size,
   to: Axis,
   receiver: Size,
+  leads: Leads? = none,
 ) -> Link {
+  proved require leads is not some(known) or every rank in 0..pairing.source.size {
+    if from.owner_of(pairing.source.at(rank)) == sender
+        and to.owner_of(pairing.target.at(rank)) == receiver {
+      known.has(rank)
+    }
+  }
+
   claim result.sender == sender and result.receiver == receiver and result.joins(pairing, from, to)
 
   (source, target) = (from.share(sender), to.share(receiver))
-  overlap = pairing.overlap(source, target)
+  overlap = pairing.overlap(source, target, leads)
   proof {
     ranks = pairing.ranks_in(source, target)
     ranked_indexes(from, sender, source, pairing.source, ranks, overlap.indexes(:source))

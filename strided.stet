@@ -7,15 +7,17 @@ part of overlap
 // For `turns` periods, both lanes hold the same ranks again, with their indexes shifted.
 data Repeat { period: Count, turns: Count, source_shift: Distance, target_shift: Distance }
 
-// Every rank that the lanes share is there once, in order, and there are no others.
-pub fn Overlap.of_lanes(source: Lane, target: Lane) -> Overlap {
+// Every rank that the lanes share is there once, in order, and there are no others. Leads only
+// shorten the search, and don't change its result.
+pub fn Overlap.of_lanes(source: Lane, target: Lane, leads: Leads? = none) -> Overlap {
+  proved require leads_to_all(leads, source, target)
   claim result.is_along(source, target, shared_ranks(source, target))
 
   start = max(source.start, target.start)
   end = min(source.end, target.end)
   var overlap = Overlap.listing([]), from = start
   if joint_repeat(source, target, start, end) is some(repeat) {
-    overlap.add_repeat(source, target, start, repeat)
+    overlap.add_repeat(source, target, leads, start, repeat)
     from = start + repeat.turns * repeat.period
   }
 
@@ -23,12 +25,12 @@ pub fn Overlap.of_lanes(source: Lane, target: Lane) -> Overlap {
     invariant from >= start and overlap.has_ranks(source, target, start, min(from, end))
     decreases end - from
 
-    found = first_shared(source, target, from, end)
+    found = first_shared(source, target, leads, from, end)
     proof no_ranks_between(source, target, start, from, found else end)
     at = found else break
     if repeat_in_run(source, target, at, end) is some(repeat) {
       proof ranks_join(source, target, start, at, at + repeat.turns * repeat.period)
-      overlap.add_repeat(source, target, at, repeat)
+      overlap.add_repeat(source, target, leads, at, repeat)
       from = at + repeat.turns * repeat.period
     } else {
       run = run_from(source, target, at, end)
@@ -84,8 +86,9 @@ fn repeat_in_run(source: Lane, target: Lane, at: Size, end: Size) -> Repeat? {
 }
 
 // The first rank from `start` up to `end` that both lanes have.
-fn first_shared(source: Lane, target: Lane, start: Size, end: Size) -> Size? {
-  require end <= min(source.end, target.end)
+fn first_shared(source: Lane, target: Lane, leads: Leads?, start: Size, end: Size) -> Size? {
+  require start <= end <= min(source.end, target.end)
+  proved require leads_to_all(leads, source, target)
 
   // A user is told that the loops may not end unless claims like this one are short, and stand
   // alone.
@@ -95,7 +98,7 @@ fn first_shared(source: Lane, target: Lane, start: Size, end: Size) -> Size? {
     not (source.has(skipped) and target.has(skipped))
   }
 
-  var at = source.first_from(start)
+  var at = source.first_from(leads?.first_from(start, end) else start)
   while at < end {
     invariant at == source.end or (start <= at < source.end and source.has(at))
     invariant every skipped in start..min(at, end) {
@@ -107,7 +110,7 @@ fn first_shared(source: Lane, target: Lane, start: Size, end: Size) -> Size? {
     next = target.first_from(at)
     if next == at { return at }
     if next >= end { break }
-    at = source.first_from(next_chance(source, target, next, end))
+    at = source.first_from(leads?.first_from(next, end) else next_chance(source, target, next, end))
   }
 
   none
@@ -121,17 +124,31 @@ fn next_chance(source: Lane, target: Lane, start: Size, end: Size) -> Size {
   claim start <= result <= end
   claim every rank in start..result { not (source.has(rank) and target.has(rank)) }
 
-  (source_stride, target_stride) = (source.along.stride(), target.along.stride())
-  scale = product(source_stride, target_stride) else return start
-  limit = product(scale, end) else return start
-  source_teeth = source.scaled_teeth(target_stride) else return start
-  target_teeth = target.scaled_teeth(source_stride) else return start
+  (scale, source_teeth, target_teeth) = on_one_scale(source, target, end) else return start
+  limit = scale * end
   tooth = source_teeth.first_from(start * scale)
   if tooth == start * scale { return start }
   meeting = source_teeth.next_meeting(target_teeth, tooth, limit) else limit
   prove every rank in start..meeting.ceil_div(scale) { not (source.has(rank) and target.has(rank)) }
 
   meeting.ceil_div(scale)
+}
+
+// How far apart the ranks are on a scale that both lanes' teeth fit, and those teeth.
+inline fn on_one_scale(source: Lane, target: Lane, end: Count) -> (Count, Comb, Comb)? {
+  (source_stride, target_stride) = (source.along.stride(), target.along.stride())
+  scale = try product(source_stride, target_stride)
+  if product(scale, end) is none { return none }
+  (scale, try source.scaled_teeth(target_stride), try target.scaled_teeth(source_stride))
+}
+
+// Whether a search without leads may try many teeth for each run that it finds.
+pub fn is_slow_to_search(lane: Lane, other: Lane) -> Bool {
+  size = Count.of(lane.along.size) else return false
+  if lane.soon_meets(other) or other.soon_meets(lane) { return false }
+
+  // If a step is longer than a tooth, `next_chance` stops at teeth that only touch between ranks.
+  lane.run_length() == 0 or other.run_length() == 0 or on_one_scale(lane, other, size) is none
 }
 
 // The ranks that are on the same two teeth as one that the lanes share.
@@ -156,8 +173,9 @@ fn run_from(source: Lane, target: Lane, at: Size, end: Size) -> Strip {
   run
 }
 
-fn runs_between(source: Lane, target: Lane, start: Size, end: Size) -> List<Strip> {
+fn runs_between(source: Lane, target: Lane, leads: Leads?, start: Size, end: Size) -> List<Strip> {
   require start <= end <= min(source.end, target.end)
+  proved require leads_to_all(leads, source, target)
   claim listed(result, :source) == indexes_along(source, target, start, end)
   claim listed(result, :target) == indexes_along(target, source, start, end)
 
@@ -170,7 +188,7 @@ fn runs_between(source: Lane, target: Lane, start: Size, end: Size) -> List<Stri
     invariant listed(runs, :target) == indexes_along(target, source, start, from)
     decreases end - from
 
-    found = first_shared(source, target, from, end)
+    found = first_shared(source, target, leads, from, end)
     proof no_ranks_between(source, target, start, from, found else end)
     at = found else break
     run = run_from(source, target, at, end)
@@ -183,9 +201,17 @@ fn runs_between(source: Lane, target: Lane, start: Size, end: Size) -> List<Stri
 }
 
 // Adds the ranks that are shared in all the turns of a repeat.
-fn Overlap.add_repeat(edit self, source: Lane, target: Lane, start: Size, repeat: Repeat) {
+fn Overlap.add_repeat(
+  edit self,
+  source: Lane,
+  target: Lane,
+  leads: Leads?,
+  start: Size,
+  repeat: Repeat,
+) {
   spec past = start + repeat.turns * repeat.period
   proved require repeat.holds(source, target, start, min(source.end, target.end)) and @size <= start
+  proved require leads_to_all(leads, source, target)
   claim @indexes(:source)
     == (old self).indexes(:source) + indexes_along(source, target, start, past)
   claim @indexes(:target)
@@ -198,7 +224,7 @@ fn Overlap.add_repeat(edit self, source: Lane, target: Lane, start: Size, repeat
     turns_repeat(target, source, start, past, period, turns, target_shift, source_shift)
   }
 
-  strips = runs_between(source, target, start, start + period)
+  strips = runs_between(source, target, leads, start, start + period)
   if strips is [run] and run.count == 1 {
     strip = run.repeated(turns, source_shift, target_shift)
     proof {
@@ -267,6 +293,13 @@ pub spec fn Overlap.is_along(self, source: Lane, target: Lane, ranks: [Int]) -> 
     and every rank: Size {
       if source.has(rank) and target.has(rank) { ranks.has(rank) }
     }
+}
+
+// Any leads that there are have every rank that the lanes share.
+pub spec fn leads_to_all(leads: Leads?, source: Lane, target: Lane) -> Bool {
+  leads is not some(known) or every rank: Size {
+    if source.has(rank) and target.has(rank) { known.has(rank) }
+  }
 }
 
 spec fn ranks_between(lane: Lane, other: Lane, start: Int, end: Int) -> [Int] {

@@ -157,6 +157,16 @@ proof fn owner_seen_earlier(
   }
 }
 
+internal proof fn same_owner_each_round(axis: Axis, along: Progression, earlier: Int, rank: Int) {
+  spec round = along.period_in(axis.share(0))
+
+  require along.fits(axis.size), 0 <= earlier <= rank < along.size, (rank - earlier) % round == 0
+
+  claim axis.owner_of(along.at(earlier)) == axis.owner_of(along.at(rank))
+
+  owner_seen_earlier(axis, along, axis.share(0).period, round, earlier, rank)
+}
+
 // The lane of an owner's share has the ranks whose positions are that owner's.
 internal proof fn lane_is_held(axis: Axis, owner: Size, held: Lane) {
   require axis.is_share(owner, held.share)

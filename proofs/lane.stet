@@ -106,7 +106,7 @@ proof fn periods_repeat(lane: Lane, ranks: Int) {
 }
 
 // A rank that's past the first `period` is at the same place in a round as one that's within it.
-proof fn phase_seen_earlier(lane: Lane, first: Int, period: Int, round: Int, rank: Int) {
+pub proof fn phase_seen_earlier(lane: Lane, first: Int, period: Int, round: Int, rank: Int) {
   spec earlier = first + (rank - first) % period
 
   require round > 0, period > 0, period % round == 0, lane.start <= first <= rank, lane.has(rank)

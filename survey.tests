@@ -1,0 +1,111 @@
+// Copies between rotations with long steps, whose axes are too long for the model to deal out.
+
+import sim
+import ./plan { Parcel, Plan }
+import ./section { Section }
+import ./slice { StridedSlice }
+
+type Few = Int where 1 <= it <= 20
+
+// A slice over a rotation. If it's vast, its step and its blocks are both 2^30 times as long.
+data Spread { owners: Few, block: Few, stride: Few, front: u8, is_backward: Bool, is_vast: Bool }
+
+fn Spread.unit(self) -> Int {
+  if @is_vast { 1 << 30 } else { 1 }
+}
+
+fn Spread.slice(self, count: Int) -> StridedSlice {
+  stride = @stride * @unit()
+  last = @front + (count - 1) * stride
+  if @is_backward {
+    StridedSlice { start: last, stop: Int(@front) - 1, step: -stride }
+  } else {
+    StridedSlice { start: @front, stop: last + 1, step: stride }
+  }
+}
+
+fn Spread.section(self, count: Int) -> Section {
+  size = @front + count * @stride * @unit()
+  Section.line(Axis.rotating(size, @owners, @block * @unit()), @slice(count))
+}
+
+// The owner and the local index of the slice's nth item.
+fn Spread.place(self, count: Int, n: Int) -> (Int, Int) {
+  (position, block) = (@slice(count).start + n * @slice(count).step, @block * @unit())
+  (position / block % @owners, position / (block * @owners) * block + position % block)
+}
+
+// Each item's sender, receiver, old index and new index.
+fn moves_in(parcels: [Parcel]) -> List<(Int, Int, Int, Int)> {
+  var moves = List<(Int, Int, Int, Int)>()
+  for parcel in parcels {
+    parcel.each((source, target) => moves.push((parcel.sender, parcel.receiver, source, target)))
+  }
+
+  moves
+}
+
+fn expect_item_by_item(source: Spread, target: Spread, count: Int) {
+  var moves = List<(Int, Int, Int, Int)>()
+  for n in 0..count {
+    (from, to) = (source.place(count, n), target.place(count, n))
+    if from.0 != to.0 { moves.push((from.0, to.0, from.1, to.1)) }
+  }
+
+  moves.sort()
+  plan = Plan.of_slices(source.section(count), target.section(count))
+  for owner in 0..plan.owners() {
+    expect moves_in(plan.sends(owner)) == moves.filter(move => move.0 == owner)
+    expect moves_in(plan.receives(owner)) == moves.filter(move => move.1 == owner)
+
+    // A parcel's pattern is just as short as when it's searched for alone.
+    for parcel in plan.sends(owner) + plan.receives(owner) {
+      expect plan.parcel(parcel.sender, parcel.receiver) == parcel
+    }
+  }
+}
+
+test "any copy between rotations moves each item to its partner's place" (
+  source: Spread,
+  target: Spread,
+  count: u8,
+) {
+  expect_item_by_item(source, target, 1 + Int(count))
+  expect_item_by_item(source, target, 1000 + Int(count))
+}
+
+test "so do copies whose runs repeat, or are of several lengths" {
+  var spreads = List<Spread>()
+  for (owners, block, stride) in [(5, 1, 2), (9, 2, 5), (10, 3, 8), (9, 5, 2)] {
+    for (is_backward, is_vast) in [(false, false), (true, false), (false, true), (true, true)] {
+      spreads.push(Spread { owners, block, stride, front: 7, is_backward, is_vast })
+    }
+  }
+
+  for source in spreads {
+    for target in spreads { expect_item_by_item(source, target, 450) }
+  }
+}
+
+test "a long step takes little memory if its runs soon repeat, or are in long blocks" {
+  count = 1_000_000_000_000
+  sparse = Section.line(Axis.rotating(1001 * count, 16, 5), StridedSlice {
+    start: 0,
+    stop: 1001 * count,
+    step: 1001,
+  })
+
+  size = 1003 * count
+  for axis in [
+    Axis.rotating(size, 12, 3),
+    Axis.rotating(size, 12, size / 50),
+    Axis.even(size, 12),
+  ] {
+    other = Section.line(axis, StridedSlice { start: 0, stop: size, step: 1003 })
+    for plan in [Plan.of_slices(sparse, other), Plan.of_slices(other, sparse)] {
+      var parcels = 0
+      used = sim.bytes_allocated(() => { parcels = plan.sends(1).size + plan.receives(1).size })
+      expect parcels == 26 and used < 250_000
+    }
+  }
+}
