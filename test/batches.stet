@@ -1,0 +1,73 @@
+// Unpacks large batches in grids, and checks that each takes at most three times as long as a loop
+// over `plan.receives`.
+
+import random
+import shards { Axis, Division, Message, Plan, Section, StridedSlice }
+
+// One axis of a copy, which has every `step`th position.
+data Spread { axis: Axis, step: Int = 1 }
+
+fn rotation(count: Int, step: Int, owners: Int, block: Int) -> Spread {
+  Spread { axis: Axis.rotating(count * step, owners, block), step }
+}
+
+fn blocks(count: Int, owners: Int) -> Spread { Spread { axis: Axis.even(count, owners) } }
+
+fn Spread.slice(self) -> StridedSlice { StridedSlice { start: 0, stop: @axis.size, step: @step } }
+
+fn grid(rows: Spread, columns: Spread) -> Section {
+  Section.grid(Division.grid(rows.axis, columns.axis), rows.slice(), columns.slice())
+}
+
+fn timed<E>(job: fn() fails E) -> Duration fails E {
+  start = Clock.monotonic()
+  job()
+  Clock.monotonic() - start
+}
+
+// Unpacks all of owner 1's messages, in order and shuffled, and gives each result to `check`. The
+// list starts full of 255, and each message has its sender's number modulo 251.
+fn unpack_in_time(name: Str, plan: Plan, check: fn([u8]) -> Bool) {
+  in_order = plan.receives(1).map(parcel => {
+    Message { sender: parcel.sender, packed: List.filled(parcel.size(), u8(parcel.sender % 251)) }
+  })
+
+  var shuffled = copy in_order, rng = random.new(1)
+  rng.shuffle(edit shuffled)
+  for batch in [in_order[..], shuffled[..]] {
+    var items = List.filled(plan.to.local_size(1), u8(255)), tries = 0
+    loop {
+      batched = timed(() => plan.unpack_batch(1, batch, edit items))
+      if not check(items) { panic("an item isn't at its place") }
+      looped = timed(() => {
+        for n, parcel in plan.receives(1) { parcel.unpack(in_order[n].packed, edit items) }
+      })
+
+      if batched <= looped * 3 + 20ms { break }
+
+      // A busy machine can make any one try slow.
+      Log.line("{name}: the batch took {batched.ms()} ms, and the loop {looped.ms()} ms")
+      tries += 1
+      if tries == 5 or batched > looped * 30 + 1s { panic("the batch is too slow") }
+    }
+  }
+}
+
+fn from_many_senders(source_step: Int, target_step: Int) -> Plan {
+  Plan.of_slices(
+    grid(rotation(4_000_000, source_step, 255, 1), blocks(256, 256)),
+    grid(rotation(4_000_000, target_step, 256, 64), blocks(256, 1)),
+  )
+}
+
+fn main() {
+  plan = from_many_senders(101, 103)
+  sizes = plan.receives(1).map(parcel => Int(parcel.size()))
+  if sizes.size != 65_279 or sizes.sum() != 3_999_939 { panic("the parcels are wrong") }
+  unpack_in_time("long steps", plan, items => {
+    items.size == 412_008_448
+      and [items[0], items[9984], items[9985], items[24_576]] == [255, 3, 4, 224]
+  })
+
+  unpack_in_time("steps of 1", from_many_senders(1, 1), items => items[0] == 64 * 256 % 251)
+}
