@@ -263,3 +263,30 @@ test "a batch with too many parcels to keep is still all or nothing" {
   plan.keep(0, [0, senders], edit items)
   expect items == List.filled_by(2 * senders, index => index)
 }
+
+// Owner 1 gets messages from a grid of 63 x 16 senders, or of 16 x 63.
+fn from_a_grid(is_wide: Bool) -> Plan {
+  count = 100_000
+  ends = [(11, 63, 1, 16), (13, 64, 8, 1)].map(((step, owners, block, across)) => {
+    (long, slice) = (Axis.rotating(step * count, owners, block), strided(0, step * count, step))
+    if is_wide {
+      Section.grid(Division.grid(Axis.even(16, across), long), strided(0, 16, 1), slice)
+    } else {
+      Section.grid(Division.grid(long, Axis.even(16, across)), slice, strided(0, 16, 1))
+    }
+  })
+
+  Plan.of_slices(ends[0], ends[1])
+}
+
+test "a batch in a grid plans about as much as receives does, and a short batch far less" {
+  plan = from_a_grid(each(false, true))
+  batch = plan.receives(1).map(parcel => {
+    Message { sender: parcel.sender, packed: List.filled(parcel.size(), true) }
+  })
+
+  var items = List.filled(plan.to.local_size(1), false)
+  all = sim.bytes_allocated(() => { _ = plan.receives(1) })
+  expect sim.bytes_allocated(() => plan.unpack_batch(1, batch[..2], edit items)) < all / 10
+  expect sim.bytes_allocated(() => plan.unpack_batch(1, batch, edit items)) < 3 * all
+}

@@ -2,7 +2,7 @@
 // over `plan.receives`.
 
 import random
-import shards { Axis, Division, Message, Plan, Section, StridedSlice }
+import shards { Axis, Division, Message, Parcel, Plan, Section, StridedSlice }
 
 // One axis of a copy, which has every `step`th position.
 data Spread { axis: Axis, step: Int = 1 }
@@ -25,13 +25,14 @@ fn timed<E>(job: fn() fails E) -> Duration fails E {
   Clock.monotonic() - start
 }
 
-// Unpacks all of owner 1's messages, in order and shuffled, and gives each result to `check`. The
-// list starts full of 255, and each message has its sender's number modulo 251.
-fn unpack_in_time(name: Str, plan: Plan, check: fn([u8]) -> Bool) {
-  in_order = plan.receives(1).map(parcel => {
-    Message { sender: parcel.sender, packed: List.filled(parcel.size(), u8(parcel.sender % 251)) }
-  })
+fn message_for(parcel: Parcel) -> Message<u8> {
+  Message { sender: parcel.sender, packed: List.filled(parcel.size(), u8(parcel.sender % 251)) }
+}
 
+// Unpacks all of owner 1's messages, in order and shuffled, and gives each result to `check`. The
+// list starts full of 255.
+fn unpack_in_time(name: Str, plan: Plan, check: fn([u8]) -> Bool) {
+  in_order = plan.receives(1).map(message_for)
   var shuffled = copy in_order, rng = random.new(1)
   rng.shuffle(edit shuffled)
   for batch in [in_order[..], shuffled[..]] {
@@ -60,7 +61,37 @@ fn from_many_senders(source_step: Int, target_step: Int) -> Plan {
   )
 }
 
+// A number from 1 to 2^bits, which is as likely to have few digits as many.
+fn any_up_to(bits: Int, edit rng: random.Rng) -> Int { 1 + rng.below(1 << rng.below(bits + 1)) }
+
+// Both ends of one axis of a copy, along which a receiver gets about `held` positions.
+fn any_ends(held: Int, edit rng: random.Rng) -> (Spread, Spread) {
+  receivers = 1 + any_up_to(10, edit rng)
+  count = held * receivers
+  senders = 1 << rng.below(10)
+  source = if rng.chance(0.2) {
+    blocks(count, senders)
+  } else {
+    rotation(count, any_up_to(7, edit rng), senders + 1, any_up_to(6, edit rng))
+  }
+
+  (source, rotation(count, any_up_to(3, edit rng), receivers, min(held, any_up_to(8, edit rng))))
+}
+
+// Its shape is anything from very tall to very wide.
+fn unpack_any(number: Int, edit rng: random.Rng) {
+  rows = 2 << rng.below(19)
+  (down, across) = (any_ends(rows, edit rng), any_ends((1 << 20) / rows, edit rng))
+  plan = Plan.of_slices(grid(down.0, across.0), grid(down.1, across.1))
+  var expected = List.filled(plan.to.local_size(1), u8(255))
+  for parcel in plan.receives(1) { parcel.unpack(message_for(parcel).packed, edit expected) }
+  unpack_in_time("grid {number}", plan, items => items == expected)
+}
+
 fn main() {
+  var rng = random.new(1)
+  for number in 0..100 { unpack_any(number, edit rng) }
+
   plan = from_many_senders(101, 103)
   sizes = plan.receives(1).map(parcel => Int(parcel.size()))
   if sizes.size != 65_279 or sizes.sum() != 3_999_939 { panic("the parcels are wrong") }
