@@ -28,7 +28,7 @@
 - An inbox needs the owner's target list unless the plan fills the whole target array. Without it, it's refused as if that list were empty.
 - A batch fails with the refusal of its first bad message, in the order given. A sender's second message in a batch is unexpected, whatever its size. With a list of your own, the list's size is checked before any message.
 - With a list of your own, nothing is remembered between batches, so a parcel that's missing, or repeated from an earlier batch, isn't noticed.
-- A batch takes about as long as a loop over its messages, and makes no copy of a list of your own. Keeping rule 7 makes some very large batches slower, as Speed in README.md says.
+- A batch of all of an owner's messages, in any order, takes at most about three times as long as unpacking each parcel of `plan.receives`. Speed in README.md gives the exceptions. A batch of a few doesn't pay for the owner's other parcels, and no batch makes a copy of a list of your own.
 - A line of n items has the same shape as a grid of 1 x n, so a plan can change one into the other.
 - If even blocks can't be equal, the first owners get one more item each, so 10 items over 4 owners are 3, 3, 2, 2.
 - An owner is the same in two divisions if its number is. A grid's owners are numbered row by row, so owner 2 is in the first row of a 2 x 3 grid and the second row of a 3 x 2 grid.

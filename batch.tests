@@ -290,3 +290,25 @@ test "a batch in a grid plans about as much as receives does, and a short batch 
   expect sim.bytes_allocated(() => plan.unpack_batch(1, batch[..2], edit items)) < all / 10
   expect sim.bytes_allocated(() => plan.unpack_batch(1, batch, edit items)) < 3 * all
 }
+
+test "a batch in a grid with too many links to keep still fails at its first bad message" {
+  (rows, columns) = each((2, 20_000), (20_000, 2))
+  plan = Plan(
+    Division.grid(Axis.even(rows, rows), Axis.even(columns, columns)),
+    Division.grid(Axis.even(rows, 1), Axis.even(columns, 1)),
+  )
+
+  batch = List.filled_by(39_999, n => Message { sender: 39_999 - n, packed: [39_999 - n] })
+  var items = List.filled(40_000, 0), bad = copy batch
+  bad[5].packed = []
+  bad[6].sender = -1
+  bad[7].sender = 39_999
+  expect plan.unpack_batch(0, bad, edit items) fails :wrong_parcel_size(Mismatch {
+    expected: 1,
+    found: 0,
+  })
+
+  expect items.all(item => item == 0)
+  plan.unpack_batch(0, batch, edit items)
+  expect items == List.filled_by(40_000, index => index)
+}

@@ -4,10 +4,10 @@
 // parcels when it's asked. So each worker can make the plan for itself, and pays only for its own
 // part of it.
 
-part proofs/plan
+part lookup, proofs/plan
 
 import ./axis { Axis, Count, is_placed, lane_is_held }
-import ./batch { Message, has_message_from }
+import ./batch { Message, first_repeat, has_message_from, prefetch }
 import ./copying { Moves }
 import ./division { Division, Shape, is_located }
 import ./inbox { Inbox }
@@ -282,48 +282,59 @@ pub fn Plan.unpack_batch<T: Copy + Owned>(
     fail :wrong_new_size(Mismatch { expected, found: new_items.size })
   }
 
-  var parcels = List<Parcel>(), room = batch_room, seen = Set<Int>()
-  for n, message in batch {
-    invariant every i, earlier in batch[..n] {
-      not has_message_from(batch[..i], earlier.sender) and @is_due(owner, earlier)
+  // If there are too many links to keep, they're along the longer axis.
+  shape = @to.local_shape(owner)
+  is_wide = shape.columns > shape.rows
+  var first_bad = first_repeat(batch), order = @grouped(batch, by_columns: is_wide)
+  var parcels = @lookup(owner)
+  var refusal = batch.get(first_bad).map(repeat => Problem.unexpected_parcel(repeat.sender))
+  for done, n in order {
+    invariant identical(parcels.plan, self) and parcels.owner == owner
+    invariant first_bad <= batch.size and (refusal is none) == (first_bad == batch.size)
+    invariant every i, earlier in batch[..first_bad] {
+      not has_message_from(batch[..i], earlier.sender)
     }
 
-    invariant every sender: Int { seen.has(sender) == has_message_from(batch[..n], sender) }
-    invariant parcels.size <= n and (parcels.size == n or room <= 0)
-    invariant every i, kept in parcels { @is_parcel(batch[i].sender, owner, kept) }
-
-    parcel = @expected_parcel(message.sender, owner)
-    proof parcel_facts(self, parcel)
-    message.check(parcel, edit seen)
-    if room > 0 {
-      room -= parcel.route.footprint()
-      parcels.push(parcel)
+    invariant every i in order[..done] { i >= first_bad or @is_due(owner, batch[i]) }
+    invariant if batch.get(first_bad) is some(bad) {
+      has_message_from(batch[..first_bad], bad.sender) or not @is_due(owner, bad)
     }
+
+    if n >= first_bad { continue }
+    prefetch(batch, order[done..])
+    parcels.check(batch[n]) catch problem { (first_bad, refusal) = (n, problem) }
   }
 
-  for n, message in batch {
+  if refusal is some(problem) { fail problem }
+
+  // Row by row is the list's own order, which is the quickest to write.
+  if is_wide and parcels.columns.has_kept_all() { order = @grouped(batch, by_columns: false) }
+  for done, n in order {
+    invariant identical(parcels.plan, self) and parcels.owner == owner
+
     // No two senders share a place, so a message never overwrites an earlier one.
-    invariant every earlier in batch[..n] { @is_unpacked(owner, earlier, new_items) }
+    invariant every i in order[..done] { @is_unpacked(owner, batch[i], new_items) }
     invariant every index, item in new_items {
-      has_message_from(batch[..n], @old_owner(owner, index))
-        or identical(item, (old new_items)[index])
+      has_message_from(batch, @old_owner(owner, index)) or identical(item, (old new_items)[index])
     }
 
-    parcel = parcels.get(n) else @expected_parcel(message.sender, owner)
+    prefetch(batch, order[done..])
+    parcel = parcels.parcel(batch[n].sender)
     proof parcel_facts(self, parcel)
-    parcel.unpack(message.packed, edit new_items)
+    parcel.unpack(batch[n].packed, edit new_items)
   }
 }
 
-// How many bytes of parcels a batch keeps between checking and unpacking. Any others are worked out
-// again. That can take longer than unpacking them, but keeping all can outweigh the list itself.
-const batch_room = 8 << 20
+// The indexes of a batch's messages, with those together whose senders have the same columns, or
+// else the same rows. A link that isn't kept is then worked out only once for all of them.
+fn Plan.grouped<T: Copy + Owned>(self, batch: [Message<T>], by_columns: Bool) -> List<Size> {
+  claim every n in result { n < batch.size }
+  claim every n in 0..batch.size { result.has(n) }
 
-fn Plan.expected_parcel(self, sender: Int, owner: Size) -> Parcel fails Problem {
-  claim succeeds == @owes(sender, owner)
-  claim if succeeds { @is_parcel(sender, owner, result) }
-
-  @parcel(sender, owner) else fail :unexpected_parcel(sender)
+  width = @from.columns.owners
+  var order = List.filled_by(batch.size, n => Size(n))
+  order.sort_by_int(n => if by_columns { batch[n].sender % width } else { batch[n].sender })
+  order
 }
 
 internal fn Plan.route(self, sender: Size, receiver: Size) -> Route {

@@ -72,6 +72,9 @@ internal fn Link.local_size(self, side: Side) -> Size {
   if side is :source { @sender_size } else { @receiver_size }
 }
 
+// Roughly how many bytes it takes to keep the link.
+internal fn Link.footprint(self) -> Int { 400 + 48 * @overlap.strip_count() }
+
 internal data Route { rows: Link, columns: Link }
   where rows.sender_size * columns.sender_size <= 1 << 56
     and rows.receiver_size * columns.receiver_size <= 1 << 56
@@ -87,11 +90,6 @@ internal fn Route.size(self) -> Size {
 // The sizes of the sender's old list and of the receiver's new one.
 internal fn Route.old_size(self) -> Size { @rows.sender_size * @columns.sender_size }
 internal fn Route.new_size(self) -> Size { @rows.receiver_size * @columns.receiver_size }
-
-// Roughly how many bytes it takes to describe the route.
-internal fn Route.footprint(self) -> Int {
-  400 + 48 * (@rows.overlap.strip_count() + @columns.overlap.strip_count())
-}
 
 internal fn Route.pack<T: Copy + Owned>(self, old_items: [T]) -> List<T> fails Problem {
   claim succeeds == (old_items.size == @old_size())
