@@ -3,8 +3,8 @@
 
 part of plan
 
-// How many bytes of links are kept for an axis. Any others are worked out again. That can take
-// longer than unpacking their items, but keeping all can outweigh the list itself.
+// How many bytes are kept of an axis's survey and links. Any other links are worked out again. That
+// can take longer than unpacking their items, but keeping all can outweigh the list itself.
 const link_room = 8 << 20
 
 type ParcelLookup { plan: read Plan, owner: Size, rows: LinkCache, columns: LinkCache }
@@ -16,20 +16,15 @@ type ParcelLookup { plan: read Plan, owner: Size, rows: LinkCache, columns: Link
     @owner % @plan.to.columns.owners,
   )
 
-fn Plan.lookup(self, owner: Size) -> ParcelLookup {
+fn Plan.lookup(self, owner: Size, messages: Size) -> ParcelLookup {
   claim identical(result.plan, self) and result.owner == owner
 
   (row_owner, column_owner) = @to.axis_owners(owner)
   ParcelLookup {
     plan: self,
     owner,
-    rows: LinkCache { pairing: @rows, from: @from.rows, to: @to.rows, receiver: row_owner },
-    columns: LinkCache {
-      pairing: @columns,
-      from: @from.columns,
-      to: @to.columns,
-      receiver: column_owner,
-    },
+    rows: LinkCache(@rows, @from.rows, @to.rows, row_owner, messages),
+    columns: LinkCache(@columns, @from.columns, @to.columns, column_owner, messages),
   }
 }
 
@@ -63,7 +58,8 @@ type LinkCache {
   from: read Axis,
   to: read Axis,
   receiver: Size,
-  room: Int = link_room,
+  surveyed: Survey?,
+  room: Int,
   kept: Map<Size, Link> = Map(),  // By their senders.
   latest: Link? = none,
 }
@@ -71,6 +67,38 @@ type LinkCache {
     link.sender == sender and is_link_to(link, @pairing, @from, @to, @receiver)
   }
   claim if @latest is some(link) { is_link_to(link, @pairing, @from, @to, @receiver) }
+  claim if @surveyed is some(found) {
+    every rank in 0..@pairing.source.size {
+      if @to.owner_of(@pairing.target.at(rank)) == @receiver {
+        found.has(@from.owner_of(@pairing.source.at(rank)), rank)
+      }
+    }
+  }
+
+fn LinkCache.new(
+  pairing: Pairing,
+  from: Axis,
+  to: Axis,
+  receiver: Size,
+  messages: Size,
+) -> LinkCache {
+  proved require pairing.fits(from.size, to.size)
+  claim result.is_for(pairing, from, to, receiver)
+
+  // A survey is of all the receiver's partners, so it's given up if there are far fewer messages.
+  held = Lane(pairing.target, to.share(receiver))
+  surveyed =
+    Survey.if_needed(held, from, pairing.source, most_partners: 2 * messages, most_bytes: link_room)
+  proof lane_is_held(to, receiver, held)
+  LinkCache {
+    pairing,
+    from,
+    to,
+    receiver,
+    surveyed,
+    room: link_room - (surveyed?.footprint() else 0),
+  }
+}
 
 fn LinkCache.link(edit self, sender: Size) -> Link {
   claim @is_for(old @pairing, old @from, old @to, old @receiver)
@@ -78,7 +106,7 @@ fn LinkCache.link(edit self, sender: Size) -> Link {
 
   if @latest is some(link) and link.sender == sender { return link }
   if @kept.get(sender) is some(link) { return link }
-  link = Link.between(@pairing, @from, sender, @to, @receiver)
+  link = Link.between(@pairing, @from, sender, @to, @receiver, @surveyed?.leads(sender))
   if @room > 0 {
     @room -= link.footprint()
     @kept[sender] = link

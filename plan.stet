@@ -286,7 +286,7 @@ pub fn Plan.unpack_batch<T: Copy + Owned>(
   shape = @to.local_shape(owner)
   is_wide = shape.columns > shape.rows
   var first_bad = first_repeat(batch), order = @grouped(batch, by_columns: is_wide)
-  var parcels = @lookup(owner)
+  var parcels = @lookup(owner, batch.size)
   var refusal = batch.get(first_bad).map(repeat => Problem.unexpected_parcel(repeat.sender))
   for done, n in order {
     invariant identical(parcels.plan, self) and parcels.owner == owner

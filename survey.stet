@@ -13,6 +13,7 @@ pub type Survey {
   first: Size,
   period: Count,
   longest: Count,
+  runs: Size,
   starts: Map<Size, List<Size>>,  // For each partner, how far past `first` its runs start.
 }
   claim every _, starts in @starts { are_phases(starts, @period) }
@@ -22,8 +23,14 @@ pub type Leads { first: Size, period: Count, longest: Count, starts: [Size] }
   claim are_phases(@starts, @period)
 
 // Surveys the ranks that a lane holds, which have these positions on the partners' axis. It's none
-// if searching for each partner is quick anyway.
-pub fn Survey.if_needed(held: Lane, partners: Axis, along: Progression) -> Survey? {
+// if searching for each partner is quick anyway, or as soon as it's over either of these limits.
+pub fn Survey.if_needed(
+  held: Lane,
+  partners: Axis,
+  along: Progression,
+  most_partners: Int = Int.max_value(),
+  most_bytes: Int = Int.max_value(),
+) -> Survey? {
   proved require along.fits(partners.size) and along.size == held.along.size
   claim if result is some(found) {
     every rank: Size {
@@ -36,10 +43,11 @@ pub fn Survey.if_needed(held: Lane, partners: Axis, along: Progression) -> Surve
   round = along.period_in(partners.share(0))
   period = common_period(held.period, round) else (1 << 56)
   (first, end) = (held.start, min(held.start + period, held.end))
-  var starts = Map<Size, List<Size>>(), longest: Count = 1, at = held.first_from(first)
+  var starts = Map<Size, List<Size>>(), longest: Count = 1, runs: Size = 0
+  var at = held.first_from(first)
   while at < end {
     invariant at == held.end or held.has(at)
-    invariant at >= min(first, held.end)
+    invariant at >= min(first, held.end) and runs <= at
     invariant every _, earlier in starts { are_phases(earlier, min(at - first, period)) }
     invariant every rank in first..at {
       if held.has(rank) {
@@ -53,10 +61,12 @@ pub fn Survey.if_needed(held: Lane, partners: Axis, along: Progression) -> Surve
     past = min(at + length, held.run_end(at))
     starts.get_or_insert(partner, []).push(at - first)
     longest = max(longest, past - at)
+    runs += 1
+    if starts.size > most_partners or bytes_for(starts.size, runs) > most_bytes { return none }
     at = held.first_from(past)
   }
 
-  found = Survey { first, period, longest, starts }
+  found = Survey { first, period, longest, runs, starts }
   prove every rank: Size {
     if held.has(rank) { found.has(partners.owner_of(along.at(rank)), rank) }
   } by {
@@ -69,6 +79,11 @@ pub fn Survey.if_needed(held: Lane, partners: Axis, along: Progression) -> Surve
 
   found
 }
+
+// Roughly how many bytes it takes to keep the survey.
+pub fn Survey.footprint(self) -> Int { bytes_for(@starts.size, @runs) }
+
+fn bytes_for(partners: Size, runs: Size) -> Int { 80 * partners + 8 * runs }
 
 pub fn Survey.leads(self, partner: Size) -> Leads {
   claim every rank: Size { result.has(rank) == @has(partner, rank) }

@@ -83,9 +83,13 @@ fn unpack_any(number: Int, edit rng: random.Rng) {
   rows = 2 << rng.below(19)
   (down, across) = (any_ends(rows, edit rng), any_ends((1 << 20) / rows, edit rng))
   plan = Plan.of_slices(grid(down.0, across.0), grid(down.1, across.1))
+  unpack_like_a_loop("grid {number}", plan)
+}
+
+fn unpack_like_a_loop(name: Str, plan: Plan) {
   var expected = List.filled(plan.to.local_size(1), u8(255))
   for parcel in plan.receives(1) { parcel.unpack(message_for(parcel).packed, edit expected) }
-  unpack_in_time("grid {number}", plan, items => items == expected)
+  unpack_in_time(name, plan, items => items == expected)
 }
 
 fn main() {
@@ -101,4 +105,11 @@ fn main() {
   })
 
   unpack_in_time("steps of 1", from_many_senders(1, 1), items => items[0] == 64 * 256 % 251)
+  unpack_like_a_loop(
+    "many senders of rows, and few of columns",
+    Plan.of_slices(
+      grid(rotation(16_000_000, 101, 1023, 1), blocks(4, 4)),
+      grid(rotation(16_000_000, 103, 256, 64), blocks(4, 1)),
+    ),
+  )
 }
