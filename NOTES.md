@@ -9,7 +9,7 @@
 6. Parcels may be unpacked in any order, with the same result.
 7. A call that is refused changes nothing. So a refused batch unpacks none of its messages, and the good ones can be given again.
 8. No call panics or runs forever, given owner numbers from 0 to 2^56. Rule 10 says where any number will do.
-9. A project that adds the package can be released, with any item type and any closure, even if it says `must not panic`. Its release proves the package's guards again, and has been refused when a function that runs a user's closure had guards. So the two `each` functions have none, and call nothing of the package's that's `inline`. It has also been refused when a `proved require` called code that wasn't known to return.
+9. A project that adds the package can be released, with any item type and any closure, even if it says `must not panic`. Its release proves the package's guards again, and has been refused when a function that runs a user's closure had guards. So the two `each` functions have none, and call nothing of the package's that's `inline`. It has also been refused when a `proved require` called code that wasn't known to return, even through a spec function such as `Axis.owner_of`. Keep those out of the claims of types that guards rest on, too.
 10. No number in a message can stop a worker, or be taken for another owner's. So `inbox.unpack` and a batch's messages take any Int as the sender, and `plan.parcel` takes any as the sender and the receiver.
 11. After a copy, each place of the target slice has what its partner had before the copy, and every other place is as it was. That holds within one array too, however the slices overlap, and a worker then needs no second copy of its list.
 12. An accepted batch gives the same result as its messages unpacked one at a time.

@@ -92,6 +92,8 @@ pub fn Axis.rotating(size: Int, owners: Int, block: Int = 1) -> Axis fails Probl
 // One item with one owner, which is how the rows of a one-dimensional array are dealt.
 internal fn Axis.single() -> Axis { Axis { size: 1, owners: 1, rule: :even } }
 
+internal fn Axis.rotates(self) -> Bool { @rule is :rotating(_) }
+
 fn checked_size(size: Int) -> Size fails Problem {
   if size < 0 { fail :negative_size(size) }
   Size.of(size) else fail :too_large
@@ -353,6 +355,13 @@ pub spec fn Axis.position_of(self, owner: Size, index: Int) -> Int {
   if not (0 <= index < @local_size(owner)) { return -1 }
   prove @position(owner, index) returns _
   @position(owner, index) else -1
+}
+
+// In a rotation, whether it's this owner's position. A `proved require` can ask this, and can't ask
+// `owner_of`, which calls code (see NOTES.md).
+internal spec fn Axis.may_hold(self, owner: Int, position: Int) -> Bool {
+  opaque
+  @rule is not :rotating(block) or position / block % @owners == owner
 }
 
 internal spec fn Axis.holds(self, owner: Int, along: Progression) -> Bool {

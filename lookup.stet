@@ -8,105 +8,80 @@ part of plan
 const link_room = 8 << 20
 
 type ParcelLookup { plan: read Plan, owner: Size, rows: LinkCache, columns: LinkCache }
-  claim @rows.is_for(@plan.rows, @plan.from.rows, @plan.to.rows, @owner / @plan.to.columns.owners)
-  claim @columns.is_for(
+  claim @rows.inward.is_for(
+    @plan.rows,
+    @plan.from.rows,
+    @plan.to.rows,
+    @owner / @plan.to.columns.owners,
+    :target,
+  )
+  claim @columns.inward.is_for(
     @plan.columns,
     @plan.from.columns,
     @plan.to.columns,
     @owner % @plan.to.columns.owners,
+    :target,
   )
 
 fn Plan.lookup(self, owner: Size, messages: Size) -> ParcelLookup {
   claim identical(result.plan, self) and result.owner == owner
+  claim result.is_sound()
 
+  // A survey is of all the owner's partners, so it's given up if there are far fewer messages.
+  limits = Limits { partners: 2 * messages, bytes: link_room }
   (row_owner, column_owner) = @to.axis_owners(owner)
-  ParcelLookup {
-    plan: self,
-    owner,
-    rows: LinkCache(@rows, @from.rows, @to.rows, row_owner, messages),
-    columns: LinkCache(@columns, @from.columns, @to.columns, column_owner, messages),
-  }
+  rows = LinkFinder(@rows, @from.rows, @to.rows, row_owner, :target, limits)
+  columns = LinkFinder(@columns, @from.columns, @to.columns, column_owner, :target, limits)
+  ParcelLookup { plan: self, owner, rows: LinkCache(rows), columns: LinkCache(columns) }
 }
 
 fn ParcelLookup.parcel(edit self, sender: Int) -> Parcel fails Problem {
   claim identical(@plan, old @plan) and @owner == old @owner
-  claim succeeds == @plan.owes(sender, @owner)
-  claim if succeeds { @plan.is_parcel(sender, @owner, result) }
+  claim if (old self).is_sound() { @is_sound() and succeeds == @plan.owes(sender, @owner) }
+  claim if (old self).is_sound() and succeeds { @plan.is_parcel(sender, @owner, result) }
 
   if not (0 <= sender < @plan.from.owners() and @owner < @plan.to.owners()) {
     fail :unexpected_parcel(sender)
   }
 
   (row_owner, column_owner) = @plan.from.axis_owners(sender)
-  route = Route { rows: @rows.link(row_owner), columns: @columns.link(column_owner) }
-  proof links_make_route(@plan, sender, @owner, route)
+  (rows, columns) = (@rows.link(row_owner), @columns.link(column_owner))
+  proof links_fit(@plan, rows, columns)
+  route = Route { rows, columns }
+  proof if (old self).is_sound() { links_make_route(@plan, sender, @owner, route) }
   Parcel.if_needed(sender, @owner, route) else fail :unexpected_parcel(sender)
 }
 
 fn ParcelLookup.check<T: Copy + Owned>(edit self, message: Message<T>) fails Problem {
   claim identical(@plan, old @plan) and @owner == old @owner
-  claim succeeds == @plan.is_due(@owner, message)
+  claim if (old self).is_sound() { @is_sound() and succeeds == @plan.is_due(@owner, message) }
 
   parcel = @parcel(message.sender)
-  proof parcel_facts(@plan, parcel)
+  proof if (old self).is_sound() { parcel_facts(@plan, parcel) }
   parcel.route.check_packed(message.packed.size)
 }
 
 // The links to one receiver along one axis. Once its room is used up, it only adds the latest.
 type LinkCache {
-  pairing: Pairing,
-  from: read Axis,
-  to: read Axis,
-  receiver: Size,
-  surveyed: Survey?,
+  inward: LinkFinder,
   room: Int,
   kept: Map<Size, Link> = Map(),  // By their senders.
   latest: Link? = none,
 }
-  claim every sender, link in @kept {
-    link.sender == sender and is_link_to(link, @pairing, @from, @to, @receiver)
-  }
-  claim if @latest is some(link) { is_link_to(link, @pairing, @from, @to, @receiver) }
-  claim if @surveyed is some(found) {
-    every rank in 0..@pairing.source.size {
-      if @to.owner_of(@pairing.target.at(rank)) == @receiver {
-        found.has(@from.owner_of(@pairing.source.at(rank)), rank)
-      }
-    }
-  }
+  claim every _, link in @kept { @inward.has_room_for(link) }
+  claim if @latest is some(link) { @inward.has_room_for(link) }
 
-fn LinkCache.new(
-  pairing: Pairing,
-  from: Axis,
-  to: Axis,
-  receiver: Size,
-  messages: Size,
-) -> LinkCache {
-  proved require pairing.fits(from.size, to.size)
-  claim result.is_for(pairing, from, to, receiver)
-
-  // A survey is of all the receiver's partners, so it's given up if there are far fewer messages.
-  held = Lane(pairing.target, to.share(receiver))
-  surveyed =
-    Survey.if_needed(held, from, pairing.source, most_partners: 2 * messages, most_bytes: link_room)
-  proof lane_is_held(to, receiver, held)
-  LinkCache {
-    pairing,
-    from,
-    to,
-    receiver,
-    surveyed,
-    room: link_room - (surveyed?.footprint() else 0),
-  }
+fn LinkCache.new(take inward: LinkFinder) -> LinkCache {
+  LinkCache { room: link_room - inward.footprint(), inward }
 }
 
 fn LinkCache.link(edit self, sender: Size) -> Link {
-  claim @is_for(old @pairing, old @from, old @to, old @receiver)
-  claim result.sender == sender and is_link_to(result, @pairing, @from, @to, @receiver)
+  claim identical(@inward, old @inward) and @inward.has_room_for(result)
+  claim if (old self).is_sound() { @is_sound() and @inward.is_link(sender, result) }
 
   if @latest is some(link) and link.sender == sender { return link }
   if @kept.get(sender) is some(link) { return link }
-  link = Link.between(@pairing, @from, sender, @to, @receiver, @surveyed?.leads(sender))
+  link = @inward.link(sender)
   if @room > 0 {
     @room -= link.footprint()
     @kept[sender] = link
@@ -121,10 +96,12 @@ fn LinkCache.has_kept_all(self) -> Bool { @latest is none }
 
 // The claims about lookups are written in these terms.
 
-spec fn LinkCache.is_for(self, pairing: Pairing, from: Axis, to: Axis, receiver: Int) -> Bool {
-  @pairing == pairing and identical(@from, from) and identical(@to, to) and @receiver == receiver
-}
+spec fn ParcelLookup.is_sound(self) -> Bool { @rows.is_sound() and @columns.is_sound() }
 
-spec fn is_link_to(link: Link, pairing: Pairing, from: Axis, to: Axis, receiver: Int) -> Bool {
-  link.receiver == receiver and link.joins(pairing, from, to)
+// Each link is its sender's. This isn't a claim of the type, since guards rest on those, and
+// `is_link` isn't known to return (see NOTES.md).
+spec fn LinkCache.is_sound(self) -> Bool {
+  @inward.side == :target
+    and (every sender, link in @kept { @inward.is_link(sender, link) })
+    and (@latest is not some(link) or @inward.is_link(link.sender, link))
 }

@@ -10,6 +10,7 @@ import ./axis { Axis, Count, is_placed, lane_is_held }
 import ./batch { Message, first_repeat, has_message_from, prefetch }
 import ./copying { Moves }
 import ./division { Division, Shape, is_located }
+import ./finder { LinkFinder }
 import ./inbox { Inbox }
 import ./indexes { all_below, are_distinct, crossed, crossed_from, crossed_has, is_rising }
 import ./lane { Lane }
@@ -18,7 +19,7 @@ import ./problem { Mismatch, Problem }
 import ./route { Link, Route }
 import ./section { Section }
 import ./slice { StridedSlice }
-import ./survey { Survey }
+import ./survey { Limits }
 
 pub type Plan {
   pub readonly from: Division,
@@ -289,7 +290,7 @@ pub fn Plan.unpack_batch<T: Copy + Owned>(
   var parcels = @lookup(owner, batch.size)
   var refusal = batch.get(first_bad).map(repeat => Problem.unexpected_parcel(repeat.sender))
   for done, n in order {
-    invariant identical(parcels.plan, self) and parcels.owner == owner
+    invariant identical(parcels.plan, self) and parcels.owner == owner and parcels.is_sound()
     invariant first_bad <= batch.size and (refusal is none) == (first_bad == batch.size)
     invariant every i, earlier in batch[..first_bad] {
       not has_message_from(batch[..i], earlier.sender)
@@ -310,7 +311,7 @@ pub fn Plan.unpack_batch<T: Copy + Owned>(
   // Row by row is the list's own order, which is the quickest to write.
   if is_wide and parcels.columns.has_kept_all() { order = @grouped(batch, by_columns: false) }
   for done, n in order {
-    invariant identical(parcels.plan, self) and parcels.owner == owner
+    invariant identical(parcels.plan, self) and parcels.owner == owner and parcels.is_sound()
 
     // No two senders share a place, so a message never overwrites an earlier one.
     invariant every i in order[..done] { @is_unpacked(owner, batch[i], new_items) }
@@ -362,12 +363,8 @@ fn links_out(pairing: Pairing, from: Axis, sender: Size, to: Axis) -> List<Link>
 
   held = Lane(pairing.source, from.share(sender))
   receivers = to.possible_owners(pairing.target, held)
-  surveyed = Survey.if_needed(held, to, pairing.target)
+  links = LinkFinder(pairing, from, to, sender, :source).links(receivers)
   proof lane_is_held(from, sender, held)
-  links = receivers.map(receiver => {
-    Link.between(pairing, from, sender, to, receiver, surveyed?.leads(receiver))
-  })
-
   prove every rank in 0..pairing.source.size {
     if from.owner_of(pairing.source.at(rank)) == sender {
       has_link(links, sender, to.owner_of(pairing.target.at(rank)))
@@ -402,12 +399,8 @@ fn links_in(pairing: Pairing, from: Axis, to: Axis, receiver: Size) -> List<Link
 
   held = Lane(pairing.target, to.share(receiver))
   senders = from.possible_owners(pairing.source, held)
-  surveyed = Survey.if_needed(held, from, pairing.source)
+  links = LinkFinder(pairing, from, to, receiver, :target).links(senders)
   proof lane_is_held(to, receiver, held)
-  links = senders.map(sender => {
-    Link.between(pairing, from, sender, to, receiver, surveyed?.leads(sender))
-  })
-
   prove every rank in 0..pairing.source.size {
     if to.owner_of(pairing.target.at(rank)) == receiver {
       has_link(links, from.owner_of(pairing.source.at(rank)), receiver)

@@ -3,7 +3,7 @@
 
 part in_place, proofs/in_place, proofs/route
 
-import ./axis { Axis, Count, is_located, is_placed, ranked_indexes }
+import ./axis { Axis, Count, is_located, is_placed, owner_may_hold, ranked_indexes }
 import ./comb { Comb }
 import ./copying { Moves, copied, gathered }
 import ./indexes {
@@ -39,15 +39,26 @@ internal fn Link.between(
   leads: Leads? = none,
 ) -> Link {
   proved require leads is not some(known) or every rank in 0..pairing.source.size {
-    if from.owner_of(pairing.source.at(rank)) == sender
-        and to.owner_of(pairing.target.at(rank)) == receiver {
+    if from.may_hold(sender, pairing.source.at(rank))
+        and to.may_hold(receiver, pairing.target.at(rank)) {
       known.has(rank)
     }
   }
 
   claim result.sender == sender and result.receiver == receiver and result.joins(pairing, from, to)
+  claim result.sender_size <= from.size and result.receiver_size <= to.size
 
   (source, target) = (from.share(sender), to.share(receiver))
+  prove every rank in 0..pairing.source.size {
+    if pairing.joins(source, target, rank) {
+      from.may_hold(sender, pairing.source.at(rank))
+        and to.may_hold(receiver, pairing.target.at(rank))
+    }
+  } by {
+    owner_may_hold(from, pairing.source, sender, rank)
+    owner_may_hold(to, pairing.target, receiver, rank)
+  }
+
   overlap = pairing.overlap(source, target, leads)
   proof {
     ranks = pairing.ranks_in(source, target)

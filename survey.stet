@@ -22,15 +22,12 @@ pub type Survey {
 pub type Leads { first: Size, period: Count, longest: Count, starts: [Size] }
   claim are_phases(@starts, @period)
 
+// How large a survey may grow before it's given up.
+pub data Limits { partners: Int = Int.max_value(), bytes: Int = Int.max_value() }
+
 // Surveys the ranks that a lane holds, which have these positions on the partners' axis. It's none
 // if searching for each partner is quick anyway, or as soon as it's over either of these limits.
-pub fn Survey.if_needed(
-  held: Lane,
-  partners: Axis,
-  along: Progression,
-  most_partners: Int = Int.max_value(),
-  most_bytes: Int = Int.max_value(),
-) -> Survey? {
+pub fn Survey.if_needed(held: Lane, partners: Axis, along: Progression, limits: Limits) -> Survey? {
   proved require along.fits(partners.size) and along.size == held.along.size
   claim if result is some(found) {
     every rank: Size {
@@ -62,7 +59,7 @@ pub fn Survey.if_needed(
     starts.get_or_insert(partner, []).push(at - first)
     longest = max(longest, past - at)
     runs += 1
-    if starts.size > most_partners or bytes_for(starts.size, runs) > most_bytes { return none }
+    if starts.size > limits.partners or bytes_for(starts.size, runs) > limits.bytes { return none }
     at = held.first_from(past)
   }
 

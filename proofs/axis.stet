@@ -167,6 +167,23 @@ internal proof fn same_owner_each_round(axis: Axis, along: Progression, earlier:
   owner_seen_earlier(axis, along, axis.share(0).period, round, earlier, rank)
 }
 
+internal proof fn owner_may_hold(axis: Axis, along: Progression, owner: Size, rank: Int) {
+  spec position = along.at(rank)
+
+  require 0 <= rank < along.size
+
+  claim if axis.owner_of(position) == owner { axis.may_hold(owner, position) }
+  claim if axis.rotates() and along.fits(axis.size) and axis.may_hold(owner, position) {
+    axis.owner_of(position) == owner
+  }
+
+  ends_bound(along, rank)
+  unfold axis.may_hold(owner, position)
+  if position < axis.size and axis.rule is :rotating(block) {
+    rotating_places(axis, block, Size(position))
+  }
+}
+
 // The lane of an owner's share has the ranks whose positions are that owner's.
 internal proof fn lane_is_held(axis: Axis, owner: Size, held: Lane) {
   require axis.is_share(owner, held.share)
