@@ -128,11 +128,25 @@ Workers don't have to share a plan. Each can make its own from the two divisions
 
 An inbox holds the parcels as they come, and puts their items in place in `finish()`, which briefly needs room for two copies of the new list. `inbox_over` puts them in the list that it was given. With a list of your own, you only need room for one parcel more, and the time follows the items that are copied and not the size of the list. In place, you need room for all the parcels that you send, but none for what stays. What stays is moved up to four times as slowly as by `keep` in a rotation by a few items.
 
-A batch takes about as long as a loop over its messages, and makes no copy of a list of your own. To check it first takes about 30 bytes for each message. `plan.unpack_batch` also keeps about 8 MB of the parcels' patterns, which is some 15,000 simple ones, and works out any others twice. Past that, a batch whose time mostly goes to planning is slower than the loop: 1.3 to 1.7 times between rotations that seldom line up, twice for 500,000 messages of two items, and 2.6 times for 4 million of one.
+An inbox's batch takes about as long as its messages would one at a time. With a list of your own, a batch of all of an owner's messages, in any order, takes about as long as a loop over `plan.receives`, and a batch of a few pays only for those:
+
+| An owner's messages | A loop over `plan.receives` | A loop that calls `plan.parcel` | `plan.unpack_batch` |
+|-|-|-|-|
+| 8 million Ints, from a rotation by 3 among 16 | 80 ms | 90 ms | 90 ms |
+| The same, from a rotation by 1 among 4,097 | 700 ms | 300 ms | 600 ms |
+| 500,000 messages of two items | 200 ms | 100 ms | 170 ms |
+| 4 million items, from a grid of 255 x 256 senders | 50 to 100 ms | 250 ms | 70 to 120 ms |
+| The same, with steps of 11 and 13 | 110 ms | 4 s | 100 ms |
+
+Millions of messages of one or two items each, in a grid, take 2 to 3 times as long as the first loop, and up to 5 times if they're shuffled. A batch makes no copy of your list. It takes about 30 bytes for each message, and keeps about 8 MB of patterns for an axis, which with their spare room can come to twice that. It works out any others twice.
 
 The slowest plans are between two rotations whose rounds seldom line up. Each parcel's pattern can then grow with the square root of the axis's size, and so can that of a slice with a long step. With many partners, as in the last row, planning can take a step and 50 to 100 bytes for each position that the owner holds along that axis.
 
-A copy whose steps are all 1 is planned just as a change of division is. With any other step, blocks still take a few steps for each partner, and a rotation takes a step and 50 to 100 bytes for each run of items that one pair of blocks has in common, until the owners repeat. At worst they never repeat, as with a long step that's out of time with both rotations, and that's the cost for each of the slice's positions that the owner holds along that axis. With steps of 1,001 and 1,003 between rotations by 4,096 and 4,099, an owner of 60 million of the items took 2 s and 1.2 GB. Long steps can also make it search that far for each partner in turn: with 1,000 partners, an owner of 100,000 items took 1 s.
+A copy whose steps are all 1 is planned just as a change of division is. With any other step, blocks still take a few steps for each partner, and a rotation takes a step and 50 to 100 bytes for each run of items that one pair of blocks has in common, until the owners repeat. At worst they never repeat, as with a long step that's out of time with both rotations, and that's the cost for each of the slice's positions that the owner holds along that axis. With steps of 1,001 and 1,003 between rotations by 4,096 and 4,099, `sends` or `receives` took 1 s and 600 MB for an owner of 60 million of the items. Their time follows the owner's items plus its partners: with those steps between rotations by 512 and by 1, each took 0.1 to 0.2 s and 70 MB for a million items, with 1,000 partners or 4,000.
+
+**With long steps between two rotations, two calls can be far slower than that.** Use `plan.sends`, `plan.receives` or an inbox instead.
+- `plan.parcel` can search all of the owner's items for its one parcel. For that owner of a million, it took 40 ms, so asking for its 1,000 parcels one at a time takes 40 s.
+- `plan.unpack_batch` searches in the same way, up to twice for each sender, if it has fewer than half as many messages as the owner has senders along an axis, or if the owner has over a million runs along it before they repeat. All of that owner's messages took 0.25 s as one batch, but those of an owner of 1.2 million such items took 75 s.
 
 A worker that's short of memory can ask for one parcel at a time by `plan.parcel`. For 2^28 items, from a rotation by 4,096 among 16 owners to one by 1 among 4,097, that takes 13 MB, against 1 GB for `plan.sends`. An inbox plans all of its parcels at once, so such a worker should fill a list of its own.
 
@@ -173,6 +187,7 @@ These hold for every size and any number of owners. proved.stet states the rules
 - The proofs don't cover your own closures, or running out of memory.
 - An owner number that isn't from 0 to 2^56 panics at your call, except in `inbox.unpack`, `plan.parcel` and a `Message`.
 - The proofs suppose that what you unpack is what its sender packed for that plan. Only its size is checked, at run time.
+- The proofs of `plan.unpack_batch` trust that Stet's sort only asks for the keys of the items that it's given.
 - They say nothing of speed or memory.
 - The proofs of `each` count the calls of a one-line helper. That it calls your closure is only tested.
 
@@ -183,5 +198,6 @@ The tests compare the package with a slow model that deals the items out one at 
 - That `keep_in_place` and `plan.unpack_batch` make no copy of the list.
 - Which `Problem` a refused call fails with, unless that's given above, and every message. That includes the order in which a copy's slices are checked, and which refusal a batch gets.
 - That planning is quick for huge axes whose patterns are short, and for an owner with few partners among many owners. Speed, above, says where it isn't.
+- That planning with long steps follows an owner's items plus its partners, and that a batch in a grid keeps up with a loop. The scripts in test/ time those.
 
 That a project which says `must not panic` can be released is tested by slow/as_a_user.sh. It adds the package to a new project that makes every call, with item types and closures of its own. `stet test` doesn't run that.

@@ -143,6 +143,18 @@ fn time_long_steps() {
   source = Section.line(Axis.rotating(1001 * count, 16, 4096), strided(0, 1001 * count, 1001))
   target = Section.line(Axis.rotating(1003 * count, 17, 4099), strided(0, 1003 * count, 1003))
   time_parcels("rotation by 4096 to rotation by 4099", Plan.of_slices(source, target))
+  time_parcels("a million items, 1,000 partners", long_steps(count, 1000))
+  time_parcels("a million items, 4,000 partners", long_steps(4 * count, 4000))
+  one_parcel = timed(() => { _ = long_steps(count, 1000).parcel(0, 1) })
+  Console.print("{"just one of the 1,000".pad_end(40)}{one_parcel.trim()}")
+}
+
+// Both steps are longer than their blocks.
+fn long_steps(count: Int, owners: Int) -> Plan {
+  Plan.of_slices(
+    Section.line(Axis.rotating(1001 * count, owners, 512), strided(0, 1001 * count, 1001)),
+    Section.line(Axis.rotating(1003 * count, owners + 1), strided(0, 1003 * count, 1003)),
+  )
 }
 
 fn timed<E>(job: fn() fails E) -> Text fails E {
@@ -151,14 +163,18 @@ fn timed<E>(job: fn() fails E) -> Text fails E {
   "{(Clock.monotonic() - start).ms()} ms".pad_start(9)
 }
 
-// Owner 1 unpacks all of its parcels in four ways, which have to agree.
+// Owner 1 unpacks all of its parcels in five ways, which have to agree.
 fn time_batch(name: Str, plan: Plan) {
   batch = plan.receives(1).map(parcel => {
     Message { sender: parcel.sender, packed: List.filled(parcel.size(), Int(parcel.sender)) }
   })
 
   old_items = List.filled(plan.from.local_size(1), -1)
-  var looped = List.filled(plan.to.local_size(1), -1), batched = copy looped
+  var looped = List.filled(plan.to.local_size(1), -1), listed = copy looped, batched = copy looped
+  by_receives = timed(() => {
+    for n, parcel in plan.receives(1) { parcel.unpack(batch[n].packed, edit listed) }
+  })
+
   own_loop = timed(() => {
     for message in batch {
       if plan.parcel(message.sender, 1) is some(parcel) {
@@ -168,21 +184,24 @@ fn time_batch(name: Str, plan: Plan) {
   })
 
   own_batch = timed(() => plan.unpack_batch(1, batch, edit batched))
-  var singly = plan.inbox(1, old_items), at_once = copy singly
+  var singly = plan.inbox_over(1, old_items, List.filled(looped.size, -1)), at_once = copy singly
   inbox_loop = timed(() => {
     for message in batch { singly.unpack(message.sender, message.packed) }
   })
 
   inbox_batch = timed(() => at_once.unpack_batch(batch))
-  if batched != looped or singly.finish() != looped or at_once.finish() != looped {
+  if listed != looped
+      or batched != looped
+      or singly.finish() != looped
+      or at_once.finish() != looped {
     panic("a batch differs from a loop")
   }
 
-  Console.print("{name.pad_end(40)}{own_loop}{own_batch}{inbox_loop}{inbox_batch}")
+  Console.print("{name.pad_end(40)}{by_receives}{own_loop}{own_batch}{inbox_loop}{inbox_batch}")
 }
 
 fn time_batches() {
-  Console.print("Unpacking by a loop and by a batch, into a list of your own and then an inbox")
+  Console.print("Unpacking by receives, by parcel and by a batch, then an inbox's loop and batch")
   for (name, from, to) in [
     ("16 blocks to 2", blocks(16), blocks(2)),
     ("rotation by 3 to rotation by 5", rotation(16, 3), rotation(2, 5)),
@@ -196,6 +215,18 @@ fn time_batches() {
   source = Section.line(Axis.rotating(1001 * count, 1000, 4096), strided(0, 1001 * count, 1001))
   target = Section.line(Axis.rotating(count, 1001, 1), strided(count - 1, -1, -1))
   time_batch("a step of 1,001", Plan.of_slices(source, target))
+  time_batch("a grid of 255 x 256 senders", from_a_grid(1, 1))
+  time_batch("the same, with steps of 11 and 13", from_a_grid(11, 13))
+}
+
+fn from_a_grid(source_step: Int, target_step: Int) -> Plan {
+  (from, to, all) = (4_000_000 * source_step, 4_000_000 * target_step, strided(0, 256))
+  source = Division.grid(Axis.rotating(from, 255), Axis.even(256, 256))
+  target = Division.grid(Axis.rotating(to, 256, 64), Axis.even(256, 1))
+  Plan.of_slices(
+    Section.grid(source, strided(0, from, source_step), all),
+    Section.grid(target, strided(0, to, target_step), all),
+  )
 }
 
 fn blocks(owners: Int) -> Division { Division.line(Axis.even(size, owners)) }
