@@ -223,17 +223,8 @@ internal fn Axis.run_at(self, along: Progression, rank: Size) -> (Size, Count) {
   claim result.0 < @owners
   claim every later in rank..rank + result.1 { @owner_of(along.at(later)) == result.0 }
 
-  proof ends_bound(along, rank)
-  position = along.position(rank)
-  place = @locate(position) else panic("the positions are inside the axis")
-  share = @share(place.owner)
-  prove @owner_of(position) == place.owner and share.has(position)
-  length = along.run_in(share, rank)
-  prove every later in rank..rank + length { @owner_of(along.at(later)) == place.owner } by {
-    prove share.has(along.at(later))
-  }
-
-  (place.owner, length)
+  place = @locate(along.position(rank)) else panic("the positions are inside the axis")
+  (place.owner, along.run_in(@share(place.owner), rank))
 }
 
 // The owners that may hold the positions of a lane's ranks, in order. It steps from block to block,

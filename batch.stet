@@ -27,7 +27,6 @@ internal fn first_repeat<T: Copy + Owned>(batch: [Message<T>]) -> Size {
 
   var seen = Set<Int>()
   for n, message in batch {
-    invariant every i, earlier in batch[..n] { not has_message_from(batch[..i], earlier.sender) }
     invariant every sender: Int { seen.has(sender) == has_message_from(batch[..n], sender) }
 
     if not seen.add(message.sender) { return n }

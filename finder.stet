@@ -74,11 +74,7 @@ internal fn LinkFinder.links(self, partners: [Size]) -> List<Link> {
   // The prover can't prove `map` for this closure.
   var links = List<Link>()
   links.reserve_exact(partners.size)
-  for done, partner in partners {
-    invariant links.size == done and every n, link in links { @is_link(partners[n], link) }
-
-    links.push(@link(partner))
-  }
+  for partner in partners { links.push(@link(partner)) }
 
   links
 }

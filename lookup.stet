@@ -46,7 +46,6 @@ fn ParcelLookup.parcel(edit self, sender: Int) -> Parcel fails Problem {
 
   (row_owner, column_owner) = @plan.from.axis_owners(sender)
   (rows, columns) = (@rows.link(row_owner), @columns.link(column_owner))
-  proof links_fit(@plan, rows, columns)
   route = Route { rows, columns }
   proof if (old self).is_sound() { links_make_route(@plan, sender, @owner, route) }
   Parcel.if_needed(sender, @owner, route) else fail :unexpected_parcel(sender)

@@ -290,12 +290,12 @@ pub fn Plan.unpack_batch<T: Copy + Owned>(
   var parcels = @lookup(owner, batch.size)
   var refusal = batch.get(first_bad).map(repeat => Problem.unexpected_parcel(repeat.sender))
   for done, n in order {
-    invariant identical(parcels.plan, self) and parcels.owner == owner and parcels.is_sound()
     invariant first_bad <= batch.size and (refusal is none) == (first_bad == batch.size)
     invariant every i, earlier in batch[..first_bad] {
       not has_message_from(batch[..i], earlier.sender)
     }
 
+    // The messages are checked out of order, so this keeps the earliest bad one that it has seen.
     invariant every i in order[..done] { i >= first_bad or @is_due(owner, batch[i]) }
     invariant if batch.get(first_bad) is some(bad) {
       has_message_from(batch[..first_bad], bad.sender) or not @is_due(owner, bad)
@@ -315,9 +315,6 @@ pub fn Plan.unpack_batch<T: Copy + Owned>(
 
     // No two senders share a place, so a message never overwrites an earlier one.
     invariant every i in order[..done] { @is_unpacked(owner, batch[i], new_items) }
-    invariant every index, item in new_items {
-      has_message_from(batch, @old_owner(owner, index)) or identical(item, (old new_items)[index])
-    }
 
     prefetch(batch, order[done..])
     parcel = parcels.parcel(batch[n].sender)

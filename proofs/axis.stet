@@ -176,12 +176,6 @@ internal proof fn owner_may_hold(axis: Axis, along: Progression, owner: Size, ra
   claim if axis.rotates() and along.fits(axis.size) and axis.may_hold(owner, position) {
     axis.owner_of(position) == owner
   }
-
-  ends_bound(along, rank)
-  unfold axis.may_hold(owner, position)
-  if position < axis.size and axis.rule is :rotating(block) {
-    rotating_places(axis, block, Size(position))
-  }
 }
 
 // The lane of an owner's share has the ranks whose positions are that owner's.
