@@ -109,7 +109,7 @@ pub proof fn empty_either_way(slice: StridedSlice, axis_size: Size) {
   }
 }
 
-// Rules 3, 6 and 11. Whatever order the senders come in, an inbox ends up with every item at the
+// Rules 3 and 6. Whatever order the senders come in, an inbox ends up with every item at the
 // place that the plan gives it. If it's started over a target list, the other places are as they
 // were. `before` has each owner's old list.
 pub fn with_inbox(
@@ -252,7 +252,7 @@ pub fn with_own_list(
   }
 }
 
-// Rule 11 within one array. The owner's one list starts as it is in `before`, which is what the
+// Rule 3 within one array. The owner's one list starts as it is in `before`, which is what the
 // senders packed from. It moves what stays, and then unpacks in any order.
 pub fn in_one_list(change: Plan, owner: Size, before: [List<Int>], order: [Size]) -> List<Int>
     fails Problem {
@@ -328,7 +328,7 @@ pub fn visit_all(parcel: Parcel, found: SlicePart) {
   found.each(_ => {})
 }
 
-// Rule 10. A message can name any sender. One that isn't awaited is refused by that very number,
+// Rule 8. A message can name any sender. One that isn't awaited is refused by that very number,
 // and no parcel is taken for another owner's.
 pub fn unpack_message(edit arriving: Inbox<Int>, sender: Int, packed: [Int]) fails Problem {
   claim never panics
@@ -355,7 +355,7 @@ pub fn parcel_for_message(change: Plan, sender: Int, receiver: Int) -> Parcel? {
   change.parcel(sender, receiver)
 }
 
-// Rules 7 and 12. An inbox accepts a batch just when it would accept each message in turn, and then
+// Rules 6 and 7. An inbox accepts a batch just when it would accept each message in turn, and then
 // has the same items and awaits the same parcels. Otherwise it's as it was.
 pub fn batch_into_inbox(start: Inbox<Int>, batch: [Message<Int>]) -> ProofOnly<Bool> {
   claim never panics
