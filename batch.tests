@@ -2,13 +2,12 @@ import sim
 import ./axis { Axis }
 import ./division { Division }
 import ./inbox { Inbox }
+import ./helpers { refusal, strided }
 import ./model { Grid, Side }
 import ./plan { Plan }
 import ./problem { Mismatch }
 import ./section { Section }
 import ./slice { StridedSlice }
-
-fn strided(start: Int, stop: Int, step: Int) -> StridedSlice { StridedSlice { start, stop, step } }
 
 fn from(sender: Int, letters: Str) -> Message<Char> {
   Message { sender, packed: letters.char_list() }
@@ -107,11 +106,6 @@ fn expect_refused(batch: [Message<Char>], why: Problem) {
   var items = ['x', 'x', 'x', 'x']
   expect refusal(() => to_turns().unpack_batch(1, batch, edit items)) == why
   expect items == ['x', 'x', 'x', 'x']
-}
-
-fn refusal(call: fn() fails Problem) -> Problem? {
-  call() catch problem { return problem }
-  none
 }
 
 test "a stray sender is refused by its number" {

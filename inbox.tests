@@ -2,6 +2,7 @@ import random
 import sim
 import ./axis { Axis }
 import ./division { Division }
+import ./helpers { refusal_text }
 import ./model { Grid, Side }
 
 data Sent { sender: Size, receiver: Size, packed: List<Int> }
@@ -111,15 +112,9 @@ fn first_inbox() -> Inbox<Char> {
   change.inbox(0, ['a', 'b', 'c', 'd'])
 }
 
-// The message that a parcel is refused with.
-fn refusal(edit letters: Inbox<Char>, sender: Int, packed: [Char]) -> Text? {
-  letters.unpack(sender, packed) catch problem { return "{problem}" }
-  none
-}
-
 test "a parcel from a negative sender is refused, and the inbox goes on" {
   var letters = first_inbox()
-  expect refusal(edit letters, -1, ['g']) == "no parcel is awaited from owner -1"
+  expect refusal_text(() => letters.unpack(-1, ['g'])) == "no parcel is awaited from owner -1"
   expect letters.awaited_senders() == [1, 2]
   letters.unpack(2, ['h'])
   letters.unpack(1, ['g'])
@@ -134,16 +129,19 @@ test "a sender that's far out of range is named just as it was given" {
     (Int.min_value() + 1, "-9223372036854775807"),
     (Int.min_value(), "-9223372036854775808"),
   ] {
-    expect refusal(edit letters, sender, ['g']) == "no parcel is awaited from owner {digits}"
+    expect refusal_text(() => letters.unpack(sender, ['g']))
+      == "no parcel is awaited from owner {digits}"
     expect letters.awaited_senders() == [1, 2]
   }
 }
 
 test "a stray parcel is refused for its sender, whatever its size" {
   var letters = first_inbox()
-  expect refusal(edit letters, -2, ['x', 'y', 'z']) == "no parcel is awaited from owner -2"
-  expect refusal(edit letters, -2, []) == "no parcel is awaited from owner -2"
-  expect refusal(edit letters, 1, ['x', 'y', 'z']) == "the parcel has 3 items, but should have 1"
+  expect refusal_text(() => letters.unpack(-2, ['x', 'y', 'z']))
+    == "no parcel is awaited from owner -2"
+  expect refusal_text(() => letters.unpack(-2, [])) == "no parcel is awaited from owner -2"
+  expect refusal_text(() => letters.unpack(1, ['x', 'y', 'z']))
+    == "the parcel has 3 items, but should have 1"
 }
 
 test "an inbox that was refused its finish can still be finished" {

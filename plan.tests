@@ -1,24 +1,15 @@
+import ./helpers { Enough, Manifest, manifest }
 import ./model { Block, Dealing, Grid, LargeDealing, Length, Owners, Side }
 import ./problem { Mismatch }
-
-// A parcel, with each item's old and new index.
-data Listed { sender: Int, receiver: Int, moves: List<(Int, Int)> }
-
-fn listed(parcel: Parcel) -> Listed {
-  var moves = List<(Int, Int)>()
-  parcel.each((source, target) => moves.push((source, target)))
-  expect parcel.size() == moves.size
-  Listed { sender: parcel.sender, receiver: parcel.receiver, moves }
-}
 
 fn line_plan(from: Axis, to: Axis) -> Plan { Plan(Division.line(from), Division.line(to)) }
 
 test "from blocks to a rotation, an owner sends what it doesn't keep" {
   plan = line_plan(Axis.even(12, 3), Axis.rotating(12, 3))
   expect plan.kept_size(1) == 2
-  expect plan.sends(1).map(listed) == [
-    Listed { sender: 1, receiver: 0, moves: [(2, 2)] },
-    Listed { sender: 1, receiver: 2, moves: [(1, 1)] },
+  expect plan.sends(1).map(manifest) == [
+    Manifest { sender: 1, receiver: 0, moves: [(2, 2)] },
+    Manifest { sender: 1, receiver: 2, moves: [(1, 1)] },
   ]
 }
 
@@ -27,7 +18,7 @@ fn expect_like_model(plan: Plan, before: [List<Int>], after: [List<Int>]) {
 
   // The last of these owners is in neither division.
   owners = plan.owners() + 1
-  var all = List<Listed>()
+  var all = List<Manifest>()
   for sender in 0..owners {
     for receiver in 0..owners {
       var moves = List<(Int, Int)>()
@@ -41,16 +32,16 @@ fn expect_like_model(plan: Plan, before: [List<Int>], after: [List<Int>]) {
       if sender == receiver or moves.is_empty() {
         expect plan.parcel(sender, receiver) is none
       } else {
-        expected = Listed { sender, receiver, moves }
-        expect plan.parcel(sender, receiver).map(listed) == expected
+        expected = Manifest { sender, receiver, moves }
+        expect plan.parcel(sender, receiver).map(manifest) == expected
         all.push(expected)
       }
     }
   }
 
   for owner in 0..owners {
-    expect plan.sends(owner).map(listed) == all.filter(parcel => parcel.sender == owner)
-    expect plan.receives(owner).map(listed) == all.filter(parcel => parcel.receiver == owner)
+    expect plan.sends(owner).map(manifest) == all.filter(parcel => parcel.sender == owner)
+    expect plan.receives(owner).map(manifest) == all.filter(parcel => parcel.receiver == owner)
     expect_new_list(plan, owner, before, after.get(owner) else [])
   }
 }
@@ -142,7 +133,7 @@ fn expect_large_like_model(from: LargeDealing, to: LargeDealing, size: Int) {
       sent[parcel.receiver] = parcel.pack(hand)
       parcel.unpack(sent[parcel.receiver], edit arrived[parcel.receiver])
       senders[parcel.receiver].push(sender)
-      moves = listed(parcel).moves
+      moves = manifest(parcel).moves
       expect moves.map(move => hand[move.0]) == sent[parcel.receiver]
       expect moves.map(move => after[parcel.receiver][move.1]) == sent[parcel.receiver]
     }
@@ -205,8 +196,6 @@ test "a huge plan accounts for every item" {
     }
   }
 }
-
-data Enough {}
 
 test "each stops at the first call that fails, and passes its failure on" {
   parcel = try line_plan(Axis.even(12, 1), Axis.rotating(12, 2)).parcel(0, 1)

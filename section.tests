@@ -2,11 +2,10 @@
 
 import sim
 import ./division { Shape }
+import ./helpers { Enough, Manifest, manifest, strided }
 import ./model { Dealing, Grid, LargeDealing, Length, Side, walked }
 import ./plan { Parcel, Plan }
 import ./problem { Mismatch }
-
-fn strided(start: Int, stop: Int, step: Int) -> StridedSlice { StridedSlice { start, stop, step } }
 
 // The three arrays of the ticket's cases, with each owner's list.
 fn p(slice: StridedSlice) -> Section { Section.line(Axis.even(10, 3), slice) }
@@ -59,13 +58,6 @@ fn copied<T: Copy + Owned + Equal>(
   lists
 }
 
-fn visited(parcel: Parcel) -> List<(Int, Int)> {
-  var moves = List<(Int, Int)>()
-  parcel.each((source, target) => moves.push((source, target)))
-  expect parcel.size() == moves.size
-  moves
-}
-
 fn odd_letters() -> Plan { Plan.of_slices(p(strided(1, 10, 2)), q(strided(1, 6, 1))) }
 
 test "every second item goes to a shorter line" {
@@ -107,7 +99,7 @@ test "a copy of a whole line has the parcels of a change of division" {
   plan = Plan.of_slices(p(all), Section.line(turns, all))
   expect post(plan, p_lists()) == post(change, p_lists())
   for owner in 0..3 {
-    expect plan.sends(owner).map(visited) == change.sends(owner).map(visited)
+    expect plan.sends(owner).map(manifest) == change.sends(owner).map(manifest)
   }
 }
 
@@ -245,7 +237,7 @@ fn expect_like_model(source: Dealt, target: Dealt) {
     after[receiver][new_index] = item
   }
 
-  var all = List<(Int, Int, List<(Int, Int)>)>()
+  var all = List<Manifest>()
   for sender in 0..owners {
     expect plan.kept_size(sender) == moves[sender][sender].size
     for receiver, between in moves[sender] {
@@ -253,24 +245,21 @@ fn expect_like_model(source: Dealt, target: Dealt) {
         expect plan.parcel(sender, receiver) is none
       } else {
         hand = source.hands[sender]
+        expected = Manifest { sender, receiver, moves: between.sorted() }
         expect plan.parcel(sender, receiver) is some(parcel)
-          and visited(parcel) == between.sorted()
+          and manifest(parcel) == expected
           and parcel.pack(hand) == between.map(move => hand[move.0]).sorted()
-        all.push((sender, receiver, between.sorted()))
+        all.push(expected)
       }
     }
   }
 
   for owner in 0..owners {
-    expect plan.sends(owner).map(listed) == all.filter(parcel => parcel.0 == owner)
-    expect plan.receives(owner).map(listed) == all.filter(parcel => parcel.1 == owner)
+    expect plan.sends(owner).map(manifest) == all.filter(parcel => parcel.sender == owner)
+    expect plan.receives(owner).map(manifest) == all.filter(parcel => parcel.receiver == owner)
   }
 
   expect copied(plan, source.hands, before) == after
-}
-
-fn listed(parcel: Parcel) -> (Int, Int, List<(Int, Int)>) {
-  (parcel.sender, parcel.receiver, visited(parcel))
 }
 
 type Step = Int where 1 <= it <= 7
@@ -391,7 +380,7 @@ test "a line is reversed in place, whichever slice goes backward" {
   for plan in [Plan.of_slices(backward, forward), Plan.of_slices(forward, backward)] {
     expect post(plan, p_lists())
       == [(0, 1, ['d']), (0, 2, ['a', 'b', 'c']), (1, 0, ['g']), (2, 0, ['h', 'i', 'j'])]
-    expect plan.parcel(0, 2).map(visited) == [(0, 2), (1, 1), (2, 0)]
+    expect manifest(try plan.parcel(0, 2)).moves == [(0, 2), (1, 1), (2, 0)]
     expect plan.kept_size(1) == 2
     expect copied_in_place(plan, p_lists()) == letters("jihg fed cba")
   }
@@ -513,8 +502,6 @@ test "a copy with many rows and no columns is over at once" {
   all = Section.grid(tall, strided(0, 1 << 50, 1), strided(0, 0, 1))
   expect copied_in_place(Plan.of_slices(all, all), [List<Int>()]) == [[]]
 }
-
-data Enough {}
 
 test "a copy of a trillion items is planned at once" {
   count = 1_000_000_000_000

@@ -1,8 +1,7 @@
 import ./axis { Axis }
 import ./division { Division }
+import ./helpers { Enough, strided }
 import ./model { Dealing, Grid, LargeDealing, Length, Side, walked }
-
-fn strided(start: Int, stop: Int, step: Int) -> StridedSlice { StridedSlice { start, stop, step } }
 
 // The picks that `each` visits, which have to be those that `list` gives.
 fn pairs(part: SlicePart) -> List<(Int, Int)> {
@@ -204,8 +203,6 @@ test "the parts of a huge slice add up to it" {
   parts = List.filled_by(7, owner => along.part_of(owner, strided(5, 1 << 56, 13)))
   expect parts.sum(part => Int(part.size())) == ((1 << 56) - 5).ceil_div(13)
 }
-
-data Enough {}
 
 test "each stops at the first call that fails, and passes its failure on" {
   var seen = List<Int>()

@@ -1,7 +1,8 @@
 // Copies between rotations with long steps, whose axes are too long for the model to deal out.
 
 import sim
-import ./plan { Parcel, Plan }
+import ./helpers { Manifest, manifest }
+import ./plan { Plan }
 import ./section { Section }
 import ./slice { StridedSlice }
 
@@ -35,28 +36,27 @@ fn Spread.place(self, count: Int, n: Int) -> (Int, Int) {
   (position / block % @owners, position / (block * @owners) * block + position % block)
 }
 
-// Each item's sender, receiver, old index and new index.
-fn moves_in(parcels: [Parcel]) -> List<(Int, Int, Int, Int)> {
-  var moves = List<(Int, Int, Int, Int)>()
-  for parcel in parcels {
-    parcel.each((source, target) => moves.push((parcel.sender, parcel.receiver, source, target)))
+// Every parcel of the copy, worked out an item at a time, by sender and then by receiver.
+fn expected_manifests(source: Spread, target: Spread, count: Int) -> List<Manifest> {
+  var between = Map<(Int, Int), List<(Int, Int)>>()
+  for n in 0..count {
+    (from, to) = (source.place(count, n), target.place(count, n))
+    if from.0 != to.0 {
+      between.get_or_insert((from.0, to.0), []).push((from.1, to.1))
+    }
   }
 
-  moves
+  between
+    .map(((sender, receiver), moves) => Manifest { sender, receiver, moves: moves.sorted() })
+    .sorted_by(parcel => (parcel.sender, parcel.receiver))
 }
 
 fn expect_item_by_item(source: Spread, target: Spread, count: Int) {
-  var moves = List<(Int, Int, Int, Int)>()
-  for n in 0..count {
-    (from, to) = (source.place(count, n), target.place(count, n))
-    if from.0 != to.0 { moves.push((from.0, to.0, from.1, to.1)) }
-  }
-
-  moves.sort()
+  all = expected_manifests(source, target, count)
   plan = Plan.of_slices(source.section(count), target.section(count))
   for owner in 0..plan.owners() {
-    expect moves_in(plan.sends(owner)) == moves.filter(move => move.0 == owner)
-    expect moves_in(plan.receives(owner)) == moves.filter(move => move.1 == owner)
+    expect plan.sends(owner).map(manifest) == all.filter(parcel => parcel.sender == owner)
+    expect plan.receives(owner).map(manifest) == all.filter(parcel => parcel.receiver == owner)
 
     // A parcel's pattern is just as short as when it's searched for alone.
     for parcel in plan.sends(owner) + plan.receives(owner) {

@@ -3,6 +3,7 @@
 
 import random
 import shards { Axis, Division, Message, Parcel, Plan, Section, StridedSlice }
+import ./draws { any_up_to }
 
 // One axis of a copy, which has every `step`th position.
 data Spread { axis: Axis, step: Int = 1 }
@@ -60,9 +61,6 @@ fn from_many_senders(source_step: Int, target_step: Int) -> Plan {
     grid(rotation(4_000_000, target_step, 256, 64), blocks(256, 1)),
   )
 }
-
-// A number from 1 to 2^bits, which is as likely to have few digits as many.
-fn any_up_to(bits: Int, edit rng: random.Rng) -> Int { 1 + rng.below(1 << rng.below(bits + 1)) }
 
 // Both ends of one axis of a copy, along which a receiver gets about `held` positions.
 fn any_ends(held: Int, edit rng: random.Rng) -> (Spread, Spread) {

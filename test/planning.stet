@@ -3,6 +3,7 @@
 
 import random
 import shards { Axis, Parcel, Plan, Section, StridedSlice }
+import ./draws { any_up_to }
 
 // About ten times what it should take, for each item and each partner.
 const allowance = 2us
@@ -44,9 +45,6 @@ fn plan_a_million(source_step: Int, target_step: Int, sent: Int) {
     panic("the parcels are wrong")
   }
 }
-
-// A number from 1 to 2^bits, which is as likely to have few digits as many.
-fn any_up_to(bits: Int, edit rng: random.Rng) -> Int { 1 + rng.below(1 << rng.below(bits + 1)) }
 
 fn any_spread(count: Int, edit rng: random.Rng) -> (Section, Text) {
   stride = any_up_to(22, edit rng)
