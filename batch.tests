@@ -3,7 +3,7 @@ import ./axis { Axis }
 import ./division { Division }
 import ./inbox { Inbox }
 import ./helpers { refusal, strided }
-import ./model { Grid, Side }
+import ./model { Grid, ShortLength }
 import ./plan { Plan }
 import ./problem { Mismatch }
 import ./section { Section }
@@ -160,8 +160,8 @@ type Arrival = whole(u8) | short(u8) | stray(i8)
 test "any batches are like their messages one at a time, unless they're refused" (
   source: Grid,
   target: Grid,
-  rows: Side,
-  columns: Side,
+  rows: ShortLength,
+  columns: ShortLength,
   rounds: List<List<Arrival>>,
 ) {
   plan = Plan(model.built_grid(source, rows, columns), model.built_grid(target, rows, columns))

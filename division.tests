@@ -1,4 +1,4 @@
-import ./model { Dealing, Grid, Side }
+import ./model { Dealing, Grid, ShortLength }
 
 test "owners and their items are both numbered row by row" {
   division = Division.grid(Axis.even(5, 2), Axis.rotating(7, 3, 2))
@@ -8,7 +8,7 @@ test "owners and their items are both numbered row by row" {
   expect division.position(1, 3) == Cell { row: 1, column: 3 }
 }
 
-test "a grid is dealt as the model deals it" (grid: Grid, rows: Side, columns: Side) {
+test "a grid is dealt as the model deals it" (grid: Grid, rows: ShortLength, columns: ShortLength) {
   division = model.built_grid(grid, rows, columns)
   hands = model.grid_hands(grid, rows, columns)
   expect division.owners() == hands.size and division.local_size(hands.size) == 0
@@ -24,7 +24,7 @@ test "a grid is dealt as the model deals it" (grid: Grid, rows: Side, columns: S
   expect division.locate(rows, 0) is none and division.locate(0, columns) is none
 }
 
-test "a line has the places of its axis" (dealing: Dealing, size: Side) {
+test "a line has the places of its axis" (dealing: Dealing, size: ShortLength) {
   along = model.built(dealing, size)
   division = Division.line(along)
   expect division.owners() == along.owners and division.locate(1, 0) is none

@@ -3,15 +3,15 @@ import sim
 import ./axis { Axis }
 import ./division { Division }
 import ./helpers { refusal_text }
-import ./model { Grid, Side }
+import ./model { Grid, ShortLength }
 
 data Sent { sender: Size, receiver: Size, packed: List<Int> }
 
 test "parcels that arrive in any order give each owner its new items" (
   from: Grid,
   to: Grid,
-  rows: Side,
-  columns: Side,
+  rows: ShortLength,
+  columns: ShortLength,
   seed: u64,
 ) {
   change = Plan(model.built_grid(from, rows, columns), model.built_grid(to, rows, columns))
@@ -89,8 +89,8 @@ fn inbox_bytes(change: Plan, owner: Size, before: [List<Text>]) -> Int {
 test "a large item costs its new owner a few copies, and the others nothing" (
   from: Grid,
   to: Grid,
-  rows: Side,
-  columns: Side,
+  rows: ShortLength,
+  columns: ShortLength,
   large: u8,
 ) {
   change = Plan(model.built_grid(from, rows, columns), model.built_grid(to, rows, columns))

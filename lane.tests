@@ -1,4 +1,4 @@
-import ./lanes { LaneSketch, lane_of, searched }
+import ./lane_model { LaneSketch, lane_of, searched }
 
 test "a lane has the ranks that a search finds, in runs" (sketch: LaneSketch) {
   lane = lane_of(sketch)

@@ -31,7 +31,7 @@ pub fn hands(dealing: Dealing, size: Int) -> List<List<Int>> {
   }
 }
 
-pub type Side = Int where 0 <= it <= 24
+pub type ShortLength = Int where 0 <= it <= 24
 pub data Grid { rows: Dealing, columns: Dealing }
 
 pub fn built_grid(grid: Grid, rows: Int, columns: Int) -> Division {
@@ -52,7 +52,7 @@ pub fn grid_hands(grid: Grid, rows: Int, columns: Int) -> List<List<Int>> {
 
 pub type Crowd = Int where 1 <= it <= 40
 pub type LongBlock = Int where 1 <= it <= 1500
-pub type Length = Int where 0 <= it <= 6000
+pub type LongLength = Int where 0 <= it <= 6000
 
 // A dealing with the numbers of a real program: dozens of owners, or blocks of many items.
 pub type LargeDealing = even(Crowd) | rotating(Crowd, LongBlock)

@@ -1,10 +1,9 @@
 import ./lane { Progression }
-import ./lanes { LaneSketch, Step, lane_of, searched }
+import ./lane_model { LaneSketch, SignedStep, Small, lane_of, searched }
 
-type Small = Int where 0 <= it <= 12
-data Sketch { start: Small, length: u8, width: Small, gap: Small }
+data CombSketch { start: Small, length: u8, width: Small, gap: Small }
 
-fn comb_of(sketch: Sketch) -> Comb {
+fn comb_of(sketch: CombSketch) -> Comb {
   end = sketch.start + sketch.length
   if sketch.width == 0 { return Comb.solid(sketch.start, end) }
   Comb { start: sketch.start, end, width: sketch.width, period: sketch.width + sketch.gap }
@@ -81,7 +80,7 @@ fn expect_like_a_search(source: Comb, target: Comb) {
   expect pairs(overlap) == expected and overlap.size == expected.size
 }
 
-test "any two combs share what a search finds" (source: Sketch, target: Sketch) {
+test "any two combs share what a search finds" (source: CombSketch, target: CombSketch) {
   expect_like_a_search(comb_of(source), comb_of(target))
 }
 
@@ -198,15 +197,15 @@ test "huge lanes that never meet are only searched for one joint period" {
   expect Overlap.of_lanes(evens, odds).size == 0
 }
 
-fn sparse_lane(sparse: Sparse, step: Step) -> Lane {
+fn sparse_lane(sparse: Sparse, step: SignedStep) -> Lane {
   lane_over(sparse_comb(sparse), if step == 0 { 1 } else { step }, 9000 / max(step.abs(), 1))
 }
 
 test "sparse lanes share what a search finds" (
   source: Sparse,
   target: Sparse,
-  first: Step,
-  second: Step,
+  first: SignedStep,
+  second: SignedStep,
 ) {
   expect_lanes_like_a_search(sparse_lane(source, first), sparse_lane(target, second))
 }

@@ -1,5 +1,5 @@
 import ./helpers { Enough, Manifest, manifest }
-import ./model { Block, Dealing, Grid, LargeDealing, Length, Owners, Side }
+import ./model { Block, Dealing, Grid, LargeDealing, LongLength, Owners, ShortLength }
 import ./problem { Mismatch }
 
 fn line_plan(from: Axis, to: Axis) -> Plan { Plan(Division.line(from), Division.line(to)) }
@@ -93,8 +93,8 @@ test "any change of a line has the model's parcels" (from: Dealing, to: Dealing,
 test "any change of a grid has the model's parcels" (
   from: Grid,
   to: Grid,
-  rows: Side,
-  columns: Side,
+  rows: ShortLength,
+  columns: ShortLength,
 ) {
   plan = Plan(model.built_grid(from, rows, columns), model.built_grid(to, rows, columns))
   expect_like_model(
@@ -163,7 +163,7 @@ test "long runs of odd lengths are kept, packed and unpacked whole" {
 test "any change among dozens of owners moves the model's items" (
   from: LargeDealing,
   to: LargeDealing,
-  size: Length,
+  size: LongLength,
 ) {
   expect_large_like_model(from, to, size)
 }

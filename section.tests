@@ -3,7 +3,7 @@
 import sim
 import ./division { Shape }
 import ./helpers { Enough, Manifest, manifest, strided }
-import ./model { Dealing, Grid, LargeDealing, Length, Side, walked }
+import ./model { Dealing, Grid, LargeDealing, LongLength, ShortLength, walked }
 import ./plan { Parcel, Plan }
 import ./problem { Mismatch }
 
@@ -262,18 +262,24 @@ fn expect_like_model(source: Dealt, target: Dealt) {
   expect copied(plan, source.hands, before) == after
 }
 
-type Step = Int where 1 <= it <= 7
+type PaddedStride = Int where 1 <= it <= 7
 type Margin = Int where 0 <= it <= 9
 
 // A slice of any number of items, and an axis that leaves a margin on each side of it.
-data Sketch { front: Margin, back: Margin, step: Step, is_backward: Bool }
+data PaddedSlice { front: Margin, back: Margin, stride: PaddedStride, is_backward: Bool }
 
-fn Sketch.axis_size(self, count: Int) -> Int { @front + max(count - 1, 0) * @step + 1 + @back }
+fn PaddedSlice.axis_size(self, count: Int) -> Int {
+  @front + max(count - 1, 0) * @stride + 1 + @back
+}
 
-fn Sketch.slice(self, count: Int) -> StridedSlice {
-  last = @front + (count - 1) * @step
-  if count == 0 { return strided(@front, @front, @step) }
-  if @is_backward { strided(last, @front - 1, -@step) } else { strided(@front, last + 1, @step) }
+fn PaddedSlice.slice(self, count: Int) -> StridedSlice {
+  last = @front + (count - 1) * @stride
+  if count == 0 { return strided(@front, @front, @stride) }
+  if @is_backward {
+    strided(last, @front - 1, -@stride)
+  } else {
+    strided(@front, last + 1, @stride)
+  }
 }
 
 fn dealt_line(dealing: Dealing, size: Int, slice: StridedSlice) -> Dealt {
@@ -302,8 +308,8 @@ test "every copy between small lines is like the model's" {
 test "any copy between lines is like the model's" (
   from: Dealing,
   to: Dealing,
-  source: Sketch,
-  target: Sketch,
+  source: PaddedSlice,
+  target: PaddedSlice,
   count: u8,
 ) {
   expect_like_model(
@@ -312,7 +318,7 @@ test "any copy between lines is like the model's" (
   )
 }
 
-data GridSketch { grid: Grid, rows: Sketch, columns: Sketch }
+data PaddedGrid { grid: Grid, rows: PaddedSlice, columns: PaddedSlice }
 
 fn dealt_grid(grid: Grid, shape: Shape, rows: StridedSlice, columns: StridedSlice) -> Dealt {
   Dealt {
@@ -323,34 +329,34 @@ fn dealt_grid(grid: Grid, shape: Shape, rows: StridedSlice, columns: StridedSlic
   }
 }
 
-fn GridSketch.dealt(self, rows: Int, columns: Int) -> Dealt {
+fn PaddedGrid.dealt(self, rows: Int, columns: Int) -> Dealt {
   shape = Shape { rows: @rows.axis_size(rows), columns: @columns.axis_size(columns) }
   dealt_grid(@grid, shape, @rows.slice(rows), @columns.slice(columns))
 }
 
 test "any copy between grids is like the model's" (
-  source: GridSketch,
-  target: GridSketch,
+  source: PaddedGrid,
+  target: PaddedGrid,
   rows: Margin,
-  columns: Side,
+  columns: ShortLength,
 ) {
   expect_like_model(source.dealt(rows, columns), target.dealt(rows, columns))
 }
 
-fn dealt_large(dealing: LargeDealing, sketch: Sketch, count: Int) -> Dealt {
+fn dealt_large(dealing: LargeDealing, padded: PaddedSlice, count: Int) -> Dealt {
   Dealt {
-    section: Section.line(model.built_large(dealing, sketch.axis_size(count)), sketch.slice(count)),
-    hands: model.large_hands(dealing, sketch.axis_size(count)),
-    picked: walked(sketch.slice(count)),
+    section: Section.line(model.built_large(dealing, padded.axis_size(count)), padded.slice(count)),
+    hands: model.large_hands(dealing, padded.axis_size(count)),
+    picked: walked(padded.slice(count)),
   }
 }
 
 test "any copy among dozens of owners is like the model's" (
   from: LargeDealing,
   to: LargeDealing,
-  source: Sketch,
-  target: Sketch,
-  count: Length,
+  source: PaddedSlice,
+  target: PaddedSlice,
+  count: LongLength,
 ) {
   expect_like_model(dealt_large(from, source, count), dealt_large(to, target, count))
 }
@@ -428,8 +434,8 @@ test "every copy of six items within a small line is like the model's" {
 
 test "any copy within a line is like the model's" (
   dealing: Dealing,
-  source: Sketch,
-  target: Sketch,
+  source: PaddedSlice,
+  target: PaddedSlice,
   count: u8,
 ) {
   size = max(source.axis_size(count), target.axis_size(count))
@@ -440,11 +446,11 @@ test "any copy within a line is like the model's" (
 }
 
 test "any copy within a grid is like the model's" (
-  source: GridSketch,
-  down: Sketch,
-  across: Sketch,
+  source: PaddedGrid,
+  down: PaddedSlice,
+  across: PaddedSlice,
   rows: Margin,
-  columns: Side,
+  columns: ShortLength,
 ) {
   shape = Shape {
     rows: max(source.rows.axis_size(rows), down.axis_size(rows)),

@@ -23,7 +23,7 @@ fn cells_of(whole: Division, owner: Size) -> List<Cell?> {
   List.filled_by(whole.local_size(owner), index => whole.position(owner, index))
 }
 
-fn message(refusal: Problem) -> Text { "{refusal}" }
+fn message(why: Problem) -> Text { "{why}" }
 
 test message {
   :negative_size(-2)    => "a size or a length can't be negative, but one is -2"

@@ -1,7 +1,7 @@
 import ./axis { Axis }
 import ./division { Division }
 import ./helpers { Enough, strided }
-import ./model { Dealing, Grid, LargeDealing, Length, Side, walked }
+import ./model { Dealing, Grid, LargeDealing, LongLength, ShortLength, walked }
 
 // The picks that `each` visits, which have to be those that `list` gives.
 fn pairs(part: SlicePart) -> List<(Int, Int)> {
@@ -70,30 +70,30 @@ test "every slice of a tiny axis is refused just when the model's is" {
   }
 }
 
-type Step = Int where 1 <= it <= 12
-data Sketch { front: Side, back: Side, step: Step, is_backward: Bool }
+type InsetStride = Int where 1 <= it <= 12
+data Inset { front: ShortLength, back: ShortLength, stride: InsetStride, is_backward: Bool }
 
 // A slice that leaves out a few positions at each end of an axis.
-fn inside(sketch: Sketch, size: Int) -> StridedSlice {
-  first = sketch.front % (size / 3 + 1)
-  last = size - 1 - sketch.back % (size / 3 + 1)
-  if sketch.is_backward {
-    strided(last, first - 1, -sketch.step)
+fn inside(inset: Inset, size: Int) -> StridedSlice {
+  first = inset.front % (size / 3 + 1)
+  last = size - 1 - inset.back % (size / 3 + 1)
+  if inset.is_backward {
+    strided(last, first - 1, -inset.stride)
   } else {
-    strided(first, last + 1, sketch.step)
+    strided(first, last + 1, inset.stride)
   }
 }
 
-test "a slice of any axis has the model's parts" (dealing: Dealing, size: u8, sketch: Sketch) {
-  expect_like_model(dealing, size, inside(sketch, size))
+test "a slice of any axis has the model's parts" (dealing: Dealing, size: u8, inset: Inset) {
+  expect_like_model(dealing, size, inside(inset, size))
 }
 
 test "a slice of a grid has the model's parts" (
   grid: Grid,
-  rows: Side,
-  columns: Side,
-  down: Sketch,
-  across: Sketch,
+  rows: ShortLength,
+  columns: ShortLength,
+  down: Inset,
+  across: Inset,
 ) {
   whole = model.built_grid(grid, rows, columns)
   (row_slice, column_slice) = (inside(down, rows), inside(across, columns))
@@ -132,10 +132,10 @@ test "a slice of thousands of items has the model's parts, either way" {
 
 test "a slice among dozens of owners has the model's parts" (
   dealing: LargeDealing,
-  size: Length,
-  sketch: Sketch,
+  size: LongLength,
+  inset: Inset,
 ) {
-  expect_long_like_model(dealing, size, inside(sketch, size))
+  expect_long_like_model(dealing, size, inside(inset, size))
 }
 
 test "a slice that leaves a grid by its rows or by its columns is refused" {

@@ -9,13 +9,20 @@ import ./slice { StridedSlice }
 type Few = Int where 1 <= it <= 20
 
 // A slice over a rotation. If it's vast, its step and its blocks are both 2^30 times as long.
-data Spread { owners: Few, block: Few, stride: Few, front: u8, is_backward: Bool, is_vast: Bool }
+data SlicedRotation {
+  owners: Few,
+  block: Few,
+  stride: Few,
+  front: u8,
+  is_backward: Bool,
+  is_vast: Bool,
+}
 
-fn Spread.unit(self) -> Int {
+fn SlicedRotation.unit(self) -> Int {
   if @is_vast { 1 << 30 } else { 1 }
 }
 
-fn Spread.slice(self, count: Int) -> StridedSlice {
+fn SlicedRotation.slice(self, count: Int) -> StridedSlice {
   stride = @stride * @unit()
   last = @front + (count - 1) * stride
   if @is_backward {
@@ -25,19 +32,23 @@ fn Spread.slice(self, count: Int) -> StridedSlice {
   }
 }
 
-fn Spread.section(self, count: Int) -> Section {
+fn SlicedRotation.section(self, count: Int) -> Section {
   size = @front + count * @stride * @unit()
   Section.line(Axis.rotating(size, @owners, @block * @unit()), @slice(count))
 }
 
 // The owner and the local index of the slice's nth item.
-fn Spread.place(self, count: Int, n: Int) -> (Int, Int) {
+fn SlicedRotation.place(self, count: Int, n: Int) -> (Int, Int) {
   (position, block) = (@slice(count).start + n * @slice(count).step, @block * @unit())
   (position / block % @owners, position / (block * @owners) * block + position % block)
 }
 
 // Every parcel of the copy, worked out an item at a time, by sender and then by receiver.
-fn expected_manifests(source: Spread, target: Spread, count: Int) -> List<Manifest> {
+fn expected_manifests(
+  source: SlicedRotation,
+  target: SlicedRotation,
+  count: Int,
+) -> List<Manifest> {
   var between = Map<(Int, Int), List<(Int, Int)>>()
   for n in 0..count {
     (from, to) = (source.place(count, n), target.place(count, n))
@@ -51,7 +62,7 @@ fn expected_manifests(source: Spread, target: Spread, count: Int) -> List<Manife
     .sorted_by(parcel => (parcel.sender, parcel.receiver))
 }
 
-fn expect_item_by_item(source: Spread, target: Spread, count: Int) {
+fn expect_item_by_item(source: SlicedRotation, target: SlicedRotation, count: Int) {
   all = expected_manifests(source, target, count)
   plan = Plan.of_slices(source.section(count), target.section(count))
   for owner in 0..plan.owners() {
@@ -66,8 +77,8 @@ fn expect_item_by_item(source: Spread, target: Spread, count: Int) {
 }
 
 test "any copy between rotations moves each item to its partner's place" (
-  source: Spread,
-  target: Spread,
+  source: SlicedRotation,
+  target: SlicedRotation,
   count: u8,
 ) {
   expect_item_by_item(source, target, 1 + Int(count))
@@ -75,15 +86,15 @@ test "any copy between rotations moves each item to its partner's place" (
 }
 
 test "so do copies whose runs repeat, or are of several lengths" {
-  var spreads = List<Spread>()
+  var rotations = List<SlicedRotation>()
   for (owners, block, stride) in [(5, 1, 2), (9, 2, 5), (10, 3, 8), (9, 5, 2)] {
     for (is_backward, is_vast) in [(false, false), (true, false), (false, true), (true, true)] {
-      spreads.push(Spread { owners, block, stride, front: 7, is_backward, is_vast })
+      rotations.push(SlicedRotation { owners, block, stride, front: 7, is_backward, is_vast })
     }
   }
 
-  for source in spreads {
-    for target in spreads { expect_item_by_item(source, target, 450) }
+  for source in rotations {
+    for target in rotations { expect_item_by_item(source, target, 450) }
   }
 }
 

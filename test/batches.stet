@@ -6,17 +6,19 @@ import shards { Axis, Division, Message, Parcel, Plan, Section, StridedSlice }
 import ./draws { any_up_to }
 
 // One axis of a copy, which has every `step`th position.
-data Spread { axis: Axis, step: Int = 1 }
+data SteppedAxis { axis: Axis, step: Int = 1 }
 
-fn rotation(count: Int, step: Int, owners: Int, block: Int) -> Spread {
-  Spread { axis: Axis.rotating(count * step, owners, block), step }
+fn rotation(count: Int, step: Int, owners: Int, block: Int) -> SteppedAxis {
+  SteppedAxis { axis: Axis.rotating(count * step, owners, block), step }
 }
 
-fn blocks(count: Int, owners: Int) -> Spread { Spread { axis: Axis.even(count, owners) } }
+fn blocks(count: Int, owners: Int) -> SteppedAxis { SteppedAxis { axis: Axis.even(count, owners) } }
 
-fn Spread.slice(self) -> StridedSlice { StridedSlice { start: 0, stop: @axis.size, step: @step } }
+fn SteppedAxis.slice(self) -> StridedSlice {
+  StridedSlice { start: 0, stop: @axis.size, step: @step }
+}
 
-fn grid(rows: Spread, columns: Spread) -> Section {
+fn grid(rows: SteppedAxis, columns: SteppedAxis) -> Section {
   Section.grid(Division.grid(rows.axis, columns.axis), rows.slice(), columns.slice())
 }
 
@@ -63,7 +65,7 @@ fn from_many_senders(source_step: Int, target_step: Int) -> Plan {
 }
 
 // Both ends of one axis of a copy, along which a receiver gets about `held` positions.
-fn any_ends(held: Int, edit rng: random.Rng) -> (Spread, Spread) {
+fn any_ends(held: Int, edit rng: random.Rng) -> (SteppedAxis, SteppedAxis) {
   receivers = 1 + any_up_to(10, edit rng)
   count = held * receivers
   senders = 1 << rng.below(10)

@@ -9,7 +9,7 @@ import ./draws { any_up_to }
 const allowance = 2us
 
 // A slice of `count` items that spans a rotation.
-fn spread(count: Int, step: Int, owners: Int, block: Int) -> Section {
+fn sliced_rotation(count: Int, step: Int, owners: Int, block: Int) -> Section {
   size = count * step.abs()
   slice = if step > 0 {
     StridedSlice { start: 0, stop: size, step }
@@ -37,7 +37,10 @@ fn listed_in_time(name: Str, kept: Int, list: fn() -> List<Parcel>) -> (Int, Int
 
 fn plan_a_million(source_step: Int, target_step: Int, sent: Int) {
   count = 1_000_000_000
-  plan = Plan.of_slices(spread(count, source_step, 1000, 512), spread(count, target_step, 1001, 1))
+  plan = Plan.of_slices(
+    sliced_rotation(count, source_step, 1000, 512),
+    sliced_rotation(count, target_step, 1001, 1),
+  )
   name = "steps of {source_step} and {target_step}"
   if plan.kept_size(1) != 998
       or listed_in_time(name, 998, () => plan.sends(1)) != (sent, 1000)
@@ -46,19 +49,22 @@ fn plan_a_million(source_step: Int, target_step: Int, sent: Int) {
   }
 }
 
-fn any_spread(count: Int, edit rng: random.Rng) -> (Section, Text) {
+fn any_sliced_rotation(count: Int, edit rng: random.Rng) -> (Section, Text) {
   stride = any_up_to(22, edit rng)
   step = if rng.chance(0.5) { stride } else { -stride }
   owners = 500 + rng.below(1500)
   block = any_up_to(24, edit rng)
-  (spread(count, step, owners, block), "a step of {step} over a rotation by {block} among {owners}")
+  (
+    sliced_rotation(count, step, owners, block),
+    "a step of {step} over a rotation by {block} among {owners}",
+  )
 }
 
 // The parcels also have to add up to the owner's part, which is worked out in another way.
 fn plan_any(edit rng: random.Rng) {
   count = 30_000_000
-  (source, from) = any_spread(count, edit rng)
-  (target, to) = any_spread(count, edit rng)
+  (source, from) = any_sliced_rotation(count, edit rng)
+  (target, to) = any_sliced_rotation(count, edit rng)
   plan = Plan.of_slices(source, target)
   kept = plan.kept_size(0)
   (sent, _) = listed_in_time("sends, {from} to {to}", kept, () => plan.sends(0))

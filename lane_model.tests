@@ -4,9 +4,9 @@ import ./comb { Comb }
 import ./lane { Lane, Progression }
 
 // A share and a slice, on an axis of 256 positions. A width of 0 stands for a solid share.
-pub data LaneSketch { start: u8, end: u8, width: Small, gap: Small, first: u8, step: Step }
+pub data LaneSketch { start: u8, end: u8, width: Small, gap: Small, first: u8, step: SignedStep }
 pub type Small = Int where 0 <= it <= 12
-pub type Step = Int where -15 <= it <= 15
+pub type SignedStep = Int where -15 <= it <= 15
 
 // A lane with as many ranks as fit in the axis.
 pub fn lane_of(sketch: LaneSketch) -> Lane {
