@@ -6,15 +6,12 @@ import ./helpers { refusal, strided }
 import ./model { Grid, ShortLength }
 import ./plan { Plan }
 import ./problem { Mismatch }
+import ./samples { odd_letters, ten_in_blocks }
 import ./section { Section }
-import ./slice { StridedSlice }
 
 fn from(sender: Int, letters: Str) -> Message<Char> {
   Message { sender, packed: letters.char_list() }
 }
-
-// The line a to j, which is held as abcd, efg and hij.
-fn p(slice: StridedSlice) -> Section { Section.line(Axis.even(10, 3), slice) }
 
 // Owner 0 gets g from owner 1 and h from owner 2. Owner 1 gets cd from owner 0 and ij from owner 2.
 fn to_turns() -> Plan {
@@ -53,7 +50,7 @@ test "an inbox refuses a parcel that it already has, however either came" {
 }
 
 test "a batch of a copy leaves the other places alone" {
-  plan = Plan.of_slices(p(strided(1, 10, 2)), Section.line(Axis.rotating(7, 2), strided(1, 6, 1)))
+  plan = odd_letters()
   batch = [from(0, "b"), from(2, "j")]
   var inbox = plan.inbox_over(1, ['e', 'f', 'g'], ['B', 'D', 'F'])
   inbox.unpack_batch(batch)
@@ -69,7 +66,7 @@ test "a batch of a copy leaves the other places alone" {
 }
 
 test "a batch finishes a reversal in place" {
-  plan = Plan.of_slices(p(strided(9, -1, -1)), p(strided(0, 10, 1)))
+  plan = Plan.of_slices(ten_in_blocks(strided(9, -1, -1)), ten_in_blocks(strided(0, 10, 1)))
   var items = ['a', 'b', 'c', 'd']
   plan.keep_in_place(0, edit items)
   plan.unpack_batch(0, [from(2, "hij"), from(1, "g")], edit items)

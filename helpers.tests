@@ -1,6 +1,6 @@
 // Small helpers that several test files share.
 
-import ./plan { Parcel }
+import ./plan { Parcel, Plan }
 import ./problem { Problem }
 import ./slice { StridedSlice }
 
@@ -28,3 +28,51 @@ pub fn refusal(call: fn() fails Problem) -> Problem? {
 }
 
 pub fn refusal_text(call: fn() fails Problem) -> Text? { refusal(call).map(problem => "{problem}") }
+
+// Every parcel, with its sender, its receiver and its items.
+pub fn post<T: Copy + Owned>(plan: Plan, sources: [List<T>]) -> List<(Int, Int, List<T>)> {
+  var all = List<(Int, Int, List<T>)>()
+  for sender, items in sources {
+    for parcel in plan.sends(sender) { all.push((sender, parcel.receiver, parcel.pack(items))) }
+  }
+
+  all
+}
+
+// Each owner's target list after the copy, which has to be the same through an inbox.
+pub fn copied<T: Copy + Owned + Equal>(
+  plan: Plan,
+  sources: [List<T>],
+  targets: [List<T>],
+) -> List<List<T>> {
+  var lists = copy targets
+  for owner, edit items in lists {
+    var inbox = plan.inbox_over(owner, sources.get(owner) else [], items)
+    plan.keep(owner, sources.get(owner) else [], edit items)
+    parcels = plan.receives(owner)
+    for parcel in parcels {
+      parcel.unpack(parcel.pack(sources[parcel.sender]), edit items)
+    }
+
+    for parcel in reverse parcels {
+      inbox.unpack(parcel.sender, parcel.pack(sources[parcel.sender]))
+    }
+
+    expect inbox.finish() == items
+  }
+
+  lists
+}
+
+// Each owner's one list after a copy within its array.
+pub fn copied_in_place<T: Copy + Owned>(plan: Plan, before: [List<T>]) -> List<List<T>> {
+  var lists = copy before
+  parcels = post(plan, lists)
+  for owner, edit items in lists { plan.keep_in_place(owner, edit items) }
+  for (sender, receiver, packed) in reverse parcels {
+    parcel = plan.parcel(sender, receiver) else panic("it was sent")
+    parcel.unpack(packed, edit lists[receiver])
+  }
+
+  lists
+}

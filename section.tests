@@ -2,102 +2,55 @@
 
 import sim
 import ./division { Shape }
-import ./helpers { Enough, Manifest, manifest, strided }
+import ./helpers { Enough, Manifest, copied, copied_in_place, manifest, post, strided }
 import ./model { Dealing, Grid, LargeDealing, LongLength, ShortLength, walked }
 import ./plan { Parcel, Plan }
 import ./problem { Mismatch }
-
-// The three arrays of the ticket's cases, with each owner's list.
-fn p(slice: StridedSlice) -> Section { Section.line(Axis.even(10, 3), slice) }
-fn q(slice: StridedSlice) -> Section { Section.line(Axis.rotating(7, 2), slice) }
-
-fn m(rows: StridedSlice, columns: StridedSlice) -> Section {
-  Section.grid(Division.grid(Axis.rotating(4, 2), Axis.even(6, 2)), rows, columns)
+import ./samples {
+  letters, matrix, matrix_items, odd_letters, seven_capitals, seven_in_turns, ten_in_blocks,
+  ten_letters,
 }
-
-fn letters(lists: Str) -> List<List<Char>> { lists.split(' ').map(list => list.char_list()) }
-fn p_lists() -> List<List<Char>> { letters("abcd efg hij") }
-fn q_lists() -> List<List<Char>> { letters("ACEG BDF") }
-
-fn m_lists() -> List<List<Int>> {
-  [[0, 1, 2, 20, 21, 22], [3, 4, 5, 23, 24, 25], [10, 11, 12, 30, 31, 32], [13, 14, 15, 33, 34, 35]]
-}
-
-// Every parcel, with its sender, its receiver and its items.
-fn post<T: Copy + Owned>(plan: Plan, sources: [List<T>]) -> List<(Int, Int, List<T>)> {
-  var all = List<(Int, Int, List<T>)>()
-  for sender, items in sources {
-    for parcel in plan.sends(sender) { all.push((sender, parcel.receiver, parcel.pack(items))) }
-  }
-
-  all
-}
-
-// Each owner's target list after the copy, which has to be the same through an inbox.
-fn copied<T: Copy + Owned + Equal>(
-  plan: Plan,
-  sources: [List<T>],
-  targets: [List<T>],
-) -> List<List<T>> {
-  var lists = copy targets
-  for owner, edit items in lists {
-    var inbox = plan.inbox_over(owner, sources.get(owner) else [], items)
-    plan.keep(owner, sources.get(owner) else [], edit items)
-    parcels = plan.receives(owner)
-    for parcel in parcels {
-      parcel.unpack(parcel.pack(sources[parcel.sender]), edit items)
-    }
-
-    for parcel in reverse parcels {
-      inbox.unpack(parcel.sender, parcel.pack(sources[parcel.sender]))
-    }
-
-    expect inbox.finish() == items
-  }
-
-  lists
-}
-
-fn odd_letters() -> Plan { Plan.of_slices(p(strided(1, 10, 2)), q(strided(1, 6, 1))) }
 
 test "every second item goes to a shorter line" {
   plan = odd_letters()
-  expect post(plan, p_lists()) == [(0, 1, ['b']), (2, 0, ['h']), (2, 1, ['j'])]
+  expect post(plan, ten_letters()) == [(0, 1, ['b']), (2, 0, ['h']), (2, 1, ['j'])]
   expect plan.kept_size(0) == 1 and plan.kept_size(1) == 1 and plan.kept_size(2) == 0
-  expect copied(plan, p_lists(), q_lists()) == letters("AdhG bfj")
-  expect plan.inbox_over(2, p_lists()[2], []).finish().is_empty()
+  expect copied(plan, ten_letters(), seven_capitals()) == letters("AdhG bfj")
+  expect plan.inbox_over(2, ten_letters()[2], []).finish().is_empty()
 }
 
 test "part of a matrix goes upside down into another" {
   target = Division.grid(Axis.even(4, 2), Axis.even(4, 1))
   plan = Plan.of_slices(
-    m(strided(1, 4, 1), strided(0, 6, 2)),
+    matrix(strided(1, 4, 1), strided(0, 6, 2)),
     Section.grid(target, strided(3, 0, -1), strided(1, 4, 1)),
   )
 
-  expect post(plan, m_lists())
+  expect post(plan, matrix_items())
     == [(0, 1, [20, 22]), (2, 0, [30, 32]), (2, 1, [10, 12]), (3, 0, [34]), (3, 1, [14])]
-  expect copied(plan, m_lists(), List.filled(2, List.filled(8, -1)))
+  expect copied(plan, matrix_items(), List.filled(2, List.filled(8, -1)))
     == [[-1, -1, -1, -1, -1, 30, 32, 34], [-1, 20, 22, 24, -1, 10, 12, 14]]
 }
 
 test "a matrix's row goes into a line" {
-  plan = Plan.of_slices(m(strided(2, 3, 1), strided(0, 6, 1)), q(strided(0, 6, 1)))
-  sources = m_lists().map(items => items.map(item => "{item}"))
-  targets = q_lists().map(items => items.map(item => "{item}"))
+  plan =
+    Plan.of_slices(matrix(strided(2, 3, 1), strided(0, 6, 1)), seven_in_turns(strided(0, 6, 1)))
+  sources = matrix_items().map(items => items.map(item => "{item}"))
+  targets = seven_capitals().map(items => items.map(item => "{item}"))
   expect copied(plan, sources, targets) == [["20", "22", "24", "G"], ["21", "23", "25"]]
 }
 
 test "empty slices copy nothing" {
-  plan = Plan.of_slices(p(strided(50, 50, 1)), q(strided(3, 3, 1)))
-  expect post(plan, p_lists()).is_empty() and copied(plan, p_lists(), q_lists()) == q_lists()
+  plan = Plan.of_slices(ten_in_blocks(strided(50, 50, 1)), seven_in_turns(strided(3, 3, 1)))
+  expect post(plan, ten_letters()).is_empty()
+    and copied(plan, ten_letters(), seven_capitals()) == seven_capitals()
 }
 
 test "a copy of a whole line has the parcels of a change of division" {
   (all, turns) = (strided(0, 10, 1), Axis.rotating(10, 3, 2))
-  change = Plan(p(all).division, Division.line(turns))
-  plan = Plan.of_slices(p(all), Section.line(turns, all))
-  expect post(plan, p_lists()) == post(change, p_lists())
+  change = Plan(ten_in_blocks(all).division, Division.line(turns))
+  plan = Plan.of_slices(ten_in_blocks(all), Section.line(turns, all))
+  expect post(plan, ten_letters()) == post(change, ten_letters())
   for owner in 0..3 {
     expect plan.sends(owner).map(manifest) == change.sends(owner).map(manifest)
   }
@@ -105,34 +58,53 @@ test "a copy of a whole line has the parcels of a change of division" {
 
 test "slices of different shapes are refused, even empty ones" {
   expect Plan.of_slices(
-    m(strided(0, 4, 1), strided(2, 3, 1)),
-    q(strided(0, 4, 1)),
+    matrix(strided(0, 4, 1), strided(2, 3, 1)),
+    seven_in_turns(strided(0, 4, 1)),
   ) fails :shapes_differ(Shape { rows: 4, columns: 1 }, Shape { rows: 1, columns: 4 })
   no_rows = strided(0, 0, 1)
   expect Plan.of_slices(
-    m(no_rows, strided(0, 3, 1)),
-    m(no_rows, strided(0, 4, 1)),
+    matrix(no_rows, strided(0, 3, 1)),
+    matrix(no_rows, strided(0, 4, 1)),
   ) fails :shapes_differ(Shape { rows: 0, columns: 3 }, Shape { rows: 0, columns: 4 })
 }
 
 test "the first bad slice is refused, before any difference in shape" {
-  expect Plan.of_slices(p(strided(0, 11, 1)), q(strided(0, 4, 0))) fails :slice_outside(10)
-  expect Plan.of_slices(p(strided(0, 4, 1)), q(strided(3, 8, 1))) fails :slice_outside(7)
-  expect Plan.of_slices(p(strided(0, 4, 1)), q(strided(0, 4, 0))) fails :zero_step
+  expect Plan.of_slices(
+    ten_in_blocks(strided(0, 11, 1)),
+    seven_in_turns(strided(0, 4, 0)),
+  ) fails :slice_outside(10)
+  expect Plan.of_slices(
+    ten_in_blocks(strided(0, 4, 1)),
+    seven_in_turns(strided(3, 8, 1)),
+  ) fails :slice_outside(7)
+  expect Plan.of_slices(
+    ten_in_blocks(strided(0, 4, 1)),
+    seven_in_turns(strided(0, 4, 0)),
+  ) fails :zero_step
 
   // Each slice from the nth on is outside, by a position that tells which it is.
   for n in 0..4 {
     slices = List.filled_by(4, i => if i < n { strided(0, i, 1) } else { strided(10 + i, 0, -1) })
-    expect Plan.of_slices(m(slices[0], slices[1]), m(slices[2], slices[3])) fails :slice_outside(
-      position
-    ) and position == 10 + n
+    expect Plan.of_slices(
+      matrix(slices[0], slices[1]),
+      matrix(slices[2], slices[3]),
+    ) fails :slice_outside(position) and position == 10 + n
   }
 }
 
 test "a slice that a negative end leaves empty is refused, at either end of a copy" {
-  expect Plan.of_slices(p(strided(1, -1, 1)), p(strided(2, -2, 1))) fails :slice_outside(-1)
-  expect Plan.of_slices(p(strided(0, 0, 1)), p(strided(2, -2, 1))) fails :slice_outside(-2)
-  expect Plan.of_slices(p(strided(0, -1, 1)), p(strided(1, 10, 1))) fails :slice_outside(-1)
+  expect Plan.of_slices(
+    ten_in_blocks(strided(1, -1, 1)),
+    ten_in_blocks(strided(2, -2, 1)),
+  ) fails :slice_outside(-1)
+  expect Plan.of_slices(
+    ten_in_blocks(strided(0, 0, 1)),
+    ten_in_blocks(strided(2, -2, 1)),
+  ) fails :slice_outside(-2)
+  expect Plan.of_slices(
+    ten_in_blocks(strided(0, -1, 1)),
+    ten_in_blocks(strided(1, 10, 1)),
+  ) fails :slice_outside(-1)
 }
 
 test "a line of no items can be shifted by one" {
@@ -144,17 +116,19 @@ test "a line of no items can be shifted by one" {
 
 test "a slice of one item or none may be written with extreme numbers" {
   (least, most) = (Int.min_value(), Int.max_value())
-  one = Plan.of_slices(p(strided(9, -1, least)), q(strided(1, most, most)))
-  expect copied(one, p_lists(), q_lists()) == letters("ACEG jDF")
+  one = Plan.of_slices(ten_in_blocks(strided(9, -1, least)), seven_in_turns(strided(1, most, most)))
+  expect copied(one, ten_letters(), seven_capitals()) == letters("ACEG jDF")
   for (source, target) in [
     (strided(most, 0, 1), strided(0, most, least)),
     (strided(least, least, 1), strided(most, most, least)),
   ] {
-    expect copied(Plan.of_slices(p(source), q(target)), p_lists(), q_lists()) == q_lists()
+    plan = Plan.of_slices(ten_in_blocks(source), seven_in_turns(target))
+    expect copied(plan, ten_letters(), seven_capitals()) == seven_capitals()
   }
 
   for negative in [strided(most, least, 1), strided(least, most, least)] {
-    expect Plan.of_slices(p(negative), q(negative)) fails :slice_outside(named) and named == least
+    (source, target) = (ten_in_blocks(negative), seven_in_turns(negative))
+    expect Plan.of_slices(source, target) fails :slice_outside(named) and named == least
   }
 }
 
@@ -162,14 +136,14 @@ test "a list that's only the size of the slice's part is refused, and nothing is
   plan = odd_letters()
   parcel = try plan.parcel(0, 1)
   var short = ['B', 'D']
-  expect plan.keep(1, p_lists()[1], edit short) fails :wrong_new_size(Mismatch {
+  expect plan.keep(1, ten_letters()[1], edit short) fails :wrong_new_size(Mismatch {
     expected: 3,
     found: 2,
   })
 
   expect parcel.unpack(['b'], edit short) fails :wrong_new_size(Mismatch { expected: 3, found: 2 })
   expect parcel.pack(['b', 'd']) fails :wrong_old_size(Mismatch { expected: 4, found: 2 })
-  expect plan.inbox_over(1, p_lists()[1], short) fails :wrong_new_size(Mismatch {
+  expect plan.inbox_over(1, ten_letters()[1], short) fails :wrong_new_size(Mismatch {
     expected: 3,
     found: 2,
   })
@@ -179,7 +153,7 @@ test "a list that's only the size of the slice's part is refused, and nothing is
 }
 
 test "a copy's inbox refuses a stray, wrongly sized, repeated or missing parcel" {
-  var inbox = odd_letters().inbox_over(1, p_lists()[1], q_lists()[1])
+  var inbox = odd_letters().inbox_over(1, ten_letters()[1], seven_capitals()[1])
   expect inbox.awaited_senders() == [0, 2]
   expect inbox.unpack(-1, ['b']) fails :unexpected_parcel(-1)
   expect inbox.unpack(0, ['b', 'b']) fails :wrong_parcel_size(Mismatch { expected: 1, found: 2 })
@@ -192,19 +166,19 @@ test "a copy's inbox refuses a stray, wrongly sized, repeated or missing parcel"
 }
 
 test "an inbox only does without its target list if the whole target array is filled" {
-  expect odd_letters().inbox(0, p_lists()[0]) fails :wrong_new_size(Mismatch {
+  expect odd_letters().inbox(0, ten_letters()[0]) fails :wrong_new_size(Mismatch {
     expected: 4,
     found: 0,
   })
 
-  filling = Plan.of_slices(p(strided(2, 9, 1)), q(strided(6, -1, -1)))
-  var inbox = filling.inbox(1, p_lists()[1])
+  filling = Plan.of_slices(ten_in_blocks(strided(2, 9, 1)), seven_in_turns(strided(6, -1, -1)))
+  var inbox = filling.inbox(1, ten_letters()[1])
   inbox.unpack(0, ['d'])
   inbox.unpack(2, ['h'])
   expect inbox.finish() == ['h', 'f', 'd']
 
   // A list that's given is checked all the same.
-  expect filling.inbox_over(1, p_lists()[1], []) fails :wrong_new_size(_)
+  expect filling.inbox_over(1, ten_letters()[1], []) fails :wrong_new_size(_)
 }
 
 // One end of a copy in the model: each owner's items, and the slice's items in the slice's order.
@@ -361,34 +335,21 @@ test "any copy among dozens of owners is like the model's" (
   expect_like_model(dealt_large(from, source, count), dealt_large(to, target, count))
 }
 
-// Each owner's one list after a copy within its array.
-fn copied_in_place<T: Copy + Owned>(plan: Plan, before: [List<T>]) -> List<List<T>> {
-  var lists = copy before
-  parcels = post(plan, lists)
-  for owner, edit items in lists { plan.keep_in_place(owner, edit items) }
-  for (sender, receiver, packed) in reverse parcels {
-    parcel = plan.parcel(sender, receiver) else panic("it was sent")
-    parcel.unpack(packed, edit lists[receiver])
-  }
-
-  lists
-}
-
 test "a line is shifted in place, either way" {
-  (front, back) = (p(strided(0, 9, 1)), p(strided(1, 10, 1)))
-  expect post(Plan.of_slices(front, back), p_lists()) == [(0, 1, ['d']), (1, 2, ['g'])]
-  expect copied_in_place(Plan.of_slices(front, back), p_lists()) == letters("aabc def ghi")
-  expect copied_in_place(Plan.of_slices(back, front), p_lists()) == letters("bcde fgh ijj")
+  (front, back) = (ten_in_blocks(strided(0, 9, 1)), ten_in_blocks(strided(1, 10, 1)))
+  expect post(Plan.of_slices(front, back), ten_letters()) == [(0, 1, ['d']), (1, 2, ['g'])]
+  expect copied_in_place(Plan.of_slices(front, back), ten_letters()) == letters("aabc def ghi")
+  expect copied_in_place(Plan.of_slices(back, front), ten_letters()) == letters("bcde fgh ijj")
 }
 
 test "a line is reversed in place, whichever slice goes backward" {
-  (forward, backward) = (p(strided(0, 10, 1)), p(strided(9, -1, -1)))
+  (forward, backward) = (ten_in_blocks(strided(0, 10, 1)), ten_in_blocks(strided(9, -1, -1)))
   for plan in [Plan.of_slices(backward, forward), Plan.of_slices(forward, backward)] {
-    expect post(plan, p_lists())
+    expect post(plan, ten_letters())
       == [(0, 1, ['d']), (0, 2, ['a', 'b', 'c']), (1, 0, ['g']), (2, 0, ['h', 'i', 'j'])]
     expect manifest(try plan.parcel(0, 2)).moves == [(0, 2), (1, 1), (2, 0)]
     expect plan.kept_size(1) == 2
-    expect copied_in_place(plan, p_lists()) == letters("jihg fed cba")
+    expect copied_in_place(plan, ten_letters()) == letters("jihg fed cba")
   }
 }
 
