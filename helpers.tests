@@ -63,16 +63,3 @@ pub fn copied<T: Copy + Owned + Equal>(
 
   lists
 }
-
-// Each owner's one list after a copy within its array.
-pub fn copied_in_place<T: Copy + Owned>(plan: Plan, before: [List<T>]) -> List<List<T>> {
-  var lists = copy before
-  parcels = post(plan, lists)
-  for owner, edit items in lists { plan.keep_in_place(owner, edit items) }
-  for (sender, receiver, packed) in reverse parcels {
-    parcel = plan.parcel(sender, receiver) else panic("it was sent")
-    parcel.unpack(packed, edit lists[receiver])
-  }
-
-  lists
-}

@@ -2,14 +2,15 @@
 
 import sim
 import ./division { Shape }
-import ./helpers { Enough, Manifest, copied, copied_in_place, manifest, post, strided }
+import ./helpers { Enough, Manifest, copied, manifest, post, strided }
 import ./model { Dealing, Grid, LargeDealing, LongLength, ShortLength, walked }
-import ./plan { Parcel, Plan }
+import ./plan { Plan }
 import ./problem { Mismatch }
 import ./samples {
   letters, matrix, matrix_items, odd_letters, seven_capitals, seven_in_turns, ten_in_blocks,
   ten_letters,
 }
+import ./section_model { Dealt, Margin, PaddedGrid, PaddedSlice, dealt_large, dealt_line }
 
 test "every second item goes to a shorter line" {
   plan = odd_letters()
@@ -181,10 +182,6 @@ test "an inbox only does without its target list if the whole target array is fi
   expect filling.inbox_over(1, ten_letters()[1], []) fails :wrong_new_size(_)
 }
 
-// One end of a copy in the model: each owner's items, and the slice's items in the slice's order.
-// An item is named by its position.
-data Dealt { section: Section, hands: List<List<Int>>, picked: List<Int> }
-
 // Where each item is, as its owner and its index.
 fn places(hands: [List<Int>]) -> Map<Int, (Int, Int)> {
   var found = Map<Int, (Int, Int)>()
@@ -236,34 +233,6 @@ fn expect_like_model(source: Dealt, target: Dealt) {
   expect copied(plan, source.hands, before) == after
 }
 
-type PaddedStride = Int where 1 <= it <= 7
-type Margin = Int where 0 <= it <= 9
-
-// A slice of any number of items, and an axis that leaves a margin on each side of it.
-data PaddedSlice { front: Margin, back: Margin, stride: PaddedStride, is_backward: Bool }
-
-fn PaddedSlice.axis_size(self, count: Int) -> Int {
-  @front + max(count - 1, 0) * @stride + 1 + @back
-}
-
-fn PaddedSlice.slice(self, count: Int) -> StridedSlice {
-  last = @front + (count - 1) * @stride
-  if count == 0 { return strided(@front, @front, @stride) }
-  if @is_backward {
-    strided(last, @front - 1, -@stride)
-  } else {
-    strided(@front, last + 1, @stride)
-  }
-}
-
-fn dealt_line(dealing: Dealing, size: Int, slice: StridedSlice) -> Dealt {
-  Dealt {
-    section: Section.line(model.built(dealing, size), slice),
-    hands: model.hands(dealing, size),
-    picked: walked(slice),
-  }
-}
-
 test "every copy between small lines is like the model's" {
   dealings: List<Dealing> = [
     :even(3),
@@ -292,22 +261,6 @@ test "any copy between lines is like the model's" (
   )
 }
 
-data PaddedGrid { grid: Grid, rows: PaddedSlice, columns: PaddedSlice }
-
-fn dealt_grid(grid: Grid, shape: Shape, rows: StridedSlice, columns: StridedSlice) -> Dealt {
-  Dealt {
-    section: Section.grid(model.built_grid(grid, shape.rows, shape.columns), rows, columns),
-    hands: model.grid_hands(grid, shape.rows, shape.columns),
-    picked: walked(rows)
-      .flat_map(row => walked(columns).map(column => row * shape.columns + column)),
-  }
-}
-
-fn PaddedGrid.dealt(self, rows: Int, columns: Int) -> Dealt {
-  shape = Shape { rows: @rows.axis_size(rows), columns: @columns.axis_size(columns) }
-  dealt_grid(@grid, shape, @rows.slice(rows), @columns.slice(columns))
-}
-
 test "any copy between grids is like the model's" (
   source: PaddedGrid,
   target: PaddedGrid,
@@ -315,14 +268,6 @@ test "any copy between grids is like the model's" (
   columns: ShortLength,
 ) {
   expect_like_model(source.dealt(rows, columns), target.dealt(rows, columns))
-}
-
-fn dealt_large(dealing: LargeDealing, padded: PaddedSlice, count: Int) -> Dealt {
-  Dealt {
-    section: Section.line(model.built_large(dealing, padded.axis_size(count)), padded.slice(count)),
-    hands: model.large_hands(dealing, padded.axis_size(count)),
-    picked: walked(padded.slice(count)),
-  }
 }
 
 test "any copy among dozens of owners is like the model's" (
@@ -333,117 +278,6 @@ test "any copy among dozens of owners is like the model's" (
   count: LongLength,
 ) {
   expect_like_model(dealt_large(from, source, count), dealt_large(to, target, count))
-}
-
-test "a line is shifted in place, either way" {
-  (front, back) = (ten_in_blocks(strided(0, 9, 1)), ten_in_blocks(strided(1, 10, 1)))
-  expect post(Plan.of_slices(front, back), ten_letters()) == [(0, 1, ['d']), (1, 2, ['g'])]
-  expect copied_in_place(Plan.of_slices(front, back), ten_letters()) == letters("aabc def ghi")
-  expect copied_in_place(Plan.of_slices(back, front), ten_letters()) == letters("bcde fgh ijj")
-}
-
-test "a line is reversed in place, whichever slice goes backward" {
-  (forward, backward) = (ten_in_blocks(strided(0, 10, 1)), ten_in_blocks(strided(9, -1, -1)))
-  for plan in [Plan.of_slices(backward, forward), Plan.of_slices(forward, backward)] {
-    expect post(plan, ten_letters())
-      == [(0, 1, ['d']), (0, 2, ['a', 'b', 'c']), (1, 0, ['g']), (2, 0, ['h', 'i', 'j'])]
-    expect manifest(try plan.parcel(0, 2)).moves == [(0, 2), (1, 1), (2, 0)]
-    expect plan.kept_size(1) == 2
-    expect copied_in_place(plan, ten_letters()) == letters("jihg fed cba")
-  }
-}
-
-test "a list that isn't the size of both ends isn't moved in place" {
-  var two = ['e', 'f'], three = ['h', 'i', 'j']
-  expect odd_letters().keep_in_place(1, edit two) fails :wrong_old_size(Mismatch {
-    expected: 3,
-    found: 2,
-  })
-
-  expect odd_letters().keep_in_place(2, edit three) fails :wrong_new_size(Mismatch {
-    expected: 0,
-    found: 3,
-  })
-
-  expect two == ['e', 'f'] and three == ['h', 'i', 'j']
-}
-
-// The two ends are slices of the same array.
-fn expect_in_place_like_model(source: Dealt, target: Dealt) {
-  var partners = Map<Int, Int>()
-  for n, item in target.picked { partners[item] = source.picked[n] }
-  expect copied_in_place(Plan.of_slices(source.section, target.section), source.hands)
-    == source.hands.map(hand => hand.map(item => partners.get(item) else item))
-}
-
-test "every copy of six items within a small line is like the model's" {
-  var slices = List<StridedSlice>()
-  for step in [-3, -2, -1, 1, 2, 3] {
-    for start in 0..17 {
-      if 0 <= start + 5 * step < 17 { slices.push(strided(start, start + 6 * step, step)) }
-    }
-  }
-
-  dealings: List<Dealing> = [:even(1), :even(2), :rotating(2, 1), :rotating(2, 3)]
-  for dealing in dealings {
-    ends = slices.map(slice => dealt_line(dealing, 17, slice))
-    for source in ends {
-      for target in ends { expect_in_place_like_model(source, target) }
-    }
-  }
-}
-
-test "any copy within a line is like the model's" (
-  dealing: Dealing,
-  source: PaddedSlice,
-  target: PaddedSlice,
-  count: u8,
-) {
-  size = max(source.axis_size(count), target.axis_size(count))
-  expect_in_place_like_model(
-    dealt_line(dealing, size, source.slice(count)),
-    dealt_line(dealing, size, target.slice(count)),
-  )
-}
-
-test "any copy within a grid is like the model's" (
-  source: PaddedGrid,
-  down: PaddedSlice,
-  across: PaddedSlice,
-  rows: Margin,
-  columns: ShortLength,
-) {
-  shape = Shape {
-    rows: max(source.rows.axis_size(rows), down.axis_size(rows)),
-    columns: max(source.columns.axis_size(columns), across.axis_size(columns)),
-  }
-
-  expect_in_place_like_model(
-    dealt_grid(source.grid, shape, source.rows.slice(rows), source.columns.slice(columns)),
-    dealt_grid(source.grid, shape, down.slice(rows), across.slice(columns)),
-  )
-}
-
-test "a matrix is shifted and flipped in place, every way" {
-  slices = [strided(0, 11, 1), strided(2, 13, 1), strided(11, 0, -1), strided(12, 1, -1)]
-  for dealing in [Dealing.even(1), Dealing.rotating(2, 3)] {
-    (grid, shape) = (Grid { rows: dealing, columns: dealing }, Shape { rows: 13, columns: 13 })
-    ends = slices.flat_map(rows => slices.map(columns => dealt_grid(grid, shape, rows, columns)))
-    for source in ends {
-      for target in ends { expect_in_place_like_model(source, target) }
-    }
-  }
-}
-
-test "moving what stays in place makes no copy of the list" {
-  count = 100_000
-  whole = Axis.even(count + 1, 1)
-  for target in [strided(1, count + 1, 1), strided(count, 0, -1)] {
-    plan = Plan.of_slices(Section.line(whole, strided(0, count, 1)), Section.line(whole, target))
-    var items = List.filled_by(count + 1, index => index)
-    expect sim.bytes_allocated(() => plan.keep_in_place(0, edit items)) < 4000
-    expect items[target.start] == 0 and items[target.stop - target.step] == count - 1
-  }
 }
 
 test "a small copy between long lists takes little memory, even through an inbox" {
@@ -462,12 +296,6 @@ test "a small copy between long lists takes little memory, even through an inbox
   })
 
   expect used < 10_000 and target[..7] == [2, 1, 0, size - 1, size - 2, size - 3, -1]
-}
-
-test "a copy with many rows and no columns is over at once" {
-  tall = Division.grid(Axis.even(1 << 50, 1), Axis.even(0, 1))
-  all = Section.grid(tall, strided(0, 1 << 50, 1), strided(0, 0, 1))
-  expect copied_in_place(Plan.of_slices(all, all), [List<Int>()]) == [[]]
 }
 
 test "a copy of a trillion items is planned at once" {
