@@ -2,7 +2,7 @@ import sim
 import ./axis { Axis }
 import ./division { Division }
 import ./inbox { Inbox }
-import ./helpers { refusal, strided }
+import ./helpers { refusal, refusal_text, strided }
 import ./model { Grid, ShortLength }
 import ./plan { Plan }
 import ./problem { Mismatch }
@@ -149,6 +149,50 @@ test "an owner that the plan doesn't have takes only an empty batch" {
   var items = List<Char>()
   to_turns().unpack_batch(5, [], edit items)
   expect to_turns().unpack_batch(5, [from(0, "")], edit items) fails :unexpected_parcel(0)
+}
+
+fn numbers_from(sender: Int, packed: [Int]) -> Message<Int> { Message { sender, packed } }
+
+test "a wide matrix and a tall one refuse the same message of a batch" {
+  (rows, columns, expected) =
+    each((2, 4, [-1, -1, 3, 4, 5, 6, 7, 8]), (4, 2, [-1, 3, -1, 4, 5, 7, 6, 8]))
+
+  plan = Plan(
+    Division.grid(Axis.even(rows, 2), Axis.even(columns, 2)),
+    Division.grid(Axis.even(rows, 1), Axis.even(columns, 1)),
+  )
+
+  var items = List.filled(8, -1)
+  (good, empty) = (numbers_from(3, [7, 8]), numbers_from(1, []))
+  damaged = [numbers_from(3, [7]), numbers_from(2, [5, 6, 9]), empty]
+  expect refusal_text(() => plan.unpack_batch(0, damaged, edit items))
+    == "the parcel has 1 item, but should have 2"
+  expect refusal_text(() => plan.unpack_batch(0, [good, good, empty], edit items))
+    == "no parcel is awaited from owner 3"
+  expect items == List.filled(8, -1)
+  plan.unpack_batch(0, [good, numbers_from(1, [3, 4]), numbers_from(2, [5, 6])], edit items)
+  expect items == expected
+}
+
+test "a copy with long steps ends the same by one batch as by batches of one" {
+  plan = Plan.of_slices(
+    Section.line(Axis.rotating(140, 9), strided(0, 140, 7)),
+    Section.line(Axis.rotating(60, 5, 2), strided(57, -1, -3)),
+  )
+
+  before = model.large_hands(:rotating(9, 1), 140)
+  expect plan.kept_size(1) == 0
+  expect plan.sends(1).map(parcel => (Int(parcel.receiver), parcel.pack(before[1])))
+    == [(2, [28]), (4, [91])]
+  batch =
+    plan.receives(1).map(parcel => numbers_from(parcel.sender, parcel.pack(before[parcel.sender])))
+  expect batch.map(message => (message.sender, message.packed))
+    == [(0, [126]), (2, [56]), (6, [105]), (8, [35])]
+
+  var at_once = List.filled(12, -1), singly = List.filled(12, -1)
+  plan.unpack_batch(1, batch.reversed(), edit at_once)
+  for message in batch { plan.unpack_batch(1, [message], edit singly) }
+  expect at_once == [-1, 126, 105, -1, -1, -1, -1, 56, 35, -1, -1, -1] and singly == at_once
 }
 
 // The numbers choose among the owner's parcels, so a sender is often repeated.

@@ -151,3 +151,18 @@ test "an inbox that was refused its finish can still be finished" {
   letters.unpack(2, ['h'])
   expect letters.finish() == ['a', 'b', 'g', 'h']
 }
+
+test "an owner's wrong lists are refused, and its new inbox awaits both senders" {
+  change = Plan(Division.line(Axis.even(10, 3)), Division.line(Axis.rotating(10, 3, 2)))
+  var five = [0; 5]
+  expect refusal_text(() => change.keep(1, [4, 5], edit five))
+    == "the owner's old list has 2 items, but should have 3"
+  parcel = try change.parcel(0, 1)
+  expect refusal_text(() => parcel.unpack([1, 2, 3], edit five))
+    == "the parcel has 3 items, but should have 2"
+  expect five == [0; 5]
+
+  numbers = change.inbox(1, [4, 5, 6])
+  expect numbers.awaited_senders() == [0, 2]
+  expect numbers.finish() fails why and "{why}" == "the parcel from owner 0 hasn't been unpacked"
+}

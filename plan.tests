@@ -1,4 +1,4 @@
-import ./helpers { Enough, Manifest, manifest }
+import ./helpers { Enough, Manifest, copied, manifest, post }
 import ./model { Block, Dealing, Grid, LargeDealing, LongLength, Owners, ShortLength }
 import ./problem { Mismatch }
 
@@ -11,6 +11,28 @@ test "from blocks to a rotation, an owner sends what it doesn't keep" {
     Manifest { sender: 1, receiver: 0, moves: [(2, 2)] },
     Manifest { sender: 1, receiver: 2, moves: [(1, 1)] },
   ]
+}
+
+test "an owner whose tile is elsewhere in the new grid keeps nothing" {
+  (from, to) =
+    (Grid { rows: :even(2), columns: :even(3) }, Grid { rows: :even(3), columns: :even(2) })
+  plan = Plan(model.built_grid(from, 6, 6), model.built_grid(to, 6, 6))
+  before = model.grid_hands(from, 6, 6).map(hand => hand.map(item => item / 6 * 10 + item % 6))
+  expect plan.kept_size(2) == 0
+  expect post(plan, before).filter(sent => sent.0 == 2)
+    == [(2, 1, [4, 5, 14, 15]), (2, 3, [24, 25])]
+  expect plan.receives(2).map(parcel => (Int(parcel.sender), parcel.pack(before[parcel.sender])))
+    == [(0, [20, 21]), (1, [22]), (3, [30, 31]), (4, [32])]
+  expect copied(plan, before, List.filled(6, List.filled(6, -1)))[2] == [20, 21, 22, 30, 31, 32]
+}
+
+test "a line changes to a grid of one row, whose first owners hold no rows" {
+  grid = Division.grid(Axis.of_lengths([0, 1]), Axis.rotating(6, 2))
+  plan = Plan(Division.line(Axis.even(6, 2)), grid)
+  before: List<List<Int>> = [[0, 1, 2], [3, 4, 5]]
+  expect post(plan, before) == [(0, 2, [0, 2]), (0, 3, [1]), (1, 2, [4]), (1, 3, [3, 5])]
+  blank = List.filled_by(4, owner => List.filled(grid.local_size(owner), -1))
+  expect copied(plan, before, blank) == [[], [], [0, 2, 4], [1, 3, 5]]
 }
 
 fn expect_like_model(plan: Plan, before: [List<Int>], after: [List<Int>]) {

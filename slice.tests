@@ -170,6 +170,14 @@ test "a negative end of a grid's rows is refused before one of its columns" {
   expect whole.part_of(0, strided(0, 0, 1), strided(2, -2, 1)) fails :slice_outside(-2)
 }
 
+test "a grid with no rows accepts a negative end of its rows, but not of its columns" {
+  whole = Division.grid(Axis.even(0, 2), Axis.even(6, 2))
+  none_picked = whole.part_of(0, strided(1, -1, 1), strided(0, 6, 1))
+  expect pairs(none_picked) == [] and none_picked.slice_size() == 0
+  expect whole.part_of(0, strided(1, -1, 1), strided(2, -2, 1)) fails problem
+    and "{problem}" == "the slice has position -2, which is outside the array"
+}
+
 test "other empty slices, and other negative ends, are accepted" {
   along = Axis.even(10, 3)
   for (start, stop, step) in [(1, 0, 1), (20, 12, 1), (3, 7, -1), (-5, -5, 1), (-1, -1, -1)] {
