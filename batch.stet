@@ -1,7 +1,7 @@
 // A batch is a list of messages for one owner. A refused call changes nothing, so all of a batch is
 // checked before any of it is unpacked.
 
-import ./plan { Parcel }
+import ./parcel { Parcel }
 import ./problem { Problem }
 
 // What a sender packed, and its number, which may be any number at all.

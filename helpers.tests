@@ -1,6 +1,7 @@
 // Small helpers that several test files share.
 
-import ./plan { Parcel, Plan }
+import ./parcel { Parcel }
+import ./plan { Plan }
 import ./problem { Problem }
 import ./slice { StridedSlice }
 

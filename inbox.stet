@@ -3,7 +3,8 @@
 
 import ./batch { Message, has_message_from }
 import ./copying { Moves }
-import ./plan { Parcel, Plan, parcel_is_owed, route_places, sizes_add_up }
+import ./parcel { Parcel }
+import ./plan { Plan, parcel_is_owed, route_places, sizes_add_up }
 import ./problem { Mismatch, Problem }
 import ./route { Route }
 

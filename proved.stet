@@ -11,7 +11,8 @@ import ./axis { Axis }
 import ./batch { Message, has_message_from }
 import ./division { Division, picked }
 import ./inbox { Inbox }
-import ./plan { Parcel, Plan, same_route, was_held }
+import ./parcel { Parcel }
+import ./plan { Plan, same_route, was_held }
 import ./problem { Problem }
 import ./slice { Pick, SlicePart, StridedSlice }
 

@@ -12,6 +12,7 @@ import ./axis
 import ./batch
 import ./division
 import ./inbox
+import ./parcel
 import ./plan
 import ./problem
 import ./section
@@ -52,7 +53,7 @@ pub type Section = section.Section
 pub type Plan = plan.Plan
 
 // Describes all that one owner sends to another.
-pub type Parcel = plan.Parcel
+pub type Parcel = parcel.Parcel
 
 // Builds an owner's new list as its parcels arrive: `plan.inbox` or `plan.inbox_over`.
 pub type Inbox<T: Copy + Owned> = inbox.Inbox<T>
