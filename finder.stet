@@ -1,9 +1,12 @@
-// Works out one owner's links along one axis, a partner at a time, with one survey for all of them.
+// Works out one owner's links along one axis, all at once or a partner at a time. Either way, one
+// survey serves for all of them.
+
+part proofs/finder
 
 import ./axis { Axis, lane_is_held, owner_may_hold }
 import ./lane { Lane }
 import ./overlap { Side }
-import ./pairing { Pairing }
+import ./pairing { Pairing, rank_is_paired }
 import ./route { Link }
 import ./survey { Limits, Survey }
 
@@ -13,8 +16,9 @@ internal type LinkFinder {
   pub readonly to: read Axis,
   pub readonly owner: Size,
   pub readonly side: Side,  // The owner's end of the links.
-  surveyed: Survey?,
+  surveyed: Survey? = none,
 }
+  claim @pairing.fits(@from.size, @to.size)
   claim if @surveyed is some(found) {
     every partner: Size {
       every rank in 0..@pairing.source.size {
@@ -34,30 +38,103 @@ internal fn LinkFinder.new(
   proved require pairing.fits(from.size, to.size)
   claim result.is_for(pairing, from, to, owner, side)
 
-  surveyed = if not (from.rotates() and to.rotates()) {
-    none
-  } else if side is :source {
-    held = Lane(pairing.source, from.share(owner))
-    proof lane_is_held(from, owner, held)
-    Survey.if_needed(held, to, pairing.target, limits)
+  var finder = LinkFinder { pairing, from, to, owner, side }
+  if finder.is_between_rotations() { finder.survey(finder.lane(), limits) }
+  finder
+}
+
+// The owner's links that have any items, in the order of its partners.
+internal fn all_links(
+  pairing: Pairing,
+  from: Axis,
+  to: Axis,
+  owner: Size,
+  side: Side,
+) -> List<Link> {
+  proved require pairing.fits(from.size, to.size)
+
+  claim if side is :source {
+    receivers_rise(result, to) and every link in result { link.sender == owner }
   } else {
-    held = Lane(pairing.target, to.share(owner))
-    proof lane_is_held(to, owner, held)
-    Survey.if_needed(held, from, pairing.source, limits)
+    senders_rise(result, from) and every link in result { link.receiver == owner }
   }
 
+  claim are_links(result, pairing, from, to)
+  claim every rank in 0..pairing.source.size {
+    has_link_for(result, pairing, from, to, owner, side, rank)
+  }
+
+  // The survey and the partners both come from the owner's lane.
+  var finder = LinkFinder { pairing, from, to, owner, side }
+  (held, far) = (finder.lane(), side.opposite())
+  partners = finder.axis(far).possible_owners(pairing.positions(far), held)
+  if finder.is_between_rotations() { finder.survey(held, Limits {}) }
+  links = finder.links(partners)
+  prove every rank in 0..pairing.source.size {
+    has_link_for(links, pairing, from, to, owner, side, rank)
+  } by {
+    partner = finder.axis(far).owner_of(pairing.positions(far).at(rank))
+    if held.has(rank) {
+      prove partners.has(partner)
+      if partners.find(Size(partner)) is some(n) {
+        link_has_rank(links[n], pairing, from, to, rank)
+      }
+    }
+  }
+
+  prove every link in links {
+    if link.overlap.size > 0 { link.sender < from.owners and link.receiver < to.owners }
+  } by {
+    link_is_within(link, pairing, from, to)
+  }
+
+  links.into_filtered(link => link.overlap.size > 0)
+}
+
+// The ranks whose positions the owner holds, at its own end.
+fn LinkFinder.lane(self) -> Lane {
+  claim @is_lane(result)
+  claim every rank in 0..@pairing.source.size {
+    result.has(rank) == (@axis(@side).owner_of(@pairing.positions(@side).at(rank)) == @owner)
+  }
+
+  axis = @axis(@side)
+  along = @pairing.positions(@side)
+  held = Lane(along, axis.share(@owner))
+  proof lane_is_held(axis, @owner, held)
+  prove every rank in 0..along.size {
+    if axis.rotates() and axis.may_hold(@owner, along.at(rank)) { held.has(rank) }
+  } by {
+    owner_may_hold(axis, along, @owner, rank)
+  }
+
+  held
+}
+
+fn LinkFinder.axis(self, side: Side) -> read Axis {
+  if side is :source { @from } else { @to }
+}
+
+// Only then can a search be slow enough to need a survey.
+fn LinkFinder.is_between_rotations(self) -> Bool { @from.rotates() and @to.rotates() }
+
+fn LinkFinder.survey(edit self, held: Lane, limits: Limits) {
+  proved require @is_between_rotations() and @is_lane(held)
+  claim @is_for(old @pairing, old @from, old @to, old @owner, old @side)
+
+  far = @side.opposite()
+  surveyed = Survey.if_needed(held, @axis(far), @pairing.positions(far), limits)
   prove every partner: Size {
-    every rank in 0..pairing.source.size {
-      if surveyed is some(found) and may_join(pairing, from, to, owner, side, partner, rank) {
+    every rank in 0..@pairing.source.size {
+      if surveyed is some(found) and may_join(@pairing, @from, @to, @owner, @side, partner, rank) {
         found.has(partner, rank)
       }
     }
   } by {
-    owner_may_hold(from, pairing.source, if side is :source { owner } else { partner }, rank)
-    owner_may_hold(to, pairing.target, if side is :source { partner } else { owner }, rank)
+    owner_may_hold(@axis(far), @pairing.positions(far), partner, rank)
   }
 
-  LinkFinder { pairing, from, to, owner, side, surveyed }
+  @surveyed = surveyed
 }
 
 internal fn LinkFinder.link(self, partner: Size) -> Link {
@@ -68,7 +145,7 @@ internal fn LinkFinder.link(self, partner: Size) -> Link {
   Link.between(@pairing, @from, sender, @to, receiver, @surveyed?.leads(partner))
 }
 
-internal fn LinkFinder.links(self, partners: [Size]) -> List<Link> {
+fn LinkFinder.links(self, partners: [Size]) -> List<Link> {
   claim result.size == partners.size and every n, link in result { @is_link(partners[n], link) }
 
   // The prover can't prove `map` for this closure.
@@ -124,4 +201,60 @@ spec fn may_join(
 ) -> Bool {
   (sender, receiver) = if side is :source { (owner, partner) } else { (partner, owner) }
   from.may_hold(sender, pairing.source.at(rank)) and to.may_hold(receiver, pairing.target.at(rank))
+}
+
+// The lane has all of the owner's ranks, if its axis is a rotation.
+spec fn LinkFinder.is_lane(self, held: Lane) -> Bool {
+  held.along == @pairing.positions(@side) and every rank in 0..held.along.size {
+    if @axis(@side).rotates() and @axis(@side).may_hold(@owner, held.along.at(rank)) {
+      held.has(rank)
+    }
+  }
+}
+
+// If the owner is at its end of this rank, there's a link between the rank's two owners.
+internal spec fn has_link_for(
+  links: [Link],
+  pairing: Pairing,
+  from: Axis,
+  to: Axis,
+  owner: Int,
+  side: Side,
+  rank: Int,
+) -> Bool {
+  (sender, receiver) =
+    (from.owner_of(pairing.source.at(rank)), to.owner_of(pairing.target.at(rank)))
+  owner != (if side is :source { sender } else { receiver }) or has_link(links, sender, receiver)
+}
+
+internal spec fn are_links(links: [Link], pairing: Pairing, from: Axis, to: Axis) -> Bool {
+  are_within(links, from, to) and every link in links { link.joins(pairing, from, to) }
+}
+
+// The axes have each link's two owners, and room for their items.
+internal spec fn are_within(links: [Link], from: Axis, to: Axis) -> Bool {
+  every link in links {
+    link.sender < from.owners
+      and link.sender_size <= from.size
+      and link.receiver < to.owners
+      and link.receiver_size <= to.size
+  }
+}
+
+internal spec fn has_link(links: [Link], sender: Int, receiver: Int) -> Bool {
+  any link in links {
+    link.sender == sender and link.receiver == receiver and link.overlap.size > 0
+  }
+}
+
+internal spec fn receivers_rise(links: [Link], to: Axis) -> Bool {
+  every j, link in links {
+    link.receiver < to.owners and every i in 0..j { links[i].receiver < link.receiver }
+  }
+}
+
+internal spec fn senders_rise(links: [Link], from: Axis) -> Bool {
+  every j, link in links {
+    link.sender < from.owners and every i in 0..j { links[i].sender < link.sender }
+  }
 }

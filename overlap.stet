@@ -17,7 +17,12 @@ import ./indexes {
 import ./lane { Lane, ends_bound, held_is_inside }
 import ./survey { Leads }
 
+// One end of a copy.
 pub type Side = source | target
+
+pub fn Side.opposite(self) -> Side {
+  if self is :source { :target } else { :source }
+}
 
 // Where a strip's first run starts in one of the combs, and how far apart its runs start.
 pub data Track { start: Size, step: Distance }

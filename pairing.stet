@@ -6,7 +6,7 @@ part proofs/pairing
 import ./comb { Comb }
 import ./indexes { is_rising }
 import ./lane { Lane, Progression, ends_bound, held_is_inside }
-import ./overlap { Overlap, shared, shared_ranks }
+import ./overlap { Overlap, Side, shared, shared_ranks }
 import ./survey { Leads }
 
 pub data Pairing { source: Progression, target: Progression }
@@ -41,6 +41,10 @@ pub fn Pairing.whole(size: Size) -> Pairing {
 
   all = Progression { first: 0, step: 1, size }
   Pairing { source: all, target: all }
+}
+
+pub fn Pairing.positions(self, side: Side) -> Progression {
+  if side is :source { @source } else { @target }
 }
 
 pub fn Pairing.is_backward(self) -> Bool { @target.step < 0 }

@@ -6,14 +6,15 @@
 
 part lookup, proofs/plan
 
-import ./axis { Axis, Count, is_placed, lane_is_held }
+import ./axis { Axis, Count, is_placed }
 import ./batch { Message, first_repeat, has_message_from, prefetch }
 import ./copying { Moves }
 import ./division { Division, Shape, is_located }
-import ./finder { LinkFinder }
+import ./finder {
+  LinkFinder, all_links, are_links, are_within, has_link, receivers_rise, senders_rise,
+}
 import ./inbox { Inbox }
 import ./indexes { all_below, are_distinct, crossed, crossed_from, crossed_has, is_rising }
-import ./lane { Lane }
 import ./pairing { Pairing, has_rank, rank_is_paired, source_is_inside }
 import ./parcel { Parcel, has_pair, is_by_receiver, is_by_sender }
 import ./problem { Mismatch, Problem }
@@ -105,8 +106,8 @@ pub fn Plan.sends(self, owner: Size) -> List<Parcel> {
   }
 
   (row_owner, column_owner) = @from.axis_owners(owner)
-  rows = links_out(@rows, @from.rows, row_owner, @to.rows)
-  columns = links_out(@columns, @from.columns, column_owner, @to.columns)
+  rows = all_links(@rows, @from.rows, @to.rows, row_owner, :source)
+  columns = all_links(@columns, @from.columns, @to.columns, column_owner, :source)
   parcels = @parcels_along(rows, columns)
   prove every receiver: Size {
     if @owes(owner, receiver) { has_pair(parcels, owner, receiver) }
@@ -134,8 +135,8 @@ pub fn Plan.receives(self, owner: Size) -> List<Parcel> {
   }
 
   (row_owner, column_owner) = @to.axis_owners(owner)
-  rows = links_in(@rows, @from.rows, @to.rows, row_owner)
-  columns = links_in(@columns, @from.columns, @to.columns, column_owner)
+  rows = all_links(@rows, @from.rows, @to.rows, row_owner, :target)
+  columns = all_links(@columns, @from.columns, @to.columns, column_owner, :target)
   parcels = @parcels_along(rows, columns)
   prove every sender: Size {
     if @owes(sender, owner) { has_pair(parcels, sender, owner) }
@@ -340,76 +341,6 @@ internal fn Plan.route(self, sender: Size, receiver: Size) -> Route {
   route
 }
 
-fn links_out(pairing: Pairing, from: Axis, sender: Size, to: Axis) -> List<Link> {
-  proved require pairing.fits(from.size, to.size)
-
-  claim receivers_rise(result, to) and every link in result { link.sender == sender }
-  claim are_links(result, pairing, from, to)
-  claim every rank in 0..pairing.source.size {
-    if from.owner_of(pairing.source.at(rank)) == sender {
-      has_link(result, sender, to.owner_of(pairing.target.at(rank)))
-    }
-  }
-
-  held = Lane(pairing.source, from.share(sender))
-  receivers = to.possible_owners(pairing.target, held)
-  links = LinkFinder(pairing, from, to, sender, :source).links(receivers)
-  proof lane_is_held(from, sender, held)
-  prove every rank in 0..pairing.source.size {
-    if from.owner_of(pairing.source.at(rank)) == sender {
-      has_link(links, sender, to.owner_of(pairing.target.at(rank)))
-    }
-  } by {
-    receiver = to.owner_of(pairing.target.at(rank))
-    prove receivers.has(receiver)
-    if receivers.find(Size(receiver)) is some(n) {
-      link_has_rank(links[n], pairing, from, to, rank)
-    }
-  }
-
-  prove every link in links {
-    if link.overlap.size > 0 { link.sender < from.owners and link.receiver < to.owners }
-  } by {
-    link_is_within(link, pairing, from, to)
-  }
-
-  links.into_filtered(link => link.overlap.size > 0)
-}
-
-fn links_in(pairing: Pairing, from: Axis, to: Axis, receiver: Size) -> List<Link> {
-  proved require pairing.fits(from.size, to.size)
-
-  claim senders_rise(result, from) and every link in result { link.receiver == receiver }
-  claim are_links(result, pairing, from, to)
-  claim every rank in 0..pairing.source.size {
-    if to.owner_of(pairing.target.at(rank)) == receiver {
-      has_link(result, from.owner_of(pairing.source.at(rank)), receiver)
-    }
-  }
-
-  held = Lane(pairing.target, to.share(receiver))
-  senders = from.possible_owners(pairing.source, held)
-  links = LinkFinder(pairing, from, to, receiver, :target).links(senders)
-  proof lane_is_held(to, receiver, held)
-  prove every rank in 0..pairing.source.size {
-    if to.owner_of(pairing.target.at(rank)) == receiver {
-      has_link(links, from.owner_of(pairing.source.at(rank)), receiver)
-    }
-  } by {
-    sender = from.owner_of(pairing.source.at(rank))
-    prove senders.has(sender)
-    if senders.find(Size(sender)) is some(n) { link_has_rank(links[n], pairing, from, to, rank) }
-  }
-
-  prove every link in links {
-    if link.overlap.size > 0 { link.sender < from.owners and link.receiver < to.owners }
-  } by {
-    link_is_within(link, pairing, from, to)
-  }
-
-  links.into_filtered(link => link.overlap.size > 0)
-}
-
 // The parcels that pair one of these links of rows with one of these links of columns.
 fn Plan.parcels_along(self, row_links: [Link], column_links: [Link]) -> List<Parcel> {
   spec outward = receivers_rise(row_links, @to.rows) and receivers_rise(column_links, @to.columns)
@@ -584,26 +515,6 @@ internal spec fn Plan.is_route(self, sender: Size, receiver: Size, route: Route)
     }
 }
 
-spec fn are_links(links: [Link], pairing: Pairing, from: Axis, to: Axis) -> Bool {
-  are_within(links, from, to) and every link in links { link.joins(pairing, from, to) }
-}
-
-// The axes have each link's two owners, and room for their items.
-spec fn are_within(links: [Link], from: Axis, to: Axis) -> Bool {
-  every link in links {
-    link.sender < from.owners
-      and link.sender_size <= from.size
-      and link.receiver < to.owners
-      and link.receiver_size <= to.size
-  }
-}
-
-spec fn has_link(links: [Link], sender: Int, receiver: Int) -> Bool {
-  any link in links {
-    link.sender == sender and link.receiver == receiver and link.overlap.size > 0
-  }
-}
-
 // The parcel is between the owners of one of these links of rows and one of these links of columns.
 spec fn Plan.is_pairing(self, parcel: Parcel, row_links: [Link], column_links: [Link]) -> Bool {
   any rows in row_links {
@@ -622,18 +533,6 @@ spec fn Plan.pairs_row(self, parcels: [Parcel], rows: Link, column_links: [Link]
     if sender != receiver and rows.overlap.size > 0 and columns.overlap.size > 0 {
       has_pair(parcels, sender, receiver)
     }
-  }
-}
-
-spec fn receivers_rise(links: [Link], to: Axis) -> Bool {
-  every j, link in links {
-    link.receiver < to.owners and every i in 0..j { links[i].receiver < link.receiver }
-  }
-}
-
-spec fn senders_rise(links: [Link], from: Axis) -> Bool {
-  every j, link in links {
-    link.sender < from.owners and every i in 0..j { links[i].sender < link.sender }
   }
 }
 
