@@ -1,10 +1,9 @@
 // Builds one owner's new list from parcels that arrive in any order. It only gives the list out
 // once every parcel has come, so a lost one can't go unnoticed.
 
-import ./batch { Message, has_message_from }
 import ./copying { Moves }
 import ./parcel { Parcel }
-import ./plan { Plan, parcel_is_owed, route_places, sizes_add_up }
+import ./plan { Message, Plan, has_message_from, parcel_is_owed, route_places, sizes_add_up }
 import ./problem { Mismatch, Problem }
 import ./route { Route }
 

@@ -4,10 +4,9 @@
 // parcels when it's asked. So each worker can make the plan for itself, and pays only for its own
 // part of it.
 
-part crossing, lookup, proofs/plan
+part batch, crossing, proofs/plan
 
 import ./axis { Axis, Count, is_placed }
-import ./batch { Message, first_repeat, has_message_from, prefetch }
 import ./copying { Moves }
 import ./division { Division, Shape, is_located }
 import ./finder {
@@ -15,6 +14,7 @@ import ./finder {
 }
 import ./inbox { Inbox }
 import ./indexes { all_below, are_distinct, crossed, crossed_from, crossed_has, is_rising }
+import ./link_cache { LinkCache, link_room }
 import ./pairing { Pairing, has_rank, rank_is_paired, source_is_inside }
 import ./parcel { Parcel, has_pair, is_by_receiver, is_by_sender }
 import ./problem { Mismatch, Problem }
@@ -250,85 +250,6 @@ pub fn Plan.keep_in_place<T: Copy + Owned>(self, owner: Size, edit items: [T]) f
   route.transfer_in_place(edit items)
 }
 
-// Copies each message to its parcel's places in the owner's new list. It fails if that list is of
-// the wrong size, or else as a new inbox would for this batch, and then it writes nothing.
-pub fn Plan.unpack_batch<T: Copy + Owned>(
-  self,
-  owner: Size,
-  batch: [Message<T>],
-  edit new_items: [T],
-) fails Problem {
-  claim succeeds
-    == (new_items.size == @to.local_size(owner) and every n, message in batch {
-      not has_message_from(batch[..n], message.sender) and @is_due(owner, message)
-    })
-
-  claim if fails { identical(new_items, old new_items) }
-  claim if succeeds {
-    every message in batch { @is_unpacked(owner, message, new_items) }
-  }
-
-  claim every index, item in new_items {
-    has_message_from(batch, @old_owner(owner, index)) or identical(item, (old new_items)[index])
-  }
-
-  expected = @to.local_size(owner)
-  if new_items.size != expected {
-    fail :wrong_new_size(Mismatch { expected, found: new_items.size })
-  }
-
-  // If there are too many links to keep, they're along the longer axis.
-  shape = @to.local_shape(owner)
-  is_wide = shape.columns > shape.rows
-  var first_bad = first_repeat(batch), order = @grouped(batch, by_columns: is_wide)
-  var parcels = @lookup(owner, batch.size)
-  var refusal = batch.get(first_bad).map(repeat => Problem.unexpected_parcel(repeat.sender))
-  for done, n in order {
-    invariant first_bad <= batch.size and (refusal is none) == (first_bad == batch.size)
-    invariant every i, earlier in batch[..first_bad] {
-      not has_message_from(batch[..i], earlier.sender)
-    }
-
-    // The messages are checked out of order, so this keeps the earliest bad one that it has seen.
-    invariant every i in order[..done] { i >= first_bad or @is_due(owner, batch[i]) }
-    invariant if batch.get(first_bad) is some(bad) {
-      has_message_from(batch[..first_bad], bad.sender) or not @is_due(owner, bad)
-    }
-
-    if n >= first_bad { continue }
-    prefetch(batch, order[done..])
-    parcels.check(batch[n]) catch problem { (first_bad, refusal) = (n, problem) }
-  }
-
-  if refusal is some(problem) { fail problem }
-
-  // Row by row is the list's own order, which is the quickest to write.
-  if is_wide and parcels.columns.has_kept_all() { order = @grouped(batch, by_columns: false) }
-  for done, n in order {
-    invariant identical(parcels.plan, self) and parcels.owner == owner and parcels.is_sound()
-
-    // No two senders share a place, so a message never overwrites an earlier one.
-    invariant every i in order[..done] { @is_unpacked(owner, batch[i], new_items) }
-
-    prefetch(batch, order[done..])
-    parcel = parcels.parcel(batch[n].sender)
-    proof parcel_facts(self, parcel)
-    parcel.unpack(batch[n].packed, edit new_items)
-  }
-}
-
-// The indexes of a batch's messages, with those together whose senders have the same columns, or
-// else the same rows. A link that isn't kept is then worked out only once for all of them.
-fn Plan.grouped<T: Copy + Owned>(self, batch: [Message<T>], by_columns: Bool) -> List<Size> {
-  claim every n in result { n < batch.size }
-  claim every n in 0..batch.size { result.has(n) }
-
-  width = @from.columns.owners
-  var order = List.filled_by(batch.size, n => Size(n))
-  order.sort_by_int(n => if by_columns { batch[n].sender % width } else { batch[n].sender })
-  order
-}
-
 internal fn Plan.route(self, sender: Size, receiver: Size) -> Route {
   claim @is_route(sender, receiver, result)
 
@@ -400,28 +321,9 @@ pub spec fn Plan.is_parcel(self, sender: Int, receiver: Size, parcel: Parcel) ->
   parcel.sender == sender and parcel.receiver == receiver and @has_parcel(parcel)
 }
 
-// The message's sender has items for this owner, and the message has that many.
-pub spec fn Plan.is_due<T: Copy + Owned>(self, owner: Size, message: Message<T>) -> Bool {
-  @owes(message.sender, owner) and message.packed.size == @count_from(message.sender, owner)
-}
-
 pub spec fn Plan.count_from(self, sender: Int, owner: Size) -> Int {
   opaque
   range_list(0, @to.local_size(owner)).count(index => @old_owner(owner, index) == sender)
-}
-
-// The message's items are at its parcel's places in the owner's list.
-pub spec fn Plan.is_unpacked<T: Copy + Owned>(
-  self,
-  owner: Size,
-  message: Message<T>,
-  items: [T],
-) -> Bool {
-  every parcel: Parcel {
-    if @is_parcel(message.sender, owner, parcel) {
-      every n, target in parcel.targets() { identical(items.get(target), message.packed.get(n)) }
-    }
-  }
 }
 
 internal spec fn Plan.is_route(self, sender: Size, receiver: Size, route: Route) -> Bool {

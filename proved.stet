@@ -8,11 +8,10 @@ must terminate
 part proofs/proved
 
 import ./axis { Axis }
-import ./batch { Message, has_message_from }
 import ./division { Division, picked }
 import ./inbox { Inbox }
 import ./parcel { Parcel }
-import ./plan { Plan, same_route, was_held }
+import ./plan { Message, Plan, has_message_from, same_route, was_held }
 import ./problem { Problem }
 import ./slice { Pick, SlicePart, StridedSlice }
 

@@ -9,7 +9,6 @@ pub module
 must not panic
 
 import ./axis
-import ./batch
 import ./division
 import ./inbox
 import ./parcel
@@ -59,7 +58,7 @@ pub type Parcel = parcel.Parcel
 pub type Inbox<T: Copy + Owned> = inbox.Inbox<T>
 
 // A sender's number and the items that it packed. `unpack_batch` takes a list of these.
-pub type Message<T: Copy + Owned> = batch.Message<T>
+pub type Message<T: Copy + Owned> = plan.Message<T>
 
 // Why a call was refused.
 pub type Problem = problem.Problem
