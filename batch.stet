@@ -6,17 +6,18 @@ part of plan
 // What a sender packed, and its number, which may be any number at all.
 pub data Message<T: Copy + Owned> { sender: Int, packed: List<T> }
 
-// Checks a message against its sender's parcel, and adds that sender to those `seen` in the batch.
-internal fn Message.check(self, parcel: Parcel, edit seen: Set<Int>) fails Problem {
-  spec is_repeat = (old seen).has(@sender)
-  claim succeeds == (not is_repeat and @packed.size == parcel.size())
-  claim every sender: Int {
-    seen.has(sender) == (sender == @sender or (old seen).has(sender))
+// Adds a message's sender to those `seen` in its batch, and refuses one that's there already.
+internal fn admit_sender(sender: Int, edit seen: Set<Int>) fails Problem {
+  claim fails == (old seen).has(sender)
+  claim every other: Int {
+    seen.has(other) == (other == sender or (old seen).has(other))
   }
 
-  if not seen.add(@sender) { fail :unexpected_parcel(@sender) }
-  parcel.route.check_packed(@packed.size)
+  if not seen.add(sender) { fail :unexpected_parcel(sender) }
 }
+
+// A message's index in its batch, and why it's refused.
+data BadMessage { index: Size, problem: Problem }
 
 // Copies each message to its parcel's places in the owner's new list. It fails if that list is of
 // the wrong size, or else as a new inbox would for this batch, and then it writes nothing.
@@ -45,44 +46,40 @@ pub fn Plan.unpack_batch<T: Copy + Owned>(
     fail :wrong_new_size(Mismatch { expected, found: new_items.size })
   }
 
+  repeat = first_repeat(batch)
+
   // If there are too many links to keep, they're along the longer axis.
   shape = @to.local_shape(owner)
   is_wide = shape.columns > shape.rows
-  var first_bad = first_repeat(batch), order = @grouped(batch, by_columns: is_wide)
-  var parcels = @lookup(owner, batch.size)
-  var refusal = batch.get(first_bad).map(repeat => Problem.unexpected_parcel(repeat.sender))
-  for done, n in order {
-    invariant first_bad <= batch.size and (refusal is none) == (first_bad == batch.size)
-    invariant every i, earlier in batch[..first_bad] {
-      not has_message_from(batch[..i], earlier.sender)
-    }
-
-    // The messages are checked out of order, so this keeps the earliest bad one that it has seen.
-    invariant every i in order[..done] { i >= first_bad or @is_due(owner, batch[i]) }
-    invariant if batch.get(first_bad) is some(bad) {
-      has_message_from(batch[..first_bad], bad.sender) or not @is_due(owner, bad)
-    }
-
-    if n >= first_bad { continue }
-    prefetch(batch, order[done..])
-    parcels.check(batch[n]) catch problem { (first_bad, refusal) = (n, problem) }
-  }
-
-  if refusal is some(problem) { fail problem }
+  var order = @grouped(batch, by_columns: is_wide), parcels = @lookup(owner, batch.size)
+  if parcels.first_bad(batch, order, repeat) is some(bad) { fail bad.problem }
 
   // Row by row is the list's own order, which is the quickest to write.
   if is_wide and parcels.columns.has_kept_all() { order = @grouped(batch, by_columns: false) }
-  for done, n in order {
-    invariant identical(parcels.plan, self) and parcels.owner == owner and parcels.is_sound()
+  parcels.unpack_all(batch, order, edit new_items)
+}
 
-    // No two senders share a place, so a message never overwrites an earlier one.
-    invariant every i in order[..done] { @is_unpacked(owner, batch[i], new_items) }
-
-    prefetch(batch, order[done..])
-    parcel = parcels.parcel(batch[n].sender)
-    proof parcel_facts(self, parcel)
-    parcel.unpack(batch[n].packed, edit new_items)
+// The first message that's its sender's second.
+fn first_repeat<T: Copy + Owned>(batch: [Message<T>]) -> BadMessage? {
+  claim if result is some(repeat) { repeat.index < batch.size }
+  claim if result is some(repeat) {
+    has_message_from(batch[..repeat.index], batch[repeat.index].sender)
   }
+
+  claim every n, message in batch[..result?.index else batch.size] {
+    not has_message_from(batch[..n], message.sender)
+  }
+
+  var seen = Set<Int>()
+  for n, message in batch {
+    invariant every sender: Int { seen.has(sender) == has_message_from(batch[..n], sender) }
+
+    admit_sender(message.sender, edit seen) catch problem {
+      return BadMessage { index: n, problem }
+    }
+  }
+
+  none
 }
 
 // The indexes of a batch's messages, with those together whose senders have the same columns, or
@@ -95,22 +92,6 @@ fn Plan.grouped<T: Copy + Owned>(self, batch: [Message<T>], by_columns: Bool) ->
   var order = List.filled_by(batch.size, n => Size(n))
   order.sort_by_int(n => if by_columns { batch[n].sender % width } else { batch[n].sender })
   order
-}
-
-// The index of the first message that's its sender's second, or the batch's size if there's none.
-fn first_repeat<T: Copy + Owned>(batch: [Message<T>]) -> Size {
-  claim result <= batch.size
-  claim every n, message in batch[..result] { not has_message_from(batch[..n], message.sender) }
-  claim if batch.get(result) is some(repeat) { has_message_from(batch[..result], repeat.sender) }
-
-  var seen = Set<Int>()
-  for n, message in batch {
-    invariant every sender: Int { seen.has(sender) == has_message_from(batch[..n], sender) }
-
-    if not seen.add(message.sender) { return n }
-  }
-
-  batch.size
 }
 
 // Looks up one owner's parcels by their senders.
@@ -158,7 +139,8 @@ fn ParcelLookup.parcel(edit self, sender: Int) -> Parcel fails Problem {
   Parcel.if_needed(sender, @owner, route) else fail :unexpected_parcel(sender)
 }
 
-fn ParcelLookup.check<T: Copy + Owned>(edit self, message: Message<T>) fails Problem {
+// Refuses a message whose sender has no parcel for this owner, or has one of another size.
+fn ParcelLookup.check_due<T: Copy + Owned>(edit self, message: Message<T>) fails Problem {
   claim identical(@plan, old @plan) and @owner == old @owner
   claim if (old self).is_sound() { @is_sound() and succeeds == @plan.is_due(@owner, message) }
 
@@ -167,11 +149,90 @@ fn ParcelLookup.check<T: Copy + Owned>(edit self, message: Message<T>) fails Pro
   parcel.route.check_packed(message.packed.size)
 }
 
+// The earliest in the batch of `repeat` and the messages that aren't due. It goes through them in
+// `order`, so it can't stop at the first bad one that it meets.
+fn ParcelLookup.first_bad<T: Copy + Owned>(
+  edit self,
+  batch: [Message<T>],
+  order: [Size],
+  repeat: BadMessage?,
+) -> BadMessage? {
+  proved require every n in order { n < batch.size }
+  claim identical(@plan, old @plan) and @owner == old @owner
+  claim if (old self).is_sound() {
+    @is_sound() and @plan.is_first_bad(@owner, batch, order, repeat, result)
+  }
+
+  var earliest = repeat
+  for done, n in order {
+    invariant identical(@plan, old @plan) and @owner == old @owner
+    invariant if (old self).is_sound() {
+      @is_sound() and @plan.is_first_bad(@owner, batch, order[..done], repeat, earliest)
+    }
+
+    if earliest is some(bad) and bad.index <= n { continue }
+    prefetch(batch, order[done..])
+    @check_due(batch[n]) catch problem { earliest = BadMessage { index: n, problem } }
+  }
+
+  earliest
+}
+
+// Writes the messages in `order`. It doesn't fail if they and the list have been checked.
+fn ParcelLookup.unpack_all<T: Copy + Owned>(
+  edit self,
+  batch: [Message<T>],
+  order: [Size],
+  edit new_items: [T],
+) fails Problem {
+  spec change = old @plan
+  spec owner = old @owner
+  spec is_checked = (old self).is_sound()
+    and new_items.size == change.to.local_size(owner)
+    and every n, message in batch {
+      not has_message_from(batch[..n], message.sender) and change.is_due(owner, message)
+    }
+
+  proved require every n in order { n < batch.size }
+  claim if is_checked {
+    succeeds and every n in order { change.is_unpacked(owner, batch[n], new_items) }
+  }
+
+  claim if is_checked {
+    every index, item in new_items {
+      has_message_from(batch, change.old_owner(owner, index))
+        or identical(item, (old new_items)[index])
+    }
+  }
+
+  for done, n in order {
+    invariant identical(@plan, change) and @owner == owner and (@is_sound() or not is_checked)
+
+    // No two senders share a place, so a message never overwrites an earlier one.
+    invariant if is_checked {
+      every i in order[..done] { change.is_unpacked(owner, batch[i], new_items) }
+    }
+
+    prefetch(batch, order[done..])
+    parcel = @parcel(batch[n].sender)
+    proof if is_checked { parcel_facts(change, parcel) }
+    parcel.unpack(batch[n].packed, edit new_items)
+  }
+}
+
+// How many messages ahead a message starts loading, which is enough to hide the wait for memory.
+// Its items start halfway there, since their address is in the message, which has to have come
+// first.
+const message_lookahead = 8
+const items_lookahead = message_lookahead / 2
+
 // Starts loading the messages that are soon to be read. If small ones are read out of order,
 // waiting for memory would otherwise take most of the time.
 inline fn prefetch<T: Copy + Owned>(batch: [Message<T>], coming: [Size]) {
-  if coming.get(8) is some(n) { batch.prefetch(n) }
-  if coming.get(4) is some(n) and batch.get(n) is some(message) { message.packed.prefetch(0) }
+  if coming.get(message_lookahead) is some(n) { batch.prefetch(n) }
+  if coming.get(items_lookahead) is some(n) and batch.get(n) is some(message) {
+    message.packed.prefetch(0)
+  }
 }
 
 // The claims about batches are written in these terms.
@@ -183,6 +244,28 @@ pub spec fn has_message_from<T: Copy + Owned>(batch: [Message<T>], sender: Int) 
 // The message's sender has items for this owner, and the message has that many.
 pub spec fn Plan.is_due<T: Copy + Owned>(self, owner: Size, message: Message<T>) -> Bool {
   @owes(message.sender, owner) and message.packed.size == @count_from(message.sender, owner)
+}
+
+// Of the messages in `order`, all those before `found` are due. It's `repeat`, or else an earlier
+// message that isn't due.
+spec fn Plan.is_first_bad<T: Copy + Owned>(
+  self,
+  owner: Size,
+  batch: [Message<T>],
+  order: [Size],
+  repeat: BadMessage?,
+  found: BadMessage?,
+) -> Bool {
+  (every n in order {
+    if n < (found?.index else batch.size) and batch.get(n) is some(message) {
+      @is_due(owner, message)
+    }
+  })
+    and (found == repeat
+      or (found is some(bad)
+        and bad.index < (repeat?.index else batch.size)
+        and batch.get(bad.index) is some(message)
+        and not @is_due(owner, message)))
 }
 
 // The message's items are at its parcel's places in the owner's list.

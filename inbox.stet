@@ -3,8 +3,10 @@
 
 import ./copying { Moves }
 import ./parcel { Parcel }
-import ./plan { Message, Plan, has_message_from, parcel_is_owed, route_places, sizes_add_up }
-import ./problem { Mismatch, Problem }
+import ./plan {
+  Message, Plan, admit_sender, has_message_from, parcel_is_owed, route_places, sizes_add_up,
+}
+import ./problem { Problem }
 import ./route { Route }
 
 // The items wait as they were packed, since a T has no default to fill a list's other places with.
@@ -92,10 +94,7 @@ pub fn Inbox.unpack(edit self, sender: Int, packed: [T]) fails Problem {
   }
 
   parcel = @awaited.get(sender) else fail :unexpected_parcel(sender)
-  if packed.size != parcel.size() {
-    fail :wrong_parcel_size(Mismatch { expected: parcel.size(), found: packed.size })
-  }
-
+  parcel.route.check_packed(packed.size)
   @arrived.push(Delivery { route: parcel.route, packed })
   _ = @awaited.swap_remove(sender)
 }
@@ -112,7 +111,8 @@ pub fn Inbox.unpack_batch(edit self, batch: [Message<T>]) fails Problem {
     invariant every sender: Int { seen.has(sender) == has_message_from(batch[..n], sender) }
 
     parcel = @awaited.get(message.sender) else fail :unexpected_parcel(message.sender)
-    message.check(parcel, edit seen)
+    admit_sender(message.sender, edit seen)
+    parcel.route.check_packed(message.packed.size)
   }
 
   for n, message in batch {

@@ -4,6 +4,7 @@ import ./axis { Axis }
 import ./division { Division }
 import ./helpers { refusal_text }
 import ./model { Grid, ShortLength }
+import ./problem { Mismatch }
 
 data Sent { sender: Size, receiver: Size, packed: List<Int> }
 
