@@ -83,8 +83,15 @@ internal fn Link.local_size(self, side: Side) -> Size {
   if side is :source { @sender_size } else { @receiver_size }
 }
 
+// A strip is six 8-byte numbers. The figure for a link is a rough allowance for all that isn't its
+// strips: the link and its overlap, its entry in a map, and their spare room.
+const bytes_per_strip = 48
+const bytes_per_link = 400
+
 // Roughly how many bytes it takes to keep the link.
-internal fn Link.footprint(self) -> Int { 400 + 48 * @overlap.strip_count() }
+internal fn Link.footprint(self) -> Int {
+  bytes_per_link + bytes_per_strip * @overlap.strip_count()
+}
 
 internal data Route { rows: Link, columns: Link }
   where rows.sender_size * columns.sender_size <= 1 << 56

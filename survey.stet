@@ -80,7 +80,14 @@ pub fn Survey.if_needed(held: Lane, partners: Axis, along: Progression, limits: 
 // Roughly how many bytes it takes to keep the survey.
 pub fn Survey.footprint(self) -> Int { bytes_for(@starts.size, @runs) }
 
-fn bytes_for(partners: Size, runs: Size) -> Int { 80 * partners + 8 * runs }
+// A run is kept as its 8-byte start. The figure for a partner is a rough allowance for its entry in
+// the map, and for its list apart from the starts.
+const bytes_per_run = 8
+const bytes_per_partner = 80
+
+fn bytes_for(partners: Size, runs: Size) -> Int {
+  bytes_per_partner * partners + bytes_per_run * runs
+}
 
 pub fn Survey.leads(self, partner: Size) -> Leads {
   claim every rank: Size { result.has(rank) == @has(partner, rank) }
