@@ -7,7 +7,7 @@
 // whole one. That is on the order of the square root of the axis's size at worst, and usually a
 // handful.
 
-part stretches, strided, walks, proofs/overlap, proofs/strided
+part stretches, lane_overlap, walks, proofs/overlap, proofs/lane_overlap
 
 import ./axis { Count }
 import ./comb { Comb, Distance, common_period, product, teeth_later, same_period }
