@@ -11,6 +11,9 @@ import ./slice { SlicePart, StridedSlice }
 
 pub type Count = Int where 1 <= it <= 1 << 56
 
+// The product of two sizes, if that's a Size too.
+internal fn product(first: Size, second: Size) -> Size? { Size.of(try first.checked_mul(second)) }
+
 // Where an item is kept: who owns it, and its index in that owner's own list.
 pub data Place { owner: Size, index: Size }
 

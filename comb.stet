@@ -4,7 +4,7 @@
 
 part proofs/comb
 
-import ./axis { Count }
+import ./axis { Count, product }
 
 // The period of a comb that has no gaps. It's as long as any axis, so there is only one tooth.
 const endless = 1 << 56
@@ -61,23 +61,13 @@ pub fn Comb.tooth_end(self, position: Size) -> Int {
   min(position - @offset(position) + @width, @end)
 }
 
-// The distance after which two combs line up in the same way again, if any axis is that long.
-pub fn Comb.joint_period(self, other: Comb) -> Count? {
-  claim if result is some(period) { period % @period == 0 and period % other.period == 0 }
-
-  common_period(@period, other.period)
-}
-
 // The shortest time in which two periods both come around, if that's a Count.
 pub fn common_period(first: Count, second: Count) -> Count? {
   claim if result is some(period) { period % first == 0 and period % second == 0 }
 
   proof common_multiple(first, second, first.gcd(second))
-  product(first / first.gcd(second), second)
+  Count.of(try product(first / first.gcd(second), second))
 }
-
-// The product of two counts, if that's a Count too.
-pub fn product(first: Count, second: Count) -> Count? { Count.of(try first.checked_mul(second)) }
 
 // The fewest steps of this length from a position that end on a tooth, if any number does.
 pub fn Comb.steps_to_tooth(self, position: Size, stride: Count) -> Size? {

@@ -4,7 +4,7 @@
 
 part proofs/division
 
-import ./axis { Axis, Count, Place }
+import ./axis { Axis, Count, Place, product }
 import ./indexes {
   all_below, crossed, crossed_from, crossed_has, crossed_rises, crossed_stays_inside, is_rising,
 }
@@ -35,14 +35,12 @@ pub fn Division.grid(take rows: Axis, take columns: Axis) -> Division fails Prob
     identical(result.rows, rows) and identical(result.columns, columns)
   }
 
-  if not product_fits(rows.size, columns.size) or not product_fits(rows.owners, columns.owners) {
+  if product(rows.size, columns.size) is none or product(rows.owners, columns.owners) is none {
     fail :too_large
   }
 
   Division { rows, columns }
 }
-
-fn product_fits(a: Size, b: Size) -> Bool { a.checked_mul(b) is some(n) and n <= 1 << 56 }
 
 pub fn Division.shape(self) -> Shape { Shape { rows: @rows.size, columns: @columns.size } }
 

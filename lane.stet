@@ -3,8 +3,8 @@
 
 part proofs/lane
 
-import ./axis { Count }
-import ./comb { Comb, Distance, common_period, product }
+import ./axis { Count, product }
+import ./comb { Comb, Distance, common_period }
 
 // The positions of a slice that's inside its axis.
 pub data Progression { first: Size, step: Distance, size: Size }

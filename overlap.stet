@@ -9,8 +9,8 @@
 
 part stretches, lane_overlap, walks, proofs/overlap, proofs/lane_overlap
 
-import ./axis { Count }
-import ./comb { Comb, Distance, common_period, product, teeth_later, same_period }
+import ./axis { Count, product }
+import ./comb { Comb, Distance, common_period, teeth_later, same_period }
 import ./indexes {
   all_below, facing, is_rising, is_stretch, moved, repeated, repeated_at, repeated_moves,
 }
@@ -53,7 +53,7 @@ pub fn Overlap.of(source: Comb, target: Comb) -> Overlap {
     indexes_fit(target, source, start, end)
   }
 
-  period = source.joint_period(target)
+  period = common_period(source.period, target.period)
     else return Overlap.listing(strips_between(source, target, start, end))
 
   cycles = (end - start) / period
