@@ -45,10 +45,18 @@ internal fn StridedSlice.part_in(self, axis: Axis, owner: Size) -> AxisPart fail
       and @is_part(axis, owner, result.locals(), result.in_slices())
   }
 
-  picked = @rising_positions(axis.size)
+  along = @progression(axis.size)
+  picked = rising_comb(along)
   share = axis.share(owner)
   overlap = Overlap.of(share, picked)
-  slice_size = size_of(picked)
+  prove @is_comb(picked) by {
+    if along.size > 0 {
+      prove along.at(0) == @position(0) and along.at(along.size - 1) == @position(along.size - 1)
+      prove along.size == 1 or along.at(1) == @position(1)
+      slice_is_comb(self, picked)
+    }
+  }
+
   proof {
     share_indexes(axis, owner, share, shared(share, picked), overlap.indexes(:source))
     overlap_is_in_slice(self, overlap, share, picked)
@@ -57,7 +65,7 @@ internal fn StridedSlice.part_in(self, axis: Axis, owner: Size) -> AxisPart fail
   found = AxisPart {
     overlap,
     local_size: axis.local_size(owner),
-    slice_size,
+    slice_size: along.size,
     is_backward: @step < 0,
   }
 
@@ -65,43 +73,16 @@ internal fn StridedSlice.part_in(self, axis: Axis, owner: Size) -> AxisPart fail
   found
 }
 
-// The slice's positions, in its own order.
+// Checks the slice against an axis, and gives its positions in its own order.
 internal fn StridedSlice.progression(self, axis_size: Size) -> Progression fails Problem {
   claim succeeds == @fits(axis_size)
-  claim if succeeds { result.size == @size() and result.fits(axis_size) }
+  claim if succeeds {
+    result.size == @size() <= axis_size and result.fits(axis_size)
+  }
+
   claim if succeeds {
     every index in 0..@size() { result.at(index) == @position(index) }
   }
-
-  size = size_of(@rising_positions(axis_size))
-  proof if size > 0 { ends_bound_slice(self, axis_size) }
-
-  // A start or a step that's never used may be any number.
-  Progression {
-    first: if size > 0 { @start } else { 0 },
-    step: if size > 1 { @step } else { 1 },
-    size,
-  }
-}
-
-inline fn size_of(picked: Comb) -> Int {
-  require picked.end == 0 or picked.start < picked.end
-
-  if picked.end == 0 { 0 } else { picked.index_of(picked.end - 1) + 1 }
-}
-
-// The slice's positions, whichever way it goes.
-fn StridedSlice.rising_positions(self, axis_size: Size) -> Comb fails Problem {
-  claim succeeds == @fits(axis_size)
-  claim if succeeds {
-    @is_comb(result) and result.end <= axis_size and @size() <= axis_size
-  }
-
-  claim if succeeds {
-    @size() == if result.end == 0 { 0 } else { result.index(result.end - 1) + 1 }
-  }
-
-  claim if succeeds and result.end > 0 { result.start < result.end }
 
   if @step == 0 { fail :zero_step }
   is_empty = if @step < 0 { @stop >= @start } else { @stop <= @start }
@@ -112,7 +93,7 @@ fn StridedSlice.rising_positions(self, axis_size: Size) -> Comb fails Problem {
       if @stop < 0 { fail :slice_outside(@stop) }
     }
 
-    return Comb.solid(0, 0)
+    return Progression { first: 0, step: 1, size: 0 }
   }
 
   // The slice's numbers can be any Ints, so their differences may not fit in one.
@@ -123,16 +104,20 @@ fn StridedSlice.rising_positions(self, axis_size: Size) -> Comb fails Problem {
   if not (0 <= @start < axis_size) { fail :slice_outside(@start) }
   if not (0 <= last < axis_size) { fail :slice_outside(last) }
 
-  start = min(@start, last)
-  end = max(@start, last) + 1
-  picked = if end - start == steps + 1 {
+  // A step that's never taken may be any number.
+  Progression { first: @start, step: if steps > 0 { @step } else { 1 }, size: Int(steps) + 1 }
+}
+
+// A slice's positions in rising order, whichever way it goes.
+fn rising_comb(along: Progression) -> Comb {
+  if along.size == 0 { return Comb.solid(0, 0) }
+  last = along.position(along.size - 1)
+  (start, end) = (min(along.first, last), max(along.first, last) + 1)
+  if end - start == along.size {
     Comb.solid(start, end)
   } else {
-    Comb { start, end, width: 1, period: @step.abs() }
+    Comb { start, end, width: 1, period: along.stride() }
   }
-
-  proof slice_is_comb(self, picked)
-  picked
 }
 
 internal fn SlicePart.of_grid(take rows: AxisPart, take columns: AxisPart) -> SlicePart {
