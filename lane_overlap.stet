@@ -225,23 +225,14 @@ fn Overlap.add_repeat(
   }
 
   strips = runs_between(source, target, leads, start, start + period)
-  if strips is [run] and run.count == 1 {
-    strip = run.repeated(turns, source_shift, target_shift)
-    proof {
-      run_as_cycle(run, strip, [], :source)
-      run_as_cycle(run, strip, [], :target)
-    }
-
-    @add_strip(strip)
-  } else if not strips.is_empty() {
-    cycle = Cycle { strips, turns, source_shift, target_shift }
-    proof {
-      unfold cycle.indexes(:source)
-      unfold cycle.indexes(:target)
-    }
-
-    @add_cycle(cycle)
+  if strips.is_empty() { return }
+  cycle = Cycle { strips, turns, source_shift, target_shift }
+  proof {
+    unfold cycle.indexes(:source)
+    unfold cycle.indexes(:target)
   }
+
+  if cycle.as_strip() is some(strip) { @add_strip(strip) } else { @add_cycle(cycle) }
 }
 
 fn Overlap.add_strip(edit self, strip: Strip) {
@@ -258,8 +249,7 @@ fn Overlap.add_cycle(edit self, take cycle: Cycle) {
   claim @indexes(:source) == (old self).indexes(:source) + cycle.indexes(:source)
   claim @indexes(:target) == (old self).indexes(:target) + cycle.indexes(:target)
 
-  proof mul_monotonic(1, cycle.turns, listed(cycle.strips, :source).size)
-  @size += size_of(cycle.strips) * cycle.turns
+  @size += cycle.size()
   if not @rest.is_empty() {
     earlier = Cycle { strips: replace(edit @rest, []), turns: 1, source_shift: 0, target_shift: 0 }
     proof {

@@ -56,36 +56,48 @@ pub fn Overlap.of(source: Comb, target: Comb) -> Overlap {
   period = common_period(source.period, target.period)
     else return Overlap.listing(strips_between(source, target, start, end))
 
-  cycles = (end - start) / period
-  if cycles < 2 {
+  turns = (end - start) / period
+  if turns < 2 {
     return Overlap.listing(strips_between(source, target, start, end))
   }
 
   proof {
-    cycles_then_rest(source, target, start, end, period, cycles)
-    cycles_then_rest(target, source, start, end, period, cycles)
+    cycles_then_rest(source, target, start, end, period, turns)
+    cycles_then_rest(target, source, start, end, period, turns)
   }
 
-  cycle = strips_between(source, target, start, start + period)
-  rest = strips_between(source, target, start + cycles * period, end)
-  if cycle.is_empty() { return Overlap.listing(rest) }
+  strips = strips_between(source, target, start, start + period)
+  rest = strips_between(source, target, start + turns * period, end)
+  if strips.is_empty() { return Overlap.listing(rest) }
 
   source_shift = period / source.period * source.width
   target_shift = period / target.period * target.width
+  cycle = Cycle { strips, turns, source_shift, target_shift }
+  proof {
+    unfold cycle.indexes(:source)
+    unfold cycle.indexes(:target)
+  }
 
-  if cycle is [run] and run.count == 1 {
-    strip = run.repeated(cycles, source_shift, target_shift)
+  Overlap.repeating(cycle, rest)
+}
+
+fn Overlap.repeating(take cycle: Cycle, take rest: List<Strip>) -> Overlap {
+  spec sources = old (cycle.indexes(:source) + listed(rest, :source))
+  spec targets = old (cycle.indexes(:target) + listed(rest, :target))
+  proved require sources.size == targets.size <= 1 << 56
+  proved require all_below(sources, 1 << 56) and all_below(targets, 1 << 56)
+  claim result.indexes(:source) == sources and result.indexes(:target) == targets
+
+  if cycle.as_strip() is some(strip) {
     proof {
-      run_as_cycle(run, strip, rest, :source)
-      run_as_cycle(run, strip, rest, :target)
+      listed_joins([strip], rest, :source)
+      listed_joins([strip], rest, :target)
     }
 
     return Overlap.listing([strip] + rest)
   }
 
-  size = size_of(cycle) * cycles + size_of(rest)
-  repeats = Cycle { strips: cycle, turns: cycles, source_shift, target_shift }
-  Overlap { size, cycles: [repeats], rest }
+  Overlap { size: cycle.size() + size_of(rest), cycles: [cycle], rest }
 }
 
 fn Overlap.listing(take strips: List<Strip>) -> Overlap {
@@ -146,14 +158,39 @@ internal inline fn Strip.shifted(self, source_by: Int, target_by: Int) -> Strip 
   }
 }
 
-// A cycle of one run is itself a strip, which is much faster to copy.
-fn Strip.repeated(self, count: Count, source_shift: Distance, target_shift: Distance) -> Strip {
-  Strip {
-    length: @length,
-    count,
-    source: Track { start: @source.start, step: source_shift },
-    target: Track { start: @target.start, step: target_shift },
+// How many items it has in all of its turns.
+fn Cycle.size(self) -> Size {
+  proved require @indexes(:source).size <= 1 << 56
+  claim result == @indexes(:source).size
+
+  proof mul_monotonic(1, @turns, listed(@strips, :source).size)
+  size_of(@strips) * @turns
+}
+
+// A cycle of one run is itself a strip, which is much faster to copy. It's none for any other
+// cycle.
+fn Cycle.as_strip(self) -> Strip? {
+  claim if result is some(strip) {
+    strip.indexes(:source) == @indexes(:source) and strip.indexes(:target) == @indexes(:target)
   }
+
+  [run] = @strips else return none
+  if run.count > 1 { return none }
+  whole = Strip {
+    length: run.length,
+    count: @turns,
+    source: Track { start: run.source.start, step: @source_shift },
+    target: Track { start: run.target.start, step: @target_shift },
+  }
+
+  proof {
+    run_as_cycle(run, whole, :source)
+    run_as_cycle(run, whole, :target)
+    unfold @indexes(:source)
+    unfold @indexes(:target)
+  }
+
+  whole
 }
 
 // The shared positions from `start` up to `end`.

@@ -198,14 +198,12 @@ proof fn listed_at(strips: [Strip], i: Int, side: Side) {
   claim is_stretch(strips[i].indexes(side), listed(strips, side), earlier.size)
 }
 
-proof fn run_as_cycle(run: Strip, strip: Strip, rest: [Strip], side: Side) {
+proof fn run_as_cycle(run: Strip, strip: Strip, side: Side) {
   require run.count == 1,
     strip.length == run.length,
     strip.track(side).start == run.track(side).start
-  claim listed([strip] + rest, side)
-    == repeated(listed([run], side), strip.track(side).step, strip.count) + listed(rest, side)
+  claim strip.indexes(side) == repeated(listed([run], side), strip.track(side).step, strip.count)
 
-  listed_joins([strip], rest, side)
   start = run.track(side).start
   prove run.indexes(side) == range_list(start, start + run.length)
 }
