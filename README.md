@@ -201,3 +201,22 @@ The tests compare the package with a slow model that deals the items out one at 
 - That planning with long steps follows an owner's items plus its partners, and that a batch in a grid keeps up with a loop. The scripts in test/ time those.
 
 That a project which says `must not panic` can be released is tested by slow/as_a_user.sh. It adds the package to a new project that makes every call, with item types and closures of its own. `stet test` doesn't run that.
+
+## A map of the code
+shards.stet lists what users can import. A parcel is worked out one axis at a time, and each of these terms builds on those above it:
+
+| Term | File | What it is |
+|-|-|-|
+| Comb | comb.stet | Positions in teeth of equal width, at equal distances. An owner's *share* of an axis is a comb. |
+| Progression | lane.stet | A user's `StridedSlice`, once it's checked against its axis. Its positions are numbered by *rank*, and a `Pairing` copies each rank of the source to the same rank of the target. |
+| Lane | lane.stet | The ranks of a progression whose positions are in one share. |
+| Strip | overlap.stet | Evenly spaced runs of items, with their indexes in two lists. It's what the inner loops copy. |
+| Overlap | overlap.stet, lane_overlap.stet | The items that two combs or two lanes have in common, as strips. Strips that repeat are kept once, as a *cycle*. |
+| Link | route.stet | The overlap of one sender and one receiver, along one axis. finder.stet finds an owner's links. |
+| Survey | survey.stet | One pass over an owner's lane, which notes where it meets each partner. It makes links quicker to find when steps are long, and never changes them. |
+| Route | route.stet | A link of rows crossed with a link of columns. An owner's route to itself is what it keeps. |
+| Parcel | parcel.stet | A route that has items, between two different owners. |
+
+So `plan.sends`, in plan.stet, finds the owner's links along each axis, and crossing.stet pairs them into parcels. batch.stet finds just the links that its messages need.
+
+Overlaps are found in two ways, for speed. Along an axis where both steps are 1, a copy overlaps two combs, which gives fewer and longer strips. Other steps need lanes. `part_of` has only one slice, so it makes that a comb, whatever its step.

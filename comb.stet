@@ -1,6 +1,6 @@
-// Every set of positions that this package works with is a comb: teeth of equal width at equal
-// distances. An owner's block is a comb of one tooth, its share of a rotation has a tooth for each
-// round, and a strided slice has teeth that are one position wide.
+// A comb is a set of positions with teeth of equal width at equal distances. An owner's block is a
+// comb of one tooth, and its share of a rotation has a tooth for each round. A slice by itself is a
+// comb too, but a share as a slice steps over it needn't be one, and is a lane (lane.stet).
 
 part proofs/comb
 

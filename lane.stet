@@ -6,7 +6,7 @@ part proofs/lane
 import ./axis { Count, product }
 import ./comb { Comb, Distance, common_period }
 
-// The positions of a slice that's inside its axis.
+// A slice that has been checked, so that its positions are inside its axis.
 pub data Progression { first: Size, step: Distance, size: Size }
   where step != 0 and (size == 0 or (first < 1 << 56 and 0 <= first + (size - 1) * step < 1 << 56))
 

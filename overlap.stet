@@ -1,9 +1,10 @@
-// The positions that two combs share, each given by its index in both of them. The two are called
-// the source and the target.
+// The items that two combs or two lanes share, each given by its index in both of them. The two are
+// called the source and the target. This file finds the overlap of combs, and lane_overlap.stet
+// that of lanes. `Pairing.overlap` chooses between them, and says why both are needed.
 //
-// An overlap is described and not listed, so its cost doesn't follow its size. Where either comb is
-// solid, it takes at most three strips. Otherwise it takes up to three for each tooth of the
-// coarser comb that meets the finer one, in one joint period and in what's left after the last
+// An overlap is described and not listed, so its cost doesn't follow its size. For two combs, it
+// takes at most three strips if either is solid. Otherwise it takes up to three for each tooth of
+// the coarser comb that meets the finer one, in one joint period and in what's left after the last
 // whole one. That is on the order of the square root of the axis's size at worst, and usually a
 // handful.
 
@@ -24,10 +25,10 @@ pub fn Side.opposite(self) -> Side {
   if self is :source { :target } else { :source }
 }
 
-// Where a strip's first run starts in one of the combs, and how far apart its runs start.
+// Where a strip's first run starts on one side, and how far apart its runs start.
 pub data Track { start: Size, step: Distance }
 
-// `count` runs of `length` items. The items of a run are neighbors in both combs.
+// `count` runs of `length` items. The items of a run are neighbors on both sides.
 pub data Strip { length: Count, count: Count, source: Track, target: Track }
 
 // Strips that are repeated for a number of turns, and shifted on each.
@@ -315,7 +316,7 @@ spec fn meet_at(comb: Comb, other: Comb, position: Int) -> Bool {
   comb.is_on_tooth(position) and other.is_on_tooth(position)
 }
 
-// The index of each of the overlap's positions in one of its combs.
+// The index of each of the overlap's items on one of its sides.
 pub spec fn Overlap.indexes(self, side: Side) -> [Int] {
   opaque
   unrolled(@cycles, side) + listed(@rest, side)

@@ -58,7 +58,9 @@ pub fn Pairing.overlap(self, from: Comb, to: Comb, leads: Leads?) -> Overlap {
 
   claim @is_overlap(from, to, result)
 
-  // Only with steps of 1 are a run's items neighbors at both ends, so that it's copied at once.
+  // Lanes would do for any steps, and combs are kept for speed. With steps of 1, a run's items are
+  // neighbors at both ends, so one strip can have all the fine teeth within a coarse one, and each
+  // is copied at once. Lanes give strips of single items.
   if @source.step == 1 and @target.step == 1 {
     (source, target) = (by_rank(from, @source), by_rank(to, @target))
     found = Overlap.of(source, target)

@@ -1,6 +1,6 @@
 // Divides a one- or two-dimensional array among owners, and plans a change from one division to
 // another, or a copy from one slice to another. The package does no sending of its own, so it works
-// with any way of moving the items.
+// with any way of moving the items. README.md ends with a map of the code.
 
 pub module
 

@@ -1,4 +1,6 @@
-// Strided slices, and each owner's part of one.
+// Strided slices, and each owner's part of one. A `StridedSlice` is what a user wrote, and checking
+// it against an axis gives a `Progression`. To find an owner's part, that's made into a `Comb`,
+// which can be overlapped with the owner's share.
 
 part picks, proofs/slice
 
