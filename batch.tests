@@ -281,7 +281,7 @@ test "a batch that fills a long list makes no copy of it" {
   expect items == List.filled_by(2 * size, index => index % 2)
 }
 
-test "a batch with too many parcels to keep is still all or nothing" {
+test "a batch with too many links to keep is still all or nothing" {
   senders = 20_000
   plan = Plan(
     Division.line(Axis.rotating(2 * senders, senders)),

@@ -28,7 +28,8 @@ pub fn Section.grid(take division: Division, rows: StridedSlice, columns: Stride
 
 // The claims about sections are written in these terms.
 
-// Both slices have a step, and stay inside the array.
+// Both slices have a step and stay inside the array, and neither is left empty by a negative end.
+// `StridedSlice.fits` has the exact rule.
 pub spec fn Section.fits(self) -> Bool {
   @rows.fits(@division.rows.size) and @columns.fits(@division.columns.size)
 }

@@ -1,13 +1,13 @@
 // Four workers hold a matrix in bands of rows, and the next stage wants it in rotating tiles.
 
 import parallel
-import shards { Axis, Division, Plan, StridedSlice }
+import shards { Axis, Division, Message, Plan, StridedSlice }
 
 const rows = 6
 const columns = 8
 
 // What a real program would send over a channel or a network.
-data Message { sender: Size, receiver: Size, items: List<Int> }
+data Envelope { receiver: Size, message: Message<Int> }
 
 // A worker's items. Each is made from its position, so 25 is in row 2 and column 5.
 fn make_items(division: Division, owner: Size) -> List<Int> {
@@ -26,16 +26,17 @@ fn owners_in_row(division: Division, row: Int) -> Text {
   owners.join(" ")
 }
 
-fn pack_messages(plan: Plan, owner: Size, items: [Int]) -> List<Message> {
+fn pack_messages(plan: Plan, owner: Size, items: [Int]) -> List<Envelope> {
   plan.sends(owner).map(parcel => {
-    Message { sender: owner, receiver: parcel.receiver, items: parcel.pack(items) }
+    message = Message { sender: owner, packed: parcel.pack(items) }
+    Envelope { receiver: parcel.receiver, message }
   })
 }
 
-fn unpack_messages(plan: Plan, owner: Size, items: [Int], post: [Message]) -> List<Int> {
+fn unpack_messages(plan: Plan, owner: Size, items: [Int], post: [Envelope]) -> List<Int> {
   var inbox = plan.inbox(owner, items)
-  for message in post {
-    if message.receiver == owner { inbox.unpack(message.sender, message.items) }
+  for Envelope { receiver, message } in post {
+    if receiver == owner { inbox.unpack(message.sender, message.packed) }
   }
 
   inbox.finish()
@@ -54,8 +55,8 @@ fn main() {
   post =
     parallel.filled_by(before.size, owner => pack_messages(plan, owner, before[owner])).flatten()
   Console.print("")
-  for message in post {
-    Console.print("{message.sender} sends {message.receiver} {message.items}")
+  for Envelope { receiver, message } in post {
+    Console.print("{message.sender} sends {receiver} {message.packed}")
   }
 
   after =
