@@ -20,11 +20,7 @@ internal type LinkFinder {
 }
   claim @pairing.fits(@from.size, @to.size)
   claim if @surveyed is some(found) {
-    every partner: Size {
-      every rank in 0..@pairing.source.size {
-        if may_join(@pairing, @from, @to, @owner, @side, partner, rank) { found.has(partner, rank) }
-      }
-    }
+    has_every_meeting(found, @pairing, @from, @to, @owner, @side)
   }
 
 internal fn LinkFinder.new(
@@ -39,7 +35,7 @@ internal fn LinkFinder.new(
   claim result.is_for(pairing, from, to, owner, side)
 
   var finder = LinkFinder { pairing, from, to, owner, side }
-  if finder.is_between_rotations() { finder.survey(finder.lane(), limits) }
+  if finder.is_between_rotations() { finder.surveyed = finder.survey(finder.lane(), limits) }
   finder
 }
 
@@ -68,7 +64,7 @@ internal fn all_links(
   var finder = LinkFinder { pairing, from, to, owner, side }
   (held, far) = (finder.lane(), side.opposite())
   partners = finder.axis(far).possible_owners(pairing.positions(far), held)
-  if finder.is_between_rotations() { finder.survey(held, Limits {}) }
+  if finder.is_between_rotations() { finder.surveyed = finder.survey(held, Limits {}) }
   links = finder.links(partners)
   prove every rank in 0..pairing.source.size {
     has_link_for(links, pairing, from, to, owner, side, rank)
@@ -94,20 +90,9 @@ internal fn all_links(
 // The ranks whose positions the owner holds, at its own end.
 fn LinkFinder.lane(self) -> Lane {
   claim @is_lane(result)
-  claim every rank in 0..@pairing.source.size {
-    result.has(rank) == (@axis(@side).owner_of(@pairing.positions(@side).at(rank)) == @owner)
-  }
 
-  axis = @axis(@side)
-  along = @pairing.positions(@side)
-  held = Lane(along, axis.share(@owner))
-  proof lane_is_held(axis, @owner, held)
-  prove every rank in 0..along.size {
-    if axis.rotates() and axis.may_hold(@owner, along.at(rank)) { held.has(rank) }
-  } by {
-    owner_may_hold(axis, along, @owner, rank)
-  }
-
+  held = Lane(@pairing.positions(@side), @axis(@side).share(@owner))
+  proof lane_is_held(@axis(@side), @owner, held)
   held
 }
 
@@ -118,23 +103,28 @@ fn LinkFinder.axis(self, side: Side) -> read Axis {
 // Only then can a search be slow enough to need a survey.
 fn LinkFinder.is_between_rotations(self) -> Bool { @from.rotates() and @to.rotates() }
 
-fn LinkFinder.survey(edit self, held: Lane, limits: Limits) {
-  proved require @is_between_rotations() and @is_lane(held)
-  claim @is_for(old @pairing, old @from, old @to, old @owner, old @side)
+// Surveys the owner's lane. The claim's conditions call code, so they mustn't become a
+// `proved require` (see NOTES.md).
+fn LinkFinder.survey(self, held: Lane, limits: Limits) -> Survey? {
+  proved require held.along.size == @pairing.source.size
+  claim if @is_between_rotations() and @is_lane(held) and result is some(found) {
+    has_every_meeting(found, @pairing, @from, @to, @owner, @side)
+  }
 
   far = @side.opposite()
   surveyed = Survey.if_needed(held, @axis(far), @pairing.positions(far), limits)
-  prove every partner: Size {
-    every rank in 0..@pairing.source.size {
-      if surveyed is some(found) and may_join(@pairing, @from, @to, @owner, @side, partner, rank) {
-        found.has(partner, rank)
+  proof if @is_between_rotations() and @is_lane(held) and surveyed is some(found) {
+    prove every partner: Size {
+      every rank in 0..@pairing.source.size {
+        if may_join(@pairing, @from, @to, @owner, @side, partner, rank) { found.has(partner, rank) }
       }
+    } by {
+      owner_may_hold(@axis(@side), held.along, @owner, rank)
+      owner_may_hold(@axis(far), @pairing.positions(far), partner, rank)
     }
-  } by {
-    owner_may_hold(@axis(far), @pairing.positions(far), partner, rank)
   }
 
-  @surveyed = surveyed
+  surveyed
 }
 
 internal fn LinkFinder.link(self, partner: Size) -> Link {
@@ -190,6 +180,22 @@ internal spec fn LinkFinder.has_room_for(self, link: Link) -> Bool {
   link.sender_size <= @from.size and link.receiver_size <= @to.size
 }
 
+// The survey has each rank at which the owner may meet a partner.
+spec fn has_every_meeting(
+  found: Survey,
+  pairing: Pairing,
+  from: Axis,
+  to: Axis,
+  owner: Int,
+  side: Side,
+) -> Bool {
+  every partner: Size {
+    every rank in 0..pairing.source.size {
+      if may_join(pairing, from, to, owner, side, partner, rank) { found.has(partner, rank) }
+    }
+  }
+}
+
 spec fn may_join(
   pairing: Pairing,
   from: Axis,
@@ -203,12 +209,10 @@ spec fn may_join(
   from.may_hold(sender, pairing.source.at(rank)) and to.may_hold(receiver, pairing.target.at(rank))
 }
 
-// The lane has all of the owner's ranks, if its axis is a rotation.
+// The lane has just the owner's ranks.
 spec fn LinkFinder.is_lane(self, held: Lane) -> Bool {
   held.along == @pairing.positions(@side) and every rank in 0..held.along.size {
-    if @axis(@side).rotates() and @axis(@side).may_hold(@owner, held.along.at(rank)) {
-      held.has(rank)
-    }
+    held.has(rank) == (@axis(@side).owner_of(held.along.at(rank)) == @owner)
   }
 }
 
