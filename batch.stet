@@ -165,7 +165,7 @@ fn ParcelLookup.first_bad<T: Copy + Owned>(
 
   var earliest = repeat
   for done, n in order {
-    invariant identical(@plan, old @plan) and @owner == old @owner
+    // `earliest` is the answer for the messages that have been checked so far.
     invariant if (old self).is_sound() {
       @is_sound() and @plan.is_first_bad(@owner, batch, order[..done], repeat, earliest)
     }

@@ -3,7 +3,7 @@
 
 part proofs/finder
 
-import ./axis { Axis, lane_is_held, owner_may_hold }
+import ./axis { Axis, owner_may_hold }
 import ./lane { Lane }
 import ./overlap { Side }
 import ./pairing { Pairing, rank_is_paired }
@@ -70,11 +70,8 @@ internal fn all_links(
     has_link_for(links, pairing, from, to, owner, side, rank)
   } by {
     partner = finder.axis(far).owner_of(pairing.positions(far).at(rank))
-    if held.has(rank) {
-      prove partners.has(partner)
-      if partners.find(Size(partner)) is some(n) {
-        link_has_rank(links[n], pairing, from, to, rank)
-      }
+    if held.has(rank) and partners.find(Size(partner)) is some(n) {
+      link_has_rank(links[n], pairing, from, to, rank)
     }
   }
 
@@ -91,9 +88,7 @@ internal fn all_links(
 fn LinkFinder.lane(self) -> Lane {
   claim @is_lane(result)
 
-  held = Lane(@pairing.positions(@side), @axis(@side).share(@owner))
-  proof lane_is_held(@axis(@side), @owner, held)
-  held
+  Lane(@pairing.positions(@side), @axis(@side).share(@owner))
 }
 
 fn LinkFinder.axis(self, side: Side) -> read Axis {

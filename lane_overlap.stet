@@ -227,11 +227,6 @@ fn Overlap.add_repeat(
   strips = runs_between(source, target, leads, start, start + period)
   if strips.is_empty() { return }
   cycle = Cycle { strips, turns, source_shift, target_shift }
-  proof {
-    unfold cycle.indexes(:source)
-    unfold cycle.indexes(:target)
-  }
-
   if cycle.as_strip() is some(strip) { @add_strip(strip) } else { @add_cycle(cycle) }
 }
 

@@ -73,13 +73,7 @@ pub fn Overlap.of(source: Comb, target: Comb) -> Overlap {
 
   source_shift = period / source.period * source.width
   target_shift = period / target.period * target.width
-  cycle = Cycle { strips, turns, source_shift, target_shift }
-  proof {
-    unfold cycle.indexes(:source)
-    unfold cycle.indexes(:target)
-  }
-
-  Overlap.repeating(cycle, rest)
+  Overlap.repeating(Cycle { strips, turns, source_shift, target_shift }, rest)
 }
 
 fn Overlap.repeating(take cycle: Cycle, take rest: List<Strip>) -> Overlap {
@@ -164,7 +158,6 @@ fn Cycle.size(self) -> Size {
   proved require @indexes(:source).size <= 1 << 56
   claim result == @indexes(:source).size
 
-  proof mul_monotonic(1, @turns, listed(@strips, :source).size)
   size_of(@strips) * @turns
 }
 
@@ -187,8 +180,6 @@ fn Cycle.as_strip(self) -> Strip? {
   proof {
     run_as_cycle(run, whole, :source)
     run_as_cycle(run, whole, :target)
-    unfold @indexes(:source)
-    unfold @indexes(:target)
   }
 
   whole
