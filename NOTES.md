@@ -8,7 +8,7 @@
 5. Each pair of owners exchanges at most one parcel each way.
 6. Parcels may be unpacked in any order, one at a time or in accepted batches, with the same result.
 7. A call that is refused changes nothing. So a refused batch unpacks none of its messages, and the good ones can be given again.
-8. No call panics or runs forever, and no number is taken for another owner's. An owner that a division doesn't have is one with no items, so workers that join, leave or sit idle make the same calls as the rest. A number from a message mustn't stop a worker, so `inbox.unpack`, `plan.parcel` and a batch's messages take any Int for an owner. In every other call, an owner number that isn't from 0 to 2^56 is the caller's bug, and is the one thing that panics.
+8. No call panics or runs forever, and no number is taken for another owner's. An owner that a division doesn't have is one with no items, so workers that join, leave or sit idle make the same calls as the rest. A number from a message mustn't stop a worker, so `inbox.unpack`, `plan.parcel` and a batch's messages take any Int for an owner. In every other call, an owner number that isn't from 0 to 2^56 is the caller's bug, and does panic.
 9. A project that adds the package can be released, with any item type and any closure, even if it says `must not panic`. Its release proves the package's guards again, and has been refused when a function that runs a user's closure had guards. So the two `each` functions have none, and call nothing of the package's that's `inline`. It has also been refused when a `proved require` called code that wasn't known to return, even through a spec function such as `Axis.owner_of`. Keep those out of the claims of types that guards rest on, too.
 
 ## Other rules

@@ -1,8 +1,17 @@
 # shards
 
-Divides a one- or two-dimensional array among owners, translates between overall and local positions, finds each owner's part of a strided slice, and plans the change from one division to another, or a copy from a slice of one array to a slice of another. It sends nothing itself, so it works with threads, processes or machines.
+A parallel program deals a large array out to its workers, and different stages often want it dealt differently. This package works out which worker, or *owner*, holds each item of a one- or two-dimensional array, and which items of a strided slice are each owner's. Its main job is to plan a change from one division to another, and to pack and unpack the *parcels* of items that the owners have to exchange. It can also copy a slice of one array to a slice of another. It sends nothing itself, so it works with threads, processes or machines.
 
-Add it with `stet add DIR scope/shards`, where DIR is this folder.
+## A first program
+Make a project and add the package to it. DIR is the full path of this folder.
+
+```sh
+stet new first tool empty
+cd first
+stet add DIR scope/shards
+```
+
+Replace src/main.stet with this program, which moves ten letters among three owners:
 
 ```stet
 import scope/shards { Axis, Division, Plan, StridedSlice }
@@ -11,13 +20,16 @@ fn main() {
   blocks = Axis.even(10, owners: 3)  // 0 1 2 3 | 4 5 6 | 7 8 9
   turns = Axis.rotating(10, owners: 3, block: 2)  // 0 1 6 7 | 2 3 8 9 | 4 5
 
-  // Position 8 is item 2 of owner 1, and the other way around.
-  if turns.locate(8) is some(place) { Console.print("{place.owner} {place.index}") }  // 1 2
-  if turns.position(1, 2) is some(position) { Console.print("{position}") }  // 8
+  // Translate a position to its owner and local index, and back.
+  if turns.locate(8) is some(place) {
+    Console.print("position 8 is item {place.index} of owner {place.owner}")
+  }
+
+  if turns.position(1, 2) is some(position) { Console.print("that item is at position {position}") }
 
   // Of the positions 0, 3, 6 and 9, owner 1 has the second and the last.
   part = turns.part_of(1, StridedSlice { start: 0, stop: 10, step: 3 })
-  part.each(pick => Console.print("{pick.local} {pick.in_slice}"))  // 1 1, and then 3 3
+  part.each(pick => Console.print("owner 1's item {pick.local} is item {pick.in_slice} of the slice"))
 
   // Change from blocks to turns.
   plan = Plan(Division.line(blocks), Division.line(turns))
@@ -30,11 +42,23 @@ fn main() {
     }
   }
 
-  for inbox in take inboxes { Console.print("{inbox.finish()}") }  // ['a', 'b', 'g', 'h'], and so on
+  for owner, inbox in take inboxes { Console.print("owner {owner} now has {inbox.finish()}") }
 }
 ```
 
-demo/main.stet does the same for a matrix, on several threads.
+Run it with `stet run src/main.stet`. It prints:
+
+```text
+position 8 is item 2 of owner 1
+that item is at position 8
+owner 1's item 1 is item 1 of the slice
+owner 1's item 3 is item 3 of the slice
+owner 0 now has ['a', 'b', 'g', 'h']
+owner 1 now has ['c', 'd', 'i', 'j']
+owner 2 now has ['e', 'f']
+```
+
+In this package's own folder, `stet run demo/main.stet` does the same for a matrix, on several threads.
 
 ## Copying a slice
 `Plan.of_slices(source, target)` copies row i and column j of one section to row i and column j of another, each counted in its slice's own direction. A section is a division with a slice of each axis. The two arrays may differ in shape, division and number of owners, and every other place of the target keeps its item. It's a `Plan` like any other, whose old lists are the owners' whole source lists, and whose new ones are their whole target lists. Start its inboxes with `inbox_over`, which takes the target list.
@@ -110,48 +134,38 @@ A batch may be empty, and needn't have all of an owner's parcels. It fails with 
 A call that's refused fails with a `Problem`. A packed parcel is just its items, so one from another plan can only be noticed by its size. If two changes can be under way at once, label your messages.
 
 ## Speed
-Workers don't have to share a plan. Each can make its own from the two divisions, and works out only its own parcels. Parcels and parts of slices are kept as repeating patterns, and not as lists of indexes. These times are from bench/main.stet, on one core:
+Expect planning to take milliseconds, even for 10^12 items, and moving the items to take 1 to 25 ns each. Each worker can make its own plan, and pays only for its own parcels. A parcel is kept as a repeating pattern, so planning takes no step for each item when both sides are in blocks, or when the pattern of owners soon repeats. The exceptions are under Slow calls.
+
+### Which call to choose
+- **To list an owner's parcels,** use `plan.sends` or `plan.receives`.
+- **To build the new list,** use an inbox, which notices a missing parcel. It needs room for about two copies of the items that it gets.
+- **If memory is short,** fill a list of your own, which needs room for only one parcel more. Its time follows the items that are copied, and not the size of the list. In place, you need room for all the parcels that you send.
+- **If the plan itself is too large,** ask for one parcel at a time by `plan.parcel`, and don't use an inbox, which plans them all at once. For 2^28 items between the rotations in the table's last row, that takes 13 MB, against 1 GB.
+- **If you have many messages at hand,** unpack them as a batch, in any order. A full batch takes about as long as a loop over `plan.receives`, and at most about three times as long outside the slow cases below. A batch of a few pays only for those. `plan.unpack_batch` needs about 30 bytes for each message, and up to about 16 MB for each axis.
+
+These times are from bench/main.stet, on one core:
 
 | Job | Time |
 |-|-|
 | Packing and unpacking 16.8 million Ints among 16 owners, in blocks or tiles | 20 to 70 ms |
 | The same, to or from a rotation by 1 to 5 items | 100 to 230 ms |
-| Any of those through inboxes, which allocate the new lists too | 60 to 400 ms |
-| Planning one owner's parcels for 10^12 items, with up to 10,000 partners, usually | 0.01 to 20 ms |
+| Any of those through inboxes | 60 to 400 ms |
+| Shifting or turning over 4,096 x 4,096 Ints, into other lists or in place | 15 to 150 ms |
+| Unpacking a batch of 4 million items from 255 x 256 senders | 70 to 120 ms |
+| Planning one owner's parcels for 10^12 items, with up to 10,000 partners | 0.01 to 80 ms |
 | The same, with 1,000,000 partners | 650 ms |
 | The same, from a rotation by 4,096 among 16 owners to one by 1 among 4,097 | 2.3 s, and over 1 GB |
-| Copying a corner of 2,048 x 2,048 Ints among 16 owners | 5 to 10 ms |
-| Shifting 4,096 x 4,096 Ints by a row or a column, into other lists or in place | 15 to 60 ms |
-| Turning them upside down and back to front, into other lists | 30 to 40 ms |
-| The same, in place | 110 to 150 ms |
-| Planning one owner's parcels for every third of 3 x 10^12 items, with up to 10,000 partners | 0.01 to 80 ms |
 
-An inbox holds the parcels as they come, and puts their items in place in `finish()`, which briefly needs room for two copies of the new list. `inbox_over` puts them in the list that it was given. With a list of your own, you only need room for one parcel more, and the time follows the items that are copied and not the size of the list. In place, you need room for all the parcels that you send, but none for what stays. What stays is moved up to four times as slowly as by `keep` in a rotation by a few items.
-
-An inbox's batch takes about as long as its messages would one at a time. With a list of your own, a batch of all of an owner's messages, in any order, takes about as long as a loop over `plan.receives`, and a batch of a few pays only for those:
-
-| An owner's messages | A loop over `plan.receives` | A loop that calls `plan.parcel` | `plan.unpack_batch` |
-|-|-|-|-|
-| 8 million Ints, from a rotation by 3 among 16 | 80 ms | 90 ms | 90 ms |
-| The same, from a rotation by 1 among 4,097 | 700 ms | 300 ms | 600 ms |
-| 500,000 messages of two items | 200 ms | 100 ms | 170 ms |
-| 4 million items, from a grid of 255 x 256 senders | 50 to 100 ms | 250 ms | 70 to 120 ms |
-| The same, with steps of 11 and 13 | 110 ms | 4 s | 100 ms |
-
-Millions of messages of one or two items each, in a grid, take 2 to 3 times as long as the first loop, and up to 5 times if they're shuffled. A batch makes no copy of your list. It takes about 30 bytes for each message, and keeps about 8 MB of patterns for an axis, which with their spare room can come to twice that. It works out any others twice.
-
-The slowest plans are between two rotations whose rounds seldom line up. Each parcel's pattern can then grow with the square root of the axis's size, and so can that of a slice with a long step. With many partners, as in the last row, planning can take a step and 50 to 100 bytes for each position that the owner holds along that axis.
-
-A copy whose steps are all 1 is planned just as a change of division is. With any other step, blocks still take a few steps for each partner, and a rotation takes a step and 50 to 100 bytes for each run of items that one pair of blocks has in common, until the owners repeat. At worst they never repeat, as with a long step that's out of time with both rotations, and that's the cost for each of the slice's positions that the owner holds along that axis. With steps of 1,001 and 1,003 between rotations by 4,096 and 4,099, `sends` or `receives` took 1 s and 600 MB for an owner of 60 million of the items. Their time follows the owner's items plus its partners: with those steps between rotations by 512 and by 1, each took 0.1 to 0.2 s and 70 MB for a million items, with 1,000 partners or 4,000.
-
-**With long steps between two rotations, two calls can be far slower than that.** Use `plan.sends`, `plan.receives` or an inbox instead.
-- `plan.parcel` can search all of the owner's items for its one parcel. For that owner of a million, it took 40 ms, so asking for its 1,000 parcels one at a time takes 40 s.
-- `plan.unpack_batch` searches in the same way, up to twice for each sender, if it has fewer than half as many messages as the owner has senders along an axis, or if the owner has over a million runs along it before they repeat. All of that owner's messages took 0.25 s as one batch, but those of an owner of 1.2 million such items took 75 s.
-
-A worker that's short of memory can ask for one parcel at a time by `plan.parcel`. For 2^28 items, from a rotation by 4,096 among 16 owners to one by 1 among 4,097, that takes 13 MB, against 1 GB for `plan.sends`. An inbox plans all of its parcels at once, so such a worker should fill a list of its own.
+### Slow calls
+- **Planning between rotations that seldom line up is slow, and can run out of memory.** It does for 2^56 items among 2 owners, from a rotation by 2^27+1 to one by 2^27+3. A single parcel's pattern can grow with the square root of the axis's size, and so can `part_of` a slice with a long step. With many partners, planning can take a step and 50 to 100 bytes for each position that the owner holds along that axis.
+- **Planning a copy with a long step over a rotation** can cost that much for each of the owner's positions in the slice. With steps of 1,001 and 1,003, `sends` or `receives` took 0.2 s and 70 MB for an owner of a million items, and 1 s and 600 MB for one of 60 million. Their time follows the owner's items plus its partners, and not their product.
+- **`plan.parcel`, with long steps between two rotations,** can search all of the owner's items each time. For that owner of a million, asking for its 1,000 parcels one at a time takes 40 s. Use `sends` or `receives` instead.
+- **`plan.unpack_batch` can be as slow with such steps,** if it has fewer than half as many messages as the owner has senders along an axis, or if the owner has over a million runs of items along it before they repeat. A full batch took 0.25 s for that owner, but 75 s for one of 1.2 million items. Use `receives` or an inbox instead.
+- **A batch of millions of messages of one or two items,** into your own list of a grid, takes up to 5 times as long as the loop if it's shuffled.
+- **`keep_in_place`** is up to four times as slow as `keep`, in a rotation by a few items.
 
 ## What's proved
-These hold for every size and any number of owners. proved.stet states the rules that take several calls, and proofs/ has the lemmas.
+These hold for every size and any number of owners, and `stet prove --thorough` proves them. proved.stet states the rules that take several calls, and proofs/ has the lemmas.
 
 **Positions**
 - Every position has exactly one owner and one local index, in one dimension or two. Translating there and back returns it, from either side.
@@ -192,13 +206,13 @@ These hold for every size and any number of owners. proved.stet states the rules
 - The proofs of `each` count the calls of a one-line helper. That it calls your closure is only tested.
 
 ## What's only tested
-The tests compare the package with a slow model that deals the items out one at a time, for up to 40 owners on an axis and 20,000 items. They also check the sizes and first items of parcels and slices of up to 2^56.
-- That an `each` stops at the first call of your closure that fails, and passes the failure on.
-- That an inbox only makes a few copies of each item, however their sizes differ.
-- That `keep_in_place` and `plan.unpack_batch` make no copy of the list.
-- Which `Problem` a refused call fails with, unless that's given above, and every message. That includes the order in which a copy's slices are checked, and which refusal a batch gets.
-- That planning is quick for huge axes whose patterns are short, and for an owner with few partners among many owners. Speed, above, says where it isn't.
-- That planning with long steps follows an owner's items plus its partners, and that a batch in a grid keeps up with a loop. The scripts in test/ time those.
+The tests compare the package with a slow model that deals the items out one at a time, for up to 40 owners on an axis and 20,000 items. They also check the sizes and first items of parcels and slices of up to 2^56. Run them with `stet test --thorough --scripts`. These things are tested, and not proved:
+- An `each` stops at the first call of your closure that fails, and passes the failure on.
+- An inbox only makes a few copies of each item, however their sizes differ.
+- `keep_in_place` and `plan.unpack_batch` make no copy of the list.
+- A refused call fails with the right `Problem`, where that isn't given above, and in the right words. That includes the order in which a copy's slices are checked, and which refusal a batch gets.
+- Planning is quick for huge axes whose patterns are short, and for an owner with few partners among many owners. Slow calls, above, says where it isn't.
+- Planning with long steps follows an owner's items plus its partners, and a batch in a grid keeps up with a loop. The scripts in test/ time those.
 
 That a project which says `must not panic` can be released is tested by slow/as_a_user.sh. It adds the package to a new project that makes every call, with item types and closures of its own. `stet test` doesn't run that.
 
